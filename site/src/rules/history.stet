@@ -1,0 +1,88 @@
+// What has happened on an account, and what that means for a dispute.
+import json { Json }
+import time { Date }
+import ./days { Period }
+import ./dispute { Dispute }
+import ./money { Amount, Usd }
+
+pub type Minutes = Int where 1 <= it <= 1440, "must be from 1 to 1,440"
+
+pub type Kind =
+  | signed_up(plan: Text, device: Text)
+  | charged(charge: Text, amount: Amount, period: Period)
+  | reminded                    // The customer was told that the subscription would renew.
+  | cancelled(effective: Date)  // It takes effect at the start of that day.
+  | refunded(charge: Text, amount: Amount)
+  | watched(title: Text, minutes: Minutes, device: Text)
+
+pub data Event { day: Date, kind: Kind }
+pub Event is Json
+
+pub fn Event.is_viewing(self) -> Bool { @kind is :watched(_, _, _) }
+
+pub fn Event.minutes(self) -> Int {
+  if @kind is :watched(_, minutes, _) { minutes } else { 0 }
+}
+
+// How much of this charge the event gave back.
+pub fn Event.refund_of(self, charge: Str) -> Usd {
+  if @kind is :refunded(refunded, amount) and refunded == charge { amount } else { 0 }
+}
+
+// The claims use these two definitions, which are written apart from the code that they check.
+
+// None of these events is viewing from outside the disputed billing period.
+pub spec fn has_no_outside_viewing(events: [Event], dispute: Dispute) -> Bool {
+  every event in events {
+    if event.kind is :watched(_, _, _) { dispute.period.first <= event.day <= dispute.period.last }
+  }
+}
+
+// The charge was made on or after the day on which some cancellation took effect.
+pub spec fn was_charged_after_cancelling(history: [Event], dispute: Dispute) -> Bool {
+  any event in history {
+    event.kind is :cancelled(effective) and effective <= dispute.charged_on
+  }
+}
+
+// The part of a history that may be used as evidence, which is all but the viewing outside the
+// disputed period.
+pub fn admissible(history: [Event], dispute: Dispute) -> List<Event> {
+  claim has_no_outside_viewing(result, dispute)
+  claim every event in result { history.has(event) }
+  claim every event in history {
+    if has_no_outside_viewing([event], dispute) { result.has(event) }
+  }
+
+  history.filter(event => not event.is_viewing() or dispute.period.has(event.day))
+}
+
+// The day on which the latest cancellation took effect, of those that did by the time of the
+// charge. Signing up again doesn't wipe one out (README.md, Open questions).
+pub fn cancelled_since(history: [Event], dispute: Dispute) -> Date? {
+  claim (result is not none) == was_charged_after_cancelling(history, dispute)
+
+  var latest: Date? = none
+  for event in history {
+    if event.kind is :cancelled(effective) and effective <= dispute.charged_on {
+      latest = max(effective, latest else effective)
+    }
+  }
+
+  latest
+}
+
+// The first sign-up on or after this day.
+pub fn rejoined_on(history: [Event], since: Date) -> Date? {
+  sign_ups = history.filter(event => event.kind is :signed_up(_, _) and event.day >= since)
+  sign_ups.map(event => event.day).min()
+}
+
+// Adds an event in date order, unless it's there already, so a file can be imported twice.
+pub fn record(edit history: List<Event>, event: Event) -> ignorable Bool {
+  claim result == not (old history).has(event)
+
+  if history.has(event) { return false }
+  history.insert(history.count(other => other.day <= event.day), event)
+  true
+}

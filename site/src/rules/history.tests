@@ -1,0 +1,29 @@
+import ./fixtures { cancelled, day, march_dispute, signed_up, watched }
+
+test "viewing counts from the period's first day to its last, and on no other" {
+  history = ["03-09", "03-10", "04-09", "04-10"].map(on => watched(on, 30))
+  expect admissible(history, march_dispute()) == [watched("03-10", 30), watched("04-09", 30)]
+}
+
+test "a charge on the day that a cancellation takes effect comes after it" {
+  expect cancelled_since([cancelled("03-01", "03-10")], march_dispute()) == day("03-10")
+  expect cancelled_since([cancelled("03-01", "03-11")], march_dispute()) is none
+  expect cancelled_since([], march_dispute()) is none
+}
+
+test "a cancellation that was backdated counts from the day that it took effect" {
+  expect cancelled_since([cancelled("04-01", "03-05")], march_dispute()) == day("03-05")
+}
+
+test "the latest cancellation is named, in whatever order they come, even after rejoining" {
+  history = [cancelled("02-01", "02-10"), signed_up("02-20"), cancelled("01-01", "01-10")]
+  expect cancelled_since(history, march_dispute()) == day("02-10")
+  expect rejoined_on(history, day("02-10")) == day("02-20")
+  expect rejoined_on(history, day("02-21")) is none
+}
+
+test "events are kept in date order, and only once" {
+  var history = List<Event>()
+  for on in ["03-12", "03-10", "03-12", "03-11"] { record(edit history, watched(on, 30)) }
+  expect history == ["03-10", "03-11", "03-12"].map(on => watched(on, 30))
+}
