@@ -1,0 +1,95 @@
+// Puts one item of a checklist to an account's history.
+import json { Json }
+import time
+import ./checklist { Item }
+import ./dispute { Dispute }
+import ./history { Event }
+
+// All that the desk knows about one dispute.
+pub data Facts {
+  dispute: Dispute,
+  history: List<Event>,
+  disputed_charges: List<Text> = [],  // Every charge on this account that has been disputed.
+  confirmed: List<Text> = [],  // The wording of each item that the clerk has checked by hand.
+}
+
+// `exhibits` are the records that speak for the item. There may be too few of them to meet it.
+pub data Finding { item: Item, is_met: Bool, exhibits: List<Event> }
+pub Finding is Json
+
+pub fn examine(item: Item, facts: Facts) -> Finding {
+  claim history.has_no_outside_viewing(result.exhibits, facts.dispute)
+  claim every event in result.exhibits { facts.history.has(event) }
+  claim result.item == item
+
+  usable = history.admissible(facts.history, facts.dispute)
+  exhibits = usable.filter(event => speaks_for(event, item, facts))
+  Finding { item, is_met: is_met(item, exhibits, facts), exhibits }
+}
+
+fn speaks_for(event: Event, item: Item, facts: Facts) -> Bool {
+  dispute = facts.dispute
+  days_before = time.days_between(event.day, dispute.charged_on)
+  match item.check {
+    // That there's no cancellation only means something if the subscription itself is on record.
+    :signed_up | :still_subscribed | :no_request =>
+      event.kind is :signed_up(_, _) and days_before >= 0
+    :watched | :watched_days => event.is_viewing()
+    :same_device => event.kind is :watched(_, _, device) and signed_up_on(device, facts)
+    :paid_before =>
+      event.kind is :charged(charge, _, _) and days_before > 0 and stands(charge, facts)
+    :reminded => event.kind == :reminded and 1 <= days_before <= item.threshold
+    :only_charge => event.kind is :charged(charge, _, _) and charge == dispute.charge
+    :refunded => event.refund_of(dispute.charge) > 0
+    :by_hand => false
+  }
+}
+
+fn is_met(item: Item, exhibits: [Event], facts: Facts) -> Bool {
+  has_any = not exhibits.is_empty()
+  match item.check {
+    :signed_up | :same_device | :reminded => has_any
+    :still_subscribed => has_any and history.cancelled_since(facts.history, facts.dispute) is none
+    :no_request => has_any and request_to_cancel(facts) is none
+    :watched => minutes_watched(exhibits) >= item.threshold
+    :watched_days => days_watched(exhibits) >= item.threshold
+    :paid_before => exhibits.size >= item.threshold
+    :only_charge => has_any and second_charge(facts) is none
+    :refunded =>
+      exhibits.sum(event => event.refund_of(facts.dispute.charge)) >= facts.dispute.amount
+    :by_hand => facts.confirmed.has(item.wording)
+  }
+}
+
+pub fn minutes_watched(events: [Event]) -> Int { events.sum(event => event.minutes()) }
+
+pub fn days_watched(events: [Event]) -> Int {
+  Set.of(events.filter(event => event.is_viewing()).map(event => event.day.day_number())).size
+}
+
+fn signed_up_on(device: Str, facts: Facts) -> Bool {
+  not device.is_blank() and facts.history.any(event => {
+    event.day <= facts.dispute.charged_on and event.kind is :signed_up(_, first) and first == device
+  })
+}
+
+// Whether a payment was neither disputed nor refunded.
+fn stands(charge: Str, facts: Facts) -> Bool {
+  is_disputed = charge == facts.dispute.charge or facts.disputed_charges.has(charge)
+  not is_disputed and facts.history.all(event => event.refund_of(charge) == 0)
+}
+
+// The last time that the customer asked to cancel, up to the day of the charge.
+pub fn request_to_cancel(facts: Facts) -> Event? {
+  facts.history.last_where(event => {
+    event.kind is :cancelled(_) and event.day <= facts.dispute.charged_on
+  })
+}
+
+// Another charge for some of the same days.
+pub fn second_charge(facts: Facts) -> Event? {
+  facts.history.first_where(event => {
+    :charged(charge, _, period) = event.kind else return false
+    charge != facts.dispute.charge and period.overlaps(facts.dispute.period)
+  })
+}

@@ -1,0 +1,86 @@
+import ./checklist { Check }
+import ./fixtures { cancelled, charged, march_dispute, refunded, reminded, signed_up, watched }
+
+fn meets(check: Check, history: [Event], disputed: [Text] = []) -> Bool {
+  facts = Facts { dispute: march_dispute(), history, disputed_charges: disputed }
+  examine(Item(check, :helpful), facts).is_met
+}
+
+test "an empty history proves nothing" {
+  for check in Check.all { expect not meets(check, []) }
+}
+
+test "a sign-up has to come by the day of the charge" {
+  expect meets(:signed_up, [signed_up("03-10")])
+  expect not meets(:signed_up, [signed_up("03-11")])
+}
+
+test "asking to cancel is told apart from a cancellation that has taken effect" {
+  pending = [signed_up("01-10"), cancelled("03-10", "04-10")]
+  expect meets(:still_subscribed, pending) and not meets(:no_request, pending)
+  expect not meets(:still_subscribed, [signed_up("01-10"), cancelled("03-01", "03-10")])
+  expect meets(:no_request, [signed_up("01-10"), cancelled("03-11", "04-10")])
+}
+
+test "minutes are added up inside the period alone" {
+  outside = [watched("03-09", 500), watched("04-10", 500)]
+  expect not meets(:watched, outside + [watched("03-10", 29)])
+  expect meets(:watched, outside + [watched("03-10", 29), watched("04-09", 1)])
+}
+
+test "two sittings on one day are one day of viewing" {
+  two_days = [watched("03-09", 5), watched("03-11", 5), watched("03-11", 6), watched("03-12", 5)]
+  expect not meets(:watched_days, two_days)
+  expect meets(:watched_days, two_days + [watched("03-13", 5)])
+}
+
+test "the device has to be the one that signed up, and be used in the period" {
+  expect meets(:same_device, [signed_up("01-10"), watched("03-12", 5)])
+  expect not meets(:same_device, [signed_up("01-10"), watched("03-12", 5, device: "Phone")])
+  expect not meets(:same_device, [signed_up("01-10"), watched("02-12", 5)])
+  expect not meets(:same_device, [signed_up("03-11"), watched("03-12", 5)])
+}
+
+test "two unknown devices aren't the same device" {
+  sign_up = Event { ..signed_up("01-10"), kind: :signed_up("Standard", "") }
+  expect not meets(:same_device, [sign_up, watched("03-12", 5, device: "")])
+}
+
+test "an earlier payment counts unless it was disputed or refunded" {
+  paid = [charged("ch_1", "01-10", "02-09"), charged("ch_2", "02-10", "03-09")]
+  expect meets(:paid_before, paid)
+  expect not meets(:paid_before, paid, disputed: ["ch_1"])
+  expect not meets(:paid_before, paid + [refunded("02-11", "ch_2", 1)])
+  expect not meets(:paid_before, [paid[0], charged("ch_4", "04-10", "05-09")])
+}
+
+test "a reminder counts from thirty days before the charge to one day before" {
+  days = ["02-07", "02-08", "03-09", "03-10"]
+  expect days.map(on => meets(:reminded, [reminded(on)])) == [false, true, true, false]
+}
+
+test "a second charge is one whose period overlaps" {
+  billed = [charged("ch_2", "02-10", "03-09"), charged("ch_3", "03-10", "04-09")]
+  expect meets(:only_charge, billed + [charged("ch_4", "04-10", "05-09")])
+  expect not meets(:only_charge, billed + [charged("ch_x", "04-09", "05-08")])
+}
+
+test "refunds of this charge have to add up to the disputed amount" {
+  part = [refunded("03-12", "ch_3", 19.99), refunded("03-12", "ch_2", 20)]
+  expect not meets(:refunded, part)
+  expect meets(:refunded, part + [refunded("03-13", "ch_3", 0.01)])
+}
+
+test "a check by hand is met only by a tick for that very wording" {
+  facts = Facts { dispute: march_dispute(), history: [], confirmed: ["The name matches"] }
+  expect examine(Item(:by_hand, :helpful, wording: "The name matches"), facts).is_met
+  expect not examine(Item(:by_hand, :helpful, wording: "The address matches"), facts).is_met
+}
+
+test "viewing outside the period changes no finding" (item: Item, history: List<Event>) {
+  inside = history + [signed_up("01-10"), watched("03-15", 20)]
+  outside = ["01-20", "03-09", "04-10"].map(on => watched(on, 600))
+  dispute = march_dispute()
+  expect examine(item, Facts { dispute, history: inside + outside })
+    == examine(item, Facts { dispute, history: inside })
+}
