@@ -1,0 +1,83 @@
+// Whether a dispute is worth contesting.
+import json { Json }
+import time { Date }
+import ./checklist { Item }
+import ./checks { Facts }
+import ./evidence { Evidence }
+import ./money { Amount, Usd }
+import ./odds { Percent, Tally }
+import ./history
+
+pub type FeeAmount = Usd where 0 <= it <= 999_999.99, "Enter a fee from 0 to 999,999.99."
+
+// What it costs to contest a dispute. Some processors give the fee back after a win in full.
+pub data Fee { amount: FeeAmount = 15, is_returned_on_win: Bool = true }
+
+// The first of these that applies is the reason for the advice.
+pub type Reason = charged_after_cancelling | too_late | unanswered | not_worth_fee | worth_fee
+
+pub data Advice { evidence: Evidence, fee: Fee, chance: Percent, gain: Usd, reason: Reason }
+pub Advice is Json
+
+pub fn Advice.says_fight(self) -> Bool { @reason == :worth_fee }
+
+// `tallies` has the outcomes so far for this complaint, with one tally for each strength.
+pub fn advise(
+  facts: Facts,
+  checklist: [Item],
+  fee: Fee,
+  tallies: [Tally; 4],
+  today: Date,
+) -> Advice {
+  spec dispute = facts.dispute
+  spec is_barred = history.was_charged_after_cancelling(facts.history, dispute)
+  claim if is_barred { not result.says_fight() }
+  claim evidence.offers_no_outside_viewing(result.evidence, dispute)
+
+  // The advice is to fight just when that's allowed, has an answer behind it, and pays on average.
+  spec fee_risk = if fee.is_returned_on_win { 100 - result.chance } else { 100 }
+  spec pays = result.chance * dispute.amount.units - fee_risk * fee.amount.units >= 100
+  spec is_answered = result.evidence.strength != :lacking
+  claim result.says_fight()
+    == (not is_barred and today <= dispute.respond_by and is_answered and pays)
+
+  // Nobody is sent into a fight that would leave them no better off even if they won it.
+  claim if result.says_fight() { fee.is_returned_on_win or dispute.amount > fee.amount }
+
+  found = evidence.gather(checklist, facts)
+  chance = odds.chance(found.strength, tallies[Int(found.strength)])
+  gain = expected_gain(facts.dispute.amount, fee, chance)
+  is_late = today > facts.dispute.respond_by
+  reason =
+    reason_for(found.cancelled_since is not none, is_late, found.strength == :lacking, gain > 0)
+  Advice { evidence: found, fee, chance, gain, reason }
+}
+
+table reason_for(was_cancelled: Bool, is_late: Bool, is_lacking: Bool, pays: Bool) -> Reason {
+  true | _    | _    | _     => :charged_after_cancelling
+  _    | true | _    | _     => :too_late
+  _    | _    | true | _     => :unanswered
+  _    | _    | _    | false => :not_worth_fee
+  _    | _    | _    | true  => :worth_fee
+}
+
+// How much better off a fight leaves the business than accepting does, on average. It's rounded
+// down to a cent.
+fn expected_gain(amount: Amount, fee: Fee, chance: Percent) -> Usd {
+  fee_risk = if fee.is_returned_on_win { 100 - chance } else { 100 }
+  Usd.units((chance * amount.units - fee_risk * fee.amount.units).floor_div(100))
+}
+
+// What a win in full gains over accepting.
+pub fn gain_if_won(amount: Amount, fee: Fee) -> Usd {
+  if fee.is_returned_on_win { amount } else { amount - fee.amount }
+}
+
+// The lowest chance at which a fight pays, or none if even a sure win wouldn't.
+pub fn chance_needed(amount: Amount, fee: Fee) -> Percent? {
+  for chance in 0..=100 {
+    if expected_gain(amount, fee, chance) > 0 { return chance }
+  }
+
+  none
+}

@@ -1,0 +1,69 @@
+// Everything that a history says in answer to a complaint, and how strong an answer that is.
+import json { Json }
+import time { Date }
+import ./checklist { Item }
+import ./checks { Facts, Finding }
+import ./dispute { Dispute }
+import ./history { Event }
+
+// `estimate` is the percentage of such fights that's expected to be won, until outcomes say more.
+pub table Strength | label: Str | estimate: Int {
+  lacking          | "Lacking"  | 5
+  thin             | "Thin"     | 25
+  fair             | "Fair"     | 50
+  strong           | "Strong"   | 75
+}
+
+pub data Evidence {
+  findings: List<Finding>,
+  refunds: List<Event>,  // Those of the disputed charge, whatever the checklist asks for.
+  cancelled_since: Date?,
+  strength: Strength,
+}
+
+pub Evidence is Json
+
+pub spec fn offers_no_outside_viewing(evidence: Evidence, dispute: Dispute) -> Bool {
+  history.has_no_outside_viewing(evidence.refunds, dispute) and every finding in evidence.findings {
+    history.has_no_outside_viewing(finding.exhibits, dispute)
+  }
+}
+
+pub fn gather(checklist: [Item], facts: Facts) -> Evidence {
+  claim offers_no_outside_viewing(result, facts.dispute)
+  claim (result.cancelled_since is not none)
+    == history.was_charged_after_cancelling(facts.history, facts.dispute)
+  claim result.findings.map(finding => finding.item) == checklist
+
+  dispute = facts.dispute
+  findings = checklist.map(item => checks.examine(item, facts))
+  refunds = facts.history.filter(event => event.refund_of(dispute.charge) > 0)
+
+  // A refund in full answers any complaint, since accepting would pay the customer twice.
+  is_repaid = refunds.sum(event => event.refund_of(dispute.charge)) >= dispute.amount
+  Evidence {
+    findings,
+    refunds,
+    cancelled_since: history.cancelled_since(facts.history, dispute),
+    strength: if is_repaid { :strong } else { weigh(findings) },
+  }
+}
+
+pub fn points_met(findings: [Finding]) -> Int {
+  findings.sum(finding => if finding.is_met { finding.item.weight.points } else { 0 })
+}
+
+pub fn points_possible(findings: [Finding]) -> Int {
+  findings.sum(finding => finding.item.weight.points)
+}
+
+pub fn missing_essential(findings: [Finding]) -> Item? {
+  findings.first_where(finding => finding.item.weight == :essential and not finding.is_met)?.item
+}
+
+// Evidence is strong with 80% of the checklist's points, and fair with 60%.
+fn weigh(findings: [Finding]) -> Strength {
+  (met, possible) = (points_met(findings), points_possible(findings))
+  if met == 0 or missing_essential(findings) is not none { return :lacking }
+  if met * 10 >= possible * 8 { :strong } else if met * 10 >= possible * 6 { :fair } else { :thin }
+}
