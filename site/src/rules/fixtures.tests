@@ -1,9 +1,13 @@
 // Small builders for the tests. Their days are in 2026, and are written as "03-10".
 import time { Date }
+import ./advice { Fee }
+import ./case { Case, Context, Outcome }
+import ./checklist
 import ./days { Period }
 import ./dispute { Complaint, Dispute }
 import ./history { Event, Minutes }
-import ./money { Amount }
+import ./money { Amount, Usd }
+import ./odds { Tally }
 
 pub fn day(month_and_day: Str) -> Date {
   Date.parse("2026-{month_and_day}") else panic("that isn't a day")
@@ -45,4 +49,24 @@ pub fn refunded(on: Str, charge: Str, amount: Amount) -> Event {
 
 pub fn watched(on: Str, minutes: Minutes, device: Str = "TV", title: Str = "Tides") -> Event {
   Event { day: day(on), kind: :watched(title, minutes, device) }
+}
+
+// On April 20, with strong evidence against the complaint of having cancelled.
+pub fn april_context() -> Context {
+  Context {
+    history: [signed_up("01-10"), reminded("03-03"), watched("03-09", 45), watched("03-12", 90)],
+    disputed_charges: [],
+    checklist: checklist.standard(:cancelled),
+    fee: Fee {},
+    tallies: [Tally {}; 4],
+    today: day("04-20"),
+  }
+}
+
+pub fn outcome(recovered: Usd) -> Outcome { Outcome { day: day("05-20"), recovered } }
+
+pub fn contested(dispute: Dispute = march_dispute(), context: Context = april_context()) -> Case {
+  var fought = Case(dispute)
+  expect fought.decide(:fight, context)
+  fought
 }

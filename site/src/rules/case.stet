@@ -1,0 +1,130 @@
+// A dispute and what has been done about it.
+import json { Json }
+import time { Date }
+import ./advice { Advice, Fee }
+import ./checklist { Item }
+import ./checks { Facts }
+import ./dispute { Dispute }
+import ./evidence
+import ./history { Event }
+import ./money { Usd }
+import ./odds { Tally }
+
+pub type Choice = fight | accept
+
+// A decision keeps the evidence and the fee of its day, so later edits don't rewrite a statement.
+pub data Decision { day: Date, advice: Advice }
+
+// The bank may give back all of the money, some of it or none.
+pub data Outcome { day: Date, recovered: Usd }
+
+pub type Stage = open | accepted(Decision) | contested(Decision) | settled(Decision, Outcome)
+
+// What a case is judged by, apart from the case itself.
+pub data Context {
+  history: List<Event>,
+  disputed_charges: List<Text>,
+  checklist: List<Item>,
+  fee: Fee,
+  tallies: [Tally; 4],
+  today: Date,
+}
+
+pub type Case {
+  pub readonly dispute: Dispute,
+  pub readonly stage: Stage = :open,
+  pub readonly confirmed: List<Text> = [],
+}
+  claim if @stage.decision() is some(made) {
+    evidence.offers_no_outside_viewing(made.advice.evidence, @dispute)
+  }
+  claim if @stage is :settled(_, outcome) { 0 <= outcome.recovered <= @dispute.amount }
+  claim every method { @dispute == old @dispute }
+
+pub Case is Json
+
+pub fn Stage.decision(self) -> Decision? {
+  match self {
+    :open => none
+    :accepted(made) | :contested(made) | :settled(made, _) => made
+  }
+}
+
+// The decision, if it was to fight.
+pub fn Stage.filing(self) -> Decision? {
+  match self {
+    :open | :accepted(_) => none
+    :contested(made) | :settled(made, _) => made
+  }
+}
+
+pub fn Case.new(dispute: Dispute) -> Case { Case { dispute } }
+
+pub fn Case.facts(self, context: Context) -> Facts {
+  Facts {
+    dispute: @dispute,
+    history: context.history,
+    disputed_charges: context.disputed_charges,
+    confirmed: @confirmed,
+  }
+}
+
+pub fn Case.advice(self, context: Context) -> Advice {
+  claim evidence.offers_no_outside_viewing(result.evidence, @dispute)
+  claim if history.was_charged_after_cancelling(context.history, @dispute) {
+    not result.says_fight()
+  }
+
+  advice.advise(@facts(context), context.checklist, context.fee, context.tallies, context.today)
+}
+
+// The clerk may go against the advice, but can't fight once the bank has stopped listening. This
+// and the methods below return false if they change nothing.
+pub fn Case.decide(edit self, choice: Choice, context: Context) -> Bool {
+  spec is_in_time = choice == :accept or context.today <= old @dispute.respond_by
+  claim result == (old @stage is :open and is_in_time)
+  claim if not result { identical(self, old self) }
+  claim if result {
+    if choice == :fight { @stage is :contested(_) } else { @stage is :accepted(_) }
+  }
+
+  if @stage is not :open { return false }
+  if choice == :fight and context.today > @dispute.respond_by { return false }
+  made = Decision { day: context.today, advice: @advice(context) }
+  @stage = if choice == :fight { :contested(made) } else { :accepted(made) }
+  true
+}
+
+pub fn Case.settle(edit self, outcome: Outcome) -> Bool {
+  claim result == (old @stage is :contested(_) and 0 <= outcome.recovered <= @dispute.amount)
+  claim if result {
+    @stage is :settled(made, kept) and kept == outcome and old @stage == :contested(made)
+  }
+
+  claim if not result { identical(self, old self) }
+
+  :contested(made) = @stage else return false
+  if not (0 <= outcome.recovered <= @dispute.amount) { return false }
+  @stage = :settled(made, outcome)
+  true
+}
+
+// Takes back the last step, unless the case has moved on from the stage that the clerk saw.
+pub fn Case.step_back(edit self, seen: Stage) -> Bool {
+  if @stage != seen { return false }
+  @stage = match seen {
+    :open => return false
+    :accepted(_) | :contested(_) => :open
+    :settled(made, _) => :contested(made)
+  }
+
+  true
+}
+
+// Ticks or unticks an item that's checked by hand.
+pub fn Case.confirm(edit self, wording: Str, is_so: Bool) -> Bool {
+  if @stage is not :open { return false }
+  @confirmed.retain(other => other != wording)
+  if is_so { @confirmed.push(wording) }
+  true
+}

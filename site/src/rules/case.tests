@@ -1,0 +1,30 @@
+import ./fixtures { april_context, contested, day, march_dispute, outcome }
+
+test "a case is decided once, and settled once" {
+  var case = contested()
+  expect not case.decide(:accept, april_context())
+  expect not case.settle(outcome(20.01)) and not case.settle(outcome(-0.01))
+  expect case.settle(outcome(20)) and not case.settle(outcome(0))
+}
+
+test "a late case can be accepted, but not fought" {
+  var case = Case(march_dispute())
+  late = Context { ..april_context(), today: day("04-26") }
+  expect not case.decide(:fight, late) and case.decide(:accept, late)
+  expect not case.settle(outcome(20))
+}
+
+test "stepping back undoes one step, and only the one that was seen" {
+  var case = contested()
+  filed = copy case.stage
+  expect case.settle(outcome(5)) and not case.step_back(filed)
+  expect case.step_back(copy case.stage) and case.stage == filed
+  expect case.step_back(filed) and case.stage is :open
+  expect not case.step_back(:open)
+}
+
+test "a saved case reads back, unless it has been made to cite outside viewing" {
+  saved = json.encode(contested())
+  expect json.try_decode<Case>(saved) == contested()
+  expect json.try_decode<Case>(saved.replace("2026-03-12", "2026-03-09")) is none
+}

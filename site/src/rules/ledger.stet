@@ -1,0 +1,65 @@
+// Where the disputed money stands, and how past fights have gone.
+import ./case { Case }
+import ./dispute { Complaint }
+import ./money { Usd }
+import ./odds { Percent, Tally }
+
+pub table Status | label: Str {
+  open           | "Open"
+  accepted       | "Accepted"
+  contested      | "Contested"
+  won            | "Won"
+  lost           | "Lost"
+}
+
+// How much of a case's money has this status. Only a win in part is split between two.
+pub fn share(case: Case, status: Status) -> Usd {
+  claim result >= 0
+
+  amount = case.dispute.amount
+  match (case.stage, status) {
+    (:open, :open) | (:accepted(_), :accepted) | (:contested(_), :contested) => amount
+    (:settled(_, outcome), :won) => outcome.recovered
+    (:settled(_, outcome), :lost) => amount - outcome.recovered
+    else => 0
+  }
+}
+
+pub fn total(cases: [Case], status: Status) -> Usd { cases.sum(case => share(case, status)) }
+
+pub fn disputed(cases: [Case]) -> Usd { cases.sum(case => case.dispute.amount) }
+
+pub proof fn every_cent_has_one_status(cases: [Case]) {
+  claim disputed(cases)
+    == total(cases, :open)
+      + total(cases, :accepted)
+      + total(cases, :contested)
+      + total(cases, :won)
+      + total(cases, :lost)
+}
+
+// The fee that a case has cost so far.
+pub fn fee_paid(case: Case) -> Usd {
+  filing = case.stage.filing() else return 0
+  fee = filing.advice.fee
+  if fee.is_returned_on_win and share(case, :won) == case.dispute.amount { 0 } else { fee.amount }
+}
+
+// What the fights that are over have brought in, less their fees.
+pub fn net_gain(cases: [Case]) -> Usd {
+  cases.filter(case => case.stage is :settled(_, _)).sum(case => share(case, :won) - fee_paid(case))
+}
+
+// The outcomes of the fights over one complaint, by the strength of the evidence that was filed.
+pub fn tallies(cases: [Case], complaint: Complaint) -> [Tally; 4] {
+  var found = [Tally {}; 4]
+  for case in cases {
+    if case.dispute.complaint != complaint { continue }
+    :settled(filing, outcome) = case.stage else continue
+    at = Int(filing.advice.evidence.strength)
+    score = outcome.recovered.units * 100 / case.dispute.amount.units
+    found[at] = Tally { fights: found[at].fights + 1, score: found[at].score + score }
+  }
+
+  found
+}

@@ -1,0 +1,43 @@
+import ./advice { Fee }
+import ./case { Context }
+import ./fixtures { april_context, contested, march_dispute, outcome }
+import ./money { Amount }
+
+fn settled(
+  amount: Amount,
+  recovered: Usd,
+  complaint: Complaint = :cancelled,
+  context: Context = april_context(),
+) -> Case {
+  var case = contested(march_dispute(complaint, amount), context)
+  expect case.settle(outcome(recovered))
+  case
+}
+
+test "each status gets its own money, and a win in part is split" {
+  var accepted = Case(march_dispute(amount: 2))
+  expect accepted.decide(:accept, april_context())
+  cases = [
+    Case(march_dispute(amount: 1)), accepted, contested(march_dispute(amount: 4)),
+    settled(8, 8), settled(16, 0), settled(32, 0.01),
+  ]
+  expect Status.all.map(status => total(cases, status)) == [1, 2, 4, 8.01, 47.99]
+  expect disputed(cases) == 63
+  expect cases.map(fee_paid) == [0, 0, 15, 0, 15, 15]
+  expect net_gain(cases) == -21.99
+}
+
+test "a fee that's never returned is paid after a win too" {
+  kept = Context { ..april_context(), fee: Fee { amount: 6, is_returned_on_win: false } }
+  expect net_gain([settled(20, 20, context: kept)]) == 14
+}
+
+test "outcomes are tallied by complaint and by strength" {
+  no_history = Context { ..april_context(), history: [] }
+  cases = [
+    settled(20, 20), settled(20, 5), settled(20, 0, context: no_history),
+    settled(20, 20, complaint: :duplicate), contested(),
+  ]
+  expect tallies(cases, :cancelled)
+    == [Tally { fights: 1, score: 0 }, Tally {}, Tally {}, Tally { fights: 2, score: 125 }]
+}
