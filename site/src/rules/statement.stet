@@ -1,0 +1,120 @@
+// The dated evidence statement that goes to the bank.
+import time { Date }
+import ./case { Case }
+import ./days { long }
+import ./dispute { Dispute }
+import ./evidence { Evidence }
+import ./history { Event }
+import ./money { dollars }
+import ./wording
+
+// `cites` has the numbers of the records that back the point, which count from 1.
+pub data Point { text: Text, cites: List<Int> }
+
+pub data Statement { day: Date, dispute: Dispute, points: List<Point>, records: List<Event> }
+
+// Only a case that was contested has a statement, and it's made from the evidence as it was filed.
+pub fn of(case: Case) -> Statement? {
+  claim (result is none) == (case.stage is :open | :accepted(_))
+  claim if result is some(made) { history.has_no_outside_viewing(made.records, case.dispute) }
+
+  filing = try case.stage.filing()
+  (dispute, found) = (case.dispute, filing.advice.evidence)
+  records = records_cited(found, dispute)
+  Statement { day: filing.day, dispute, points: points(found, dispute, records), records }
+}
+
+fn records_cited(found: Evidence, dispute: Dispute) -> List<Event> {
+  proved require evidence.offers_no_outside_viewing(found, dispute)
+  claim history.has_no_outside_viewing(result, dispute)
+
+  var records = copy found.refunds
+  for finding in found.findings {
+    if not finding.is_met { continue }
+    for exhibit in finding.exhibits {
+      if not records.has(exhibit) { records.push(exhibit) }
+    }
+  }
+
+  records.sorted_by(record => record.day)
+}
+
+fn points(found: Evidence, dispute: Dispute, records: [Event]) -> List<Point> {
+  met = found.findings.filter(finding => finding.is_met)
+  var made = met.map(finding => {
+    Point { text: wording.finding(finding, dispute), cites: numbers(finding.exhibits, records) }
+  })
+
+  // The bank is always told of a refund, and of a cancellation that came before the charge.
+  if not found.refunds.is_empty() and met.all(finding => finding.item.check != :refunded) {
+    text = "We have already refunded {wording.refunded(found.refunds, dispute)} of this charge."
+    made.push(Point { text, cites: numbers(found.refunds, records) })
+  }
+
+  if found.cancelled_since is some(day) {
+    made.push(Point {
+      text: "Our records show a cancellation that took effect on {long(day)}.",
+      cites: [],
+    })
+  }
+
+  made
+}
+
+fn numbers(exhibits: [Event], records: [Event]) -> List<Int> {
+  exhibits.filter_map(exhibit => records.find(exhibit)).map(at => at + 1).sorted()
+}
+
+// As in "Records 1, 4–6", and none if the point cites nothing.
+pub fn Point.citation(self) -> Text? {
+  var runs = List<(Int, Int)>()
+  for number in @cites {
+    if edit runs.last() is some(run) and run.1 == number - 1 {
+      run.1 = number
+    } else {
+      runs.push((number, number))
+    }
+  }
+
+  if runs.is_empty() { return none }
+  listed = runs.map(((first, last)) => if first == last { "{first}" } else { "{first}–{last}" })
+  "{if @cites.size == 1 { "Record" } else { "Records" }} {listed.join(", ")}"
+}
+
+pub fn Statement.particulars(self) -> List<(Text, Text)> {
+  [
+    ("Customer", "{@dispute.customer}, account {@dispute.account}"),
+    ("Charge", "{@dispute.charge}, made on {long(@dispute.charged_on)}"),
+    ("Amount disputed", dollars(@dispute.amount)),
+    ("Billing period", @dispute.period.text()),
+    ("Complaint", @dispute.complaint.label),
+  ]
+}
+
+pub fn Statement.opening(self) -> Str {
+  if @points.is_empty() {
+    "We contest this dispute, and have no records to offer."
+  } else {
+    "We contest this dispute, and ask that the amount be returned."
+  }
+}
+
+// The statement as plain text, to paste into a processor's form.
+pub fn Statement.text(self, merchant: Str) -> Text {
+  var lines: List<Text> = ["Evidence statement for dispute {@dispute.id}"]
+  if not merchant.is_blank() { lines.push("From: {merchant}") }
+  lines.push("Date: {long(@day)}")
+  for (name, value) in @particulars() { lines.push("{name}: {value}") }
+
+  lines.push("\n{@opening()}\n")
+  for at, point in @points {
+    lines.push("{at + 1}. {point.text}{point.citation().map(cited => " [{cited}]") else ""}")
+  }
+
+  if not @records.is_empty() { lines.push("\nRecords") }
+  for at, record in @records {
+    lines.push("[{at + 1}] {long(record.day)}: {wording.event(record)}")
+  }
+
+  "{lines.join("\n")}\n"
+}
