@@ -17,6 +17,11 @@ pub fn Period.text(self) -> Text {
   "{start} to {long(@last)}"
 }
 
+// The day that's `count` days on, or the end of the calendar if that comes first.
+pub fn later(day: Date, count: Int) -> Date {
+  Date.from_day_number((day.day_number() + count).clamp(-719_528, 2_932_896))
+}
+
 pub fn month(day: Date) -> Str { time.month_names[day.month - 1].first_bytes(3) }
 
 // Writes a day as in "Mar 4".

@@ -27,6 +27,7 @@ pub data Dispute {
   period: Period,  // The billing period that the charge paid for.
   opened_on: Date,
   respond_by: Date,  // The last day on which the bank takes evidence.
+  is_sample: Bool = false,
 }
 
 pub Dispute is Json
