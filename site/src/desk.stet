@@ -1,0 +1,85 @@
+// The page's state, which is kept in the browser. Every change to it goes through this file.
+import json { Json }
+import locale
+import storage
+import time { Date }
+import ./rules/advice { Advice }
+import ./rules/case { Case, Context }
+import ./rules/dispute { Complaint, Dispute }
+import ./rules/history { Event }
+import ./rules/ledger
+import ./rules/policy { Policy }
+import ./rules/sample
+
+data Account { history: List<Event> = [] }
+Account is Json
+
+// Dozens of disputes a day would fill a slot within weeks, so each has a record of its own.
+live saved_cases = storage.records<Case>("cases")
+live saved_accounts = storage.records<Account>("accounts")
+live saved_policy = storage.slot("policy", Policy {})
+live has_visited = storage.slot("has-visited", false)
+
+pub var today = local_day()
+pub live is_loading = @saved_cases.is_loading or @saved_accounts.is_loading
+pub live cases = @saved_cases.all.values()
+pub live policy = @saved_policy.value
+
+pub live tallies =
+  Map.of(Complaint.all, complaint => (complaint, ledger.tallies(@cases, complaint)))
+
+live disputed_charges = charges_by_account(@cases)
+
+fn local_day() -> Date { locale.local_date(Clock.now()) else time.date(Clock.now()) }
+
+// A tab may be left open overnight, while deadlines pass.
+task follow_the_date {
+  loop {
+    await sleep(30s)
+    @today = local_day()
+  }
+}
+
+task welcome {
+  run while not @is_loading
+
+  if @has_visited.value { return }
+  if @cases.is_empty() { load_sample() }
+  @has_visited.set(true)
+}
+
+fn charges_by_account(all: [Case]) -> Map<Text, List<Text>> {
+  var charges = Map<Text, List<Text>>()
+  for case in all {
+    charges.get_or_insert(case.dispute.account, []).push(case.dispute.charge)
+  }
+
+  charges
+}
+
+pub fn find(id: Str) -> Case? { @saved_cases.all.get(id) }
+
+pub fn history_of(account: Str) -> List<Event> { @saved_accounts.all.get(account)?.history else [] }
+
+fn context_for(dispute: Dispute) -> Context {
+  Context {
+    history: history_of(dispute.account),
+    disputed_charges: @disputed_charges.get(dispute.account) else [],
+    checklist: @policy.checklist(dispute.complaint),
+    fee: @policy.fee,
+    tallies: @tallies[dispute.complaint],
+    today: @today,
+  }
+}
+
+// For a case that has been decided, this is the advice as it stood on that day.
+pub fn advice_on(case: Case) -> Advice {
+  case.stage.decision()?.advice else case.advice(context_for(case.dispute))
+}
+
+pub fn load_sample() {
+  for (case, history) in sample.desk(@today) {
+    @saved_accounts.set(case.dispute.account, Account { history })
+    @saved_cases.set(case.dispute.id, case)
+  }
+}

@@ -1,0 +1,32 @@
+// The small labels that several screens share.
+import ../desk
+import ../rules/case { Case }
+import ../rules/piles
+
+pub fn link_to(case: Case) -> Href {
+  "/?pile={piles.pile_of(case).name}&dispute={case.dispute.id}"
+}
+
+// What has become of a case, and the name of its color.
+pub fn standing(case: Case) -> (Str, Literal) {
+  match case.stage {
+    :open => ("Open", "open")
+    :accepted(_) => ("Accepted", "accepted")
+    :contested(_) => ("Contested", "contested")
+    :settled(_, outcome) if outcome.recovered == 0 => ("Lost", "lost")
+    :settled(_, outcome) if outcome.recovered < case.dispute.amount => ("Won in part", "won")
+    :settled(_, _) => ("Won", "won")
+  }
+}
+
+// An open case shows its advice, and any other shows where it stands.
+pub view Tag(case: Case) {
+  if case.stage is not :open {
+    (label, tone) = standing(case)
+    <span class="badge tag" data-status={tone}>{label}</span>
+  } else if desk.advice_on(case).says_fight() {
+    <span class="badge tag" data-status="fight">"Fight"</span>
+  } else {
+    <span class="badge tag" data-status="accepted">"Accept"</span>
+  }
+}

@@ -1,0 +1,36 @@
+.queue {
+  display: grid;
+  grid-template-columns: 21rem minmax(0, 1fr);
+  gap: 1.25rem 1.5rem;
+  align-content: start;
+  align-items: start;
+  width: 100%;
+  max-width: 100rem;
+  margin-inline: auto;
+  padding: 1rem 1.5rem 2rem;
+}
+
+.totals { grid-column: 1 / -1; }
+.pile { position: sticky; top: calc(var(--look-bars) + 1rem); }
+.pile small { color: var(--muted-foreground); }
+.rows { margin: 0; padding: 0; }
+#cases { max-height: calc(100dvh - var(--look-bars) - 5rem); margin: 0; padding: 0.5rem 0; overflow-y: auto; list-style: none; }
+#cases li { margin: 0; }
+
+.case-row {
+  display: grid;
+  grid-template-columns: minmax(0, 1fr) auto;
+  gap: 0.2rem 0.5rem;
+  align-items: center;
+  padding: 0.6rem 0.7rem;
+  border-radius: var(--radius);
+  color: inherit;
+  text-decoration: none;
+  outline-offset: -2px;
+}
+
+.case-row > :nth-child(odd) { overflow: hidden; white-space: nowrap; text-overflow: ellipsis; }
+.case-row > :global(:nth-child(even)) { justify-self: end; }
+.case-row:hover { background: var(--secondary); }
+.case-row[aria-current] { background: var(--selected); }
+.amount { font-variant-numeric: tabular-nums; }

@@ -1,0 +1,64 @@
+// The main screen, with the cases down one side and the chosen one beside them.
+import router
+import time
+import widgets/tabs
+import ../desk
+import ../rules/case { Case }
+import ../rules/days
+import ../rules/money { dollars }
+import ../rules/piles { Pile }
+import ./labels { Tag }
+import ./money_bar { MoneyBar }
+
+pub view Queue(pile: Pile, chosen: Str) {
+  live listed = piles.list(desk.cases, pile)
+  live shown = if chosen.is_empty() { @listed.first() } else { desk.find(chosen) }
+
+  <title>"Queue · Fight or Accept"</title>
+  <main class="queue" class.has-choice={not chosen.is_empty()}>
+    <div class="totals"><MoneyBar/></div>
+    <section class="pile" aria-label="Disputes">
+      <tabs.Tabs
+        id="piles"
+        aria-label="Piles"
+        items={Pile.all}
+        selected={pile}
+        on.select={router.push("/?pile={value.name}")}
+      >
+        view label(tab) {
+          "{tab.label} " <small>"{desk.cases.count(case => piles.pile_of(case) == tab)}"</small>
+        }
+      </tabs.Tabs>
+      <tabs.Panel id="piles" class="rows">
+        if @listed.is_empty() { <p class="empty">{pile.when_empty}</p> }
+        <ul id="cases">
+          for case in @listed key case.dispute.id row_height 66 {
+            <li><Row case={case} is_shown={@shown?.dispute.id == case.dispute.id}/></li>
+          }
+        </ul>
+      </tabs.Panel>
+    </section>
+  </main>
+}
+
+view Row(case: Case, is_shown: Bool) {
+  dispute = case.dispute
+  is_urgent = case.stage is :open and time.days_between(desk.today, dispute.respond_by) <= 2
+
+  <a class="case-row" href={labels.link_to(case)} aria-current={if is_shown { "true" }}>
+    <strong>{dispute.customer}</strong>
+    <span class="amount">{dollars(dispute.amount)}</span>
+    <small>
+      "{dispute.complaint.label} · " <span class="when" class.danger={is_urgent}>{when(case)}</span>
+    </small>
+    <Tag case={case}/>
+  </a>
+}
+
+fn when(case: Case) -> Text {
+  match case.stage {
+    :open => piles.time_left(case.dispute.respond_by, desk.today)
+    :accepted(made) | :contested(made) => days.short(made.day)
+    :settled(_, outcome) => days.short(outcome.day)
+  }
+}
