@@ -20,3 +20,10 @@ body { background: var(--paper); }
 
 .tag { color: color-mix(in srgb, var(--tone) 80%, var(--foreground)); background: color-mix(in srgb, var(--tone) 14%, transparent); }
 .tag[data-status="fight"] { color: var(--primary-foreground); background: var(--primary); }
+
+/* The heading of one part of a screen, with a note or a button at its end. */
+.part-heading { display: flex; gap: 0.75rem; align-items: center; min-height: 2.25rem; border-bottom: 1px solid var(--border); }
+.part-heading h2 { margin: 0 auto 0 0; font: 700 1.1rem var(--font-heading); }
+.part-heading p { margin: 0; font-size: 0.85rem; color: var(--muted-foreground); }
+.shell > header { padding-inline: max(1.5rem, 50% - 48.5rem); }
+.shell > header > .brand { margin-inline-start: 0; }

@@ -35,7 +35,7 @@ fn local_day() -> Date { locale.local_date(Clock.now()) else time.date(Clock.now
 // A tab may be left open overnight, while deadlines pass.
 task follow_the_date {
   loop {
-    await sleep(30s)
+    await sleep(5m)
     @today = local_day()
   }
 }
@@ -82,4 +82,16 @@ pub fn load_sample() {
     @saved_accounts.set(case.dispute.account, Account { history })
     @saved_cases.set(case.dispute.id, case)
   }
+}
+
+// Returns whether the case took the change.
+fn change_case(id: Str, change: fn(edit Case) -> Bool) -> Bool {
+  var case = find(id) else return false
+  if not change(edit case) { return false }
+  @saved_cases.set(id, case)
+  true
+}
+
+pub fn confirm(id: Str, wording: Str, is_so: Bool) {
+  _ = change_case(id, (edit case) => case.confirm(wording, is_so))
 }

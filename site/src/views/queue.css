@@ -34,3 +34,15 @@
 .case-row:hover { background: var(--secondary); }
 .case-row[aria-current] { background: var(--selected); }
 .amount { font-variant-numeric: tabular-nums; }
+.back { display: none; }
+
+/* A narrow screen has either the list or one case. */
+@media (max-width: 56rem) {
+  .queue { grid-template-columns: minmax(0, 1fr); padding: 1rem 0.75rem 2rem; }
+  .pile { position: static; }
+  #cases { max-height: none; }
+  .case-row[aria-current] { background: none; }
+  .back { display: inline-flex; gap: 0.4rem; align-items: center; margin-bottom: 0.75rem; }
+  .has-choice .pile, .has-choice .totals, .queue:not(.has-choice) .chosen:has(.back + :global(article)) { display: none; }
+  .queue:not(.has-choice) .back { display: none; }
+}

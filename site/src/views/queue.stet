@@ -1,4 +1,5 @@
 // The main screen, with the cases down one side and the chosen one beside them.
+import icons { Icon }
 import router
 import time
 import widgets/tabs
@@ -7,6 +8,7 @@ import ../rules/case { Case }
 import ../rules/days
 import ../rules/money { dollars }
 import ../rules/piles { Pile }
+import ./case_file { CaseFile }
 import ./labels { Tag }
 import ./money_bar { MoneyBar }
 
@@ -38,6 +40,16 @@ pub view Queue(pile: Pile, chosen: Str) {
         </ul>
       </tabs.Panel>
     </section>
+    <div class="chosen">
+      <a class="back" href="/?pile={pile.name}">
+        <Icon name={icons.arrow_left}/>"Back to the list"
+      </a>
+      if @shown is some(case) {
+        <CaseFile case={case} key={case.dispute.id}/>
+      } else if not chosen.is_empty() {
+        <p class="empty">"There's no dispute {chosen} on this desk."</p>
+      }
+    </div>
   </main>
 }
 

@@ -1,0 +1,50 @@
+// The reason for a piece of advice, in words.
+import ./advice { Advice }
+import ./days { long }
+import ./dispute { Dispute }
+import ./evidence
+import ./history { Event }
+import ./money { dollars }
+import ./wording
+
+pub fn why(given: Advice, dispute: Dispute) -> Text {
+  match given.reason {
+    :charged_after_cancelling => {
+      since = given.evidence.cancelled_since else dispute.charged_on
+      "A cancellation took effect on {long(since)}, and this charge came after it."
+    }
+    :too_late => "The bank stopped taking evidence after {long(dispute.respond_by)}."
+    :unanswered => match evidence.missing_essential(given.evidence.findings) {
+      some(item) => "The history fails an essential check: “{item.label()}”."
+      none => "Nothing on the checklist is met, so there's no answer to give."
+    }
+    :not_worth_fee if given.gain == 0 => "On average, a fight would only break even."
+    :not_worth_fee => "It isn't worth the {dollars(given.fee.amount)} fee. On average, a fight loses {dollars(-given.gain)}."
+    :worth_fee => "It's worth the {dollars(given.fee.amount)} fee. On average, a fight gains {dollars(given.gain)}."
+  }
+}
+
+// What else the clerk should know before deciding.
+pub fn caveats(given: Advice, dispute: Dispute, events: [Event]) -> List<Text> {
+  var notes = List<Text>()
+  if events.is_empty() {
+    notes.push("This account has no history yet, so there's nothing to check.")
+  }
+
+  if given.evidence.cancelled_since is some(since)
+      and history.rejoined_on(events, since) is some(day)
+      and day <= dispute.charged_on {
+    notes.push(
+      "The customer signed up again on {long(day)}. If the charge was for that, you may still choose to fight."
+    )
+  }
+
+  if not given.evidence.refunds.is_empty() {
+    refunded = wording.refunded(given.evidence.refunds, dispute)
+    notes.push(
+      "{refunded} of this charge has been refunded already, and accepting may pay that twice."
+    )
+  }
+
+  notes
+}

@@ -1,0 +1,40 @@
+// One dispute, beside its account's history.
+import ../desk
+import ../rules/case { Case }
+import ../rules/days
+import ../rules/dispute { Dispute }
+import ../rules/money { dollars }
+import ./account_history { AccountHistory }
+import ./findings { Findings }
+import ./verdict { Verdict }
+
+pub view CaseFile(case: Case) {
+  live advice = desk.advice_on(case)
+  live history = desk.history_of(case.dispute.account)
+
+  <article class="case-file" aria-label="Dispute {case.dispute.id}">
+    <Heading dispute={case.dispute}/>
+    <Verdict case={case} advice={@advice} history={@history}/>
+    <div class="sides">
+      <Findings case={case} evidence={@advice.evidence}/>
+      <AccountHistory dispute={case.dispute} history={@history}/>
+    </div>
+  </article>
+}
+
+view Heading(dispute: Dispute) {
+  <header>
+    <div>
+      <h1>{dispute.customer}</h1>
+      <p class="complaint">"“{dispute.complaint.words}”"</p>
+    </div>
+    <p class="amount">{dollars(dispute.amount)}</p>
+    <dl class="particulars">
+      <div><dt>"Dispute"</dt><dd>{dispute.id}</dd></div>
+      <div><dt>"Account"</dt><dd>{dispute.account}</dd></div>
+      <div><dt>"Charged"</dt><dd>{days.long(dispute.charged_on)}</dd></div>
+      <div><dt>"For"</dt><dd>{dispute.period.text()}</dd></div>
+      <div><dt>"Respond by"</dt><dd>{days.long(dispute.respond_by)}</dd></div>
+    </dl>
+  </header>
+}

@@ -1,0 +1,57 @@
+import test_tabs { css, open_tab }
+import ../pages { open_case }
+
+with test_tabs
+
+test "the first case is shown, with the sums behind its advice" {
+  tab = open_tab("/")
+  expect tab.texts(css("h1")) == ["Marisol Vega"]
+  expect tab.texts(css(".particulars dd"))
+    == ["DP-4809", "AC-20417", "Jan 14, 2027", "Jan 14 to Feb 13, 2027", "Mar 2, 2027"]
+
+  // Two wins and a loss move 75% to 71%, and 71% of $22.99 less 29% of $15 is $11.97.
+  expect tab.texts(css(".reason p"))
+    == ["It's worth the $15.00 fee. On average, a fight gains $11.97."]
+  expect tab.texts(css(".odds p > *"))
+    == ["71% chance", "needs 40% to pay", "Win $22.99", "or lose $15.00 more"]
+  expect tab.attribute(css(".gauge .fill"), "style") == "width: 71%;"
+  expect tab.attribute(css(".gauge .needed"), "style") == "left: 40%;"
+}
+
+test "a charge after a cancellation is to be accepted, even if the customer came back" {
+  tab = open_tab("/")
+  open_case(tab, "Theo Brandt")
+  expect tab.is_visible("Accept this one") and tab.count(css(".caveat")) == 0
+  expect tab.is_visible("A cancellation took effect on Jan 6, 2027, and this charge came after it.")
+  open_case(tab, "Diego Paredes")
+  expect tab.is_visible("Accept this one")
+  expect tab.has_text(css(".caveat"), "signed up again on Jan 15, 2027")
+}
+
+test "viewing that stopped before the period is set apart, and proves nothing" {
+  tab = open_tab("/")
+  expect tab.count(css("details.inside")) == 1
+  open_case(tab, "Priya Raman")
+  expect tab.count(css("details.inside")) == 0 and tab.count(css("details.outside")) == 1
+  expect tab.texts(css(".findings .fatal p")) == ["Nothing was watched in the billing period."]
+  expect tab.texts(css(".score")) == ["Lacking, 1 of 7 points"]
+  expect tab.texts(css(".billing time")) == [
+    "Jan 6, 2027", "Dec 30, 2026", "Dec 6, 2026", "Nov 6, 2026", "Oct 6, 2026", "Sep 6, 2026",
+    "Sep 6, 2026",
+  ]
+}
+
+test "a tick counts for its own case alone, and is kept" {
+  tab = open_tab("/")
+  open_case(tab, "Noor Haddad")
+  expect tab.texts(css(".score")) == ["Fair, 7 of 10 points"]
+  tab.click("The name on the card matches the account")
+  tab.reload()
+  expect tab.texts(css(".score")) == ["Strong, 8 of 10 points"]
+  open_case(tab, "Hana Sato")
+  expect not tab.is_checked("The name on the card matches the account")
+}
+
+test "a link to a dispute that isn't there says so" {
+  expect open_tab("/?dispute=DP-1").is_visible("There's no dispute DP-1 on this desk.")
+}

@@ -1,0 +1,50 @@
+// The advice on a case, with the sums behind it.
+import icons { Icon }
+import ../rules/advice { Advice }
+import ../rules/case { Case }
+import ../rules/explanation
+import ../rules/history { Event }
+import ../rules/money { Amount, dollars }
+
+pub view Verdict(case: Case, advice: Advice, history: [Event]) {
+  <section
+    class="verdict"
+    aria-label="Advice"
+    data-status={if advice.says_fight() { "fight" } else { "accepted" }}
+  >
+    <div class="reason">
+      <h2>
+        if advice.says_fight() { "Fight this one" } else { "Accept this one" }
+      </h2>
+      <p>{explanation.why(advice, case.dispute)}</p>
+    </div>
+    if advice.reason is :worth_fee | :not_worth_fee {
+      <Odds given={advice} amount={case.dispute.amount}/>
+    }
+    for note in explanation.caveats(advice, case.dispute, history) {
+      <p class="caveat"><Icon name={icons.info}/>{note}</p>
+    }
+  </section>
+}
+
+// The chance of winning, against the chance that it takes to cover the fee.
+view Odds(given: Advice, amount: Amount) {
+  needed = advice.chance_needed(amount, given.fee)
+
+  <div class="odds">
+    <p>
+      <strong>"{given.chance}% chance"</strong>
+      <span>
+        if needed is some(percent) { "needs {percent}% to pay" } else { "even a win wouldn't pay" }
+      </span>
+    </p>
+    <div class="gauge" aria-hidden="true">
+      <span class="fill" style.width="{given.chance}%"></span>
+      if needed is some(percent) { <span class="needed" style.left="{percent}%"></span> }
+    </div>
+    <p>
+      <span>"Win {dollars(advice.gain_if_won(amount, given.fee))}"</span>
+      <span>"or lose {dollars(given.fee.amount)} more"</span>
+    </p>
+  </div>
+}
