@@ -1,6 +1,7 @@
 // A desk for chargebacks, which says whether each is worth a fight. The screens are told apart by
 // the query string, so that any host of plain files can serve them.
 import icons { Icon }
+import widgets/tooltips
 import ./desk
 import ./rules/piles { Pile }
 import ./views/queue { Queue }
@@ -15,5 +16,6 @@ view Page(pile: Pile = :open, dispute: Text = "") at "/" {
     } else {
       <Queue pile={pile} chosen={dispute}/>
     }
+    <tooltips.Tooltips/>
   </div>
 }

@@ -3,20 +3,24 @@ import ../desk
 import ../rules/case { Case }
 import ../rules/days
 import ../rules/dispute { Dispute }
+import ../rules/history { Event }
 import ../rules/money { dollars }
 import ./account_history { AccountHistory }
+import ./chart { Chart }
 import ./findings { Findings }
 import ./verdict { Verdict }
 
 pub view CaseFile(case: Case) {
   live advice = desk.advice_on(case)
   live history = desk.history_of(case.dispute.account)
+  var pointed = List<Event>()
 
   <article class="case-file" aria-label="Dispute {case.dispute.id}">
     <Heading dispute={case.dispute}/>
     <Verdict case={case} advice={@advice} history={@history}/>
+    <Chart dispute={case.dispute} history={@history} pointed={@pointed}/>
     <div class="sides">
-      <Findings case={case} evidence={@advice.evidence}/>
+      <Findings case={case} evidence={@advice.evidence} on.point={@pointed = value}/>
       <AccountHistory dispute={case.dispute} history={@history}/>
     </div>
   </article>

@@ -55,3 +55,23 @@ test "a tick counts for its own case alone, and is kept" {
 test "a link to a dispute that isn't there says so" {
   expect open_tab("/?dispute=DP-1").is_visible("There's no dispute DP-1 on this desk.")
 }
+
+test "the drawing puts the period, the charge and the lapse on their days" {
+  tab = open_tab("/")
+  open_case(tab, "Theo Brandt")
+
+  // It has the 101 days from November 26. The lapse begins on day 41, and the charge is on day 45.
+  expect tab.attribute(css(".lapse"), "style") == "left: 40.59%; width: 59.41%;"
+  expect tab.attribute(css(".period"), "style") == "left: 44.55%; width: 55.45%;"
+  expect tab.attribute(css(".marker.disputed"), "style") == "left: 45.05%;"
+  expect tab.count(css(".viewing")) > 0 and tab.count(css(".viewing.proof")) == 0
+}
+
+test "pointing at an item picks out its records in the drawing" {
+  tab = open_tab("/")
+  expect tab.has_text(css("details.inside"), "8 viewings") and tab.count(css(".viewing.proof")) == 8
+  tab.hover(css(".findings strong", text: "Watched in the billing period"))
+  expect tab.count(css(".pointed")) == 8 and tab.count(css(".pointed.proof")) == 8
+  tab.hover(css("h1"))
+  expect tab.count(css(".pointed")) == 0
+}

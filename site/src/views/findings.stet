@@ -4,9 +4,11 @@ import ../desk
 import ../rules/case { Case }
 import ../rules/checks { Finding }
 import ../rules/evidence { Evidence, points_met, points_possible }
+import ../rules/history { Event }
 import ../rules/wording
 
-pub view Findings(case: Case, evidence: Evidence) {
+// `on.point` sends the records behind the item that the pointer is on.
+pub view Findings(case: Case, evidence: Evidence, on.point: List<Event>) {
   findings = evidence.findings
 
   <section class="findings">
@@ -18,15 +20,22 @@ pub view Findings(case: Case, evidence: Evidence) {
     </header>
     if findings.is_empty() { <p class="empty">"This complaint's checklist is empty."</p> }
     <ul>
-      for at, finding in findings key at { <FindingRow case={case} finding={finding}/> }
+      for at, finding in findings key at {
+        <FindingRow
+          case={case}
+          finding={finding}
+          on.pointerenter={on.point(finding.exhibits)}
+          on.pointerleave={on.point([])}
+        />
+      }
     </ul>
   </section>
 }
 
-view FindingRow(case: Case, finding: Finding) {
+view FindingRow(case: Case, finding: Finding, ...li) {
   item = finding.item
 
-  <li class.met={finding.is_met} class.fatal={not finding.is_met and item.weight == :essential}>
+  <li class.met={finding.is_met} class.fatal={not finding.is_met and item.weight == :essential} ...>
     if item.check == :by_hand and case.stage is :open {
       <input
         type="checkbox"

@@ -1,0 +1,77 @@
+// Lays out the weeks around a disputed charge. Every place is a percentage of the drawing's width.
+import time { Date }
+import ./days { Period, later }
+import ./dispute { Dispute }
+import ./history { Event }
+
+pub data Span { left: F64, width: F64 }
+
+// One day's viewing. Its height is a percentage of the busiest day's.
+pub data Bar { key day: Date, minutes: Int, height: Int, is_proof: Bool }
+
+const days_before = 45
+
+// The days that are drawn. They reach the deadline, and any viewing that could be offered.
+pub fn window(dispute: Dispute, events: [Event]) -> Period {
+  start = min(dispute.charged_on, dispute.period.first)
+  viewing = history.admissible(events, dispute).filter(event => event.is_viewing())
+  end = max(max(start, dispute.respond_by), viewing.map(event => event.day).max() else start)
+  Period { first: later(start, -days_before), last: later(end, 3) }
+}
+
+// Where these days fall, or none if they're all outside the window.
+pub fn span(window: Period, of: Period) -> Span? {
+  if not window.overlaps(of) { return none }
+  (first, last) = (max(of.first, window.first), min(of.last, window.last))
+  Span {
+    left: width_of(window, time.days_between(window.first, first)),
+    width: width_of(window, time.days_between(first, last) + 1),
+  }
+}
+
+pub fn middle(window: Period, day: Date) -> F64 {
+  width_of(window, time.days_between(window.first, day)) + width_of(window, 1) / 2.0
+}
+
+pub fn width_of(window: Period, day_count: Int) -> F64 {
+  F64(day_count) * 100.0 / F64(time.days_between(window.first, window.last) + 1)
+}
+
+pub fn bars(window: Period, dispute: Dispute, events: [Event]) -> List<Bar> {
+  claim every bar in result {
+    bar.is_proof == (dispute.period.first <= bar.day <= dispute.period.last)
+  }
+
+  var totals = Map<Date, Int>()
+  for event in events {
+    if event.is_viewing() and window.has(event.day) {
+      totals.get_or_insert(event.day, 0) += event.minutes()
+    }
+  }
+
+  busiest = totals.values().max() else return []
+  totals.map((day, minutes) => {
+    Bar {
+      day,
+      minutes,
+      height: (minutes * 100).ceil_div(busiest),
+      is_proof: dispute.period.has(day),
+    }
+  })
+}
+
+// The stretches from each cancellation's taking effect until the next sign-up.
+pub fn lapses(window: Period, events: [Event]) -> List<Span> {
+  events.filter_map(event => {
+    :cancelled(first) = event.kind else return none
+    last = history.rejoined_on(events, first).map(day => later(day, -1)) else window.last
+    if last < first { none } else { span(window, Period { first, last }) }
+  })
+}
+
+// The first days of the months to label, of which there are at most six.
+pub fn months(window: Period) -> List<Date> {
+  all = window.first.year_month().through(window.last.year_month())
+  starts = all.map(month => month.first_day()).filter(day => window.has(day))
+  starts.chunks(max(1, starts.size.ceil_div(6))).map(chunk => chunk[0])
+}

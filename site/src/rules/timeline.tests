@@ -1,0 +1,34 @@
+import ./fixtures { cancelled, day, march_dispute, period, signed_up, watched }
+
+// A hundred days, so that each is one percent wide.
+fn hundred_days() -> Period { period("02-01", "05-11") }
+
+test "the window runs from 45 days before the charge to just past the deadline" {
+  expect window(march_dispute(), [watched("09-01", 5)]) == period("01-24", "04-28")
+  yearly = Dispute { ..march_dispute(), period: period("03-10", "12-31") }
+  expect window(yearly, [watched("09-01", 5)]) == period("01-24", "09-04")
+}
+
+test "a span covers both of its ends, and is cut off at the window's" {
+  expect span(hundred_days(), period("03-10", "04-09")) == Span { left: 37.0, width: 31.0 }
+  expect span(hundred_days(), period("01-01", "02-01")) == Span { left: 0.0, width: 1.0 }
+  expect span(hundred_days(), period("05-12", "06-01")) is none
+  expect middle(hundred_days(), day("02-03")) == 2.5
+}
+
+test "a day's viewing is one bar, which is proof only inside the period" {
+  events = [watched("01-31", 900), watched("03-09", 30), watched("03-10", 50), watched("03-10", 70)]
+  expect bars(hundred_days(), march_dispute(), events) == [
+    Bar { day: day("03-09"), minutes: 30, height: 25, is_proof: false },
+    Bar { day: day("03-10"), minutes: 120, height: 100, is_proof: true },
+  ]
+}
+
+test "a lapse lasts until the next sign-up" {
+  events = [cancelled("02-01", "02-11"), signed_up("02-21"), cancelled("04-01", "05-02")]
+  expect lapses(hundred_days(), events)
+    == [Span { left: 10.0, width: 10.0 }, Span { left: 90.0, width: 10.0 }]
+}
+
+expect months(period("01-02", "03-01")) == [day("02-01"), day("03-01")]
+expect months(period("01-01", "12-31")).size == 6
