@@ -1,6 +1,8 @@
 // A desk for chargebacks, which says whether each is worth a fight. The screens are told apart by
 // the query string, so that any host of plain files can serve them.
 import icons { Icon }
+import widgets/dialog
+import widgets/toasts
 import widgets/tooltips
 import ./desk
 import ./rules/piles { Pile }
@@ -16,6 +18,8 @@ view Page(pile: Pile = :open, dispute: Text = "") at "/" {
     } else {
       <Queue pile={pile} chosen={dispute}/>
     }
+    <dialog.ConfirmDialog/>
+    <toasts.ToastList/>
     <tooltips.Tooltips/>
   </div>
 }

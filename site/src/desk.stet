@@ -4,10 +4,11 @@ import locale
 import storage
 import time { Date }
 import ./rules/advice { Advice }
-import ./rules/case { Case, Context }
+import ./rules/case { Case, Choice, Context, Outcome, Stage }
 import ./rules/dispute { Complaint, Dispute }
 import ./rules/history { Event }
 import ./rules/ledger
+import ./rules/money { Usd }
 import ./rules/policy { Policy }
 import ./rules/sample
 
@@ -32,11 +33,13 @@ live disputed_charges = charges_by_account(@cases)
 
 fn local_day() -> Date { locale.local_date(Clock.now()) else time.date(Clock.now()) }
 
+pub fn check_date() { @today = local_day() }
+
 // A tab may be left open overnight, while deadlines pass.
 task follow_the_date {
   loop {
     await sleep(5m)
-    @today = local_day()
+    check_date()
   }
 }
 
@@ -95,3 +98,17 @@ fn change_case(id: Str, change: fn(edit Case) -> Bool) -> Bool {
 pub fn confirm(id: Str, wording: Str, is_so: Bool) {
   _ = change_case(id, (edit case) => case.confirm(wording, is_so))
 }
+
+pub fn decide(id: Str, choice: Choice) -> Bool {
+  check_date()
+  context = context_for(find(id)?.dispute else return false)
+  change_case(id, (edit case) => case.decide(choice, context))
+}
+
+pub fn settle(id: Str, recovered: Usd) {
+  check_date()
+  outcome = Outcome { day: @today, recovered }
+  _ = change_case(id, (edit case) => case.settle(outcome))
+}
+
+pub fn step_back(id: Str, seen: Stage) { _ = change_case(id, (edit case) => case.step_back(seen)) }

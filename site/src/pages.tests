@@ -1,6 +1,6 @@
 // What the page tests share. A test's clock starts on March 1, 2027, and a first visit shows the
 // sample.
-import test_tabs { BrowserTab, css }
+import test_tabs { BrowserTab, css, role }
 
 // All that's disputed, and then what's open, accepted, contested, won and lost.
 pub fn totals(tab: BrowserTab) -> List<Text> { tab.texts(css(".money dd")) }
@@ -8,3 +8,8 @@ pub fn totals(tab: BrowserTab) -> List<Text> { tab.texts(css(".money dd")) }
 pub fn open_case(tab: BrowserTab, customer: Str) {
   tab.click(css(".case-row strong", text: customer))
 }
+
+pub fn press(tab: BrowserTab, button: Str) { tab.click(role(:button, button)) }
+
+// The stamp on the case that's shown, if it has been decided.
+pub fn stamp(tab: BrowserTab) -> Text? { tab.texts(css(".stamp")).first() }

@@ -1,9 +1,11 @@
 // The reason for a piece of advice, in words.
 import ./advice { Advice }
+import ./case { Case }
 import ./days { long }
 import ./dispute { Dispute }
 import ./evidence
 import ./history { Event }
+import ./ledger
 import ./money { dollars }
 import ./wording
 
@@ -47,4 +49,19 @@ pub fn caveats(given: Advice, dispute: Dispute, events: [Event]) -> List<Text> {
   }
 
   notes
+}
+
+// Where a case's money stands.
+pub fn progress(case: Case) -> Text {
+  (amount, fee) = (dollars(case.dispute.amount), ledger.fee_paid(case))
+  match case.stage {
+    :open => "{amount} is waiting for a decision."
+    :accepted(_) => "The customer keeps {amount}, and there's no fee to pay."
+    :contested(_) =>
+      "{amount} is at stake. The bank needs the statement by {long(case.dispute.respond_by)}."
+    :settled(_, outcome) => {
+      cost = if fee == 0 { "nothing" } else { dollars(fee) }
+      "On {long(outcome.day)}, {dollars(outcome.recovered)} of {amount} came back. The fight cost {cost}."
+    }
+  }
 }

@@ -8,16 +8,21 @@ import ../rules/money { dollars }
 import ./account_history { AccountHistory }
 import ./chart { Chart }
 import ./findings { Findings }
+import ./progress { Progress }
 import ./verdict { Verdict }
 
-pub view CaseFile(case: Case) {
+pub view CaseFile(case: Case, next: Href?) {
   live advice = desk.advice_on(case)
   live history = desk.history_of(case.dispute.account)
   var pointed = List<Event>()
 
   <article class="case-file" aria-label="Dispute {case.dispute.id}">
     <Heading dispute={case.dispute}/>
-    <Verdict case={case} advice={@advice} history={@history}/>
+    if case.stage.decision() is some(decision) {
+      <Progress case={case} decision={decision} history={@history} next={next}/>
+    } else {
+      <Verdict case={case} advice={@advice} history={@history}/>
+    }
     <Chart dispute={case.dispute} history={@history} pointed={@pointed}/>
     <div class="sides">
       <Findings case={case} evidence={@advice.evidence} on.point={@pointed = value}/>

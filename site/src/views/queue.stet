@@ -11,6 +11,7 @@ import ../rules/piles { Pile }
 import ./case_file { CaseFile }
 import ./labels { Tag }
 import ./money_bar { MoneyBar }
+import ./steps
 
 pub view Queue(pile: Pile, chosen: Str) {
   live listed = piles.list(desk.cases, pile)
@@ -45,7 +46,8 @@ pub view Queue(pile: Pile, chosen: Str) {
         <Icon name={icons.arrow_left}/>"Back to the list"
       </a>
       if @shown is some(case) {
-        <CaseFile case={case} key={case.dispute.id}/>
+        next = steps.neighbor(@listed, case.dispute.id, 1).map(labels.link_to)
+        <CaseFile case={case} next={next} key={case.dispute.id}/>
       } else if not chosen.is_empty() {
         <p class="empty">"There's no dispute {chosen} on this desk."</p>
       }

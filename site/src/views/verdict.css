@@ -20,3 +20,9 @@ h2 { font: 700 1.3rem/1.3 var(--font-heading); color: color-mix(in srgb, var(--t
 .gauge { position: relative; height: 0.5rem; border-radius: 1rem; background: color-mix(in srgb, var(--tone) 20%, transparent); }
 .fill { display: block; height: 100%; border-radius: inherit; background: var(--tone); transition: width 0.3s; }
 .needed { position: absolute; top: -0.2rem; bottom: -0.2rem; width: 2px; background: var(--foreground); box-shadow: 0 0 0 1px var(--card); }
+.choices { display: flex; gap: 0.5rem; }
+.choices button { min-width: 5.25rem; min-height: 2.5rem; }
+
+@media (max-width: 40rem) {
+  .odds, .choices, .choices button { flex-grow: 1; }
+}

@@ -1,10 +1,12 @@
 // The advice on a case, with the sums behind it.
 import icons { Icon }
+import ../desk
 import ../rules/advice { Advice }
 import ../rules/case { Case }
 import ../rules/explanation
 import ../rules/history { Event }
 import ../rules/money { Amount, dollars }
+import ./steps
 
 pub view Verdict(case: Case, advice: Advice, history: [Event]) {
   <section
@@ -21,6 +23,18 @@ pub view Verdict(case: Case, advice: Advice, history: [Event]) {
     if advice.reason is :worth_fee | :not_worth_fee {
       <Odds given={advice} amount={case.dispute.amount}/>
     }
+    <div class="choices">
+      <button class.primary={not advice.says_fight()} on.click={steps.decide(case, :accept)}>
+        "Accept"
+      </button>
+      <button
+        class.primary={advice.says_fight()}
+        disabled={desk.today > case.dispute.respond_by}
+        on.click={steps.decide(case, :fight)}
+      >
+        "Fight"
+      </button>
+    </div>
     for note in explanation.caveats(advice, case.dispute, history) {
       <p class="caveat"><Icon name={icons.info}/>{note}</p>
     }

@@ -1,0 +1,64 @@
+// The steps that the clerk takes on a case, whether by a button or by a key.
+import router
+import widgets/dialog
+import widgets/toasts
+import ../desk
+import ../rules/case { Case, Choice }
+import ../rules/explanation
+import ../rules/money { Usd }
+import ../rules/piles { Pile }
+
+// A case that changes piles stays on show, so a second press can't land on the next customer.
+fn stay_on(case: Case) {
+  router.replace("/?pile={router.query("pile") else Pile.open.name}&dispute={case.dispute.id}")
+}
+
+pub action decide(case: Case, choice: Choice) {
+  skip if running
+
+  stay_on(case)
+  desk.check_date()
+  advice = desk.advice_on(case)
+  if choice == :fight and not advice.says_fight() and desk.today <= case.dispute.respond_by {
+    detail = explanation.why(advice, case.dispute)
+    if not await dialog.confirm(
+      "Fight against the advice?",
+      detail: detail,
+      accept: "Fight anyway",
+    ) {
+      return
+    }
+  }
+
+  if not desk.decide(case.dispute.id, choice) {
+    toasts.show(
+      "Nothing was changed. The dispute has been decided, or its deadline has passed.",
+      kind: :warning,
+    )
+  }
+}
+
+pub fn settle(case: Case, recovered: Usd) {
+  stay_on(case)
+  desk.settle(case.dispute.id, recovered)
+}
+
+pub action step_back(case: Case) {
+  skip if running
+
+  stay_on(case)
+  if case.stage is :contested(_) {
+    detail = "Its statement will be thrown away. If you've sent that, the bank still has it."
+    if not await dialog.confirm("Reopen this dispute?", detail: detail, accept: "Reopen it") {
+      return
+    }
+  }
+
+  desk.step_back(case.dispute.id, case.stage)
+}
+
+// The case that's `offset` places along in the list, or the first if this one has left it.
+pub fn neighbor(listed: [Case], id: Str, offset: Int) -> Case? {
+  at = listed.find_where(case => case.dispute.id == id) else return listed.first()
+  listed.get(at + offset)
+}
