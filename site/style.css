@@ -27,3 +27,10 @@ body { background: var(--paper); }
 .part-heading p { margin: 0; font-size: 0.85rem; color: var(--muted-foreground); }
 .shell > header { padding-inline: max(1.5rem, 50% - 48.5rem); }
 .shell > header > .brand { margin-inline-start: 0; }
+
+/* While a statement is on show, it's all that's printed. */
+@media print {
+  body { background: none; }
+  body:has(.letter) :not(.letter, .letter *, :has(.letter)) { display: none !important; }
+  body :has(.letter) { display: block !important; padding: 0 !important; border: 0 !important; }
+}

@@ -1,20 +1,29 @@
 // One dispute, beside its account's history.
+import widgets/tabs
 import ../desk
 import ../rules/case { Case }
 import ../rules/days
 import ../rules/dispute { Dispute }
+import ../rules/evidence { Evidence }
 import ../rules/history { Event }
 import ../rules/money { dollars }
+import ../rules/statement
 import ./account_history { AccountHistory }
 import ./chart { Chart }
 import ./findings { Findings }
+import ./letter { Letter }
 import ./progress { Progress }
 import ./verdict { Verdict }
+
+table Part  | label: Str {
+  statement | "Statement"
+  workings  | "Evidence and history"
+}
 
 pub view CaseFile(case: Case, next: Href?) {
   live advice = desk.advice_on(case)
   live history = desk.history_of(case.dispute.account)
-  var pointed = List<Event>()
+  var part = Part.statement
 
   <article class="case-file" aria-label="Dispute {case.dispute.id}">
     <Heading dispute={case.dispute}/>
@@ -23,12 +32,36 @@ pub view CaseFile(case: Case, next: Href?) {
     } else {
       <Verdict case={case} advice={@advice} history={@history}/>
     }
-    <Chart dispute={case.dispute} history={@history} pointed={@pointed}/>
-    <div class="sides">
-      <Findings case={case} evidence={@advice.evidence} on.point={@pointed = value}/>
-      <AccountHistory dispute={case.dispute} history={@history}/>
-    </div>
+    if statement.of(case) is some(filed) {
+      <tabs.Tabs
+        id="parts"
+        aria-label="Parts of the case"
+        items={Part.all}
+        selected={@part}
+        on.select={@part = value}
+      >
+        view label(tab) { {tab.label} }
+      </tabs.Tabs>
+      <tabs.Panel id="parts" class="part">
+        match @part {
+          :statement => <Letter statement={filed}/>
+          :workings => <Workings case={case} evidence={@advice.evidence} history={@history}/>
+        }
+      </tabs.Panel>
+    } else {
+      <Workings case={case} evidence={@advice.evidence} history={@history}/>
+    }
   </article>
+}
+
+view Workings(case: Case, evidence: Evidence, history: [Event]) {
+  var pointed = List<Event>()
+
+  <Chart dispute={case.dispute} history={history} pointed={@pointed}/>
+  <div class="sides">
+    <Findings case={case} evidence={evidence} on.point={@pointed = value}/>
+    <AccountHistory dispute={case.dispute} history={history}/>
+  </div>
 }
 
 view Heading(dispute: Dispute) {

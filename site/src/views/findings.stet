@@ -13,7 +13,9 @@ pub view Findings(case: Case, evidence: Evidence, on.point: List<Event>) {
 
   <section class="findings">
     <header class="part-heading">
-      <h2>"Evidence"</h2>
+      <h2>
+        if case.stage is :open { "Evidence" } else { "Evidence when decided" }
+      </h2>
       <p class="score">
         "{evidence.strength.label}, {points_met(findings)} of {points_possible(findings)} points"
       </p>

@@ -1,0 +1,61 @@
+// A contested case's evidence statement, as it goes to the bank.
+import browser
+import icons { Icon }
+import widgets/toasts
+import ../desk
+import ../rules/days { long }
+import ../rules/statement { Statement }
+import ../rules/wording
+
+pub view Letter(statement: Statement) {
+  live text = statement.text(desk.policy.merchant)
+
+  action copy_text() {
+    skip if running
+
+    if await Clipboard.write(@text) {
+      toasts.show("The statement was copied.", kind: :success)
+    } else {
+      toasts.show("This browser wouldn't copy it. Download it instead.", kind: :error)
+    }
+  }
+
+  fn download() {
+    Files.download(File([@text], "statement-{statement.dispute.id}-{statement.day}.txt"))
+  }
+
+  <div class="letter-tray">
+    <div class="row tools">
+      <button class="small" on.click={copy_text()}><Icon name={icons.clipboard}/>"Copy"</button>
+      <button class="small" on.click={download()}><Icon name={icons.download}/>"Download"</button>
+      <button class="small" on.click={Window.print()}><Icon name={icons.printer}/>"Print"</button>
+    </div>
+    <Sheet statement={statement} merchant={desk.policy.merchant}/>
+  </div>
+}
+
+view Sheet(statement: Statement, merchant: Str) {
+  <section class="letter light" aria-label="Evidence statement">
+    <header><strong>{merchant}</strong><time>{long(statement.day)}</time></header>
+    <h2>"Evidence statement for dispute {statement.dispute.id}"</h2>
+    <dl>
+      for (name, value) in statement.particulars() key name { <dt>{name}</dt><dd>{value}</dd> }
+    </dl>
+    <p>{statement.opening()}</p>
+    <ol class="points">
+      for at, point in statement.points key at {
+        <li>
+          {point.text} if point.citation() is some(cited) { " " <small>"[{cited}]"</small> }
+        </li>
+      }
+    </ol>
+    if not statement.records.is_empty() {
+      <h3>"Records"</h3>
+      <ol class="records">
+        for record in statement.records key record {
+          <li><time>{long(record.day)}</time>" "<span>{wording.event(record)}</span></li>
+        }
+      </ol>
+    }
+  </section>
+}

@@ -1,0 +1,43 @@
+import test_tabs { css, open_tab, wait }
+import ../pages { open_case, press }
+
+with test_tabs
+
+test "a fight comes out as a dated statement, which can be copied and downloaded" {
+  tab = open_tab("/")
+  expect tab.count(css(".letter")) == 0
+  open_case(tab, "Amara Okafor")
+  press(tab, "Fight")
+  wait(48h)
+  expect tab.texts(css(".letter header time")) == ["Mar 1, 2027"]
+  expect tab.texts(css(".points li"))
+    == ["We had refunded $15.49 of this charge by Jan 25, 2027. [Record 1]"]
+  expect tab.texts(css(".records li")) == ["Jan 25, 2027 Refunded $15.49 of ch_460b6"]
+
+  press(tab, "Copy")
+  press(tab, "Download")
+  [file] = tab.downloads() else panic("one file was downloaded")
+  expect file.name == "statement-DP-4858-2027-03-01.txt" and tab.copied() == file.text()
+  expect file.text().contains("Date: Mar 1, 2027\nCustomer: Amara Okafor")
+}
+
+test "the viewing in a statement is just that of the billing period" {
+  tab = open_tab("/")
+  (inside, outside) = (css(".inside time"), css(".outside time"))
+  tab.click(css(".inside summary"))
+  tab.click(css(".outside summary"))
+  (days_inside, days_outside) = (tab.texts(inside), tab.texts(outside))
+  expect days_inside.size == 8 and days_outside.size == 11
+
+  press(tab, "Fight")
+  viewing = tab.texts(css(".records li")).filter(line => line.contains("Watched"))
+  expect viewing.map(line => Text(line.cut_text(" Watched").0)) == days_inside.reversed()
+}
+
+test "only the statement is printed" {
+  tab = open_tab("/?pile=contested")
+  expect tab.is_visible("We won") and tab.is_visible("Copy")
+  tab.set_printing(true)
+  expect tab.is_visible("Evidence statement for dispute DP-4683")
+  expect not tab.is_visible("We won") and not tab.is_visible("Copy")
+}
