@@ -18,6 +18,7 @@ pub data Evidence {
   findings: List<Finding>,
   refunds: List<Event>,  // Those of the disputed charge, whatever the checklist asks for.
   cancelled_since: Date?,
+  rejoined_on: Date?,  // A sign-up between that cancellation and the charge.
   strength: Strength,
 }
 
@@ -41,12 +42,23 @@ pub fn gather(checklist: [Item], facts: Facts) -> Evidence {
 
   // A refund in full answers any complaint, since accepting would pay the customer twice.
   is_repaid = refunds.sum(event => event.refund_of(dispute.charge)) >= dispute.amount
+  cancelled_since = history.cancelled_since(facts.history, dispute)
   Evidence {
     findings,
     refunds,
-    cancelled_since: history.cancelled_since(facts.history, dispute),
+    cancelled_since,
+    rejoined_on: if cancelled_since is some(since) {
+      rejoined_by_charge(facts, since)
+    } else {
+      none
+    },
     strength: if is_repaid { :strong } else { weigh(findings) },
   }
+}
+
+fn rejoined_by_charge(facts: Facts, since: Date) -> Date? {
+  day = try history.rejoined_on(facts.history, since)
+  if day <= facts.dispute.charged_on { day } else { none }
 }
 
 pub fn points_met(findings: [Finding]) -> Int {

@@ -33,11 +33,9 @@ pub fn caveats(given: Advice, dispute: Dispute, events: [Event]) -> List<Text> {
     notes.push("This account has no history yet, so there's nothing to check.")
   }
 
-  if given.evidence.cancelled_since is some(since)
-      and history.rejoined_on(events, since) is some(day)
-      and day <= dispute.charged_on {
+  if given.evidence.rejoined_on is some(day) {
     notes.push(
-      "The customer signed up again on {long(day)}. If the charge was for that, you may still choose to fight."
+      "The customer signed up again on {long(day)}. The advice doesn't allow for that, so read the history."
     )
   }
 

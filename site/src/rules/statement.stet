@@ -51,11 +51,11 @@ fn points(found: Evidence, dispute: Dispute, records: [Event]) -> List<Point> {
     made.push(Point { text, cites: numbers(found.refunds, records) })
   }
 
-  if found.cancelled_since is some(day) {
-    made.push(Point {
-      text: "Our records show a cancellation that took effect on {long(day)}.",
-      cites: [],
-    })
+  if found.cancelled_since is some(since) {
+    rejoining =
+      found.rejoined_on.map(day => " The customer signed up again on {long(day)}.") else ""
+    text = "Our records show a cancellation that took effect on {long(since)}.{rejoining}"
+    made.push(Point { text, cites: [] })
   }
 
   made

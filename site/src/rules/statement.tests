@@ -47,6 +47,16 @@ test "it asserts nothing that isn't met, and owns up to a refund and a cancellat
   expect made.records == [refunded("03-20", "ch_3", 4)]
 }
 
+test "a customer who came back before the charge is said to have" {
+  lapsed = [signed_up("01-10"), cancelled("01-20", "02-10")]
+  texts = ["03-10", "03-11"].map(on => {
+    statement_for(Context { ..april_context(), history: lapsed + [signed_up(on)] }).text("")
+  })
+
+  expect texts[0].contains("on Feb 10, 2026. The customer signed up again on Mar 10, 2026.")
+  expect not texts[1].contains("signed up again")
+}
+
 test "no checklist gets outside viewing into the text" (items: List<Item>) {
   history = [signed_up("01-10"), watched("03-15", 40)]
   outside = ["03-09", "04-10"].map(on => watched(on, 600, title: "Elsewhen"))
