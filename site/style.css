@@ -21,6 +21,10 @@ body { background: var(--paper); }
 .tag { color: color-mix(in srgb, var(--tone) 80%, var(--foreground)); background: color-mix(in srgb, var(--tone) 14%, transparent); }
 .tag[data-status="fight"] { color: var(--primary-foreground); background: var(--primary); }
 
+.screen h1 { font: 700 1.75rem/1.2 var(--font-heading); }
+.sheet { padding: 1rem 1.25rem 1.25rem; border: 1px solid var(--border); border-radius: 0.75rem; background: var(--card); }
+.hint { max-width: none; margin: 0; font-size: 0.82rem; color: var(--muted-foreground); }
+
 /* The heading of one part of a screen, with a note or a button at its end. */
 .part-heading { display: flex; gap: 0.75rem; align-items: center; min-height: 2.25rem; border-bottom: 1px solid var(--border); }
 .part-heading h2 { margin: 0 auto 0 0; font: 700 1.1rem var(--font-heading); }

@@ -5,21 +5,50 @@ import widgets/dialog
 import widgets/toasts
 import widgets/tooltips
 import ./desk
+import ./rules/dispute { Complaint }
 import ./rules/piles { Pile }
+import ./views/checklists { Checklists }
 import ./views/queue { Queue }
 
-view Page(pile: Pile = :open, dispute: Text = "") at "/" {
+table Screen | label: Str {
+  queue      | "Queue"
+  checklists | "Checklists"
+}
+
+view Page(
+  screen: Screen = :queue,
+  pile: Pile = :open,
+  dispute: Text = "",
+  complaint: Complaint = :cancelled,
+) at "/" {
   <div class="shell">
     <header>
       <a class="brand" href="/"><Icon name={icons.scale}/>"Fight or Accept"</a>
+      <nav>
+        for other in Screen.all {
+          <a href="/?screen={other.name}" aria-current={if other == screen { "page" }}>
+            <ScreenIcon screen={other}/>{other.label}
+          </a>
+        }
+      </nav>
     </header>
     if desk.is_loading {
       <main aria-busy="true"></main>
     } else {
-      <Queue pile={pile} chosen={dispute}/>
+      match screen {
+        :queue => <Queue pile={pile} chosen={dispute}/>
+        :checklists => <Checklists complaint={complaint}/>
+      }
     }
     <dialog.ConfirmDialog/>
     <toasts.ToastList/>
     <tooltips.Tooltips/>
   </div>
+}
+
+view ScreenIcon(screen: Screen) {
+  match screen {
+    :queue => <Icon name={icons.inbox}/>
+    :checklists => <Icon name={icons.list_checks}/>
+  }
 }

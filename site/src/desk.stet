@@ -3,8 +3,9 @@ import json { Json }
 import locale
 import storage
 import time { Date }
-import ./rules/advice { Advice }
+import ./rules/advice { Advice, FeeAmount }
 import ./rules/case { Case, Choice, Context, Outcome, Stage }
+import ./rules/checklist { Item }
 import ./rules/dispute { Complaint, Dispute }
 import ./rules/history { Event }
 import ./rules/ledger
@@ -112,3 +113,15 @@ pub fn settle(id: Str, recovered: Usd) {
 }
 
 pub fn step_back(id: Str, seen: Stage) { _ = change_case(id, (edit case) => case.step_back(seen)) }
+
+pub fn set_checklist(complaint: Complaint, items: List<Item>) {
+  @saved_policy.change(it => it.edited[complaint] = copy items)
+}
+
+pub fn set_fee_amount(amount: FeeAmount) { @saved_policy.change(it => it.fee.amount = amount) }
+
+pub fn set_fee_returned(is_so: Bool) {
+  @saved_policy.change(it => it.fee.is_returned_on_win = is_so)
+}
+
+pub fn set_merchant(name: Str) { @saved_policy.change(it => it.merchant = name) }

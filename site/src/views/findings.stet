@@ -31,6 +31,11 @@ pub view Findings(case: Case, evidence: Evidence, on.point: List<Event>) {
         />
       }
     </ul>
+    if case.stage is :open {
+      <a class="hint" href="/?screen=checklists&complaint={case.dispute.complaint.name}">
+        "Edit this checklist"
+      </a>
+    }
   </section>
 }
 
