@@ -5,7 +5,7 @@ import ./checklist { Item }
 import ./checks { Facts }
 import ./evidence { Evidence }
 import ./money { Amount, Usd }
-import ./odds { Percent, Tally }
+import ./odds { Percent, Tallies }
 import ./history
 
 pub type FeeAmount = Usd where 0 <= it <= 999_999.99, "Enter a fee from 0 to 999,999.99."
@@ -21,14 +21,7 @@ pub Advice is Json
 
 pub fn Advice.says_fight(self) -> Bool { @reason == :worth_fee }
 
-// `tallies` has the outcomes so far for this complaint, with one tally for each strength.
-pub fn advise(
-  facts: Facts,
-  checklist: [Item],
-  fee: Fee,
-  tallies: [Tally; 4],
-  today: Date,
-) -> Advice {
+pub fn advise(facts: Facts, checklist: [Item], fee: Fee, tallies: Tallies, today: Date) -> Advice {
   spec dispute = facts.dispute
   spec is_barred = history.was_charged_after_cancelling(facts.history, dispute)
   claim if is_barred { not result.says_fight() }
@@ -45,7 +38,7 @@ pub fn advise(
   claim if result.says_fight() { fee.is_returned_on_win or dispute.amount > fee.amount }
 
   found = evidence.gather(checklist, facts)
-  chance = odds.chance(found.strength, tallies[Int(found.strength)])
+  chance = odds.chance(found.strength, tallies)
   gain = expected_gain(facts.dispute.amount, fee, chance)
   is_late = today > facts.dispute.respond_by
   reason =

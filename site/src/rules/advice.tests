@@ -1,5 +1,6 @@
 import ./fixtures { cancelled, day, march_dispute, reminded, signed_up, watched }
 import ./history { Event }
+import ./odds { Tally }
 
 const no_outcomes = [Tally {}; 4]
 
@@ -7,7 +8,7 @@ fn advice_for(
   more: [Event] = [],
   amount: Amount = 20,
   fee: Fee = Fee {},
-  tallies: [Tally; 4] = no_outcomes,
+  tallies: Tallies = no_outcomes,
   on: Str = "04-20",
 ) -> Advice {
   history = [signed_up("01-10"), reminded("03-03"), watched("03-12", 90)] + more

@@ -8,7 +8,7 @@ import ./dispute { Dispute }
 import ./evidence
 import ./history { Event }
 import ./money { Usd }
-import ./odds { Tally }
+import ./odds { Tallies }
 
 pub type Choice = fight | accept
 
@@ -26,7 +26,7 @@ pub data Context {
   disputed_charges: List<Text>,
   checklist: List<Item>,
   fee: Fee,
-  tallies: [Tally; 4],
+  tallies: Tallies,
   today: Date,
 }
 

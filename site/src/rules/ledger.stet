@@ -2,7 +2,7 @@
 import ./case { Case }
 import ./dispute { Complaint }
 import ./money { Usd }
-import ./odds { Percent, Tally }
+import ./odds { Tallies, Tally }
 
 pub table Status | label: Str {
   open           | "Open"
@@ -51,7 +51,7 @@ pub fn net_gain(cases: [Case]) -> Usd {
 }
 
 // The outcomes of the fights over one complaint, by the strength of the evidence that was filed.
-pub fn tallies(cases: [Case], complaint: Complaint) -> [Tally; 4] {
+pub fn tallies(cases: [Case], complaint: Complaint) -> Tallies {
   var found = [Tally {}; 4]
   for case in cases {
     if case.dispute.complaint != complaint { continue }

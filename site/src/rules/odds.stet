@@ -9,23 +9,51 @@ pub const estimate_weight = 4
 // How fights of one kind have gone. Each scores the percentage of its money that came back.
 pub data Tally { fights: Size = 0, score: Size = 0 } where score <= fights * 100
 
+// One complaint's outcomes, with a tally for each strength of evidence, from the weakest up.
+pub type Tallies = [Tally; 4]
+
+// Evidence never gets a better chance than stronger evidence has. Otherwise, after a run of losses,
+// finding more of it could turn the advice from fight to accept.
+pub fn chance(strength: Strength, tallies: Tallies) -> Percent {
+  var lowest: Percent = 100
+  for other in Strength.all {
+    if Int(other) >= Int(strength) { lowest = min(lowest, average(other, tallies[Int(other)])) }
+  }
+
+  lowest
+}
+
 // It's rounded down.
-pub fn chance(strength: Strength, tally: Tally) -> Percent {
+fn average(strength: Strength, tally: Tally) -> Percent {
   claim if tally.fights == 0 { result == strength.estimate }
 
   (strength.estimate * estimate_weight + tally.score) / (estimate_weight + tally.fights)
 }
 
-// One more win never lowers the chance, and one more loss never raises it.
-pub proof fn outcomes_move_the_chance(strength: Strength, was: Tally, now: Tally) {
-  require now.fights == was.fights + 1
-  claim if now.score == was.score + 100 { chance(strength, now) >= chance(strength, was) }
-  claim if now.score == was.score { chance(strength, now) <= chance(strength, was) }
+pub proof fn more_evidence_never_hurts(weaker: Strength, stronger: Strength, tallies: Tallies) {
+  claim if Int(weaker) <= Int(stronger) { chance(weaker, tallies) <= chance(stronger, tallies) }
+}
+
+// One more win never lowers any chance, and one more loss never raises any.
+pub proof fn outcomes_move_the_chance(
+  fought: Strength,
+  asked: Strength,
+  was: Tallies,
+  now: Tallies,
+) {
+  spec at = Int(fought)
+
+  require now[at].fights == was[at].fights + 1
+  require every other in 0..4 { other == at or now[other] == was[other] }
+
+  claim if now[at].score == was[at].score + 100 { chance(asked, now) >= chance(asked, was) }
+  claim if now[at].score == was[at].score { chance(asked, now) <= chance(asked, was) }
 
   top_score_keeps_average(
-    strength.estimate * estimate_weight + was.score,
-    estimate_weight + was.fights,
+    fought.estimate * estimate_weight + was[at].score,
+    estimate_weight + was[at].fights,
   )
+  prove if now[at].score == was[at].score { average(fought, now[at]) <= average(fought, was[at]) }
 }
 
 proof fn top_score_keeps_average(total: Int, count: Int) {
@@ -35,7 +63,12 @@ proof fn top_score_keeps_average(total: Int, count: Int) {
   prove total / count * (count + 1) <= total + 100
 }
 
-expect chance(:strong, Tally {}) == 75
-expect chance(:strong, Tally { fights: 1, score: 0 }) == 60
-expect chance(:fair, Tally { fights: 2, score: 150 }) == 58
-expect chance(:thin, Tally { fights: 996, score: 99_600 }) == 99
+expect average(:strong, Tally {}) == 75
+expect average(:strong, Tally { fights: 1, score: 0 }) == 60
+expect average(:fair, Tally { fights: 2, score: 150 }) == 58
+expect average(:thin, Tally { fights: 996, score: 99_600 }) == 99
+
+test "losses with strong evidence pull down the chance of weaker evidence too" {
+  tallies = [Tally {}, Tally {}, Tally {}, Tally { fights: 6, score: 0 }]
+  expect Strength.all.map(strength => chance(strength, tallies)) == [5, 25, 30, 30]
+}

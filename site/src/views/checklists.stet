@@ -66,7 +66,7 @@ view Chances(complaint: Complaint) {
     <ul>
       for strength in Strength.all.reversed() {
         tally = desk.tallies[complaint][Int(strength)]
-        chance = odds.chance(strength, tally)
+        chance = odds.chance(strength, desk.tallies[complaint])
         <li>
           <span>"{strength.label} evidence"</span>
           <small>
@@ -82,7 +82,7 @@ view Chances(complaint: Complaint) {
       }
     </ul>
     <p class="hint">
-      "Each figure starts as a guess that counts for {odds.estimate_weight} fights, and moves with every outcome that you record."
+      "Each figure starts as a guess that counts for {odds.estimate_weight} fights, and moves with the outcomes that you record. None can pass the one above it."
     </p>
   </section>
 }
