@@ -22,7 +22,7 @@ body { background: var(--paper); }
 .tag[data-status="fight"] { color: var(--primary-foreground); background: var(--primary); }
 
 .screen h1 { font: 700 1.75rem/1.2 var(--font-heading); }
-.sheet { padding: 1rem 1.25rem 1.25rem; border: 1px solid var(--border); border-radius: 0.75rem; background: var(--card); }
+.sheet { --background: var(--card); padding: 1rem 1.25rem 1.25rem; border: 1px solid var(--border); border-radius: 0.75rem; background: var(--card); }
 .hint { max-width: none; margin: 0; font-size: 0.82rem; color: var(--muted-foreground); }
 
 /* The heading of one part of a screen, with a note or a button at its end. */

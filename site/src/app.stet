@@ -8,10 +8,12 @@ import ./desk
 import ./rules/dispute { Complaint }
 import ./rules/piles { Pile }
 import ./views/checklists { Checklists }
+import ./views/ledger_screen { Ledger }
 import ./views/queue { Queue }
 
 table Screen | label: Str {
   queue      | "Queue"
+  ledger     | "Ledger"
   checklists | "Checklists"
 }
 
@@ -37,6 +39,7 @@ view Page(
     } else {
       match screen {
         :queue => <Queue pile={pile} chosen={dispute}/>
+        :ledger => <Ledger/>
         :checklists => <Checklists complaint={complaint}/>
       }
     }
@@ -49,6 +52,7 @@ view Page(
 view ScreenIcon(screen: Screen) {
   match screen {
     :queue => <Icon name={icons.inbox}/>
+    :ledger => <Icon name={icons.book_open}/>
     :checklists => <Icon name={icons.list_checks}/>
   }
 }
