@@ -1,0 +1,70 @@
+// Reads CSV files of disputes and of account history.
+import csv
+import time { Date }
+import ./dispute { Dispute }
+import ./history { Event }
+import ./reading { Cells, Column, Mistake }
+
+pub data Upload { name: Text, text: Text }
+
+// A batch with any problem isn't imported at all, since the row that was left out could be the
+// cancellation that settles a case.
+pub data Batch {
+  disputes: Map<Text, Dispute> = Map(),  // The new ones, by reference.
+  histories: Map<Text, List<Event>> = Map(),  // By account.
+  repeats: Int = 0,  // The disputes that were left out for being on the desk already.
+  problems: List<Text> = [],
+}
+
+pub fn Batch.record_count(self) -> Int { @histories.values().sum(events => events.size) }
+
+// `known` has the disputes that are on the desk, by reference.
+pub fn read(files: [Upload], known: Map<Text, Dispute>, today: Date) -> Batch {
+  var batch = Batch {}
+  for file in files {
+    _ = batch.add_file(file, known, today) catch csv.ParseError(e) {
+      batch.problems.push("{file.name}, line {e.line}: {e.kind.message()}.")
+    }
+  }
+
+  batch
+}
+
+fn Batch.add_file(edit self, file: Upload, known: Map<Text, Dispute>, today: Date) {
+  separator = csv.guess_separator(file.text)
+  text = csv.repair(file.text, separator)
+  var rows = csv.named_reader(text, separator)
+  rows.rename_columns(name => name.trim().lower_ascii().replace(" ", "_"))
+  is_history = rows.names.has("event")
+  if not is_history and not rows.names.has("dispute") {
+    @problems.push("{file.name} has neither a “dispute” column nor an “event” column.")
+    return
+  }
+
+  while rows.next() {
+    if rows.row.all(cell => cell.is_blank()) { continue }
+    cells = Map.of(Column.all, column => (column, Text(rows.get(column.name) else "")))
+    _ = (if is_history {
+      @add_event(cells, today)
+    } else {
+      @add_dispute(cells, known, today)
+    }) catch e {
+      @problems.push("{file.name}, line {rows.line}: {e.column.name} {e.fault}.")
+    }
+  }
+}
+
+fn Batch.add_event(edit self, cells: Cells, today: Date) {
+  (account, event) = (reading.required(cells, :account), reading.read_event(cells, today))
+  history.record(edit @histories.get_or_insert(account, []), event)
+}
+
+pub fn Batch.add_dispute(edit self, cells: Cells, known: Map<Text, Dispute>, today: Date) {
+  dispute = reading.read_dispute(cells, today)
+  earlier = if known.has(dispute.id) { known.get(dispute.id) } else { @disputes.get(dispute.id) }
+  match earlier {
+    none => @disputes[dispute.id] = dispute
+    some(same) if same == dispute => @repeats += 1
+    some(_) => fail Mistake { column: :dispute, fault: "is already in use, with other details" }
+  }
+}

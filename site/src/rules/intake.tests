@@ -1,0 +1,90 @@
+import ./examples
+import ./fixtures { cancelled, charged, day, march_dispute, refunded, reminded, signed_up, watched }
+
+const heading = "dispute,account,customer,complaint,amount,charge,charged_on,period_start,period_end,opened_on,respond_by"
+
+const row =
+  "D-1,A-1,Ada Quill,cancelled,20.00,ch_3,2026-03-10,2026-03-10,2026-04-09,2026-04-15,2026-04-25"
+
+fn read_text(text: Str, known: [Dispute] = []) -> Batch {
+  read([Upload { name: "a.csv", text }], Map.of(known, it => (copy it.id, it)), day("04-20"))
+}
+
+fn problems_with(right: Str, wrong: Str) -> List<Text> {
+  read_text("{heading}\n{row.replace(right, wrong)}").problems
+}
+
+test "a dispute is read, however a spreadsheet has dressed it" {
+  dressed = "\u{feff}{heading.replace("charged_on", " Charged On")}\r\n{row.replace("20.00", " $20")}\r\n,,,,,,,,,,\r\n"
+  for text in ["{heading}\n{row}", dressed, dressed.replace(",", ";")] {
+    expect read_text(text) == Batch { disputes: Map.of([march_dispute()], it => (copy it.id, it)) }
+  }
+}
+
+test "each type of event is read, and put in date order" {
+  batch = read_text("""
+    account,date,event,charge,amount,period_start,period_end,effective,plan,title,minutes,device
+    A-1,2026-04-01,cancellation,,,,,2026-05-10,,,,
+    A-1,2026-01-10,sign_up,,,,,,Standard,,,TV
+    A-1,2026-03-03,Reminder,,,,,,,,,
+    A-1,2026-03-10,charge,ch_3,20,2026-03-10,2026-04-09,,,,,
+    A-1,2026-03-12,viewing,,,,,,,Tides,90,TV
+    A-2,2026-03-20,refund,ch_9,4.5,,,,,,,
+    """)
+  expect batch.histories["A-1"] == [
+    signed_up("01-10"), reminded("03-03"), charged("ch_3", "03-10", "04-09"), watched("03-12", 90),
+    cancelled("04-01", "05-10"),
+  ]
+  expect batch.histories["A-2"] == [refunded("03-20", "ch_9", 4.5)]
+}
+
+test "a mistake is named by its line and column" {
+  expect problems_with("Ada Quill", " ") == ["a.csv, line 2: customer is missing."]
+  expect problems_with("04-09", "03-09")
+    == ["a.csv, line 2: period_end is before the period starts."]
+  expect problems_with("04-15", "04-21") == ["a.csv, line 2: opened_on is in the future."]
+  expect problems_with("04-15", "03-09") == ["a.csv, line 2: opened_on is before the charge."]
+  expect problems_with("04-25", "04-14")
+    == ["a.csv, line 2: respond_by is before the dispute was opened."]
+  expect problems_with("04-25", "04-31")
+    == ["a.csv, line 2: respond_by has to be a date such as 2027-01-31."]
+  expect problems_with("cancelled", "fraud")[0].contains("complaint has to be one of cancelled, ")
+  for wrong in ["0", "-20", "20.001", "1000000", `"20,00"`] {
+    expect problems_with("20.00", wrong)[0].contains("amount has to be")
+  }
+}
+
+test "a cancellation without its effective day is a problem, and isn't skipped" {
+  expect read_text("account,date,event\nA-1,2026-03-01,cancellation").problems
+    == ["a.csv, line 2: effective is missing."]
+}
+
+test "a file that's broken, empty or about something else is a problem" {
+  for text in ["", "name,price\nfig,3", "{heading}\n\"D-1,A-1", "{heading}\nD-1,A-1"] {
+    expect read_text(text).problems.size == 1
+  }
+}
+
+test "a dispute that's known is never counted twice or changed" {
+  expect read_text("{heading}\n{row}", known: [march_dispute()]) == Batch { repeats: 1 }
+  expect read_text("{heading}\n{row}\n{row}").disputes.size == 1
+  expect read_text("{heading}\n{row}", known: [march_dispute(amount: 21)]).problems
+    == ["a.csv, line 2: dispute is already in use, with other details."]
+}
+
+test "the example files can be imported" {
+  batch = read(
+    [examples.disputes(day("04-20")), examples.history(day("04-20"))].map(text => Upload {
+      name: "",
+      text,
+    }),
+    Map(),
+    day("04-20"),
+  )
+  expect (batch.disputes.size, batch.record_count(), batch.problems.size) == (2, 8, 0)
+}
+
+test "no text stops the reader" (text: Text) {
+  _ = read_text(text)
+  _ = read_text("{heading}\n{text}")
+}
