@@ -23,6 +23,7 @@ body { background: var(--paper); }
 
 .screen h1 { font: 700 1.75rem/1.2 var(--font-heading); }
 .sheet { --background: var(--card); padding: 1rem 1.25rem 1.25rem; border: 1px solid var(--border); border-radius: 0.75rem; background: var(--card); }
+.ways { --column-width: 22rem; --gap: 1.25rem; align-items: start; }
 .hint { max-width: none; margin: 0; font-size: 0.82rem; color: var(--muted-foreground); }
 
 /* The heading of one part of a screen, with a note or a button at its end. */

@@ -7,6 +7,7 @@ import widgets/tooltips
 import ./desk
 import ./rules/dispute { Complaint }
 import ./rules/piles { Pile }
+import ./views/adding { Adding }
 import ./views/checklists { Checklists }
 import ./views/ledger_screen { Ledger }
 import ./views/queue { Queue }
@@ -15,6 +16,7 @@ table Screen | label: Str {
   queue      | "Queue"
   ledger     | "Ledger"
   checklists | "Checklists"
+  add        | "Add disputes"
 }
 
 view Page(
@@ -41,6 +43,7 @@ view Page(
         :queue => <Queue pile={pile} chosen={dispute}/>
         :ledger => <Ledger/>
         :checklists => <Checklists complaint={complaint}/>
+        :add => <Adding/>
       }
     }
     <dialog.ConfirmDialog/>
@@ -54,5 +57,6 @@ view ScreenIcon(screen: Screen) {
     :queue => <Icon name={icons.inbox}/>
     :ledger => <Icon name={icons.book_open}/>
     :checklists => <Icon name={icons.list_checks}/>
+    :add => <Icon name={icons.plus}/>
   }
 }

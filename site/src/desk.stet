@@ -8,6 +8,7 @@ import ./rules/case { Case, Choice, Context, Outcome, Stage }
 import ./rules/checklist { Item }
 import ./rules/dispute { Complaint, Dispute }
 import ./rules/history { Event }
+import ./rules/intake { Batch }
 import ./rules/ledger
 import ./rules/money { Usd }
 import ./rules/policy { Policy }
@@ -25,6 +26,14 @@ live has_visited = storage.slot("has-visited", false)
 pub var today = local_day()
 pub live is_loading = @saved_cases.is_loading or @saved_accounts.is_loading
 pub live cases = @saved_cases.all.values()
+pub live is_empty = @cases.is_empty() and @saved_accounts.all.is_empty()
+pub live has_sample = @cases.any(case => case.dispute.is_sample)
+
+pub live own_disputes = Map.of(
+  @cases.filter(case => not case.dispute.is_sample),
+  case => (copy case.dispute.id, copy case.dispute),
+)
+
 pub live policy = @saved_policy.value
 
 pub live tallies =
@@ -48,7 +57,7 @@ task welcome {
   run while not @is_loading
 
   if @has_visited.value { return }
-  if @cases.is_empty() { load_sample() }
+  load_sample()
   @has_visited.set(true)
 }
 
@@ -81,9 +90,11 @@ pub fn advice_on(case: Case) -> Advice {
   case.stage.decision()?.advice else case.advice(context_for(case.dispute))
 }
 
+// The sample only ever goes on an empty desk.
 pub fn load_sample() {
-  for (case, history) in sample.desk(@today) {
-    @saved_accounts.set(case.dispute.account, Account { history })
+  if not @is_empty { return }
+  for (case, events) in sample.desk(@today) {
+    @saved_accounts.set(case.dispute.account, Account { history: events })
     @saved_cases.set(case.dispute.id, case)
   }
 }
@@ -125,3 +136,32 @@ pub fn set_fee_returned(is_so: Bool) {
 }
 
 pub fn set_merchant(name: Str) { @saved_policy.change(it => it.merchant = name) }
+
+pub fn clear_sample() {
+  for case in @cases.filter(case => case.dispute.is_sample) {
+    @saved_accounts.remove(case.dispute.account)
+    @saved_cases.remove(case.dispute.id)
+  }
+}
+
+// A batch is never mixed with the sample, and never replaces a case.
+pub fn add(take batch: Batch) {
+  if not batch.problems.is_empty() { return }
+  clear_sample()
+  for id, dispute in batch.disputes {
+    if find(id) is none { @saved_cases.set(id, Case(dispute)) }
+  }
+
+  for account, events in batch.histories { add_records(account, events) }
+}
+
+// Returns false if the account had them all already.
+pub fn add_records(account: Str, events: [Event]) -> ignorable Bool {
+  var longer = history_of(account), has_grown = false
+  for event in events {
+    if history.record(edit longer, event) { has_grown = true }
+  }
+
+  if has_grown { @saved_accounts.set(account, Account { history: longer }) }
+  has_grown
+}

@@ -19,7 +19,15 @@ pub view Queue(pile: Pile, chosen: Str) {
 
   <title>"Queue · Fight or Accept"</title>
   <main class="queue" class.has-choice={not chosen.is_empty()}>
-    <div class="totals"><MoneyBar/></div>
+    <div class="totals">
+      if desk.has_sample {
+        <p class="sample">
+          "These chargebacks are made up. Read the advice on one, and press Fight or Accept. "
+          <a href="/?screen=add">"Use your own"</a>
+        </p>
+      }
+      <MoneyBar/>
+    </div>
     <section class="pile" aria-label="Disputes">
       <tabs.Tabs
         id="piles"
@@ -50,9 +58,27 @@ pub view Queue(pile: Pile, chosen: Str) {
         <CaseFile case={case} next={next} key={case.dispute.id}/>
       } else if not chosen.is_empty() {
         <p class="empty">"There's no dispute {chosen} on this desk."</p>
+      } else if pile == :open {
+        <NothingOpen/>
       }
     </div>
   </main>
+}
+
+view NothingOpen() {
+  <div class="sheet empty">
+    <Icon name={icons.coffee}/>
+    <h1>
+      if desk.cases.is_empty() { "The desk is empty" } else { "The queue is clear" }
+    </h1>
+    <p>"Add the chargebacks that have come in, and each will get its evidence and its advice."</p>
+    <div class="row">
+      <a class="button primary" href="/?screen=add">"Add some disputes"</a>
+      if desk.is_empty {
+        <button on.click={desk.load_sample()}>"Show the sample"</button>
+      }
+    </div>
+  </div>
 }
 
 view Row(case: Case, is_shown: Bool) {

@@ -1,0 +1,58 @@
+import test_tabs { css, open_tab }
+import ../pages { drop_file, import_examples, press, stamp, totals }
+
+with test_tabs
+
+const heading = "dispute,account,customer,complaint,amount,charge,charged_on,period_start,period_end,opened_on,respond_by"
+
+const row =
+  "X/1 & 2,AC-9,Cy Fenn,duplicate,9.50,ch_9,2027-02-01,2027-02-01,2027-02-28,2027-02-20,2027-03-05"
+
+test "the example files replace the sample, and get their advice" {
+  tab = open_tab("/")
+  expect tab.is_visible("Use your own")
+  import_examples(tab)
+  tab.reload()
+  expect totals(tab) == ["$38.48", "$38.48", "$0.00", "$0.00", "$0.00", "$0.00"]
+  expect tab.texts(css(".case-row strong")) == ["Ada Quill", "Ben Marsh"]
+  expect tab.texts(css(".case-row .tag")) == ["Fight", "Accept"]
+  expect not tab.is_visible("Use your own")
+}
+
+test "importing the same files again changes nothing, and leaves a decision alone" {
+  tab = open_tab("/")
+  import_examples(tab)
+  records = tab.texts(css(".billing li"))
+  press(tab, "Accept")
+  decided = tab.address()
+  import_examples(tab)
+  tab.visit(decided)
+  expect stamp(tab) == "Accepted" and tab.texts(css(".billing li")) == records
+  expect totals(tab)[..3] == ["$38.48", "$15.49", "$22.99"]
+}
+
+test "a file with a mistake imports nothing until it's mended" {
+  tab = open_tab("/?screen=add")
+  drop_file(tab, "day.csv", "{heading}\n{row}\n{row.replace("9.50", "lots")}")
+  expect tab.texts(css(".problems li"))
+    == ["day.csv, line 3: amount has to be from 0.01 to 999999.99, as in 15.49."]
+  expect not tab.is_visible("Import")
+
+  drop_file(tab, "day.csv", "{heading}\n{row}\n{row}")
+  expect tab.texts(css(".summary"))
+    == ["1 new dispute for $9.50, and 0 records of history. 1 repeated dispute will be skipped."]
+  press(tab, "Import")
+  expect tab.is_visible("This account has no history yet, so there's nothing to check.")
+  press(tab, "Accept")
+  tab.reload()
+  expect stamp(tab) == "Accepted"  // So a reference with odd characters works in an address.
+  tab.click("Queue")
+  expect tab.is_visible("The queue is clear")
+}
+
+test "a file that isn't text is turned away" {
+  tab = open_tab("/?screen=add")
+  tab.add_file("book.xlsx", "application/zip", [0x50, 0x4b, 0xff, 0xfe])
+  tab.drop_files(css(".drop-zone"), ["book.xlsx"])
+  expect tab.has_text(css(".toast"), "book.xlsx isn't UTF-8 text")
+}
