@@ -165,3 +165,14 @@ pub fn add_records(account: Str, events: [Event]) -> ignorable Bool {
   if has_grown { @saved_accounts.set(account, Account { history: longer }) }
   has_grown
 }
+
+pub fn remove_record(account: Str, event: Event) {
+  @saved_accounts.change(account, it => it.history.retain(other => other != event))
+}
+
+// This is for a dispute that was entered by mistake, so it has to be open. Its history stays, since
+// another dispute may need that.
+pub fn delete(id: Str) {
+  case = find(id) else return
+  if case.stage is :open and not case.dispute.is_sample { @saved_cases.remove(id) }
+}

@@ -21,7 +21,7 @@ pub table Column | label: Str {
   opened_on      | "Opened on"
   respond_by     | "Respond by"
   date           | "Date"
-  event          | "What happened"
+  event          | "Event"
   effective      | "Takes effect on"
   plan           | "Plan"
   title          | "Title"

@@ -6,3 +6,9 @@ time, .outside { color: var(--muted-foreground); }
 .cancellation, .cancellation > :global(svg) { color: var(--destructive); }
 details { margin: 0; padding: 0; border-block: solid var(--border); border-width: 1px 0 0; font-size: 0.85rem; }
 summary { padding-block: 0.55rem; }
+.history { outline: none; }
+li button { margin-block: -0.3rem; }
+
+@media (hover: hover) {
+  li:not(:hover, :focus-within) button { opacity: 0; }
+}

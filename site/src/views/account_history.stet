@@ -1,18 +1,30 @@
 // An account's records, newest first. Viewing that can't be offered is set apart from the rest.
 import icons { Icon }
+import widgets/dialog
+import ../desk
 import ../rules/days
 import ../rules/dispute { Dispute }
 import ../rules/history { Event, admissible }
 import ../rules/wording
+import ./by_hand { RecordDialog }
 
 pub view AccountHistory(dispute: Dispute, history: [Event]) {
+  var is_adding = false
   live usable = admissible(history, dispute).reversed()
   live billing = @usable.filter(event => not event.is_viewing())
   live inside = @usable.filter(event => event.is_viewing())
   live outside = history.filter(event => not @usable.has(event)).reversed()
 
-  <section class="history">
-    <header class="part-heading"><h2>"Account history"</h2></header>
+  <section class="history" tabindex="-1">
+    <header class="part-heading">
+      <h2>"Account history"</h2>
+      <button class="ghost small" on.click={@is_adding = true}>
+        <Icon name={icons.plus}/>"Add a record"
+      </button>
+    </header>
+    if @is_adding {
+      <RecordDialog dispute={dispute} key={dispute.id} on.close={@is_adding = false}/>
+    }
     if history.is_empty() {
       <p class="empty">"Nothing is on record for {dispute.account}."</p>
     }
@@ -34,6 +46,21 @@ pub view AccountHistory(dispute: Dispute, history: [Event]) {
   </section>
 }
 
+fn summary(happened: Event) -> Text { "{days.long(happened.day)}: {wording.event(happened)}" }
+
+action remove(account: Text, happened: Event) {
+  skip if running
+
+  if await dialog.confirm(
+    "Remove this record?",
+    detail: summary(happened),
+    accept: "Remove it",
+    is_destructive: true,
+  ) {
+    desk.remove_record(account, happened)
+  }
+}
+
 view Records(events: [Event], dispute: Dispute) {
   <ul>
     for happened in events key happened {
@@ -44,6 +71,13 @@ view Records(events: [Event], dispute: Dispute) {
         <span>
           {wording.event(happened)} if is_disputed { " " <span class="badge">"Disputed"</span> }
         </span>
+        <button
+          class="ghost icon small"
+          aria-label="Remove {summary(happened)}"
+          on.click={remove(dispute.account, happened)}
+        >
+          <Icon name={icons.x}/>
+        </button>
       </li>
     }
   </ul>

@@ -1,5 +1,6 @@
 // The ways to get disputes onto the desk.
 import ../desk
+import ./by_hand { DisputeForm }
 import ./importing { Importing }
 
 pub view Adding() {
@@ -16,6 +17,6 @@ pub view Adding() {
         "Adding your own clears the sample, so that its made-up outcomes can't sway your advice."
       </p>
     }
-    <div class="columns ways"><Importing/></div>
+    <div class="columns ways"><Importing/><DisputeForm/></div>
   </main>
 }

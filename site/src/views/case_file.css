@@ -18,6 +18,7 @@ h1, .amount { font: 700 1.75rem/1.2 var(--font-heading); }
 .particulars { grid-column: 1 / -1; display: flex; flex-wrap: wrap; gap: 0.15rem 1.25rem; font-size: 0.82rem; }
 .particulars > div { display: flex; gap: 0.35rem; }
 dt { font-size: inherit; color: var(--muted-foreground); }
+footer { text-align: end; }
 .part { display: grid; grid-template-columns: minmax(0, 1fr); gap: 1.25rem; margin: 0; padding: 0; }
 .sides { display: grid; grid-template-columns: repeat(auto-fit, minmax(min(20rem, 100%), 1fr)); gap: 1.5rem 2.5rem; align-items: start; }
 

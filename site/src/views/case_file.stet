@@ -13,6 +13,7 @@ import ./chart { Chart }
 import ./findings { Findings }
 import ./letter { Letter }
 import ./progress { Progress }
+import ./steps
 import ./verdict { Verdict }
 
 table Part  | label: Str {
@@ -50,6 +51,11 @@ pub view CaseFile(case: Case, next: Href?) {
       </tabs.Panel>
     } else {
       <Workings case={case} evidence={@advice.evidence} history={@history}/>
+    }
+    if case.stage is :open and not case.dispute.is_sample {
+      <footer>
+        <button class="ghost small" on.click={steps.delete(case)}>"Delete this dispute"</button>
+      </footer>
     }
   </article>
 }

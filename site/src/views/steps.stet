@@ -62,3 +62,18 @@ pub fn neighbor(listed: [Case], id: Str, offset: Int) -> Case? {
   at = listed.find_where(case => case.dispute.id == id) else return listed.first()
   listed.get(at + offset)
 }
+
+pub action delete(case: Case) {
+  skip if running
+
+  detail = "This is for a dispute that was entered by mistake. To give up on a real one, accept it."
+  if await dialog.confirm(
+    "Delete {case.dispute.id}?",
+    detail: detail,
+    accept: "Delete it",
+    is_destructive: true,
+  ) {
+    desk.delete(case.dispute.id)
+    router.replace("/")
+  }
+}

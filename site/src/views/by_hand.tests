@@ -1,0 +1,79 @@
+import test_tabs { BrowserTab, css, open_tab }
+import ../pages { import_examples, press, stamp, totals }
+
+with test_tabs
+
+fn fill(tab: BrowserTab, entries: [(Str, Str)]) {
+  for (label, text) in entries { tab.type(label, text) }
+}
+
+fn add_cancellation(tab: BrowserTab, effective: Str) {
+  press(tab, "Add a record")
+  fill(tab, [("Date", "2027-01-10"), ("Takes effect on", effective)])
+  press(tab, "Add the record")
+}
+
+test "a half-filled form says what's wrong, and keeps what was typed" {
+  tab = open_tab("/?screen=add")
+  fill(tab, [("Dispute reference", "D-7"), ("Account", "A-7"), ("Customer", "Di Lowe")])
+  press(tab, "Add the dispute")
+  expect tab.is_visible("Amount is missing.") and tab.attribute("Amount", "aria-invalid") == "true"
+  fill(tab, [
+    ("Complaint", "Charged twice"), ("Amount", "12.5"), ("Charge reference", "ch_7"),
+    ("Charged on", "2027-02-02"), ("First day paid for", "2027-02-03"),
+    ("Last day paid for", "2027-03-02"), ("Respond by", "2027-02-09"),
+  ])
+  press(tab, "Add the dispute")
+  expect tab.is_visible("Respond by is before the dispute was opened.")
+  tab.type("Respond by", "2027-03-09")
+  press(tab, "Add the dispute")
+  expect tab.texts(css(".particulars dd"))
+    == ["D-7", "A-7", "Feb 2, 2027", "Feb 3 to Mar 2, 2027", "Mar 9, 2027"]
+  expect tab.is_visible("“I was charged twice for the same period.”")
+  expect totals(tab)[..2] == ["$12.50", "$12.50"]
+}
+
+test "a cancellation that's found later turns the advice, until it's removed" {
+  tab = open_tab("/")
+  add_cancellation(tab, "2027-01-14")
+  expect tab.is_visible("Accept this one")
+  add_cancellation(tab, "2027-01-14")
+  expect tab.is_visible("Event is on record already.")
+  press(tab, "Cancel")
+  press(tab, "Remove Jan 10, 2027: Cancelled, with effect from Jan 14, 2027")
+  press(tab, "Remove it")
+  expect tab.is_visible("Fight this one")
+}
+
+test "a cancellation that's found after a fight began brings a warning" {
+  tab = open_tab("/")
+  press(tab, "Fight")
+  tab.click("Evidence and history")
+  expect tab.count(css(".alert")) == 0
+  add_cancellation(tab, "2027-01-12")
+  expect tab.has_text(css(".alert"), "a cancellation that took effect on Jan 12, 2027")
+  press(tab, "Reopen")
+  press(tab, "Reopen it")
+  expect stamp(tab) is none and tab.is_visible("Accept this one")
+}
+
+test "viewing that's typed in counts only if it's in the period" {
+  tab = open_tab("/?dispute=DP-4823")  // Priya's period is January 6 to February 5.
+  for (day, verdict) in [("2027-02-06", "Accept this one"), ("2027-02-05", "Fight this one")] {
+    press(tab, "Add a record")
+    tab.type("Event", "Viewing")
+    fill(tab, [("Date", day), ("Title", "Tides"), ("Minutes", "90"), ("Device", "Living room TV")])
+    press(tab, "Add the record")
+    expect tab.is_visible(verdict)
+  }
+}
+
+test "only an open dispute can be deleted, and its money goes with it" {
+  tab = open_tab("/")
+  import_examples(tab)
+  press(tab, "Delete this dispute")
+  press(tab, "Delete it")
+  expect totals(tab)[..2] == ["$15.49", "$15.49"]
+  press(tab, "Accept")
+  expect not tab.is_visible("Delete this dispute")
+}
