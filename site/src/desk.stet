@@ -4,6 +4,7 @@ import locale
 import storage
 import time { Date }
 import ./rules/advice { Advice, FeeAmount }
+import ./rules/backup { Backup }
 import ./rules/case { Case, Choice, Context, Outcome, Stage }
 import ./rules/checklist { Item }
 import ./rules/dispute { Complaint, Dispute }
@@ -25,8 +26,14 @@ live has_visited = storage.slot("has-visited", false)
 
 pub var today = local_day()
 pub live is_loading = @saved_cases.is_loading or @saved_accounts.is_loading
+
+pub live is_damaged = @saved_cases.is_unavailable
+  or @saved_accounts.is_unavailable
+  or not @saved_cases.unreadable.is_empty()
+  or not @saved_accounts.unreadable.is_empty()
+
 pub live cases = @saved_cases.all.values()
-pub live is_empty = @cases.is_empty() and @saved_accounts.all.is_empty()
+pub live is_empty = @cases.is_empty() and @saved_accounts.all.is_empty() and not @is_damaged
 pub live has_sample = @cases.any(case => case.dispute.is_sample)
 
 pub live own_disputes = Map.of(
@@ -175,4 +182,22 @@ pub fn remove_record(account: Str, event: Event) {
 pub fn delete(id: Str) {
   case = find(id) else return
   if case.stage is :open and not case.dispute.is_sample { @saved_cases.remove(id) }
+}
+
+pub fn backup() -> Backup {
+  var histories = Map<Text, List<Event>>()
+  for id, account in @saved_accounts.all { histories[id] = copy account.history }
+  Backup { cases: @cases, histories, policy: @policy }
+}
+
+pub fn restore(saved: Backup) {
+  empty()
+  for case in saved.cases { @saved_cases.set(case.dispute.id, case) }
+  for account, events in saved.histories { add_records(account, events) }
+  @saved_policy.set(saved.policy)
+}
+
+pub fn empty() {
+  for id in @saved_cases.all.keys() + @saved_cases.unreadable { @saved_cases.remove(id) }
+  for id in @saved_accounts.all.keys() + @saved_accounts.unreadable { @saved_accounts.remove(id) }
 }

@@ -2,6 +2,7 @@
 import ../desk
 import ./by_hand { DisputeForm }
 import ./importing { Importing }
+import ./safekeeping { Safekeeping }
 
 pub view Adding() {
   <title>"Add disputes · Fight or Accept"</title>
@@ -17,6 +18,8 @@ pub view Adding() {
         "Adding your own clears the sample, so that its made-up outcomes can't sway your advice."
       </p>
     }
-    <div class="columns ways"><Importing/><DisputeForm/></div>
+    <div class="columns ways">
+      <Importing/><div class="stack"><DisputeForm/><Safekeeping/></div>
+    </div>
   </main>
 }

@@ -18,5 +18,10 @@ pub view MoneyBar() {
         <span data-status={status.name} style.flex-grow={sum.units}></span>
       }
     </div>
+    if desk.is_damaged {
+      <p class="alert danger" role="alert">
+        "Some of what was saved can't be read, so these totals and the advice may be incomplete. Restore a backup if you have one."
+      </p>
+    }
   </section>
 }

@@ -1,0 +1,54 @@
+import test_tabs { BrowserTab, css, open_tab }
+import ../pages { press, totals }
+
+with test_tabs
+
+fn choose_backup(tab: BrowserTab, contents: [u8]) {
+  tab.add_file("desk.json", "application/json", contents)
+  tab.type(css("input[accept='.json']"), "desk.json")
+}
+
+test "a backup carries the desk to another browser" {
+  office = open_tab("/?screen=checklists")
+  office.type("Your company's name, for statements", "Lantern TV")
+  office.click("Queue")
+  press(office, "Fight")
+  (sums, letter) = (totals(office), office.texts(css(".letter")))
+  office.click("Add disputes")
+  press(office, "Download a backup")
+
+  home = open_tab("/?screen=add", browser: "home")
+  choose_backup(home, office.downloads()[0].body)
+  press(home, "Restore it")
+  home.visit("/?dispute=DP-4809")
+  expect totals(home) == sums and home.texts(css(".letter")) == letter
+  expect home.texts(css(".case-row .tag"))[..3] == ["Accept", "Accept", "Fight"]
+}
+
+test "a file that isn't a backup changes nothing" {
+  tab = open_tab("/?screen=add")
+  choose_backup(tab, `{"cases": 3}`.bytes)
+  expect tab.has_text(css(".toast"), "That isn't a backup")
+  tab.click("Queue")
+  expect totals(tab)[0] == "$1,239.25"
+}
+
+test "an emptied desk stays empty, until the sample is asked for" {
+  tab = open_tab("/?screen=add")
+  press(tab, "Empty the desk")
+  press(tab, "Empty it")
+  tab.visit("/?screen=ledger")
+  expect tab.is_visible("There are no disputes yet.")
+  tab.visit("/")
+  expect tab.is_visible("The desk is empty") and totals(tab).all(sum => sum == "$0.00")
+  press(tab, "Show the sample")
+  expect totals(tab)[0] == "$1,239.25"
+}
+
+test "a saved case that can't be read is owned up to" {
+  tab = open_tab("/")
+  expect tab.count(css(".money .alert")) == 0
+  tab.store_file("cases/DP-4809", "scribble".bytes)
+  tab.reload()
+  expect tab.has_text(css(".money .alert"), "Some of what was saved can't be read")
+}
