@@ -9,6 +9,7 @@ import ./rules/dispute { Complaint }
 import ./rules/piles { Pile }
 import ./views/adding { Adding }
 import ./views/checklists { Checklists }
+import ./views/keys
 import ./views/ledger_screen { Ledger }
 import ./views/queue { Queue }
 
@@ -25,7 +26,7 @@ view Page(
   dispute: Text = "",
   complaint: Complaint = :cancelled,
 ) at "/" {
-  <div class="shell">
+  <div class="shell" on.keydown={if screen == :queue { keys.hear(event, pile, dispute) }}>
     <header>
       <a class="brand" href="/"><Icon name={icons.scale}/>"Fight or Accept"</a>
       <nav>

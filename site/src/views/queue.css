@@ -17,7 +17,7 @@
 .pile { position: sticky; top: calc(var(--look-bars) + 1rem); }
 .pile small { color: var(--muted-foreground); }
 .rows { margin: 0; padding: 0; }
-#cases { max-height: calc(100dvh - var(--look-bars) - 5rem); margin: 0; padding: 0.5rem 0; overflow-y: auto; list-style: none; }
+#cases { max-height: calc(100dvh - var(--look-bars) - 13.5rem); margin: 0; padding: 0.5rem 0; overflow-y: auto; list-style: none; }
 #cases li { margin: 0; }
 
 .case-row {

@@ -9,13 +9,14 @@ import ../rules/days
 import ../rules/money { dollars }
 import ../rules/piles { Pile }
 import ./case_file { CaseFile }
+import ./keys { KeyHints }
 import ./labels { Tag }
 import ./money_bar { MoneyBar }
 import ./steps
 
 pub view Queue(pile: Pile, chosen: Str) {
   live listed = piles.list(desk.cases, pile)
-  live shown = if chosen.is_empty() { @listed.first() } else { desk.find(chosen) }
+  live shown = steps.shown(@listed, chosen)
 
   <title>"Queue · Fight or Accept"</title>
   <main class="queue" class.has-choice={not chosen.is_empty()}>
@@ -48,6 +49,7 @@ pub view Queue(pile: Pile, chosen: Str) {
           }
         </ul>
       </tabs.Panel>
+      <KeyHints/>
     </section>
     <div class="chosen">
       <a class="back" href="/?pile={pile.name}">

@@ -57,6 +57,11 @@ pub action step_back(case: Case) {
   desk.step_back(case.dispute.id, case.stage)
 }
 
+// Until one is chosen, it's the first in the list.
+pub fn shown(listed: [Case], chosen: Str) -> Case? {
+  if chosen.is_empty() { listed.first() } else { desk.find(chosen) }
+}
+
 // The case that's `offset` places along in the list, or the first if this one has left it.
 pub fn neighbor(listed: [Case], id: Str, offset: Int) -> Case? {
   at = listed.find_where(case => case.dispute.id == id) else return listed.first()

@@ -1,0 +1,24 @@
+import test_tabs { css, open_tab }
+import ../pages { press, stamp, totals }
+
+with test_tabs
+
+test "the queue can be worked with the keys alone" {
+  tab = open_tab("/")
+  for key in ["k", "f", "f", "a", "j", "a", "j", "j", "j", "k"] { tab.press(key) }
+  expect tab.texts(css("h1")) == ["Callum Reid"]
+  expect totals(tab)[1..4] == ["$281.41", "$323.46", "$211.46"]
+}
+
+test "a key decides nothing while typing, in a dialog or on another screen" {
+  tab = open_tab("/")
+  before = totals(tab)
+  press(tab, "Add a record")
+  tab.press("a")
+  press(tab, "Cancel")
+  expect stamp(tab) is none
+  tab.click("Ledger")
+  tab.press("a")
+  tab.press_in("Search", "f")
+  expect totals(tab) == before
+}
