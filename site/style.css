@@ -18,12 +18,17 @@ body { background: var(--paper); }
 [data-status="lost"] { --tone: light-dark(#b23a31, #f28b82); }
 [data-status="fight"] { --tone: var(--primary-text); }
 
+/* A plain button would be lost on the tinted panels. */
+.verdict button:not(.primary), .answer button { background: var(--card); box-shadow: inset 0 0 0 1px var(--input); }
+.verdict button:not(.primary):hover, .answer button:hover { background: var(--secondary); }
+
 .tag { color: color-mix(in srgb, var(--tone) 80%, var(--foreground)); background: color-mix(in srgb, var(--tone) 14%, transparent); }
 .tag[data-status="fight"] { color: var(--primary-foreground); background: var(--primary); }
 
 .screen h1 { font: 700 1.75rem/1.2 var(--font-heading); }
 .sheet { --background: var(--card); padding: 1rem 1.25rem 1.25rem; border: 1px solid var(--border); border-radius: 0.75rem; background: var(--card); }
 .ways { --column-width: 22rem; --gap: 1.25rem; align-items: start; }
+.screen > .alert { max-width: none; }
 .hint { max-width: none; margin: 0; font-size: 0.82rem; color: var(--muted-foreground); }
 
 /* The heading of one part of a screen, with a note or a button at its end. */

@@ -69,9 +69,12 @@ pub fn lapses(window: Period, events: [Event]) -> List<Span> {
   })
 }
 
-// The first days of the months to label, of which there are at most six.
+// The first days of the months to label, of which there are at most six. One that's too near the
+// end would be cut off.
 pub fn months(window: Period) -> List<Date> {
   all = window.first.year_month().through(window.last.year_month())
-  starts = all.map(month => month.first_day()).filter(day => window.has(day))
+  starts = all
+    .map(month => month.first_day())
+    .filter(day => window.has(day) and middle(window, day) < 88.0)
   starts.chunks(max(1, starts.size.ceil_div(6))).map(chunk => chunk[0])
 }

@@ -30,5 +30,6 @@ test "a lapse lasts until the next sign-up" {
     == [Span { left: 10.0, width: 10.0 }, Span { left: 90.0, width: 10.0 }]
 }
 
-expect months(period("01-02", "03-01")) == [day("02-01"), day("03-01")]
+expect months(period("01-02", "03-20")) == [day("02-01"), day("03-01")]
+expect months(period("01-02", "03-01")) == [day("02-01")]
 expect months(period("01-01", "12-31")).size == 6

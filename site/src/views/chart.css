@@ -16,7 +16,7 @@
 .period, .lapse, .marker, .viewing, .axis span { position: absolute; white-space: nowrap; }
 
 .period { top: 0; bottom: 1.3rem; border-radius: 0.35rem 0.35rem 0 0; background: color-mix(in srgb, var(--chart-1) 11%, transparent); }
-.period span { display: block; padding: 0.2rem 0.5rem; font-weight: 600; color: var(--primary-text); }
+.period > span { display: block; padding: 0.2rem 0.5rem; font-weight: 600; color: var(--primary-text); }
 
 .lapse {
   inset-block: 0.3rem;
@@ -47,8 +47,8 @@
 .marker.cancellation { border-color: var(--destructive); color: var(--destructive); }
 
 .viewing { bottom: 0; min-width: 2px; max-height: 100%; translate: -50%; scale: 1 0.9; transform-origin: bottom; border-radius: 2px 2px 0 0; }
-.viewing, .key::before { box-shadow: inset 0 0 0 1px var(--input); }
-.viewing.proof, .key.proof::before { background: var(--primary-text); box-shadow: none; }
+.viewing, .key::before { background: color-mix(in srgb, var(--input) 45%, transparent); }
+.viewing.proof, .key.proof::before { background: var(--primary-text); }
 .axis span { top: 0; padding: 0.2rem 0 0 0.25rem; border-left: 1px solid var(--border); }
 
 .marker, .viewing { transition: opacity 0.15s; }

@@ -77,7 +77,7 @@ view Results() {
 
   <dl class="stats">
     <div>
-      <dt>"Fights won, in full or in part"</dt>
+      <dt>"Won in full or in part"</dt>
       <dd>"{@settled.count(case => ledger.share(case, :won) > 0)} of {@settled.size}"</dd>
     </div>
     <div><dt>"Fees on finished fights"</dt><dd>{dollars(@settled.sum(ledger.fee_paid))}</dd></div>

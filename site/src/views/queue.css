@@ -15,7 +15,7 @@
 .sheet.empty { padding-block: 4rem; }
 .sheet.empty h1 { font: 700 1.4rem var(--font-heading); color: var(--foreground); }
 .pile { position: sticky; top: calc(var(--look-bars) + 1rem); }
-.pile small { color: var(--muted-foreground); }
+.pile small { font-size: inherit; color: var(--muted-foreground); }
 .rows { margin: 0; padding: 0; }
 #cases { max-height: calc(100dvh - var(--look-bars) - 13.5rem); margin: 0; padding: 0.5rem 0; overflow-y: auto; list-style: none; }
 #cases li { margin: 0; }
@@ -34,6 +34,7 @@
 
 .case-row > :nth-child(odd) { overflow: hidden; white-space: nowrap; text-overflow: ellipsis; }
 .case-row > :global(:nth-child(even)) { justify-self: end; }
+.case-row small { font-size: 0.8rem; }
 .case-row:hover { background: var(--secondary); }
 .case-row[aria-current] { background: var(--selected); }
 .amount { font-variant-numeric: tabular-nums; }

@@ -1,0 +1,36 @@
+import test_tabs { css, open_tab }
+import ./pages { open_case, totals }
+import ./rules/money { Usd }
+
+with test_tabs
+
+test "every screen fits a phone" {
+  tab = open_tab("/")
+  tab.resize(360, 740)
+  for query in [
+    "", "dispute=DP-4837", "dispute=DP-4683", "screen=ledger", "screen=checklists", "screen=add",
+  ] {
+    tab.visit("/?{query}")
+    expect not tab.overflows_horizontally(css("html"))
+  }
+}
+
+test "on a phone, a case from the foot of the list opens at its top" {
+  tab = open_tab("/")
+  tab.resize(360, 600)
+  expect not tab.is_visible("Fight this one")
+  open_case(tab, "Ruth Adler")
+  expect tab.is_visible("Fight this one") and tab.bounding_box(css("h1")).y > 50.0
+  tab.click("Back to the list")
+  expect tab.is_visible("Marisol Vega")
+}
+
+test "after steps taken at random, every cent is still accounted for" {
+  set_time_limit(120s)
+  tab = open_tab(each("/", "/?pile=contested", "/?screen=checklists"))
+  tab.run_random_steps(60)
+  tab.visit("/")
+  sums = totals(tab)
+    .map(text => Usd.read(text.replace("$", "").replace(",", "")) else panic("that's a sum"))
+  expect sums[0] == sums[1..].sum()
+}
