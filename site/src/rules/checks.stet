@@ -53,7 +53,7 @@ fn is_met(item: Item, exhibits: [Event], facts: Facts) -> Bool {
     :no_request => has_any and request_to_cancel(facts) is none
     :watched => minutes_watched(exhibits) >= item.threshold
     :watched_days => days_watched(exhibits) >= item.threshold
-    :paid_before => exhibits.size >= item.threshold
+    :paid_before => payments(exhibits) >= item.threshold
     :only_charge => has_any and second_charge(facts) is none
     :refunded =>
       exhibits.sum(event => event.refund_of(facts.dispute.charge)) >= facts.dispute.amount
@@ -65,6 +65,15 @@ pub fn minutes_watched(events: [Event]) -> Int { events.sum(event => event.minut
 
 pub fn days_watched(events: [Event]) -> Int {
   Set.of(events.filter(event => event.is_viewing()).map(event => event.day.day_number())).size
+}
+
+// A charge counts once, even if two exports described it differently.
+pub fn payments(events: [Event]) -> Int {
+  Set.of(events.filter_map(event => if event.kind is :charged(charge, _, _) {
+    some(copy charge)
+  } else {
+    none
+  })).size
 }
 
 fn signed_up_on(device: Str, facts: Facts) -> Bool {

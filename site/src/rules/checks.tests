@@ -49,6 +49,7 @@ test "two unknown devices aren't the same device" {
 test "an earlier payment counts unless it was disputed or refunded" {
   paid = [charged("ch_1", "01-10", "02-09"), charged("ch_2", "02-10", "03-09")]
   expect meets(:paid_before, paid)
+  expect not meets(:paid_before, [paid[0], charged("ch_1", "01-11", "02-09")])
   expect not meets(:paid_before, paid, disputed: ["ch_1"])
   expect not meets(:paid_before, paid + [refunded("02-11", "ch_2", 1)])
   expect not meets(:paid_before, [paid[0], charged("ch_4", "04-10", "05-09")])

@@ -1,4 +1,5 @@
 // The reason for a piece of advice, in words.
+import time { Date }
 import ./advice { Advice }
 import ./case { Case }
 import ./days { long }
@@ -50,13 +51,14 @@ pub fn caveats(given: Advice, dispute: Dispute, events: [Event]) -> List<Text> {
 }
 
 // Where a case's money stands.
-pub fn progress(case: Case) -> Text {
+pub fn progress(case: Case, today: Date) -> Text {
   (amount, fee) = (dollars(case.dispute.amount), ledger.fee_paid(case))
   match case.stage {
     :open => "{amount} is waiting for a decision."
     :accepted(_) => "The customer keeps {amount}, and there's no fee to pay."
+    :contested(_) if today > case.dispute.respond_by => "{amount} is at stake, until the bank answers."
     :contested(_) =>
-      "{amount} is at stake. The bank needs the statement by {long(case.dispute.respond_by)}."
+      "{amount} is at stake. Send the bank the statement by {long(case.dispute.respond_by)}."
     :settled(_, outcome) => {
       cost = if fee == 0 { "nothing" } else { dollars(fee) }
       "On {long(outcome.day)}, {dollars(outcome.recovered)} of {amount} came back. The fight cost {cost}."

@@ -80,7 +80,7 @@ fn day_count(found: Finding) -> Text {
 }
 
 fn payment_count(found: Finding) -> Text {
-  found.exhibits.size.with_noun("earlier payment", "earlier payments")
+  checks.payments(found.exhibits).with_noun("earlier payment", "earlier payments")
 }
 
 pub fn refunded(events: [Event], dispute: Dispute) -> Text {

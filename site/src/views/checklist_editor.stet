@@ -62,7 +62,7 @@ pub view ChecklistEditor(complaint: Complaint) {
     </Sortable>
     <NewItem complaint={complaint} items={@items}/>
     <p class="hint">
-      "An essential item is worth 3 points, an important one 2 and a helpful one 1. Evidence is strong with 80% of the points, fair with 60%, and lacking if an essential item fails. A statement makes its points in this order."
+      "An essential item is worth 3 points, an important one 2 and a helpful one 1. Evidence is strong with 80% of the points, fair with 60%, and lacking if an essential item fails. A refund in full is always strong. A statement makes its points in this order."
     </p>
   </section>
 }

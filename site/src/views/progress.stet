@@ -1,6 +1,7 @@
 // What has become of a case that was decided, and what can be done with it next.
 import icons { Icon }
 import widgets/dialog
+import ../desk
 import ../rules/case { Case, Decision }
 import ../rules/days { long }
 import ../rules/explanation
@@ -15,7 +16,7 @@ pub view Progress(case: Case, decision: Decision, history: [Event], next: Href?)
   <section class="progress" aria-label="Progress" data-status={tone} tabindex="-1">
     <h2 class="stamp" key={label}>{label}</h2>
     <div class="story">
-      <p role="status">{explanation.progress(case)}</p>
+      <p role="status">{explanation.progress(case, desk.today)}</p>
       <p class="muted">
         "The advice on {long(decision.day)} was to {if decision.advice.says_fight() { "fight" } else { "accept" }}. "
         <button class="link" on.click={steps.step_back(case)}>

@@ -48,7 +48,9 @@ pub action step_back(case: Case) {
 
   stay_on(case)
   if case.stage is :contested(_) {
-    detail = "Its statement will be thrown away. If you've sent that, the bank still has it."
+    is_late = desk.today > case.dispute.respond_by
+    detail = "Its statement will be thrown away."
+      + if is_late { " The deadline has passed, so you couldn't fight it again." } else { "" }
     if not await dialog.confirm("Reopen this dispute?", detail: detail, accept: "Reopen it") {
       return
     }

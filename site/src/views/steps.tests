@@ -94,3 +94,12 @@ test "when two tabs decide one dispute, the first decision stands" {
   expect stamp(first) == "Accepted" and stamp(second) == "Accepted"
   expect totals(first) == totals(second)
 }
+
+test "reopening a fight after its deadline says that it can't be fought again" {
+  tab = open_tab("/?pile=contested")
+  expect tab.is_visible("$15.49 is at stake, until the bank answers.")
+  press(tab, "Reopen")
+  expect tab.has_text(css("dialog"), "you couldn't fight it again")
+  tab.press("escape")
+  expect stamp(tab) == "Contested"
+}
