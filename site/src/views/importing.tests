@@ -56,3 +56,26 @@ test "a file that isn't text is turned away" {
   tab.drop_files(css(".drop-zone"), ["book.xlsx"])
   expect tab.has_text(css(".toast"), "book.xlsx isn't UTF-8 text")
 }
+
+test "two months of disputes, with their viewing, are imported and kept" {
+  set_time_limit(120s)
+  var disputes = "{heading}\n", history = "account,date,event,title,minutes\n"
+  for n in 0..2000 {
+    disputes.add(
+      "D{n},A{n},Viewer {n},cancelled,22.99,c{n},2027-01-15,2027-01-15,2027-02-14,2027-02-20,2027-03-10\n"
+    )
+    history.add("A{n},2026-01-01,sign_up,,\n")
+    for day in 1..=28 {
+      history.add("A{n},2027-01-{day.zero_pad(2)},viewing,Tides,40\n")
+    }
+  }
+
+  tab = open_tab("/?screen=add")
+  drop_file(tab, "disputes.csv", disputes)
+  drop_file(tab, "history.csv", history)
+  press(tab, "Import")
+  tab.reload()
+  expect tab.is_visible("The account watched 9 h 20 min during the billing period.")
+  press(tab, "Fight")
+  expect totals(tab)[..4] == ["$45,980.00", "$45,957.01", "$0.00", "$22.99"]
+}
