@@ -56,7 +56,8 @@ pub fn progress(case: Case, today: Date) -> Text {
   match case.stage {
     :open => "{amount} is waiting for a decision."
     :accepted(_) => "The customer keeps {amount}, and there's no fee to pay."
-    :contested(_) if today > case.dispute.respond_by => "{amount} is at stake, until the bank answers."
+    :contested(_) if today > case.dispute.respond_by =>
+      "{amount} is at stake, until the bank answers."
     :contested(_) =>
       "{amount} is at stake. Send the bank the statement by {long(case.dispute.respond_by)}."
     :settled(_, outcome) => {

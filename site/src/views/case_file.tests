@@ -75,3 +75,27 @@ test "pointing at an item picks out its records in the drawing" {
   tab.hover(css("h1"))
   expect tab.count(css(".pointed")) == 0
 }
+
+test "a day's bar is as tall as its viewing" {
+  tab = open_tab("/?dispute=DP-4809")
+  short = tab.bounding_box(css("[data-tip='Feb 9: 23 min']")).height
+  long = tab.bounding_box(css("[data-tip='Feb 4: 1 h 36 min']")).height
+  expect (short / long - 23.0 / 96.0).abs() < 0.02
+}
+
+test "a small charge isn't worth the fee, and the advised button is the one that stands out" {
+  tab = open_tab("/")
+  expect tab.texts(css(".choices .primary")) == ["Fight"]
+  open_case(tab, "Noor Haddad")
+  expect tab.texts(css(".choices .primary")) == ["Accept"]
+
+  // Half of $7.99 less half of $15 is −$3.505.
+  expect tab.is_visible("It isn't worth the $15.00 fee. On average, a fight loses $3.51.")
+}
+
+test "a charge that was refunded warns against paying twice" {
+  tab = open_tab("/")
+  open_case(tab, "Amara Okafor")
+  expect tab.texts(css(".caveat"))
+    == ["$15.49 of this charge has been refunded already, and accepting may pay that twice."]
+}

@@ -22,7 +22,9 @@ pub view Chart(dispute: Dispute, history: [Event], pointed: [Event]) {
       aria-label="Timeline of {@window.text()}. The account history lists the same records."
     >
       if timeline.span(@window, dispute.period) is some(span) {
-        <Band span={span} class="period"><span>"Disputed" <span class="wide-only">" period"</span></span></Band>
+        <Band span={span} class="period">
+          <span>"Disputed" <span class="wide-only">" period"</span></span>
+        </Band>
       }
       <div class="lane">
         for at, lapse in @lapses key at {

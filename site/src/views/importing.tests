@@ -79,3 +79,28 @@ test "two months of disputes, with their viewing, are imported and kept" {
   press(tab, "Fight")
   expect totals(tab)[..4] == ["$45,980.00", "$45,957.01", "$0.00", "$22.99"]
 }
+
+test "an account doesn't inherit the history of a sample account that has its name" {
+  tab = open_tab("/?screen=add")
+  drop_file(tab, "day.csv", "{heading}\n{row.replace("AC-9", "AC-20417")}")
+  press(tab, "Import")
+  expect tab.is_visible("Nothing is on record for AC-20417.")
+}
+
+test "a payment that has a dispute of its own isn't offered as undisputed" {
+  tab = open_tab("/?screen=add")
+  earlier =
+    "Y-1,AC-9,Cy Fenn,duplicate,9.50,ch_8,2027-01-01,2027-01-01,2027-01-31,2027-02-20,2027-03-09"
+  drop_file(tab, "day.csv", "{heading}\n{row}\n{earlier}")
+  drop_file(
+    tab,
+    "history.csv",
+    """
+      account,date,event,charge,amount,period_start,period_end
+      AC-9,2026-12-01,charge,ch_7,9.50,2026-12-01,2026-12-31
+      AC-9,2027-01-01,charge,ch_8,9.50,2027-01-01,2027-01-31
+      """,
+  )
+  press(tab, "Import")
+  expect tab.is_visible("Only 1 earlier payment, and it takes 2.")
+}

@@ -10,6 +10,13 @@ test "a fight comes out as a dated statement, which can be copied and downloaded
   press(tab, "Fight")
   wait(48h)
   expect tab.texts(css(".letter header time")) == ["Mar 1, 2027"]
+  expect tab.texts(css(".letter dd")) == [
+    "Amara Okafor, account AC-28655",
+    "ch_460b6, made on Jan 13, 2027",
+    "$15.49",
+    "Jan 13 to Feb 12, 2027",
+    "Refund missing",
+  ]
   expect tab.texts(css(".points li"))
     == ["We had refunded $15.49 of this charge by Jan 25, 2027. [Record 1]"]
   expect tab.texts(css(".records li")) == ["Jan 25, 2027 Refunded $15.49 of ch_460b6"]

@@ -40,3 +40,19 @@ test "a deadline passes in a tab that's left open" {
   expect tab.texts(css(".case-row .when"))[0] == "Deadline passed"
   expect tab.texts(css(".case-row .tag"))[0] == "Accept"
 }
+
+test "each row has its amount, and a deadline within two days stands out" {
+  tab = open_tab("/")
+  expect tab.texts(css(".case-row .amount"))[..3] == ["$22.99", "$149.99", "$15.49"]
+  expect tab.texts(css(".when.danger")) == ["Due tomorrow", "2 days left"]
+}
+
+test "the bar is shared out by the cent" {
+  tab = open_tab("/")
+  for (status, cents) in [
+    ("open", 45_439), ("accepted", 17_347), ("contested", 18_847), ("won", 29_395),
+    ("lost", 12_897),
+  ] {
+    expect tab.attribute(css(".bar [data-status={status}]"), "style") == "flex-grow: {cents};"
+  }
+}
