@@ -40,7 +40,7 @@ body { background: var(--paper); }
 
 /* While a statement is on show, it's all that's printed. */
 @media print {
-  body { background: none; }
+  html, body { background: none; }
   body:has(.letter) :not(.letter, .letter *, :has(.letter)) { display: none !important; }
   body :has(.letter) { display: block !important; padding: 0 !important; border: 0 !important; }
 }

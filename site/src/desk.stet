@@ -144,7 +144,7 @@ pub fn set_fee_returned(is_so: Bool) {
 
 pub fn set_merchant(name: Str) { @saved_policy.change(it => it.merchant = name) }
 
-pub fn clear_sample() {
+fn clear_sample() {
   for case in @cases.filter(case => case.dispute.is_sample) {
     @saved_accounts.remove(case.dispute.account)
     @saved_cases.remove(case.dispute.id)

@@ -12,7 +12,7 @@
 
 .totals { grid-column: 1 / -1; }
 .sample { max-width: none; margin: 0 0 0.6rem; padding: 0.35rem 0.75rem; border-radius: var(--radius); background: var(--warning-soft); font-size: 0.85rem; }
-.sheet.empty { padding-block: 4rem; }
+.sheet.empty { gap: 0.9rem; padding-block: 4rem; }
 .sheet.empty h1 { font: 700 1.4rem var(--font-heading); color: var(--foreground); }
 .pile { position: sticky; top: calc(var(--look-bars) + 1rem); }
 .pile small { font-size: inherit; color: var(--muted-foreground); }
