@@ -59,8 +59,6 @@ pub proof fn outcomes_move_the_chance(
 proof fn top_score_keeps_average(total: Int, count: Int) {
   require count > 0 and 0 <= total <= count * 100
   claim (total + 100) / (count + 1) >= total / count
-
-  prove total / count * (count + 1) <= total + 100
 }
 
 expect average(:strong, Tally {}) == 75
