@@ -38,9 +38,9 @@ body { background: var(--paper); }
 .shell > header { padding-inline: max(1.5rem, 50% - 48.5rem); }
 .shell > header > .brand { margin-inline-start: 0; }
 
-/* While a statement is on show, it's all that's printed. */
+/* A printed case has none of the desk around it, and one with a statement on show is only that. */
 @media print {
   html, body { background: none; }
-  body:has(.letter) :not(.letter, .letter *, :has(.letter)) { display: none !important; }
-  body :has(.letter) { display: block !important; padding: 0 !important; border: 0 !important; }
+  .shell > header, .queue > :not(.chosen), .back, .tools, .case-file:has(.letter) > :not(.part) { display: none !important; }
+  .queue, .case-file:has(.letter) { display: block !important; padding: 0 !important; border: 0 !important; }
 }

@@ -45,6 +45,7 @@ test "only the statement is printed" {
   tab = open_tab("/?pile=contested")
   expect tab.is_visible("We won") and tab.is_visible("Copy")
   tab.set_printing(true)
+  tab.resize(720, 1000)  // Paper is narrow enough to be taken for a phone.
   expect tab.is_visible("Evidence statement for dispute DP-4683")
   expect not tab.is_visible("We won") and not tab.is_visible("Copy")
 }

@@ -41,7 +41,7 @@
 .back { display: none; }
 
 /* A narrow screen has either the list or one case. */
-@media (max-width: 56rem) {
+@media screen and (max-width: 56rem) {
   .queue { grid-template-columns: minmax(0, 1fr); padding: 1rem 0.75rem 2rem; }
   .pile { position: static; }
   #cases { max-height: none; }
