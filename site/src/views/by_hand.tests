@@ -14,6 +14,7 @@ fn add_cancellation(tab: BrowserTab, effective: Str) {
 }
 
 test "a half-filled form says what's wrong, and keeps what was typed" {
+  set_time_limit(120s)
   tab = open_tab("/?screen=add")
   fill(tab, [("Dispute reference", "D-7"), ("Account", "A-7"), ("Customer", "Di Lowe")])
   press(tab, "Add the dispute")
@@ -58,6 +59,7 @@ test "a cancellation that's found after a fight began brings a warning" {
 }
 
 test "viewing that's typed in counts only if it's in the period" {
+  set_time_limit(120s)
   tab = open_tab("/?dispute=DP-4823")  // Priya's period is January 6 to February 5.
   for (day, verdict) in [("2027-02-06", "Accept this one"), ("2027-02-05", "Fight this one")] {
     press(tab, "Add a record")

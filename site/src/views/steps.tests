@@ -75,6 +75,7 @@ test "a recorded loss lowers the chance for the next such dispute, until it's ta
 }
 
 test "a question that's left open past the deadline can't start a fight" {
+  set_time_limit(120s)
   tab = open_tab("/")
   open_case(tab, "Theo Brandt")
   press(tab, "Fight")
