@@ -1,4 +1,4 @@
-import ./fixtures { cancelled, day, march_dispute, reminded, signed_up, watched }
+import ./fixtures { cancelled, charged, day, march_dispute, reminded, signed_up, watched }
 import ./history { Event }
 import ./odds { Tally }
 
@@ -35,6 +35,15 @@ test "no checklist, fee or run of wins brings a fight over a charge after cancel
   wins = [Tally { fights: 50, score: 5000 }; 4]
   advice = advise(facts, [Item(:watched, :essential)], Fee { amount: 0 }, wins, day("04-20"))
   expect (advice.evidence.strength, advice.reason) == (:strong, :charged_after_cancelling)
+}
+
+test "a cancellation bars a fight if the dispute or the history has the charge after it" {
+  late = charged("ch_3", "03-12", "04-11")
+  expect advice_for([cancelled("03-11", "03-11"), late]).reason == :charged_after_cancelling
+  expect advice_for([cancelled("03-12", "03-13"), late]).says_fight()
+
+  early = charged("ch_3", "03-08", "04-07")
+  expect advice_for([cancelled("03-09", "03-09"), early]).reason == :charged_after_cancelling
 }
 
 test "the last day to respond is still in time" {

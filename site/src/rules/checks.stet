@@ -39,7 +39,7 @@ fn speaks_for(event: Event, item: Item, facts: Facts) -> Bool {
     :paid_before =>
       event.kind is :charged(charge, _, _) and days_before > 0 and stands(charge, facts)
     :reminded => event.kind == :reminded and 1 <= days_before <= item.threshold
-    :only_charge => event.kind is :charged(charge, _, _) and charge == dispute.charge
+    :only_charge => event.is_charge(dispute.charge)
     :refunded => event.refund_of(dispute.charge) > 0
     :by_hand => false
   }
@@ -90,9 +90,8 @@ fn stands(charge: Str, facts: Facts) -> Bool {
 
 // The last time that the customer asked to cancel, up to the day of the charge.
 pub fn request_to_cancel(facts: Facts) -> Event? {
-  facts.history.last_where(event => {
-    event.kind is :cancelled(_) and event.day <= facts.dispute.charged_on
-  })
+  charged_on = history.latest_charge_day(facts.history, facts.dispute)
+  facts.history.last_where(event => event.kind is :cancelled(_) and event.day <= charged_on)
 }
 
 // Another charge for some of the same days.

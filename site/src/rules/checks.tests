@@ -22,6 +22,12 @@ test "asking to cancel is told apart from a cancellation that has taken effect" 
   expect meets(:no_request, [signed_up("01-10"), cancelled("03-11", "04-10")])
 }
 
+test "a request to cancel counts up to the latest day on record for the charge" {
+  late = [signed_up("01-10"), charged("ch_3", "03-12", "04-11")]
+  expect not meets(:no_request, late + [cancelled("03-12", "04-12")])
+  expect meets(:no_request, late + [cancelled("03-13", "04-12")])
+}
+
 test "minutes are added up inside the period alone" {
   outside = [watched("03-09", 500), watched("04-10", 500)]
   expect not meets(:watched, outside + [watched("03-10", 29)])

@@ -58,7 +58,7 @@ pub fn gather(checklist: [Item], facts: Facts) -> Evidence {
 
 fn rejoined_by_charge(facts: Facts, since: Date) -> Date? {
   day = try history.rejoined_on(facts.history, since)
-  if day <= facts.dispute.charged_on { day } else { none }
+  if day <= history.latest_charge_day(facts.history, facts.dispute) { day } else { none }
 }
 
 pub fn points_met(findings: [Finding]) -> Int {

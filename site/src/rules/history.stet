@@ -20,6 +20,10 @@ pub Event is Json
 
 pub fn Event.is_viewing(self) -> Bool { @kind is :watched(_, _, _) }
 
+pub fn Event.is_charge(self, reference: Str) -> Bool {
+  @kind is :charged(charge, _, _) and charge == reference
+}
+
 pub fn Event.minutes(self) -> Int {
   if @kind is :watched(_, minutes, _) { minutes } else { 0 }
 }
@@ -29,7 +33,9 @@ pub fn Event.refund_of(self, charge: Str) -> Usd {
   if @kind is :refunded(refunded, amount) and refunded == charge { amount } else { 0 }
 }
 
-// The claims use these two definitions, which are written apart from the code that they check.
+// The claims use these definitions, which are written apart from the code that they check. A
+// dispute dates its charge, and so does each record of that charge in the history. The desk can't
+// tell which is right, so a rule has to hold by all of them.
 
 // None of these events is viewing from outside the disputed billing period.
 pub spec fn has_no_outside_viewing(events: [Event], dispute: Dispute) -> Bool {
@@ -41,8 +47,27 @@ pub spec fn has_no_outside_viewing(events: [Event], dispute: Dispute) -> Bool {
 // The charge was made on or after the day on which some cancellation took effect.
 pub spec fn was_charged_after_cancelling(history: [Event], dispute: Dispute) -> Bool {
   any event in history {
-    event.kind is :cancelled(effective) and effective <= dispute.charged_on
+    event.kind is :cancelled(effective) and was_charged_since(effective, history, dispute)
   }
+}
+
+// The dispute, or some record of its charge, has the charge on this day or a later one.
+spec fn was_charged_since(day: Date, history: [Event], dispute: Dispute) -> Bool {
+  day <= dispute.charged_on or any record in history {
+    record.kind is :charged(charge, _, _) and charge == dispute.charge and day <= record.day
+  }
+}
+
+// The latest day that the dispute or the history gives for the charge.
+pub fn latest_charge_day(history: [Event], dispute: Dispute) -> Date {
+  claim every day: Date { (day <= result) == was_charged_since(day, history, dispute) }
+
+  var latest = dispute.charged_on
+  for event in history {
+    if event.is_charge(dispute.charge) { latest = max(latest, event.day) }
+  }
+
+  latest
 }
 
 // The part of a history that may be used as evidence, which is all but the viewing outside the
@@ -62,9 +87,10 @@ pub fn admissible(history: [Event], dispute: Dispute) -> List<Event> {
 pub fn cancelled_since(history: [Event], dispute: Dispute) -> Date? {
   claim (result is not none) == was_charged_after_cancelling(history, dispute)
 
+  charged_on = latest_charge_day(history, dispute)
   var latest: Date? = none
   for event in history {
-    if event.kind is :cancelled(effective) and effective <= dispute.charged_on {
+    if event.kind is :cancelled(effective) and effective <= charged_on {
       latest = max(effective, latest else effective)
     }
   }

@@ -1,4 +1,4 @@
-import ./fixtures { cancelled, day, march_dispute, signed_up, watched }
+import ./fixtures { cancelled, charged, day, march_dispute, signed_up, watched }
 
 test "viewing counts from the period's first day to its last, and on no other" {
   history = ["03-09", "03-10", "04-09", "04-10"].map(on => watched(on, 30))
@@ -13,6 +13,19 @@ test "a charge on the day that a cancellation takes effect comes after it" {
 
 test "a cancellation that was backdated counts from the day that it took effect" {
   expect cancelled_since([cancelled("04-01", "03-05")], march_dispute()) == day("03-05")
+}
+
+test "a charge is taken to be as late as any record of it says, in whatever order they come" {
+  records: List<Event> = [charged("ch_3", "03-14", "04-13"), charged("ch_3", "03-08", "04-07")]
+  for history in [records, records.reversed()] {
+    expect cancelled_since(history + [cancelled("03-01", "03-14")], march_dispute()) == day("03-14")
+    expect cancelled_since(history + [cancelled("03-01", "03-15")], march_dispute()) is none
+  }
+}
+
+test "another charge's day says nothing about this one" {
+  history = [cancelled("03-01", "03-11"), charged("ch_4", "04-10", "05-09")]
+  expect cancelled_since(history, march_dispute()) is none
 }
 
 test "the latest cancellation is named, in whatever order they come, even after rejoining" {

@@ -64,7 +64,7 @@ action remove(account: Text, happened: Event) {
 view Records(events: [Event], dispute: Dispute) {
   <ul>
     for happened in events key happened {
-      is_disputed = happened.kind is :charged(charge, _, _) and charge == dispute.charge
+      is_disputed = happened.is_charge(dispute.charge)
       <li class.disputed={is_disputed} class.cancellation={happened.kind is :cancelled(_)}>
         <time>{days.long(happened.day)}</time>
         <EventIcon happened={happened}/>

@@ -73,7 +73,7 @@ view Markers(events: [Event], window: Period, dispute: Dispute, pointed: [Event]
   for happened in events key happened {
     <span
       class="marker"
-      class.disputed={happened.kind is :charged(charge, _, _) and charge == dispute.charge}
+      class.disputed={happened.is_charge(dispute.charge)}
       class.cancellation={happened.kind is :cancelled(_)}
       class.pointed={pointed.has(happened)}
       style.left="{rounded(timeline.middle(window, happened.day))}%"
