@@ -25,7 +25,8 @@ pub fn advise(facts: Facts, checklist: [Item], fee: Fee, tallies: Tallies, today
   spec dispute = facts.dispute
   spec is_barred = history.was_charged_after_cancelling(facts.history, dispute)
   claim if is_barred { not result.says_fight() }
-  claim evidence.offers_no_outside_viewing(result.evidence, dispute)
+  claim evidence.offers_no_outside_viewing(result.evidence, facts.history, dispute)
+  claim evidence.offers_no_outside_viewing(result.evidence, result.evidence.conflicts, dispute)
 
   // The advice is to fight just when that's allowed, has an answer behind it, and pays on average.
   spec fee_risk = if fee.is_returned_on_win { 100 - result.chance } else { 100 }

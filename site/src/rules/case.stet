@@ -36,7 +36,9 @@ pub type Case {
   pub readonly confirmed: List<Text> = [],
 }
   claim if @stage.decision() is some(made) {
-    evidence.offers_no_outside_viewing(made.advice.evidence, @dispute)
+    evidence.offers_no_outside_viewing(
+      made.advice.evidence, made.advice.evidence.conflicts, @dispute,
+    )
   }
   claim if @stage is :settled(_, outcome) { 0 <= outcome.recovered <= @dispute.amount }
   claim every method { @dispute == old @dispute }
@@ -70,7 +72,8 @@ pub fn Case.facts(self, context: Context) -> Facts {
 }
 
 pub fn Case.advice(self, context: Context) -> Advice {
-  claim evidence.offers_no_outside_viewing(result.evidence, @dispute)
+  claim evidence.offers_no_outside_viewing(result.evidence, context.history, @dispute)
+  claim evidence.offers_no_outside_viewing(result.evidence, result.evidence.conflicts, @dispute)
   claim if history.was_charged_after_cancelling(context.history, @dispute) {
     not result.says_fight()
   }

@@ -1,4 +1,4 @@
-import ./fixtures { april_context, contested, day, march_dispute, outcome }
+import ./fixtures { april_context, charged, contested, day, march_dispute, outcome }
 
 test "a case is decided once, and settled once" {
   var case = contested()
@@ -27,4 +27,18 @@ test "a saved case reads back, unless it has been made to cite outside viewing" 
   saved = json.encode(contested())
   expect json.try_decode<Case>(saved) == contested()
   expect json.try_decode<Case>(saved.replace("2026-03-12", "2026-03-09")) is none
+}
+
+test "a saved case is held to the period that the history gave when it was decided" {
+  var context = april_context()
+  context.history.push(charged("ch_3", "03-10", "03-20"))
+  saved = json.encode(contested(context: context))
+  expect json.try_decode<Case>(saved) == contested(context: context)
+  expect json.try_decode<Case>(saved.replace("2026-03-12", "2026-03-21")) is none
+}
+
+test "a case that was saved before conflicts were kept still reads" {
+  saved = json.encode(contested())
+  earlier = saved.replace(`,"conflicts":[]`, "")
+  expect earlier != saved and json.try_decode<Case>(earlier) == contested()
 }

@@ -18,7 +18,7 @@ pub data Finding { item: Item, is_met: Bool, exhibits: List<Event> }
 pub Finding is Json
 
 pub fn examine(item: Item, facts: Facts) -> Finding {
-  claim history.has_no_outside_viewing(result.exhibits, facts.dispute)
+  claim history.has_no_outside_viewing(result.exhibits, facts.history, facts.dispute)
   claim every event in result.exhibits { facts.history.has(event) }
   claim result.item == item
 

@@ -20,18 +20,23 @@ pub data Evidence {
   cancelled_since: Date?,
   rejoined_on: Date?,  // A sign-up between that cancellation and the charge.
   strength: Strength,
+  conflicts: List<Event> = [],  // The records of the charge that disagree with the dispute's dates.
 }
 
 pub Evidence is Json
 
-pub spec fn offers_no_outside_viewing(evidence: Evidence, dispute: Dispute) -> Bool {
-  history.has_no_outside_viewing(evidence.refunds, dispute) and every finding in evidence.findings {
-    history.has_no_outside_viewing(finding.exhibits, dispute)
-  }
+// A day has to be in the dispute's period, and in that of any record of its charge in `records`.
+pub spec fn offers_no_outside_viewing(found: Evidence, records: [Event], dispute: Dispute) -> Bool {
+  history.has_no_outside_viewing(found.refunds, records, dispute)
+    and every finding in found.findings {
+      history.has_no_outside_viewing(finding.exhibits, records, dispute)
+    }
 }
 
 pub fn gather(checklist: [Item], facts: Facts) -> Evidence {
-  claim offers_no_outside_viewing(result, facts.dispute)
+  claim offers_no_outside_viewing(result, facts.history, facts.dispute)
+  claim offers_no_outside_viewing(result, result.conflicts, facts.dispute)
+  claim result.conflicts == history.conflicts(facts.history, facts.dispute)
   claim (result.cancelled_since is not none)
     == history.was_charged_after_cancelling(facts.history, facts.dispute)
   claim result.findings.map(finding => finding.item) == checklist
@@ -53,6 +58,7 @@ pub fn gather(checklist: [Item], facts: Facts) -> Evidence {
       none
     },
     strength: if is_repaid { :strong } else { weigh(findings) },
+    conflicts: history.conflicts(facts.history, dispute),
   }
 }
 

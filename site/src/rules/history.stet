@@ -38,9 +38,20 @@ pub fn Event.refund_of(self, charge: Str) -> Usd {
 // tell which is right, so a rule has to hold by all of them.
 
 // None of these events is viewing from outside the disputed billing period.
-pub spec fn has_no_outside_viewing(events: [Event], dispute: Dispute) -> Bool {
-  every event in events {
-    if event.kind is :watched(_, _, _) { dispute.period.first <= event.day <= dispute.period.last }
+pub spec fn has_no_outside_viewing(events: [Event], history: [Event], dispute: Dispute) -> Bool {
+  every event in events { not is_outside_viewing(event, history, dispute) }
+}
+
+pub spec fn is_outside_viewing(event: Event, history: [Event], dispute: Dispute) -> Bool {
+  event.kind is :watched(_, _, _) and not is_in_billing_period(event.day, history, dispute)
+}
+
+// The dispute, and every record of its charge, has this day in the period that was paid for.
+pub spec fn is_in_billing_period(day: Date, history: [Event], dispute: Dispute) -> Bool {
+  dispute.period.first <= day <= dispute.period.last and every record in history {
+    if record.kind is :charged(charge, _, period) and charge == dispute.charge {
+      period.first <= day <= period.last
+    }
   }
 }
 
@@ -70,16 +81,43 @@ pub fn latest_charge_day(history: [Event], dispute: Dispute) -> Date {
   latest
 }
 
+// The history's records of the disputed charge that give it another day or another period.
+pub fn conflicts(history: [Event], dispute: Dispute) -> List<Event> {
+  claim every event in result { history.has(event) }
+  claim every day: Date {
+    is_in_billing_period(day, result, dispute) == is_in_billing_period(day, history, dispute)
+  }
+
+  history.filter(event => {
+    :charged(charge, _, period) = event.kind else return false
+    charge == dispute.charge and (event.day != dispute.charged_on or period != dispute.period)
+  })
+}
+
+// The days that the dispute and the history agree were paid for, or none if they share none.
+pub fn agreed_period(history: [Event], dispute: Dispute) -> Period? {
+  claim every day: Date {
+    (result is some(period) and period.has(day)) == is_in_billing_period(day, history, dispute)
+  }
+
+  var first = dispute.period.first, last = dispute.period.last
+  for event in history {
+    if event.kind is :charged(charge, _, period) and charge == dispute.charge {
+      first = max(first, period.first)
+      last = min(last, period.last)
+    }
+  }
+
+  if first <= last { Period { first, last } } else { none }
+}
+
 // The part of a history that may be used as evidence, which is all but the viewing outside the
 // disputed period.
 pub fn admissible(history: [Event], dispute: Dispute) -> List<Event> {
-  claim has_no_outside_viewing(result, dispute)
-  claim every event in result { history.has(event) }
-  claim every event in history {
-    if has_no_outside_viewing([event], dispute) { result.has(event) }
-  }
+  claim result == history.filter(event => not is_outside_viewing(event, history, dispute))
 
-  history.filter(event => not event.is_viewing() or dispute.period.has(event.day))
+  agreed = agreed_period(history, dispute)
+  history.filter(event => not event.is_viewing() or (agreed?.has(event.day) else false))
 }
 
 // The day on which the latest cancellation took effect, of those that did by the time of the

@@ -16,7 +16,9 @@ pub data Statement { day: Date, dispute: Dispute, points: List<Point>, records: 
 // Only a case that was contested has a statement, and it's made from the evidence as it was filed.
 pub fn of(case: Case) -> Statement? {
   claim (result is none) == (case.stage is :open | :accepted(_))
-  claim if result is some(made) { history.has_no_outside_viewing(made.records, case.dispute) }
+  claim if result is some(made) and case.stage.filing() is some(filed) {
+    history.has_no_outside_viewing(made.records, filed.advice.evidence.conflicts, case.dispute)
+  }
 
   filing = try case.stage.filing()
   (dispute, found) = (case.dispute, filing.advice.evidence)
@@ -25,8 +27,8 @@ pub fn of(case: Case) -> Statement? {
 }
 
 fn records_cited(found: Evidence, dispute: Dispute) -> List<Event> {
-  proved require evidence.offers_no_outside_viewing(found, dispute)
-  claim history.has_no_outside_viewing(result, dispute)
+  proved require evidence.offers_no_outside_viewing(found, found.conflicts, dispute)
+  claim history.has_no_outside_viewing(result, found.conflicts, dispute)
 
   var records = copy found.refunds
   for finding in found.findings {

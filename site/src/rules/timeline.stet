@@ -39,7 +39,7 @@ pub fn width_of(window: Period, day_count: Int) -> F64 {
 
 pub fn bars(window: Period, dispute: Dispute, events: [Event]) -> List<Bar> {
   claim every bar in result {
-    bar.is_proof == (dispute.period.first <= bar.day <= dispute.period.last)
+    bar.is_proof == history.is_in_billing_period(bar.day, events, dispute)
   }
 
   var totals = Map<Date, Int>()
@@ -50,12 +50,13 @@ pub fn bars(window: Period, dispute: Dispute, events: [Event]) -> List<Bar> {
   }
 
   busiest = totals.values().max() else return []
+  agreed = history.agreed_period(events, dispute)
   totals.map((day, minutes) => {
     Bar {
       day,
       minutes,
       height: (minutes * 100).ceil_div(busiest),
-      is_proof: dispute.period.has(day),
+      is_proof: agreed?.has(day) else false,
     }
   })
 }

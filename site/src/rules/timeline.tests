@@ -1,4 +1,4 @@
-import ./fixtures { cancelled, day, march_dispute, period, signed_up, watched }
+import ./fixtures { cancelled, charged, day, march_dispute, period, signed_up, watched }
 
 // A hundred days, so that each is one percent wide.
 fn hundred_days() -> Period { period("02-01", "05-11") }
@@ -22,6 +22,11 @@ test "a day's viewing is one bar, which is proof only inside the period" {
     Bar { day: day("03-09"), minutes: 30, height: 25, is_proof: false },
     Bar { day: day("03-10"), minutes: 120, height: 100, is_proof: true },
   ]
+}
+
+test "a bar isn't proof if the history ends the period before it" {
+  events = [charged("ch_3", "03-10", "03-20"), watched("03-20", 30), watched("03-21", 30)]
+  expect bars(hundred_days(), march_dispute(), events).map(bar => bar.is_proof) == [true, false]
 }
 
 test "a lapse lasts until the next sign-up" {
