@@ -14,7 +14,12 @@ pub fn why(given: Advice, dispute: Dispute) -> Text {
   match given.reason {
     :charged_after_cancelling => {
       since = given.evidence.cancelled_since else dispute.charged_on
-      "A cancellation took effect on {long(since)}, and this charge came after it."
+      if since > dispute.charged_on {
+        charged_on = history.latest_charge_day(given.evidence.conflicts, dispute)
+        "A cancellation took effect on {long(since)}, and the history has this charge after it, on {long(charged_on)}."
+      } else {
+        "A cancellation took effect on {long(since)}, and this charge came after it."
+      }
     }
     :too_late => "The bank stopped taking evidence after {long(dispute.respond_by)}."
     :unanswered => match evidence.missing_essential(given.evidence.findings) {
@@ -34,6 +39,10 @@ pub fn caveats(given: Advice, dispute: Dispute, events: [Event]) -> List<Text> {
     notes.push("This account has no history yet, so there's nothing to check.")
   }
 
+  if not given.evidence.conflicts.is_empty() {
+    notes.push(disagreement(given.evidence.conflicts, dispute))
+  }
+
   if given.evidence.rejoined_on is some(day) {
     notes.push(
       "The customer signed up again on {long(day)}. The advice doesn't allow for that, so read the history."
@@ -48,6 +57,22 @@ pub fn caveats(given: Advice, dispute: Dispute, events: [Event]) -> List<Text> {
   }
 
   notes
+}
+
+fn disagreement(conflicts: [Event], dispute: Dispute) -> Text {
+  versions = conflicts.filter_map(record => {
+    :charged(_, _, period) = record.kind else return none
+    "on {long(record.day)}, for {period.text()}"
+  })
+
+  charged_on = long(history.latest_charge_day(conflicts, dispute))
+  viewing = match history.agreed_period(conflicts, dispute) {
+    some(period) => "viewing counts only from {period.text()}"
+    none => "no viewing counts, since the periods share no day"
+  }
+
+  "The dates disagree: the history has this charge {versions.join(", and ")}. "
+    + "To be safe, cancellations count up to {charged_on}, and {viewing}."
 }
 
 // Where a case's money stands.

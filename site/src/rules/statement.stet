@@ -56,7 +56,15 @@ fn points(found: Evidence, dispute: Dispute, records: [Event]) -> List<Point> {
   if found.cancelled_since is some(since) {
     rejoining =
       found.rejoined_on.map(day => " The customer signed up again on {long(day)}.") else ""
-    text = "Our records show a cancellation that took effect on {long(since)}.{rejoining}"
+
+    // By the dispute's own date, it would seem to have come after the charge.
+    dating = if since > dispute.charged_on {
+      " They have this charge on {long(history.latest_charge_day(found.conflicts, dispute))}."
+    } else {
+      ""
+    }
+
+    text = "Our records show a cancellation that took effect on {long(since)}.{dating}{rejoining}"
     made.push(Point { text, cites: [] })
   }
 

@@ -1,7 +1,7 @@
 import ./case { Context }
 import ./checklist { Item }
 import ./fixtures {
-  april_context, cancelled, contested, march_dispute, refunded, signed_up, watched,
+  april_context, cancelled, charged, contested, march_dispute, refunded, signed_up, watched,
 }
 
 fn statement_for(context: Context) -> Statement {
@@ -55,6 +55,13 @@ test "a customer who came back before the charge is said to have" {
 
   expect texts[0].contains("on Feb 10, 2026. The customer signed up again on Mar 10, 2026.")
   expect not texts[1].contains("signed up again")
+}
+
+test "a cancellation that only the history has before the charge is disclosed with both days" {
+  history = [cancelled("03-01", "03-11"), charged("ch_3", "03-12", "04-11"), signed_up("03-12")]
+  expect statement_for(Context { ..april_context(), history }).points.map(point => point.text) == [
+    "Our records show a cancellation that took effect on Mar 11, 2026. They have this charge on Mar 12, 2026. The customer signed up again on Mar 12, 2026.",
+  ]
 }
 
 test "no checklist gets outside viewing into the text" (items: List<Item>) {

@@ -1,5 +1,5 @@
 import test_tabs { css, open_tab }
-import ../pages { open_case }
+import ../pages { import_dispute, open_case, press }
 
 with test_tabs
 
@@ -98,4 +98,41 @@ test "a charge that was refunded warns against paying twice" {
   open_case(tab, "Amara Okafor")
   expect tab.texts(css(".caveat"))
     == ["$15.49 of this charge has been refunded already, and accepting may pay that twice."]
+}
+
+test "a charge that the history has after a cancellation is to be accepted, and the page says why" {
+  tab = open_tab("/")
+  import_dispute(tab, "cancelled", [
+    "2027-01-15,cancellation,2027-01-15",
+    "2027-01-16,charge,,,,c1,90,2027-01-14,2027-02-28",
+    "2027-01-20,viewing,,Tides,90",
+  ])
+  expect tab.is_visible("Accept this one")
+  expect tab.texts(css(".reason p")) == [
+    "A cancellation took effect on Jan 15, 2027, and the history has this charge after it, on Jan 16, 2027.",
+  ]
+  expect tab.has_text(css(".caveat"), "The dates disagree: the history has this charge on Jan 16")
+
+  // If it's the record that's wrong, the clerk can say so.
+  press(tab, "Remove Jan 16, 2027: Charged $90.00 for Jan 14 to Feb 28, 2027 (c1)")
+  press(tab, "Remove it")
+  expect tab.is_visible("Fight this one") and tab.count(css(".caveat")) == 0
+}
+
+test "viewing after the history ends the period proves nothing, and the page says why" {
+  tab = open_tab("/")
+  import_dispute(tab, "not_received", [
+    "2027-01-14,charge,,,,c1,90,2027-01-14,2027-02-13",
+    "2027-02-20,viewing,,Tides,90",
+    "2027-02-21,viewing,,Tides,90",
+    "2027-02-22,viewing,,Tides,90",
+  ])
+  expect tab.is_visible("Accept this one")
+  expect tab.texts(css(".findings .fatal p")) == ["Nothing was watched in the billing period."]
+  expect tab.texts(css(".caveat")) == [
+    "The dates disagree: the history has this charge on Jan 14, 2027, for Jan 14 to Feb 13, 2027. "
+      + "To be safe, cancellations count up to Jan 14, 2027, and viewing counts only from Jan 14 to Feb 13, 2027.",
+  ]
+  expect tab.count(css(".viewing")) == 3 and tab.count(css(".viewing.proof")) == 0
+  expect tab.is_visible("3 viewings outside it, never offered as proof")
 }

@@ -1,0 +1,18 @@
+import ./case { Context }
+import ./fixtures { april_context, charged, march_dispute }
+
+fn caveats_for(history: List<Event>) -> List<Text> {
+  given = Case(march_dispute()).advice(Context { ..april_context(), history })
+  caveats(given, march_dispute(), history)
+}
+
+test "a record that agrees with the dispute needs no note" {
+  expect caveats_for([charged("ch_3", "03-10", "04-09"), charged("ch_4", "04-10", "05-09")]) == []
+}
+
+test "each record that disagrees is named, with the days that the advice goes by" {
+  expect caveats_for([charged("ch_3", "03-01", "03-20"), charged("ch_3", "03-21", "04-20")]) == [
+    "The dates disagree: the history has this charge on Mar 1, 2026, for Mar 1 to Mar 20, 2026, and on Mar 21, 2026, for Mar 21 to Apr 20, 2026. "
+      + "To be safe, cancellations count up to Mar 21, 2026, and no viewing counts, since the periods share no day.",
+  ]
+}
