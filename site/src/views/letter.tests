@@ -1,5 +1,5 @@
 import test_tabs { css, open_tab, wait }
-import ../pages { open_case, press }
+import ../pages { import_dispute, import_records, open_case, press }
 
 with test_tabs
 
@@ -39,6 +39,25 @@ test "the viewing in a statement is just that of the billing period" {
   press(tab, "Fight")
   viewing = tab.texts(css(".records li")).filter(line => line.contains("Watched"))
   expect viewing.map(line => Text(line.cut_text(" Watched").0)) == days_inside.reversed()
+}
+
+test "a shorter period that's found after a fight began brings a warning, until it's refiled" {
+  set_time_limit(120s)
+  tab = open_tab("/")
+  import_dispute(tab, "cancelled", ["2027-02-13,viewing,,Tides,90", "2027-02-14,viewing,,Reef,90"])
+  press(tab, "Fight")
+  expect tab.has_text(css(".letter"), "Reef") and tab.count(css(".alert")) == 0
+
+  tab.click("Add disputes")
+  import_records(tab, ["2027-01-14,charge,,,,c1,90,2027-01-14,2027-02-13"])
+  tab.visit("/?dispute=D-1")
+  expect tab.has_text(css(".alert"), "the statement cites viewing outside it")
+
+  press(tab, "Reopen")
+  press(tab, "Reopen it")
+  press(tab, "Fight")
+  expect tab.has_text(css(".letter"), "Tides") and not tab.has_text(css(".letter"), "Reef")
+  expect tab.count(css(".alert")) == 0
 }
 
 test "only the statement is printed" {

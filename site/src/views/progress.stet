@@ -5,7 +5,8 @@ import ../desk
 import ../rules/case { Case, Decision }
 import ../rules/days { long }
 import ../rules/explanation
-import ../rules/history { Event, cancelled_since }
+import ../rules/hindsight
+import ../rules/history { Event }
 import ../rules/money { Usd, dollars }
 import ./labels
 import ./steps
@@ -29,11 +30,14 @@ pub view Progress(case: Case, decision: Decision, history: [Event], next: Href?)
     }
     if case.stage is :contested(_) { <BankAnswer case={case}/> }
   </section>
-  if case.stage is :contested(_)
-      and decision.advice.evidence.cancelled_since is none
-      and cancelled_since(history, case.dispute) is some(since) {
+  if hindsight.missed_cancellation(case, history) is some(since) {
     <p class="alert danger" role="alert">
       "The history now shows a cancellation that took effect on {long(since)}, before this charge. Reopen the dispute before you send its statement."
+    </p>
+  }
+  if hindsight.cites_outside_viewing(case, history) {
+    <p class="alert danger" role="alert">
+      "The history now gives this charge another billing period, and the statement cites viewing outside it. Reopen the dispute before you send its statement."
     </p>
   }
 }
