@@ -81,6 +81,21 @@ pub fn Case.advice(self, context: Context) -> Advice {
   advice.advise(@facts(context), context.checklist, context.fee, context.tallies, context.today)
 }
 
+// Take all of the viewing outside the period out of a history, and nothing in the advice changes:
+// not a finding, the strength, the chance or the verdict.
+pub proof fn outside_viewing_sways_no_advice(case: Case, context: Context, rest: List<Event>) {
+  require rest == history.without_outside_viewing(context.history, case.dispute)
+
+  spec without = Context { ..context, history: rest }
+  claim case.advice(context) == case.advice(without)
+
+  evidence.outside_viewing_sways_no_evidence(
+    context.checklist,
+    case.facts(context),
+    case.facts(without),
+  )
+}
+
 // The clerk may go against the advice, but can't fight once the bank has stopped listening. This
 // and the methods below return false if they change nothing.
 pub fn Case.decide(edit self, choice: Choice, context: Context) -> Bool {

@@ -1,6 +1,6 @@
 // Puts one item of a checklist to an account's history.
 import json { Json }
-import time
+import time { Date }
 import ./checklist { Item }
 import ./dispute { Dispute }
 import ./history { Event }
@@ -22,9 +22,55 @@ pub fn examine(item: Item, facts: Facts) -> Finding {
   claim every event in result.exhibits { facts.history.has(event) }
   claim result.item == item
 
+  // All of the viewing inside the period counts, and no other.
+  spec inside = facts.history.filter(event => {
+    event.is_viewing() and history.is_in_billing_period(event.day, facts.history, facts.dispute)
+  })
+
+  claim if item.check is :watched | :watched_days { result.exhibits == inside }
+  claim if item.check == :watched {
+    result.is_met == (inside.sum(event => event.minutes()) >= item.threshold)
+  }
+
   usable = history.admissible(facts.history, facts.dispute)
   exhibits = usable.filter(event => speaks_for(event, item, facts))
+  proof history.search_is_unswayed(facts.history, facts.dispute, event => {
+    event.is_viewing() and history.is_in_billing_period(event.day, facts.history, facts.dispute)
+  })
+
   Finding { item, is_met: is_met(item, exhibits, facts), exhibits }
+}
+
+// The facts are the same, except that `without` has none of the viewing outside the period.
+pub spec fn is_without_outside_viewing(without: Facts, facts: Facts) -> Bool {
+  without.dispute == facts.dispute
+    and without.disputed_charges == facts.disputed_charges
+    and without.confirmed == facts.confirmed
+    and without.history == history.without_outside_viewing(facts.history, facts.dispute)
+}
+
+pub proof fn outside_viewing_sways_no_finding(item: Item, facts: Facts, without: Facts) {
+  require is_without_outside_viewing(without, facts)
+  claim examine(item, facts) == examine(item, without)
+
+  prove every day: Date {
+    history.is_in_billing_period(day, facts.history, facts.dispute)
+      == history.is_in_billing_period(day, without.history, facts.dispute)
+  }
+
+  prove history.admissible(facts.history, facts.dispute) == without.history
+  prove history.admissible(without.history, facts.dispute) == without.history
+  prove history.latest_charge_day(facts.history, facts.dispute)
+    == history.latest_charge_day(without.history, facts.dispute)
+  prove (history.cancelled_since(facts.history, facts.dispute) is none)
+    == (history.cancelled_since(without.history, facts.dispute) is none)
+  prove (request_to_cancel(facts) is none) == (request_to_cancel(without) is none)
+  prove (second_charge(facts) is none) == (second_charge(without) is none)
+  prove every event in without.history {
+    speaks_for(event, item, facts) == speaks_for(event, item, without)
+  }
+
+  prove examine(item, facts).exhibits == examine(item, without).exhibits
 }
 
 fn speaks_for(event: Event, item: Item, facts: Facts) -> Bool {

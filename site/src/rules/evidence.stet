@@ -62,6 +62,40 @@ pub fn gather(checklist: [Item], facts: Facts) -> Evidence {
   }
 }
 
+pub proof fn outside_viewing_sways_no_evidence(checklist: [Item], facts: Facts, without: Facts) {
+  require checks.is_without_outside_viewing(without, facts)
+  claim gather(checklist, facts) == gather(checklist, without)
+
+  prove every item in checklist {
+    checks.examine(item, facts) == checks.examine(item, without)
+  } by {
+    checks.outside_viewing_sways_no_finding(item, facts, without)
+  }
+
+  spec dispute = facts.dispute
+  history.search_is_unswayed(facts.history, dispute, event => event.conflicts_with(dispute))
+  history.search_is_unswayed(facts.history, dispute, event => event.refund_of(dispute.charge) > 0)
+  if history.cancelled_since(facts.history, dispute) is some(since) {
+    history.search_is_unswayed(
+      facts.history,
+      dispute,
+      event => event.kind is :signed_up(_, _) and event.day >= since,
+    )
+  }
+
+  prove history.latest_charge_day(facts.history, dispute)
+    == history.latest_charge_day(without.history, dispute)
+  prove history.cancelled_since(facts.history, dispute)
+    == history.cancelled_since(without.history, dispute)
+  prove history.conflicts(facts.history, dispute) == history.conflicts(without.history, dispute)
+  prove if history.cancelled_since(facts.history, dispute) is some(since) {
+    history.rejoined_on(facts.history, since) == history.rejoined_on(without.history, since)
+  }
+
+  prove gather(checklist, facts).findings == gather(checklist, without).findings
+  prove gather(checklist, facts).refunds == gather(checklist, without).refunds
+}
+
 fn rejoined_by_charge(facts: Facts, since: Date) -> Date? {
   day = try history.rejoined_on(facts.history, since)
   if day <= history.latest_charge_day(facts.history, facts.dispute) { day } else { none }

@@ -42,7 +42,11 @@ pub spec fn has_no_outside_viewing(events: [Event], history: [Event], dispute: D
   every event in events { not is_outside_viewing(event, history, dispute) }
 }
 
-pub spec fn is_outside_viewing(event: Event, history: [Event], dispute: Dispute) -> Bool {
+pub spec fn without_outside_viewing(history: [Event], dispute: Dispute) -> [Event] {
+  history.filter(event => not is_outside_viewing(event, history, dispute))
+}
+
+spec fn is_outside_viewing(event: Event, history: [Event], dispute: Dispute) -> Bool {
   event.kind is :watched(_, _, _) and not is_in_billing_period(event.day, history, dispute)
 }
 
@@ -88,10 +92,12 @@ pub fn conflicts(history: [Event], dispute: Dispute) -> List<Event> {
     is_in_billing_period(day, result, dispute) == is_in_billing_period(day, history, dispute)
   }
 
-  history.filter(event => {
-    :charged(charge, _, period) = event.kind else return false
-    charge == dispute.charge and (event.day != dispute.charged_on or period != dispute.period)
-  })
+  history.filter(event => event.conflicts_with(dispute))
+}
+
+pub fn Event.conflicts_with(self, dispute: Dispute) -> Bool {
+  :charged(charge, _, period) = @kind else return false
+  charge == dispute.charge and (@day != dispute.charged_on or period != dispute.period)
 }
 
 // The days that the dispute and the history agree were paid for, or none if they share none.
@@ -114,16 +120,43 @@ pub fn agreed_period(history: [Event], dispute: Dispute) -> Period? {
 // The part of a history that may be used as evidence, which is all but the viewing outside the
 // disputed period.
 pub fn admissible(history: [Event], dispute: Dispute) -> List<Event> {
-  claim result == history.filter(event => not is_outside_viewing(event, history, dispute))
+  claim result == without_outside_viewing(history, dispute)
 
   agreed = agreed_period(history, dispute)
   history.filter(event => not event.is_viewing() or (agreed?.has(event.day) else false))
+}
+
+// A search that never picks outside viewing finds the same records without it.
+pub proof fn search_is_unswayed(history: [Event], dispute: Dispute, picks: fn(Event) -> Bool) {
+  require every event in history {
+    not (picks(event) and is_outside_viewing(event, history, dispute))
+  }
+
+  claim without_outside_viewing(history, dispute).filter(picks) == history.filter(picks)
+
+  filter_twice(history, event => not is_outside_viewing(event, history, dispute), picks)
+}
+
+proof fn filter_twice(events: [Event], keeps: fn(Event) -> Bool, picks: fn(Event) -> Bool) {
+  require every event in events { keeps(event) or not picks(event) }
+  claim events.filter(keeps).filter(picks) == events.filter(picks)
+
+  if events.size > 0 { filter_twice(events[..events.size - 1], keeps, picks) }
 }
 
 // The day on which the latest cancellation took effect, of those that did by the time of the
 // charge. Signing up again doesn't wipe one out (README.md, Open questions).
 pub fn cancelled_since(history: [Event], dispute: Dispute) -> Date? {
   claim (result is not none) == was_charged_after_cancelling(history, dispute)
+  claim if result is some(since) {
+    was_charged_since(since, history, dispute) and history.any(it => it.kind == :cancelled(since))
+  }
+
+  claim every event in history {
+    if event.kind is :cancelled(effective) and was_charged_since(effective, history, dispute) {
+      result is some(since) and effective <= since
+    }
+  }
 
   charged_on = latest_charge_day(history, dispute)
   var latest: Date? = none
