@@ -7,11 +7,28 @@ import widgets/tooltips
 import ./desk
 import ./rules/dispute { Complaint }
 import ./rules/piles { Pile }
+import ./shelf
 import ./views/adding { Adding }
 import ./views/checklists { Checklists }
 import ./views/keys
 import ./views/ledger_screen { Ledger }
 import ./views/queue { Queue }
+
+// Only these functions write to the shelf, on any screen.
+claim never uses shelf.save_case except [
+  desk.confirm,
+  desk.decide,
+  desk.settle,
+  desk.step_back,
+  desk.add,
+  desk.load_sample,
+  desk.restore,
+]
+
+claim never uses shelf.remove_case except [desk.delete, desk.clear_sample]
+claim never uses shelf.save_history except [desk.add_records, desk.remove_record]
+claim never uses shelf.remove_history except [desk.clear_sample]
+claim never uses shelf.clear except [desk.empty]
 
 table Screen | label: Str {
   queue      | "Queue"
@@ -37,7 +54,7 @@ view Page(
         }
       </nav>
     </header>
-    if desk.is_loading {
+    if shelf.is_loading {
       <main aria-busy="true"></main>
     } else {
       match screen {

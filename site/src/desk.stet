@@ -1,5 +1,4 @@
 // The page's state, which is kept in the browser. Every change to it goes through this file.
-import json { Json }
 import locale
 import storage
 import time { Date }
@@ -14,26 +13,13 @@ import ./rules/ledger
 import ./rules/money { Usd }
 import ./rules/policy { Policy }
 import ./rules/sample
+import ./shelf { find, history_of }
 
-data Account { history: List<Event> = [] }
-Account is Json
-
-// Dozens of disputes a day would fill a slot within weeks, so each has a record of its own.
-live saved_cases = storage.records<Case>("cases")
-live saved_accounts = storage.records<Account>("accounts")
 live saved_policy = storage.slot("policy", Policy {})
 live has_visited = storage.slot("has-visited", false)
 
 pub var today = local_day()
-pub live is_loading = @saved_cases.is_loading or @saved_accounts.is_loading
-
-pub live is_damaged = @saved_cases.is_unavailable
-  or @saved_accounts.is_unavailable
-  or not @saved_cases.unreadable.is_empty()
-  or not @saved_accounts.unreadable.is_empty()
-
-pub live cases = @saved_cases.all.values()
-pub live is_empty = @cases.is_empty() and @saved_accounts.all.is_empty() and not @is_damaged
+pub live cases = shelf.cases
 pub live has_sample = @cases.any(case => case.dispute.is_sample)
 
 pub live own_disputes = Map.of(
@@ -61,7 +47,7 @@ task follow_the_date {
 }
 
 task welcome {
-  run while not @is_loading
+  run while not shelf.is_loading
 
   if @has_visited.value { return }
   load_sample()
@@ -76,10 +62,6 @@ fn charges_by_account(all: [Case]) -> Map<Text, List<Text>> {
 
   charges
 }
-
-pub fn find(id: Str) -> Case? { @saved_cases.all.get(id) }
-
-pub fn history_of(account: Str) -> List<Event> { @saved_accounts.all.get(account)?.history else [] }
 
 fn context_for(dispute: Dispute) -> Context {
   Context {
@@ -99,10 +81,10 @@ pub fn advice_on(case: Case) -> Advice {
 
 // The sample only ever goes on an empty desk.
 pub fn load_sample() {
-  if not @is_empty { return }
+  if not shelf.is_empty { return }
   for (case, events) in sample.desk(@today) {
-    @saved_accounts.set(case.dispute.account, Account { history: events })
-    @saved_cases.set(case.dispute.id, case)
+    add_records(case.dispute.account, events)
+    shelf.save_case(case)
   }
 }
 
@@ -110,7 +92,7 @@ pub fn load_sample() {
 fn change_case(id: Str, change: fn(edit Case) -> Bool) -> Bool {
   var case = find(id) else return false
   if not change(edit case) { return false }
-  @saved_cases.set(id, case)
+  shelf.save_case(case)
   true
 }
 
@@ -146,8 +128,8 @@ pub fn set_merchant(name: Str) { @saved_policy.change(it => it.merchant = name) 
 
 fn clear_sample() {
   for case in @cases.filter(case => case.dispute.is_sample) {
-    @saved_accounts.remove(case.dispute.account)
-    @saved_cases.remove(case.dispute.id)
+    shelf.remove_history(case.dispute.account)
+    shelf.remove_case(case.dispute.id)
   }
 }
 
@@ -155,8 +137,8 @@ fn clear_sample() {
 pub fn add(take batch: Batch) {
   if not batch.problems.is_empty() { return }
   clear_sample()
-  for id, dispute in batch.disputes {
-    if find(id) is none { @saved_cases.set(id, Case(dispute)) }
+  for _, dispute in batch.disputes {
+    if find(dispute.id) is none { shelf.save_case(Case(dispute)) }
   }
 
   for account, events in batch.histories { add_records(account, events) }
@@ -169,35 +151,33 @@ pub fn add_records(account: Str, events: [Event]) -> ignorable Bool {
     if history.record(edit longer, event) { has_grown = true }
   }
 
-  if has_grown { @saved_accounts.set(account, Account { history: longer }) }
+  if has_grown { shelf.save_history(account, longer) }
   has_grown
 }
 
 pub fn remove_record(account: Str, event: Event) {
-  @saved_accounts.change(account, it => it.history.retain(other => other != event))
+  events = history_of(account)
+  if events.has(event) {
+    shelf.save_history(account, events.filter(other => other != event))
+  }
 }
 
 // This is for a dispute that was entered by mistake, so it has to be open. Its history stays, since
 // another dispute may need that.
 pub fn delete(id: Str) {
   case = find(id) else return
-  if case.stage is :open and not case.dispute.is_sample { @saved_cases.remove(id) }
+  if case.stage is :open and not case.dispute.is_sample { shelf.remove_case(id) }
 }
 
 pub fn backup() -> Backup {
-  var histories = Map<Text, List<Event>>()
-  for id, account in @saved_accounts.all { histories[id] = copy account.history }
-  Backup { cases: @cases, histories, policy: @policy }
+  Backup { cases: @cases, histories: shelf.histories(), policy: @policy }
 }
 
 pub fn restore(saved: Backup) {
   empty()
-  for case in saved.cases { @saved_cases.set(case.dispute.id, case) }
+  for case in saved.cases { shelf.save_case(case) }
   for account, events in saved.histories { add_records(account, events) }
   @saved_policy.set(saved.policy)
 }
 
-pub fn empty() {
-  for id in @saved_cases.all.keys() + @saved_cases.unreadable { @saved_cases.remove(id) }
-  for id in @saved_accounts.all.keys() + @saved_accounts.unreadable { @saved_accounts.remove(id) }
-}
+pub fn empty() { shelf.clear() }

@@ -8,6 +8,7 @@ import ../rules/evidence { Evidence }
 import ../rules/history { Event }
 import ../rules/money { dollars }
 import ../rules/statement
+import ../shelf
 import ./account_history { AccountHistory }
 import ./chart { Chart }
 import ./findings { Findings }
@@ -23,7 +24,7 @@ table Part  | label: Str {
 
 pub view CaseFile(case: Case, next: Href?) {
   live advice = desk.advice_on(case)
-  live history = desk.history_of(case.dispute.account)
+  live history = shelf.history_of(case.dispute.account)
   var part = Part.statement
 
   <article class="case-file" aria-label="Dispute {case.dispute.id}">

@@ -7,6 +7,7 @@ import ../rules/days
 import ../rules/entries { Entry }
 import ../rules/ledger
 import ../rules/money { Usd, dollars }
+import ../shelf
 import ./labels
 import ./money_bar { MoneyBar }
 
@@ -42,7 +43,7 @@ pub view Ledger() {
         view cell(row, field) {
           if sum_in(row, field) is some(sum) {
             if sum == 0 { <span class="muted">"–"</span> } else { {dollars(sum)} }
-          } else if field == "customer" and desk.find(row.dispute) is some(case) {
+          } else if field == "customer" and shelf.find(row.dispute) is some(case) {
             <span>
               <a class="row-link" href={labels.link_to(case)}>{row.customer}</a>" "
               <small class="muted">{row.dispute}</small>

@@ -1,6 +1,7 @@
 import ../desk
 import ../rules/ledger { Status }
 import ../rules/money { dollars }
+import ../shelf
 
 // Every disputed cent, in one bar.
 pub view MoneyBar() {
@@ -18,7 +19,7 @@ pub view MoneyBar() {
         <span data-status={status.name} style.flex-grow={sum.units}></span>
       }
     </div>
-    if desk.is_damaged {
+    if shelf.is_damaged {
       <p class="alert danger" role="alert">
         "Some of what was saved can't be read, so these totals and the advice may be incomplete. Restore a backup if you have one."
       </p>

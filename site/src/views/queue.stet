@@ -8,6 +8,7 @@ import ../rules/case { Case }
 import ../rules/days
 import ../rules/money { dollars }
 import ../rules/piles { Pile }
+import ../shelf
 import ./case_file { CaseFile }
 import ./keys { KeyHints }
 import ./labels { Tag }
@@ -76,7 +77,7 @@ view NothingOpen() {
     <p>"Add the chargebacks that have come in, and each will get its evidence and its advice."</p>
     <div class="row">
       <a class="button primary" href="/?screen=add">"Add some disputes"</a>
-      if desk.is_empty {
+      if shelf.is_empty {
         <button on.click={desk.load_sample()}>"Show the sample"</button>
       }
     </div>

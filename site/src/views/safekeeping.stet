@@ -6,6 +6,7 @@ import widgets/dialog
 import widgets/toasts
 import ../desk
 import ../rules/backup { Backup }
+import ../shelf
 
 pub view Safekeeping() {
   var opened: Backup? = none
@@ -37,7 +38,7 @@ pub view Safekeeping() {
       >
         "Restore a backup"
       </uploads.FileButton>
-      <button class="ghost danger end" disabled={desk.is_empty} on.click={empty()}>
+      <button class="ghost danger end" disabled={shelf.is_empty} on.click={empty()}>
         "Empty the desk"
       </button>
     </div>

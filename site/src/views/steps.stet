@@ -7,6 +7,7 @@ import ../rules/case { Case, Choice }
 import ../rules/explanation
 import ../rules/money { Usd }
 import ../rules/piles { Pile }
+import ../shelf
 
 // A case that changes piles stays on show, so a second press can't land on the next customer.
 fn stay_on(case: Case) {
@@ -61,7 +62,7 @@ pub action step_back(case: Case) {
 
 // Until one is chosen, it's the first in the list.
 pub fn shown(listed: [Case], chosen: Str) -> Case? {
-  if chosen.is_empty() { listed.first() } else { desk.find(chosen) }
+  if chosen.is_empty() { listed.first() } else { shelf.find(chosen) }
 }
 
 // The case that's `offset` places along in the list, or the first if this one has left it.

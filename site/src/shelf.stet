@@ -1,0 +1,49 @@
+// The cases and the accounts' histories, as the browser keeps them. A claim can't name the
+// functions of `storage.records`, so each way to write has a function here, and app.stet says who
+// may call it. Keep the rules out of this file, since no claim sees inside it.
+import json { Json }
+import storage
+import ./rules/case { Case }
+import ./rules/history { Event }
+
+data Account { history: List<Event> = [] }
+Account is Json
+
+// Dozens of disputes a day would fill a slot within weeks, so each has a record of its own.
+live saved_cases = storage.records<Case>("cases")
+live saved_accounts = storage.records<Account>("accounts")
+
+pub live is_loading = @saved_cases.is_loading or @saved_accounts.is_loading
+
+pub live is_damaged = @saved_cases.is_unavailable
+  or @saved_accounts.is_unavailable
+  or not @saved_cases.unreadable.is_empty()
+  or not @saved_accounts.unreadable.is_empty()
+
+pub live cases = @saved_cases.all.values()
+pub live is_empty = @cases.is_empty() and @saved_accounts.all.is_empty() and not @is_damaged
+
+pub fn find(id: Str) -> Case? { @saved_cases.all.get(id) }
+
+pub fn history_of(account: Str) -> List<Event> { @saved_accounts.all.get(account)?.history else [] }
+
+pub fn histories() -> Map<Text, List<Event>> {
+  var found = Map<Text, List<Event>>()
+  for id, account in @saved_accounts.all { found[id] = copy account.history }
+  found
+}
+
+pub fn save_case(case: Case) { @saved_cases.set(case.dispute.id, case) }
+
+pub fn remove_case(id: Str) { @saved_cases.remove(id) }
+
+pub fn save_history(account: Str, take events: List<Event>) {
+  @saved_accounts.set(account, Account { history: events })
+}
+
+pub fn remove_history(account: Str) { @saved_accounts.remove(account) }
+
+pub fn clear() {
+  for id in @saved_cases.all.keys() + @saved_cases.unreadable { @saved_cases.remove(id) }
+  for id in @saved_accounts.all.keys() + @saved_accounts.unreadable { @saved_accounts.remove(id) }
+}
