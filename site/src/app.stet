@@ -25,10 +25,14 @@ claim never uses shelf.save_case except [
   desk.restore,
 ]
 
-claim never uses shelf.remove_case except [desk.delete, desk.clear_sample]
+claim never uses shelf.remove_case except [desk.delete, desk.remove_sample]
 claim never uses shelf.save_history except [desk.add_records, desk.remove_record]
-claim never uses shelf.remove_history except [desk.clear_sample]
-claim never uses shelf.clear except [desk.empty]
+claim never uses shelf.remove_history except [desk.remove_sample]
+claim never uses shelf.clear except [desk.empty, desk.restore]
+
+// Nothing of the clerk's own is thrown away unasked. Restoring a backup has a dialog of its own.
+claim before desk.remove_record(_, _) { dialog.confirm returned true }
+claim before desk.empty() { dialog.confirm returned true }
 
 table Screen | label: Str {
   queue      | "Queue"

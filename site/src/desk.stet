@@ -7,6 +7,7 @@ import ./rules/backup { Backup }
 import ./rules/case { Case, Choice, Context, Outcome, Stage }
 import ./rules/checklist { Item }
 import ./rules/dispute { Complaint, Dispute }
+import ./rules/evidence
 import ./rules/history { Event }
 import ./rules/intake { Batch }
 import ./rules/ledger
@@ -74,8 +75,17 @@ fn context_for(dispute: Dispute) -> Context {
   }
 }
 
+// The advice keeps both "never" rules, by the history that's saved for this dispute's own account.
+spec fn keeps_both_rules(given: Advice, dispute: Dispute) -> Bool {
+  last history_of(dispute.account) returned events
+    and evidence.offers_no_outside_viewing(given.evidence, events, dispute)
+    and not (given.says_fight() and history.was_charged_after_cancelling(events, dispute))
+}
+
 // For a case that has been decided, this is the advice as it stood on that day.
 pub fn advice_on(case: Case) -> Advice {
+  claim if case.stage is :open { keeps_both_rules(result, case.dispute) }
+
   case.stage.decision()?.advice else case.advice(context_for(case.dispute))
 }
 
@@ -127,14 +137,22 @@ pub fn set_fee_returned(is_so: Bool) {
 pub fn set_merchant(name: Str) { @saved_policy.change(it => it.merchant = name) }
 
 fn clear_sample() {
-  for case in @cases.filter(case => case.dispute.is_sample) {
-    shelf.remove_history(case.dispute.account)
-    shelf.remove_case(case.dispute.id)
-  }
+  for case in @cases.filter(case => case.dispute.is_sample) { remove_sample(case) }
+}
+
+fn remove_sample(case: Case) {
+  proved require case.dispute.is_sample
+
+  shelf.remove_history(case.dispute.account)
+  shelf.remove_case(case.dispute.id)
 }
 
 // A batch is never mixed with the sample, and never replaces a case.
-pub fn add(take batch: Batch) {
+pub fn add(batch: Batch) {
+  claim if batch.problems.is_empty() {
+    every account, events in batch.histories { add_records(account, events) called }
+  }
+
   if not batch.problems.is_empty() { return }
   clear_sample()
   for _, dispute in batch.disputes {
@@ -146,8 +164,25 @@ pub fn add(take batch: Batch) {
 
 // Returns false if the account had them all already.
 pub fn add_records(account: Str, events: [Event]) -> ignorable Bool {
+  // What's saved has every record that the account had, these, and no others.
+  claim before shelf.save_history(id, now) {
+    id == account
+      and last history_of(account) returned was
+      and every event: Event { now.has(event) == (was.has(event) or events.has(event)) }
+  }
+
+  claim shelf.save_history called
+    or (last history_of(account) returned was and every event in events { was.has(event) })
+
   var longer = history_of(account), has_grown = false
-  for event in events {
+  spec was = longer
+  for at, event in events {
+    invariant every other: Event {
+      longer.has(other) == (was.has(other) or events[..at].has(other))
+    }
+
+    invariant has_grown or every other in events[..at] { was.has(other) }
+
     if history.record(edit longer, event) { has_grown = true }
   }
 
@@ -156,6 +191,13 @@ pub fn add_records(account: Str, events: [Event]) -> ignorable Bool {
 }
 
 pub fn remove_record(account: Str, event: Event) {
+  // That record goes, and every other stays.
+  claim before shelf.save_history(id, now) {
+    id == account
+      and last history_of(account) returned was
+      and every other: Event { now.has(other) == (was.has(other) and other != event) }
+  }
+
   events = history_of(account)
   if events.has(event) {
     shelf.save_history(account, events.filter(other => other != event))
@@ -174,7 +216,9 @@ pub fn backup() -> Backup {
 }
 
 pub fn restore(saved: Backup) {
-  empty()
+  claim every account, events in saved.histories { add_records(account, events) called }
+
+  shelf.clear()
   for case in saved.cases { shelf.save_case(case) }
   for account, events in saved.histories { add_records(account, events) }
   @saved_policy.set(saved.policy)

@@ -178,6 +178,9 @@ pub fn rejoined_on(history: [Event], since: Date) -> Date? {
 // Adds an event in date order, unless it's there already, so a file can be imported twice.
 pub fn record(edit history: List<Event>, event: Event) -> ignorable Bool {
   claim result == not (old history).has(event)
+  claim every other: Event {
+    history.has(other) == ((old history).has(other) or other == event)
+  }
 
   if history.has(event) { return false }
   history.insert(history.count(other => other.day <= event.day), event)

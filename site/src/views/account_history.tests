@@ -1,0 +1,42 @@
+import test_tabs { BrowserTab, css, open_tab }
+import ../pages { import_dispute, import_records, press }
+
+with test_tabs
+
+const sign_up = "Signed up"
+const reminder = "Renewal reminder sent"
+const cancellation = "Cancelled, with effect from Jan 14, 2027"
+
+// The newest comes first.
+fn records(tab: BrowserTab) -> List<Text> { tab.texts(css(".billing li > span")) }
+
+test "a later import keeps a cancellation that its file doesn't have" {
+  tab = open_tab("/")
+  import_dispute(tab, "cancelled", ["2027-01-07,cancellation,2027-01-14"])
+  tab.click("Add disputes")
+  import_records(tab, ["2026-12-14,sign_up", "2027-01-08,reminder", "2027-01-20,viewing,,Tides,90"])
+  tab.reload()
+  expect records(tab) == [reminder, cancellation, sign_up]
+  expect tab.is_visible("1 viewing in the billing period") and tab.is_visible("Accept this one")
+}
+
+test "removing a record leaves the others of its day" {
+  tab = open_tab("/")
+  import_dispute(tab, "cancelled", ["2027-01-07,cancellation,2027-01-14", "2027-01-07,reminder"])
+  press(tab, "Remove Jan 7, 2027: {reminder}")
+  press(tab, "Remove it")
+  tab.reload()
+  expect records(tab) == [cancellation, sign_up] and tab.is_visible("Accept this one")
+}
+
+test "a cancellation that another tab adds meanwhile outlasts a removal" {
+  first = open_tab("/")
+  import_dispute(first, "cancelled", ["2027-01-07,reminder"])
+  press(first, "Remove Jan 7, 2027: {reminder}")
+  second = open_tab("/?screen=add")
+  import_records(second, ["2027-01-07,cancellation,2027-01-14"])
+  press(first, "Remove it")
+  for tab in [first, second] {
+    expect records(tab) == [cancellation, sign_up] and tab.is_visible("Accept this one")
+  }
+}
