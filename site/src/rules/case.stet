@@ -42,8 +42,20 @@ pub type Case {
   }
   claim if @stage is :settled(_, outcome) { 0 <= outcome.recovered <= @dispute.amount }
   claim every method { @dispute == old @dispute }
+  claim every method {
+    @stage == old @stage or leads_to(old @stage, @stage) or leads_to(@stage, old @stage)
+  }
 
 pub Case is Json
+
+// Money moves one step at a time, so none is won or lost that wasn't contested.
+pub spec fn leads_to(earlier: Stage, later: Stage) -> Bool {
+  match later {
+    :open => false
+    :accepted(_) | :contested(_) => earlier is :open
+    :settled(made, _) => earlier == :contested(made)
+  }
+}
 
 pub fn Stage.decision(self) -> Decision? {
   match self {
@@ -60,7 +72,11 @@ pub fn Stage.filing(self) -> Decision? {
   }
 }
 
-pub fn Case.new(dispute: Dispute) -> Case { Case { dispute } }
+pub fn Case.new(dispute: Dispute) -> Case {
+  claim result.dispute == dispute, result.stage is :open
+
+  Case { dispute }
+}
 
 pub fn Case.facts(self, context: Context) -> Facts {
   Facts {
@@ -106,6 +122,10 @@ pub fn Case.decide(edit self, choice: Choice, context: Context) -> Bool {
     if choice == :fight { @stage is :contested(_) } else { @stage is :accepted(_) }
   }
 
+  claim if result and @stage.decision() is some(kept) {
+    kept.day == context.today and kept.advice == (old self).advice(context)
+  }
+
   if @stage is not :open { return false }
   if choice == :fight and context.today > @dispute.respond_by { return false }
   made = Decision { day: context.today, advice: @advice(context) }
@@ -129,6 +149,9 @@ pub fn Case.settle(edit self, outcome: Outcome) -> Bool {
 
 // Takes back the last step, unless the case has moved on from the stage that the clerk saw.
 pub fn Case.step_back(edit self, seen: Stage) -> Bool {
+  claim result == (old @stage == seen and seen is not :open)
+  claim if result { leads_to(@stage, seen) } else { identical(self, old self) }
+
   if @stage != seen { return false }
   @stage = match seen {
     :open => return false
@@ -141,6 +164,8 @@ pub fn Case.step_back(edit self, seen: Stage) -> Bool {
 
 // Ticks or unticks an item that's checked by hand.
 pub fn Case.confirm(edit self, wording: Str, is_so: Bool) -> Bool {
+  claim @stage == old @stage
+
   if @stage is not :open { return false }
   @confirmed.retain(other => other != wording)
   if is_so { @confirmed.push(wording) }

@@ -23,6 +23,12 @@ test "stepping back undoes one step, and only the one that was seen" {
   expect not case.step_back(:open)
 }
 
+test "an acceptance that's taken back leaves the case open" {
+  var case = Case(march_dispute())
+  expect case.decide(:accept, april_context()) and case.step_back(copy case.stage)
+  expect case == Case(march_dispute())
+}
+
 test "a saved case reads back, unless it has been made to cite outside viewing" {
   saved = json.encode(contested())
   expect json.try_decode<Case>(saved) == contested()

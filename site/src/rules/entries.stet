@@ -27,6 +27,9 @@ pub fn of(case: Case) -> Entry {
   claim result.disputed == case.dispute.amount
   claim result.disputed
     == result.open + result.accepted + result.contested + result.won + result.lost
+  claim result.open == share(case, :open), result.accepted == share(case, :accepted)
+  claim result.contested == share(case, :contested)
+  claim result.won == share(case, :won), result.lost == share(case, :lost)
 
   Entry {
     dispute: case.dispute.id,

@@ -16,6 +16,26 @@ pub table Status | label: Str {
 pub fn share(case: Case, status: Status) -> Usd {
   claim result >= 0
 
+  spec whole = case.dispute.amount
+  claim if status == :open {
+    result == if case.stage is :open { whole } else { 0 }
+  }
+
+  claim if status == :accepted {
+    result == if case.stage is :accepted(_) { whole } else { 0 }
+  }
+
+  claim if status == :contested {
+    result == if case.stage is :contested(_) { whole } else { 0 }
+  }
+
+  // Nothing is won or lost until the bank has answered.
+  claim if status is :won | :lost and case.stage is not :settled(_, _) { result == 0 }
+  claim if case.stage is :settled(_, answer) and status == :won { result == answer.recovered }
+  claim if case.stage is :settled(_, answer) and status == :lost {
+    result + answer.recovered == whole
+  }
+
   amount = case.dispute.amount
   match (case.stage, status) {
     (:open, :open) | (:accepted(_), :accepted) | (:contested(_), :contested) => amount
@@ -36,6 +56,21 @@ pub proof fn every_cent_has_one_status(cases: [Case]) {
       + total(cases, :contested)
       + total(cases, :won)
       + total(cases, :lost)
+}
+
+// With the five adding up, this leaves for `:lost` what the banks didn't give back.
+pub proof fn each_total_has_its_own_cases(cases: [Case]) {
+  claim total(cases, :open) == cases.filter(case => case.stage is :open).sum(amount_of)
+  claim total(cases, :accepted) == cases.filter(case => case.stage is :accepted(_)).sum(amount_of)
+  claim total(cases, :contested) == cases.filter(case => case.stage is :contested(_)).sum(amount_of)
+  claim total(cases, :won) == cases.sum(amount_recovered)
+  claim disputed(cases) == cases.sum(amount_of)
+}
+
+spec fn amount_of(case: Case) -> Usd { case.dispute.amount }
+
+spec fn amount_recovered(case: Case) -> Usd {
+  if case.stage is :settled(_, answer) { answer.recovered } else { 0 }
 }
 
 // The fee that a case has cost so far.
