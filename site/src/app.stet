@@ -31,6 +31,7 @@ claim never uses shelf.remove_history except [desk.remove_sample]
 claim never uses shelf.clear except [desk.empty, desk.restore]
 
 // Nothing of the clerk's own is thrown away unasked. Restoring a backup has a dialog of its own.
+claim before desk.delete(_) { dialog.confirm returned true }
 claim before desk.remove_record(_, _) { dialog.confirm returned true }
 claim before desk.empty() { dialog.confirm returned true }
 

@@ -4,7 +4,7 @@ import storage
 import time { Date }
 import ./rules/advice { Advice, FeeAmount }
 import ./rules/backup { Backup }
-import ./rules/case { Case, Choice, Context, Outcome, Stage }
+import ./rules/case { Case, Choice, Context, Outcome, Stage, leads_to }
 import ./rules/checklist { Item }
 import ./rules/dispute { Complaint, Dispute }
 import ./rules/evidence
@@ -107,22 +107,53 @@ fn change_case(id: Str, change: fn(edit Case) -> Bool) -> Bool {
 }
 
 pub fn confirm(id: Str, wording: Str, is_so: Bool) {
+  claim before shelf.save_case(now) {
+    last find(id) returned some(was) and now.dispute == was.dispute and now.stage == was.stage
+  }
+
   _ = change_case(id, (edit case) => case.confirm(wording, is_so))
 }
 
 pub fn decide(id: Str, choice: Choice) -> Bool {
+  claim before shelf.save_case(now) {
+    last find(id) returned some(was)
+      and now.dispute == was.dispute
+      and was.stage is :open
+      and if choice == :fight { now.stage is :contested(_) } else { now.stage is :accepted(_) }
+  }
+
+  claim before shelf.save_case(now) {
+    now.stage.decision() is some(made) and keeps_both_rules(made.advice, now.dispute)
+  }
+
   check_date()
-  context = context_for(find(id)?.dispute else return false)
-  change_case(id, (edit case) => case.decide(choice, context))
+  change_case(id, (edit case) => case.decide(choice, context_for(case.dispute)))
 }
 
 pub fn settle(id: Str, recovered: Usd) {
+  claim before shelf.save_case(now) {
+    last find(id) returned some(was)
+      and now.dispute == was.dispute
+      and leads_to(was.stage, now.stage)
+      and now.stage is :settled(_, answer)
+      and answer.recovered == recovered
+  }
+
   check_date()
   outcome = Outcome { day: @today, recovered }
   _ = change_case(id, (edit case) => case.settle(outcome))
 }
 
-pub fn step_back(id: Str, seen: Stage) { _ = change_case(id, (edit case) => case.step_back(seen)) }
+pub fn step_back(id: Str, seen: Stage) {
+  claim before shelf.save_case(now) {
+    last find(id) returned some(was)
+      and now.dispute == was.dispute
+      and was.stage == seen
+      and leads_to(now.stage, seen)
+  }
+
+  _ = change_case(id, (edit case) => case.step_back(seen))
+}
 
 pub fn set_checklist(complaint: Complaint, items: List<Item>) {
   @saved_policy.change(it => it.edited[complaint] = copy items)
@@ -149,6 +180,10 @@ fn remove_sample(case: Case) {
 
 // A batch is never mixed with the sample, and never replaces a case.
 pub fn add(batch: Batch) {
+  claim before shelf.save_case(now) {
+    last find(now.dispute.id) returned none and now.stage is :open
+  }
+
   claim if batch.problems.is_empty() {
     every account, events in batch.histories { add_records(account, events) called }
   }
@@ -205,10 +240,18 @@ pub fn remove_record(account: Str, event: Event) {
 }
 
 // This is for a dispute that was entered by mistake, so it has to be open. Its history stays, since
-// another dispute may need that.
-pub fn delete(id: Str) {
-  case = find(id) else return
-  if case.stage is :open and not case.dispute.is_sample { shelf.remove_case(id) }
+// another dispute may need that. Returns false if nothing was deleted.
+pub fn delete(id: Str) -> Bool {
+  claim before shelf.remove_case(gone) {
+    gone == id and last find(id) returned some(found) and found.stage is :open
+  }
+
+  claim result == (shelf.remove_case called)
+
+  case = find(id) else return false
+  if case.stage is not :open or case.dispute.is_sample { return false }
+  shelf.remove_case(id)
+  true
 }
 
 pub fn backup() -> Backup {

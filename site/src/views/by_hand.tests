@@ -79,3 +79,20 @@ test "only an open dispute can be deleted, and its money goes with it" {
   press(tab, "Accept")
   expect not tab.is_visible("Delete this dispute")
 }
+
+test "a dispute that another tab decides while the question is open isn't deleted" {
+  set_time_limit(120s)
+  (choice, accepted, contested) = each(("Accept", "$22.99", "$0.00"), ("Fight", "$0.00", "$22.99"))
+  first = open_tab("/")
+  import_examples(first)
+  press(first, "Delete this dispute")
+  second = open_tab("/")
+  press(second, choice)
+  press(first, "Delete it")
+  expect first.has_text(css(".toast"), "Nothing was deleted")
+  expect first.texts(css("h1")) == ["Ada Quill"] and stamp(first) is not none
+  second.reload()
+  for tab in [first, second] {
+    expect totals(tab)[..4] == ["$38.48", "$15.49", accepted, contested]
+  }
+}

@@ -74,6 +74,7 @@ pub fn neighbor(listed: [Case], id: Str, offset: Int) -> Case? {
 pub action delete(case: Case) {
   skip if running
 
+  stay_on(case)
   detail = "This is for a dispute that was entered by mistake. To give up on a real one, accept it."
   if await dialog.confirm(
     "Delete {case.dispute.id}?",
@@ -81,7 +82,10 @@ pub action delete(case: Case) {
     accept: "Delete it",
     is_destructive: true,
   ) {
-    desk.delete(case.dispute.id)
-    router.replace("/")
+    if desk.delete(case.dispute.id) {
+      router.replace("/")
+    } else {
+      toasts.show("Nothing was deleted. The dispute is no longer open.", kind: :warning)
+    }
   }
 }
