@@ -15,10 +15,12 @@ live saved_accounts = storage.records<Account>("accounts")
 
 pub live is_loading = @saved_cases.is_loading or @saved_accounts.is_loading
 
+pub live unreadable_accounts = @saved_accounts.unreadable
+
 pub live is_damaged = @saved_cases.is_unavailable
   or @saved_accounts.is_unavailable
   or not @saved_cases.unreadable.is_empty()
-  or not @saved_accounts.unreadable.is_empty()
+  or not @unreadable_accounts.is_empty()
 
 pub live cases = @saved_cases.all.values()
 pub live is_empty = @cases.is_empty() and @saved_accounts.all.is_empty() and not @is_damaged

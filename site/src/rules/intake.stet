@@ -30,6 +30,20 @@ pub fn read(files: [Upload], known: Map<Text, Dispute>, today: Date) -> Batch {
   batch
 }
 
+// Records for one of these accounts would be saved over a history that may have a cancellation.
+pub fn Batch.sparing(take self, unreadable_accounts: [Text]) -> Batch {
+  var checked = self
+  for account in unreadable_accounts {
+    if checked.histories.has(account) {
+      checked.problems.push(
+        "The saved history of {account} can't be read. Restore a backup, or leave out that account's rows."
+      )
+    }
+  }
+
+  checked
+}
+
 fn Batch.add_file(edit self, file: Upload, known: Map<Text, Dispute>, today: Date) {
   separator = csv.guess_separator(file.text)
   text = csv.repair(file.text, separator)

@@ -1,5 +1,5 @@
 import test_tabs { BrowserTab, css, open_tab }
-import ../pages { import_dispute, import_records, press }
+import ../pages { drop_file, import_dispute, import_records, press }
 
 with test_tabs
 
@@ -39,4 +39,26 @@ test "a cancellation that another tab adds meanwhile outlasts a removal" {
   for tab in [first, second] {
     expect records(tab) == [cancellation, sign_up] and tab.is_visible("Accept this one")
   }
+}
+
+test "a history that can't be read isn't written over, since it may have a cancellation" {
+  set_time_limit(120s)
+  tab = open_tab("/")
+  import_dispute(tab, "cancelled", ["2027-01-07,cancellation,2027-01-14"])
+  tab.store_file("accounts/A-1", "scribble".bytes)
+  tab.reload()
+  press(tab, "Add a record")
+  tab.type("Event", "Renewal reminder")
+  tab.type("Date", "2027-01-08")
+  press(tab, "Add the record")
+  expect tab.has_text(css(".money .alert"), "Some of what was saved can't be read")
+  expect tab.has_text(css("dialog .alert"), "this account's saved history can't be read")
+
+  tab.visit("/?screen=add")
+  drop_file(tab, "more.csv", "account,date,event\nA-1,2027-01-08,reminder")
+  expect tab.has_text(css(".problems li"), "The saved history of A-1 can't be read")
+  expect not tab.is_visible("Import")
+  drop_file(tab, "more.csv", "account,date,event\nA-2,2027-01-08,reminder")
+  press(tab, "Import")
+  expect tab.has_text(css(".money .alert"), "Some of what was saved can't be read")
 }

@@ -5,6 +5,7 @@ import ../desk
 import ../rules/dispute { Complaint, Dispute }
 import ../rules/intake { Batch }
 import ../rules/reading { Cells, Column, EventType, Mistake }
+import ../shelf
 
 pub view DisputeForm() {
   var cells = starting_with([(:complaint, Complaint.cancelled.name), (:opened_on, "{desk.today}")])
@@ -46,7 +47,10 @@ pub view RecordDialog(dispute: Dispute, on.close) {
       return
     }
 
-    if desk.add_records(dispute.account, [happened]) {
+    if shelf.unreadable_accounts.has(dispute.account) {
+      fault = "can't be added, since this account's saved history can't be read"
+      @mistake = Mistake { column: :event, fault }
+    } else if desk.add_records(dispute.account, [happened]) {
       on.close()
     } else {
       @mistake = Mistake { column: :event, fault: "is on record already" }

@@ -10,12 +10,13 @@ import ../rules/examples
 import ../rules/intake { Batch, Upload }
 import ../rules/money { dollars }
 import ../rules/reading { EventType }
+import ../shelf
 
 const problems_shown = 8
 
 pub view Importing() {
   var files = List<Upload>()
-  live batch = intake.read(@files, desk.own_disputes, desk.today)
+  live batch = intake.read(@files, desk.own_disputes, desk.today).sparing(shelf.unreadable_accounts)
 
   // A file that's chosen again replaces its earlier self, since it has probably been mended.
   action open(file: File) {
