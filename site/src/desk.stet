@@ -185,6 +185,11 @@ pub fn add(batch: Batch) {
   }
 
   claim if batch.problems.is_empty() {
+    every _, dispute in batch.disputes {
+      find(dispute.id) returned some(_) or shelf.save_case(Case(dispute)) called
+    }
+  }
+  claim if batch.problems.is_empty() {
     every account, events in batch.histories { add_records(account, events) called }
   }
 
@@ -259,6 +264,7 @@ pub fn backup() -> Backup {
 }
 
 pub fn restore(saved: Backup) {
+  claim every case in saved.cases { shelf.save_case(case) called }
   claim every account, events in saved.histories { add_records(account, events) called }
 
   shelf.clear()

@@ -68,7 +68,20 @@ fn Batch.add_file(edit self, file: Upload, known: Map<Text, Dispute>, today: Dat
   }
 }
 
+spec fn Batch.has_record(self, account: Str, event: Event) -> Bool {
+  @histories.get(account) is some(events) and events.has(event)
+}
+
 fn Batch.add_event(edit self, cells: Cells, today: Date) {
+  // The row's record joins its account's, and no earlier row's is lost.
+  claim if succeeds {
+    @has_record(reading.required(cells, :account), reading.read_event(cells, today))
+  }
+
+  claim every account, events in old @histories {
+    every event in events { @has_record(account, event) }
+  }
+
   (account, event) = (reading.required(cells, :account), reading.read_event(cells, today))
   history.record(edit @histories.get_or_insert(account, []), event)
 }

@@ -38,6 +38,30 @@ test "each type of event is read, and put in date order" {
   expect batch.histories["A-2"] == [refunded("03-20", "ch_9", 4.5)]
 }
 
+// The account, the day in March on which it cancelled, and the day on which that took effect.
+type Account = u8 where it < 8
+type MarchDay = u8 where 1 <= it <= 4
+type Notice = (Account, MarchDay, MarchDay)
+
+fn march(number: MarchDay) -> Text { "03-0{number}" }
+
+test "every cancellation in the files reaches its own account, once" (files: List<List<Notice>>) {
+  uploads = files.map(notices => {
+    rows = notices.map(((account, on, effective)) => {
+      "A-{account},2026-{march(on)},cancellation,2026-{march(effective)}"
+    })
+
+    Upload { name: "a.csv", text: "account,date,event,effective\n{rows.join("\n")}" }
+  })
+
+  batch = read(uploads, Map(), day("04-20"))
+  notices = Set.of(files.flat_map(file => file))
+  expect batch.problems.is_empty() and batch.record_count() == notices.size
+  for (account, on, effective) in notices {
+    expect batch.histories["A-{account}"].has(cancelled(march(on), march(effective)))
+  }
+}
+
 test "a mistake is named by its line and column" {
   expect problems_with("Ada Quill", " ") == ["a.csv, line 2: customer is missing."]
   expect problems_with("04-09", "03-09")

@@ -1,5 +1,5 @@
 import test_tabs { css, open_tab, wait }
-import ../pages { open_case, press, stamp, totals }
+import ../pages { import_dispute, open_case, press, stamp, totals }
 
 with test_tabs
 
@@ -44,6 +44,21 @@ test "a fight against the advice is asked about first" {
   press(tab, "Fight")
   press(tab, "Fight anyway")
   expect stamp(tab) == "Contested" and tab.has_text(css(".story"), "was to accept")
+}
+
+test "a charge after a cancellation is shown as one to accept, however well a fight would pay" {
+  tab = open_tab("/")
+  viewing = [20, 21, 22].map(day => "2027-01-{day},viewing,,Tides,90")
+  import_dispute(tab, "not_received", viewing + ["2027-01-07,cancellation,2027-01-14"])
+  expect tab.texts(css(".score")) == ["Fair, 5 of 7 points"]  // A fight would gain $37.50.
+  expect tab.texts(css(".verdict h2")) == ["Accept this one"]
+  expect tab.texts(css(".choices .primary")) == ["Accept"]
+  expect tab.texts(css(".case-row .tag")) == ["Accept"]
+  press(tab, "Fight")
+  expect stamp(tab) is none
+  press(tab, "Fight anyway")
+  expect tab.has_text(css(".story"), "was to accept")
+  expect tab.has_text(css(".letter"), "a cancellation that took effect on Jan 14, 2027")
 }
 
 test "a win in part has to be a part, and splits the money" {
