@@ -48,7 +48,10 @@ view Page(
   dispute: Text = "",
   complaint: Complaint = :cancelled,
 ) at "/" {
-  <div class="shell" on.keydown={if screen == :queue { keys.hear(event, pile, dispute) }}>
+  // The cases can load before the histories do, and a key mustn't decide one in between.
+  live hears_keys = screen == :queue and not shelf.is_loading
+
+  <div class="shell" on.keydown={if @hears_keys { keys.hear(event, pile, dispute) }}>
     <header>
       <a class="brand" href="/"><Icon name={icons.scale}/>"Fight or Accept"</a>
       <nav>
