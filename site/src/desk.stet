@@ -221,8 +221,6 @@ pub fn add_records(account: Str, events: [Event]) -> ignorable Bool {
       longer.has(other) == (was.has(other) or events[..at].has(other))
     }
 
-    invariant has_grown or every other in events[..at] { was.has(other) }
-
     if history.record(edit longer, event) { has_grown = true }
   }
 

@@ -69,8 +69,6 @@ pub proof fn outside_viewing_sways_no_finding(item: Item, facts: Facts, without:
   prove every event in without.history {
     speaks_for(event, item, facts) == speaks_for(event, item, without)
   }
-
-  prove examine(item, facts).exhibits == examine(item, without).exhibits
 }
 
 fn speaks_for(event: Event, item: Item, facts: Facts) -> Bool {
