@@ -91,6 +91,8 @@ pub fn advice_on(case: Case) -> Advice {
 
 // The sample only ever goes on an empty desk.
 pub fn load_sample() {
+  claim before shelf.save_case(_) { shelf.is_empty returned true }
+
   if not shelf.is_empty { return }
   for (case, events) in sample.desk(@today) {
     add_records(case.dispute.account, events)
@@ -189,6 +191,7 @@ pub fn add(batch: Batch) {
       find(dispute.id) returned some(_) or shelf.save_case(Case(dispute)) called
     }
   }
+
   claim if batch.problems.is_empty() {
     every account, events in batch.histories { add_records(account, events) called }
   }
