@@ -28,26 +28,64 @@ A first visit shows a made-up sample, which is cleared when you add anything of 
   fight.
 - **Is a charge on the day that a cancellation takes effect "after" it?** Here it is. The desk counts
   in whole days, and a billing period includes its first day and its last.
+- **When a dispute and the history date the same charge differently, which is right?** The desk
+  can't tell, so both "never" rules have to hold by each of them. A cancellation counts up to the
+  latest day given for the charge, as does a request to cancel, and viewing counts only on days that
+  are in every period given. The advice says that they disagree, and the clerk can remove the wrong
+  record, or delete the dispute and enter it again. The other checks go by the dispute's dates.
 - **Are the starting figures right for you?** The $15 fee that comes back after a win can be edited.
   The starting chances below are guesses, and not industry data.
 
 ## The rules, and what's proved
 
-**Viewing outside the disputed billing period is never offered as proof of use.** It's proved that
-no finding, no saved decision and no statement's list of records holds such viewing, whatever the
-checklist, and that the timeline marks a day as proof just when it's in the period. The sentences
-that are made from those records are only tested. The words of a check that's ticked by hand are the
-clerk's own, and nothing vets them.
+**Viewing outside the disputed billing period is never offered as proof of use.** A day is outside
+if the dispute, or any record of its charge, has it outside. It's proved, whatever the checklist,
+that:
+
+- No finding holds such viewing. Nor does a saved decision or a statement's list of records, by what
+  was on record when the case was decided. One from before the desk compared the dates is held to
+  its dispute's period alone.
+- It sways nothing. Take it all out of the history, and every finding, the strength, the chance and
+  the advice stay the same.
+- All viewing inside the period is offered for the checks on minutes and on days, and the timeline
+  marks a day as proof just when it's inside.
+
+The sentences that are made from those records are only tested. The words of a check that's ticked
+by hand are the clerk's own, and nothing vets them.
 
 **A charge made after a cancellation took effect is never recommended for a fight.** This is proved
-for every history, checklist, fee and run of outcomes. Handing the rule the right account's history
-is only tested. The clerk may overrule the advice, and the statement then discloses the
-cancellation. If one turns up after a fight has begun, the case shows a warning. Both are tested.
+for every history, checklist, fee and run of outcomes, whether it's the dispute or a record of its
+charge that has the charge after the cancellation. The clerk may overrule the advice, and the
+statement then discloses the cancellation, which is only tested.
 
-**Every disputed cent is open, accepted, contested, won or lost.** It's proved that the five totals
-add up to what was disputed, for the whole desk and for each row of the ledger, that none is
-negative, and that no step changes a dispute's amount. Which of the five a cent goes under is only
-tested. A dispute that's deleted as a mistake leaves all the totals.
+**Both rules depend on the account's history.** It's proved that:
+
+- The advice on an open case, and the advice that's saved with a decision, keep both rules by the
+  history that's saved for that dispute's own account.
+- Adding records keeps every record that the account had, and saves every new one. Removing a record
+  takes away no other, and only after the clerk has said yes.
+- A history is otherwise removed only with a sample dispute, by emptying the desk, or by restoring a
+  backup.
+- A fight that's still on is flagged just when the history has since shown a cancellation before the
+  charge that wasn't known, or puts viewing that its statement cites outside the period. The
+  statement isn't changed or withheld, and drawing the warning is only tested.
+
+A saved history that can't be read counts as empty, under a warning, and can't be added to. That's
+only tested.
+
+**Every disputed cent is open, accepted, contested, won or lost.** It's proved that:
+
+- The five totals add up to what was disputed, for the whole desk and for each row of the ledger,
+  and none is negative.
+- An open, accepted or contested dispute has all of its money under that name. Once the bank has
+  answered, what came back is won, and the rest is lost.
+- No step changes a dispute's amount. Taking back an outcome leaves the same fight contested, and
+  taking back a decision leaves the case open.
+- An import saves each new dispute as open, and never replaces one that can be read. A restore saves
+  every dispute in its backup.
+- A dispute can be deleted only while it's open, by what's saved when the clerk says yes, and it
+  then leaves all the totals. The only other ways off the desk are clearing the sample, emptying the
+  desk and restoring a backup.
 
 These are proved too:
 
@@ -59,8 +97,14 @@ These are proved too:
 - One more win never lowers a chance, one more loss never raises one, and weaker evidence never has
   a better chance than stronger.
 
-Everything else is only tested. That includes whether each check is met, how strong that makes the
-evidence, counting up the outcomes, fees paid, importing, saving, and all that the page draws.
+**Where the proofs stop.** Those about what's saved end at the calls into site/src/shelf.stet, and
+rest on Stet's experimental model of a page. That the shelf stores what it's given and reads it back
+is only tested. They're about one tab, and tests cover a second that acts while a question is open.
+A saved case is checked against the rules on viewing and on amounts whenever it's read.
+
+Everything else is only tested. That includes whether each check is met (other than the one on
+minutes), how strong that makes the evidence, counting up the outcomes, fees paid, reading CSV
+files, making a backup, and all that the page draws.
 
 ## How the advice is worked out
 
@@ -86,12 +130,15 @@ evidence and the fee of its day, so later edits don't change what a statement as
 - A check that there was no cancellation, or no second charge, fails unless the sign-up or the
   charge itself is on record.
 - A dispute that's past its deadline stays open until it's accepted.
-- Tabs share one desk. If two change the same dispute in the same instant, the later save wins.
+- Tabs share one desk. If two change the same dispute, or the same account's history, in the same
+  instant, the later save wins.
 
 ## The code
 
-site/src/rules has the rules and their claims, with no state or views. site/src/desk.stet has the
-saved state, and site/src/views has the screens. Tests and styles are beside the files that they're for.
+site/src/rules has the rules and their claims, with no state or views. site/src/desk.stet makes
+every change, with claims about what it saves, and site/src/shelf.stet stores the cases and
+histories. The claims at the top of site/src/app.stet say who may write there. site/src/views has
+the screens. Tests and styles are beside the files that they're for.
 
 The page uses Stet's look, data table, sortable list, tabs, dialogs, toasts, tooltips, shortcuts,
 uploads and icons. It leaves out these parts:
