@@ -50,6 +50,28 @@ test "a file with a mistake imports nothing until it's mended" {
   expect tab.is_visible("The queue is clear")
 }
 
+const cancellation = "account,date,event,effective\nAC-9,2027-01-20,cancellation,2027-02-01"
+
+test "two files that have the same name are both imported" {
+  tab = open_tab("/?screen=add")
+  drop_file(tab, "day.csv", "{heading}\n{row}")
+  drop_file(tab, "export.csv", cancellation)
+  drop_file(tab, "export.csv", "account,date,event\nAC-9,2026-12-01,sign_up")
+  press(tab, "Import")
+  expect tab.texts(css(".billing li > span"))
+    == ["Cancelled, with effect from Feb 1, 2027", "Signed up"]
+}
+
+test "a file that isn't UTF-8 holds up the others, until it's left out" {
+  tab = open_tab("/?screen=add")
+  drop_file(tab, "day.csv", "{heading}\n{row}")
+  tab.add_file("export.csv", "text/csv", concat([cancellation, [0xa0]]))
+  tab.drop_files(css(".drop-zone"), ["export.csv"])
+  expect not tab.is_visible("Import")
+  press(tab, "Leave out export.csv")
+  expect tab.is_visible("Import")
+}
+
 test "a file that isn't text is turned away" {
   tab = open_tab("/?screen=add")
   tab.add_file("book.xlsx", "application/zip", [0x50, 0x4b, 0xff, 0xfe])
