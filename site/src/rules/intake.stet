@@ -5,7 +5,21 @@ import ./dispute { Dispute }
 import ./history { Event }
 import ./reading { Cells, Column, Mistake }
 
-pub data Upload { name: Text, text: Text }
+// A file that isn't UTF-8 has no text.
+pub data Upload { name: Text, text: Text? }
+
+// Adds a file to those that the clerk has chosen.
+pub fn choose(edit files: List<Upload>, file: Upload, has_problem: fn(Upload) -> Bool) {
+  // A file that could be imported never goes, and one that couldn't only makes way for its
+  // namesake.
+  claim files.has(file)
+  claim every other in old files {
+    files.has(other) or (has_problem(other) and other.name == file.name)
+  }
+
+  files.retain(other => other.name != file.name)
+  files.push(file)
+}
 
 // A batch with any problem isn't imported at all, since the row that was left out could be the
 // cancellation that settles a case.
@@ -20,6 +34,10 @@ pub fn Batch.record_count(self) -> Int { @histories.values().sum(events => event
 
 // `known` has the disputes that are on the desk, by reference.
 pub fn read(files: [Upload], known: Map<Text, Dispute>, today: Date) -> Batch {
+  claim if result.problems.is_empty() {
+    every file in files { file.text is not none }
+  }
+
   var batch = Batch {}
   for file in files {
     _ = batch.add_file(file, known, today) catch csv.ParseError(e) {
@@ -45,8 +63,9 @@ pub fn Batch.sparing(take self, unreadable_accounts: [Text]) -> Batch {
 }
 
 fn Batch.add_file(edit self, file: Upload, known: Map<Text, Dispute>, today: Date) {
-  separator = csv.guess_separator(file.text)
-  text = csv.repair(file.text, separator)
+  contents = file.text else return
+  separator = csv.guess_separator(contents)
+  text = csv.repair(contents, separator)
   var rows = csv.named_reader(text, separator)
   rows.rename_columns(name => name.trim().lower_ascii().replace(" ", "_"))
   is_history = rows.names.has("event")

@@ -14,9 +14,13 @@ import ../shelf
 
 const problems_shown = 8
 
+fn batch_of(files: [Upload]) -> Batch {
+  intake.read(files, desk.own_disputes, desk.today).sparing(shelf.unreadable_accounts)
+}
+
 pub view Importing() {
   var files = List<Upload>()
-  live batch = intake.read(@files, desk.own_disputes, desk.today).sparing(shelf.unreadable_accounts)
+  live batch = batch_of(@files)
 
   // A file that's chosen again replaces its earlier self, since it has probably been mended.
   action open(file: File) {
@@ -32,8 +36,9 @@ pub view Importing() {
       return
     }
 
-    @files.retain(other => other.name != name)
-    @files.push(Upload { name, text })
+    intake.choose(edit @files, Upload { name, text }, other => {
+      not batch_of([other]).problems.is_empty()
+    })
   }
 
   fn add() {
