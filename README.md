@@ -124,7 +124,9 @@ evidence and the fee of its day, so later edits don't change what a statement as
 ## Other things that you'd notice
 
 - All money is in US dollars.
-- An import with any bad row imports nothing, since that row might be a cancellation.
+- An import with any bad row or file imports nothing, since that might hold a cancellation.
+- Two files of the same name are both imported, unless the first has a problem. Then the second is
+  taken for its mended copy, and the page says so.
 - Two identical records count as one, so files may overlap. Two identical sittings or refunds on one
   day therefore count once.
 - A check that there was no cancellation, or no second charge, fails unless the sign-up or the

@@ -8,8 +8,9 @@ import ./reading { Cells, Column, Mistake }
 // A file that isn't UTF-8 has no text.
 pub data Upload { name: Text, text: Text? }
 
-// Adds a file to those that the clerk has chosen.
-pub fn choose(edit files: List<Upload>, file: Upload, has_problem: fn(Upload) -> Bool) {
+// Adds a file to those that the clerk has chosen. Two exports may well share a name, so a file is
+// only taken for a mended copy of one that has a problem. Returns whether it was.
+pub fn choose(edit files: List<Upload>, file: Upload, has_problem: fn(Upload) -> Bool) -> Bool {
   // A file that could be imported never goes, and one that couldn't only makes way for its
   // namesake.
   claim files.has(file)
@@ -17,8 +18,11 @@ pub fn choose(edit files: List<Upload>, file: Upload, has_problem: fn(Upload) ->
     files.has(other) or (has_problem(other) and other.name == file.name)
   }
 
-  files.retain(other => other.name != file.name)
+  if files.has(file) { return false }
+  count = files.size
+  files.retain(other => not (other.name == file.name and has_problem(other)))
   files.push(file)
+  files.size <= count
 }
 
 // A batch with any problem isn't imported at all, since the row that was left out could be the
@@ -63,7 +67,11 @@ pub fn Batch.sparing(take self, unreadable_accounts: [Text]) -> Batch {
 }
 
 fn Batch.add_file(edit self, file: Upload, known: Map<Text, Dispute>, today: Date) {
-  contents = file.text else return
+  contents = file.text else {
+    @problems.push("{file.name} isn't UTF-8 text. Save it as “CSV UTF-8”, and choose it again.")
+    return
+  }
+
   separator = csv.guess_separator(contents)
   text = csv.repair(contents, separator)
   var rows = csv.named_reader(text, separator)

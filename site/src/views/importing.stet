@@ -22,23 +22,13 @@ pub view Importing() {
   var files = List<Upload>()
   live batch = batch_of(@files)
 
-  // A file that's chosen again replaces its earlier self, since it has probably been mended.
   action open(file: File) {
     queue if running
 
-    name = Files.name(file)
-    text = await Files.read_text(file) else {
-      toasts.show(
-        "{name} isn't UTF-8 text. Save it as “CSV UTF-8”, and try again.",
-        kind: :error,
-        duration: 0s,
-      )
-      return
+    chosen = Upload { name: Files.name(file), text: await Files.read_text(file) }
+    if intake.choose(edit @files, chosen, other => not batch_of([other]).problems.is_empty()) {
+      toasts.show("{chosen.name} took the place of the earlier file of that name.")
     }
-
-    intake.choose(edit @files, Upload { name, text }, other => {
-      not batch_of([other]).problems.is_empty()
-    })
   }
 
   fn add() {
@@ -56,13 +46,13 @@ pub view Importing() {
         "Choose files"
       </uploads.FileButton>
     </uploads.DropZone>
-    for file in @files key file.name {
+    for at, file in @files key at {
       <div class="row file">
         <Icon name={icons.file_text}/>{file.name}
         <button
           class="ghost small end"
           aria-label="Leave out {file.name}"
-          on.click={@files.retain(other => other.name != file.name)}
+          on.click={@files.retain(other => other != file)}
         >
           "Leave out"
         </button>

@@ -39,6 +39,7 @@ test "a file with a mistake imports nothing until it's mended" {
   expect not tab.is_visible("Import")
 
   drop_file(tab, "day.csv", "{heading}\n{row}\n{row}")
+  expect tab.has_text(css(".toast"), "day.csv took the place of the earlier file of that name.")
   expect tab.texts(css(".summary"))
     == ["1 new dispute for $9.50, and 0 records of history. 1 repeated dispute will be skipped."]
   press(tab, "Import")
@@ -76,7 +77,7 @@ test "a file that isn't text is turned away" {
   tab = open_tab("/?screen=add")
   tab.add_file("book.xlsx", "application/zip", [0x50, 0x4b, 0xff, 0xfe])
   tab.drop_files(css(".drop-zone"), ["book.xlsx"])
-  expect tab.has_text(css(".toast"), "book.xlsx isn't UTF-8 text")
+  expect tab.has_text(css(".problems li"), "book.xlsx isn't UTF-8 text")
 }
 
 test "two months of disputes, with their viewing, are imported and kept" {
