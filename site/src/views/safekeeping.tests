@@ -1,5 +1,5 @@
 import test_tabs { BrowserTab, css, open_tab }
-import ../pages { press, totals }
+import ../pages { drop_file, import_examples, press, totals }
 
 with test_tabs
 
@@ -51,4 +51,18 @@ test "a saved case that can't be read is owned up to" {
   tab.store_file("cases/DP-4809", "scribble".bytes)
   tab.reload()
   expect tab.has_text(css(".money .alert"), "Some of what was saved can't be read")
+}
+
+test "a dispute that can't be read isn't imported again as a new one" {
+  set_time_limit(120s)
+  tab = open_tab("/")
+  import_examples(tab)
+  disputes = tab.downloads()[0].text()
+  press(tab, "Fight")
+  press(tab, "We won")
+  tab.store_file("cases/DP-1001", "scribble".bytes)
+  tab.visit("/?screen=add")
+  drop_file(tab, "disputes.csv", disputes)
+  expect not tab.is_visible("Import")
+  expect tab.has_text(css(".problems li"), "DP-1001 is on the desk, but can't be read")
 }
