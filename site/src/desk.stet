@@ -183,7 +183,9 @@ fn remove_sample(case: Case) {
 // A batch is never mixed with the sample, and never replaces a case.
 pub fn add(batch: Batch) {
   claim before shelf.save_case(now) {
-    last find(now.dispute.id) returned none and now.stage is :open
+    last find(now.dispute.id) returned none
+      and last shelf.is_case_unreadable(now.dispute.id) returned false
+      and now.stage is :open
   }
 
   claim if batch.problems.is_empty() {
@@ -213,6 +215,9 @@ pub fn add_records(account: Str, events: [Event]) -> ignorable Bool {
       and last history_of(account) returned was
       and every event: Event { now.has(event) == (was.has(event) or events.has(event)) }
   }
+
+  // A history that can't be read may have a cancellation, so it's never written over.
+  claim before shelf.save_history(id, _) { last shelf.is_history_unreadable(id) returned false }
 
   claim shelf.save_history called
     or (last history_of(account) returned was and every event in events { was.has(event) })

@@ -15,11 +15,12 @@ live saved_accounts = storage.records<Account>("accounts")
 
 pub live is_loading = @saved_cases.is_loading or @saved_accounts.is_loading
 
+pub live unreadable_cases = @saved_cases.unreadable
 pub live unreadable_accounts = @saved_accounts.unreadable
 
 pub live is_damaged = @saved_cases.is_unavailable
   or @saved_accounts.is_unavailable
-  or not @saved_cases.unreadable.is_empty()
+  or not @unreadable_cases.is_empty()
   or not @unreadable_accounts.is_empty()
 
 pub live cases = @saved_cases.all.values()
@@ -28,6 +29,11 @@ pub live is_empty = @cases.is_empty() and @saved_accounts.all.is_empty() and not
 pub fn find(id: Str) -> Case? { @saved_cases.all.get(id) }
 
 pub fn history_of(account: Str) -> List<Event> { @saved_accounts.all.get(account)?.history else [] }
+
+// `find` and `history_of` give nothing for these, though something is saved.
+pub fn is_case_unreadable(id: Str) -> Bool { @unreadable_cases.has(id) }
+
+pub fn is_history_unreadable(account: Str) -> Bool { @unreadable_accounts.has(account) }
 
 pub fn histories() -> Map<Text, List<Event>> {
   var found = Map<Text, List<Event>>()
