@@ -81,8 +81,8 @@ only tested.
   answered, what came back is won, and the rest is lost.
 - No step changes a dispute's amount. Taking back an outcome leaves the same fight contested, and
   taking back a decision leaves the case open.
-- An import saves each new dispute as open, and never replaces one that can be read. A restore saves
-  every dispute in its backup.
+- An import saves each new dispute as open, and never replaces one, even one that can't be read. A
+  restore saves every dispute in its backup.
 - A dispute can be deleted only while it's open, by what's saved when the clerk says yes, and it
   then leaves all the totals. The only other ways off the desk are clearing the sample, emptying the
   desk and restoring a backup.

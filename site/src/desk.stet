@@ -190,7 +190,9 @@ pub fn add(batch: Batch) {
 
   claim if batch.problems.is_empty() {
     every _, dispute in batch.disputes {
-      find(dispute.id) returned some(_) or shelf.save_case(Case(dispute)) called
+      find(dispute.id) returned some(_)
+        or shelf.is_case_unreadable(dispute.id) returned true
+        or shelf.save_case(Case(dispute)) called
     }
   }
 
@@ -201,13 +203,13 @@ pub fn add(batch: Batch) {
   if not batch.problems.is_empty() { return }
   clear_sample()
   for _, dispute in batch.disputes {
-    if find(dispute.id) is none { shelf.save_case(Case(dispute)) }
+    if find(dispute.id) is none and not shelf.is_case_unreadable(dispute.id) { shelf.save_case(Case(dispute)) }
   }
 
   for account, events in batch.histories { add_records(account, events) }
 }
 
-// Returns false if the account had them all already.
+// Returns false if the account had them all already, or if its history can't be read.
 pub fn add_records(account: Str, events: [Event]) -> ignorable Bool {
   // What's saved has every record that the account had, these, and no others.
   claim before shelf.save_history(id, now) {
@@ -220,8 +222,10 @@ pub fn add_records(account: Str, events: [Event]) -> ignorable Bool {
   claim before shelf.save_history(id, _) { last shelf.is_history_unreadable(id) returned false }
 
   claim shelf.save_history called
+    or shelf.is_history_unreadable(account) returned true
     or (last history_of(account) returned was and every event in events { was.has(event) })
 
+  if shelf.is_history_unreadable(account) { return false }
   var longer = history_of(account), has_grown = false
   spec was = longer
   for at, event in events {

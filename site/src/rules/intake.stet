@@ -52,9 +52,17 @@ pub fn read(files: [Upload], known: Map<Text, Dispute>, today: Date) -> Batch {
   batch
 }
 
-// Records for one of these accounts would be saved over a history that may have a cancellation.
-pub fn Batch.sparing(take self, unreadable_accounts: [Text]) -> Batch {
+// What's saved but can't be read may be an outcome or a cancellation, so nothing is saved over it.
+pub fn Batch.sparing(take self, unreadable_cases: [Text], unreadable_accounts: [Text]) -> Batch {
   var checked = self
+  for id in unreadable_cases {
+    if checked.disputes.has(id) {
+      checked.problems.push(
+        "{id} is on the desk, but can't be read. Restore a backup, or leave out its row."
+      )
+    }
+  }
+
   for account in unreadable_accounts {
     if checked.histories.has(account) {
       checked.problems.push(

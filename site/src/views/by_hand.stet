@@ -23,6 +23,11 @@ pub view DisputeForm() {
       return
     }
 
+    if shelf.is_case_unreadable(id) {
+      @mistake = Mistake { column: :dispute, fault: "is on the desk, but can't be read" }
+      return
+    }
+
     desk.add(batch)
     router.push("/?dispute={id}")
   }
@@ -47,7 +52,7 @@ pub view RecordDialog(dispute: Dispute, on.close) {
       return
     }
 
-    if shelf.unreadable_accounts.has(dispute.account) {
+    if shelf.is_history_unreadable(dispute.account) {
       fault = "can't be added, since this account's saved history can't be read"
       @mistake = Mistake { column: :event, fault }
     } else if desk.add_records(dispute.account, [happened]) {

@@ -96,3 +96,18 @@ test "a dispute that another tab decides while the question is open isn't delete
     expect totals(tab)[..4] == ["$38.48", "$15.49", accepted, contested]
   }
 }
+
+test "a dispute that can't be read isn't typed in again as a new one" {
+  set_time_limit(120s)
+  tab = open_tab("/?screen=add")
+  tab.store_file("cases/D-7", "scribble".bytes)
+  fill(tab, [
+    ("Dispute reference", "D-7"), ("Account", "A-7"), ("Customer", "Di Lowe"), ("Amount", "12.5"),
+    ("Charge reference", "ch_7"), ("Charged on", "2027-02-02"),
+    ("First day paid for", "2027-02-03"), ("Last day paid for", "2027-03-02"),
+    ("Respond by", "2027-03-09"),
+  ])
+  press(tab, "Add the dispute")
+  expect tab.is_visible("Dispute reference is on the desk, but can't be read.")
+  expect tab.stored_file("cases/D-7")?.text() == "scribble"
+}

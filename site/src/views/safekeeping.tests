@@ -66,3 +66,20 @@ test "a dispute that can't be read isn't imported again as a new one" {
   expect not tab.is_visible("Import")
   expect tab.has_text(css(".problems li"), "DP-1001 is on the desk, but can't be read")
 }
+
+test "a backup brings back a dispute and a history that can't be read" {
+  set_time_limit(120s)
+  tab = open_tab("/")
+  import_examples(tab)
+  press(tab, "Fight")
+  (sums, records) = (totals(tab), tab.stored_file("accounts/AC-2")?.text())
+  tab.click("Add disputes")
+  press(tab, "Download a backup")
+  for key in ["cases/DP-1001", "accounts/AC-2"] { tab.store_file(key, "scribble".bytes) }
+  tab.reload()
+  choose_backup(tab, tab.downloads()[2].body)
+  press(tab, "Restore it")
+  tab.visit("/")
+  expect totals(tab) == sums and tab.count(css(".alert")) == 0
+  expect records is not none and tab.stored_file("accounts/AC-2")?.text() == records
+}
