@@ -203,7 +203,9 @@ pub fn add(batch: Batch) {
   if not batch.problems.is_empty() { return }
   clear_sample()
   for _, dispute in batch.disputes {
-    if find(dispute.id) is none and not shelf.is_case_unreadable(dispute.id) { shelf.save_case(Case(dispute)) }
+    if find(dispute.id) is none and not shelf.is_case_unreadable(dispute.id) {
+      shelf.save_case(Case(dispute))
+    }
   }
 
   for account, events in batch.histories { add_records(account, events) }

@@ -33,6 +33,16 @@ pub spec fn offers_no_outside_viewing(found: Evidence, records: [Event], dispute
     }
 }
 
+// We hold none of the charge, whether by the dispute's amount or by any record of it.
+spec fn was_refunded_in_full(records: [Event], dispute: Dispute) -> Bool {
+  spec refunded = records.sum(event => event.refund_of(dispute.charge))
+  refunded >= dispute.amount and every record in records {
+    if record.kind is :charged(charge, amount, _) and charge == dispute.charge {
+      refunded >= amount
+    }
+  }
+}
+
 pub fn gather(checklist: [Item], facts: Facts) -> Evidence {
   claim offers_no_outside_viewing(result, facts.history, facts.dispute)
   claim offers_no_outside_viewing(result, result.conflicts, facts.dispute)
@@ -40,6 +50,15 @@ pub fn gather(checklist: [Item], facts: Facts) -> Evidence {
   claim (result.cancelled_since is not none)
     == history.was_charged_after_cancelling(facts.history, facts.dispute)
   claim result.findings.map(finding => finding.item) == checklist
+
+  // Only a refund in full makes up for an essential item that fails.
+  claim if was_refunded_in_full(facts.history, facts.dispute) {
+    result.strength == :strong
+  } else if result.findings.any(
+    finding => finding.item.weight == :essential and not finding.is_met
+  ) {
+    result.strength == :lacking
+  }
 
   dispute = facts.dispute
   findings = checklist.map(item => checks.examine(item, facts))

@@ -15,7 +15,8 @@ import ../shelf
 const problems_shown = 8
 
 fn batch_of(files: [Upload]) -> Batch {
-  intake.read(files, desk.own_disputes, desk.today).sparing(shelf.unreadable_cases, shelf.unreadable_accounts)
+  intake.read(files, desk.own_disputes, desk.today)
+    .sparing(shelf.unreadable_cases, shelf.unreadable_accounts)
 }
 
 pub view Importing() {
