@@ -91,6 +91,7 @@ These are proved too:
 
 - The advice is to fight exactly when no cancellation bars it, the deadline hasn't passed, the
   evidence isn't lacking, and the fight gains at least a cent on average at the chance that's shown.
+- Evidence that fails an essential check is lacking, unless the whole charge was refunded.
 - A fight is never advised if even a win would be eaten up by the fee.
 - Only an open case can be decided, only a contested one can be settled, and a fight can't be begun
   after the deadline.
@@ -112,7 +113,7 @@ Essential, important and helpful checks are worth 3, 2 and 1 points.
 
 | Evidence | When | Starting chance |
 |-|-|-|
-| Strong | 80% of the points, or the charge was refunded in full | 75% |
+| Strong | 80% of the points, or the whole charge was refunded, and not just as much as is disputed | 75% |
 | Fair | 60% of the points | 50% |
 | Thin | fewer | 25% |
 | Lacking | an essential check fails, or none is met | 5%, and a fight isn't advised |

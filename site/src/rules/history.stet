@@ -28,6 +28,11 @@ pub fn Event.minutes(self) -> Int {
   if @kind is :watched(_, minutes, _) { minutes } else { 0 }
 }
 
+// How much the event says that this charge was for.
+pub fn Event.charge_of(self, charge: Str) -> Usd {
+  if @kind is :charged(charged, amount, _) and charged == charge { amount } else { 0 }
+}
+
 // How much of this charge the event gave back.
 pub fn Event.refund_of(self, charge: Str) -> Usd {
   if @kind is :refunded(refunded, amount) and refunded == charge { amount } else { 0 }
