@@ -57,6 +57,13 @@ test "a customer who came back before the charge is said to have" {
   expect not texts[1].contains("signed up again")
 }
 
+test "the sign-up that was cancelled isn't passed off as a return" {
+  asked_on = each("03-10", "03-12")
+  history: List<Event> = [signed_up("03-10"), cancelled(asked_on, "03-10")]
+  expect statement_for(Context { ..april_context(), history }).points.map(point => point.text)
+    == ["Our records show a cancellation that took effect on Mar 10, 2026."]
+}
+
 test "a cancellation that only the history has before the charge is disclosed with both days" {
   history = [cancelled("03-01", "03-11"), charged("ch_3", "03-12", "04-11"), signed_up("03-12")]
   expect statement_for(Context { ..april_context(), history }).points.map(point => point.text) == [
