@@ -176,6 +176,20 @@ pub fn cancelled_since(history: [Event], dispute: Dispute) -> Date? {
 
 // The first sign-up on or after this day.
 pub fn rejoined_on(history: [Event], since: Date) -> Date? {
+  // Nobody is said to have come back unless they were a customer before, and signed up that day.
+  claim if result is some(day) {
+    since <= day
+      and history.any(event => event.kind is :signed_up(_, _) and event.day == day)
+      and history.any(event => event.kind is :signed_up(_, _) | :cancelled(_) and event.day < day)
+  }
+
+  // Nor if that sign-up was cancelled afterward, from its first day.
+  claim if result is some(day) {
+    every event in history {
+      if event.kind is :cancelled(effective) and event.day > day { effective > day }
+    }
+  }
+
   sign_ups = history.filter(event => event.kind is :signed_up(_, _) and event.day >= since)
   sign_ups.map(event => event.day).min()
 }
