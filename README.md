@@ -92,6 +92,7 @@ These are proved too:
 - The advice is to fight exactly when no cancellation bars it, the deadline hasn't passed, the
   evidence isn't lacking, and the fight gains at least a cent on average at the chance that's shown.
 - Evidence that fails an essential check is lacking, unless the whole charge was refunded.
+- A customer is said to have signed up again only if an earlier sign-up or cancellation is on record.
 - A fight is never advised if even a win would be eaten up by the fee.
 - Only an open case can be decided, only a contested one can be settled, and a fight can't be begun
   after the deadline.

@@ -97,13 +97,7 @@ pub proof fn outside_viewing_sways_no_evidence(checklist: [Item], facts: Facts, 
   spec dispute = facts.dispute
   history.search_is_unswayed(facts.history, dispute, event => event.conflicts_with(dispute))
   history.search_is_unswayed(facts.history, dispute, event => event.refund_of(dispute.charge) > 0)
-  if history.cancelled_since(facts.history, dispute) is some(since) {
-    history.search_is_unswayed(
-      facts.history,
-      dispute,
-      event => event.kind is :signed_up(_, _) and event.day >= since,
-    )
-  }
+  history.search_is_unswayed(facts.history, dispute, event => event.starts_or_ends_subscription())
 
   prove history.latest_charge_day(facts.history, dispute)
     == history.latest_charge_day(without.history, dispute)

@@ -20,6 +20,8 @@ pub Event is Json
 
 pub fn Event.is_viewing(self) -> Bool { @kind is :watched(_, _, _) }
 
+pub fn Event.starts_or_ends_subscription(self) -> Bool { @kind is :signed_up(_, _) | :cancelled(_) }
+
 pub fn Event.is_charge(self, reference: Str) -> Bool {
   @kind is :charged(charge, _, _) and charge == reference
 }
@@ -174,7 +176,7 @@ pub fn cancelled_since(history: [Event], dispute: Dispute) -> Date? {
   latest
 }
 
-// The first sign-up on or after this day.
+// The first day, from this one on, on which a former customer signed up again.
 pub fn rejoined_on(history: [Event], since: Date) -> Date? {
   // Nobody is said to have come back unless they were a customer before, and signed up that day.
   claim if result is some(day) {
@@ -190,8 +192,20 @@ pub fn rejoined_on(history: [Event], since: Date) -> Date? {
     }
   }
 
-  sign_ups = history.filter(event => event.kind is :signed_up(_, _) and event.day >= since)
-  sign_ups.map(event => event.day).min()
+  changes = history.filter(event => event.starts_or_ends_subscription())
+  returns = changes.filter(event => event.day >= since and is_return(event, changes))
+  returns.map(event => event.day).min()
+}
+
+// A cancellation may take effect from the very day of a sign-up, which is then the one that it
+// ends.
+fn is_return(event: Event, changes: [Event]) -> Bool {
+  day = event.day
+  event.kind is :signed_up(_, _)
+    and changes.any(other => other.day < day)
+    and not changes.any(
+      other => other.kind is :cancelled(effective) and effective <= day < other.day
+    )
 }
 
 // Adds an event in date order, unless it's there already, so a file can be imported twice.

@@ -56,6 +56,16 @@ test "the latest cancellation is named, in whatever order they come, even after 
   expect rejoined_on(history, day("02-21")) is none
 }
 
+test "a sign-up on the day that a cancellation takes effect is a return only for a former customer" {
+  same_day: List<Event> = [cancelled("03-10", "03-10"), signed_up("03-10")]
+  expect rejoined_on(same_day, day("03-10")) is none
+  expect rejoined_on(same_day + [signed_up("01-10")], day("03-10")) == day("03-10")
+  expect rejoined_on(same_day + [signed_up("03-11")], day("03-10")) == day("03-11")
+
+  backdated: List<Event> = [signed_up("01-10"), signed_up("03-10"), cancelled("03-11", "03-10")]
+  expect rejoined_on(backdated, day("03-10")) is none
+}
+
 test "events are kept in date order, and only once" {
   var history = List<Event>()
   for on in ["03-12", "03-10", "03-12", "03-11"] { record(edit history, watched(on, 30)) }

@@ -60,7 +60,8 @@ test "a customer who came back before the charge is said to have" {
 test "the sign-up that was cancelled isn't passed off as a return" {
   asked_on = each("03-10", "03-12")
   history: List<Event> = [signed_up("03-10"), cancelled(asked_on, "03-10")]
-  expect statement_for(Context { ..april_context(), history }).points.map(point => point.text)
+  context = Context { ..april_context(), history, checklist: [] }
+  expect statement_for(context).points.map(point => point.text)
     == ["Our records show a cancellation that took effect on Mar 10, 2026."]
 }
 
