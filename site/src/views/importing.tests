@@ -127,3 +127,19 @@ test "a payment that has a dispute of its own isn't offered as undisputed" {
   press(tab, "Import")
   expect tab.is_visible("Only 1 earlier payment, and it takes 2.")
 }
+
+test "a charge isn't called the only one while another for its period is disputed" {
+  tab = open_tab("/?screen=add")
+  second = row.replace("X/1 & 2", "Y-1").replace("ch_9", "ch_10")
+  drop_file(tab, "day.csv", "{heading}\n{row}\n{second}")
+  drop_file(
+    tab,
+    "history.csv",
+    """
+      account,date,event,charge,amount,period_start,period_end
+      AC-9,2027-02-01,charge,ch_9,9.50,2027-02-01,2027-02-28
+      """,
+  )
+  press(tab, "Import")
+  expect tab.texts(css(".findings .fatal p")) == ["Another charge covers some of the same days."]
+}
