@@ -33,7 +33,7 @@ pub live policy = @saved_policy.value
 pub live tallies =
   Map.of(Complaint.all, complaint => (complaint, ledger.tallies(@cases, complaint)))
 
-live disputed_charges = charges_by_account(@cases)
+live disputes_by_account = by_account(@cases)
 
 fn local_day() -> Date { locale.local_date(Clock.now()) else time.date(Clock.now()) }
 
@@ -55,19 +55,19 @@ task welcome {
   @has_visited.set(true)
 }
 
-fn charges_by_account(all: [Case]) -> Map<Text, List<Text>> {
-  var charges = Map<Text, List<Text>>()
+fn by_account(all: [Case]) -> Map<Text, List<Dispute>> {
+  var disputes = Map<Text, List<Dispute>>()
   for case in all {
-    charges.get_or_insert(case.dispute.account, []).push(case.dispute.charge)
+    disputes.get_or_insert(case.dispute.account, []).push(case.dispute)
   }
 
-  charges
+  disputes
 }
 
 fn context_for(dispute: Dispute) -> Context {
   Context {
     history: history_of(dispute.account),
-    disputed_charges: @disputed_charges.get(dispute.account) else [],
+    account_disputes: @disputes_by_account.get(dispute.account) else [],
     checklist: @policy.checklist(dispute.complaint),
     fee: @policy.fee,
     tallies: @tallies[dispute.complaint],

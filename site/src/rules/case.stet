@@ -23,7 +23,7 @@ pub type Stage = open | accepted(Decision) | contested(Decision) | settled(Decis
 // What a case is judged by, apart from the case itself.
 pub data Context {
   history: List<Event>,
-  disputed_charges: List<Text>,
+  account_disputes: List<Dispute>,
   checklist: List<Item>,
   fee: Fee,
   tallies: Tallies,
@@ -82,7 +82,7 @@ pub fn Case.facts(self, context: Context) -> Facts {
   Facts {
     dispute: @dispute,
     history: context.history,
-    disputed_charges: context.disputed_charges,
+    account_disputes: context.account_disputes,
     confirmed: @confirmed,
   }
 }

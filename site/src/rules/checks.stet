@@ -9,7 +9,7 @@ import ./history { Event }
 pub data Facts {
   dispute: Dispute,
   history: List<Event>,
-  disputed_charges: List<Text> = [],  // Every charge on this account that has been disputed.
+  account_disputes: List<Dispute> = [],  // Every dispute that the desk has for this account.
   confirmed: List<Text> = [],  // The wording of each item that the clerk has checked by hand.
 }
 
@@ -32,6 +32,13 @@ pub fn examine(item: Item, facts: Facts) -> Finding {
     result.is_met == (inside.sum(event => event.minutes()) >= item.threshold)
   }
 
+  // The bank is never told that a charge is the only one, if the desk knows of another.
+  claim if item.check == :only_charge and result.is_met {
+    every day: Date {
+      not (facts.dispute.period.has(day) and is_charged_otherwise(day, facts))
+    }
+  }
+
   usable = history.admissible(facts.history, facts.dispute)
   exhibits = usable.filter(event => speaks_for(event, item, facts))
   proof history.search_is_unswayed(facts.history, facts.dispute, event => {
@@ -41,10 +48,19 @@ pub fn examine(item: Item, facts: Facts) -> Finding {
   Finding { item, is_met: is_met(item, exhibits, facts), exhibits }
 }
 
+// A record or a dispute has another charge for this day.
+spec fn is_charged_otherwise(day: Date, facts: Facts) -> Bool {
+  spec disputed = facts.dispute.charge
+  facts.account_disputes.any(other => other.charge != disputed and other.period.has(day))
+    or any event in facts.history {
+      event.kind is :charged(charge, _, period) and charge != disputed and period.has(day)
+    }
+}
+
 // The facts are the same, except that `without` has none of the viewing outside the period.
 pub spec fn is_without_outside_viewing(without: Facts, facts: Facts) -> Bool {
   without.dispute == facts.dispute
-    and without.disputed_charges == facts.disputed_charges
+    and without.account_disputes == facts.account_disputes
     and without.confirmed == facts.confirmed
     and without.history == history.without_outside_viewing(facts.history, facts.dispute)
 }
@@ -128,7 +144,8 @@ fn signed_up_on(device: Str, facts: Facts) -> Bool {
 
 // Whether a payment was neither disputed nor refunded.
 fn stands(charge: Str, facts: Facts) -> Bool {
-  is_disputed = charge == facts.dispute.charge or facts.disputed_charges.has(charge)
+  is_disputed =
+    charge == facts.dispute.charge or facts.account_disputes.any(it => it.charge == charge)
   not is_disputed and facts.history.all(event => event.refund_of(charge) == 0)
 }
 

@@ -1,8 +1,8 @@
 import ./checklist { Check }
 import ./fixtures { cancelled, charged, march_dispute, refunded, reminded, signed_up, watched }
 
-fn meets(check: Check, history: [Event], disputed: [Text] = []) -> Bool {
-  facts = Facts { dispute: march_dispute(), history, disputed_charges: disputed }
+fn meets(check: Check, history: [Event], disputed: [Dispute] = []) -> Bool {
+  facts = Facts { dispute: march_dispute(), history, account_disputes: disputed }
   examine(Item(check, :helpful), facts).is_met
 }
 
@@ -56,7 +56,7 @@ test "an earlier payment counts unless it was disputed or refunded" {
   paid = [charged("ch_1", "01-10", "02-09"), charged("ch_2", "02-10", "03-09")]
   expect meets(:paid_before, paid)
   expect not meets(:paid_before, [paid[0], charged("ch_1", "01-11", "02-09")])
-  expect not meets(:paid_before, paid, disputed: ["ch_1"])
+  expect not meets(:paid_before, paid, disputed: [Dispute { ..march_dispute(), charge: "ch_1" }])
   expect not meets(:paid_before, paid + [refunded("02-11", "ch_2", 1)])
   expect not meets(:paid_before, [paid[0], charged("ch_4", "04-10", "05-09")])
 }

@@ -166,7 +166,7 @@ fn play_out(dispute: Dispute, events: [Event], fate: Fate) -> Case {
 
   context = Context {
     history: events,
-    disputed_charges: [],
+    account_disputes: [],
     checklist: checklist.standard(dispute.complaint),
     fee: Fee {},
     tallies: [Tally {}; 4],
