@@ -93,6 +93,8 @@ These are proved too:
   evidence isn't lacking, and the fight gains at least a cent on average at the chance that's shown.
 - Evidence that fails an essential check is lacking, unless the whole charge was refunded.
 - A customer is said to have signed up again only if an earlier sign-up or cancellation is on record.
+- A charge is never called the only one if a record, or another of the account's disputes, has a
+  second for any day of the dispute's period.
 - A fight is never advised if even a win would be eaten up by the fee.
 - Only an open case can be decided, only a contested one can be settled, and a fight can't be begun
   after the deadline.

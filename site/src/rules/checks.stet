@@ -81,7 +81,7 @@ pub proof fn outside_viewing_sways_no_finding(item: Item, facts: Facts, without:
   prove (history.cancelled_since(facts.history, facts.dispute) is none)
     == (history.cancelled_since(without.history, facts.dispute) is none)
   prove (request_to_cancel(facts) is none) == (request_to_cancel(without) is none)
-  prove (second_charge(facts) is none) == (second_charge(without) is none)
+  prove has_second_charge(facts) == has_second_charge(without)
   prove every event in without.history {
     speaks_for(event, item, facts) == speaks_for(event, item, without)
   }
@@ -114,7 +114,7 @@ fn is_met(item: Item, exhibits: [Event], facts: Facts) -> Bool {
     :watched => minutes_watched(exhibits) >= item.threshold
     :watched_days => days_watched(exhibits) >= item.threshold
     :paid_before => payments(exhibits) >= item.threshold
-    :only_charge => has_any and second_charge(facts) is none
+    :only_charge => has_any and not has_second_charge(facts)
     :refunded =>
       exhibits.sum(event => event.refund_of(facts.dispute.charge)) >= facts.dispute.amount
     :by_hand => facts.confirmed.has(item.wording)
@@ -155,10 +155,14 @@ pub fn request_to_cancel(facts: Facts) -> Event? {
   facts.history.last_where(event => event.kind is :cancelled(_) and event.day <= charged_on)
 }
 
-// Another charge for some of the same days.
-pub fn second_charge(facts: Facts) -> Event? {
-  facts.history.first_where(event => {
-    :charged(charge, _, period) = event.kind else return false
-    charge != facts.dispute.charge and period.overlaps(facts.dispute.period)
+// Whether there's another charge for some of the same days. Its dispute may come before its record.
+fn has_second_charge(facts: Facts) -> Bool {
+  disputed = facts.dispute
+  facts.account_disputes.any(other => {
+    other.charge != disputed.charge and other.period.overlaps(disputed.period)
   })
+    or facts.history.any(event => {
+      :charged(charge, _, period) = event.kind else return false
+      charge != disputed.charge and period.overlaps(disputed.period)
+    })
 }

@@ -1,5 +1,7 @@
 import ./checklist { Check }
-import ./fixtures { cancelled, charged, march_dispute, refunded, reminded, signed_up, watched }
+import ./fixtures {
+  cancelled, charged, march_dispute, period, refunded, reminded, signed_up, watched,
+}
 
 fn meets(check: Check, history: [Event], disputed: [Dispute] = []) -> Bool {
   facts = Facts { dispute: march_dispute(), history, account_disputes: disputed }
@@ -70,6 +72,10 @@ test "a second charge is one whose period overlaps" {
   billed = [charged("ch_2", "02-10", "03-09"), charged("ch_3", "03-10", "04-09")]
   expect meets(:only_charge, billed + [charged("ch_4", "04-10", "05-09")])
   expect not meets(:only_charge, billed + [charged("ch_x", "04-09", "05-08")])
+
+  next = Dispute { ..march_dispute(), charge: "ch_4", period: period("04-10", "05-09") }
+  expect meets(:only_charge, billed, disputed: [march_dispute(), next])
+  expect not meets(:only_charge, billed, disputed: [Dispute { ..march_dispute(), charge: "ch_x" }])
 }
 
 test "refunds of this charge have to add up to the disputed amount" {
