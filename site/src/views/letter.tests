@@ -60,6 +60,29 @@ test "a shorter period that's found after a fight began brings a warning, until 
   expect tab.count(css(".alert")) == 0
 }
 
+test "a statement that denies a request to cancel gets a warning when one turns up" {
+  set_time_limit(120s)
+  tab = open_tab("/")
+  import_dispute(tab, "cancelled", ["2027-01-20,viewing,,Tides,90"])
+  press(tab, "Fight")
+  expect tab.has_text(css(".letter"), "no request to cancel") and tab.count(css(".alert")) == 0
+
+  tab.click("Add disputes")
+  import_records(tab, ["2027-01-10,cancellation,2027-03-01"])
+  tab.visit("/?dispute=D-1")
+  expect tab.has_text(css(".alert"), "no longer bear out the statement")
+}
+
+test "a statement that cites a record gets a warning when that's removed" {
+  set_time_limit(120s)
+  tab = open_tab("/?dispute=DP-4809")
+  press(tab, "Fight")
+  tab.click("Evidence and history")
+  press(tab, "Remove Jan 7, 2027: Renewal reminder sent")
+  press(tab, "Remove it")
+  expect tab.has_text(css(".alert"), "no longer bear out the statement")
+}
+
 test "only the statement is printed" {
   tab = open_tab("/?pile=contested")
   expect tab.is_visible("We won") and tab.is_visible("Copy")
