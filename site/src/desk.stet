@@ -8,6 +8,7 @@ import ./rules/case { Case, Choice, Context, Outcome, Stage, leads_to }
 import ./rules/checklist { Item }
 import ./rules/dispute { Complaint, Dispute }
 import ./rules/evidence
+import ./rules/hindsight { Warning }
 import ./rules/history { Event }
 import ./rules/intake { Batch }
 import ./rules/ledger
@@ -87,6 +88,10 @@ pub fn advice_on(case: Case) -> Advice {
   claim if case.stage is :open { keeps_both_rules(result, case.dispute) }
 
   case.stage.decision()?.advice else case.advice(context_for(case.dispute))
+}
+
+pub fn warning_on(case: Case) -> Warning? {
+  hindsight.warning(case, case.facts(context_for(case.dispute)))
 }
 
 // The sample only ever goes on an empty desk.

@@ -5,6 +5,7 @@ import ./case { Case }
 import ./days { long }
 import ./dispute { Dispute }
 import ./evidence
+import ./hindsight { Warning }
 import ./history { Event }
 import ./ledger
 import ./money { dollars }
@@ -73,6 +74,14 @@ fn disagreement(conflicts: [Event], dispute: Dispute) -> Text {
 
   "The dates disagree: the history has this charge {versions.join(", and ")}. "
     + "To be safe, cancellations count up to {charged_on}, and {viewing}."
+}
+
+pub fn warning(given: Warning) -> Text {
+  match given {
+    :missed_cancellation(since) =>
+      "The history now shows a cancellation that took effect on {long(since)}, before this charge."
+    :outside_viewing => "The history now gives this charge another billing period, and the statement cites viewing outside it."
+  }
 }
 
 // Where a case's money stands.

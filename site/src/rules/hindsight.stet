@@ -2,12 +2,37 @@
 // That matters until the bank has answered.
 import time { Date }
 import ./case { Case }
+import ./checks { Facts }
 import ./history { Event }
 import ./statement
 
+pub type Warning = missed_cancellation(since: Date) | outside_viewing
+
+// The gravest thing that's now wrong with a fight's statement.
+pub fn warning(case: Case, facts: Facts) -> Warning? {
+  claim if result is not none { case.stage is :contested(_) }
+  claim if missed_cancellation(case, facts.history) is not none { result is not none }
+  claim if cites_outside_viewing(case, facts.history) { result is not none }
+
+  // A statement with no warning cites only what's on record, and each of its points is still true.
+  claim if result is none and case.stage is :contested(made) {
+    (every refund in made.advice.evidence.refunds { facts.history.has(refund) })
+      and every filed in made.advice.evidence.findings {
+        if filed.is_met {
+          checks.examine(filed.item, facts).is_met
+            and every exhibit in filed.exhibits { facts.history.has(exhibit) }
+        }
+      }
+  }
+
+  if missed_cancellation(case, facts.history) is some(since) { return :missed_cancellation(since) }
+  if cites_outside_viewing(case, facts.history) { return :outside_viewing }
+  none
+}
+
 // The day on which a cancellation took effect before the charge, if the fight was begun without
 // knowing of one.
-pub fn missed_cancellation(case: Case, events: [Event]) -> Date? {
+fn missed_cancellation(case: Case, events: [Event]) -> Date? {
   spec was_unknown = case.stage is :contested(made) and made.advice.evidence.cancelled_since is none
   claim (result is not none)
     == (was_unknown and history.was_charged_after_cancelling(events, case.dispute))
@@ -18,7 +43,7 @@ pub fn missed_cancellation(case: Case, events: [Event]) -> Date? {
 }
 
 // Whether the statement cites viewing that the history now puts outside the billing period.
-pub fn cites_outside_viewing(case: Case, events: [Event]) -> Bool {
+fn cites_outside_viewing(case: Case, events: [Event]) -> Bool {
   claim if result { case.stage is :contested(_) }
   claim if case.stage is :contested(_) and statement.of(case) is some(made) {
     result == not history.has_no_outside_viewing(made.records, events, case.dispute)

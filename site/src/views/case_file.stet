@@ -30,7 +30,7 @@ pub view CaseFile(case: Case, next: Href?) {
   <article class="case-file" aria-label="Dispute {case.dispute.id}">
     <Heading dispute={case.dispute}/>
     if case.stage.decision() is some(decision) {
-      <Progress case={case} decision={decision} history={@history} next={next}/>
+      <Progress case={case} decision={decision} next={next}/>
     } else {
       <Verdict case={case} advice={@advice} history={@history}/>
     }

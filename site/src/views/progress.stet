@@ -5,13 +5,11 @@ import ../desk
 import ../rules/case { Case, Decision }
 import ../rules/days { long }
 import ../rules/explanation
-import ../rules/hindsight
-import ../rules/history { Event }
 import ../rules/money { Usd, dollars }
 import ./labels
 import ./steps
 
-pub view Progress(case: Case, decision: Decision, history: [Event], next: Href?) {
+pub view Progress(case: Case, decision: Decision, next: Href?) {
   (label, tone) = labels.standing(case)
 
   <section class="progress" aria-label="Progress" data-status={tone} tabindex="-1">
@@ -30,14 +28,9 @@ pub view Progress(case: Case, decision: Decision, history: [Event], next: Href?)
     }
     if case.stage is :contested(_) { <BankAnswer case={case}/> }
   </section>
-  if hindsight.missed_cancellation(case, history) is some(since) {
+  if desk.warning_on(case) is some(warning) {
     <p class="alert danger" role="alert">
-      "The history now shows a cancellation that took effect on {long(since)}, before this charge. Reopen the dispute before you send its statement."
-    </p>
-  }
-  if hindsight.cites_outside_viewing(case, history) {
-    <p class="alert danger" role="alert">
-      "The history now gives this charge another billing period, and the statement cites viewing outside it. Reopen the dispute before you send its statement."
+      "{explanation.warning(warning)} Reopen the dispute before you send its statement."
     </p>
   }
 }
