@@ -66,9 +66,10 @@ statement then discloses the cancellation, which is only tested.
   takes away no other, and only after the clerk has said yes.
 - A history is otherwise removed only with a sample dispute, by emptying the desk, or by restoring a
   backup.
-- A fight that's still on is flagged just when the history has since shown a cancellation before the
-  charge that wasn't known, or puts viewing that its statement cites outside the period. The
-  statement isn't changed or withheld, and drawing the warning is only tested.
+- A fight that's still on gets a warning if the history has since shown a cancellation before the
+  charge that wasn't known, or puts viewing that its statement cites outside the period. It also gets
+  one if a record that it cites has gone, or a check that it met now fails. The statement isn't
+  changed or withheld. Drawing the warning, and giving none without cause, are only tested.
 
 A saved history that can't be read counts as empty, under a warning, and can't be added to. That's
 only tested.

@@ -81,6 +81,7 @@ pub fn warning(given: Warning) -> Text {
     :missed_cancellation(since) =>
       "The history now shows a cancellation that took effect on {long(since)}, before this charge."
     :outside_viewing => "The history now gives this charge another billing period, and the statement cites viewing outside it."
+    :unsupported => "The account's records have changed, and no longer bear out the statement."
   }
 }
 

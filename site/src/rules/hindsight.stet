@@ -3,10 +3,11 @@
 import time { Date }
 import ./case { Case }
 import ./checks { Facts }
+import ./evidence { Evidence }
 import ./history { Event }
 import ./statement
 
-pub type Warning = missed_cancellation(since: Date) | outside_viewing
+pub type Warning = missed_cancellation(since: Date) | outside_viewing | unsupported
 
 // The gravest thing that's now wrong with a fight's statement.
 pub fn warning(case: Case, facts: Facts) -> Warning? {
@@ -14,7 +15,7 @@ pub fn warning(case: Case, facts: Facts) -> Warning? {
   claim if missed_cancellation(case, facts.history) is not none { result is not none }
   claim if cites_outside_viewing(case, facts.history) { result is not none }
 
-  // A statement with no warning cites only what's on record, and each of its points is still true.
+  // A statement with no warning cites only what's on record, and meets every check that it did.
   claim if result is none and case.stage is :contested(made) {
     (every refund in made.advice.evidence.refunds { facts.history.has(refund) })
       and every filed in made.advice.evidence.findings {
@@ -27,7 +28,16 @@ pub fn warning(case: Case, facts: Facts) -> Warning? {
 
   if missed_cancellation(case, facts.history) is some(since) { return :missed_cancellation(since) }
   if cites_outside_viewing(case, facts.history) { return :outside_viewing }
-  none
+  :contested(filing) = case.stage else return none
+  if is_borne_out(filing.advice.evidence, facts) { none } else { :unsupported }
+}
+
+// More records for a point do no harm, but each that it was made from has to count still.
+fn is_borne_out(filed: Evidence, facts: Facts) -> Bool {
+  filed.refunds.all(refund => facts.history.has(refund)) and filed.findings.all(was => {
+    now = checks.examine(was.item, facts)
+    not was.is_met or (now.is_met and was.exhibits.all(exhibit => now.exhibits.has(exhibit)))
+  })
 }
 
 // The day on which a cancellation took effect before the charge, if the fight was begun without

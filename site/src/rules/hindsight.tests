@@ -1,5 +1,9 @@
 import ./case { Context }
-import ./fixtures { april_context, cancelled, charged, contested, day, outcome }
+import ./checklist { Item }
+import ./dispute { Dispute }
+import ./fixtures {
+  april_context, cancelled, charged, contested, day, march_dispute, outcome, watched,
+}
 
 test "a cancellation is missed only if the fight was begun without it, and is still on" {
   history: List<Event> = [cancelled("03-01", "03-11"), charged("ch_3", "03-11", "04-10")]
@@ -15,4 +19,27 @@ test "a later record of the charge matters only if it leaves out viewing that's 
   case = contested()  // Its statement cites the viewing of March 12.
   expect not cites_outside_viewing(case, [charged("ch_3", "03-10", "03-12")])
   expect cites_outside_viewing(case, [charged("ch_3", "03-10", "03-11")])
+}
+
+test "a fight gets no warning from the records that it was begun with" (
+  items: List<Item>,
+  more: List<Event>,
+) {
+  context = Context { ..april_context(), checklist: items, history: april_context().history + more }
+  case = contested(context: context)
+  expect warning(case, case.facts(context)) is none
+}
+
+test "more viewing brings no warning, but a dispute over a payment that's cited does" {
+  paid = ["01", "02", "03"].map(on => charged("ch_0{on}", "01-{on}", "01-{on}"))
+  checklist: List<Item> = [Item(:paid_before, :helpful), Item(:watched, :helpful)]
+  context = Context { ..april_context(), checklist, history: paid + [watched("03-12", 90)] }
+  case = contested(context: context)
+  var facts = case.facts(context)
+  facts.history.push(watched("03-13", 5))
+  expect warning(case, facts) is none
+
+  // Two payments would still meet the check, but the statement says three.
+  facts.account_disputes.push(Dispute { ..march_dispute(), charge: "ch_001" })
+  expect warning(case, facts) == some(:unsupported)
 }
