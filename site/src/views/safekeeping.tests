@@ -83,3 +83,18 @@ test "a backup brings back a dispute and a history that can't be read" {
   expect totals(tab) == sums and tab.count(css(".alert")) == 0
   expect records is not none and tab.stored_file("accounts/AC-2")?.text() == records
 }
+
+test "a saved fee that can't be read isn't quietly taken for the standard one" {
+  tab = open_tab("/")
+  tab.store(:local, "policy", "scribble")
+  tab.reload()
+  expect tab.screen().contains("Some of what was saved can't be read")
+}
+
+test "on a phone, a case whose history can't be read says so" {
+  tab = open_tab("/")
+  tab.resize(390, 800)
+  tab.store_file("accounts/AC-20417", "scribble".bytes)
+  tab.visit("/?dispute=DP-4809")
+  expect tab.screen().contains("Some of what was saved can't be read")
+}
