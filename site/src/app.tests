@@ -15,6 +15,23 @@ test "every screen fits a phone" {
   }
 }
 
+test "whatever can't be read, every screen says so, at any width" {
+  set_time_limit(240s)
+  tab = open_tab("/")
+  match each("cases/DP-4816", "accounts/AC-20417", "policy") {
+    "policy" => tab.store(:local, "policy", "scribble")
+    key => tab.store_file(key, "scribble".bytes)
+  }
+
+  for query in Screen.all.map(screen => "screen={screen.name}") + ["dispute=DP-4809"] {
+    tab.visit("/?{query}")
+    for width in [360, 1280] {
+      tab.resize(width, 740)
+      expect tab.screen().contains("Some of what was saved can't be read")
+    }
+  }
+}
+
 test "on a phone, a case from the foot of the list opens at its top" {
   tab = open_tab("/")
   tab.resize(360, 600)
