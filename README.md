@@ -71,9 +71,6 @@ statement then discloses the cancellation, which is only tested.
   one if a record that it cites has gone, or a check that it met now fails. The statement isn't
   changed or withheld. Drawing the warning, and giving none without cause, are only tested.
 
-A saved history that can't be read counts as empty, under a warning, and can't be added to. That's
-only tested.
-
 **Every disputed cent is open, accepted, contested, won or lost.** It's proved that:
 
 - The five totals add up to what was disputed, for the whole desk and for each row of the ledger,
@@ -136,6 +133,10 @@ evidence and the fee of its day, so later edits don't change what a statement as
   day therefore count once.
 - A check that there was no cancellation, or no second charge, fails unless the sign-up or the
   charge itself is on record.
+- Every screen warns of saved data that can't be read. Meanwhile such a dispute is left out of the
+  totals, such a history counts as empty, and such settings give way to the standard ones. Neither
+  the dispute nor the history can be added again, and a new backup leaves them out. So to give up on
+  them, download a backup and restore it.
 - A dispute that's past its deadline stays open until it's accepted.
 - Tabs share one desk. If two change the same dispute, or the same account's history, in the same
   instant, the later save wins.

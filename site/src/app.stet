@@ -10,6 +10,7 @@ import ./rules/piles { Pile }
 import ./shelf
 import ./views/adding { Adding }
 import ./views/checklists { Checklists }
+import ./views/damage { DamageWarning }
 import ./views/keys
 import ./views/ledger_screen { Ledger }
 import ./views/queue { Queue }
@@ -62,6 +63,7 @@ view Page(
         }
       </nav>
     </header>
+    <DamageWarning/>
     if shelf.is_loading {
       <main aria-busy="true"></main>
     } else {

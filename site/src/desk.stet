@@ -30,6 +30,7 @@ pub live own_disputes = Map.of(
 )
 
 pub live policy = @saved_policy.value
+pub live is_policy_unreadable = @saved_policy.is_unreadable
 
 pub live tallies =
   Map.of(Complaint.all, complaint => (complaint, ledger.tallies(@cases, complaint)))

@@ -51,7 +51,7 @@ test "a history that can't be read isn't written over, since it may have a cance
   tab.type("Event", "Renewal reminder")
   tab.type("Date", "2027-01-08")
   press(tab, "Add the record")
-  expect tab.has_text(css(".money .alert"), "Some of what was saved can't be read")
+  expect tab.has_text(css(".damage"), "Some of what was saved can't be read")
   expect tab.has_text(css("dialog .alert"), "this account's saved history can't be read")
 
   tab.visit("/?screen=add")
@@ -60,5 +60,5 @@ test "a history that can't be read isn't written over, since it may have a cance
   expect not tab.is_visible("Import")
   drop_file(tab, "more.csv", "account,date,event\nA-2,2027-01-08,reminder")
   press(tab, "Import")
-  expect tab.has_text(css(".money .alert"), "Some of what was saved can't be read")
+  expect tab.has_text(css(".damage"), "Some of what was saved can't be read")
 }

@@ -1,7 +1,6 @@
 import ../desk
 import ../rules/ledger { Status }
 import ../rules/money { dollars }
-import ../shelf
 
 // Every disputed cent, in one bar.
 pub view MoneyBar() {
@@ -19,10 +18,5 @@ pub view MoneyBar() {
         <span data-status={status.name} style.flex-grow={sum.units}></span>
       }
     </div>
-    if shelf.is_damaged {
-      <p class="alert danger" role="alert">
-        "Some of what was saved can't be read, so these totals and the advice may be incomplete. Restore a backup if you have one."
-      </p>
-    }
   </section>
 }

@@ -47,10 +47,10 @@ test "an emptied desk stays empty, until the sample is asked for" {
 
 test "a saved case that can't be read is owned up to" {
   tab = open_tab("/")
-  expect tab.count(css(".money .alert")) == 0
+  expect tab.count(css(".damage")) == 0
   tab.store_file("cases/DP-4809", "scribble".bytes)
   tab.reload()
-  expect tab.has_text(css(".money .alert"), "Some of what was saved can't be read")
+  expect tab.has_text(css(".damage"), "Some of what was saved can't be read")
 }
 
 test "a dispute that can't be read isn't imported again as a new one" {
@@ -89,6 +89,7 @@ test "a saved fee that can't be read isn't quietly taken for the standard one" {
   tab.store(:local, "policy", "scribble")
   tab.reload()
   expect tab.screen().contains("Some of what was saved can't be read")
+  expect tab.has_text(css(".damage"), "That includes your checklists and fee.")
 }
 
 test "on a phone, a case whose history can't be read says so" {
@@ -97,4 +98,5 @@ test "on a phone, a case whose history can't be read says so" {
   tab.store_file("accounts/AC-20417", "scribble".bytes)
   tab.visit("/?dispute=DP-4809")
   expect tab.screen().contains("Some of what was saved can't be read")
+  expect tab.has_text(css(".damage"), "That includes the history of AC-20417.")
 }

@@ -1,0 +1,3 @@
+.damage { max-width: none; margin: 1rem 1.5rem 0; overflow-wrap: anywhere; }
+
+@media print { .damage { display: none; } }
