@@ -119,3 +119,18 @@ test "reopening a fight after its deadline says that it can't be fought again" {
   tab.press("escape")
   expect stamp(tab) == "Contested"
 }
+
+test "a question that's left open past the deadline can't throw a statement away" {
+  set_time_limit(120s)
+  tab = open_tab("/")
+  press(tab, "Fight")
+  press(tab, "Reopen")
+  expect not tab.has_text(css("dialog"), "you couldn't fight it again")
+  wait(48h)
+  press(tab, "Reopen it")
+  expect stamp(tab) == "Contested" and tab.has_text(css(".toast"), "Nothing was changed")
+  press(tab, "Reopen")
+  expect tab.has_text(css("dialog"), "you couldn't fight it again")
+  press(tab, "Reopen it")
+  expect stamp(tab) is none
+}
