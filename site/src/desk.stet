@@ -152,7 +152,15 @@ pub fn settle(id: Str, recovered: Usd) {
   _ = change_case(id, (edit case) => case.settle(outcome))
 }
 
-pub fn step_back(id: Str, seen: Stage) {
+// The clerk saw the case at this stage, on this day. Returns false if nothing was changed.
+pub fn step_back(id: Str, seen: Stage, seen_on: Date) -> Bool {
+  // A fight that couldn't be begun again is only given up by a clerk who saw that it was late.
+  claim before shelf.save_case(now) {
+    if seen is :contested(_) and seen_on <= now.dispute.respond_by {
+      last local_day() returned day and day <= now.dispute.respond_by
+    }
+  }
+
   claim before shelf.save_case(now) {
     last find(id) returned some(was)
       and now.dispute == was.dispute
@@ -160,7 +168,7 @@ pub fn step_back(id: Str, seen: Stage) {
       and leads_to(now.stage, seen)
   }
 
-  _ = change_case(id, (edit case) => case.step_back(seen))
+  change_case(id, (edit case) => case.step_back(seen))
 }
 
 pub fn set_checklist(complaint: Complaint, items: List<Item>) {

@@ -48,8 +48,9 @@ pub action step_back(case: Case) {
   skip if running
 
   stay_on(case)
+  seen_on = desk.today
   if case.stage is :contested(_) {
-    is_late = desk.today > case.dispute.respond_by
+    is_late = seen_on > case.dispute.respond_by
     detail = "Its statement will be thrown away."
       + if is_late { " The deadline has passed, so you couldn't fight it again." } else { "" }
     if not await dialog.confirm("Reopen this dispute?", detail: detail, accept: "Reopen it") {
@@ -57,7 +58,7 @@ pub action step_back(case: Case) {
     }
   }
 
-  desk.step_back(case.dispute.id, case.stage)
+  _ = desk.step_back(case.dispute.id, case.stage, seen_on)
 }
 
 // Until one is chosen, it's the first in the list.
