@@ -95,7 +95,7 @@ These are proved too:
   second for any day of the dispute's period.
 - A fight is never advised if even a win would be eaten up by the fee.
 - Only an open case can be decided, only a contested one can be settled, and a fight can't be begun
-  after the deadline.
+  after the deadline. A yes to reopening one doesn't count if the deadline passed after the question.
 - One more win never lowers a chance, one more loss never raises one, and weaker evidence never has
   a better chance than stronger.
 

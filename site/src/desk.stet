@@ -168,7 +168,11 @@ pub fn step_back(id: Str, seen: Stage, seen_on: Date) -> Bool {
       and leads_to(now.stage, seen)
   }
 
-  change_case(id, (edit case) => case.step_back(seen))
+  check_date()
+  change_case(id, (edit case) => {
+    has_become_late = seen is :contested(_) and seen_on <= case.dispute.respond_by < @today
+    not has_become_late and case.step_back(seen)
+  })
 }
 
 pub fn set_checklist(complaint: Complaint, items: List<Item>) {

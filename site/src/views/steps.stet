@@ -48,6 +48,7 @@ pub action step_back(case: Case) {
   skip if running
 
   stay_on(case)
+  desk.check_date()
   seen_on = desk.today
   if case.stage is :contested(_) {
     is_late = seen_on > case.dispute.respond_by
@@ -58,7 +59,12 @@ pub action step_back(case: Case) {
     }
   }
 
-  _ = desk.step_back(case.dispute.id, case.stage, seen_on)
+  if not desk.step_back(case.dispute.id, case.stage, seen_on) {
+    toasts.show(
+      "Nothing was changed. The dispute has moved on, or its deadline has just passed.",
+      kind: :warning,
+    )
+  }
 }
 
 // Until one is chosen, it's the first in the list.
