@@ -22,3 +22,12 @@ test "a key decides nothing while typing, in a dialog or on another screen" {
   tab.press_in("Search", "f")
   expect totals(tab) == before
 }
+
+test "in a narrow window that shows only the list, a key opens the first case and no more" {
+  tab = open_tab("/")
+  tab.resize(800, 800)
+  tab.press("a")
+  expect stamp(tab) is none and tab.is_visible("Fight this one")
+  tab.press("a")
+  expect stamp(tab) == "Accepted"
+}
