@@ -31,3 +31,16 @@ test "in a narrow window that shows only the list, a key opens the first case an
   tab.press("a")
   expect stamp(tab) == "Accepted"
 }
+
+// The layout changes between 896 and 897 pixels.
+test "at any width, a key decides a case just if its advice is on screen" {
+  set_time_limit(120s)
+  (key, address) = (each("f", "a"), each("/", "/?dispute=DP-4809"))
+  for width in [360, 896, 897] {
+    tab = open_tab(address, browser: "{width}")
+    tab.resize(width, 800)
+    was_shown = tab.is_visible("Fight this one")
+    tab.press(key)
+    expect (stamp(tab) is not none) == was_shown
+  }
+}
