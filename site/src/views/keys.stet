@@ -22,6 +22,13 @@ pub fn hear(key: KeyEvent, pile: Pile, chosen: Str) {
   step = @listener.press(key, commands) else return
   listed = piles.list(desk.cases, pile)
   case = steps.shown(listed, chosen) else return
+
+  // Until a case is chosen, a narrow window has only the list (queue.css).
+  if chosen.is_empty() and Window.matches_media("(max-width: 56rem)") {
+    go_to(case)
+    return
+  }
+
   match step {
     :fight => if case.stage is :open { steps.decide(case, :fight) }
     :accept => if case.stage is :open { steps.decide(case, :accept) }
