@@ -76,6 +76,15 @@ test "pointing at an item picks out its records in the drawing" {
   expect tab.count(css(".pointed")) == 0
 }
 
+test "the keyboard picks out an item's records too" {
+  tab = open_tab("/")
+  tab.focus("Edit this checklist")
+  tab.press("shift+tab")
+  expect tab.attribute(css(".pointed"), "data-tip") == "Jan 7: Renewal reminder sent"
+  tab.press("tab")
+  expect tab.count(css(".pointed")) == 0
+}
+
 test "a day's bar is as tall as its viewing" {
   tab = open_tab("/?dispute=DP-4809")
   short = tab.bounding_box(css("[data-tip='Feb 9: 23 min']")).height
