@@ -85,6 +85,26 @@ test "the keyboard picks out an item's records too" {
   expect tab.count(css(".pointed")) == 0
 }
 
+test "whatever the pointer picks out in the drawing, Tab does" {
+  set_time_limit(120s)
+  tab = open_tab("/?dispute={each("DP-4809", "DP-4837", "DP-4858")}")
+  rows = tab.texts(css(".findings li strong"))
+  var by_pointer = List<Int>(), by_keyboard = List<Int>()
+  for row in rows.reversed() {
+    tab.hover(css(".findings strong", text: row))
+    by_pointer.push(tab.count(css(".pointed")))
+  }
+
+  tab.hover(css("h1"))
+  tab.focus("Edit this checklist")
+  for _ in rows {
+    tab.press("shift+tab")
+    by_keyboard.push(tab.count(css(".pointed")))
+  }
+
+  expect by_pointer.sum() > 0 and by_keyboard == by_pointer
+}
+
 test "a day's bar is as tall as its viewing" {
   tab = open_tab("/?dispute=DP-4809")
   short = tab.bounding_box(css("[data-tip='Feb 9: 23 min']")).height
