@@ -7,7 +7,7 @@ import ../rules/evidence { Evidence, points_met, points_possible }
 import ../rules/history { Event }
 import ../rules/wording
 
-// `on.point` sends the records behind the item that the pointer is on.
+// `on.point` sends the records behind the item that the pointer or the focus is on.
 pub view Findings(case: Case, evidence: Evidence, on.point: List<Event>) {
   findings = evidence.findings
 
@@ -28,6 +28,9 @@ pub view Findings(case: Case, evidence: Evidence, on.point: List<Event>) {
           finding={finding}
           on.pointerenter={on.point(finding.exhibits)}
           on.pointerleave={on.point([])}
+          tabindex={if finding.item.check != :by_hand { "0" }}
+          on.focusin={on.point(finding.exhibits)}
+          on.focusout={on.point([])}
         />
       }
     </ul>
