@@ -111,3 +111,12 @@ test "a dispute that can't be read isn't typed in again as a new one" {
   expect tab.is_visible("Dispute reference is on the desk, but can't be read.")
   expect tab.stored_file("cases/D-7")?.text() == "scribble"
 }
+
+test "a half-typed dispute is still there after a look at another screen" {
+  set_time_limit(120s)
+  tab = open_tab("/?screen=add")
+  tab.type("Customer", "Di Lowe")
+  tab.click("Ledger")
+  tab.click("Add disputes")
+  expect tab.value("Customer") == "Di Lowe"
+}
