@@ -1,5 +1,5 @@
 import test_tabs { BrowserTab, css, open_tab }
-import ../pages { import_examples, press, stamp, totals }
+import ../pages { import_examples, import_records, press, stamp, totals }
 
 with test_tabs
 
@@ -119,4 +119,30 @@ test "a half-typed dispute is still there after a look at another screen" {
   tab.click("Ledger")
   tab.click("Add disputes")
   expect tab.value("Customer") == "Di Lowe"
+}
+
+test "every field is kept however the screen is left, until the dispute is added" {
+  set_time_limit(120s)
+  typed = [
+    ("Dispute reference", "D-7"), ("Account", "A-7"), ("Customer", "Di Lowe"), ("Amount", "12.5"),
+    ("Charge reference", "ch_7"), ("Charged on", "2027-02-02"),
+    ("First day paid for", "2027-02-03"), ("Last day paid for", "2027-03-02"),
+    ("Opened on", "2027-02-20"), ("Respond by", "2027-03-09"),
+  ]
+  tab = open_tab("/")
+  tab.click("Add disputes")
+  fill(tab, typed)
+  tab.type("Complaint", "Charged twice")
+  match each("link", "back", "import") {
+    "link" => tab.click("Checklists")
+    "back" => tab.back()
+    else => import_records(tab, ["2026-12-14,sign_up"])
+  }
+
+  tab.click("Add disputes")
+  expect typed.all(((label, text)) => tab.value(label) == text)
+  expect tab.value("Complaint") == "duplicate"
+  press(tab, "Add the dispute")
+  tab.click("Add disputes")
+  expect tab.value("Customer") == "" and tab.value("Opened on") == "2027-03-01"
 }
