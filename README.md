@@ -137,6 +137,7 @@ evidence and the fee of its day, so later edits don't change what a statement as
   totals, such a history counts as empty, and such settings give way to the standard ones. Neither
   the dispute nor the history can be added again, and a new backup leaves them out. So to give up on
   them, download a backup and restore it.
+- A half-typed dispute outlasts a visit to another screen, but not a reload.
 - A dispute that's past its deadline stays open until it's accepted.
 - Tabs share one desk. If two change the same dispute, or the same account's history, in the same
   instant, the later save wins.

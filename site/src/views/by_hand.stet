@@ -7,8 +7,12 @@ import ../rules/intake { Batch }
 import ../rules/reading { Cells, Column, EventType, Mistake }
 import ../shelf
 
+// What has been typed, for when the clerk comes back from another screen.
+var unfinished: Cells? = none
+
 pub view DisputeForm() {
-  var cells = starting_with([(:complaint, Complaint.cancelled.name), (:opened_on, "{desk.today}")])
+  var cells = @unfinished
+    else starting_with([(:complaint, Complaint.cancelled.name), (:opened_on, "{desk.today}")])
   var mistake: Mistake? = none
 
   fn save() {
@@ -29,12 +33,13 @@ pub view DisputeForm() {
     }
 
     desk.add(batch)
+    @unfinished = none
     router.push("/?dispute={id}")
   }
 
   <section class="sheet">
     <header class="part-heading"><h2>"By hand"</h2></header>
-    <form on.submit={save()}>
+    <form on.submit={save()} on.input={@unfinished = @cells} on.change={@unfinished = @cells}>
       <Fields columns={reading.dispute_columns} cells={edit @cells} mistake={@mistake}/>
       <footer><button>"Add the dispute"</button></footer>
     </form>
