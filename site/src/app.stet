@@ -28,6 +28,7 @@ claim never uses shelf.save_case except [
 
 claim never uses shelf.remove_case except [desk.delete, desk.remove_sample]
 claim never uses shelf.save_history except [desk.add_records, desk.remove_record]
+claim never uses desk.add_records except [desk.add, desk.add_record, desk.load_sample, desk.restore]
 claim never uses shelf.remove_history except [desk.remove_sample]
 claim never uses shelf.clear except [desk.empty, desk.restore]
 

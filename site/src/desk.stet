@@ -198,39 +198,63 @@ fn remove_sample(case: Case) {
   shelf.remove_case(case.dispute.id)
 }
 
+// A history that can't be read may have a cancellation, so it's never written over.
+spec fn is_readable(account: Str) -> Bool {
+  last shelf.unreadable_accounts returned ids and not ids.has(account)
+}
+
 // A batch is never mixed with the sample, and never replaces a case.
 pub fn add(batch: Batch) {
   claim before shelf.save_case(now) {
     last find(now.dispute.id) returned none
-      and last shelf.is_case_unreadable(now.dispute.id) returned false
+      and last shelf.unreadable_cases returned ids
+      and not ids.has(now.dispute.id)
       and now.stage is :open
   }
+
+  claim before add_records(account, _) { is_readable(account) }
 
   claim if batch.problems.is_empty() {
     every _, dispute in batch.disputes {
       find(dispute.id) returned some(_)
-        or shelf.is_case_unreadable(dispute.id) returned true
+        or (last shelf.unreadable_cases returned ids and ids.has(dispute.id))
         or shelf.save_case(Case(dispute)) called
     }
   }
 
   claim if batch.problems.is_empty() {
-    every account, events in batch.histories { add_records(account, events) called }
+    every account, events in batch.histories {
+      add_records(account, events) called
+        or (last shelf.unreadable_accounts returned ids and ids.has(account))
+    }
   }
 
   if not batch.problems.is_empty() { return }
   clear_sample()
+  (unreadable_cases, unreadable_accounts) =
+    (copy shelf.unreadable_cases, copy shelf.unreadable_accounts)
   for _, dispute in batch.disputes {
-    if find(dispute.id) is none and not shelf.is_case_unreadable(dispute.id) {
+    if find(dispute.id) is none and not unreadable_cases.has(dispute.id) {
       shelf.save_case(Case(dispute))
     }
   }
 
-  for account, events in batch.histories { add_records(account, events) }
+  for account, events in batch.histories {
+    if not unreadable_accounts.has(account) { add_records(account, events) }
+  }
 }
 
-// Returns false if the account had them all already, or if its history can't be read.
-pub fn add_records(account: Str, events: [Event]) -> ignorable Bool {
+// Returns false if the account had it already, or if its history can't be read.
+pub fn add_record(account: Str, event: Event) -> Bool {
+  claim before add_records(id, _) { is_readable(id) }
+  claim add_records(account, [event]) called
+    or (last shelf.unreadable_accounts returned ids and ids.has(account))
+
+  not shelf.unreadable_accounts.has(account) and add_records(account, [event])
+}
+
+// Returns false if the account had them all already.
+fn add_records(account: Str, events: [Event]) -> ignorable Bool {
   // What's saved has every record that the account had, these, and no others.
   claim before shelf.save_history(id, now) {
     id == account
@@ -238,14 +262,9 @@ pub fn add_records(account: Str, events: [Event]) -> ignorable Bool {
       and every event: Event { now.has(event) == (was.has(event) or events.has(event)) }
   }
 
-  // A history that can't be read may have a cancellation, so it's never written over.
-  claim before shelf.save_history(id, _) { last shelf.is_history_unreadable(id) returned false }
-
   claim shelf.save_history called
-    or shelf.is_history_unreadable(account) returned true
     or (last history_of(account) returned was and every event in events { was.has(event) })
 
-  if shelf.is_history_unreadable(account) { return false }
   var longer = history_of(account), has_grown = false
   spec was = longer
   for at, event in events {

@@ -15,6 +15,8 @@ live saved_accounts = storage.records<Account>("accounts")
 
 pub live is_loading = @saved_cases.is_loading or @saved_accounts.is_loading
 
+// `find` and `history_of` give nothing for these, though something is saved. Each list is worked
+// out afresh after every write, so read it before a loop that writes, and not inside.
 pub live unreadable_cases = @saved_cases.unreadable
 pub live unreadable_accounts = @saved_accounts.unreadable
 
@@ -29,11 +31,6 @@ pub live is_empty = @cases.is_empty() and @saved_accounts.all.is_empty() and not
 pub fn find(id: Str) -> Case? { @saved_cases.all.get(id) }
 
 pub fn history_of(account: Str) -> List<Event> { @saved_accounts.all.get(account)?.history else [] }
-
-// `find` and `history_of` give nothing for these, though something is saved.
-pub fn is_case_unreadable(id: Str) -> Bool { @unreadable_cases.has(id) }
-
-pub fn is_history_unreadable(account: Str) -> Bool { @unreadable_accounts.has(account) }
 
 pub fn histories() -> Map<Text, List<Event>> {
   var found = Map<Text, List<Event>>()

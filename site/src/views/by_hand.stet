@@ -27,7 +27,7 @@ pub view DisputeForm() {
       return
     }
 
-    if shelf.is_case_unreadable(id) {
+    if shelf.unreadable_cases.has(id) {
       @mistake = Mistake { column: :dispute, fault: "is on the desk, but can't be read" }
       return
     }
@@ -57,10 +57,10 @@ pub view RecordDialog(dispute: Dispute, on.close) {
       return
     }
 
-    if shelf.is_history_unreadable(dispute.account) {
+    if shelf.unreadable_accounts.has(dispute.account) {
       fault = "can't be added, since this account's saved history can't be read"
       @mistake = Mistake { column: :event, fault }
-    } else if desk.add_records(dispute.account, [happened]) {
+    } else if desk.add_record(dispute.account, happened) {
       on.close()
     } else {
       @mistake = Mistake { column: :event, fault: "is on record already" }
