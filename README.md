@@ -26,13 +26,29 @@ A first visit shows a made-up sample, which is cleared when you add anything of 
 - **Does signing up again wipe out an earlier cancellation?** The brief says "never", so here it
   doesn't. The advice is to accept, with a note that the customer came back, and the clerk can still
   fight.
-- **Is a charge on the day that a cancellation takes effect "after" it?** Here it is. The desk counts
-  in whole days, and a billing period includes its first day and its last.
+- **Is a charge on the day that a cancellation takes effect "after" it?** Here it is. The desk
+  counts in whole days, and a billing period includes its first day and its last.
 - **When a dispute and the history date the same charge differently, which is right?** The desk
   can't tell, so both "never" rules have to hold by each of them. A cancellation counts up to the
   latest day given for the charge, as does a request to cancel, and viewing counts only on days that
   are in every period given. The advice says that they disagree, and the clerk can remove the wrong
-  record, or delete the dispute and enter it again. The other checks go by the dispute's dates.
+  record, or delete the dispute and enter it again. The other checks go by the dispute's dates, so
+  a reminder that the history has after the charge can still count for a fight.
+- **Are account and charge references always spelled alike?** Here they have to be. A cancellation
+  that's imported for "a-1" isn't seen by a dispute on "A-1", so a fight may be advised, and nothing
+  points that out. Ignoring case would instead merge accounts, if your references differ only by it.
+- **Can a refund be told from a copy of itself?** Refunds have no reference here. Two of the same
+  amount on one day count once, and one that two exports date differently counts twice, in the
+  statement too. Viewing is the same. A column for each record's own reference would settle it.
+- **Does a refund answer a dispute over a smaller amount?** If $110 of a $200 charge was refunded
+  and $90 is disputed, the check "The disputed amount was refunded" is met, though the dispute may
+  be over the rest. If the charge isn't on record, that also passes for a refund in full.
+- **Is a reminder good for a later renewal?** Here any counts that's within the checklist's 30 days,
+  even if another charge came in between. For short billing periods, lower that number.
+- **Should a warning ever stop the clerk?** Here none does. A statement that later records undermine
+  can still be copied, downloaded or printed, without the warning. A history that can't be read
+  counts as empty, so a checklist that's met by ticks alone can advise a fight despite a
+  cancellation in it.
 - **Are the starting figures right for you?** The $15 fee that comes back after a win can be edited.
   The starting chances below are guesses, and not industry data.
 
@@ -62,14 +78,16 @@ statement then discloses the cancellation, which is only tested.
 
 - The advice on an open case, and the advice that's saved with a decision, keep both rules by the
   history that's saved for that dispute's own account.
-- Adding records keeps every record that the account had, and saves every new one. Removing a record
-  takes away no other, and only after the clerk has said yes.
-- A history is otherwise removed only with a sample dispute, by emptying the desk, or by restoring a
+- Adding records keeps every record that the account had, and saves every new one, unless its saved
+  history can't be read. That's never written over.
+- Removing a record takes away no other, and only after the clerk has said yes.
+- A file that's chosen for an import stays in it when another is chosen, unless it has a problem.
+- A whole history is removed only with a sample dispute, by emptying the desk, or by restoring a
   backup.
 - A fight that's still on gets a warning if the history has since shown a cancellation before the
-  charge that wasn't known, or puts viewing that its statement cites outside the period. It also gets
-  one if a record that it cites has gone, or a check that it met now fails. The statement isn't
-  changed or withheld. Drawing the warning, and giving none without cause, are only tested.
+  charge that wasn't known, or puts viewing that its statement cites outside the period. It also
+  gets one if a record that it cites has gone, or a check that it met now fails. It's only tested
+  that the warning goes by the right account, is drawn, and isn't given without cause.
 
 **Every disputed cent is open, accepted, contested, won or lost.** It's proved that:
 
@@ -90,12 +108,14 @@ These are proved too:
 - The advice is to fight exactly when no cancellation bars it, the deadline hasn't passed, the
   evidence isn't lacking, and the fight gains at least a cent on average at the chance that's shown.
 - Evidence that fails an essential check is lacking, unless the whole charge was refunded.
-- A customer is said to have signed up again only if an earlier sign-up or cancellation is on record.
+- A customer is said to have signed up again only if an earlier sign-up or cancellation is on
+  record.
 - A charge is never called the only one if a record, or another of the account's disputes, has a
   second for any day of the dispute's period.
 - A fight is never advised if even a win would be eaten up by the fee.
 - Only an open case can be decided, only a contested one can be settled, and a fight can't be begun
-  after the deadline. A yes to reopening one doesn't count if the deadline passed after the question.
+  after the deadline. A yes to reopening one doesn't count if the deadline passed after the
+  question.
 - One more win never lowers a chance, one more loss never raises one, and weaker evidence never has
   a better chance than stronger.
 
@@ -105,7 +125,7 @@ is only tested. They're about one tab, and tests cover a second that acts while 
 A saved case is checked against the rules on viewing and on amounts whenever it's read.
 
 Everything else is only tested. That includes whether each check is met (other than the one on
-minutes), how strong that makes the evidence, counting up the outcomes, fees paid, reading CSV
+minutes, and what's said above), adding up points, counting up the outcomes, fees paid, reading CSV
 files, making a backup, and all that the page draws.
 
 ## How the advice is worked out
@@ -141,6 +161,8 @@ evidence and the fee of its day, so later edits don't change what a statement as
 - A dispute that's past its deadline stays open until it's accepted.
 - Tabs share one desk. If two change the same dispute, or the same account's history, in the same
   instant, the later save wins.
+- If the browser's storage is full, a notice says that changes weren't saved. Download a backup
+  before you reload, since a dispute may be saved later without the history that came with it.
 
 ## The code
 
