@@ -19,6 +19,11 @@ pub fn drop_file(tab: BrowserTab, name: Str, text: Str) {
   tab.drop_files(css(".drop-zone"), [name])
 }
 
+pub fn choose_backup(tab: BrowserTab, contents: [u8]) {
+  tab.add_file("desk.json", "application/json", contents)
+  tab.type(css("input[accept='.json']"), "desk.json")
+}
+
 // Imports the dispute D-1, over the charge c1 of January 14, which paid up to February 28.
 pub fn import_dispute(tab: BrowserTab, complaint: Str, records: [Str]) {
   tab.visit("/?screen=add")

@@ -1,12 +1,8 @@
-import test_tabs { BrowserTab, css, open_tab }
-import ../pages { drop_file, import_examples, press, totals }
+import test_tabs { css, open_tab }
+import ../january { advice_shown, open_older_desk }
+import ../pages { choose_backup, drop_file, import_examples, press, totals }
 
 with test_tabs
-
-fn choose_backup(tab: BrowserTab, contents: [u8]) {
-  tab.add_file("desk.json", "application/json", contents)
-  tab.type(css("input[accept='.json']"), "desk.json")
-}
 
 test "a backup carries the desk to another browser" {
   office = open_tab("/?screen=checklists")
@@ -99,4 +95,30 @@ test "on a phone, a case whose history can't be read says so" {
   tab.visit("/?dispute=DP-4809")
   expect tab.screen().contains("Some of what was saved can't be read")
   expect tab.has_text(css(".damage"), "That includes the history of AC-20417.")
+}
+
+test "an older backup opens with every cent, and its two spellings of an account are one history" {
+  set_time_limit(120s)
+  tab = open_older_desk("D1")
+  expect totals(tab) == ["$1,290.00", "$200.00", "$0.00", "$1,090.00", "$0.00", "$0.00"]
+  expect tab.texts(css(".billing time")) == ["Jan 14, 2027", "Jan 2, 2027", "Nov 14, 2026"]
+  expect advice_shown(tab) == [
+    "Accept this one",
+    "A cancellation took effect on Jan 10, 2027, and this charge came after it.",
+    "Lacking, 2 of 8 points",
+  ]
+
+  tab.visit("/?dispute=D2")
+  expect tab.has_text(css(".progress"), "The advice on Feb 27, 2027 was to fight.")
+  expect tab.has_text(css(".alert"), "a cancellation that took effect on Jan 10, 2027")
+}
+
+test "an older statement that took two spellings for two payments keeps its words, with a warning" {
+  set_time_limit(120s)
+  tab = open_older_desk("D3")
+  expect tab.has_text(css(".letter"), "The customer made 3 earlier payments")
+  expect tab.has_text(css(".alert"), "no longer bear out the statement")
+  tab.visit("/?dispute=D7")
+  expect tab.has_text(css(".letter"), "The customer made 2 earlier payments")
+  expect tab.count(css(".alert")) == 0
 }

@@ -1,0 +1,35 @@
+import test_tabs { css }
+import ../january { advice_shown, cancellation, charge, import_more, open_desk, usual }
+import ../pages { press }
+
+with test_tabs
+
+test "a cancellation counts whatever the capitals of its account, but not for another account" {
+  set_time_limit(120s)
+  tab = open_desk("cancelled", usual)
+  import_more(tab, [cancellation("A1")])
+  expect advice_shown(tab) == [
+    "Fight this one",
+    "It's worth the $15.00 fee. On average, a fight gains $146.25.",
+    "Strong, 7 of 8 points",
+  ]
+
+  import_more(tab, [cancellation("a-1")])
+  expect advice_shown(tab) == [
+    "Accept this one",
+    "A cancellation took effect on Jan 10, 2027, and this charge came after it.",
+    "Lacking, 2 of 8 points",
+  ]
+}
+
+test "a record of the charge shortens its period, whatever its capitals" {
+  set_time_limit(120s)
+  tab = open_desk("not_received", usual)
+  import_more(tab, [charge("c1", "01-14", "01-31")])
+  expect tab.texts(css(".reason h2, .score")) == ["Accept this one", "Lacking, 1 of 7 points"]
+  expect tab.has_text(css(".caveat"), "The dates disagree")
+  expect tab.is_visible("1 viewing outside it, never offered as proof")
+  press(tab, "Fight")
+  press(tab, "Fight anyway")
+  expect tab.texts(css(".records li")) == ["Nov 14, 2026 Signed up on TV"]
+}
