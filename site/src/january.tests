@@ -25,21 +25,22 @@ pub fn open_desk(complaint: Str, records: [Text], amount: Int = 200) -> BrowserT
       D1,A-1,Cy Fenn,{complaint},{amount},C1,2027-01-14,2027-01-14,2027-02-13,2027-02-20,2027-03-10
       """,
   )
-  finish_import(tab, records)
+  drop_history(tab, records)
+  press(tab, "Import")
   tab
 }
 
 // Imports more records, and goes back to D1.
 pub fn import_more(tab: BrowserTab, records: [Text]) {
   tab.click("Add disputes")
-  finish_import(tab, records)
+  drop_history(tab, records)
+  press(tab, "Import")
   tab.visit("/?dispute=D1")
 }
 
-fn finish_import(tab: BrowserTab, records: [Text]) {
+pub fn drop_history(tab: BrowserTab, records: [Text]) {
   heading = "account,date,event,charge,amount,period_start,period_end,effective,title,minutes,device"
   drop_file(tab, "history.csv", "{heading}\n{records.join("\n")}")
-  press(tab, "Import")
 }
 
 // The verdict, its reason and the score.

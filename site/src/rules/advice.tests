@@ -1,6 +1,11 @@
-import ./fixtures { cancelled, charged, day, march_dispute, reminded, signed_up, watched }
+import ./checklist { Check }
+import ./dispute { Dispute }
+import ./fixtures {
+  cancelled, charged, day, march_dispute, period, refunded, reminded, signed_up, watched,
+}
 import ./history { Event }
 import ./odds { Tally }
+import ./wording
 
 const no_outcomes = [Tally {}; 4]
 
@@ -67,3 +72,54 @@ test "losses with evidence of the same strength turn the advice, and others don'
 expect chance_needed(20, Fee {}) == 43
 expect chance_needed(20, Fee { is_returned_on_win: false }) == 76
 expect chance_needed(15, Fee { is_returned_on_win: false }) is none
+
+// A record or another dispute that names one of three charges, with or without capitals.
+type Mention { source: Source, charge: Charge, days: Days, has_capitals: Bool }
+type Source = charge | refund | dispute
+type Charge = ch_1 | ch_2 | ch_3
+
+table Days    | first: Str | last: Str {
+  january     | "01-10"    | "02-09"
+  february    | "02-10"    | "03-09"
+  just_before | "03-05"    | "03-09"
+  march       | "03-10"    | "04-09"
+  late        | "03-14"    | "04-09"
+}
+
+fn facts_with(mentions: [Mention], disputed: Str) -> Facts {
+  var facts = Facts {
+    dispute: Dispute { ..march_dispute(), charge: disputed },
+    history: [
+      signed_up("01-10"), reminded("03-03"), watched("03-12", 90), cancelled("03-12", "03-13"),
+    ],
+  }
+
+  for mention in mentions {
+    (name, first, last) = (mention.charge.name, mention.days.first, mention.days.last)
+    charge = if mention.has_capitals { name.upper_ascii() } else { Text(name) }
+    match mention.source {
+      :charge => facts.history.push(charged(charge, first, last))
+      :refund => facts.history.push(refunded(first, charge, 10))
+      :dispute => facts.account_disputes.push(Dispute {
+        ..march_dispute(),
+        charge,
+        charged_on: day(first),
+        period: period(first, last),
+      })
+    }
+  }
+
+  facts
+}
+
+test "the capitals of a charge's reference sway no check and no advice" (mentions: List<Mention>) {
+  plain = facts_with(mentions.map(mention => Mention { ..mention, has_capitals: false }), "ch_3")
+  every_check = Check.all.map(check => Item(check, :helpful))
+  told = [facts_with(mentions, "Ch_3"), plain].map(facts => {
+    given = advise(facts, every_check, Fee {}, no_outcomes, day("04-20"))
+    sentences = given.evidence.findings.map(found => wording.finding(found, facts.dispute))
+    (given.reason, given.gain, given.evidence.conflicts.size, sentences)
+  })
+
+  expect told[0] == told[1]
+}

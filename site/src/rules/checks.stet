@@ -51,9 +51,9 @@ pub fn examine(item: Item, facts: Facts) -> Finding {
 // A record or a dispute has another charge for this day.
 spec fn is_charged_otherwise(day: Date, facts: Facts) -> Bool {
   spec disputed = facts.dispute.charge
-  facts.account_disputes.any(other => other.charge != disputed and other.period.has(day))
+  facts.account_disputes.any(other => not history.is_one_charge(other.charge, disputed) and other.period.has(day))
     or any event in facts.history {
-      event.kind is :charged(charge, _, period) and charge != disputed and period.has(day)
+      event.kind is :charged(charge, _, period) and not history.is_one_charge(charge, disputed) and period.has(day)
     }
 }
 

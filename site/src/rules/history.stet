@@ -44,6 +44,9 @@ pub fn Event.refund_of(self, charge: Str) -> Usd {
 // dispute dates its charge, and so does each record of that charge in the history. The desk can't
 // tell which is right, so a rule has to hold by all of them.
 
+// Two references are to one charge if they differ only in the case of A to Z.
+pub spec fn is_one_charge(one: Str, other: Str) -> Bool { one.bytes.equals_no_case_ascii(other) }
+
 // None of these events is viewing from outside the disputed billing period.
 pub spec fn has_no_outside_viewing(events: [Event], history: [Event], dispute: Dispute) -> Bool {
   every event in events { not is_outside_viewing(event, history, dispute) }
@@ -60,7 +63,7 @@ spec fn is_outside_viewing(event: Event, history: [Event], dispute: Dispute) -> 
 // The dispute, and every record of its charge, has this day in the period that was paid for.
 pub spec fn is_in_billing_period(day: Date, history: [Event], dispute: Dispute) -> Bool {
   dispute.period.first <= day <= dispute.period.last and every record in history {
-    if record.kind is :charged(charge, _, period) and charge == dispute.charge {
+    if record.kind is :charged(charge, _, period) and is_one_charge(charge, dispute.charge) {
       period.first <= day <= period.last
     }
   }
@@ -76,7 +79,7 @@ pub spec fn was_charged_after_cancelling(history: [Event], dispute: Dispute) -> 
 // The dispute, or some record of its charge, has the charge on this day or a later one.
 spec fn was_charged_since(day: Date, history: [Event], dispute: Dispute) -> Bool {
   day <= dispute.charged_on or any record in history {
-    record.kind is :charged(charge, _, _) and charge == dispute.charge and day <= record.day
+    record.kind is :charged(charge, _, _) and is_one_charge(charge, dispute.charge) and day <= record.day
   }
 }
 

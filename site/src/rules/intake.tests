@@ -112,3 +112,11 @@ test "no text stops the reader" (text: Text) {
   _ = read_text(text)
   _ = read_text("{heading}\n{text}")
 }
+
+test "a dispute is a repeat if its account and charge differ only in the case of A to Z" {
+  known: List<Dispute> = [Dispute { ..march_dispute(), account: "AÉ-1" }]
+  respelled = row.replace("A-1", "aÉ-1").replace("ch_3", "CH_3")
+  expect read_text("{heading}\n{respelled}", known: known) == Batch { repeats: 1 }
+  expect read_text("{heading}\n{respelled.replace("É", "é")}", known: known).problems.size == 1
+  expect read_text("{heading}\n{respelled.replace("D-1", "d-1")}", known: known).disputes.size == 1
+}

@@ -1,4 +1,5 @@
 import test_tabs { BrowserTab, css, open_tab }
+import ../january { open_desk, usual }
 import ../pages { drop_file, import_dispute, import_records, press }
 
 with test_tabs
@@ -61,4 +62,53 @@ test "a history that can't be read isn't written over, since it may have a cance
   drop_file(tab, "more.csv", "account,date,event\nA-2,2027-01-08,reminder")
   press(tab, "Import")
   expect tab.has_text(css(".damage"), "Some of what was saved can't be read")
+}
+
+test "a saved history is the account's just if its reference differs only in the case of A to Z" {
+  set_time_limit(120s)
+
+  // The last is Cyrillic.
+  (account, is_same) = each(("a-1", true), ("A1", false), ("A_1", false), ("а-1", false))
+  tab = open_desk("cancelled", usual + [january.cancellation("B-2")])
+  tab.store_file("accounts/{account}", tab.stored_file("accounts/B-2")?.body)
+  tab.reload()
+  expect records(tab).has(cancellation) == is_same and tab.is_visible("Fight this one") != is_same
+}
+
+test "a record is one record in every spelling, to import, to type in and to remove" {
+  set_time_limit(120s)
+  copies = [("A-1", "C1"), ("A-1", "c1"), ("a-1", "C1")].map(((account, refunded)) => {
+    "{account},2027-01-20,refund,{refunded},100,,,,,,"
+  })
+
+  tab = open_desk("refund_missing", usual)
+  tab.click("Add disputes")
+  january.drop_history(tab, copies)
+  expect tab.texts(css(".summary")) == ["0 new disputes for $0.00, and 1 record of history."]
+  press(tab, "Import")
+  expect tab.is_visible("Only $100.00 of $200.00 was refunded.") and records(tab).size == 3
+
+  press(tab, "Add a record")
+  tab.type("Event", "Refund")
+  for (label, text) in [("Date", "2027-01-20"), ("Charge reference", "c1"), ("Amount", "100")] {
+    tab.type(label, text)
+  }
+
+  press(tab, "Add the record")
+  expect tab.is_visible("Event is on record already.")
+  press(tab, "Cancel")
+
+  press(tab, "Remove Jan 20, 2027: Refunded $100.00 of C1")
+  press(tab, "Remove it")
+  tab.reload()
+  expect tab.is_visible("No refund of this charge is on record.") and records(tab).size == 2
+}
+
+test "nothing is added to an account whose history can't be read under another spelling" {
+  set_time_limit(120s)
+  tab = open_desk("cancelled", usual)
+  tab.store_file("accounts/a-1", "scribble".bytes)
+  tab.visit("/?screen=add")
+  january.drop_history(tab, [january.cancellation("A-1")])
+  expect tab.count(css(".problems li"), showing: "The saved history of a-1 can't be read") == 1
 }

@@ -130,7 +130,7 @@ test "a payment that has a dispute of its own isn't offered as undisputed" {
 
 test "a charge isn't called the only one while another for its period is disputed" {
   tab = open_tab("/?screen=add")
-  second = row.replace("X/1 & 2", "Y-1").replace("ch_9", "ch_10")
+  second = row.replace("X/1 & 2,AC-9", each("Y-1,AC-9", "Y-1,ac-9")).replace("ch_9", "ch_10")
   drop_file(tab, "day.csv", "{heading}\n{row}\n{second}")
   drop_file(
     tab,

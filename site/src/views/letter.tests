@@ -1,4 +1,5 @@
 import test_tabs { css, open_tab, wait }
+import ../january { charge, import_more, open_desk }
 import ../pages { import_dispute, import_records, open_case, press }
 
 with test_tabs
@@ -90,4 +91,18 @@ test "only the statement is printed" {
   tab.resize(720, 1000)  // Paper is narrow enough to be taken for a phone.
   expect tab.is_visible("Evidence statement for dispute DP-4683")
   expect not tab.is_visible("We won") and not tab.is_visible("Copy")
+}
+
+test "a statement spells references as its dispute does, and a respelled record still backs it" {
+  set_time_limit(120s)
+  tab = open_desk("duplicate", [charge("c1", "01-14", "02-13").replace("A-1", "a-1")])
+  expect tab.is_visible("This is the only charge for Jan 14 to Feb 13, 2027.")
+  press(tab, "Fight")
+  import_more(tab, [charge("C1", "01-14", "02-13")])
+  expect tab.count(css(".alert")) == 0
+  press(tab, "Download")
+  for text in [tab.texts(css(".letter"))[0], tab.downloads()[0].text()] {
+    expect text.contains("account A-1") and text.contains("to Feb 13, 2027 (C1)")
+    expect not text.contains("a-1") and not text.contains("c1")
+  }
 }
