@@ -14,8 +14,9 @@ import ./rules/intake { Batch }
 import ./rules/ledger
 import ./rules/money { Usd }
 import ./rules/policy { Policy }
+import ./rules/reference { is_among }
 import ./rules/sample
-import ./shelf { find, history_of }
+import ./shelf { find, history_of, saved_under }
 
 live saved_policy = storage.slot("policy", Policy {})
 live has_visited = storage.slot("has-visited", false)
@@ -35,7 +36,8 @@ pub live is_policy_unreadable = @saved_policy.is_unreadable
 pub live tallies =
   Map.of(Complaint.all, complaint => (complaint, ledger.tallies(@cases, complaint)))
 
-live disputes_by_account = by_account(@cases)
+live disputes_by_account =
+  reference.grouped(@cases.map(case => case.dispute), dispute => copy dispute.account)
 
 fn local_day() -> Date { locale.local_date(Clock.now()) else time.date(Clock.now()) }
 
@@ -57,19 +59,10 @@ task welcome {
   @has_visited.set(true)
 }
 
-fn by_account(all: [Case]) -> Map<Text, List<Dispute>> {
-  var disputes = Map<Text, List<Dispute>>()
-  for case in all {
-    disputes.get_or_insert(case.dispute.account, []).push(case.dispute)
-  }
-
-  disputes
-}
-
 fn context_for(dispute: Dispute) -> Context {
   Context {
     history: history_of(dispute.account),
-    account_disputes: @disputes_by_account.get(dispute.account) else [],
+    account_disputes: @disputes_by_account.get(reference.folded(dispute.account)) else [],
     checklist: @policy.checklist(dispute.complaint),
     fee: @policy.fee,
     tallies: @tallies[dispute.complaint],
@@ -200,7 +193,7 @@ fn remove_sample(case: Case) {
 
 // A history that can't be read may have a cancellation, so it's never written over.
 spec fn is_readable(account: Str) -> Bool {
-  last shelf.unreadable_accounts returned ids and not ids.has(account)
+  last shelf.unreadable_accounts returned ids and not is_among(account, ids)
 }
 
 // A batch is never mixed with the sample, and never replaces a case.
@@ -225,7 +218,7 @@ pub fn add(batch: Batch) {
   claim if batch.problems.is_empty() {
     every account, events in batch.histories {
       add_records(account, events) called
-        or (last shelf.unreadable_accounts returned ids and ids.has(account))
+        or (last shelf.unreadable_accounts returned ids and is_among(account, ids))
     }
   }
 
@@ -240,7 +233,7 @@ pub fn add(batch: Batch) {
   }
 
   for account, events in batch.histories {
-    if not unreadable_accounts.has(account) { add_records(account, events) }
+    if not is_among(account, unreadable_accounts) { add_records(account, events) }
   }
 }
 
@@ -248,24 +241,27 @@ pub fn add(batch: Batch) {
 pub fn add_record(account: Str, event: Event) -> Bool {
   claim before add_records(id, _) { is_readable(id) }
   claim add_records(account, [event]) called
-    or (last shelf.unreadable_accounts returned ids and ids.has(account))
+    or (last shelf.unreadable_accounts returned ids and is_among(account, ids))
+    or (last history_of(account) returned was and history.includes(was, event))
 
-  not shelf.unreadable_accounts.has(account) and add_records(account, [event])
+  not is_among(account, shelf.unreadable_accounts)
+    and not history.includes(history_of(account), event)
+    and add_records(account, [event])
 }
 
-// Returns false if the account had them all already.
+// Adds to the part of a history that has this spelling. Returns false if that had them all already.
 fn add_records(account: Str, events: [Event]) -> ignorable Bool {
-  // What's saved has every record that the account had, these, and no others.
+  // What's saved has every record that the part had, these, and no others.
   claim before shelf.save_history(id, now) {
     id == account
-      and last history_of(account) returned was
+      and last saved_under(account) returned was
       and every event: Event { now.has(event) == (was.has(event) or events.has(event)) }
   }
 
   claim shelf.save_history called
-    or (last history_of(account) returned was and every event in events { was.has(event) })
+    or (last saved_under(account) returned was and every event in events { was.has(event) })
 
-  var longer = history_of(account), has_grown = false
+  var longer = saved_under(account), has_grown = false
   spec was = longer
   for at, event in events {
     invariant every other: Event {
@@ -280,16 +276,21 @@ fn add_records(account: Str, events: [Event]) -> ignorable Bool {
 }
 
 pub fn remove_record(account: Str, event: Event) {
-  // That record goes, and every other stays.
+  // That record goes, however it's spelled, and every other stays.
   claim before shelf.save_history(id, now) {
-    id == account
-      and last history_of(account) returned was
-      and every other: Event { now.has(other) == (was.has(other) and other != event) }
+    last shelf.spellings_of(account) returned ids
+      and ids.has(id)
+      and last saved_under(id) returned was
+      and every other: Event {
+        now.has(other) == (was.has(other) and not other.is_same(event))
+      }
   }
 
-  events = history_of(account)
-  if events.has(event) {
-    shelf.save_history(account, events.filter(other => other != event))
+  for spelling in shelf.spellings_of(account) {
+    events = saved_under(spelling)
+    if history.includes(events, event) {
+      shelf.save_history(spelling, events.filter(other => not other.is_same(event)))
+    }
   }
 }
 

@@ -39,7 +39,8 @@ pub fn import_more(tab: BrowserTab, records: [Text]) {
 }
 
 pub fn drop_history(tab: BrowserTab, records: [Text]) {
-  heading = "account,date,event,charge,amount,period_start,period_end,effective,title,minutes,device"
+  heading =
+    "account,date,event,charge,amount,period_start,period_end,effective,title,minutes,device"
   drop_file(tab, "history.csv", "{heading}\n{records.join("\n")}")
 }
 

@@ -5,6 +5,7 @@ import json { Json }
 import storage
 import ./rules/case { Case }
 import ./rules/history { Event }
+import ./rules/reference
 
 data Account { history: List<Event> = [] }
 Account is Json
@@ -30,7 +31,21 @@ pub live is_empty = @cases.is_empty() and @saved_accounts.all.is_empty() and not
 
 pub fn find(id: Str) -> Case? { @saved_cases.all.get(id) }
 
-pub fn history_of(account: Str) -> List<Event> { @saved_accounts.all.get(account)?.history else [] }
+// An account's history is saved in parts, one for each way that its reference has been spelled.
+// This too is worked out afresh after every write, so a loop that writes uses only `saved_under`.
+live spellings = reference.grouped(@saved_accounts.all.keys(), spelling => copy spelling)
+
+pub fn spellings_of(account: Str) -> List<Text> {
+  @spellings.get(reference.folded(account))?.sorted() else []
+}
+
+pub fn saved_under(spelling: Str) -> List<Event> {
+  @saved_accounts.all.get(spelling)?.history else []
+}
+
+pub fn history_of(account: Str) -> List<Event> {
+  history.merged(spellings_of(account).flat_map(spelling => saved_under(spelling)))
+}
 
 pub fn histories() -> Map<Text, List<Event>> {
   var found = Map<Text, List<Event>>()

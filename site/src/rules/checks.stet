@@ -4,6 +4,7 @@ import time { Date }
 import ./checklist { Item }
 import ./dispute { Dispute }
 import ./history { Event }
+import ./reference { are_same }
 
 // All that the desk knows about one dispute.
 pub data Facts {
@@ -14,8 +15,19 @@ pub data Facts {
 }
 
 // `exhibits` are the records that speak for the item. There may be too few of them to meet it.
-pub data Finding { item: Item, is_met: Bool, exhibits: List<Event> }
+pub data Finding {
+  item: Item,
+  is_met: Bool,
+  exhibits: List<Event>,
+  // One that was saved before the desk ignored capitals keeps the count of payments that it gave.
+  ignores_capitals: Bool = false,
+}
+
 pub Finding is Json
+
+pub fn Finding.payments(self) -> Int {
+  count_payments(@exhibits, ignores_capitals: @ignores_capitals)
+}
 
 pub fn examine(item: Item, facts: Facts) -> Finding {
   claim history.has_no_outside_viewing(result.exhibits, facts.history, facts.dispute)
@@ -45,15 +57,19 @@ pub fn examine(item: Item, facts: Facts) -> Finding {
     event.is_viewing() and history.is_in_billing_period(event.day, facts.history, facts.dispute)
   })
 
-  Finding { item, is_met: is_met(item, exhibits, facts), exhibits }
+  Finding { item, is_met: is_met(item, exhibits, facts), exhibits, ignores_capitals: true }
 }
 
 // A record or a dispute has another charge for this day.
 spec fn is_charged_otherwise(day: Date, facts: Facts) -> Bool {
   spec disputed = facts.dispute.charge
-  facts.account_disputes.any(other => not history.is_one_charge(other.charge, disputed) and other.period.has(day))
+  facts.account_disputes.any(
+    other => not history.is_one_charge(other.charge, disputed) and other.period.has(day)
+  )
     or any event in facts.history {
-      event.kind is :charged(charge, _, period) and not history.is_one_charge(charge, disputed) and period.has(day)
+      event.kind is :charged(charge, _, period)
+        and not history.is_one_charge(charge, disputed)
+        and period.has(day)
     }
 }
 
@@ -113,7 +129,7 @@ fn is_met(item: Item, exhibits: [Event], facts: Facts) -> Bool {
     :no_request => has_any and request_to_cancel(facts) is none
     :watched => minutes_watched(exhibits) >= item.threshold
     :watched_days => days_watched(exhibits) >= item.threshold
-    :paid_before => payments(exhibits) >= item.threshold
+    :paid_before => count_payments(exhibits) >= item.threshold
     :only_charge => has_any and not has_second_charge(facts)
     :refunded =>
       exhibits.sum(event => event.refund_of(facts.dispute.charge)) >= facts.dispute.amount
@@ -128,9 +144,9 @@ pub fn days_watched(events: [Event]) -> Int {
 }
 
 // A charge counts once, even if two exports described it differently.
-pub fn payments(events: [Event]) -> Int {
+fn count_payments(events: [Event], ignores_capitals: Bool = true) -> Int {
   Set.of(events.filter_map(event => if event.kind is :charged(charge, _, _) {
-    some(copy charge)
+    some(if ignores_capitals { reference.folded(charge) } else { copy charge })
   } else {
     none
   })).size
@@ -144,8 +160,8 @@ fn signed_up_on(device: Str, facts: Facts) -> Bool {
 
 // Whether a payment was neither disputed nor refunded.
 fn stands(charge: Str, facts: Facts) -> Bool {
-  is_disputed =
-    charge == facts.dispute.charge or facts.account_disputes.any(it => it.charge == charge)
+  is_disputed = are_same(charge, facts.dispute.charge)
+    or facts.account_disputes.any(it => are_same(it.charge, charge))
   not is_disputed and facts.history.all(event => event.refund_of(charge) == 0)
 }
 
@@ -159,10 +175,10 @@ pub fn request_to_cancel(facts: Facts) -> Event? {
 fn has_second_charge(facts: Facts) -> Bool {
   disputed = facts.dispute
   facts.account_disputes.any(other => {
-    other.charge != disputed.charge and other.period.overlaps(disputed.period)
+    not are_same(other.charge, disputed.charge) and other.period.overlaps(disputed.period)
   })
     or facts.history.any(event => {
       :charged(charge, _, period) = event.kind else return false
-      charge != disputed.charge and period.overlaps(disputed.period)
+      not are_same(charge, disputed.charge) and period.overlaps(disputed.period)
     })
 }

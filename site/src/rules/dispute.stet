@@ -3,6 +3,7 @@ import json { Json }
 import time { Date }
 import ./days { Period }
 import ./money { Amount }
+import ./reference
 
 // `words` is what the customer told their bank.
 pub table Complaint | label: Str             | words: Str {
@@ -31,3 +32,7 @@ pub data Dispute {
 }
 
 pub Dispute is Json
+
+pub fn Dispute.folded(self) -> Dispute {
+  Dispute { ..self, account: reference.folded(@account), charge: reference.folded(@charge) }
+}

@@ -37,7 +37,8 @@ pub spec fn offers_no_outside_viewing(found: Evidence, records: [Event], dispute
 spec fn was_refunded_in_full(records: [Event], dispute: Dispute) -> Bool {
   spec refunded = records.sum(event => event.refund_of(dispute.charge))
   refunded >= dispute.amount and every record in records {
-    if record.kind is :charged(charge, amount, _) and history.is_one_charge(charge, dispute.charge) {
+    if record.kind is :charged(charge, amount, _)
+        and history.is_one_charge(charge, dispute.charge) {
       refunded >= amount
     }
   }

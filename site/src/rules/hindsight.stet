@@ -17,11 +17,11 @@ pub fn warning(case: Case, facts: Facts) -> Warning? {
 
   // A statement with no warning cites only what's on record, and meets every check that it did.
   claim if result is none and case.stage is :contested(made) {
-    (every refund in made.advice.evidence.refunds { facts.history.has(refund) })
+    (every refund in made.advice.evidence.refunds { history.includes(facts.history, refund) })
       and every filed in made.advice.evidence.findings {
         if filed.is_met {
           checks.examine(filed.item, facts).is_met
-            and every exhibit in filed.exhibits { facts.history.has(exhibit) }
+            and every exhibit in filed.exhibits { history.includes(facts.history, exhibit) }
         }
       }
   }
@@ -34,10 +34,14 @@ pub fn warning(case: Case, facts: Facts) -> Warning? {
 
 // More records for a point do no harm, but each that it was made from has to count still.
 fn is_borne_out(filed: Evidence, facts: Facts) -> Bool {
-  filed.refunds.all(refund => facts.history.has(refund)) and filed.findings.all(was => {
-    now = checks.examine(was.item, facts)
-    not was.is_met or (now.is_met and was.exhibits.all(exhibit => now.exhibits.has(exhibit)))
-  })
+  filed.refunds.all(refund => history.includes(facts.history, refund))
+    and filed.findings.all(was => {
+      now = checks.examine(was.item, facts)
+      not was.is_met
+        or (now.is_met
+          and now.payments() >= was.payments()
+          and was.exhibits.all(exhibit => history.includes(now.exhibits, exhibit)))
+    })
 }
 
 // The day on which a cancellation took effect before the charge, if the fight was begun without

@@ -4,6 +4,7 @@ import time { Date }
 import ./days { Period }
 import ./dispute { Dispute }
 import ./money { Amount, Usd }
+import ./reference { are_same }
 
 pub type Minutes = Int where 1 <= it <= 1440, "must be from 1 to 1,440"
 
@@ -22,8 +23,31 @@ pub fn Event.is_viewing(self) -> Bool { @kind is :watched(_, _, _) }
 
 pub fn Event.starts_or_ends_subscription(self) -> Bool { @kind is :signed_up(_, _) | :cancelled(_) }
 
-pub fn Event.is_charge(self, reference: Str) -> Bool {
-  @kind is :charged(charge, _, _) and charge == reference
+pub fn Event.is_charge(self, charge: Str) -> Bool {
+  @kind is :charged(charged, _, _) and are_same(charged, charge)
+}
+
+// The same record, with another spelling for the charge that it names, if any.
+pub fn Event.respelled(self, spell: fn(Str) -> Text) -> Event {
+  match @kind {
+    :charged(charge, amount, period) => Event {
+      day: @day,
+      kind: :charged(spell(charge), amount, period),
+    }
+    :refunded(charge, amount) => Event { day: @day, kind: :refunded(spell(charge), amount) }
+    else => self
+  }
+}
+
+pub fn Event.folded(self) -> Event { @respelled(reference.folded) }
+
+// Two records are one if they differ only in a reference's capitals.
+pub fn Event.is_same(self, other: Event) -> Bool {
+  @day == other.day and @folded() == other.folded()
+}
+
+pub fn includes(history: [Event], event: Event) -> Bool {
+  history.any(other => other.is_same(event))
 }
 
 pub fn Event.minutes(self) -> Int {
@@ -32,12 +56,12 @@ pub fn Event.minutes(self) -> Int {
 
 // How much the event says that this charge was for.
 pub fn Event.charge_of(self, charge: Str) -> Usd {
-  if @kind is :charged(charged, amount, _) and charged == charge { amount } else { 0 }
+  if @kind is :charged(charged, amount, _) and are_same(charged, charge) { amount } else { 0 }
 }
 
 // How much of this charge the event gave back.
 pub fn Event.refund_of(self, charge: Str) -> Usd {
-  if @kind is :refunded(refunded, amount) and refunded == charge { amount } else { 0 }
+  if @kind is :refunded(refunded, amount) and are_same(refunded, charge) { amount } else { 0 }
 }
 
 // The claims use these definitions, which are written apart from the code that they check. A
@@ -79,7 +103,9 @@ pub spec fn was_charged_after_cancelling(history: [Event], dispute: Dispute) -> 
 // The dispute, or some record of its charge, has the charge on this day or a later one.
 spec fn was_charged_since(day: Date, history: [Event], dispute: Dispute) -> Bool {
   day <= dispute.charged_on or any record in history {
-    record.kind is :charged(charge, _, _) and is_one_charge(charge, dispute.charge) and day <= record.day
+    record.kind is :charged(charge, _, _)
+      and is_one_charge(charge, dispute.charge)
+      and day <= record.day
   }
 }
 
@@ -107,7 +133,7 @@ pub fn conflicts(history: [Event], dispute: Dispute) -> List<Event> {
 
 pub fn Event.conflicts_with(self, dispute: Dispute) -> Bool {
   :charged(charge, _, period) = @kind else return false
-  charge == dispute.charge and (@day != dispute.charged_on or period != dispute.period)
+  are_same(charge, dispute.charge) and (@day != dispute.charged_on or period != dispute.period)
 }
 
 // The days that the dispute and the history agree were paid for, or none if they share none.
@@ -118,7 +144,7 @@ pub fn agreed_period(history: [Event], dispute: Dispute) -> Period? {
 
   var first = dispute.period.first, last = dispute.period.last
   for event in history {
-    if event.kind is :charged(charge, _, period) and charge == dispute.charge {
+    if event.kind is :charged(charge, _, period) and are_same(charge, dispute.charge) {
       first = max(first, period.first)
       last = min(last, period.last)
     }
@@ -155,7 +181,7 @@ proof fn filter_twice(events: [Event], keeps: fn(Event) -> Bool, picks: fn(Event
 }
 
 // The day on which the latest cancellation took effect, of those that did by the time of the
-// charge. Signing up again doesn't wipe one out (README.md, Open questions).
+// charge. Signing up again doesn't wipe one out.
 pub fn cancelled_since(history: [Event], dispute: Dispute) -> Date? {
   claim (result is not none) == was_charged_after_cancelling(history, dispute)
   claim if result is some(since) {
@@ -221,4 +247,23 @@ pub fn record(edit history: List<Event>, event: Event) -> ignorable Bool {
   if history.has(event) { return false }
   history.insert(history.count(other => other.day <= event.day), event)
   true
+}
+
+// Makes one history of all that's saved under the spellings of an account.
+pub fn merged(saved: [Event]) -> List<Event> {
+  claim every event in saved { includes(result, event) }
+  claim every event in saved {
+    if event.kind is :cancelled(_) { result.has(event) }
+  }
+
+  claim every event in result { saved.has(event) }
+  claim every at in 1..result.size { result[at - 1].day <= result[at].day }
+
+  var kept = List<Event>(), seen = Set<Event>()
+  for event in saved {
+    if seen.add(event.folded()) { kept.push(event) }
+  }
+
+  kept.sort_by(event => event.day)
+  kept
 }

@@ -4,6 +4,7 @@ import time { Date }
 import ./dispute { Dispute }
 import ./history { Event }
 import ./reading { Cells, Column, Mistake }
+import ./reference
 
 // A file that isn't UTF-8 has no text.
 pub data Upload { name: Text, text: Text? }
@@ -29,12 +30,15 @@ pub fn choose(edit files: List<Upload>, file: Upload, has_problem: fn(Upload) ->
 // cancellation that settles a case.
 pub data Batch {
   disputes: Map<Text, Dispute> = Map(),  // The new ones, by reference.
-  histories: Map<Text, List<Event>> = Map(),  // By account.
+  histories: Map<Text, List<Event>> = Map(),  // By account, as each row spells it.
   repeats: Int = 0,  // The disputes that were left out for being on the desk already.
   problems: List<Text> = [],
 }
 
-pub fn Batch.record_count(self) -> Int { @histories.values().sum(events => events.size) }
+pub fn Batch.record_count(self) -> Int {
+  accounts = reference.grouped(@histories.keys(), spelling => copy spelling).values()
+  accounts.sum(spellings => history.merged(spellings.flat_map(it => @histories[it])).size)
+}
 
 // `known` has the disputes that are on the desk, by reference.
 pub fn read(files: [Upload], known: Map<Text, Dispute>, today: Date) -> Batch {
@@ -63,8 +67,9 @@ pub fn Batch.sparing(take self, unreadable_cases: [Text], unreadable_accounts: [
     }
   }
 
+  accounts = Set.of(checked.histories.map((account, _) => reference.folded(account)))
   for account in unreadable_accounts {
-    if checked.histories.has(account) {
+    if accounts.has(reference.folded(account)) {
       checked.problems.push(
         "The saved history of {account} can't be read. Restore a backup, or leave out that account's rows."
       )
@@ -126,7 +131,7 @@ pub fn Batch.add_dispute(edit self, cells: Cells, known: Map<Text, Dispute>, tod
   earlier = if known.has(dispute.id) { known.get(dispute.id) } else { @disputes.get(dispute.id) }
   match earlier {
     none => @disputes[dispute.id] = dispute
-    some(same) if same == dispute => @repeats += 1
+    some(same) if same.folded() == dispute.folded() => @repeats += 1
     some(_) => fail Mistake { column: :dispute, fault: "is already in use, with other details" }
   }
 }

@@ -6,6 +6,7 @@ import ./dispute { Dispute }
 import ./evidence { Evidence }
 import ./history { Event }
 import ./money { dollars }
+import ./reference { are_same }
 import ./wording
 
 // `cites` has the numbers of the records that back the point, which count from 1.
@@ -109,6 +110,16 @@ pub fn Statement.opening(self) -> Str {
   }
 }
 
+// A record in words, with the disputed charge spelled as the dispute has it.
+pub fn Statement.describe(self, record: Event) -> Text {
+  disputed = @dispute.charge
+  wording.event(record.respelled(charge => if are_same(charge, disputed) {
+    disputed
+  } else {
+    charge
+  }))
+}
+
 // The statement as plain text, to paste into a processor's form.
 pub fn Statement.text(self, merchant: Str) -> Text {
   var lines: List<Text> = ["Evidence statement for dispute {@dispute.id}"]
@@ -123,7 +134,7 @@ pub fn Statement.text(self, merchant: Str) -> Text {
 
   if not @records.is_empty() { lines.push("\nRecords") }
   for at, record in @records {
-    lines.push("[{at + 1}] {long(record.day)}: {wording.event(record)}")
+    lines.push("[{at + 1}] {long(record.day)}: {@describe(record)}")
   }
 
   "{lines.join("\n")}\n"

@@ -80,7 +80,7 @@ fn day_count(found: Finding) -> Text {
 }
 
 fn payment_count(found: Finding) -> Text {
-  checks.payments(found.exhibits).with_noun("earlier payment", "earlier payments")
+  found.payments().with_noun("earlier payment", "earlier payments")
 }
 
 pub fn refunded(events: [Event], dispute: Dispute) -> Text {

@@ -72,7 +72,8 @@ test "a saved history is the account's just if its reference differs only in the
   tab = open_desk("cancelled", usual + [january.cancellation("B-2")])
   tab.store_file("accounts/{account}", tab.stored_file("accounts/B-2")?.body)
   tab.reload()
-  expect records(tab).has(cancellation) == is_same and tab.is_visible("Fight this one") != is_same
+  expect records(tab).has("Cancelled, with effect from Jan 10, 2027") == is_same
+  expect tab.is_visible("Fight this one") != is_same
 }
 
 test "a record is one record in every spelling, to import, to type in and to remove" {

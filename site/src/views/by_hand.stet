@@ -5,6 +5,7 @@ import ../desk
 import ../rules/dispute { Complaint, Dispute }
 import ../rules/intake { Batch }
 import ../rules/reading { Cells, Column, EventType, Mistake }
+import ../rules/reference
 import ../shelf
 
 // What has been typed, for when the clerk comes back from another screen.
@@ -57,7 +58,7 @@ pub view RecordDialog(dispute: Dispute, on.close) {
       return
     }
 
-    if shelf.unreadable_accounts.has(dispute.account) {
+    if reference.is_among(dispute.account, shelf.unreadable_accounts) {
       fault = "can't be added, since this account's saved history can't be read"
       @mistake = Mistake { column: :event, fault }
     } else if desk.add_record(dispute.account, happened) {

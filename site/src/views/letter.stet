@@ -5,7 +5,6 @@ import widgets/toasts
 import ../desk
 import ../rules/days { long }
 import ../rules/statement { Statement }
-import ../rules/wording
 
 pub view Letter(statement: Statement) {
   live text = statement.text(desk.policy.merchant)
@@ -53,7 +52,7 @@ view Sheet(statement: Statement, merchant: Str) {
       <h3>"Records"</h3>
       <ol class="records">
         for record in statement.records key record {
-          <li><time>{long(record.day)}</time>" "<span>{wording.event(record)}</span></li>
+          <li><time>{long(record.day)}</time>" "<span>{statement.describe(record)}</span></li>
         }
       </ol>
     }
