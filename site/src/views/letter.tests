@@ -1,5 +1,5 @@
-import test_tabs { css, open_tab, wait }
-import ../january { charge, import_more, open_desk }
+import test_tabs { BrowserTab, css, open_tab, wait }
+import ../january { charge, import_more, open_desk, usual }
 import ../pages { import_dispute, import_records, open_case, press }
 
 with test_tabs
@@ -105,4 +105,48 @@ test "a statement spells references as its dispute does, and a respelled record 
     expect text.contains("account A-1") and text.contains("to Feb 13, 2027 (C1)")
     expect not text.contains("a-1") and not text.contains("c1")
   }
+}
+
+// Copy, Download and Print are offered, and the browser prints the statement.
+fn expect_sendable(tab: BrowserTab) {
+  expect ["Copy", "Download", "Print"].all(button => not tab.is_disabled(button))
+  expect tab.count(css(".letter-tray"), showing: "can't be sent") == 0
+  expect printed(tab).contains("We contest this dispute")
+}
+
+// The statement can only be read on screen, and the reason is beside the buttons and on paper.
+fn expect_withheld(tab: BrowserTab, reason: Str) {
+  expect ["Copy", "Download", "Print"].all(button => tab.is_disabled(button))
+  expect tab.has_text(css(".letter-tray"), "can't be sent")
+    and tab.has_text(css(".letter-tray"), reason)
+  expect tab.screen().contains("We contest this dispute")
+  paper = printed(tab)
+  expect paper.contains(reason) and not paper.contains("We contest this dispute")
+  expect not paper.contains("[Record")
+}
+
+fn printed(tab: BrowserTab) -> Text {
+  tab.set_printing(true)
+  paper = tab.screen()
+  tab.set_printing(false)
+  paper
+}
+
+test "a statement can't be sent while it has a warning, and can once that goes" {
+  set_time_limit(120s)
+  tab = open_desk("cancelled", usual)
+  press(tab, "Fight")
+  import_more(tab, [charge("C1", "01-14", "01-31")])
+  expect_withheld(tab, "the statement cites viewing outside it")
+  expect pages.totals(tab)[3] == "$200.00"
+
+  tab.click("Evidence and history")
+  press(tab, "Remove Jan 14, 2027: Charged $200.00 for Jan 14 to Jan 31, 2027 (C1)")
+  press(tab, "Remove it")
+  tab.click("Statement")
+  expect tab.count(css(".alert")) == 0
+  expect_sendable(tab)
+  press(tab, "Copy")
+  press(tab, "Download")
+  expect tab.copied() == tab.downloads()[0].text()
 }
