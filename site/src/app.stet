@@ -13,6 +13,7 @@ import ./views/checklists { Checklists }
 import ./views/damage { DamageWarning }
 import ./views/keys
 import ./views/ledger_screen { Ledger }
+import ./views/letter
 import ./views/queue { Queue }
 
 // Only these functions write to the shelf, on any screen.
@@ -36,6 +37,9 @@ claim never uses shelf.clear except [desk.empty, desk.restore]
 claim before desk.delete(_) { dialog.confirm returned true }
 claim before desk.remove_record(_, _) { dialog.confirm returned true }
 claim before desk.empty() { dialog.confirm returned true }
+
+// Nothing is copied except by the function that heeds a statement's warning.
+claim never uses Clipboard.write except [letter.send]
 
 table Screen | label: Str {
   queue      | "Queue"

@@ -46,7 +46,7 @@ pub view CaseFile(case: Case, next: Href?) {
       </tabs.Tabs>
       <tabs.Panel id="parts" class="part">
         match @part {
-          :statement => <Letter statement={filed}/>
+          :statement => <Letter case={case} statement={filed}/>
           :workings => <Workings case={case} evidence={@advice.evidence} history={@history}/>
         }
       </tabs.Panel>

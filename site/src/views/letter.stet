@@ -3,31 +3,42 @@ import browser
 import icons { Icon }
 import widgets/toasts
 import ../desk
+import ../rules/case { Case }
 import ../rules/days { long }
 import ../rules/statement { Statement }
 
-pub view Letter(statement: Statement) {
-  live text = statement.text(desk.policy.merchant)
+pub type Way = clipboard | file | paper
 
-  action copy_text() {
-    skip if running
+pub fn send(case: Case, way: Way) {
+  claim before Clipboard.write(_) { last desk.warning_on(case) returned none }
+  claim before Files.download(_) { last desk.warning_on(case) returned none }
+  claim before Window.print() { last desk.warning_on(case) returned none }
 
-    if await Clipboard.write(@text) {
+  filed = statement.of(case) else return
+  text = filed.text(desk.policy.merchant)
+  match way {
+    :clipboard => if await Clipboard.write(text) {
       toasts.show("The statement was copied.", kind: :success)
     } else {
       toasts.show("This browser wouldn't copy it. Download it instead.", kind: :error)
     }
+    :file => Files.download(File([text], "statement-{filed.dispute.id}-{filed.day}.txt"))
+    :paper => Window.print()
   }
+}
 
-  fn download() {
-    Files.download(File([@text], "statement-{statement.dispute.id}-{statement.day}.txt"))
-  }
-
+pub view Letter(case: Case, statement: Statement) {
   <div class="letter-tray">
     <div class="row tools">
-      <button class="small" on.click={copy_text()}><Icon name={icons.clipboard}/>"Copy"</button>
-      <button class="small" on.click={download()}><Icon name={icons.download}/>"Download"</button>
-      <button class="small" on.click={Window.print()}><Icon name={icons.printer}/>"Print"</button>
+      <button class="small" on.click={await send(case, :clipboard)}>
+        <Icon name={icons.clipboard}/>"Copy"
+      </button>
+      <button class="small" on.click={await send(case, :file)}>
+        <Icon name={icons.download}/>"Download"
+      </button>
+      <button class="small" on.click={await send(case, :paper)}>
+        <Icon name={icons.printer}/>"Print"
+      </button>
     </div>
     <Sheet statement={statement} merchant={desk.policy.merchant}/>
   </div>

@@ -150,3 +150,32 @@ test "a statement can't be sent while it has a warning, and can once that goes" 
   press(tab, "Download")
   expect tab.copied() == tab.downloads()[0].text()
 }
+
+test "every kind of warning withholds a statement, even from another tab, until the bank answers" {
+  set_time_limit(240s)
+  (record, reason, width) = each(
+    (january.cancellation("a-1"), "a cancellation that took effect on Jan 10, 2027", 1280),
+    (charge("c1", "01-14", "01-31"), "the statement cites viewing outside it", 720),
+    (
+      Text("A-1,2027-01-10,cancellation,,,,,2027-03-01,,,"),
+      "no longer bear out the statement",
+      360,
+    ),
+  )
+  tab = open_desk("cancelled", usual)
+  press(tab, "Fight")
+  tab.resize(width, 900)
+  expect_sendable(tab)
+  import_more(open_tab("/"), [record])
+  expect_withheld(tab, reason)
+  expect not tab.is_disabled("Reopen")
+
+  tab.click("Evidence and history")
+  paper = printed(tab)
+  expect paper.contains(reason) and not paper.contains("We contest this dispute")
+
+  tab.click("Statement")
+  press(tab, "We lost")
+  expect pages.totals(tab)[5] == "$200.00"
+  expect_sendable(tab)
+}
