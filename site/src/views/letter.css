@@ -1,5 +1,6 @@
 .letter-tray { display: grid; gap: 0.75rem; justify-content: center; grid-template-columns: minmax(0, 46rem); padding: 1rem 1rem 1.5rem; border-radius: 0.6rem; background: var(--paper); }
 .tools { justify-content: end; }
+.hold-up { max-width: none; margin: 0; }
 
 .letter {
   padding: clamp(1rem, 5cqi, 3rem);
@@ -30,4 +31,5 @@ li { margin: 0.3rem 0; break-inside: avoid; }
 @media print {
   .letter-tray { display: block; padding: 0; background: none; }
   .letter { padding: 0; box-shadow: none; }
+  .withheld .letter { display: none; }
 }

@@ -5,6 +5,7 @@ import widgets/toasts
 import ../desk
 import ../rules/case { Case }
 import ../rules/days { long }
+import ../rules/explanation
 import ../rules/statement { Statement }
 
 pub type Way = clipboard | file | paper
@@ -14,6 +15,7 @@ pub fn send(case: Case, way: Way) {
   claim before Files.download(_) { last desk.warning_on(case) returned none }
   claim before Window.print() { last desk.warning_on(case) returned none }
 
+  if desk.warning_on(case) is not none { return }
   filed = statement.of(case) else return
   text = filed.text(desk.policy.merchant)
   match way {
@@ -28,15 +30,23 @@ pub fn send(case: Case, way: Way) {
 }
 
 pub view Letter(case: Case, statement: Statement) {
-  <div class="letter-tray">
+  live warning = desk.warning_on(case)
+  live is_withheld = @warning is not none
+
+  <div class="letter-tray" class.withheld={@is_withheld}>
+    if @warning is some(warning) {
+      <p class="hold-up">
+        <strong>"This statement can't be sent."</strong>" {explanation.warning(warning)}"
+      </p>
+    }
     <div class="row tools">
-      <button class="small" on.click={await send(case, :clipboard)}>
+      <button class="small" disabled={@is_withheld} on.click={await send(case, :clipboard)}>
         <Icon name={icons.clipboard}/>"Copy"
       </button>
-      <button class="small" on.click={await send(case, :file)}>
+      <button class="small" disabled={@is_withheld} on.click={await send(case, :file)}>
         <Icon name={icons.download}/>"Download"
       </button>
-      <button class="small" on.click={await send(case, :paper)}>
+      <button class="small" disabled={@is_withheld} on.click={await send(case, :paper)}>
         <Icon name={icons.printer}/>"Print"
       </button>
     </div>

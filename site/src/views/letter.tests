@@ -176,6 +176,7 @@ test "every kind of warning withholds a statement, even from another tab, until 
 
   tab.click("Statement")
   press(tab, "We lost")
-  expect pages.totals(tab)[5] == "$200.00"
   expect_sendable(tab)
+  tab.resize(1280, 900)  // A narrow window hides the totals.
+  expect pages.totals(tab)[5] == "$200.00"
 }
