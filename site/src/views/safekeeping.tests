@@ -122,3 +122,10 @@ test "an older statement that took two spellings for two payments keeps its word
   expect tab.has_text(css(".letter"), "The customer made 2 earlier payments")
   expect tab.count(css(".alert")) == 0
 }
+
+test "an older fight that was advised on a tick alone keeps its advice, with a warning" {
+  set_time_limit(120s)
+  tab = open_older_desk("D4")
+  expect tab.has_text(css(".progress"), "The advice on Feb 27, 2027 was to fight.")
+  expect tab.is_disabled("Download") and tab.has_text(css(".alert"), "history is missing")
+}

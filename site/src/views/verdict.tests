@@ -1,6 +1,6 @@
-import test_tabs { css }
+import test_tabs { BrowserTab, css }
 import ../january { advice_shown, cancellation, charge, import_more, open_desk, usual }
-import ../pages { press }
+import ../pages { press, totals }
 
 with test_tabs
 
@@ -32,4 +32,34 @@ test "a record of the charge shortens its period, whatever its capitals" {
   press(tab, "Fight")
   press(tab, "Fight anyway")
   expect tab.texts(css(".records li")) == ["Nov 14, 2026 Signed up on TV"]
+}
+
+const history_needed = "The account's history is needed first. Without it, a fight isn't advised."
+
+fn rely_on_a_tick(tab: BrowserTab) {
+  tab.visit("/?screen=checklists&complaint=unauthorized")
+  for check in [
+    "Signed up before the charge", "Watched on the device that signed up",
+    "Paid before without a dispute", "Watched in the billing period",
+  ] {
+    press(tab, "Remove {check}")
+  }
+
+  tab.visit("/?dispute=D1")
+  tab.click("The name on the card matches the account")
+}
+
+test "a tick doesn't advise a fight without the history, but the clerk may overrule that" {
+  set_time_limit(240s)
+  is_unreadable = each(false, true)
+  tab = open_desk("unauthorized", [])
+  if is_unreadable { tab.store_file("accounts/A-1", "scribble".bytes) }
+  rely_on_a_tick(tab)
+  expect advice_shown(tab) == ["Accept this one", history_needed, "Strong, 1 of 1 points"]
+
+  press(tab, "Fight")
+  expect tab.has_text(css("dialog"), history_needed)
+  press(tab, "Fight anyway")
+  tab.reload()
+  expect totals(tab)[3] == "$200.00" and not tab.is_disabled("Download")
 }
