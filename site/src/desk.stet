@@ -71,10 +71,14 @@ fn context_for(dispute: Dispute) -> Context {
 }
 
 // The advice keeps both "never" rules, by the history that's saved for this dispute's own account.
+// It's only to fight if there is such a history, and all of it could be read.
 spec fn keeps_both_rules(given: Advice, dispute: Dispute) -> Bool {
   last history_of(dispute.account) returned events
     and evidence.offers_no_outside_viewing(given.evidence, events, dispute)
     and not (given.says_fight() and history.was_charged_after_cancelling(events, dispute))
+    and if given.says_fight() {
+      not events.is_empty() and last shelf.is_unreadable(dispute.account) returned false
+    }
 }
 
 // For a case that has been decided, this is the advice as it stood on that day.

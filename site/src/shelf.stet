@@ -47,6 +47,11 @@ pub fn history_of(account: Str) -> List<Event> {
   history.merged(spellings_of(account).flat_map(spelling => saved_under(spelling)))
 }
 
+// Whether `history_of` may lack something that's saved.
+pub fn is_unreadable(account: Str) -> Bool {
+  @saved_accounts.is_unavailable or reference.is_among(account, @unreadable_accounts)
+}
+
 pub fn histories() -> Map<Text, List<Event>> {
   var found = Map<Text, List<Event>>()
   for id, account in @saved_accounts.all { found[id] = copy account.history }

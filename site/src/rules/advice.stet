@@ -35,6 +35,9 @@ pub fn advise(facts: Facts, checklist: [Item], fee: Fee, tallies: Tallies, today
   claim result.says_fight()
     == (not is_barred and today <= dispute.respond_by and is_answered and pays)
 
+  // Nobody is sent into a fight without the records that might show a cancellation.
+  claim if result.says_fight() { not facts.history.is_empty() and not facts.is_unreadable }
+
   // Nobody is sent into a fight that would leave them no better off even if they won it.
   claim if result.says_fight() { fee.is_returned_on_win or dispute.amount > fee.amount }
 

@@ -10,6 +10,7 @@ import ./reference { are_same }
 pub data Facts {
   dispute: Dispute,
   history: List<Event>,
+  is_unreadable: Bool = false,  // Some of the saved history can't be read, and isn't in `history`.
   account_disputes: List<Dispute> = [],  // Every dispute that the desk has for this account.
   confirmed: List<Text> = [],  // The wording of each item that the clerk has checked by hand.
 }

@@ -63,3 +63,19 @@ test "a tick doesn't advise a fight without the history, but the clerk may overr
   tab.reload()
   expect totals(tab)[3] == "$200.00" and not tab.is_disabled("Download")
 }
+
+test "a part of the history that can't be read stops any advice to fight, and warns a fight" {
+  set_time_limit(240s)
+  tab = open_desk(each("cancelled", "not_received", "duplicate"), usual)
+  expect tab.is_visible("Fight this one")
+  press(tab, "Fight")
+  tab.store_file("accounts/A1", "scribble".bytes)
+  expect tab.has_text(css(".damage"), "the history of A1") and not tab.is_disabled("Download")
+
+  tab.store_file("accounts/a-1", "scribble".bytes)
+  expect tab.is_disabled("Download")
+  press(tab, "Reopen")
+  press(tab, "Reopen it")
+  expect advice_shown(tab)[..2] == ["Accept this one", history_needed]
+  expect tab.texts(css(".caveat")) == ["Some or all of this account's saved history can't be read."]
+}
