@@ -62,6 +62,7 @@ task welcome {
 fn context_for(dispute: Dispute) -> Context {
   Context {
     history: history_of(dispute.account),
+    is_unreadable: shelf.is_unreadable(dispute.account),
     account_disputes: @disputes_by_account.get(reference.folded(dispute.account)) else [],
     checklist: @policy.checklist(dispute.complaint),
     fee: @policy.fee,

@@ -14,7 +14,13 @@ pub type FeeAmount = Usd where 0 <= it <= 999_999.99, "Enter a fee from 0 to 999
 pub data Fee { amount: FeeAmount = 15, is_returned_on_win: Bool = true }
 
 // The first of these that applies is the reason for the advice.
-pub type Reason = charged_after_cancelling | too_late | unanswered | not_worth_fee | worth_fee
+pub type Reason =
+  | charged_after_cancelling
+  | too_late
+  | history_needed
+  | unanswered
+  | not_worth_fee
+  | worth_fee
 
 pub data Advice { evidence: Evidence, fee: Fee, chance: Percent, gain: Usd, reason: Reason }
 pub Advice is Json
@@ -32,8 +38,9 @@ pub fn advise(facts: Facts, checklist: [Item], fee: Fee, tallies: Tallies, today
   spec fee_risk = if fee.is_returned_on_win { 100 - result.chance } else { 100 }
   spec pays = result.chance * dispute.amount.units - fee_risk * fee.amount.units >= 100
   spec is_answered = result.evidence.strength != :lacking
+  spec has_history = not facts.history.is_empty() and not facts.is_unreadable
   claim result.says_fight()
-    == (not is_barred and today <= dispute.respond_by and is_answered and pays)
+    == (not is_barred and has_history and today <= dispute.respond_by and is_answered and pays)
 
   // Nobody is sent into a fight without the records that might show a cancellation.
   claim if result.says_fight() { not facts.history.is_empty() and not facts.is_unreadable }
@@ -45,17 +52,29 @@ pub fn advise(facts: Facts, checklist: [Item], fee: Fee, tallies: Tallies, today
   chance = odds.chance(found.strength, tallies)
   gain = expected_gain(facts.dispute.amount, fee, chance)
   is_late = today > facts.dispute.respond_by
-  reason =
-    reason_for(found.cancelled_since is not none, is_late, found.strength == :lacking, gain > 0)
+  reason = reason_for(
+    found.cancelled_since is not none,
+    is_late,
+    facts.history.is_empty() or facts.is_unreadable,
+    found.strength == :lacking,
+    gain > 0,
+  )
   Advice { evidence: found, fee, chance, gain, reason }
 }
 
-table reason_for(was_cancelled: Bool, is_late: Bool, is_lacking: Bool, pays: Bool) -> Reason {
-  true | _    | _    | _     => :charged_after_cancelling
-  _    | true | _    | _     => :too_late
-  _    | _    | true | _     => :unanswered
-  _    | _    | _    | false => :not_worth_fee
-  _    | _    | _    | true  => :worth_fee
+table reason_for(
+  was_cancelled: Bool,
+  is_late: Bool,
+  needs_history: Bool,
+  is_lacking: Bool,
+  pays: Bool,
+) -> Reason {
+  true | _    | _    | _    | _     => :charged_after_cancelling
+  _    | true | _    | _    | _     => :too_late
+  _    | _    | true | _    | _     => :history_needed
+  _    | _    | _    | true | _     => :unanswered
+  _    | _    | _    | _    | false => :not_worth_fee
+  _    | _    | _    | _    | true  => :worth_fee
 }
 
 // How much better off a fight leaves the business than accepting does, on average. It's rounded

@@ -57,7 +57,7 @@ test "the last day to respond is still in time" {
 }
 
 test "a large amount doesn't make up for a missing answer" {
-  facts = Facts { dispute: march_dispute(amount: 9000), history: [] }
+  facts = Facts { dispute: march_dispute(amount: 9000), history: [reminded("03-03")] }
   advice = advise(facts, checklist.standard(:cancelled), Fee {}, no_outcomes, day("04-20"))
   expect advice.gain > 0 and advice.reason == :unanswered
 }

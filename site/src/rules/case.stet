@@ -23,6 +23,7 @@ pub type Stage = open | accepted(Decision) | contested(Decision) | settled(Decis
 // What a case is judged by, apart from the case itself.
 pub data Context {
   history: List<Event>,
+  is_unreadable: Bool,  // Some of the saved history can't be read.
   account_disputes: List<Dispute>,
   checklist: List<Item>,
   fee: Fee,
@@ -82,6 +83,7 @@ pub fn Case.facts(self, context: Context) -> Facts {
   Facts {
     dispute: @dispute,
     history: context.history,
+    is_unreadable: context.is_unreadable,
     account_disputes: context.account_disputes,
     confirmed: @confirmed,
   }

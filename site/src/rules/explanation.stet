@@ -11,6 +11,8 @@ import ./ledger
 import ./money { dollars }
 import ./wording
 
+const history_needed = "The account's history is needed first. Without it, a fight isn't advised."
+
 pub fn why(given: Advice, dispute: Dispute) -> Text {
   match given.reason {
     :charged_after_cancelling => {
@@ -23,6 +25,7 @@ pub fn why(given: Advice, dispute: Dispute) -> Text {
       }
     }
     :too_late => "The bank stopped taking evidence after {long(dispute.respond_by)}."
+    :history_needed => history_needed
     :unanswered => match evidence.missing_essential(given.evidence.findings) {
       some(item) => "The history fails an essential check: “{item.label()}”."
       none => "Nothing on the checklist is met, so there's no answer to give."
@@ -34,10 +37,21 @@ pub fn why(given: Advice, dispute: Dispute) -> Text {
 }
 
 // What else the clerk should know before deciding.
-pub fn caveats(given: Advice, dispute: Dispute, events: [Event]) -> List<Text> {
+pub fn caveats(
+  given: Advice,
+  dispute: Dispute,
+  events: [Event],
+  is_unreadable: Bool,
+) -> List<Text> {
   var notes = List<Text>()
-  if events.is_empty() {
+  if is_unreadable {
+    notes.push("Some or all of this account's saved history can't be read.")
+  } else if events.is_empty() {
     notes.push("This account has no history yet, so there's nothing to check.")
+  }
+
+  if (is_unreadable or events.is_empty()) and given.reason != :history_needed {
+    notes.push(history_needed)
   }
 
   if not given.evidence.conflicts.is_empty() {
@@ -82,6 +96,8 @@ pub fn warning(given: Warning) -> Text {
       "The history now shows a cancellation that took effect on {long(since)}, before this charge."
     :outside_viewing => "The history now gives this charge another billing period, and the statement cites viewing outside it."
     :unsupported => "The account's records have changed, and no longer bear out the statement."
+    :missing_history =>
+      "The account's history is missing or can't all be read, and may hold a cancellation."
   }
 }
 

@@ -55,6 +55,7 @@ pub fn watched(on: Str, minutes: Minutes, device: Str = "TV", title: Str = "Tide
 pub fn april_context() -> Context {
   Context {
     history: [signed_up("01-10"), reminded("03-03"), watched("03-09", 45), watched("03-12", 90)],
+    is_unreadable: false,
     account_disputes: [],
     checklist: checklist.standard(:cancelled),
     fee: Fee {},

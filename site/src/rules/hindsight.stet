@@ -1,19 +1,27 @@
 // A statement keeps the evidence of its day, so records that come later can show it to be wrong.
 // That matters until the bank has answered.
 import time { Date }
+import ./advice { Advice }
 import ./case { Case }
 import ./checks { Facts }
 import ./evidence { Evidence }
 import ./history { Event }
 import ./statement
 
-pub type Warning = missed_cancellation(since: Date) | outside_viewing | unsupported
+pub type Warning =
+  | missed_cancellation(since: Date)
+  | outside_viewing
+  | unsupported
+  | missing_history
 
 // The gravest thing that's now wrong with a fight's statement.
 pub fn warning(case: Case, facts: Facts) -> Warning? {
   claim if result is not none { case.stage is :contested(_) }
   claim if missed_cancellation(case, facts.history) is not none { result is not none }
   claim if cites_outside_viewing(case, facts.history) { result is not none }
+  claim if case.stage is :contested(made) and made.advice.says_fight() and result is none {
+    not facts.history.is_empty() and not facts.is_unreadable
+  }
 
   // A statement with no warning cites only what's on record, and meets every check that it did.
   claim if result is none and case.stage is :contested(made) {
@@ -29,7 +37,18 @@ pub fn warning(case: Case, facts: Facts) -> Warning? {
   if missed_cancellation(case, facts.history) is some(since) { return :missed_cancellation(since) }
   if cites_outside_viewing(case, facts.history) { return :outside_viewing }
   :contested(filing) = case.stage else return none
-  if is_borne_out(filing.advice.evidence, facts) { none } else { :unsupported }
+  if not is_borne_out(filing.advice.evidence, facts) { return :unsupported }
+  if misses_history(filing.advice, facts) { :missing_history } else { none }
+}
+
+// A clerk may fight in spite of a missing history, or of the cancellation that it might hold. So
+// this is only for one who didn't know.
+fn misses_history(given: Advice, facts: Facts) -> Bool {
+  if facts.is_unreadable {
+    not (given.reason is :history_needed | :charged_after_cancelling)
+  } else {
+    facts.history.is_empty() and given.says_fight()
+  }
 }
 
 // More records for a point do no harm, but each that it was made from has to count still.

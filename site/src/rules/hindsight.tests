@@ -24,8 +24,15 @@ test "a later record of the charge matters only if it leaves out viewing that's 
 test "a fight gets no warning from the records that it was begun with" (
   items: List<Item>,
   more: List<Event>,
+  is_unreadable: Bool,
 ) {
-  context = Context { ..april_context(), checklist: items, history: april_context().history + more }
+  context = Context {
+    ..april_context(),
+    checklist: items,
+    history: april_context().history + more,
+    is_unreadable,
+  }
+
   case = contested(context: context)
   expect warning(case, case.facts(context)) is none
 }

@@ -166,6 +166,7 @@ fn play_out(dispute: Dispute, events: [Event], fate: Fate) -> Case {
 
   context = Context {
     history: events,
+    is_unreadable: false,
     account_disputes: [],
     checklist: checklist.standard(dispute.complaint),
     fee: Fee {},

@@ -6,6 +6,7 @@ import ../rules/case { Case }
 import ../rules/explanation
 import ../rules/history { Event }
 import ../rules/money { Amount, dollars }
+import ../shelf
 import ./steps
 
 pub view Verdict(case: Case, advice: Advice, history: [Event]) {
@@ -35,7 +36,8 @@ pub view Verdict(case: Case, advice: Advice, history: [Event]) {
         "Fight"
       </button>
     </div>
-    for note in explanation.caveats(advice, case.dispute, history) {
+    is_unreadable = shelf.is_unreadable(case.dispute.account)
+    for note in explanation.caveats(advice, case.dispute, history, is_unreadable) {
       <p class="caveat"><Icon name={icons.info}/>{note}</p>
     }
   </section>
