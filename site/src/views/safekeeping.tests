@@ -129,3 +129,10 @@ test "an older fight that was advised on a tick alone keeps its advice, with a w
   expect tab.has_text(css(".progress"), "The advice on Feb 27, 2027 was to fight.")
   expect tab.is_disabled("Download") and tab.has_text(css(".alert"), "history is missing")
 }
+
+test "an older statement that rests on a refund of another part keeps its words, with a warning" {
+  set_time_limit(120s)
+  tab = open_older_desk("D5")
+  expect tab.has_text(css(".letter"), "We had refunded $110.00 of this charge by Jan 20, 2027.")
+  expect tab.is_disabled("Download") and tab.has_text(css(".alert"), "no longer bear out")
+}

@@ -79,3 +79,20 @@ test "a part of the history that can't be read stops any advice to fight, and wa
   expect advice_shown(tab)[..2] == ["Accept this one", history_needed]
   expect tab.texts(css(".caveat")) == ["Some or all of this account's saved history can't be read."]
 }
+
+test "a refund of another part of the charge doesn't pass for the disputed amount" {
+  set_time_limit(240s)
+  amount = each(110, 90, 200)
+  tab = open_desk("refund_missing", usual + ["A-1,2027-01-20,refund,C1,{amount},,,,,,"], amount: 90)
+  if amount == 110 {
+    expect tab.texts(css(".reason h2, .score")) == ["Accept this one", "Lacking, 0 of 3 points"]
+    expect tab.texts(css(".findings .fatal p"))
+      == ["$110.00 was refunded, which is neither the $90.00 disputed nor the whole charge."]
+  } else {
+    expect advice_shown(tab) == [
+      "Fight this one",
+      "It's worth the $15.00 fee. On average, a fight gains $63.75.",
+      "Strong, 3 of 3 points",
+    ]
+  }
+}
