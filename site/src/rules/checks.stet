@@ -45,6 +45,14 @@ pub fn examine(item: Item, facts: Facts) -> Finding {
     result.is_met == (inside.sum(event => event.minutes()) >= item.threshold)
   }
 
+  // Any other sum could be a refund of a part that isn't in dispute.
+  spec refunded = facts.history.sum(event => event.refund_of(facts.dispute.charge))
+  claim if item.check == :refunded {
+    result.is_met
+      == (refunded == facts.dispute.amount
+        or history.was_refunded_in_full(facts.history, facts.dispute))
+  }
+
   // The bank is never told that a charge is the only one, if the desk knows of another.
   claim if item.check == :only_charge and result.is_met {
     every day: Date {

@@ -2,6 +2,7 @@ import ./checklist { Check }
 import ./fixtures {
   cancelled, charged, march_dispute, period, refunded, reminded, signed_up, watched,
 }
+import ./money { Usd }
 
 fn meets(check: Check, history: [Event], disputed: [Dispute] = []) -> Bool {
   facts = Facts { dispute: march_dispute(), history, account_disputes: disputed }
@@ -96,4 +97,21 @@ test "viewing outside the period changes no finding" (item: Item, history: List<
   dispute = march_dispute()
   expect examine(item, Facts { dispute, history: inside + outside })
     == examine(item, Facts { dispute, history: inside })
+}
+
+test "refunds have to come to just what's disputed, or to all of the charge that's on record" {
+  (disputed, first, second) = (each(1..=20), each(1, 5, 12), each(3, 8, 15))
+  refunds: List<Event> = [
+    refunded("03-12", "ch_3", Usd.units(first * 100)),
+    refunded("03-13", "ch_3", Usd.units(second * 100)),
+  ]
+  is_met = [refunds + [charged("ch_3", "03-10", "04-09")], refunds].map(history => {
+    examine(Item(:refunded, :helpful), Facts {
+      dispute: march_dispute(amount: Usd.units(disputed * 100)),
+      history,
+    }).is_met
+  })
+
+  total = first + second
+  expect is_met == [total == disputed or total >= 20, total >= disputed]
 }

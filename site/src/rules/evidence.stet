@@ -33,17 +33,6 @@ pub spec fn offers_no_outside_viewing(found: Evidence, records: [Event], dispute
     }
 }
 
-// We hold none of the charge, whether by the dispute's amount or by any record of it.
-spec fn was_refunded_in_full(records: [Event], dispute: Dispute) -> Bool {
-  spec refunded = records.sum(event => event.refund_of(dispute.charge))
-  refunded >= dispute.amount and every record in records {
-    if record.kind is :charged(charge, amount, _)
-        and history.is_one_charge(charge, dispute.charge) {
-      refunded >= amount
-    }
-  }
-}
-
 pub fn gather(checklist: [Item], facts: Facts) -> Evidence {
   claim offers_no_outside_viewing(result, facts.history, facts.dispute)
   claim offers_no_outside_viewing(result, result.conflicts, facts.dispute)
@@ -53,7 +42,7 @@ pub fn gather(checklist: [Item], facts: Facts) -> Evidence {
   claim result.findings.map(finding => finding.item) == checklist
 
   // Only a refund in full makes up for an essential item that fails.
-  claim if was_refunded_in_full(facts.history, facts.dispute) {
+  claim if history.was_refunded_in_full(facts.history, facts.dispute) {
     result.strength == :strong
   } else if result.findings.any(
     finding => finding.item.weight == :essential and not finding.is_met

@@ -109,6 +109,17 @@ spec fn was_charged_since(day: Date, history: [Event], dispute: Dispute) -> Bool
   }
 }
 
+// We hold none of the charge, whether by the dispute's amount or by any record of it.
+pub spec fn was_refunded_in_full(records: [Event], dispute: Dispute) -> Bool {
+  spec refunded = records.sum(event => event.refund_of(dispute.charge))
+  refunded >= dispute.amount and every record in records {
+    if record.kind is :charged(charge, amount, _)
+        and is_one_charge(charge, dispute.charge) {
+      refunded >= amount
+    }
+  }
+}
+
 // The latest day that the dispute or the history gives for the charge.
 pub fn latest_charge_day(history: [Event], dispute: Dispute) -> Date {
   claim every day: Date { (day <= result) == was_charged_since(day, history, dispute) }
