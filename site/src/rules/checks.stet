@@ -140,8 +140,11 @@ fn is_met(item: Item, exhibits: [Event], facts: Facts) -> Bool {
     :watched_days => days_watched(exhibits) >= item.threshold
     :paid_before => count_payments(exhibits) >= item.threshold
     :only_charge => has_any and not has_second_charge(facts)
-    :refunded =>
-      exhibits.sum(event => event.refund_of(facts.dispute.charge)) >= facts.dispute.amount
+    :refunded => {
+      refunded = exhibits.sum(event => event.refund_of(facts.dispute.charge))
+      refunded == facts.dispute.amount
+        or history.covers_charge(refunded, facts.history, facts.dispute)
+    }
     :by_hand => facts.confirmed.has(item.wording)
   }
 }

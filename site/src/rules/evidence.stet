@@ -54,11 +54,9 @@ pub fn gather(checklist: [Item], facts: Facts) -> Evidence {
   findings = checklist.map(item => checks.examine(item, facts))
   refunds = facts.history.filter(event => event.refund_of(dispute.charge) > 0)
 
-  // A refund in full answers any complaint, since accepting would pay the customer twice. It has to
-  // cover the whole charge, or the dispute may be over the part that wasn't refunded.
+  // A refund in full answers any complaint, since accepting would pay the customer twice.
   refunded = refunds.sum(event => event.refund_of(dispute.charge))
-  is_repaid = refunded >= dispute.amount
-    and facts.history.all(event => event.charge_of(dispute.charge) <= refunded)
+  is_repaid = history.covers_charge(refunded, facts.history, dispute)
   cancelled_since = history.cancelled_since(facts.history, dispute)
   Evidence {
     findings,

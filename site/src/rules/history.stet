@@ -113,11 +113,15 @@ spec fn was_charged_since(day: Date, history: [Event], dispute: Dispute) -> Bool
 pub spec fn was_refunded_in_full(records: [Event], dispute: Dispute) -> Bool {
   spec refunded = records.sum(event => event.refund_of(dispute.charge))
   refunded >= dispute.amount and every record in records {
-    if record.kind is :charged(charge, amount, _)
-        and is_one_charge(charge, dispute.charge) {
+    if record.kind is :charged(charge, amount, _) and is_one_charge(charge, dispute.charge) {
       refunded >= amount
     }
   }
+}
+
+// Whether a sum is all of the charge. After a smaller refund, the dispute may be over the rest.
+pub fn covers_charge(sum: Usd, history: [Event], dispute: Dispute) -> Bool {
+  sum >= dispute.amount and history.all(event => event.charge_of(dispute.charge) <= sum)
 }
 
 // The latest day that the dispute or the history gives for the charge.
