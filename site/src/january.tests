@@ -14,6 +14,8 @@ pub fn charge(reference: Str, first: Str, last: Str, on: Str? = none) -> Text {
 
 pub fn cancellation(account: Str) -> Text { "{account},2027-01-02,cancellation,,,,,2027-01-10,,," }
 
+pub fn reminder(on: Str) -> Text { "A-1,2027-{on},reminder,,,,,,,," }
+
 // Opens D1, on a desk that has these records.
 pub fn open_desk(complaint: Str, records: [Text], amount: Int = 200) -> BrowserTab {
   tab = open_tab("/?screen=add")

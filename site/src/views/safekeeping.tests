@@ -136,3 +136,10 @@ test "an older statement that rests on a refund of another part keeps its words,
   expect tab.has_text(css(".letter"), "We had refunded $110.00 of this charge by Jan 20, 2027.")
   expect tab.is_disabled("Download") and tab.has_text(css(".alert"), "no longer bear out")
 }
+
+test "an older statement that cites another renewal's reminder keeps its words, with a warning" {
+  set_time_limit(120s)
+  tab = open_older_desk("D6")
+  expect tab.has_text(css(".letter"), "We sent a reminder of the renewal on Jan 4, 2027.")
+  expect tab.is_disabled("Download") and tab.has_text(css(".alert"), "no longer bear out")
+}

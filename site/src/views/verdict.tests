@@ -1,5 +1,7 @@
 import test_tabs { BrowserTab, css }
-import ../january { advice_shown, cancellation, charge, import_more, open_desk, usual }
+import ../january {
+  advice_shown, cancellation, charge, import_more, open_desk, reminder, sign_up, usual, viewing,
+}
 import ../pages { press, totals }
 
 with test_tabs
@@ -95,4 +97,30 @@ test "a refund of another part of the charge doesn't pass for the disputed amoun
       "Strong, 3 of 3 points",
     ]
   }
+}
+
+test "a reminder doesn't count if another charge came after it" {
+  set_time_limit(120s)
+  tab = open_desk("surprise_renewal", usual + [charge("C0", "01-07", "01-13"), reminder("01-04")])
+  expect tab.texts(css(".reason h2, .score")) == ["Accept this one", "Lacking, 4 of 8 points"]
+  expect tab.texts(css(".findings .fatal p")) == [
+    "A reminder went out in the 30 days before Jan 14, 2027, but the dates of the charges suggest that it was for another renewal.",
+  ]
+
+  import_more(tab, [reminder("01-07")])
+  expect tab.texts(css(".reason h2, .score")) == ["Fight this one", "Strong, 7 of 8 points"]
+  press(tab, "Fight")
+  expect tab.texts(css(".records li")).filter(line => line.contains("reminder"))
+    == ["Jan 7, 2027 Renewal reminder sent"]
+}
+
+test "a reminder doesn't count if the history has the charge before it" {
+  set_time_limit(120s)
+  tab = open_desk("surprise_renewal", [
+    sign_up,
+    charge("C1", "01-14", "02-13", on: "01-10"),
+    reminder("01-12"),
+    viewing,
+  ])
+  expect tab.texts(css(".reason h2, .score")) == ["Accept this one", "Lacking, 4 of 8 points"]
 }
