@@ -53,6 +53,10 @@ pub fn examine(item: Item, facts: Facts) -> Finding {
         or history.was_refunded_in_full(facts.history, facts.dispute))
   }
 
+  claim if item.check == :reminded {
+    every reminder in result.exhibits { is_next_charge(reminder.day, facts) }
+  }
+
   // The bank is never told that a charge is the only one, if the desk knows of another.
   claim if item.check == :only_charge and result.is_met {
     every day: Date {
@@ -67,6 +71,27 @@ pub fn examine(item: Item, facts: Facts) -> Finding {
   })
 
   Finding { item, is_met: is_met(item, exhibits, facts), exhibits, ignores_capitals: true }
+}
+
+// The disputed charge was still to come on this day, and no other came first.
+spec fn is_next_charge(day: Date, facts: Facts) -> Bool {
+  allows_reminder(day, facts.dispute.charge, facts.dispute.charged_on, facts.dispute)
+    and facts.account_disputes.all(
+      other => allows_reminder(day, other.charge, other.charged_on, facts.dispute)
+    )
+    and every record in facts.history {
+      if record.kind is :charged(charge, _, _) {
+        allows_reminder(day, charge, record.day, facts.dispute)
+      }
+    }
+}
+
+spec fn allows_reminder(day: Date, charge: Str, made_on: Date, dispute: Dispute) -> Bool {
+  if history.is_one_charge(charge, dispute.charge) {
+    day < made_on
+  } else {
+    not (day < made_on < dispute.charged_on)
+  }
 }
 
 // A record or a dispute has another charge for this day.

@@ -115,3 +115,23 @@ test "refunds have to come to just what's disputed, or to all of the charge that
   total = first + second
   expect is_met == [total == disputed or total >= 20, total >= disputed]
 }
+
+test "a reminder counts just if it's recent, and the disputed charge is the next after it" {
+  (sent, made, charge, is_recorded) =
+    (each(4..=11), each(4..=11), each("CH_3", "ch_2"), each(true, false))
+  (sent_on, made_on) = ("03-{sent.zero_pad(2)}", "03-{made.zero_pad(2)}")
+  var facts = Facts { dispute: march_dispute(), history: [reminded(sent_on)] }
+  if is_recorded {
+    facts.history.push(charged(charge, made_on, "04-09"))
+  } else {
+    facts.account_disputes.push(Dispute {
+      ..march_dispute(),
+      charge,
+      charged_on: fixtures.day(made_on),
+    })
+  }
+
+  is_next = if charge == "CH_3" { sent < made } else { made <= sent or made >= 10 }
+  expect examine(Item { check: :reminded, weight: :helpful, threshold: 5 }, facts).is_met
+    == (5 <= sent < 10 and is_next)
+}
