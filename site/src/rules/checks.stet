@@ -20,6 +20,7 @@ pub data Finding {
   item: Item,
   is_met: Bool,
   exhibits: List<Event>,
+  has_recent_reminder: Bool = false,  // One is within the item's days, though it may not count.
   // One that was saved before the desk ignored capitals keeps the count of payments that it gave.
   ignores_capitals: Bool = false,
 }
@@ -70,7 +71,15 @@ pub fn examine(item: Item, facts: Facts) -> Finding {
     event.is_viewing() and history.is_in_billing_period(event.day, facts.history, facts.dispute)
   })
 
-  Finding { item, is_met: is_met(item, exhibits, facts), exhibits, ignores_capitals: true }
+  has_recent_reminder =
+    item.check == :reminded and usable.any(event => is_recent_reminder(event, item, facts.dispute))
+  Finding {
+    item,
+    is_met: is_met(item, exhibits, facts),
+    exhibits,
+    has_recent_reminder,
+    ignores_capitals: true,
+  }
 }
 
 // The disputed charge was still to come on this day, and no other came first.
@@ -148,7 +157,7 @@ fn speaks_for(event: Event, item: Item, facts: Facts) -> Bool {
     :same_device => event.kind is :watched(_, _, device) and signed_up_on(device, facts)
     :paid_before =>
       event.kind is :charged(charge, _, _) and days_before > 0 and stands(charge, facts)
-    :reminded => event.kind == :reminded and 1 <= days_before <= item.threshold
+    :reminded => is_recent_reminder(event, item, dispute) and announces_charge(event.day, facts)
     :only_charge => event.is_charge(dispute.charge)
     :refunded => event.refund_of(dispute.charge) > 0
     :by_hand => false
@@ -193,6 +202,27 @@ fn signed_up_on(device: Str, facts: Facts) -> Bool {
   not device.is_blank() and facts.history.any(event => {
     event.day <= facts.dispute.charged_on and event.kind is :signed_up(_, first) and first == device
   })
+}
+
+fn is_recent_reminder(event: Event, item: Item, dispute: Dispute) -> Bool {
+  event.kind == :reminded
+    and 1 <= time.days_between(event.day, dispute.charged_on) <= item.threshold
+}
+
+// Whether a reminder of this day was for the disputed charge, by the records and the disputes.
+fn announces_charge(sent_on: Date, facts: Facts) -> Bool {
+  dispute = facts.dispute
+  not facts.account_disputes.any(
+    other => rules_out(sent_on, other.charge, other.charged_on, dispute)
+  )
+    and not facts.history.any(event => {
+      event.kind is :charged(charge, _, _) and rules_out(sent_on, charge, event.day, dispute)
+    })
+}
+
+fn rules_out(sent_on: Date, charge: Str, made_on: Date, dispute: Dispute) -> Bool {
+  is_disputed = are_same(charge, dispute.charge)
+  if made_on <= sent_on { is_disputed } else { not is_disputed and made_on < dispute.charged_on }
 }
 
 // Whether a payment was neither disputed nor refunded.

@@ -62,6 +62,7 @@ fn shortfall(found: Finding, dispute: Dispute) -> Text {
     (:same_device, _) => "Nothing in the period was watched on a device that signed up."
     (:paid_before, true) => "There's no earlier payment that wasn't disputed or refunded."
     (:paid_before, false) => "Only {payment_count(found)}, and it takes {needed}."
+    (:reminded, _) if found.has_recent_reminder => "A reminder went out in the {needed.with_noun("day", "days")} before {long(dispute.charged_on)}, but the dates of the charges suggest that it was for another renewal."
     (:reminded, _) =>
       "No reminder went out in the {needed.with_noun("day", "days")} before the charge."
     (:only_charge, true) => "The disputed charge isn't in the account's history."

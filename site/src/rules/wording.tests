@@ -1,6 +1,6 @@
 import ./checklist { Check, Item }
 import ./checks { Facts }
-import ./fixtures { charged, march_dispute, signed_up, watched }
+import ./fixtures { charged, march_dispute, reminded, signed_up, watched }
 
 fn said(check: Check, history: [Event]) -> Text {
   dispute = march_dispute()
@@ -36,4 +36,11 @@ test "a sentence about money names the payments and refunds that count" {
   expect said(:refunded, [
     fixtures.refunded("03-12", "ch_3", 4), fixtures.refunded("03-12", "ch_2", 9),
   ]) == "Only $4.00 of $20.00 was refunded."
+}
+
+test "a reminder is only denied if none went out in the checklist's days" {
+  between = charged("ch_2", "03-05", "03-09")
+  expect said(:reminded, [reminded("02-07"), between])
+    == "No reminder went out in the 30 days before the charge."
+  expect said(:reminded, [reminded("02-08"), between]).starts_with("A reminder went out")
 }
