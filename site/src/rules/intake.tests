@@ -62,6 +62,37 @@ test "every cancellation in the files reaches its own account, once" (files: Lis
   }
 }
 
+type Line = sound | mistaken | empty | commas | spaces
+
+test "every row that isn't blank is imported or reported, whatever is above it" (
+  lines: List<Line>,
+  is_history: Bool,
+) {
+  (columns, pattern) = if is_history {
+    ("account,date,event", "D-1,2026-03-10,reminder")
+  } else {
+    (heading, row)
+  }
+
+  commas = ",".repeat(columns.bytes.count(byte => byte == ','))
+  var text = "{columns}\n"
+  for at, line in lines {
+    text.add(match line {
+      :sound => pattern.replace("D-1", "D-{at}")
+      :mistaken => pattern.replace("2026-03-10", "soon")
+      :empty => ""
+      :commas => commas
+      :spaces => commas.replace(",", " , ")
+    })
+
+    text.add("\n")
+  }
+
+  batch = read_text(text)
+  expect batch.record_count() + batch.disputes.size == lines.count(line => line == :sound)
+  expect batch.problems.size == lines.count(line => line == :mistaken)
+}
+
 test "a mistake is named by its line and column" {
   expect problems_with("Ada Quill", " ") == ["a.csv, line 2: customer is missing."]
   expect problems_with("04-09", "03-09")

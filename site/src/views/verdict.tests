@@ -124,3 +124,13 @@ test "a reminder doesn't count if the history has the charge before it" {
   ])
   expect tab.texts(css(".reason h2, .score")) == ["Accept this one", "Lacking, 4 of 8 points"]
 }
+
+test "a cancellation below a row of commas is imported, and turns the advice" {
+  set_time_limit(120s)
+  tab = open_desk("cancelled", usual + [",,,,,,,,,,", cancellation("A-1")])
+  expect tab.count(css(".billing li")) == 3 and tab.is_visible("1 viewing in the billing period")
+  expect advice_shown(tab)[..2] == [
+    "Accept this one",
+    "A cancellation took effect on Jan 10, 2027, and this charge came after it.",
+  ]
+}
