@@ -43,14 +43,17 @@ pub fn caveats(
   events: [Event],
   is_unreadable: Bool,
 ) -> List<Text> {
+  is_missing = history.is_missing(events, dispute)
   var notes = List<Text>()
   if is_unreadable {
     notes.push("Some or all of this account's saved history can't be read.")
   } else if events.is_empty() {
     notes.push("This account has no history yet, so there's nothing to check.")
+  } else if is_missing {
+    notes.push("This account's only records are of viewing outside the billing period.")
   }
 
-  if (is_unreadable or events.is_empty()) and given.reason != :history_needed {
+  if (is_unreadable or is_missing) and given.reason != :history_needed {
     notes.push(history_needed)
   }
 

@@ -1,5 +1,5 @@
 import ./case { Context }
-import ./fixtures { april_context, cancelled, charged, march_dispute }
+import ./fixtures { april_context, cancelled, charged, march_dispute, watched }
 
 fn caveats_for(history: List<Event>) -> List<Text> {
   given = Case(march_dispute()).advice(Context { ..april_context(), history })
@@ -27,4 +27,12 @@ test "a cancellation that can be read is still the reason, with a note that the 
   given = Case(march_dispute()).advice(context)
   expect given.reason == :charged_after_cancelling
   expect caveats(given, march_dispute(), context.history, context.is_unreadable).has(history_needed)
+}
+
+test "viewing outside the period doesn't pass for a history" {
+  history: List<Event> = [watched("03-09", 90)]
+  expect Case(march_dispute()).advice(Context { ..april_context(), history }).reason
+    == :history_needed
+  expect caveats_for(history)
+    == ["This account's only records are of viewing outside the billing period."]
 }

@@ -47,7 +47,7 @@ fn misses_history(given: Advice, facts: Facts) -> Bool {
   if facts.is_unreadable {
     not (given.reason is :history_needed | :charged_after_cancelling)
   } else {
-    facts.history.is_empty() and given.says_fight()
+    history.is_missing(facts.history, facts.dispute) and given.says_fight()
   }
 }
 

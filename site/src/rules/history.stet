@@ -177,6 +177,9 @@ pub fn admissible(history: [Event], dispute: Dispute) -> List<Event> {
   history.filter(event => not event.is_viewing() or (agreed?.has(event.day) else false))
 }
 
+// Viewing outside the period mustn't sway the advice, so it doesn't make a history by itself.
+pub fn is_missing(history: [Event], dispute: Dispute) -> Bool { admissible(history, dispute).is_empty() }
+
 // A search that never picks outside viewing finds the same records without it.
 pub proof fn search_is_unswayed(history: [Event], dispute: Dispute, picks: fn(Event) -> Bool) {
   require every event in history {
@@ -275,7 +278,10 @@ pub fn merged(saved: [Event]) -> List<Event> {
   claim every at in 1..result.size { result[at - 1].day <= result[at].day }
 
   var kept = List<Event>(), seen = Set<Event>()
-  for event in saved {
+  for at, event in saved {
+    invariant every folded in seen { kept.any(other => other.folded() == folded) }
+    invariant every earlier in saved[..at] { includes(kept, earlier) }
+
     if seen.add(event.folded()) { kept.push(event) }
   }
 
