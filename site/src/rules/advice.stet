@@ -38,7 +38,8 @@ pub fn advise(facts: Facts, checklist: [Item], fee: Fee, tallies: Tallies, today
   spec fee_risk = if fee.is_returned_on_win { 100 - result.chance } else { 100 }
   spec pays = result.chance * dispute.amount.units - fee_risk * fee.amount.units >= 100
   spec is_answered = result.evidence.strength != :lacking
-  spec has_history = not history.without_outside_viewing(facts.history, dispute).is_empty() and not facts.is_unreadable
+  spec has_history = not history.without_outside_viewing(facts.history, dispute).is_empty()
+    and not facts.is_unreadable
   claim result.says_fight()
     == (not is_barred and has_history and today <= dispute.respond_by and is_answered and pays)
 

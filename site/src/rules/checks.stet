@@ -71,6 +71,18 @@ pub fn examine(item: Item, facts: Facts) -> Finding {
     event.is_viewing() and history.is_in_billing_period(event.day, facts.history, facts.dispute)
   })
 
+  proof history.search_is_unswayed(facts.history, facts.dispute, event => {
+    event.refund_of(facts.dispute.charge) > 0
+  })
+
+  prove if item.check == :refunded {
+    exhibits == facts.history.filter(event => event.refund_of(facts.dispute.charge) > 0)
+  }
+
+  prove if item.check == :refunded {
+    exhibits.sum(event => event.refund_of(facts.dispute.charge)) == refunded
+  }
+
   has_recent_reminder =
     item.check == :reminded and usable.any(event => is_recent_reminder(event, item, facts.dispute))
   Finding {

@@ -3,7 +3,7 @@
 import time { Date }
 import ./advice { Advice }
 import ./case { Case }
-import ./checks { Facts }
+import ./checks { Facts, Finding }
 import ./evidence { Evidence }
 import ./history { Event }
 import ./statement
@@ -51,16 +51,21 @@ fn misses_history(given: Advice, facts: Facts) -> Bool {
   }
 }
 
-// More records for a point do no harm, but each that it was made from has to count still.
 fn is_borne_out(filed: Evidence, facts: Facts) -> Bool {
   filed.refunds.all(refund => history.includes(facts.history, refund))
-    and filed.findings.all(was => {
-      now = checks.examine(was.item, facts)
-      not was.is_met
-        or (now.is_met
-          and now.payments() >= was.payments()
-          and was.exhibits.all(exhibit => history.includes(now.exhibits, exhibit)))
-    })
+    and filed.findings.all(was => not was.is_met or still_holds(was, facts))
+}
+
+// More records for a point do no harm, but each that it was made from has to count still.
+fn still_holds(was: Finding, facts: Facts) -> Bool {
+  claim if result {
+    every exhibit in was.exhibits { history.includes(facts.history, exhibit) }
+  }
+
+  now = checks.examine(was.item, facts)
+  now.is_met
+    and now.payments() >= was.payments()
+    and was.exhibits.all(exhibit => history.includes(now.exhibits, exhibit))
 }
 
 // The day on which a cancellation took effect before the charge, if the fight was begun without

@@ -178,7 +178,9 @@ pub fn admissible(history: [Event], dispute: Dispute) -> List<Event> {
 }
 
 // Viewing outside the period mustn't sway the advice, so it doesn't make a history by itself.
-pub fn is_missing(history: [Event], dispute: Dispute) -> Bool { admissible(history, dispute).is_empty() }
+pub fn is_missing(history: [Event], dispute: Dispute) -> Bool {
+  admissible(history, dispute).is_empty()
+}
 
 // A search that never picks outside viewing finds the same records without it.
 pub proof fn search_is_unswayed(history: [Event], dispute: Dispute, picks: fn(Event) -> Bool) {
