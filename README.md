@@ -21,36 +21,36 @@ A first visit shows a made-up sample, which is cleared when you add anything of 
 - **Add disputes.** Import CSV files, whose columns the page lists, or type a dispute in. Backups
   are here too.
 
-## Open questions
+## How the records are read
 
-- **Does signing up again wipe out an earlier cancellation?** The brief says "never", so here it
-  doesn't. The advice is to accept, with a note that the customer came back, and the clerk can still
-  fight.
-- **Is a charge on the day that a cancellation takes effect "after" it?** Here it is. The desk
-  counts in whole days, and a billing period includes its first day and its last.
-- **When a dispute and the history date the same charge differently, which is right?** The desk
-  can't tell, so both "never" rules have to hold by each of them. A cancellation counts up to the
-  latest day given for the charge, as does a request to cancel, and viewing counts only on days that
-  are in every period given. The advice says that they disagree, and the clerk can remove the wrong
-  record, or delete the dispute and enter it again. The other checks go by the dispute's dates, so
-  a reminder that the history has after the charge can still count for a fight.
-- **Are account and charge references always spelled alike?** Here they have to be. A cancellation
-  that's imported for "a-1" isn't seen by a dispute on "A-1", so a fight may be advised, and nothing
-  points that out. Ignoring case would instead merge accounts, if your references differ only by it.
-- **Can a refund be told from a copy of itself?** Refunds have no reference here. Two of the same
-  amount on one day count once, and one that two exports date differently counts twice, in the
-  statement too. Viewing is the same. A column for each record's own reference would settle it.
-- **Does a refund answer a dispute over a smaller amount?** If $110 of a $200 charge was refunded
-  and $90 is disputed, the check "The disputed amount was refunded" is met, though the dispute may
-  be over the rest. If the charge isn't on record, that also passes for a refund in full.
-- **Is a reminder good for a later renewal?** Here any counts that's within the checklist's 30 days,
-  even if another charge came in between. For short billing periods, lower that number.
-- **Should a warning ever stop the clerk?** Here none does. A statement that later records undermine
-  can still be copied, downloaded or printed, without the warning. A history that can't be read
-  counts as empty, so a checklist that's met by ticks alone can advise a fight despite a
-  cancellation in it.
-- **Are the starting figures right for you?** The $15 fee that comes back after a win can be edited.
-  The starting chances below are guesses, and not industry data.
+- **Capitals don't matter in a reference to an account or a charge.** Two that differ only in the
+  case of A to Z are the same, whether imported, typed, restored or already saved. Any other
+  difference makes another reference, and a dispute's own reference has to match exactly. A
+  statement spells its account and its charge as its dispute does.
+- **Signing up again doesn't wipe out a cancellation.** The advice is to accept, with a note that
+  the customer came back, and the clerk can still fight.
+- **A charge on the day that a cancellation takes effect is after it.** The desk counts in whole
+  days, and a billing period includes its first day and its last.
+- **Where a dispute and the history date a charge differently, the latest day and the shared days
+  count.** A cancellation counts up to the latest day given for the charge, as does a request to
+  cancel, and viewing counts only on days that are in every period given. The advice says that they
+  disagree, and the clerk can remove the wrong record, or delete the dispute and enter it again.
+  Apart from reminders, the other checks go by the dispute's dates.
+- **A reminder counts only for the next charge.** It has to come before every day given for the
+  disputed charge, and within the checklist's days of the dispute's day for it. No other charge may
+  fall strictly between the reminder and that day. The account's other disputes count here as well
+  as its records.
+- **"The disputed amount was refunded" takes exactly that amount, or the whole charge.** The whole
+  charge is the largest amount that the dispute or any record of the charge gives.
+- **Identical records count once, and ones that are dated differently count twice.** So files may
+  overlap, but two equal refunds or sittings on one day count once, and one that two exports date
+  differently counts twice, in the statement too.
+- **A fight isn't advised without the account's history.** If it has no records, or any that are
+  saved can't be read, the advice says that the history is needed first. Viewing outside the period
+  sways nothing, so it isn't a history by itself. The clerk may fight anyway.
+- **A statement with a warning can't be sent.** While a contested case has one, Copy, Download and
+  Print are unavailable, and the browser prints the warning in place of the statement. It can still
+  be read on screen, and the clerk can reopen the case or record the bank's answer.
 
 ## The rules, and what's proved
 
@@ -71,23 +71,31 @@ by hand are the clerk's own, and nothing vets them.
 
 **A charge made after a cancellation took effect is never recommended for a fight.** This is proved
 for every history, checklist, fee and run of outcomes, whether it's the dispute or a record of its
-charge that has the charge after the cancellation. The clerk may overrule the advice, and the
-statement then discloses the cancellation, which is only tested.
+charge that has the charge after the cancellation, and whatever the capitals of the charge's
+reference. The clerk may overrule the advice, and the statement then discloses the cancellation,
+which is only tested.
 
 **Both rules depend on the account's history.** It's proved that:
 
 - The advice on an open case, and the advice that's saved with a decision, keep both rules by the
-  history that's saved for that dispute's own account.
+  history that's saved for that dispute's own account. It's never to fight if that history is empty,
+  or if the shelf reports that some of it can't be read.
+- Merging what's saved under an account's spellings loses no record and invents none. Finding those
+  spellings, readable or not, and counting a record's copies once, are only tested.
 - Adding records keeps every record that the account had, and saves every new one, unless its saved
   history can't be read. That's never written over.
-- Removing a record takes away no other, and only after the clerk has said yes.
+- Removing a record takes away no other but its copies in other capitals, and only after the clerk
+  has said yes.
 - A file that's chosen for an import stays in it when another is chosen, unless it has a problem.
 - A whole history is removed only with a sample dispute, by emptying the desk, or by restoring a
   backup.
 - A fight that's still on gets a warning if the history has since shown a cancellation before the
   charge that wasn't known, or puts viewing that its statement cites outside the period. It also
-  gets one if a record that it cites has gone, or a check that it met now fails. It's only tested
-  that the warning goes by the right account, is drawn, and isn't given without cause.
+  gets one if a record that it cites has gone, or a check that it met now fails, or if it was
+  advised and the history is now empty or unreadable. It's only tested that the warning goes by the
+  right account, is drawn, and isn't given without cause.
+- Copy, Download and Print do nothing unless the case has just been found to have no warning. That
+  they work otherwise, and what the browser's own printing gives, are only tested.
 
 **Every disputed cent is open, accepted, contested, won or lost.** It's proved that:
 
@@ -106,7 +114,11 @@ statement then discloses the cancellation, which is only tested.
 These are proved too:
 
 - The advice is to fight exactly when no cancellation bars it, the deadline hasn't passed, the
-  evidence isn't lacking, and the fight gains at least a cent on average at the chance that's shown.
+  history is there and readable, the evidence isn't lacking, and the fight gains at least a cent on
+  average at the chance that's shown.
+- The check on refunds is met just as its rule above says.
+- No reminder is offered unless the disputed charge was the next after it. That every such reminder
+  within the checklist's days counts, and no earlier one, is only tested.
 - Evidence that fails an essential check is lacking, unless the whole charge was refunded.
 - A customer is said to have signed up again only if an earlier sign-up or cancellation is on
   record.
@@ -143,20 +155,24 @@ The starting chance counts as four fights, and is averaged with the outcomes for
 and strength. A win in part counts as its share, and doesn't get the fee back. A decision keeps the
 evidence and the fee of its day, so later edits don't change what a statement asserts.
 
+The fee starts at $15, which comes back after a win, and can be edited. The starting chances are
+estimates, and not industry data.
+
 ## Other things that you'd notice
 
 - All money is in US dollars.
 - An import with any bad row or file imports nothing, since that might hold a cancellation.
 - Two files of the same name are both imported, unless the first has a problem. Then the second is
   taken for its mended copy, and the page says so.
-- Two identical records count as one, so files may overlap. Two identical sittings or refunds on one
-  day therefore count once.
+- A blank row in a file is skipped. Every other row is imported, counted as a repeat or reported.
+- A fight against the advice gets a warning too if its history becomes unreadable, unless the advice
+  was that the history was needed, or that a cancellation barred the fight.
 - A check that there was no cancellation, or no second charge, fails unless the sign-up or the
   charge itself is on record.
 - Every screen warns of saved data that can't be read. Meanwhile such a dispute is left out of the
-  totals, such a history counts as empty, and such settings give way to the standard ones. Neither
-  the dispute nor the history can be added again, and a new backup leaves them out. So to give up on
-  them, download a backup and restore it.
+  totals, no fight is advised on such an account, and such settings give way to the standard ones.
+  Neither the dispute nor the history can be added again, and a new backup leaves them out. So to
+  give up on them, download a backup and restore it.
 - A half-typed dispute outlasts a visit to another screen, but not a reload.
 - A dispute that's past its deadline stays open until it's accepted.
 - Tabs share one desk. If two change the same dispute, or the same account's history, in the same
@@ -168,8 +184,9 @@ evidence and the fee of its day, so later edits don't change what a statement as
 
 site/src/rules has the rules and their claims, with no state or views. site/src/desk.stet makes
 every change, with claims about what it saves, and site/src/shelf.stet stores the cases and
-histories. The claims at the top of site/src/app.stet say who may write there. site/src/views has
-the screens. Tests and styles are beside the files that they're for.
+histories. The claims at the top of site/src/app.stet say who may write there. A history is saved
+under each spelling that its account was given, and merged when it's read. site/src/views has the
+screens. Tests and styles are beside the files that they're for.
 
 The page uses Stet's look, data table, sortable list, tabs, dialogs, toasts, tooltips, shortcuts,
 uploads and icons. It leaves out these parts:
