@@ -21,7 +21,7 @@ pub data Finding {
   is_met: Bool,
   exhibits: List<Event>,
   has_recent_reminder: Bool = false,  // One is within the item's days, though it may not count.
-  // One that was saved before the desk ignored capitals keeps the count of payments that it gave.
+  // A finding from before the desk ignored capitals keeps the count of payments that it gave.
   ignores_capitals: Bool = false,
 }
 

@@ -65,7 +65,7 @@ fn still_holds(was: Finding, facts: Facts) -> Bool {
   now = checks.examine(was.item, facts)
   now.is_met
     and now.payments() >= was.payments()
-    and was.exhibits.all(exhibit => history.includes(now.exhibits, exhibit))
+    and history.includes_all(now.exhibits, was.exhibits)
 }
 
 // The day on which a cancellation took effect before the charge, if the fight was begun without

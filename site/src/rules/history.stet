@@ -50,6 +50,14 @@ pub fn includes(history: [Event], event: Event) -> Bool {
   history.any(other => other.is_same(event))
 }
 
+// A statement may cite thousands of records, so this doesn't search for each in turn.
+pub fn includes_all(history: [Event], events: [Event]) -> Bool {
+  claim result == every event in events { includes(history, event) }
+
+  known = Set.of(history.map(event => event.folded()))
+  events.all(event => known.has(event.folded()))
+}
+
 pub fn Event.minutes(self) -> Int {
   if @kind is :watched(_, minutes, _) { minutes } else { 0 }
 }
