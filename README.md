@@ -13,13 +13,13 @@ It's written in Stet, whose pages are experimental.
 A first visit shows a made-up sample, which is cleared when you add anything of your own.
 
 - **Queue.** Read the advice, and press Fight or Accept (or F and A, with J and K to move). A fight
-  gives a dated statement to copy, download or print. You send it to the bank yourself, and record
-  the answer when it comes. Each step can be taken back.
-- **Ledger.** Every dispute's money and fee, to search, sort and download.
+  gives a dated statement to copy, download or print. You send it to the bank yourself, mark it as
+  sent, and record the answer when it comes. Each step can be taken back.
+- **Ledger.** Every dispute's money, fee and day sent, to search, sort and download.
 - **Checklists.** Add, remove, weigh and reorder the checks for each of six complaints, set the fee,
   and see what outcomes have done to the chances.
-- **Add disputes.** Import CSV files, whose columns the page lists, or type a dispute in. Backups
-  are here too.
+- **Add disputes.** Import CSV files of disputes, history and the banks' answers, whose columns the
+  page lists, or type a dispute in. Backups are here too.
 
 ## How the records are read
 
@@ -46,11 +46,50 @@ A first visit shows a made-up sample, which is cleared when you add anything of 
   overlap, but two equal refunds or sittings on one day count once, and one that two exports date
   differently counts twice, in the statement too.
 - **A fight isn't advised without the account's history.** If it has no records, or any that are
-  saved can't be read, the advice says that the history is needed first. Viewing outside the period
-  sways nothing, so it isn't a history by itself. The clerk may fight anyway.
+  saved can't be read, the heading and the row's tag say "History needed", unless a cancellation or
+  the deadline already rules a fight out. Viewing outside the period sways nothing, so it isn't a
+  history by itself. The clerk may fight anyway.
 - **A statement with a warning can't be sent.** While a contested case has one, Copy, Download and
   Print are unavailable, and the browser prints the warning in place of the statement. It can still
-  be read on screen, and the clerk can reopen the case or record the bank's answer.
+  be read on screen, and the clerk can reopen the case or record the bank's answer. If it's marked
+  as sent, the warning says that the statement has already gone.
+
+## Sending a fight
+
+- **A fight begins unsent.** "Mark as sent" records a day, from the decision's up to the earliest of
+  today, the deadline and any answer's day, and offers the last of those. Copying, downloading and
+  printing mark nothing. A fight with a warning can't be marked, and an answered one has no warning.
+- **The mark can be taken back,** and has to be before reopening. Taking back an outcome keeps it.
+- **Only a sent fight costs its fee, and only its outcome refines the chances.** An unsent one can
+  still be answered, and then says that it isn't counted. Its money is won or lost all the same, in
+  the totals and in the ledger's results.
+- **Unsent, unanswered fights wait in "To send",** by deadline, with the time left or "Missed".
+  Their money is contested. The Contested pile has the sent ones, earliest sent first. Ties go by
+  reference, and in both piles a row shows if its case has a warning.
+- **Only a case that can be sent in time says to send it.** An unsent statement asks for the
+  company's name if there's none.
+- **A fight that was saved before there were marks counts as sent on the day of its decision.**
+
+## Importing the banks' answers
+
+A file of answers has the columns `dispute`, `outcome` (won, lost or part), `date`, and `recovered`,
+which only a part needs. A file with a `complaint` or `event` column is never taken for one. A
+malformed row or a future date blocks the whole import. Any other row is the first of these that
+fits:
+
+1. **Set aside,** if its dispute is unknown, unreadable or a sample, or if `recovered` doesn't fit
+   the outcome. A part is more than nothing and less than all. A sum that's negative or too large
+   doesn't fit, and one that can't be read as dollars and cents is malformed.
+2. **A repeat,** whatever its date, if the same sum came back by the recorded answer, or it's "lost"
+   for an accepted dispute.
+3. **Set aside,** if its dispute isn't contested, or its date is before the fight was decided or
+   sent.
+4. **An answer,** which is recorded with the row's date, and can be taken back like any other. If
+   several rows, in any of the files, would answer one dispute with the same sum, the earliest date
+   counts and the rest are repeats. If their sums differ, all are set aside.
+
+A row that's set aside changes nothing and blocks nothing. The preview lists every one, with its
+file, line and reason.
 
 ## The rules, and what's proved
 
@@ -173,6 +212,7 @@ estimates, and not industry data.
   totals, no fight is advised on such an account, and such settings give way to the standard ones.
   Neither the dispute nor the history can be added again, and a new backup leaves them out. So to
   give up on them, download a backup and restore it.
+- Where a dispute and its history give different periods, the timeline shades only the shared days.
 - A half-typed dispute outlasts a visit to another screen, but not a reload.
 - A dispute that's past its deadline stays open until it's accepted.
 - Tabs share one desk. If two change the same dispute, or the same account's history, in the same
