@@ -18,9 +18,12 @@ body { background: var(--paper); }
 [data-status="lost"] { --tone: light-dark(#b23a31, #f28b82); }
 [data-status="fight"] { --tone: var(--primary-text); }
 
+/* What can be done next with a fight, along the foot of its panel. */
+.next-step { flex: 1 0 100%; display: flex; flex-wrap: wrap; gap: 0.5rem; align-items: center; padding-top: 0.75rem; border-top: 1px solid color-mix(in srgb, var(--tone) 25%, transparent); }
+
 /* A plain button would be lost on the tinted panels. */
-.verdict button:not(.primary), .answer button { background: var(--card); box-shadow: inset 0 0 0 1px var(--input); }
-.verdict button:not(.primary):hover, .answer button:hover { background: var(--secondary); }
+.verdict button:not(.primary), .next-step button { background: var(--card); box-shadow: inset 0 0 0 1px var(--input); }
+.verdict button:not(.primary):hover, .next-step button:hover { background: var(--secondary); }
 
 .tag { color: color-mix(in srgb, var(--tone) 80%, var(--foreground)); background: color-mix(in srgb, var(--tone) 14%, transparent); }
 .tag[data-status="fight"] { color: var(--primary-foreground); background: var(--primary); }

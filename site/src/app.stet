@@ -20,6 +20,8 @@ import ./views/queue { Queue }
 claim never uses shelf.save_case except [
   desk.confirm,
   desk.decide,
+  desk.mark_sent,
+  desk.take_back_mark,
   desk.settle,
   desk.step_back,
   desk.add,

@@ -115,6 +115,7 @@ fn change_case(id: Str, change: fn(edit Case) -> Bool) -> Bool {
 pub fn confirm(id: Str, wording: Str, is_so: Bool) {
   claim before shelf.save_case(now) {
     last find(id) returned some(was) and now.dispute == was.dispute and now.stage == was.stage
+      and now.sent_on() == was.sent_on()
   }
 
   _ = change_case(id, (edit case) => case.confirm(wording, is_so))
@@ -126,6 +127,7 @@ pub fn decide(id: Str, choice: Choice) -> Bool {
       and now.dispute == was.dispute
       and was.stage is :open
       and if choice == :fight { now.stage is :contested(_) } else { now.stage is :accepted(_) }
+      and not now.is_sent()
   }
 
   claim before shelf.save_case(now) {
@@ -136,6 +138,32 @@ pub fn decide(id: Str, choice: Choice) -> Bool {
   change_case(id, (edit case) => case.decide(choice, context_for(case.dispute)))
 }
 
+// Returns false if nothing was changed.
+pub fn mark_sent(id: Str, day: Date) -> Bool {
+  claim before shelf.save_case(now) {
+    last find(id) returned some(was)
+      and last warning_on(was) returned none
+      and now.dispute == was.dispute
+      and now.stage == was.stage
+      and not was.is_sent()
+      and now.sent_on() == day
+  }
+
+  check_date()
+  change_case(id, (edit case) => warning_on(case) is none and case.mark_sent(day, @today))
+}
+
+pub fn take_back_mark(id: Str) {
+  claim before shelf.save_case(now) {
+    last find(id) returned some(was)
+      and now.dispute == was.dispute
+      and now.stage == was.stage
+      and not now.is_sent()
+  }
+
+  _ = change_case(id, (edit case) => case.take_back_mark())
+}
+
 pub fn settle(id: Str, recovered: Usd) {
   claim before shelf.save_case(now) {
     last find(id) returned some(was)
@@ -143,6 +171,7 @@ pub fn settle(id: Str, recovered: Usd) {
       and leads_to(was.stage, now.stage)
       and now.stage is :settled(_, answer)
       and answer.recovered == recovered
+      and now.sent_on() == was.sent_on()
   }
 
   check_date()
@@ -164,6 +193,7 @@ pub fn step_back(id: Str, seen: Stage, seen_on: Date) -> Bool {
       and now.dispute == was.dispute
       and was.stage == seen
       and leads_to(now.stage, seen)
+      and now.sent_on() == was.sent_on()
   }
 
   check_date()

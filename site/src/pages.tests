@@ -56,3 +56,9 @@ pub fn import_examples(tab: BrowserTab) {
 
   press(tab, "Import")
 }
+
+// Marks the fight that's shown as sent, on the day that's offered.
+pub fn mark_sent(tab: BrowserTab) {
+  press(tab, "Mark as sent")
+  press(tab, "Mark it")
+}

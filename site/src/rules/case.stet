@@ -4,6 +4,7 @@ import time { Date }
 import ./advice { Advice, Fee }
 import ./checklist { Item }
 import ./checks { Facts }
+import ./days { Period }
 import ./dispute { Dispute }
 import ./evidence
 import ./history { Event }
@@ -20,6 +21,10 @@ pub data Outcome { day: Date, recovered: Usd }
 
 pub type Stage = open | accepted(Decision) | contested(Decision) | settled(Decision, Outcome)
 
+// Whether a fight's statement has gone to the bank. A case that was saved before there were marks
+// has `:unrecorded`, and its fight counts as sent on the day of its decision.
+pub type Mark = unsent | sent(Date) | unrecorded
+
 // What a case is judged by, apart from the case itself.
 pub data Context {
   history: List<Event>,
@@ -35,6 +40,7 @@ pub type Case {
   pub readonly dispute: Dispute,
   pub readonly stage: Stage = :open,
   pub readonly confirmed: List<Text> = [],
+  pub readonly mark: Mark = :unrecorded,
 }
   claim if @stage.decision() is some(made) {
     evidence.offers_no_outside_viewing(
@@ -76,7 +82,30 @@ pub fn Stage.filing(self) -> Decision? {
 pub fn Case.new(dispute: Dispute) -> Case {
   claim result.dispute == dispute, result.stage is :open
 
-  Case { dispute }
+  Case { dispute, mark: :unsent }
+}
+
+// Only a fight can have been sent.
+pub fn Case.sent_on(self) -> Date? {
+  claim if @stage is :open | :accepted(_) { result is none }
+  claim if @stage.filing() is some(made) and @mark is :unrecorded { result == made.day }
+
+  filing = try @stage.filing()
+  match @mark {
+    :unsent => none
+    :sent(day) => day
+    :unrecorded => filing.day
+  }
+}
+
+pub fn Case.is_sent(self) -> Bool { @sent_on() is not none }
+
+// The days that a fight can be marked as sent on, or none if it can't be marked.
+pub fn Case.sending_days(self, today: Date) -> Period? {
+  filing = try @stage.filing()
+  var last = min(today, @dispute.respond_by)
+  if @stage is :settled(_, outcome) { last = min(last, outcome.day) }
+  if @is_sent() or last < filing.day { none } else { Period { first: filing.day, last } }
 }
 
 pub fn Case.facts(self, context: Context) -> Facts {
@@ -128,10 +157,35 @@ pub fn Case.decide(edit self, choice: Choice, context: Context) -> Bool {
     kept.day == context.today and kept.advice == (old self).advice(context)
   }
 
+  claim if result { not @is_sent() }
+
   if @stage is not :open { return false }
   if choice == :fight and context.today > @dispute.respond_by { return false }
   made = Decision { day: context.today, advice: @advice(context) }
   @stage = if choice == :fight { :contested(made) } else { :accepted(made) }
+  @mark = :unsent
+  true
+}
+
+pub fn Case.mark_sent(edit self, day: Date, today: Date) -> Bool {
+  spec is_possible = (old @stage).filing() is some(made)
+    and made.day <= day <= today
+    and day <= old @dispute.respond_by
+    and if old @stage is :settled(_, answer) { day <= answer.day }
+  claim result == (is_possible and not (old self).is_sent())
+  claim if result { @sent_on() == day and @stage == old @stage } else { identical(self, old self) }
+
+  if not (@sending_days(today)?.has(day) else false) { return false }
+  @mark = :sent(day)
+  true
+}
+
+pub fn Case.take_back_mark(edit self) -> Bool {
+  claim result == (old self).is_sent()
+  claim not @is_sent() and @stage == old @stage
+
+  if not @is_sent() { return false }
+  @mark = :unsent
   true
 }
 
@@ -142,6 +196,7 @@ pub fn Case.settle(edit self, outcome: Outcome) -> Bool {
   }
 
   claim if not result { identical(self, old self) }
+  claim @sent_on() == (old self).sent_on()
 
   :contested(made) = @stage else return false
   if not (0 <= outcome.recovered <= @dispute.amount) { return false }
@@ -149,12 +204,15 @@ pub fn Case.settle(edit self, outcome: Outcome) -> Bool {
   true
 }
 
-// Takes back the last step, unless the case has moved on from the stage that the clerk saw.
+// Takes back the last step, unless the case has moved on from the stage that the clerk saw. A
+// fight that's marked as sent can't be reopened.
 pub fn Case.step_back(edit self, seen: Stage) -> Bool {
-  claim result == (old @stage == seen and seen is not :open)
+  spec has_gone = seen is :contested(_) and (old self).is_sent()
+  claim result == (old @stage == seen and seen is not :open and not has_gone)
   claim if result { leads_to(@stage, seen) } else { identical(self, old self) }
+  claim @sent_on() == (old self).sent_on()
 
-  if @stage != seen { return false }
+  if @stage != seen or (seen is :contested(_) and @is_sent()) { return false }
   @stage = match seen {
     :open => return false
     :accepted(_) | :contested(_) => :open

@@ -1,4 +1,4 @@
-import ./fixtures { april_context, charged, contested, day, march_dispute, outcome }
+import ./fixtures { april_context, charged, contested, day, march_dispute, outcome, period }
 
 test "a case is decided once, and settled once" {
   var case = contested()
@@ -47,4 +47,23 @@ test "a case that was saved before conflicts were kept still reads" {
   saved = json.encode(contested())
   earlier = saved.replace(`,"conflicts":[]`, "")
   expect earlier != saved and json.try_decode<Case>(earlier) == contested()
+}
+
+test "a fight is marked once, with a day from its decision to today, its deadline or its answer" {
+  var case = contested()  // It was decided on April 20, and is due on April 25.
+  expect case.sending_days(day("04-19")) is none
+  expect case.sending_days(day("04-22")) == period("04-20", "04-22")
+  expect case.sending_days(day("05-01")) == period("04-20", "04-25")
+  expect case.settle(Outcome { day: day("04-23"), recovered: 0 })
+  expect not case.mark_sent(day("04-24"), day("05-01"))
+  expect case.mark_sent(day("04-23"), day("05-01"))
+  expect not case.mark_sent(day("04-21"), day("05-01")) and case.sent_on() == day("04-23")
+}
+
+test "a mark outlasts the outcome, and has to go before the case is reopened" {
+  var case = contested()
+  expect case.mark_sent(day("04-21"), day("04-21")) and case.settle(outcome(5))
+  expect case.step_back(copy case.stage) and case.sent_on() == day("04-21")
+  expect not case.step_back(copy case.stage)
+  expect case.take_back_mark() and case == contested()
 }

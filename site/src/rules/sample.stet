@@ -175,6 +175,7 @@ fn play_out(dispute: Dispute, events: [Event], fate: Fate) -> Case {
   }
 
   _ = played.decide(if fate is :accepted { :accept } else { :fight }, context)
+  if fate is not :accepted { _ = played.mark_sent(context.today, context.today) }
   if fate is :settled(percent) {
     recovered = Usd.units(dispute.amount.units * percent / 100)
     _ = played.settle(Outcome { day: later(dispute.opened_on, 35), recovered })

@@ -23,7 +23,6 @@
 
 .story { flex: 1 1 15rem; }
 .story p, .alert { margin: 0; }
-.answer { flex: 1 0 100%; display: flex; flex-wrap: wrap; gap: 0.5rem; align-items: center; padding-top: 0.75rem; border-top: 1px solid color-mix(in srgb, var(--tone) 25%, transparent); }
 
 @media (prefers-reduced-motion: no-preference) {
   .stamp { animation: stamp 0.22s ease-in; }

@@ -7,9 +7,11 @@ import ../rules/days { long }
 import ../rules/explanation
 import ../rules/money { Usd, dollars }
 import ./labels
+import ./sending { Sending }
 import ./steps
 
 pub view Progress(case: Case, decision: Decision, next: Href?) {
+  live warning = desk.warning_on(case)
   (label, tone) = labels.standing(case)
 
   <section class="progress" aria-label="Progress" data-status={tone} tabindex="-1">
@@ -18,17 +20,22 @@ pub view Progress(case: Case, decision: Decision, next: Href?) {
       <p role="status">{explanation.progress(case, desk.today)}</p>
       <p class="muted">
         "The advice on {long(decision.day)} was to {if decision.advice.says_fight() { "fight" } else { "accept" }}. "
-        <button class="link" on.click={steps.step_back(case)}>
-          if case.stage is :settled(_, _) { "Take back the outcome" } else { "Reopen" }
-        </button>
+        if case.stage is :contested(_) and case.is_sent() {
+          "It can't be reopened while it's marked as sent."
+        } else {
+          <button class="link" on.click={steps.step_back(case)}>
+            if case.stage is :settled(_, _) { "Take back the outcome" } else { "Reopen" }
+          </button>
+        }
       </p>
     </div>
     if next is some(address) {
       <a class="button primary" href={address}>"Next dispute"<Icon name={icons.arrow_right}/></a>
     }
+    if case.stage is not :accepted(_) { <Sending case={case} has_warning={@warning is not none}/> }
     if case.stage is :contested(_) { <BankAnswer case={case}/> }
   </section>
-  if desk.warning_on(case) is some(warning) {
+  if @warning is some(warning) {
     <p class="alert danger" role="alert">
       "{explanation.warning(warning)} Reopen the dispute before you send its statement."
     </p>
@@ -38,7 +45,7 @@ pub view Progress(case: Case, decision: Decision, next: Href?) {
 view BankAnswer(case: Case) {
   var is_splitting = false
 
-  <div class="answer" role="group" aria-label="The bank's answer">
+  <div class="next-step" role="group" aria-label="The bank's answer">
     "When the bank answers, record it here."
     <button class="small" on.click={steps.settle(case, case.dispute.amount)}>"We won"</button>
     <button class="small" on.click={@is_splitting = true}>"We won a part"</button>

@@ -1,5 +1,6 @@
 // The steps that the clerk takes on a case, whether by a button or by a key.
 import router
+import time { Date }
 import widgets/dialog
 import widgets/toasts
 import ../desk
@@ -37,6 +38,16 @@ pub action decide(case: Case, choice: Choice) {
       kind: :warning,
     )
   }
+}
+
+pub fn mark_sent(case: Case, day: Date) -> Bool {
+  stay_on(case)
+  desk.mark_sent(case.dispute.id, day)
+}
+
+pub fn take_back_mark(case: Case) {
+  stay_on(case)
+  desk.take_back_mark(case.dispute.id)
 }
 
 pub fn settle(case: Case, recovered: Usd) {

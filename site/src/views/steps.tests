@@ -114,6 +114,7 @@ test "when two tabs decide one dispute, the first decision stands" {
 test "reopening a fight after its deadline says that it can't be fought again" {
   tab = open_tab("/?pile=contested")
   expect tab.is_visible("$15.49 is at stake, until the bank answers.")
+  press(tab, "Take back the mark")
   press(tab, "Reopen")
   expect tab.has_text(css("dialog"), "you couldn't fight it again")
   tab.press("escape")

@@ -1,0 +1,56 @@
+// A desk for page tests that follow a fight. It has four open disputes with strong evidence: D1 for
+// $200 and D3 for $50, due March 10; D2 for $80, due March 3; and D4 for $7.99, due March 20. The
+// account of D1 is A1, and its customer is Viewer 1. Days are in 2027, and are written as "03-05".
+import test_tabs { BrowserTab, open_tab, wait }
+import ./january { drop_history }
+import ./pages { choose_backup, drop_file, press }
+
+pub const dispute_heading = "dispute,account,customer,complaint,amount,charge,charged_on,period_start,period_end,opened_on,respond_by"
+
+pub fn dispute_row(number: Int, amount: Str, due: Str) -> Text {
+  "D{number},A{number},Viewer {number},cancelled,{amount},C{number},2027-01-14,2027-01-14,2027-02-13,2027-02-20,2027-{due}"
+}
+
+// It's March 1, and these disputes have been fought, in this order.
+pub fn open_desk(fought: [Str] = []) -> BrowserTab {
+  var disputes = List<Text>(), records = List<Text>()
+  for (number, amount, due) in [
+    (1, "200", "03-10"), (2, "80", "03-03"), (3, "50", "03-10"), (4, "7.99", "03-20"),
+  ] {
+    disputes.push(dispute_row(number, amount, due))
+    records.push("A{number},2026-11-14,sign_up,,,,,,,,TV")
+    records.push("A{number},2027-01-14,charge,C{number},{amount},2027-01-14,2027-02-13,,,,")
+    records.push("A{number},2027-02-10,viewing,,,,,,Tides,90,TV")
+  }
+
+  tab = open_tab("/?screen=add")
+  drop_file(tab, "disputes.csv", "{dispute_heading}\n{disputes.join("\n")}")
+  drop_history(tab, records)
+  press(tab, "Import")
+  for id in fought {
+    show(tab, id)
+    press(tab, "Fight")
+  }
+
+  tab
+}
+
+pub fn show(tab: BrowserTab, id: Str) { tab.visit("/?dispute={id}") }
+
+// Closes the tab, and opens another this many days later.
+pub fn come_back(tab: BrowserTab, days: Int) -> BrowserTab {
+  tab.close()
+  wait(24h * days)
+  open_tab("/")
+}
+
+// The desk wrote this before it had marks, so don't write it afresh. D1 is contested and D2 is lost,
+// and both were decided on March 1.
+const unmarked_backup: [u8] = embed "unmarked_backup.json"
+
+pub fn open_unmarked_desk() -> BrowserTab {
+  tab = open_tab("/?screen=add")
+  choose_backup(tab, unmarked_backup)
+  press(tab, "Restore it")
+  tab
+}

@@ -1,0 +1,90 @@
+import test_tabs { BrowserTab, css, open_tab }
+import ../january
+import ../march { come_back, open_desk, open_unmarked_desk, show }
+import ../pages { mark_sent, press, stamp, totals }
+
+with test_tabs
+
+fn mark(tab: BrowserTab) -> Text { tab.texts(css(".sending span"))[0] }
+
+const unmarked = "If the statement has gone, record it here."
+
+test "only its button marks a fight, which then can't be reopened until the mark is taken back" {
+  set_time_limit(120s)
+  tab = open_desk(fought: ["D3", "D2", "D1"])
+  for way in ["Download", "Copy", "Print"] { press(tab, way) }
+  before = tab.screen().cut_text("Evidence statement").0
+  expect mark(tab) == unmarked and tab.is_visible("Reopen") and totals(tab)[3] == "$330.00"
+
+  mark_sent(tab)
+  tab.reload()
+  expect mark(tab) == "Sent on Mar 1, 2027." and totals(tab)[3] == "$330.00"
+  expect not tab.is_visible("Reopen") and tab.has_text(css(".story"), "can't be reopened")
+
+  press(tab, "Take back the mark")
+  expect tab.screen().cut_text("Evidence statement").0 == before
+}
+
+test "after the deadline, a fight can be marked with a day from its decision to that deadline" {
+  set_time_limit(120s)
+  tab = come_back(open_desk(fought: ["D2"]), 4)
+  show(tab, "D2")
+  press(tab, "Mark as sent")
+  expect tab.value("Day sent") == "2027-03-03"
+  for wrong in ["2027-02-28", "2027-03-04", ""] {
+    tab.type("Day sent", wrong)
+    press(tab, "Mark it")
+    expect tab.is_visible("Enter a day from Mar 1 to Mar 3, 2027.")
+  }
+
+  day = each(1, 3)
+  tab.type("Day sent", "2027-03-0{day}")
+  press(tab, "Mark it")
+  expect mark(tab) == "Sent on Mar {day}, 2027."
+}
+
+test "a fight that another tab marks while the question is open isn't reopened" {
+  set_time_limit(120s)
+  first = open_desk(fought: ["D1"])
+  press(first, "Reopen")
+  mark_sent(open_tab("/?dispute=D1"))
+  press(first, "Reopen it")
+  expect first.has_text(css(".toast"), "Nothing was changed")
+  expect mark(first) == "Sent on Mar 1, 2027."
+}
+
+test "a question about the day goes for good if another tab marks the fight, or gives it a warning" {
+  set_time_limit(120s)
+  first = open_desk(fought: ["D1"])
+  press(first, "Mark as sent")
+  second = open_tab("/?dispute=D1")
+  mark_sent(second)
+  press(second, "Take back the mark")
+  expect not first.is_visible("Mark it")
+
+  press(first, "Mark as sent")
+  expect first.is_visible("Mark it")
+  january.import_more(second, [january.cancellation("A1")])
+  expect not first.is_visible("Mark it") and first.is_disabled("Mark as sent")
+
+  // An answer ends the warning.
+  press(first, "We lost")
+  mark_sent(first)
+  expect mark(first) == "Sent on Mar 1, 2027."
+}
+
+test "older fights count as sent on the day of their decision, and a new one begins unsent" {
+  set_time_limit(120s)
+  tab = come_back(open_unmarked_desk(), 1)
+  for id in ["D1", "D2"] {
+    show(tab, id)
+    expect mark(tab) == "Sent on Mar 1, 2027."
+  }
+
+  press(tab, "Take back the mark")
+  tab.reload()
+  expect mark(tab) == unmarked and stamp(tab) == "Lost"
+  show(tab, "D3")
+  press(tab, "Fight")
+  expect mark(tab) == unmarked
+}
