@@ -1,7 +1,7 @@
 // A desk for page tests that follow a fight. It has four open disputes with strong evidence: D1 for
 // $200 and D3 for $50, due March 10; D2 for $80, due March 3; and D4 for $7.99, due March 20. The
 // account of D1 is A1, and its customer is Viewer 1. Days are in 2027, and are written as "03-05".
-import test_tabs { BrowserTab, open_tab, wait }
+import test_tabs { BrowserTab, css, open_tab, wait }
 import ./january { drop_history }
 import ./pages { choose_backup, drop_file, press }
 
@@ -36,6 +36,19 @@ pub fn open_desk(fought: [Str] = []) -> BrowserTab {
 }
 
 pub fn show(tab: BrowserTab, id: Str) { tab.visit("/?dispute={id}") }
+
+// The verdict on D4, its reason and its chance.
+pub fn small_advice(tab: BrowserTab) -> List<Text> {
+  show(tab, "D4")
+  tab.texts(css(".reason > *, .odds strong"))
+}
+
+// The fees on finished fights, and on those in progress.
+pub fn fees(tab: BrowserTab) -> List<Text> {
+  tab.click("Ledger")
+  results = tab.texts(css(".stats dd"))
+  [results[1], results[3]]
+}
 
 // Closes the tab, and opens another this many days later.
 pub fn come_back(tab: BrowserTab, days: Int) -> BrowserTab {

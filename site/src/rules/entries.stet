@@ -18,6 +18,7 @@ pub data Entry {
   won: Usd,
   lost: Usd,
   fee: Usd,
+  sent_on: Date?,
 }
 
 pub Entry is fields.Fields
@@ -43,6 +44,7 @@ pub fn of(case: Case) -> Entry {
     won: share(case, :won),
     lost: share(case, :lost),
     fee: ledger.fee_paid(case),
+    sent_on: case.sent_on(),
   }
 }
 

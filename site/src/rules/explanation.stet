@@ -115,8 +115,13 @@ pub fn progress(case: Case, today: Date) -> Text {
     :contested(_) =>
       "{amount} is at stake. Send the bank the statement by {long(case.dispute.respond_by)}."
     :settled(_, outcome) => {
-      cost = if fee == 0 { "nothing" } else { dollars(fee) }
-      "On {long(outcome.day)}, {dollars(outcome.recovered)} of {amount} came back. The fight cost {cost}."
+      cost = if case.is_sent() {
+        "The fight cost {if fee == 0 { "nothing" } else { dollars(fee) }}."
+      } else {
+        "The fight isn't marked as sent, so it isn't counted: it costs no fee and changes no chance."
+      }
+
+      "On {long(outcome.day)}, {dollars(outcome.recovered)} of {amount} came back. {cost}"
     }
   }
 }

@@ -71,3 +71,10 @@ pub fn contested(dispute: Dispute = march_dispute(), context: Context = april_co
   expect fought.decide(:fight, context)
   fought
 }
+
+// It's sent on the day of its decision.
+pub fn sent(dispute: Dispute = march_dispute(), context: Context = april_context()) -> Case {
+  var fought = contested(dispute, context)
+  expect fought.mark_sent(context.today, context.today)
+  fought
+}

@@ -75,7 +75,15 @@ spec fn amount_recovered(case: Case) -> Usd {
 
 // The fee that a case has cost so far.
 pub fn fee_paid(case: Case) -> Usd {
-  filing = case.stage.filing() else return 0
+  claim if not case.is_sent() { result == 0 }
+  claim if case.is_sent() and case.stage.filing() is some(made) {
+    spec is_returned =
+      made.advice.fee.is_returned_on_win and amount_recovered(case) == case.dispute.amount
+    result == if is_returned { 0 } else { made.advice.fee.amount }
+  }
+
+  if not case.is_sent() { return 0 }
+  filing = case.stage.filing() else panic("only a fight is sent")
   fee = filing.advice.fee
   if fee.is_returned_on_win and share(case, :won) == case.dispute.amount { 0 } else { fee.amount }
 }
@@ -85,11 +93,21 @@ pub fn net_gain(cases: [Case]) -> Usd {
   cases.filter(case => case.stage is :settled(_, _)).sum(case => share(case, :won) - fee_paid(case))
 }
 
-// The outcomes of the fights over one complaint, by the strength of the evidence that was filed.
+// The outcomes of the sent fights over one complaint, by the strength of the evidence that was
+// filed.
 pub fn tallies(cases: [Case], complaint: Complaint) -> Tallies {
+  tally_up(cases.filter(case => case.dispute.complaint == complaint and case.is_sent()))
+}
+
+// Wherever it is on the desk, and however it ended, a fight that wasn't sent changes no tally.
+pub proof fn unsent_fight_changes_no_chance(cases: [Case], sent: List<Case>, complaint: Complaint) {
+  require sent == cases.filter(case => case.is_sent())
+  claim tallies(cases, complaint) == tallies(sent, complaint)
+}
+
+fn tally_up(cases: [Case]) -> Tallies {
   var found = [Tally {}; 4]
   for case in cases {
-    if case.dispute.complaint != complaint { continue }
     :settled(filing, outcome) = case.stage else continue
     at = Int(filing.advice.evidence.strength)
     score = outcome.recovered.units * 100 / case.dispute.amount.units

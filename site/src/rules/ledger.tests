@@ -1,6 +1,6 @@
 import ./advice { Fee }
 import ./case { Context }
-import ./fixtures { april_context, contested, march_dispute, outcome }
+import ./fixtures { april_context, contested, march_dispute, outcome, sent }
 import ./money { Amount }
 
 fn settled(
@@ -9,7 +9,7 @@ fn settled(
   complaint: Complaint = :cancelled,
   context: Context = april_context(),
 ) -> Case {
-  var case = contested(march_dispute(complaint, amount), context)
+  var case = sent(march_dispute(complaint, amount), context)
   expect case.settle(outcome(recovered))
   case
 }
@@ -18,7 +18,7 @@ test "each status gets its own money, and a win in part is split" {
   var accepted = Case(march_dispute(amount: 2))
   expect accepted.decide(:accept, april_context())
   cases = [
-    Case(march_dispute(amount: 1)), accepted, contested(march_dispute(amount: 4)),
+    Case(march_dispute(amount: 1)), accepted, sent(march_dispute(amount: 4)),
     settled(8, 8), settled(16, 0), settled(32, 0.01),
   ]
   expect Status.all.map(status => total(cases, status)) == [1, 2, 4, 8.01, 47.99]
@@ -36,8 +36,15 @@ test "outcomes are tallied by complaint and by strength" {
   no_history = Context { ..april_context(), history: [] }
   cases = [
     settled(20, 20), settled(20, 5), settled(20, 0, context: no_history),
-    settled(20, 20, complaint: :duplicate), contested(),
+    settled(20, 20, complaint: :duplicate), sent(),
   ]
   expect tallies(cases, :cancelled)
     == [Tally { fights: 1, score: 0 }, Tally {}, Tally {}, Tally { fights: 2, score: 125 }]
+}
+
+test "a fight that was never sent has its money, but no fee and no place in the tallies" {
+  var case = contested()
+  expect share(case, :contested) == 20 and fee_paid(case) == 0
+  expect case.settle(outcome(5)) and share(case, :lost) == 15 and fee_paid(case) == 0
+  expect tallies([case, settled(20, 20)], :cancelled) == tallies([settled(20, 20)], :cancelled)
 }

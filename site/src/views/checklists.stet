@@ -82,7 +82,7 @@ view Chances(complaint: Complaint) {
       }
     </ul>
     <p class="hint">
-      "Each figure starts as a guess that counts for {odds.estimate_weight} fights, and moves with the outcomes that you record. None can pass the one above it."
+      "Each figure starts as a guess that counts for {odds.estimate_weight} fights, and moves with the outcomes of the fights that you send. None can pass the one above it."
     </p>
   </section>
 }

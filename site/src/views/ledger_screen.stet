@@ -16,6 +16,7 @@ pub view Ledger() {
     column("customer", "Customer", also_shows: ["dispute"]),
     column("complaint", "Complaint", filter: true),
     column("opened_on", "Opened"),
+    column("sent_on", "Sent"),
     column("open", "Open", numeric: true),
     column("accepted", "Accepted", numeric: true),
     column("contested", "Contested", numeric: true),
@@ -50,6 +51,8 @@ pub view Ledger() {
             </span>
           } else if field == "opened_on" {
             {days.long(row.opened_on)}
+          } else if field == "sent_on" {
+            if row.sent_on is some(day) { {days.long(day)} } else { <span class="muted">"–"</span> }
           } else {
             "{@table.cell_text(row, field)}"
           }

@@ -1,6 +1,6 @@
 import test_tabs { BrowserTab, css, open_tab }
 import ../january
-import ../march { come_back, open_desk, open_unmarked_desk, show }
+import ../march { come_back, fees, open_desk, open_unmarked_desk, show, small_advice }
 import ../pages { mark_sent, press, stamp, totals }
 
 with test_tabs
@@ -87,4 +87,42 @@ test "older fights count as sent on the day of their decision, and a new one beg
   show(tab, "D3")
   press(tab, "Fight")
   expect mark(tab) == unmarked
+}
+
+test "a loss costs its fee and lowers the chance only once its fight is marked as sent" {
+  set_time_limit(120s)
+  tab = come_back(open_desk(fought: ["D2"]), 4)
+  untaught: List<Text> = [
+    "Fight this one",
+    "It's worth the $15.00 fee. On average, a fight gains $2.24.",
+    "75% chance",
+  ]
+  show(tab, "D2")
+  press(tab, "We lost")
+  expect totals(tab)[5] == "$80.00" and tab.has_text(css(".story"), "it isn't counted")
+  expect fees(tab) == ["$0.00", "$0.00"] and small_advice(tab) == untaught
+
+  show(tab, "D2")
+  press(tab, "Mark as sent")
+  tab.type("Day sent", "2027-03-02")
+  press(tab, "Mark it")
+  expect tab.is_visible("On Mar 5, 2027, $0.00 of $80.00 came back. The fight cost $15.00.")
+  expect fees(tab) == ["$15.00", "$0.00"]
+  expect small_advice(tab) == [
+    "Accept this one",
+    "It isn't worth the $15.00 fee. On average, a fight loses $1.21.",
+    "60% chance",
+  ]
+
+  show(tab, "D2")
+  press(tab, "Take back the outcome")
+  tab.click("Contested 1")
+  expect mark(tab) == "Sent on Mar 2, 2027." and small_advice(tab) == untaught
+}
+
+test "an older backup keeps its totals, its fees and its chances" {
+  set_time_limit(120s)
+  tab = open_unmarked_desk()
+  expect fees(tab) == ["$15.00", "$15.00"] and small_advice(tab)[2] == "60% chance"
+  expect totals(tab) == ["$337.99", "$57.99", "$0.00", "$200.00", "$0.00", "$80.00"]
 }

@@ -8,6 +8,7 @@ test "a fight moves its money to contested, and a win moves it on" {
   press(tab, "Fight")
   expect stamp(tab) == "Contested"
   expect totals(tab) == ["$1,239.25", "$431.40", "$173.47", "$211.46", "$293.95", "$128.97"]
+  pages.mark_sent(tab)
   press(tab, "We won")
   tab.reload()
   expect tab.is_visible("On Mar 1, 2027, $22.99 of $22.99 came back. The fight cost nothing.")
