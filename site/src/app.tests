@@ -44,7 +44,7 @@ test "on a phone, a case from the foot of the list opens at its top" {
 
 test "after steps taken at random, every cent is still accounted for" {
   set_time_limit(240s)
-  tab = open_tab(each("/", "/?pile=contested", "/?screen=checklists"))
+  tab = open_tab(each("/", "/?pile=to_send", "/?pile=contested", "/?screen=checklists"))
   tab.run_random_steps(60)
   tab.visit("/")
   sums = totals(tab)

@@ -4,6 +4,7 @@ import ./case { Case }
 
 pub table Pile | label: Str  | when_empty: Str {
   open         | "Open"      | "No disputes are waiting for a decision."
+  to_send      | "To send"   | "No fights are waiting to be sent."
   contested    | "Contested" | "No fights are waiting for a bank's answer."
   closed       | "Closed"    | "Accepted, won and lost disputes will collect here."
 }
@@ -11,7 +12,7 @@ pub table Pile | label: Str  | when_empty: Str {
 pub fn pile_of(case: Case) -> Pile {
   match case.stage {
     :open => :open
-    :contested(_) => :contested
+    :contested(_) => if case.is_sent() { :contested } else { :to_send }
     :accepted(_) | :settled(_, _) => :closed
   }
 }
@@ -27,18 +28,20 @@ pub fn list(cases: [Case], pile: Pile) -> List<Case> {
 
 fn urgency(case: Case) -> Int {
   match case.stage {
-    :open => case.dispute.respond_by.day_number()
-    :contested(made) => made.day.day_number()
+    :open | :contested(_) => (case.sent_on() else case.dispute.respond_by).day_number()
     :accepted(made) => -made.day.day_number()
     :settled(_, outcome) => -outcome.day.day_number()
   }
 }
 
-pub fn time_left(respond_by: Date, today: Date) -> Text {
-  match time.days_between(today, respond_by) {
+// Whether the clerk has something to do by the case's deadline.
+pub fn is_due(case: Case) -> Bool { pile_of(case) is :open | :to_send }
+
+pub fn time_left(case: Case, today: Date) -> Text {
+  match time.days_between(today, case.dispute.respond_by) {
     0 => "Due today"
     1 => "Due tomorrow"
-    left if left < 0 => "Deadline passed"
+    left if left < 0 => if case.stage is :open { "Deadline passed" } else { "Missed" }
     left => "{left} days left"
   }
 }

@@ -28,7 +28,7 @@ type Twist =
   | billed_twice
   | repaid
 
-type Fate = open | accepted | contested | settled(percent_won: Int)
+type Fate = open | accepted | unsent | contested | settled(percent_won: Int)
 
 // `age` is the number of days since the dispute was opened.
 type Story = (Str, Complaint, Plan, Twist, Int, Fate)
@@ -45,7 +45,7 @@ const stories: [Story] = [
   ("Hana Sato", :unauthorized, :premium, :steady, 3, :open),
   ("Diego Paredes", :cancelled, :premium, :rejoined, 2, :open),
   ("Ruth Adler", :not_received, :basic, :steady, 1, :open),
-  ("Imani Clarke", :surprise_renewal, :annual, :steady, 19, :contested),
+  ("Imani Clarke", :surprise_renewal, :annual, :steady, 19, :unsent),
   ("Owen Pryce", :not_received, :premium, :steady, 24, :contested),
   ("Lena Fischer", :cancelled, :standard, :steady, 31, :contested),
   ("Samir Aziz", :cancelled, :annual, :had_cancelled, 22, :accepted),
@@ -175,7 +175,7 @@ fn play_out(dispute: Dispute, events: [Event], fate: Fate) -> Case {
   }
 
   _ = played.decide(if fate is :accepted { :accept } else { :fight }, context)
-  if fate is not :accepted { _ = played.mark_sent(context.today, context.today) }
+  if fate is :contested | :settled(_) { _ = played.mark_sent(context.today, context.today) }
   if fate is :settled(percent) {
     recovered = Usd.units(dispute.amount.units * percent / 100)
     _ = played.settle(Outcome { day: later(dispute.opened_on, 35), recovered })

@@ -12,7 +12,7 @@ pub fn standing(case: Case) -> (Str, Literal) {
   match case.stage {
     :open => ("Open", "open")
     :accepted(_) => ("Accepted", "accepted")
-    :contested(_) => ("Contested", "contested")
+    :contested(_) => (if case.is_sent() { "Contested" } else { "Unsent" }, "contested")
     :settled(_, outcome) if outcome.recovered == 0 => ("Lost", "lost")
     :settled(_, outcome) if outcome.recovered < case.dispute.amount => ("Won in part", "won")
     :settled(_, _) => ("Won", "won")

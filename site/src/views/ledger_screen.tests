@@ -5,9 +5,9 @@ import ../pages { mark_sent, press, stamp }
 with test_tabs
 
 test "the results are those of the fights that are over" {
-  // Three losses and a win in part cost $15 each, and so do three fights that are still going.
+  // Three losses and a win in part cost $15 each, and so do the two sent fights that wait.
   expect open_tab("/?screen=ledger").texts(css(".stats dd"))
-    == ["5 of 8", "$60.00", "$233.95", "$45.00"]
+    == ["5 of 8", "$60.00", "$233.95", "$30.00"]
 }
 
 test "a row has its money under its status and the day sent, and leads to its case" {

@@ -15,6 +15,7 @@
 .sheet.empty { gap: 0.9rem; padding-block: 4rem; }
 .sheet.empty h1 { font: 700 1.4rem var(--font-heading); color: var(--foreground); }
 .pile { position: sticky; top: calc(var(--look-bars) + 1rem); }
+.pile :global([role="tablist"]) { flex-wrap: wrap; justify-content: space-between; gap: 0 0.5rem; max-width: 24rem; }
 .pile small { font-size: inherit; color: var(--muted-foreground); }
 .rows { margin: 0; padding: 0; }
 #cases { max-height: calc(100dvh - var(--look-bars) - 13.5rem); margin: 0; padding: 0.5rem 0; overflow-y: auto; list-style: none; }

@@ -86,7 +86,7 @@ view NothingOpen() {
 
 view Row(case: Case, is_shown: Bool) {
   dispute = case.dispute
-  is_urgent = case.stage is :open and time.days_between(desk.today, dispute.respond_by) <= 2
+  is_urgent = piles.is_due(case) and time.days_between(desk.today, dispute.respond_by) <= 2
 
   <a class="case-row" href={labels.link_to(case)} aria-current={if is_shown { "true" }}>
     <strong>{dispute.customer}</strong>
@@ -100,8 +100,9 @@ view Row(case: Case, is_shown: Bool) {
 
 fn when(case: Case) -> Text {
   match case.stage {
-    :open => piles.time_left(case.dispute.respond_by, desk.today)
-    :accepted(made) | :contested(made) => days.short(made.day)
+    :contested(_) if case.sent_on() is some(day) => days.short(day)
+    :open | :contested(_) => piles.time_left(case, desk.today)
+    :accepted(made) => days.short(made.day)
     :settled(_, outcome) => days.short(outcome.day)
   }
 }

@@ -1,5 +1,6 @@
-import test_tabs { css, open_tab, wait }
-import ../pages { totals }
+import test_tabs { BrowserTab, css, open_tab, wait }
+import ../march { come_back, open_desk, show }
+import ../pages { mark_sent, press, totals }
 
 with test_tabs
 
@@ -26,8 +27,10 @@ test "the five totals add up to what's disputed, and outlast a reload" {
 
 test "the other piles have the fights that wait, and the closed cases" {
   tab = open_tab("/")
-  tab.click("Contested 3")
-  expect tab.texts(css(".case-row strong")) == ["Lena Fischer", "Owen Pryce", "Imani Clarke"]
+  tab.click("To send 1")
+  expect tab.texts(css(".case-row strong, .case-row .when")) == ["Imani Clarke", "Missed"]
+  tab.click("Contested 2")
+  expect tab.texts(css(".case-row strong")) == ["Lena Fischer", "Owen Pryce"]
   tab.click("Closed 11")
   expect tab.texts(css(".case-row .tag"))[..5] == ["Won", "Won", "Accepted", "Lost", "Won in part"]
 }
@@ -55,4 +58,49 @@ test "the bar is shared out by the cent" {
   ] {
     expect tab.attribute(css(".bar [data-status={status}]"), "style") == "flex-grow: {cents};"
   }
+}
+
+// Each row's customer, and its time left or its day.
+fn rows(tab: BrowserTab, pile: Str) -> List<Text> {
+  tab.visit("/?pile={pile}")
+  tab.texts(css(".case-row strong, .case-row .when")).chunks(2).map(row => row.join(": "))
+}
+
+test "unsent fights wait by deadline, and sent ones by the day that they went" {
+  set_time_limit(120s)
+  tab = open_desk(fought: ["D3", "D1", "D2"])
+  waiting: List<Text> = ["Viewer 2: 2 days left", "Viewer 1: 9 days left", "Viewer 3: 9 days left"]
+  expect rows(tab, "to_send") == waiting and totals(tab)[3] == "$330.00"
+  expect tab.texts(css(".when.danger")) == ["2 days left"] and rows(tab, "contested").is_empty()
+
+  show(tab, "D1")
+  mark_sent(tab)
+  expect rows(tab, "contested") == ["Viewer 1: Mar 1"] and rows(tab, "to_send").size == 2
+  show(tab, "D1")
+  press(tab, "Take back the mark")
+  expect rows(tab, "to_send") == waiting
+
+  show(tab, "D3")
+  mark_sent(tab)
+  next_day = come_back(tab, 1)
+  for id in ["D2", "D1"] {
+    show(next_day, id)
+    mark_sent(next_day)
+  }
+
+  expect rows(next_day, "contested") == ["Viewer 3: Mar 1", "Viewer 1: Mar 2", "Viewer 2: Mar 2"]
+}
+
+test "an unsent fight is due on its deadline, and is then missed but still contested" {
+  set_time_limit(120s)
+  on_the_day = come_back(open_desk(fought: ["D2"]), 2)
+  expect rows(on_the_day, "to_send") == ["Viewer 2: Due today"]
+  late = come_back(on_the_day, 2)
+  expect rows(late, "to_send") == ["Viewer 2: Missed"] and totals(late)[3] == "$80.00"
+}
+
+test "all four piles are in sight on a small phone" {
+  tab = open_tab("/")
+  tab.resize(320, 700)
+  expect not tab.overflows_horizontally(css(".pile [role=tablist]"))
 }

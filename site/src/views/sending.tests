@@ -125,4 +125,5 @@ test "an older backup keeps its totals, its fees and its chances" {
   tab = open_unmarked_desk()
   expect fees(tab) == ["$15.00", "$15.00"] and small_advice(tab)[2] == "60% chance"
   expect totals(tab) == ["$337.99", "$57.99", "$0.00", "$200.00", "$0.00", "$80.00"]
+  expect tab.is_visible("To send 0") and tab.is_visible("Contested 1")
 }

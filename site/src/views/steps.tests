@@ -6,7 +6,7 @@ with test_tabs
 test "a fight moves its money to contested, and a win moves it on" {
   tab = open_tab("/")
   press(tab, "Fight")
-  expect stamp(tab) == "Contested"
+  expect stamp(tab) == "Unsent"
   expect totals(tab) == ["$1,239.25", "$431.40", "$173.47", "$211.46", "$293.95", "$128.97"]
   pages.mark_sent(tab)
   press(tab, "We won")
@@ -44,7 +44,7 @@ test "a fight against the advice is asked about first" {
   expect stamp(tab) is none
   press(tab, "Fight")
   press(tab, "Fight anyway")
-  expect stamp(tab) == "Contested" and tab.has_text(css(".story"), "was to accept")
+  expect stamp(tab) == "Unsent" and tab.has_text(css(".story"), "was to accept")
 }
 
 test "a charge after a cancellation is shown as one to accept, however well a fight would pay" {
@@ -119,7 +119,7 @@ test "reopening a fight after its deadline says that it can't be fought again" {
   press(tab, "Reopen")
   expect tab.has_text(css("dialog"), "you couldn't fight it again")
   tab.press("escape")
-  expect stamp(tab) == "Contested"
+  expect stamp(tab) == "Unsent"
 }
 
 test "a question that's left open past the deadline can't throw a statement away" {
@@ -130,7 +130,7 @@ test "a question that's left open past the deadline can't throw a statement away
   expect not tab.has_text(css("dialog"), "you couldn't fight it again")
   wait(48h)
   press(tab, "Reopen it")
-  expect stamp(tab) == "Contested" and tab.has_text(css(".toast"), "Nothing was changed")
+  expect stamp(tab) == "Unsent" and tab.has_text(css(".toast"), "Nothing was changed")
   press(tab, "Reopen")
   expect tab.has_text(css("dialog"), "you couldn't fight it again")
   press(tab, "Reopen it")
