@@ -26,6 +26,7 @@ body { background: var(--paper); }
 .verdict button:not(.primary):hover, .next-step button:hover { background: var(--secondary); }
 
 .tag { color: color-mix(in srgb, var(--tone) 80%, var(--foreground)); background: color-mix(in srgb, var(--tone) 14%, transparent); }
+.tag.danger { --tone: var(--destructive); }
 .tag[data-status="fight"] { color: var(--primary-foreground); background: var(--primary); }
 
 .screen h1 { font: 700 1.75rem/1.2 var(--font-heading); }

@@ -104,16 +104,18 @@ pub fn warning(given: Warning) -> Text {
   }
 }
 
-// Where a case's money stands.
-pub fn progress(case: Case, today: Date) -> Text {
+// Where a case's money stands. Only one that can be sent in time says to send it.
+pub fn progress(case: Case, has_warning: Bool, today: Date) -> Text {
   (amount, fee) = (dollars(case.dispute.amount), ledger.fee_paid(case))
+  deadline = long(case.dispute.respond_by)
   match case.stage {
     :open => "{amount} is waiting for a decision."
     :accepted(_) => "The customer keeps {amount}, and there's no fee to pay."
+    :contested(_) if case.is_sent() => "{amount} is at stake, until the bank answers."
     :contested(_) if today > case.dispute.respond_by =>
-      "{amount} is at stake, until the bank answers."
-    :contested(_) =>
-      "{amount} is at stake. Send the bank the statement by {long(case.dispute.respond_by)}."
+      "{amount} is at stake. The bank stopped taking evidence after {deadline}."
+    :contested(_) if has_warning => "{amount} is at stake, and a warning holds up the statement."
+    :contested(_) => "{amount} is at stake. Send the bank the statement by {deadline}."
     :settled(_, outcome) => {
       cost = if case.is_sent() {
         "The fight cost {if fee == 0 { "nothing" } else { dollars(fee) }}."

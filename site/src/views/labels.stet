@@ -1,4 +1,5 @@
 // The small labels that several screens share.
+import icons { Icon }
 import ../desk
 import ../rules/case { Case }
 import ../rules/piles
@@ -19,9 +20,11 @@ pub fn standing(case: Case) -> (Str, Literal) {
   }
 }
 
-// An open case shows its advice, and any other shows where it stands.
+// An open case shows its advice, and any other shows where it stands, or that it has a warning.
 pub view Tag(case: Case) {
-  if case.stage is not :open {
+  if case.stage is :contested(_) and desk.warning_on(case) is not none {
+    <span class="badge tag danger"><Icon name={icons.triangle_alert}/>"Warning"</span>
+  } else if case.stage is not :open {
     (label, tone) = standing(case)
     <span class="badge tag" data-status={tone}>{label}</span>
   } else if desk.advice_on(case).says_fight() {

@@ -36,7 +36,14 @@ pub view Letter(case: Case, statement: Statement) {
   <div class="letter-tray" class.withheld={@is_withheld}>
     if @warning is some(warning) {
       <p class="hold-up">
-        <strong>"This statement can't be sent."</strong>" {explanation.warning(warning)}"
+        <strong>
+          if case.is_sent() {
+            "This statement has already gone, and can't be sent again."
+          } else {
+            "This statement can't be sent."
+          }
+        </strong>
+        " {explanation.warning(warning)}"
       </p>
     }
     <div class="row tools">

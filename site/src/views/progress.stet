@@ -12,12 +12,13 @@ import ./steps
 
 pub view Progress(case: Case, decision: Decision, next: Href?) {
   live warning = desk.warning_on(case)
+  live has_warning = @warning is not none
   (label, tone) = labels.standing(case)
 
   <section class="progress" aria-label="Progress" data-status={tone} tabindex="-1">
     <h2 class="stamp" key={label}>{label}</h2>
     <div class="story">
-      <p role="status">{explanation.progress(case, desk.today)}</p>
+      <p role="status">{explanation.progress(case, @has_warning, desk.today)}</p>
       <p class="muted">
         "The advice on {long(decision.day)} was to {if decision.advice.says_fight() { "fight" } else { "accept" }}. "
         if case.stage is :contested(_) and case.is_sent() {
@@ -32,12 +33,13 @@ pub view Progress(case: Case, decision: Decision, next: Href?) {
     if next is some(address) {
       <a class="button primary" href={address}>"Next dispute"<Icon name={icons.arrow_right}/></a>
     }
-    if case.stage is not :accepted(_) { <Sending case={case} has_warning={@warning is not none}/> }
+    if case.stage is not :accepted(_) { <Sending case={case} has_warning={@has_warning}/> }
     if case.stage is :contested(_) { <BankAnswer case={case}/> }
   </section>
   if @warning is some(warning) {
     <p class="alert danger" role="alert">
-      "{explanation.warning(warning)} Reopen the dispute before you send its statement."
+      "{explanation.warning(warning)} "
+      if case.is_sent() { "The statement has already gone." } else { "Reopen the dispute to decide it afresh." }
     </p>
   }
 }

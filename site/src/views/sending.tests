@@ -127,3 +127,42 @@ test "an older backup keeps its totals, its fees and its chances" {
   expect totals(tab) == ["$337.99", "$57.99", "$0.00", "$200.00", "$0.00", "$80.00"]
   expect tab.is_visible("To send 0") and tab.is_visible("Contested 1")
 }
+
+fn says_to_send(tab: BrowserTab) -> Bool {
+  tab.texts(css(".case-file"))[0].lower_ascii().contains("send ")
+}
+
+test "a case says to send it only while it's unsent and in time" {
+  set_time_limit(120s)
+  tab = come_back(open_desk(fought: ["D2"]), 2)
+  show(tab, "D2")
+  expect tab.is_visible("$80.00 is at stake. Send the bank the statement by Mar 3, 2027.")
+  expect says_to_send(tab)
+  mark_sent(tab)
+  expect not says_to_send(tab)
+  press(tab, "Take back the mark")
+
+  late = come_back(tab, 2)
+  show(late, "D2")
+  expect late.is_visible("$80.00 is at stake. The bank stopped taking evidence after Mar 3, 2027.")
+  expect not says_to_send(late)
+}
+
+test "a warning shows in both piles, holds up an unsent fight, and leaves a sent one sent" {
+  set_time_limit(120s)
+  tab = open_desk(fought: ["D2", "D1", "D3"])
+  mark_sent(tab)
+  january.import_more(tab, ["A1", "A3"].map(january.cancellation))
+  tab.visit("/?pile=to_send&dispute=D1")
+  expect tab.texts(css(".case-row .tag")) == ["Unsent", "Warning"]
+  expect tab.is_disabled("Mark as sent") and not says_to_send(tab)
+  expect not tab.screen().contains("already gone")
+
+  tab.visit("/?pile=contested")
+  expect tab.texts(css(".case-row .tag")) == ["Warning"] and mark(tab) == "Sent on Mar 1, 2027."
+  expect tab.texts(css(".alert")) == [
+    "The history now shows a cancellation that took effect on Jan 10, 2027, before this charge. The statement has already gone.",
+  ]
+  expect tab.has_text(css(".hold-up"), "already gone") and tab.is_disabled("Download")
+  expect not says_to_send(tab)
+}
