@@ -25,6 +25,7 @@ claim never uses shelf.save_case except [
   desk.settle,
   desk.step_back,
   desk.add,
+  desk.add_answers,
   desk.load_sample,
   desk.restore,
 ]

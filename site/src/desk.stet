@@ -3,6 +3,7 @@ import locale
 import storage
 import time { Date }
 import ./rules/advice { Advice, FeeAmount }
+import ./rules/answers { Review }
 import ./rules/backup { Backup }
 import ./rules/case { Case, Choice, Context, Outcome, Stage, leads_to }
 import ./rules/checklist { Item }
@@ -269,6 +270,28 @@ pub fn add(batch: Batch) {
 
   for account, events in batch.histories {
     if not is_among(account, unreadable_accounts) { add_records(account, events) }
+  }
+}
+
+pub fn review(batch: Batch) -> Review {
+  answers.review(batch.replies, shelf.cases_by_id, batch.disputes, shelf.unreadable_cases)
+}
+
+// An imported answer moves only contested money, and never replaces an answer or a mark.
+pub fn add_answers(batch: Batch) {
+  claim before shelf.save_case(now) {
+    batch.problems.is_empty()
+      and last find(_) returned some(was)
+      and now.dispute == was.dispute
+      and not was.dispute.is_sample
+      and was.stage is :contested(_)
+      and leads_to(was.stage, now.stage)
+      and now.sent_on() == was.sent_on()
+  }
+
+  if not batch.problems.is_empty() { return }
+  for id, given in review(batch).answers {
+    _ = change_case(id, (edit case) => answers.record(edit case, given.reply))
   }
 }
 

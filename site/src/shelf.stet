@@ -26,6 +26,7 @@ pub live is_damaged = @saved_cases.is_unavailable
   or not @unreadable_cases.is_empty()
   or not @unreadable_accounts.is_empty()
 
+pub live cases_by_id = @saved_cases.all
 pub live cases = @saved_cases.all.values()
 pub live is_empty = @cases.is_empty() and @saved_accounts.all.is_empty() and not @is_damaged
 

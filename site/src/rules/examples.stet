@@ -1,4 +1,4 @@
-// Two small files that show the columns, with dates that are still in time.
+// Three small files that show the columns, with dates that are still in time.
 import time { Date }
 import ./days { later }
 
@@ -24,6 +24,16 @@ pub fn history(today: Date) -> Text {
     AC-2,{later(today, -50)},cancellation,,,,,{charged},,,,
     AC-2,{charged},charge,ch_21,15.49,{charged},{ends},,,,,
     AC-2,{later(today, -30)},refund,ch_21,5.00,,,,,,,
+
+    """
+}
+
+// These answer the two disputes above, once they've been fought.
+pub fn answers(today: Date) -> Text {
+  """
+    dispute,outcome,date,recovered
+    DP-1001,won,{today},
+    DP-1002,part,{today},5.00
 
     """
 }

@@ -1,6 +1,7 @@
-// Reads CSV files of disputes and of account history.
+// Reads CSV files of disputes, of account history and of the banks' answers.
 import csv
 import time { Date }
+import ./answers { Row }
 import ./dispute { Dispute }
 import ./history { Event }
 import ./reading { Cells, Column, Mistake }
@@ -32,6 +33,7 @@ pub data Batch {
   disputes: Map<Text, Dispute> = Map(),  // The new ones, by reference.
   histories: Map<Text, List<Event>> = Map(),  // By account, as each row spells it.
   repeats: Int = 0,  // The disputes that were left out for being on the desk already.
+  replies: List<Row> = [],  // What these do depends on the desk, and is for `answers.review`.
   problems: List<Text> = [],
 }
 
@@ -95,11 +97,18 @@ fn Batch.add_file(edit self, file: Upload, known: Map<Text, Dispute>, today: Dat
     return
   }
 
+  is_answers = rows.names.has("outcome") and not rows.names.has("complaint")
   while rows.next() {
     if rows.row.all(cell => cell.is_blank()) { continue }
     cells = Map.of(Column.all, column => (column, Text(rows.get(column.name) else "")))
     _ = (if is_history {
       @add_event(cells, today)
+    } else if is_answers {
+      @replies.push(Row {
+        file: file.name,
+        line: rows.line,
+        reply: reading.read_reply(cells, today),
+      })
     } else {
       @add_dispute(cells, known, today)
     }) catch e {

@@ -1,3 +1,4 @@
+import ./answers { Reply }
 import ./examples
 import ./fixtures { cancelled, charged, day, march_dispute, refunded, reminded, signed_up, watched }
 
@@ -142,6 +143,7 @@ test "the example files can be imported" {
 test "no text stops the reader" (text: Text) {
   _ = read_text(text)
   _ = read_text("{heading}\n{text}")
+  _ = read_text("{answer_heading}\nD-1,part,2026-04-20,{text}")
 }
 
 test "a dispute is a repeat if its account and charge differ only in the case of A to Z" {
@@ -150,4 +152,32 @@ test "a dispute is a repeat if its account and charge differ only in the case of
   expect read_text("{heading}\n{respelled}", known: known) == Batch { repeats: 1 }
   expect read_text("{heading}\n{respelled.replace("É", "é")}", known: known).problems.size == 1
   expect read_text("{heading}\n{respelled.replace("D-1", "d-1")}", known: known).disputes.size == 1
+}
+
+const answer_heading = "dispute,outcome,date,recovered"
+
+test "an answer is read with its line, and needs no sum unless it's a part" {
+  batch = read_text("Dispute,Outcome,Date\n\n D-1 ,WON,2026-04-20")
+  reply = Reply { dispute: "D-1", ruling: :won, day: day("04-20"), recovered: none }
+  expect batch == Batch { replies: [Row { file: "a.csv", line: 3, reply }] }
+  expect read_text("{answer_heading}\nD-1,part,2026-04-20,$4.5").replies[0].reply.recovered == 4.5
+}
+
+test "a malformed answer is a problem" {
+  for (wrong, fault) in [
+    (",won,2026-04-20,", "dispute is missing"),
+    ("D-1,maybe,2026-04-20,", "outcome has to be one of won, lost, part"),
+    ("D-1,won,soon,", "date has to be a date such as 2027-01-31"),
+    ("D-1,won,2026-04-21,", "date is in the future"),
+    ("D-1,part,2026-04-20, ", "recovered is missing"),
+    ("D-1,lost,2026-04-20,none", "recovered has to be a sum such as 15.49"),
+  ] {
+    expect read_text("{answer_heading}\n{wrong}").problems == ["a.csv, line 2: {fault}."]
+  }
+}
+
+test "a file with a complaint or an event isn't taken for answers" {
+  expect read_text("{heading},outcome,date\n{row},won,2026-04-20") == read_text("{heading}\n{row}")
+  batch = read_text("dispute,outcome,account,date,event\nD-1,won,A-1,2026-03-03,reminder")
+  expect batch.record_count() == 1 and batch.replies.is_empty()
 }

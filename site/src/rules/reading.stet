@@ -1,7 +1,8 @@
-// Reads a dispute or a record from named cells. A form and a file's row both come through here, so
-// they're held to the same rules.
+// Reads a dispute, a record or a bank's answer from named cells. A form and a file's row both come
+// through here, so they're held to the same rules.
 import time { Date }
 import unicode
+import ./answers { Reply, Ruling }
 import ./days { Period }
 import ./dispute { Complaint, Dispute }
 import ./history { Event, Kind, Minutes }
@@ -27,6 +28,8 @@ pub table Column | label: Str {
   title          | "Title"
   minutes        | "Minutes"
   device         | "Device"
+  outcome        | "Outcome"
+  recovered      | "Recovered"
 }
 
 pub table EventType | label: Str {
@@ -102,6 +105,22 @@ pub fn read_event(cells: Cells, today: Date) -> Event {
   Event { day: on, kind }
 }
 
+pub fn read_reply(cells: Cells, today: Date) -> Reply {
+  claim if succeeds { result.day <= today and (result.ruling != :part or result.recovered is not none) }
+
+  id = required(cells, :dispute)
+  ruling = Ruling.from_name(required(cells, :outcome).lower_ascii())
+    else fail not_one_of(:outcome, Ruling.all.map(other => Text(other.name)))
+  on = past_day(cells, :date, today)
+  if ruling != :part and optional(cells, :recovered).is_empty() {
+    return Reply { dispute: id, ruling, day: on, recovered: none }
+  }
+
+  recovered = dollars_in(required(cells, :recovered))
+    else fail Mistake { column: :recovered, fault: "has to be a sum such as 15.49" }
+  Reply { dispute: id, ruling, day: on, recovered }
+}
+
 fn optional(cells: Cells, column: Column) -> Text { unicode.trim(cells.get(column) else "") }
 
 pub fn required(cells: Cells, column: Column) -> Text {
@@ -134,9 +153,10 @@ fn period(cells: Cells) -> Period {
   Period { first, last }
 }
 
+fn dollars_in(text: Str) -> Usd? { Usd.read(text.strip_prefix("$") else text) }
+
 fn amount(cells: Cells) -> Amount {
-  text = required(cells, :amount)
-  if Usd.read(text.strip_prefix("$") else text) is some(sum) and Amount.of(sum) is some(valid) {
+  if dollars_in(required(cells, :amount)) is some(sum) and Amount.of(sum) is some(valid) {
     return valid
   }
 

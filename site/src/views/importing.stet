@@ -5,6 +5,7 @@ import router
 import uploads
 import widgets/toasts
 import ../desk
+import ../rules/answers { Review }
 import ../rules/dispute { Complaint }
 import ../rules/examples
 import ../rules/intake { Batch, Upload }
@@ -33,7 +34,9 @@ pub view Importing() {
   }
 
   fn add() {
-    desk.add(@batch)
+    previewed = copy @batch
+    desk.add_answers(previewed)
+    desk.add(previewed)
     toasts.show("The files were imported.", kind: :success)
     router.push("/")
   }
@@ -42,7 +45,7 @@ pub view Importing() {
     <header class="part-heading"><h2>"From files"</h2></header>
     <uploads.DropZone class="empty" on.files={for file in value { open(file) }}>
       <Icon name={icons.file_up}/>
-      <p>"Drop CSV files of disputes, of account history, or both."</p>
+      <p>"Drop CSV files of disputes, of account history or of the banks' answers."</p>
       <uploads.FileButton accept=".csv,text/csv" on.files={for file in value { open(file) }}>
         "Choose files"
       </uploads.FileButton>
@@ -65,18 +68,23 @@ pub view Importing() {
 }
 
 view Preview(batch: Batch, on.add) {
+  live review = desk.review(batch)
   (disputes, problems) = (batch.disputes.values(), batch.problems)
+  adds_nothing = disputes.is_empty() and batch.histories.is_empty()
 
   if problems.is_empty() {
-    <p class="summary" role="status">
-      "{disputes.size.with_noun("new dispute", "new disputes")} for {dollars(disputes.sum(it => it.amount))}, and {batch.record_count().with_noun("record", "records")} of history."
-      if batch.repeats > 0 {
-        " {batch.repeats.with_noun("repeated dispute", "repeated disputes")} will be skipped."
-      }
-    </p>
+    if batch.replies.is_empty() or not adds_nothing or batch.repeats > 0 {
+      <p class="summary" role="status">
+        "{disputes.size.with_noun("new dispute", "new disputes")} for {dollars(disputes.sum(it => it.amount))}, and {batch.record_count().with_noun("record", "records")} of history."
+        if batch.repeats > 0 {
+          " {batch.repeats.with_noun("repeated dispute", "repeated disputes")} will be skipped."
+        }
+      </p>
+    }
+    if not batch.replies.is_empty() { <Answers review={@review}/> }
     <button
       class="primary"
-      disabled={disputes.is_empty() and batch.histories.is_empty()}
+      disabled={adds_nothing and @review.answers.is_empty()}
       on.click={on.add()}
     >
       "Import"
@@ -91,6 +99,35 @@ view Preview(batch: Batch, on.add) {
           }
           if problems.size > problems_shown {
             <li>"And {problems.size - problems_shown} more."</li>
+          }
+        </ul>
+      </div>
+    </div>
+  }
+}
+
+view Answers(review: Review) {
+  given = review.answers.values()
+  unsent = given.count(it => it.is_for_unsent)
+
+  <p class="summary" role="status">
+    "{given.size.with_noun("answer", "answers")}, with {dollars(given.sum(it => it.won))} won and {dollars(given.sum(it => it.lost))} lost."
+    if unsent > 0 {
+      " {unsent.with_noun("is for an unsent fight", "are for unsent fights")}."
+    }
+    if review.repeats > 0 {
+      " {review.repeats.with_noun("repeat", "repeats")} will be skipped."
+    }
+  </p>
+  if not review.set_aside.is_empty() {
+    <div class="alert warning">
+      <div>
+        <strong>
+          "{review.set_aside.size.with_noun("row is", "rows are")} set aside, and will change nothing."
+        </strong>
+        <ul class="set-aside" tabindex="0" aria-label="Rows set aside">
+          for at, (row, obstacle) in review.set_aside key at {
+            <li>"{row.file}, line {row.line}: {row.reply.dispute} {obstacle.reason}."</li>
           }
         </ul>
       </div>
@@ -122,6 +159,11 @@ view Columns() {
         </li>
       }
     </ul>
+    <p>
+      <strong>"Answers"</strong>
+      " have the columns dispute, outcome, date and recovered. The outcome is won, lost or part, and only a part needs recovered, as in "
+      <code>"DP-1002,part,2027-01-31,5.00"</code>"."
+    </p>
   </details>
   <p class="hint">
     "Download an example: "
@@ -131,12 +173,19 @@ view Columns() {
     >
       "disputes.csv"
     </button>
-    " and "
+    ", "
     <button
       class="link"
       on.click={Files.download(File([examples.history(desk.today)], "history.csv"))}
     >
       "history.csv"
+    </button>
+    " and "
+    <button
+      class="link"
+      on.click={Files.download(File([examples.answers(desk.today)], "answers.csv"))}
+    >
+      "answers.csv"
     </button>
   </p>
 }

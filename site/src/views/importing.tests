@@ -1,5 +1,6 @@
-import test_tabs { css, open_tab }
-import ../pages { drop_file, import_examples, press, stamp, totals }
+import test_tabs { BrowserTab, css, open_tab }
+import ../march { come_back, fees, open_desk, show, small_advice }
+import ../pages { drop_file, import_examples, mark_sent, press, stamp, totals }
 
 with test_tabs
 
@@ -142,4 +143,141 @@ test "a charge isn't called the only one while another for its period is dispute
   )
   press(tab, "Import")
   expect tab.texts(css(".findings .fatal p")) == ["Another charge covers some of the same days."]
+}
+
+fn drop_answers(tab: BrowserTab, rows: [Str]) {
+  drop_file(tab, "answers.csv", "dispute,outcome,date,recovered\n{rows.join("\n")}")
+}
+
+// On March 8, at the screen for adding, with these fights sent a week ago.
+fn await_answers(ids: [Str]) -> BrowserTab {
+  tab = open_desk()
+  for id in ids {
+    show(tab, id)
+    press(tab, "Fight")
+    mark_sent(tab)
+  }
+
+  later = come_back(tab, 7)
+  later.click("Add disputes")
+  later
+}
+
+test "answers are recorded with their earliest dates, and the same file again has only repeats" {
+  set_time_limit(240s)
+  tab = await_answers(["D1", "D2", "D3"])
+  rows = [
+    "D1,won,2027-03-07,", "D2,part,2027-03-06,60.00", "D3,lost,2027-03-06,0.00",
+    "D1,won,2027-03-05,200.00",
+  ]
+  drop_answers(tab, rows)
+  expect tab.texts(css(".summary"))
+    == ["3 answers, with $260.00 won and $70.00 lost. 1 repeat will be skipped."]
+  press(tab, "Import")
+  show(tab, "D1")
+  expect tab.is_visible("On Mar 5, 2027, $200.00 of $200.00 came back. The fight cost nothing.")
+  expect fees(tab) == ["$30.00", "$0.00"]
+  expect small_advice(tab) == [
+    "Fight this one",
+    "It's worth the $15.00 fee. On average, a fight gains $0.40.",
+    "67% chance",
+  ]
+
+  tab.click("Add disputes")
+  drop_answers(tab, rows)
+  expect tab.texts(css(".summary"))
+    == ["0 answers, with $0.00 won and $0.00 lost. 4 repeats will be skipped."]
+  expect tab.is_disabled("Import")
+
+  show(tab, "D2")
+  press(tab, "Take back the outcome")
+  expect stamp(tab) == "Contested" and totals(tab)[3..] == ["$80.00", "$200.00", "$50.00"]
+}
+
+test "an answer moves only contested money, and the other rows are named" {
+  set_time_limit(240s)
+  earlier = open_desk(fought: ["D1", "D2"])
+  mark_sent(earlier)
+  press(earlier, "We won")
+  show(earlier, "D3")
+  press(earlier, "Accept")
+  tab = come_back(earlier, 7)
+  tab.click("Add disputes")
+  rows = ["D1,lost", "D2,lost", "D3,lost", "D4,won", "D9,won"].map(start => "{start},2027-03-05,")
+  drop_answers(tab, rows)
+  expect tab.texts(css(".summary")) == [
+    "1 answer, with $0.00 won and $200.00 lost. 1 is for an unsent fight. 1 repeat will be skipped.",
+  ]
+  expect tab.texts(css(".set-aside li")) == [
+    "answers.csv, line 3: D2 already has a different answer.",
+    "answers.csv, line 5: D4 is still open, and not contested.",
+    "answers.csv, line 6: D9 isn't on the desk.",
+  ]
+
+  press(tab, "Import")
+  expect totals(tab)[1..] == ["$7.99", "$50.00", "$0.00", "$80.00", "$200.00"]
+  expect fees(tab) == ["$0.00", "$0.00"] and small_advice(tab)[2] == "80% chance"
+}
+
+test "a row that's set aside holds up no other, but a malformed one holds up all" {
+  set_time_limit(240s)
+  tab = await_answers(["D1", "D3"])
+  for wrong in ["D1,maybe,2027-03-05,", "D1,part,2027-03-05,", "D1,won,2027-03-09,"] {
+    drop_answers(tab, ["D3,won,2027-03-05,", wrong])
+    expect tab.count(css(".problems li")) == 1 and not tab.is_visible("Import")
+    press(tab, "Leave out answers.csv")
+  }
+
+  for rows in [
+    "D1,part,2027-03-05,200.00", "D1,won,2027-03-05,150.00", "D1,won,2027-02-28,",
+    "D1,won,2027-03-05,\nD1,lost,2027-03-05,",
+  ] {
+    drop_answers(tab, ["D3,won,2027-03-05,", rows])
+    expect tab.count(css(".set-aside li"), showing: ": D1 ") == rows.lines().size
+    press(tab, "Import")
+    show(tab, "D3")
+    expect totals(tab)[3..] == ["$200.00", "$50.00", "$0.00"]
+    press(tab, "Take back the outcome")
+    tab.click("Add disputes")
+  }
+}
+
+test "an answer that another tab records meanwhile isn't replaced" {
+  set_time_limit(120s)
+  first = open_desk(fought: ["D1", "D3"])
+  first.click("Add disputes")
+  drop_answers(first, ["D1,won,2027-03-01,", "D3,won,2027-03-01,"])
+  press(open_tab("/?dispute=D1"), "We lost")
+  expect first.texts(css(".set-aside li"))
+    == ["answers.csv, line 2: D1 already has a different answer."]
+  press(first, "Import")
+  expect totals(first)[3..] == ["$0.00", "$50.00", "$200.00"]
+}
+
+test "the example answers come in with other files, whose problems hold them up" {
+  set_time_limit(120s)
+  tab = open_tab("/")
+  import_examples(tab)
+  press(tab, "Fight")
+  tab.store_file("cases/DP-1002", "scribble".bytes)
+  tab.click("Add disputes")
+  press(tab, "answers.csv")
+  drop_file(tab, "answers.csv", tab.downloads()[2].text())
+  drop_file(tab, "day.csv", "{heading}\n{row.replace("9.50", "lots")}")
+  expect not tab.is_visible("Import")
+  drop_file(tab, "day.csv", "{heading}\n{row}")
+  expect tab.texts(css(".summary, .set-aside li")) == [
+    "1 new dispute for $9.50, and 0 records of history.",
+    "1 answer, with $22.99 won and $0.00 lost. 1 is for an unsent fight.",
+    "answers.csv, line 3: DP-1002 is on the desk, but can't be read.",
+  ]
+  press(tab, "Import")
+  expect totals(tab) == ["$32.49", "$9.50", "$0.00", "$0.00", "$22.99", "$0.00"]
+}
+
+test "every answer for the sample is set aside, however many there are" {
+  tab = open_tab("/?screen=add")
+  drop_answers(tab, List.filled(20, "DP-4683,won,2027-03-01,"))
+  expect tab.count(css(".set-aside li"), showing: "DP-4683 is one of the sample's disputes") == 20
+  expect tab.is_disabled("Import")
 }
