@@ -27,6 +27,22 @@ pub Advice is Json
 
 pub fn Advice.says_fight(self) -> Bool { @reason == :worth_fee }
 
+pub table Verdict | label: Str | heading: Str | summary: Str {
+  fight | "Fight" | "Fight this one" | "to fight"
+  accept | "Accept" | "Accept this one" | "to accept"
+  history_needed | "History needed" | "History needed" | "that the history was needed"
+}
+
+pub fn Advice.verdict(self) -> Verdict {
+  claim (result == :fight) == @says_fight()
+
+  match @reason {
+    :worth_fee => :fight
+    :history_needed => :history_needed
+    else => :accept
+  }
+}
+
 pub fn advise(facts: Facts, checklist: [Item], fee: Fee, tallies: Tallies, today: Date) -> Advice {
   spec dispute = facts.dispute
   spec is_barred = history.was_charged_after_cancelling(facts.history, dispute)

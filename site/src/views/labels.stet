@@ -1,6 +1,7 @@
 // The small labels that several screens share.
 import icons { Icon }
 import ../desk
+import ../rules/advice { Verdict }
 import ../rules/case { Case }
 import ../rules/piles
 
@@ -20,6 +21,12 @@ pub fn standing(case: Case) -> (Str, Literal) {
   }
 }
 
+pub table tone_of(verdict: Verdict) -> Literal {
+  :fight          => "fight"
+  :accept         => "accepted"
+  :history_needed => "open"
+}
+
 // An open case shows its advice, and any other shows where it stands, or that it has a warning.
 pub view Tag(case: Case) {
   if case.stage is :contested(_) and desk.warning_on(case) is not none {
@@ -27,9 +34,8 @@ pub view Tag(case: Case) {
   } else if case.stage is not :open {
     (label, tone) = standing(case)
     <span class="badge tag" data-status={tone}>{label}</span>
-  } else if desk.advice_on(case).says_fight() {
-    <span class="badge tag" data-status="fight">"Fight"</span>
   } else {
-    <span class="badge tag" data-status="accepted">"Accept"</span>
+    verdict = desk.advice_on(case).verdict()
+    <span class="badge tag" data-status={tone_of(verdict)}>{verdict.label}</span>
   }
 }

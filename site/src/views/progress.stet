@@ -20,7 +20,7 @@ pub view Progress(case: Case, decision: Decision, next: Href?) {
     <div class="story">
       <p role="status">{explanation.progress(case, @has_warning, desk.today)}</p>
       <p class="muted">
-        "The advice on {long(decision.day)} was to {if decision.advice.says_fight() { "fight" } else { "accept" }}. "
+        "The advice on {long(decision.day)} was {decision.advice.verdict().summary}. "
         if case.stage is :contested(_) and case.is_sent() {
           "It can't be reopened while it's marked as sent."
         } else {

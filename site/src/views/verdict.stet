@@ -7,25 +7,20 @@ import ../rules/explanation
 import ../rules/history { Event }
 import ../rules/money { Amount, dollars }
 import ../shelf
+import ./labels
 import ./steps
 
 pub view Verdict(case: Case, advice: Advice, history: [Event]) {
-  <section
-    class="verdict"
-    aria-label="Advice"
-    data-status={if advice.says_fight() { "fight" } else { "accepted" }}
-  >
+  <section class="verdict" aria-label="Advice" data-status={labels.tone_of(advice.verdict())}>
     <div class="reason">
-      <h2>
-        if advice.says_fight() { "Fight this one" } else { "Accept this one" }
-      </h2>
+      <h2>{advice.verdict().heading}</h2>
       <p>{explanation.why(advice, case.dispute)}</p>
     </div>
     if advice.reason is :worth_fee | :not_worth_fee {
       <Odds given={advice} amount={case.dispute.amount}/>
     }
     <div class="choices">
-      <button class.primary={not advice.says_fight()} on.click={steps.decide(case, :accept)}>
+      <button class.primary={advice.verdict() == :accept} on.click={steps.decide(case, :accept)}>
         "Accept"
       </button>
       <button

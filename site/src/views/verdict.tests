@@ -2,7 +2,8 @@ import test_tabs { BrowserTab, css }
 import ../january {
   advice_shown, cancellation, charge, import_more, open_desk, reminder, sign_up, usual, viewing,
 }
-import ../pages { press, totals }
+import ../march
+import ../pages { drop_file, press, totals }
 
 with test_tabs
 
@@ -57,7 +58,7 @@ test "a tick doesn't advise a fight without the history, but the clerk may overr
   tab = open_desk("unauthorized", [])
   if is_unreadable { tab.store_file("accounts/A-1", "scribble".bytes) }
   rely_on_a_tick(tab)
-  expect advice_shown(tab) == ["Accept this one", history_needed, "Strong, 1 of 1 points"]
+  expect advice_shown(tab) == ["History needed", history_needed, "Strong, 1 of 1 points"]
 
   press(tab, "Fight")
   expect tab.has_text(css("dialog"), history_needed)
@@ -78,7 +79,7 @@ test "a part of the history that can't be read stops any advice to fight, and wa
   expect tab.is_disabled("Download")
   press(tab, "Reopen")
   press(tab, "Reopen it")
-  expect advice_shown(tab)[..2] == ["Accept this one", history_needed]
+  expect advice_shown(tab)[..2] == ["History needed", history_needed]
   expect tab.texts(css(".caveat")) == ["Some or all of this account's saved history can't be read."]
 }
 
@@ -133,4 +134,17 @@ test "a cancellation below a row of commas is imported, and turns the advice" {
     "Accept this one",
     "A cancellation took effect on Jan 10, 2027, and this charge came after it.",
   ]
+}
+
+test "a dispute on an account with no records says that the history is needed, and not to accept" {
+  set_time_limit(120s)
+  tab = march.open_unmarked_desk()
+  drop_file(tab, "new.csv", "{march.dispute_heading}\n{march.dispute_row(5, "30", "03-10")}")
+  press(tab, "Import")
+  march.show(tab, "D5")
+  expect tab.texts(css(".verdict h2")) == ["History needed"]
+  expect tab.texts(css(".case-row .tag")) == ["Fight", "History needed", "Accept"]
+  expect tab.count(css(".choices .primary")) == 0
+  press(tab, "Accept")
+  expect tab.has_text(css(".story"), "The advice on Mar 1, 2027 was that the history was needed.")
 }
