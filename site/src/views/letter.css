@@ -31,5 +31,5 @@ li { margin: 0.3rem 0; break-inside: avoid; }
 @media print {
   .letter-tray { display: block; padding: 0; background: none; }
   .letter { padding: 0; box-shadow: none; }
-  .withheld .letter { display: none; }
+  .withheld .letter, .name-prompt { display: none; }
 }

@@ -57,8 +57,26 @@ pub view Letter(case: Case, statement: Statement) {
         <Icon name={icons.printer}/>"Print"
       </button>
     </div>
+    if not case.is_sent() { <NamePrompt/> }
     <Sheet statement={statement} merchant={desk.policy.merchant}/>
   </div>
+}
+
+view NamePrompt() {
+  // The field mustn't go at the first letter.
+  var has_typed = false
+
+  fn set_name(name: Str) {
+    @has_typed = true
+    desk.set_merchant(name)
+  }
+
+  if @has_typed or desk.policy.merchant.is_blank() {
+    <label class="name-prompt">
+      "Add your company's name, so the bank knows who this is from"
+      <input value={desk.policy.merchant} on.input={set_name(value)}/>
+    </label>
+  }
 }
 
 view Sheet(statement: Statement, merchant: Str) {

@@ -180,3 +180,21 @@ test "every kind of warning withholds a statement, even from another tab, until 
   tab.resize(1280, 900)  // A narrow window hides the totals.
   expect pages.totals(tab)[5] == "$200.00"
 }
+
+test "an unsent statement asks for the company's name until there is one" {
+  set_time_limit(120s)
+  prompt = "Add your company's name, so the bank knows who this is from"
+  tab = open_tab("/?pile=contested")
+  expect tab.is_visible("Copy") and not tab.is_visible(prompt)
+  tab.visit("/?pile=to_send")
+  expect tab.is_visible(prompt) and not printed(tab).contains(prompt)
+
+  // J would move to another case, if the field didn't keep the keys.
+  tab.type(prompt, "Kite ")
+  tab.press("j")
+  expect tab.value(prompt) == "Kite j" and tab.texts(css(".letter header strong")) == ["Kite j"]
+  press(tab, "Download")
+  expect tab.downloads()[0].text().contains("From: Kite j")
+  tab.reload()
+  expect tab.is_visible("Kite j") and not tab.is_visible(prompt)
+}
