@@ -9,6 +9,9 @@ pub data Span { left: F64, width: F64 }
 // One day's viewing. Its height is a percentage of the busiest day's.
 pub data Bar { key day: Date, minutes: Int, height: Int, is_proof: Bool }
 
+// A record's icon, in one of its lane's rows, which count from 0.
+pub data Marker { key event: Event, row: Size }
+
 const days_before = 45
 
 // The days that are drawn. They reach the deadline, and any viewing that could be offered.
@@ -35,6 +38,24 @@ pub fn middle(window: Period, day: Date) -> F64 {
 
 pub fn width_of(window: Period, day_count: Int) -> F64 {
   F64(day_count) * 100.0 / F64(time.days_between(window.first, window.last) + 1)
+}
+
+// The days that are shaded, which are those that every period given for the charge has.
+pub fn shaded(window: Period, dispute: Dispute, events: [Event]) -> Span? {
+  span(window, try history.agreed_period(events, dispute))
+}
+
+// Puts each icon in the first row where it touches no other. `icon_width` is a percentage too.
+pub fn markers(window: Period, events: [Event], icon_width: F64) -> List<Marker> {
+  var placed = List<Marker>(), last_places = List<F64>()
+  for event in events {
+    place = middle(window, event.day)
+    row = last_places.find_where(last => place - last >= icon_width) else last_places.size
+    if row == last_places.size { last_places.push(place) } else { last_places[row] = place }
+    placed.push(Marker { event, row })
+  }
+
+  placed
 }
 
 pub fn bars(window: Period, dispute: Dispute, events: [Event]) -> List<Bar> {

@@ -1,4 +1,4 @@
-import ./fixtures { cancelled, charged, day, march_dispute, period, signed_up, watched }
+import ./fixtures { cancelled, charged, day, march_dispute, period, reminded, signed_up, watched }
 
 // A hundred days, so that each is one percent wide.
 fn hundred_days() -> Period { period("02-01", "05-11") }
@@ -27,6 +27,18 @@ test "a day's viewing is one bar, which is proof only inside the period" {
 test "a bar isn't proof if the history ends the period before it" {
   events = [charged("ch_3", "03-10", "03-20"), watched("03-20", 30), watched("03-21", 30)]
   expect bars(hundred_days(), march_dispute(), events).map(bar => bar.is_proof) == [true, false]
+}
+
+test "only the days that every period has are shaded" {
+  expect shaded(hundred_days(), march_dispute(), []) == Span { left: 37.0, width: 31.0 }
+  expect shaded(hundred_days(), march_dispute(), [charged("ch_3", "03-20", "04-19")])
+    == Span { left: 47.0, width: 21.0 }
+  expect shaded(hundred_days(), march_dispute(), [charged("ch_3", "04-10", "05-09")]) is none
+}
+
+test "an icon moves down only as far as it has to" {
+  events = ["03-01", "03-01", "03-05", "03-06", "03-07", "03-20"].map(reminded)
+  expect markers(hundred_days(), events, 5.0).map(marker => marker.row) == [0, 1, 2, 0, 1, 0]
 }
 
 test "a lapse lasts until the next sign-up" {

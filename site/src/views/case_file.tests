@@ -63,7 +63,7 @@ test "the drawing puts the period, the charge and the lapse on their days" {
   // It has the 101 days from November 26. The lapse begins on day 41, and the charge is on day 45.
   expect tab.attribute(css(".lapse"), "style") == "left: 40.59%; width: 59.41%;"
   expect tab.attribute(css(".period"), "style") == "left: 44.55%; width: 55.45%;"
-  expect tab.attribute(css(".marker.disputed"), "style") == "left: 45.05%;"
+  expect tab.attribute(css(".marker.disputed"), "style") == "left: 45.05%; top: 1rem;"
   expect tab.count(css(".viewing")) > 0 and tab.count(css(".viewing.proof")) == 0
 }
 
@@ -164,4 +164,21 @@ test "viewing after the history ends the period proves nothing, and the page say
   ]
   expect tab.count(css(".viewing")) == 3 and tab.count(css(".viewing.proof")) == 0
   expect tab.is_visible("3 viewings outside it, never offered as proof")
+
+  // The drawing has the 104 days from November 30, and shades 31 of them, and not the dispute's 46.
+  expect tab.attribute(css(".period"), "style") == "left: 43.27%; width: 29.81%;"
+}
+
+test "at any width, no icon in the drawing covers another, or the word for a lapse" {
+  set_time_limit(120s)
+  tab = open_tab("/")
+  for (id, icons) in [("DP-4886", 5), ("DP-4816", 2), ("DP-4851", 3), ("DP-4865", 4)] {
+    tab.visit("/?dispute={id}")
+    for width in [1280, 390, 320] {
+      tab.resize(width, 800)
+      boxes = tab.bounding_boxes(css(".marker, .lane-names span"))
+      expect tab.is_visible("Cancelled") == (id != "DP-4851") and tab.count(css(".marker")) == icons
+      for at, box in boxes { expect boxes[..at].all(other => not other.overlaps(box)) }
+    }
+  }
 }

@@ -1,5 +1,4 @@
 .chart {
-  --lanes: 2rem 2rem 3.25rem 1.3rem;
   display: grid;
   grid-template-columns: auto minmax(0, 1fr);
   gap: 0 0.75rem;
@@ -8,10 +7,14 @@
   color: var(--muted-foreground);
 }
 
-.lane-names, .plot { display: grid; grid-template-rows: var(--lanes); padding-top: 1.3rem; }
-.lane-names { align-items: center; }
+.lane-names, .plot { padding-top: 1.3rem; }
+.lane-names span { display: flex; align-items: center; }
+.lapses { height: 1.5rem; font-weight: 600; color: var(--destructive); }
+.bars { height: 3.25rem; }
+.axis { height: 1.3rem; }
+.ruler { position: absolute; top: 0; width: 100%; visibility: hidden; }
 .plot, .lane, .axis { position: relative; }
-.plot { overflow: hidden; }
+.plot { overflow: clip; overflow-clip-margin: 0.75rem; }
 .lane { border-bottom: 1px solid var(--border); }
 .period, .lapse, .marker, .viewing, .axis span { position: absolute; white-space: nowrap; }
 
@@ -20,17 +23,11 @@
 
 .lapse {
   inset-block: 0.3rem;
-  display: flex;
-  align-items: center;
-  overflow: hidden;
   border-left: 2px solid var(--destructive);
   background: repeating-linear-gradient(135deg, color-mix(in srgb, var(--destructive) 22%, transparent) 0 2px, transparent 2px 7px);
 }
 
-.lapse span { margin-left: 0.9rem; padding: 0 0.3rem; border-radius: 3px; background: var(--card); font-weight: 600; color: var(--destructive); }
-
 .marker {
-  top: 50%;
   translate: -50% -50%;
   display: grid;
   place-items: center;
