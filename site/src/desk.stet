@@ -115,7 +115,9 @@ fn change_case(id: Str, change: fn(edit Case) -> Bool) -> Bool {
 
 pub fn confirm(id: Str, wording: Str, is_so: Bool) {
   claim before shelf.save_case(now) {
-    last find(id) returned some(was) and now.dispute == was.dispute and now.stage == was.stage
+    last find(id) returned some(was)
+      and now.dispute == was.dispute
+      and now.stage == was.stage
       and now.sent_on() == was.sent_on()
   }
 

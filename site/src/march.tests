@@ -57,8 +57,8 @@ pub fn come_back(tab: BrowserTab, days: Int) -> BrowserTab {
   open_tab("/")
 }
 
-// The desk wrote this before it had marks, so don't write it afresh. D1 is contested and D2 is lost,
-// and both were decided on March 1.
+// The desk wrote this before it had marks, so don't write it afresh. D1 is contested and D2 is
+// lost, and both were decided on March 1.
 const unmarked_backup: [u8] = embed "unmarked_backup.json"
 
 pub fn open_unmarked_desk() -> BrowserTab {

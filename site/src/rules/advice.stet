@@ -27,10 +27,10 @@ pub Advice is Json
 
 pub fn Advice.says_fight(self) -> Bool { @reason == :worth_fee }
 
-pub table Verdict | label: Str | heading: Str | summary: Str {
-  fight | "Fight" | "Fight this one" | "to fight"
-  accept | "Accept" | "Accept this one" | "to accept"
-  history_needed | "History needed" | "History needed" | "that the history was needed"
+pub table Verdict | label: Str       | heading: Str      | summary: Str {
+  fight           | "Fight"          | "Fight this one"  | "to fight"
+  accept          | "Accept"         | "Accept this one" | "to accept"
+  history_needed  | "History needed" | "History needed"  | "that the history was needed"
 }
 
 pub fn Advice.verdict(self) -> Verdict {

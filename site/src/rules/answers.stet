@@ -133,6 +133,11 @@ pub fn review(
   // No row goes unaccounted for.
   claim result.answers.size + result.repeats + result.set_aside.size == rows.size
 
+  // What the preview gives as an answer is just what `record` would do to that dispute.
+  claim every id, given in result.answers {
+    cases.get(id) is some(case) and effect_on(case, given.reply) == :answer(given)
+  }
+
   effects = rows.map(row => {
     id = row.reply.dispute
     if unreadable.has(id) { return Effect.set_aside(:unreadable) }

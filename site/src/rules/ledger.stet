@@ -96,13 +96,29 @@ pub fn net_gain(cases: [Case]) -> Usd {
 // The outcomes of the sent fights over one complaint, by the strength of the evidence that was
 // filed.
 pub fn tallies(cases: [Case], complaint: Complaint) -> Tallies {
-  tally_up(cases.filter(case => case.dispute.complaint == complaint and case.is_sent()))
+  tally_up(cases.filter(case => is_counted(case, complaint)))
+}
+
+fn is_counted(case: Case, complaint: Complaint) -> Bool {
+  case.dispute.complaint == complaint and case.is_sent()
 }
 
 // Wherever it is on the desk, and however it ended, a fight that wasn't sent changes no tally.
 pub proof fn unsent_fight_changes_no_chance(cases: [Case], sent: List<Case>, complaint: Complaint) {
   require sent == cases.filter(case => case.is_sent())
   claim tallies(cases, complaint) == tallies(sent, complaint)
+
+  only_sent_are_counted(cases, complaint)
+}
+
+proof fn only_sent_are_counted(cases: [Case], complaint: Complaint) {
+  spec sent = cases.filter(case => case.is_sent())
+  claim identical(
+    sent.filter(case => is_counted(case, complaint)),
+    cases.filter(case => is_counted(case, complaint)),
+  )
+
+  if cases.size > 0 { only_sent_are_counted(cases[..cases.size - 1], complaint) }
 }
 
 fn tally_up(cases: [Case]) -> Tallies {

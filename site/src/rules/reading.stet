@@ -106,7 +106,9 @@ pub fn read_event(cells: Cells, today: Date) -> Event {
 }
 
 pub fn read_reply(cells: Cells, today: Date) -> Reply {
-  claim if succeeds { result.day <= today and (result.ruling != :part or result.recovered is not none) }
+  claim if succeeds {
+    result.day <= today and (result.ruling != :part or result.recovered is not none)
+  }
 
   id = required(cells, :dispute)
   ruling = Ruling.from_name(required(cells, :outcome).lower_ascii())

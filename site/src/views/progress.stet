@@ -39,7 +39,11 @@ pub view Progress(case: Case, decision: Decision, next: Href?) {
   if @warning is some(warning) {
     <p class="alert danger" role="alert">
       "{explanation.warning(warning)} "
-      if case.is_sent() { "The statement has already gone." } else { "Reopen the dispute to decide it afresh." }
+      if case.is_sent() {
+        "The statement has already gone."
+      } else {
+        "Reopen the dispute to decide it afresh."
+      }
     </p>
   }
 }
