@@ -17,6 +17,7 @@ body { background: var(--paper); }
 [data-status="won"] { --tone: light-dark(#23784a, #6bcb94); }
 [data-status="lost"] { --tone: light-dark(#b23a31, #f28b82); }
 [data-status="fight"] { --tone: var(--primary-text); }
+[data-status="history-needed"] { --tone: var(--warning); }
 
 /* What can be done next with a fight, along the foot of its panel. */
 .next-step { flex: 1 0 100%; display: flex; flex-wrap: wrap; gap: 0.5rem; align-items: center; padding-top: 0.75rem; border-top: 1px solid color-mix(in srgb, var(--tone) 25%, transparent); }

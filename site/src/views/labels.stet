@@ -24,7 +24,7 @@ pub fn standing(case: Case) -> (Str, Literal) {
 pub table tone_of(verdict: Verdict) -> Literal {
   :fight          => "fight"
   :accept         => "accepted"
-  :history_needed => "open"
+  :history_needed => "history-needed"
 }
 
 // An open case shows its advice, and any other shows where it stands, or that it has a warning.

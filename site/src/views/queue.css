@@ -35,7 +35,8 @@
 
 .case-row > :nth-child(odd) { overflow: hidden; white-space: nowrap; text-overflow: ellipsis; }
 .case-row > :global(:nth-child(even)) { justify-self: end; }
-.case-row small { font-size: 0.8rem; }
+.case-row small { display: flex; gap: 0.25em; font-size: 0.8rem; }
+.complaint { overflow: hidden; text-overflow: ellipsis; }
 .case-row:hover { background: var(--secondary); }
 .case-row[aria-current] { background: var(--selected); }
 .amount { font-variant-numeric: tabular-nums; }

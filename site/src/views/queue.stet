@@ -92,7 +92,8 @@ view Row(case: Case, is_shown: Bool) {
     <strong>{dispute.customer}</strong>
     <span class="amount">{dollars(dispute.amount)}</span>
     <small>
-      "{dispute.complaint.label} · " <span class="when" class.danger={is_urgent}>{when(case)}</span>
+      <span class="complaint">{dispute.complaint.label}</span>" · "
+      <span class="when" class.danger={is_urgent}>{when(case)}</span>
     </small>
     <Tag case={case}/>
   </a>

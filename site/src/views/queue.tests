@@ -104,3 +104,12 @@ test "all four piles are in sight on a small phone" {
   tab.resize(320, 700)
   expect not tab.overflows_horizontally(css(".pile [role=tablist]"))
 }
+
+test "a long tag doesn't hide a row's time left" {
+  tab = open_tab("/")
+  tab.store_file("accounts/AC-23163", "scribble".bytes)
+  tab.resize(320, 700)
+  expect tab.texts(css(".case-row .tag"))[2] == "History needed"
+  (left, tag) = (tab.bounding_boxes(css(".when"))[2], tab.bounding_boxes(css(".case-row .tag"))[2])
+  expect left.x + left.width <= tag.x
+}
