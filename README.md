@@ -51,8 +51,8 @@ A first visit shows a made-up sample, which is cleared when you add anything of 
   history by itself. The clerk may fight anyway.
 - **A statement with a warning can't be sent.** While a contested case has one, Copy, Download and
   Print are unavailable, and the browser prints the warning in place of the statement. It can still
-  be read on screen, and the clerk can reopen the case or record the bank's answer. If it's marked
-  as sent, the warning says that the statement has already gone.
+  be read on screen, and the clerk can record the bank's answer, or reopen the case if it's unsent.
+  On a sent one, the warning says that the statement has already gone.
 
 ## Sending a fight
 
@@ -150,6 +150,28 @@ which is only tested.
   then leaves all the totals. The only other ways off the desk are clearing the sample, emptying the
   desk and restoring a backup.
 
+**A fight that was never sent costs no fee and changes no chance.** It's proved that:
+
+- An unsent fight's fee is nothing. A sent one's is the fee of its day, unless that came back with a
+  win in full.
+- Take every unsent fight off the desk, and the outcomes that the chances go by stay the same.
+- A fight begins unsent. It's marked only once it has just been found to have no warning, and a day
+  is taken just if it's in the range given above.
+- No answer changes the mark, nor does taking one back, and a marked fight can't be reopened.
+- A fight with no saved mark was sent on the day of its decision. That an older backup reads that
+  way, and keeps its totals, fees and chances, is only tested.
+
+**An imported answer moves only contested money, and never replaces an answer.** It's proved that:
+
+- Answers are saved only to contested disputes that aren't the sample's, and none is saved if the
+  import has a problem.
+- Taken by itself, a row for a dispute on the desk is an answer, a repeat or set aside just as the
+  rules above say. An answer is recorded with its row's date and sum, and that row is then a repeat.
+- The answers, the repeats and the rows set aside add up to the rows that were read.
+
+Choosing among several rows for one dispute, that every answer in the preview is then saved, and
+that importing a whole file again changes nothing, are only tested.
+
 These are proved too:
 
 - The advice is to fight exactly when no cancellation bars it, the deadline hasn't passed, the
@@ -176,8 +198,8 @@ is only tested. They're about one tab, and tests cover a second that acts while 
 A saved case is checked against the rules on viewing and on amounts whenever it's read.
 
 Everything else is only tested. That includes whether each check is met (other than the one on
-minutes, and what's said above), adding up points, counting up the outcomes, fees paid, reading CSV
-files, making a backup, and all that the page draws.
+minutes, and what's said above), adding up points, counting up the outcomes, the order of the
+piles, reading CSV files, making a backup, and all that the page draws.
 
 ## How the advice is worked out
 
@@ -190,9 +212,10 @@ Essential, important and helpful checks are worth 3, 2 and 1 points.
 | Thin | fewer | 25% |
 | Lacking | an essential check fails, or none is met | 5%, and a fight isn't advised |
 
-The starting chance counts as four fights, and is averaged with the outcomes for the same complaint
-and strength. A win in part counts as its share, and doesn't get the fee back. A decision keeps the
-evidence and the fee of its day, so later edits don't change what a statement asserts.
+The starting chance counts as four fights, and is averaged with the outcomes of the sent fights with
+the same complaint and strength. A win in part counts as its share, and doesn't get the fee back. A
+decision keeps the evidence and the fee of its day, so later edits don't change what a statement
+asserts.
 
 The fee starts at $15, which comes back after a win, and can be edited. The starting chances are
 estimates, and not industry data.
@@ -213,6 +236,7 @@ estimates, and not industry data.
   Neither the dispute nor the history can be added again, and a new backup leaves them out. So to
   give up on them, download a backup and restore it.
 - Where a dispute and its history give different periods, the timeline shades only the shared days.
+  Icons that would touch are stacked, and the days after a cancellation have a lane of their own.
 - A half-typed dispute outlasts a visit to another screen, but not a reload.
 - A dispute that's past its deadline stays open until it's accepted.
 - Tabs share one desk. If two change the same dispute, or the same account's history, in the same
@@ -232,6 +256,7 @@ The page uses Stet's look, data table, sortable list, tabs, dialogs, toasts, too
 uploads and icons. It leaves out these parts:
 
 - extra/panes, since on a phone the list and the case take turns, and don't sit side by side.
-- extra/data_table for the queue and an account's history, which are lists in one fixed order.
+- extra/data_table for the queue, an account's history and the rows that an import sets aside, which
+  are lists in one fixed order.
 - extra/undo, since a step is taken back on its own case, even after a reload.
 - menus and combobox, since every choice is from a short list that a plain select shows.
