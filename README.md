@@ -14,7 +14,8 @@ A first visit shows a made-up sample, which is cleared when you add anything of 
 
 - **Queue.** Read the advice, and press Fight or Accept (or F and A, with J and K to move). A fight
   gives a dated statement to copy, download or print. You send it to the bank yourself, mark it as
-  sent, and record the answer when it comes. Each step can be taken back.
+  sent, and record the answer when it comes. Each step can be taken back. The "To send" pile's
+  statements can be downloaded in one file.
 - **Ledger.** Every dispute's money, fee and day sent, to search, sort and download.
 - **Checklists.** Add, remove, weigh and reorder the checks for each of six complaints, set the fee,
   and see what outcomes have done to the chances.
@@ -69,6 +70,20 @@ A first visit shows a made-up sample, which is cleared when you add anything of 
 - **Only a case that can be sent in time says to send it.** An unsent statement asks for the
   company's name if there's none.
 - **A fight that was saved before there were marks counts as sent on the day of its decision.**
+
+## Downloading the day's statements
+
+- **"Download all" saves the statements in "To send" as one file,** in the pile's order. It's named
+  for the day on which it's pressed, as in `statements-2027-03-01.txt`. Each statement has the text
+  of its own download, and between two there's a blank line, 40 equals signs and a blank line.
+- **A fight whose deadline has passed is left out,** though its own case still offers its statement.
+  One that's due today is in.
+- **A fight with a warning is left out too,** since its statement can't be sent.
+- **A notice says how many statements the file has, and how many were left out and why.** Together
+  they make up the pile, so a missed fight that has a warning counts once, as missed.
+- **The button is unavailable when the file would be empty.** If the last deadline has only just
+  passed, a press gives the notice and no file.
+- **It marks nothing as sent,** and changes no case, total, fee or chance.
 
 ## Importing the banks' answers
 
