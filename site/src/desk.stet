@@ -5,6 +5,7 @@ import time { Date }
 import ./rules/advice { Advice, FeeAmount }
 import ./rules/answers { Review }
 import ./rules/backup { Backup }
+import ./rules/bundle { Bundle }
 import ./rules/case { Case, Choice, Context, Outcome, Stage, leads_to }
 import ./rules/checklist { Item }
 import ./rules/dispute { Complaint, Dispute }
@@ -14,6 +15,7 @@ import ./rules/history { Event }
 import ./rules/intake { Batch }
 import ./rules/ledger
 import ./rules/money { Usd }
+import ./rules/piles
 import ./rules/policy { Policy }
 import ./rules/reference { is_among }
 import ./rules/sample
@@ -92,6 +94,20 @@ pub fn advice_on(case: Case) -> Advice {
 
 pub fn warning_on(case: Case) -> Warning? {
   hindsight.warning(case, case.facts(context_for(case.dispute)))
+}
+
+pub fn todays_bundle() -> Bundle {
+  check_date()
+  bundle.of(@cases, @today, case => warning_on(case) is not none)
+}
+
+// This is asked after every change, so it stops at the first statement that can go.
+pub fn has_bundle() -> Bool {
+  @cases.any(case => {
+    piles.pile_of(case) == :to_send
+      and not bundle.is_missed(case, @today)
+      and warning_on(case) is none
+  })
 }
 
 // The sample only ever goes on an empty desk.

@@ -7,8 +7,16 @@ import ./pages { choose_backup, drop_file, press }
 
 pub const dispute_heading = "dispute,account,customer,complaint,amount,charge,charged_on,period_start,period_end,opened_on,respond_by"
 
-pub fn dispute_row(number: Int, amount: Str, due: Str) -> Text {
-  "D{number},A{number},Viewer {number},cancelled,{amount},C{number},2027-01-14,2027-01-14,2027-02-13,2027-02-20,2027-{due}"
+pub fn dispute_row(number: Int, amount: Str, due: Str, id: Str? = none) -> Text {
+  "{id else "D{number}"},A{number},Viewer {number},cancelled,{amount},C{number},2027-01-14,2027-01-14,2027-02-13,2027-02-20,2027-{due}"
+}
+
+pub fn history_rows(number: Int, amount: Str) -> List<Text> {
+  [
+    "A{number},2026-11-14,sign_up,,,,,,,,TV",
+    "A{number},2027-01-14,charge,C{number},{amount},2027-01-14,2027-02-13,,,,",
+    "A{number},2027-02-10,viewing,,,,,,Tides,90,TV",
+  ]
 }
 
 // It's March 1, and these disputes have been fought, in this order.
@@ -18,9 +26,7 @@ pub fn open_desk(fought: [Str] = []) -> BrowserTab {
     (1, "200", "03-10"), (2, "80", "03-03"), (3, "50", "03-10"), (4, "7.99", "03-20"),
   ] {
     disputes.push(dispute_row(number, amount, due))
-    records.push("A{number},2026-11-14,sign_up,,,,,,,,TV")
-    records.push("A{number},2027-01-14,charge,C{number},{amount},2027-01-14,2027-02-13,,,,")
-    records.push("A{number},2027-02-10,viewing,,,,,,Tides,90,TV")
+    records.append(history_rows(number, amount))
   }
 
   tab = open_tab("/?screen=add")

@@ -29,6 +29,20 @@ pub fn send(case: Case, way: Way) {
   }
 }
 
+pub fn download_all() {
+  made = desk.todays_bundle()
+  // A deadline may have passed since the button was drawn.
+  if not made.cases.is_empty() {
+    Files.download(File([made.text(desk.policy.merchant)], "statements-{desk.today}.txt"))
+  }
+
+  if made.left_out() == 0 {
+    toasts.show(made.notice(), kind: :success)
+  } else {
+    toasts.show(made.notice(), kind: :warning, duration: 10s)
+  }
+}
+
 pub view Letter(case: Case, statement: Statement) {
   live warning = desk.warning_on(case)
   live is_withheld = @warning is not none

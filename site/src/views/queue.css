@@ -18,7 +18,9 @@
 .pile :global([role="tablist"]) { flex-wrap: wrap; justify-content: space-between; gap: 0 0.5rem; max-width: 24rem; }
 .pile small { font-size: inherit; color: var(--muted-foreground); }
 .rows { margin: 0; padding: 0; }
-#cases { max-height: calc(100dvh - var(--look-bars) - 13.5rem); margin: 0; padding: 0.5rem 0; overflow-y: auto; list-style: none; }
+.pile-tools { display: flex; align-items: end; height: 2.75rem; padding-inline: 0.7rem; }
+.pile-tools ~ #cases { --tools: 2.75rem; }
+#cases { max-height: calc(100dvh - var(--look-bars) - 13.5rem - var(--tools, 0rem)); margin: 0; padding: 0.5rem 0; overflow-y: auto; list-style: none; }
 #cases li { margin: 0; }
 
 .case-row {

@@ -12,6 +12,7 @@ import ../shelf
 import ./case_file { CaseFile }
 import ./keys { KeyHints }
 import ./labels { Tag }
+import ./letter
 import ./money_bar { MoneyBar }
 import ./steps
 
@@ -43,6 +44,13 @@ pub view Queue(pile: Pile, chosen: Str) {
         }
       </tabs.Tabs>
       <tabs.Panel id="piles" class="rows">
+        if pile == :to_send {
+          <div class="pile-tools">
+            <button class="small" disabled={not desk.has_bundle()} on.click={letter.download_all()}>
+              <Icon name={icons.download}/>"Download all"
+            </button>
+          </div>
+        }
         if @listed.is_empty() { <p class="empty">{pile.when_empty}</p> }
         <ul id="cases">
           for case in @listed key case.dispute.id row_height 66 {
