@@ -97,6 +97,11 @@ pub fn warning_on(case: Case) -> Warning? {
 }
 
 pub fn todays_bundle() -> Bundle {
+  claim every case in result.cases { warning_on(case) returned none }
+  claim every case in result.cases {
+    last local_day() returned day and day <= case.dispute.respond_by
+  }
+
   check_date()
   bundle.of(@cases, @today, case => warning_on(case) is not none)
 }

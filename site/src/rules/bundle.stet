@@ -9,18 +9,22 @@ pub data Bundle { cases: List<Case>, missed: Int, warned: Int }
 
 // A missed fight counts as missed, whether or not it has a warning.
 pub fn of(cases: [Case], today: Date, has_warning: fn(Case) -> Bool) -> Bundle {
-  var made = Bundle { cases: [], missed: 0, warned: 0 }
-  for case in piles.list(cases, :to_send) {
-    if is_missed(case, today) {
-      made.missed += 1
-    } else if has_warning(case) {
-      made.warned += 1
-    } else {
-      made.cases.push(case)
-    }
-  }
+  spec pile = cases.filter(case => case.stage is :contested(_) and not case.is_sent())
 
-  made
+  // The file and what's said to be left out add up to the pile.
+  claim result.cases.size + result.missed + result.warned == pile.size
+  claim result.missed == pile.count(case => today > case.dispute.respond_by)
+
+  // Each fight that can still go is in the file as often as it's in the pile, and no other is.
+  claim is_permutation(
+    result.cases,
+    pile.filter(case => today <= case.dispute.respond_by and not has_warning(case)),
+  )
+
+  listed = piles.list(cases, :to_send)
+  in_time = listed.filter(case => not is_missed(case, today))
+  kept = in_time.filter(case => not has_warning(case))
+  Bundle { missed: listed.size - in_time.size, warned: in_time.size - kept.size, cases: kept }
 }
 
 pub fn is_missed(case: Case, today: Date) -> Bool { case.dispute.respond_by < today }

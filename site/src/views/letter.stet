@@ -7,6 +7,7 @@ import ../rules/case { Case }
 import ../rules/days { long }
 import ../rules/explanation
 import ../rules/statement { Statement }
+import ../shelf
 
 pub type Way = clipboard | file | paper
 
@@ -30,7 +31,17 @@ pub fn send(case: Case, way: Way) {
 }
 
 pub fn download_all() {
+  claim before Files.download(_) {
+    last desk.todays_bundle() returned given
+      and not given.cases.is_empty()
+      and every case in given.cases { desk.warning_on(case) returned none }
+  }
+
+  // It changes no case, and so no total, fee or chance.
+  claim shelf.save_case never called and shelf.remove_case never called and shelf.clear never called
+
   made = desk.todays_bundle()
+
   // A deadline may have passed since the button was drawn.
   if not made.cases.is_empty() {
     Files.download(File([made.text(desk.policy.merchant)], "statements-{desk.today}.txt"))
