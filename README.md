@@ -187,6 +187,17 @@ which is only tested.
 Choosing among several rows for one dispute, that every answer in the preview is then saved, and
 that importing a whole file again changes nothing, are only tested.
 
+**"Download all" accounts for the whole pile, and changes no case.** It's proved that:
+
+- The fights that are chosen for the file are just the unsent, unanswered ones that are in time and
+  have no warning, and none is repeated. They and those counted as left out add up to the pile.
+- Each has just been found to have no warning, and to be in time on the day of the press. No file is
+  downloaded if there's none.
+- No case is saved or removed.
+
+Their order, turning them into the file's text and the notice's words, when the button is available,
+and that the totals, fees and chances stay the same, are only tested.
+
 These are proved too:
 
 - The advice is to fight exactly when no cancellation bars it, the deadline hasn't passed, the
