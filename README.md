@@ -112,9 +112,9 @@ file, line and reason.
 if the dispute, or any record of its charge, has it outside. It's proved, whatever the checklist,
 that:
 
-- No finding holds such viewing. Nor does a saved decision or a statement's list of records, by what
-  was on record when the case was decided. One from before the desk compared the dates is held to
-  its dispute's period alone.
+- No check's evidence has such viewing. Nor does a saved decision or a statement's list of records,
+  going by what was on record when the case was decided. A decision from an early version of the
+  desk goes by its dispute's period alone.
 - It sways nothing. Take it all out of the history, and every finding, the strength, the chance and
   the advice stay the same.
 - All viewing inside the period is offered for the checks on minutes and on days, and the timeline
@@ -133,9 +133,8 @@ which is only tested.
 
 - The advice on an open case, and the advice that's saved with a decision, keep both rules by the
   history that's saved for that dispute's own account. It's never to fight if that history is empty,
-  or if the shelf reports that some of it can't be read.
-- Merging what's saved under an account's spellings loses no record and invents none. Finding those
-  spellings, readable or not, and counting a record's copies once, are only tested.
+  or if some of it is found to be unreadable.
+- Merging what's saved under an account's spellings drops only copies, and invents no record.
 - Adding records keeps every record that the account had, and saves every new one, unless its saved
   history can't be read. That's never written over.
 - Removing a record takes away no other but its copies in other capitals, and only after the clerk
@@ -143,13 +142,26 @@ which is only tested.
 - A file that's chosen for an import stays in it when another is chosen, unless it has a problem.
 - A whole history is removed only with a sample dispute, by emptying the desk, or by restoring a
   backup.
-- A fight that's still on gets a warning if the history has since shown a cancellation before the
-  charge that wasn't known, or puts viewing that its statement cites outside the period. It also
-  gets one if a record that it cites has gone, or a check that it met now fails, or if it was
-  advised and the history is now empty or unreadable. It's only tested that the warning goes by the
-  right account, is drawn, and isn't given without cause.
-- Copy, Download and Print do nothing unless the case has just been found to have no warning. That
-  they work otherwise, and what the browser's own printing gives, are only tested.
+
+Finding an account's spellings, readable or not, and telling which records are copies, are only
+tested.
+
+**Until the bank answers, a fight gets a warning if the history has since shown a cancellation
+before the charge that wasn't known, or if a record that it cites has gone.** That rule is only
+proved in part. It's proved that a fight gets a warning if:
+
+- It was begun with no cancellation before the charge on record, and now there is one.
+- A record in its statement's numbered list has gone, or is viewing that's now outside the period.
+- A check that it met now fails.
+- The advice was to fight, and the history is now empty or unreadable.
+
+The rule is broken today for a statement that already discloses a cancellation (see REVIEWS.md). It
+may get no warning when another cancellation is found, or when the first one or the sign-up after it
+is removed. So read the history again before you send such a statement.
+
+It's also proved that Copy, Download and Print do nothing unless the case has just been found to
+have no warning. It's only tested that they work otherwise, that the browser's own printing gives
+the warning, and that a warning goes by the right account, is drawn, and isn't given without cause.
 
 **Every disputed cent is open, accepted, contested, won or lost.** It's proved that:
 
@@ -167,8 +179,8 @@ which is only tested.
 
 **A fight that was never sent costs no fee and changes no chance.** It's proved that:
 
-- An unsent fight's fee is nothing. A sent one's is the fee of its day, unless that came back with a
-  win in full.
+- An unsent fight's fee is nothing. A sent one's is the fee that was saved with its decision, unless
+  that came back with a win in full.
 - Take every unsent fight off the desk, and the outcomes that the chances go by stay the same.
 - A fight begins unsent. It's marked only once it has just been found to have no warning, and a day
   is taken just if it's in the range given above.
@@ -184,25 +196,28 @@ which is only tested.
   rules above say. An answer is recorded with its row's date and sum, and that row is then a repeat.
 - The answers, the repeats and the rows set aside add up to the rows that were read.
 
-Choosing among several rows for one dispute, that every answer in the preview is then saved, and
-that importing a whole file again changes nothing, are only tested.
+It's only tested that an answer goes to the dispute that its row names, that the right one of
+several rows is chosen, that every answer in the preview is then saved, and that importing a whole
+file again changes nothing.
 
 **"Download all" accounts for the whole pile, and changes no case.** It's proved that:
 
-- The fights that are chosen for the file are just the unsent, unanswered ones that are in time and
-  have no warning, and none is repeated. They and those counted as left out add up to the pile.
-- Each has just been found to have no warning, and to be in time on the day of the press. No file is
-  downloaded if there's none.
+- Of the cases that it's given, the rule for the file chooses just the unsent, unanswered fights
+  that are in time and have no warning, once each. They and those counted as left out add up to the
+  pile.
+- Each fight that's chosen has just been found to have no warning, and to be in time on the day of
+  the press. No file is downloaded if none is chosen.
 - No case is saved or removed.
 
-Their order, turning them into the file's text and the notice's words, when the button is available,
-and that the totals, fees and chances stay the same, are only tested.
+It's only tested that the button gives that rule every case and leaves none out without cause, and
+that the totals, fees and chances stay the same. The statements' order, the file's text, the
+notice's words and when the button is available are only tested too.
 
 These are proved too:
 
 - The advice is to fight exactly when no cancellation bars it, the deadline hasn't passed, the
   history is there and readable, the evidence isn't lacking, and the fight gains at least a cent on
-  average at the chance that's shown.
+  average at the chance that the advice gives.
 - The check on refunds is met just as its rule above says.
 - No reminder is offered unless the disputed charge was the next after it. That every such reminder
   within the checklist's days counts, and no earlier one, is only tested.
@@ -218,10 +233,15 @@ These are proved too:
 - One more win never lowers a chance, one more loss never raises one, and weaker evidence never has
   a better chance than stronger.
 
-**Where the proofs stop.** Those about what's saved end at the calls into site/src/shelf.stet, and
-rest on Stet's experimental model of a page. That the shelf stores what it's given and reads it back
-is only tested. They're about one tab, and tests cover a second that acts while a question is open.
-A saved case is checked against the rules on viewing and on amounts whenever it's read.
+**Where the proofs stop.**
+
+- The rules are proved for whatever they're given. It's only tested that the advice is given the
+  right checklist, fee, date and outcomes, and the account's other disputes, and that it shows and
+  saves the right fee and chance. A dispute that can't be read isn't among those others.
+- It's only tested that the browser stores what the desk saves, and gives it back. A saved case is
+  checked against the rules on viewing and on amounts whenever it's read.
+- The proofs about saving rest on Stet's experimental model of a page, and are about one tab. Tests
+  cover a second tab that acts while a question is open.
 
 Everything else is only tested. That includes whether each check is met (other than the one on
 minutes, and what's said above), adding up points, counting up the outcomes, the order of the
