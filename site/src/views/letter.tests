@@ -1,5 +1,5 @@
 import test_tabs { BrowserTab, css, open_tab, wait }
-import ../january { charge, import_more, open_desk, usual }
+import ../january { cancellation, charge, earlier_spell, import_more, open_desk, usual }
 import ../pages { import_dispute, import_records, open_case, press }
 
 with test_tabs
@@ -154,7 +154,7 @@ test "a statement can't be sent while it has a warning, and can once that goes" 
 test "every kind of warning withholds a statement, even from another tab, until the bank answers" {
   set_time_limit(240s)
   (record, reason, width) = each(
-    (january.cancellation("a-1"), "a cancellation that took effect on Jan 10, 2027", 1280),
+    (cancellation("a-1"), "a cancellation that took effect on Jan 10, 2027", 1280),
     (charge("c1", "01-14", "01-31"), "the statement cites viewing outside it", 720),
     (
       Text("A-1,2027-01-10,cancellation,,,,,2027-03-01,,,"),
@@ -179,6 +179,70 @@ test "every kind of warning withholds a statement, even from another tab, until 
   expect_sendable(tab)
   tab.resize(1280, 900)  // A narrow window hides the totals.
   expect pages.totals(tab)[5] == "$200.00"
+}
+
+fn fight_anyway(tab: BrowserTab) {
+  press(tab, "Fight")
+  press(tab, "Fight anyway")
+}
+
+fn remove_record(tab: BrowserTab, record: Str) {
+  tab.click("Evidence and history")
+  press(tab, "Remove {record}")
+  press(tab, "Remove it")
+  tab.click("Statement")
+}
+
+const came_back = "Our records show a cancellation that took effect on Oct 1, 2026. The customer signed up again on Nov 14, 2026."
+
+const changed = "What the statement says about a cancellation, or about signing up again, no longer matches the history."
+
+test "a statement that says the customer came back is withheld if they cancelled again" {
+  set_time_limit(120s)
+  tab = open_desk("cancelled", earlier_spell + usual)
+  fight_anyway(tab)
+  expect_sendable(tab)
+  import_more(tab, [
+    "A-1,2027-02-11,viewing,,,,,,Reef,30,TV", "A-1,2026-07-01,cancellation,,,,,2026-07-10,,,",
+  ])
+  expect tab.texts(css(".points li")).last() == came_back
+  expect_sendable(tab)
+
+  import_more(tab, [cancellation("A-1")])
+  expect_withheld(tab, "a cancellation that took effect on Jan 10, 2027, before this charge.")
+  tab.visit("/?pile=to_send")
+  expect tab.is_disabled("Mark as sent") and tab.is_disabled("Download all")
+
+  press(tab, "Reopen")
+  press(tab, "Reopen it")
+  fight_anyway(tab)
+  expect tab.texts(css(".points li")).last()
+    == "Our records show a cancellation that took effect on Jan 10, 2027."
+  expect_sendable(tab)
+}
+
+test "a statement that says the customer came back is withheld while that sign-up is gone" {
+  set_time_limit(120s)
+  tab = open_desk("cancelled", earlier_spell + usual)
+  fight_anyway(tab)
+  remove_record(tab, "Nov 14, 2026: Signed up on TV")
+  expect_withheld(tab, changed)
+  import_more(tab, [january.sign_up])
+  expect_sendable(tab)
+}
+
+test "a statement that gives a cancellation is withheld if that goes, or the customer came back" {
+  set_time_limit(120s)
+  tab = open_desk("cancelled", usual + [cancellation("A-1")])
+  fight_anyway(tab)
+  expect_sendable(tab)
+  if each(true, false) {
+    remove_record(tab, "Jan 2, 2027: Cancelled, with effect from Jan 10, 2027")
+  } else {
+    import_more(tab, ["A-1,2027-01-12,sign_up,,,,,,,,TV"])
+  }
+
+  expect_withheld(tab, changed)
 }
 
 test "an unsent statement asks for the company's name until there is one" {
