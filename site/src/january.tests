@@ -15,8 +15,9 @@ pub fn charge(reference: Str, first: Str, last: Str, on: Str? = none) -> Text {
 pub fn cancellation(account: Str) -> Text { "{account},2027-01-02,cancellation,,,,,2027-01-10,,," }
 
 // The customer had an earlier subscription, so the usual sign-up is a return.
-pub const earlier_spell: List<Text> =
-  ["A-1,2026-06-01,sign_up,,,,,,,,TV", "A-1,2026-09-20,cancellation,,,,,2026-10-01,,,"]
+pub const earlier_spell: List<Text> = [
+  "A-1,2026-06-01,sign_up,,,,,,,,TV", "A-1,2026-09-20,cancellation,,,,,2026-10-01,,,",
+]
 
 pub fn reminder(on: Str) -> Text { "A-1,2027-{on},reminder,,,,,,,," }
 

@@ -51,6 +51,27 @@ pub fn watched(on: Str, minutes: Minutes, device: Str = "TV", title: Str = "Tide
   Event { day: day(on), kind: :watched(title, minutes, device) }
 }
 
+// For drawn tests: a record from the few days around the charge, so that days often tie.
+pub type NearDay = Int where 8 <= it <= 13
+
+pub type NearRecord =
+  | sign_up(on: NearDay)
+  | cancellation(on: NearDay, effective: NearDay)
+  | charge(on: NearDay, first: NearDay)
+
+pub fn in_march(on: NearDay) -> Text { "03-{on.zero_pad(2)}" }
+
+pub fn NearRecord.event(self) -> Event {
+  match self {
+    :sign_up(on) => signed_up(in_march(on))
+    :cancellation(on, effective) => cancelled(in_march(on), in_march(effective))
+    :charge(on, first) => Event {
+      ..charged("ch_3", in_march(first), "04-09"),
+      day: day(in_march(on)),
+    }
+  }
+}
+
 // On April 20, with strong evidence against the complaint of having cancelled.
 pub fn april_context() -> Context {
   Context {

@@ -34,6 +34,15 @@ pub fn warning(case: Case, facts: Facts) -> Warning? {
       }
   }
 
+  // It also gives the cancellation and the return that a new one would, or none if that wouldn't.
+  claim if result is none and case.stage is :contested(made) {
+    spec fresh = evidence.gather([], facts)
+    made.advice.evidence.cancelled_since == fresh.cancelled_since
+      and if fresh.cancelled_since is not none {
+        made.advice.evidence.rejoined_on == fresh.rejoined_on
+      }
+  }
+
   if missed_cancellation(case, facts.history) is some(since) { return :missed_cancellation(since) }
   if cites_outside_viewing(case, facts.history) { return :outside_viewing }
   :contested(filing) = case.stage else return none

@@ -2,7 +2,7 @@ import ./case { Context }
 import ./checklist { Item }
 import ./dispute { Dispute }
 import ./fixtures {
-  april_context, cancelled, charged, contested, day, march_dispute, outcome, watched,
+  NearRecord, april_context, cancelled, charged, contested, day, march_dispute, outcome, watched,
 }
 
 test "a cancellation is missed only if the fight was begun without it, and is still on" {
@@ -49,4 +49,21 @@ test "more viewing brings no warning, but a dispute over a payment that's cited 
   // Two payments would still meet the check, but the statement says three.
   facts.account_disputes.push(Dispute { ..march_dispute(), charge: "ch_001" })
   expect warning(case, facts) == some(:unsupported)
+}
+
+// With no checklist, a statement has nothing to say but its account of a cancellation.
+fn bare_context(records: [NearRecord], another: NearRecord?) -> Context {
+  var history = records.map(record => record.event())
+  if another is some(record) { history.push(record.event()) }
+  Context { ..april_context(), checklist: [], history }
+}
+
+test "a fight has a warning just if a new statement would tell the cancellation otherwise" (
+  kept: List<NearRecord>,
+  removed: NearRecord?,
+  added: NearRecord?,
+) {
+  (was, now) = (bare_context(kept, removed), bare_context(kept, added))
+  (filed, fresh) = (contested(context: was), contested(context: now))
+  expect (warning(filed, filed.facts(now)) is none) == (statement.of(filed) == statement.of(fresh))
 }
