@@ -146,18 +146,17 @@ which is only tested.
 Finding an account's spellings, readable or not, and telling which records are copies, are only
 tested.
 
-**Until the bank answers, a fight gets a warning if the history has since shown a cancellation
-before the charge that wasn't known, or if a record that it cites has gone.** That rule is only
-proved in part. It's proved that a fight gets a warning if:
+**Until the bank answers, no statement can be sent whose account of a cancellation differs from the
+history's, or that cites a record that has gone.** It's proved that a fight gets a warning if:
 
-- It was begun with no cancellation before the charge on record, and now there is one.
+- A new statement would give a cancellation where this one gives none, none where this one gives
+  one, or another day for its taking effect. The same goes for the customer's signing up again.
 - A record in its statement's numbered list has gone, or is viewing that's now outside the period.
 - A check that it met now fails.
 - The advice was to fight, and the history is now empty or unreadable.
 
-The rule is broken today for a statement that already discloses a cancellation (see REVIEWS.md). It
-may get no warning when another cancellation is found, or when the first one or the sign-up after it
-is removed. So read the history again before you send such a statement.
+It gets one too if the rest of what it says about that cancellation would change, which is only
+tested.
 
 It's also proved that Copy, Download and Print do nothing unless the case has just been found to
 have no warning. It's only tested that they work otherwise, that the browser's own printing gives
@@ -274,7 +273,8 @@ estimates, and not industry data.
   taken for its mended copy, and the page says so.
 - A blank row in a file is skipped. Every other row is imported, counted as a repeat or reported.
 - A fight against the advice gets a warning too if its history becomes unreadable, unless the advice
-  was that the history was needed, or that a cancellation barred the fight.
+  was that the history was needed, or that a cancellation barred the fight and the part that can be
+  read still bears the statement out.
 - A check that there was no cancellation, or no second charge, fails unless the sign-up or the
   charge itself is on record.
 - Every screen warns of saved data that can't be read. Meanwhile such a dispute is left out of the

@@ -99,6 +99,7 @@ pub fn warning(given: Warning) -> Text {
       "The history now shows a cancellation that took effect on {long(since)}, before this charge."
     :outside_viewing => "The history now gives this charge another billing period, and the statement cites viewing outside it."
     :unsupported => "The account's records have changed, and no longer bear out the statement."
+    :stale_cancellation => "What the statement says about a cancellation, or about signing up again, no longer matches the history."
     :missing_history =>
       "The account's history is missing or can't all be read, and may hold a cancellation."
   }

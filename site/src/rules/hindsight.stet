@@ -12,6 +12,7 @@ pub type Warning =
   | missed_cancellation(since: Date)
   | outside_viewing
   | unsupported
+  | stale_cancellation
   | missing_history
 
 // The gravest thing that's now wrong with a fight's statement.
@@ -47,6 +48,7 @@ pub fn warning(case: Case, facts: Facts) -> Warning? {
   if cites_outside_viewing(case, facts.history) { return :outside_viewing }
   :contested(filing) = case.stage else return none
   if not is_borne_out(filing.advice.evidence, facts) { return :unsupported }
+  if not is_disclosure_current(filing.advice.evidence, facts) { return :stale_cancellation }
   if misses_history(filing.advice, facts) { :missing_history } else { none }
 }
 
@@ -65,6 +67,12 @@ fn is_borne_out(filed: Evidence, facts: Facts) -> Bool {
     and filed.findings.all(was => not was.is_met or still_holds(was, facts))
 }
 
+// No checklist has a say in what's disclosed.
+fn is_disclosure_current(filed: Evidence, facts: Facts) -> Bool {
+  statement.disclosure(filed, facts.dispute)
+    == statement.disclosure(evidence.gather([], facts), facts.dispute)
+}
+
 // More records for a point do no harm, but each that it was made from has to count still.
 fn still_holds(was: Finding, facts: Facts) -> Bool {
   claim if result {
@@ -77,16 +85,27 @@ fn still_holds(was: Finding, facts: Facts) -> Bool {
     and history.includes_all(now.exhibits, was.exhibits)
 }
 
-// The day on which a cancellation took effect before the charge, if the fight was begun without
-// knowing of one.
+// The day on which the latest cancellation before the charge took effect, if the fight was begun
+// without knowing of one so late.
 fn missed_cancellation(case: Case, events: [Event]) -> Date? {
   spec was_unknown = case.stage is :contested(made) and made.advice.evidence.cancelled_since is none
-  claim (result is not none)
-    == (was_unknown and history.was_charged_after_cancelling(events, case.dispute))
+  claim if was_unknown {
+    (result is not none) == history.was_charged_after_cancelling(events, case.dispute)
+  }
+
+  claim if result is some(since) {
+    case.stage is :contested(made)
+      and made.advice.evidence.cancelled_since != since
+      and history.cancelled_since(events, case.dispute) == since
+  }
 
   :contested(filing) = case.stage else return none
-  if filing.advice.evidence.cancelled_since is not none { return none }
-  history.cancelled_since(events, case.dispute)
+  since = try history.cancelled_since(events, case.dispute)
+  if filing.advice.evidence.cancelled_since is some(known) and known >= since {
+    none
+  } else {
+    since
+  }
 }
 
 // Whether the statement cites viewing that the history now puts outside the billing period.

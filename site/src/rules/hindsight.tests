@@ -51,6 +51,14 @@ test "more viewing brings no warning, but a dispute over a payment that's cited 
   expect warning(case, facts) == some(:unsupported)
 }
 
+test "a cancellation that was disclosed brings a warning if its part of the history can't be read" {
+  context = Context { ..april_context(), history: [cancelled("03-01", "03-05")] }
+  case = contested(context: context)
+  expect warning(case, case.facts(Context { ..context, is_unreadable: true })) is none
+  expect warning(case, case.facts(Context { ..context, history: [], is_unreadable: true }))
+    == some(:stale_cancellation)
+}
+
 // With no checklist, a statement has nothing to say but its account of a cancellation.
 fn bare_context(records: [NearRecord], another: NearRecord?) -> Context {
   var history = records.map(record => record.event())

@@ -54,22 +54,29 @@ fn points(found: Evidence, dispute: Dispute, records: [Event]) -> List<Point> {
     made.push(Point { text, cites: numbers(found.refunds, records) })
   }
 
-  if found.cancelled_since is some(since) {
-    rejoining =
-      found.rejoined_on.map(day => " The customer signed up again on {long(day)}.") else ""
-
-    // By the dispute's own date, it would seem to have come after the charge.
-    dating = if since > dispute.charged_on {
-      " They have this charge on {long(history.latest_charge_day(found.conflicts, dispute))}."
-    } else {
-      ""
-    }
-
-    text = "Our records show a cancellation that took effect on {long(since)}.{dating}{rejoining}"
-    made.push(Point { text, cites: [] })
-  }
-
+  if disclosure(found, dispute) is some(told) { made.push(Point { text: told.text(), cites: [] }) }
   made
+}
+
+// All that a statement says about a cancellation that took effect. It cites no record, so this is
+// what has to be compared with the history before the statement is sent.
+pub data Disclosure { since: Date, charged_on: Date?, rejoined_on: Date? }
+
+pub fn disclosure(found: Evidence, dispute: Dispute) -> Disclosure? {
+  since = try found.cancelled_since
+  charged_on = history.latest_charge_day(found.conflicts, dispute)
+  Disclosure {
+    since,
+    // By the dispute's own date, it would seem to have come after the charge.
+    charged_on: if since > dispute.charged_on { charged_on } else { none },
+    rejoined_on: found.rejoined_on,
+  }
+}
+
+fn Disclosure.text(self) -> Text {
+  dating = @charged_on.map(day => " They have this charge on {long(day)}.") else ""
+  rejoining = @rejoined_on.map(day => " The customer signed up again on {long(day)}.") else ""
+  "Our records show a cancellation that took effect on {long(@since)}.{dating}{rejoining}"
 }
 
 fn numbers(exhibits: [Event], records: [Event]) -> List<Int> {
