@@ -21,17 +21,24 @@ pub const earlier_spell: List<Text> = [
 
 pub fn reminder(on: Str) -> Text { "A-1,2027-{on},reminder,,,,,,,," }
 
+// D1, as a row of a file of disputes.
+pub fn dispute(
+  complaint: Str = "cancelled",
+  amount: Str = "200",
+  on: Str = "01-14",
+  first: Str = "01-14",
+) -> Text {
+  "D1,A-1,Cy Fenn,{complaint},{amount},C1,2027-{on},2027-{first},2027-02-13,2027-02-20,2027-03-10"
+}
+
 // Opens D1, on a desk that has these records.
 pub fn open_desk(complaint: Str, records: [Text], amount: Int = 200) -> BrowserTab {
+  open_desk_of([dispute(complaint, "{amount}")], records)
+}
+
+pub fn open_desk_of(disputes: [Text], records: [Text]) -> BrowserTab {
   tab = open_tab("/?screen=add")
-  drop_file(
-    tab,
-    "disputes.csv",
-    """
-      dispute,account,customer,complaint,amount,charge,charged_on,period_start,period_end,opened_on,respond_by
-      D1,A-1,Cy Fenn,{complaint},{amount},C1,2027-01-14,2027-01-14,2027-02-13,2027-02-20,2027-03-10
-      """,
-  )
+  drop_disputes(tab, disputes)
   drop_history(tab, records)
   press(tab, "Import")
   tab
@@ -43,6 +50,11 @@ pub fn import_more(tab: BrowserTab, records: [Text]) {
   drop_history(tab, records)
   press(tab, "Import")
   tab.visit("/?dispute=D1")
+}
+
+pub fn drop_disputes(tab: BrowserTab, disputes: [Text]) {
+  heading = "dispute,account,customer,complaint,amount,charge,charged_on,period_start,period_end,opened_on,respond_by"
+  drop_file(tab, "disputes.csv", "{heading}\n{disputes.join("\n")}")
 }
 
 pub fn drop_history(tab: BrowserTab, records: [Text]) {

@@ -1,6 +1,7 @@
 import test_tabs { BrowserTab, css }
 import ../january {
-  advice_shown, cancellation, charge, import_more, open_desk, reminder, sign_up, usual, viewing,
+  advice_shown, cancellation, charge, dispute, import_more, open_desk, open_desk_of, reminder,
+  sign_up, usual, viewing,
 }
 import ../march
 import ../pages { drop_file, press, totals }
@@ -22,6 +23,63 @@ test "a cancellation counts whatever the capitals of its account, but not for an
     "Accept this one",
     "A cancellation took effect on Jan 10, 2027, and this charge came after it.",
     "Lacking, 2 of 8 points",
+  ]
+}
+
+// C1 is made on January 13, and its record has it paying from January 14.
+fn open_billed_ahead(effective: Str, first: Str = "01-14") -> BrowserTab {
+  open_desk_of(
+    [dispute(on: "01-13", first: first)],
+    [
+      sign_up,
+      charge("C1", "01-14", "02-13", on: "01-13"),
+      viewing,
+      "A-1,2027-01-02,cancellation,,,,,2027-{effective},,,",
+    ],
+  )
+}
+
+test "a charge for a period that had been cancelled is to be accepted, and a fight discloses that" {
+  set_time_limit(120s)
+  tab = open_billed_ahead(effective: "01-14")
+  expect advice_shown(tab) == [
+    "Accept this one",
+    "A cancellation took effect on Jan 14, 2027, and this charge paid for a period that began on Jan 14, 2027.",
+    "Lacking, 2 of 8 points",
+  ]
+  expect tab.texts(css(".findings .fatal p")) == [
+    "A cancellation had already taken effect by the day of the charge, or by the first day that it paid for.",
+  ]
+
+  press(tab, "Fight")
+  press(tab, "Fight anyway")
+  expect tab.texts(css(".points li"))[1..]
+    == ["Our records show a cancellation that took effect on Jan 14, 2027."]
+  expect not tab.is_disabled("Download")
+}
+
+test "the latest first day that's given for the charge counts, and the page says whose it is" {
+  set_time_limit(120s)
+  tab = open_billed_ahead(effective: "01-14", first: "01-13")
+  expect advice_shown(tab)[..2] == [
+    "Accept this one",
+    "A cancellation took effect on Jan 14, 2027, and the history has this charge paying for a period that began on Jan 14, 2027.",
+  ]
+  expect tab.has_text(css(".caveat"), "cancellations count up to Jan 14, 2027")
+
+  press(tab, "Fight")
+  press(tab, "Fight anyway")
+  expect tab.texts(css(".points li"))[1..] == [
+    "Our records show a cancellation that took effect on Jan 14, 2027. They have the billing period beginning on Jan 14, 2027.",
+  ]
+}
+
+test "a cancellation that took effect after the period's first day bars no fight" {
+  set_time_limit(120s)
+  expect advice_shown(open_billed_ahead(effective: "01-15")) == [
+    "Fight this one",
+    "It's worth the $15.00 fee. On average, a fight gains $92.50.",
+    "Fair, 5 of 8 points",
   ]
 }
 
