@@ -79,7 +79,7 @@ fn context_for(dispute: Dispute) -> Context {
 spec fn keeps_both_rules(given: Advice, dispute: Dispute) -> Bool {
   last history_of(dispute.account) returned events
     and evidence.offers_no_outside_viewing(given.evidence, events, dispute)
-    and not (given.says_fight() and history.was_charged_after_cancelling(events, dispute))
+    and not (given.says_fight() and history.had_cancelled(events, dispute))
     and if given.says_fight() {
       not events.is_empty() and last shelf.is_unreadable(dispute.account) returned false
     }

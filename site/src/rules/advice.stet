@@ -45,7 +45,7 @@ pub fn Advice.verdict(self) -> Verdict {
 
 pub fn advise(facts: Facts, checklist: [Item], fee: Fee, tallies: Tallies, today: Date) -> Advice {
   spec dispute = facts.dispute
-  spec is_barred = history.was_charged_after_cancelling(facts.history, dispute)
+  spec is_barred = history.had_cancelled(facts.history, dispute)
   claim if is_barred { not result.says_fight() }
   claim evidence.offers_no_outside_viewing(result.evidence, facts.history, dispute)
   claim evidence.offers_no_outside_viewing(result.evidence, result.evidence.conflicts, dispute)

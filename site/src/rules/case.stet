@@ -121,9 +121,7 @@ pub fn Case.facts(self, context: Context) -> Facts {
 pub fn Case.advice(self, context: Context) -> Advice {
   claim evidence.offers_no_outside_viewing(result.evidence, context.history, @dispute)
   claim evidence.offers_no_outside_viewing(result.evidence, result.evidence.conflicts, @dispute)
-  claim if history.was_charged_after_cancelling(context.history, @dispute) {
-    not result.says_fight()
-  }
+  claim if history.had_cancelled(context.history, @dispute) { not result.says_fight() }
 
   advice.advise(@facts(context), context.checklist, context.fee, context.tallies, context.today)
 }

@@ -1,5 +1,10 @@
 import ./case { Context }
-import ./fixtures { april_context, cancelled, charged, march_dispute, watched }
+import ./checklist { Item }
+import ./fixtures {
+  NearDay, NearRecord, april_context, cancelled, charged, contested, day, in_march, march_dispute,
+  period, signed_up, watched,
+}
+import ./statement
 
 fn caveats_for(history: List<Event>) -> List<Text> {
   given = Case(march_dispute()).advice(Context { ..april_context(), history })
@@ -35,4 +40,40 @@ test "viewing outside the period doesn't pass for a history" {
     == :history_needed
   expect caveats_for(history)
     == ["This account's only records are of viewing outside the billing period."]
+}
+
+test "a cancellation counts up to the first day paid for, and is put before the charge only if it was" (
+  charged_on: NearDay,
+  first: NearDay,
+  recorded: List<(NearDay, NearDay)>,
+  effective: NearDay,
+) {
+  is_before_charge = effective <= charged_on or recorded.any(((on, _)) => effective <= on)
+  counts = is_before_charge or effective <= first or recorded.any(((_, from)) => effective <= from)
+
+  dispute = Dispute {
+    ..march_dispute(),
+    charged_on: day(in_march(charged_on)),
+    period: period(in_march(first), "04-09"),
+  }
+
+  was = Context {
+    ..april_context(),
+    checklist: [Item(:still_subscribed, :helpful), Item(:signed_up, :essential)],
+    history: [signed_up("01-10")]
+      + recorded.map(((on, from)) => NearRecord.charge(on, from).event()),
+  }
+
+  now = Context { ..was, history: was.history + [cancelled("03-01", in_march(effective))] }
+  (given, begun) = (Case(dispute).advice(now), contested(dispute, was))
+  warned = hindsight.warning(begun, begun.facts(now)).map(warning) else ""
+  told = statement.of(contested(dispute, now))?.text("") else panic("a fight has a statement")
+  expect given.says_fight() != counts and given.evidence.findings[0].is_met != counts
+  for words in [why(given, dispute), warned, told] {
+    expect words.contains("took effect on Mar {effective}, 2026") == counts
+  }
+
+  expect why(given, dispute).contains("after it") == is_before_charge
+  expect warned.contains("before this charge") == is_before_charge
+  expect told.contains("They have this charge on") == (is_before_charge and effective > charged_on)
 }

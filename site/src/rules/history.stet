@@ -108,6 +108,26 @@ pub spec fn was_charged_after_cancelling(history: [Event], dispute: Dispute) -> 
   }
 }
 
+// Some cancellation took effect by the day of the charge, or by the first day that it paid for.
+pub spec fn had_cancelled(history: [Event], dispute: Dispute) -> Bool {
+  any event in history {
+    event.kind is :cancelled(effective) and is_early_enough(effective, history, dispute)
+  }
+}
+
+spec fn is_early_enough(effective: Date, history: [Event], dispute: Dispute) -> Bool {
+  was_charged_since(effective, history, dispute) or began_since(effective, history, dispute)
+}
+
+// The dispute, or some record of its charge, has the period beginning on this day or a later one.
+spec fn began_since(day: Date, history: [Event], dispute: Dispute) -> Bool {
+  day <= dispute.period.first or any record in history {
+    record.kind is :charged(charge, _, period)
+      and is_one_charge(charge, dispute.charge)
+      and day <= period.first
+  }
+}
+
 // The dispute, or some record of its charge, has the charge on this day or a later one.
 spec fn was_charged_since(day: Date, history: [Event], dispute: Dispute) -> Bool {
   day <= dispute.charged_on or any record in history {

@@ -247,9 +247,10 @@ test "a statement that gives a cancellation is withheld if that goes, or the cus
 
 test "a statement is withheld when its period turns out to have been cancelled" {
   set_time_limit(120s)
-  tab = january.open_desk_of([january.dispute(on: "01-13")], [
-    january.sign_up, charge("C1", "01-14", "02-13", on: "01-13"), january.viewing,
-  ])
+  tab = january.open_desk_of(
+    [january.dispute(on: "01-13")],
+    [january.sign_up, charge("C1", "01-14", "02-13", on: "01-13"), january.viewing],
+  )
   press(tab, "Fight")
   expect_sendable(tab)
   import_more(tab, ["A-1,2027-01-14,cancellation,,,,,2027-01-14,,,"])
