@@ -28,15 +28,19 @@ A first visit shows a made-up sample, which is cleared when you add anything of 
   case of A to Z are the same, whether imported, typed, restored or already saved. Any other
   difference makes another reference, and a dispute's own reference has to match exactly. A
   statement spells its account and its charge as its dispute does.
-- **Signing up again doesn't wipe out a cancellation.** The advice is to accept, with a note that
-  the customer came back, and the clerk can still fight.
+- **A cancellation counts if it took effect by the day of the charge, or by the first day that it
+  paid for.** If several do, the latest is named. The charge is only said to have come after it if
+  it did.
+- **Signing up again doesn't wipe out a cancellation.** The advice is to accept, with a note if the
+  customer came back by the day of the charge, and the clerk can still fight.
 - **A charge on the day that a cancellation takes effect is after it.** The desk counts in whole
   days, and a billing period includes its first day and its last.
 - **Where a dispute and the history date a charge differently, the latest day and the shared days
-  count.** A cancellation counts up to the latest day given for the charge, as does a request to
-  cancel, and viewing counts only on days that are in every period given. The advice says that they
-  disagree, and the clerk can remove the wrong record, or delete the dispute and enter it again.
-  Apart from reminders, the other checks go by the dispute's dates.
+  count.** A cancellation counts up to the latest day given for the charge or for its period's
+  start, and a request to cancel up to the latest given for the charge. Viewing counts only on days
+  that are in every period given. The advice says that they disagree, and the clerk can remove the
+  wrong record, or delete the dispute and enter it again. Apart from reminders, the other checks go
+  by the dispute's dates.
 - **A reminder counts only for the next charge.** It has to come before every day given for the
   disputed charge, and within the checklist's days of the dispute's day for it. No other charge may
   fall strictly between the reminder and that day. The account's other disputes count here as well
@@ -123,11 +127,11 @@ that:
 The sentences that are made from those records are only tested. The words of a check that's ticked
 by hand are the clerk's own, and nothing vets them.
 
-**A charge made after a cancellation took effect is never recommended for a fight.** This is proved
-for every history, checklist, fee and run of outcomes, whether it's the dispute or a record of its
-charge that has the charge after the cancellation, and whatever the capitals of the charge's
-reference. The clerk may overrule the advice, and the statement then discloses the cancellation,
-which is only tested.
+**A fight is never advised if a cancellation took effect by the day of the charge, or by the first
+day that it paid for.** This is proved for every history, checklist, fee and run of outcomes,
+whether it's the dispute or a record of its charge that gives that day, and whatever the capitals of
+the charge's reference. The clerk may overrule the advice, and the statement then discloses the
+cancellation. That's only tested, as are the words that say which of the two came first.
 
 **Both rules depend on the account's history.** It's proved that:
 

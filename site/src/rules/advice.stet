@@ -15,7 +15,7 @@ pub data Fee { amount: FeeAmount = 15, is_returned_on_win: Bool = true }
 
 // The first of these that applies is the reason for the advice.
 pub type Reason =
-  | charged_after_cancelling
+  | charged_after_cancelling  // Or charged for a period that had been cancelled.
   | too_late
   | history_needed
   | unanswered

@@ -25,6 +25,12 @@ test "asking to cancel is told apart from a cancellation that has taken effect" 
   expect meets(:no_request, [signed_up("01-10"), cancelled("03-11", "04-10")])
 }
 
+test "the period's first day counts for a cancellation's taking effect, and not for the request" {
+  ahead = Event { ..charged("ch_3", "03-12", "04-11"), day: march_dispute().charged_on }
+  history = [signed_up("01-10"), ahead, cancelled("03-12", "03-12")]
+  expect not meets(:still_subscribed, history) and meets(:no_request, history)
+}
+
 test "a request to cancel counts up to the latest day on record for the charge" {
   late = [signed_up("01-10"), charged("ch_3", "03-12", "04-11")]
   expect not meets(:no_request, late + [cancelled("03-12", "04-12")])

@@ -37,8 +37,7 @@ pub fn gather(checklist: [Item], facts: Facts) -> Evidence {
   claim offers_no_outside_viewing(result, facts.history, facts.dispute)
   claim offers_no_outside_viewing(result, result.conflicts, facts.dispute)
   claim result.conflicts == history.conflicts(facts.history, facts.dispute)
-  claim (result.cancelled_since is not none)
-    == history.was_charged_after_cancelling(facts.history, facts.dispute)
+  claim (result.cancelled_since is not none) == history.had_cancelled(facts.history, facts.dispute)
   claim result.findings.map(finding => finding.item) == checklist
 
   // Only a refund in full makes up for an essential item that fails.
@@ -89,6 +88,8 @@ pub proof fn outside_viewing_sways_no_evidence(checklist: [Item], facts: Facts, 
 
   prove history.latest_charge_day(facts.history, dispute)
     == history.latest_charge_day(without.history, dispute)
+  prove history.cancellation_cutoff(facts.history, dispute)
+    == history.cancellation_cutoff(without.history, dispute)
   prove history.cancelled_since(facts.history, dispute)
     == history.cancelled_since(without.history, dispute)
   prove history.conflicts(facts.history, dispute) == history.conflicts(without.history, dispute)

@@ -17,12 +17,15 @@ pub fn why(given: Advice, dispute: Dispute) -> Text {
   match given.reason {
     :charged_after_cancelling => {
       since = given.evidence.cancelled_since else dispute.charged_on
-      if since > dispute.charged_on {
-        charged_on = history.latest_charge_day(given.evidence.conflicts, dispute)
-        "A cancellation took effect on {long(since)}, and the history has this charge after it, on {long(charged_on)}."
-      } else {
-        "A cancellation took effect on {long(since)}, and this charge came after it."
+      sequel = match history.sequel_to(since, given.evidence.conflicts, dispute) {
+        :charge => "this charge came after it"
+        :recorded_charge(on) => "the history has this charge after it, on {long(on)}"
+        :period => "this charge paid for a period that began on {long(dispute.period.first)}"
+        :recorded_period(first) =>
+          "the history has this charge paying for a period that began on {long(first)}"
       }
+
+      "A cancellation took effect on {long(since)}, and {sequel}."
     }
     :too_late => "The bank stopped taking evidence after {long(dispute.respond_by)}."
     :history_needed => history_needed
@@ -83,20 +86,26 @@ fn disagreement(conflicts: [Event], dispute: Dispute) -> Text {
     "on {long(record.day)}, for {period.text()}"
   })
 
-  charged_on = long(history.latest_charge_day(conflicts, dispute))
+  cutoff = long(history.cancellation_cutoff(conflicts, dispute))
   viewing = match history.agreed_period(conflicts, dispute) {
     some(period) => "viewing counts only from {period.text()}"
     none => "no viewing counts, since the periods share no day"
   }
 
   "The dates disagree: the history has this charge {versions.join(", and ")}. "
-    + "To be safe, cancellations count up to {charged_on}, and {viewing}."
+    + "To be safe, cancellations count up to {cutoff}, and {viewing}."
 }
 
 pub fn warning(given: Warning) -> Text {
   match given {
-    :missed_cancellation(since) =>
-      "The history now shows a cancellation that took effect on {long(since)}, before this charge."
+    :missed_cancellation(since, sequel) => {
+      when = match sequel {
+        :charge | :recorded_charge(_) => "before this charge"
+        :period | :recorded_period(_) => "by the first day that this charge paid for"
+      }
+
+      "The history now shows a cancellation that took effect on {long(since)}, {when}."
+    }
     :outside_viewing => "The history now gives this charge another billing period, and the statement cites viewing outside it."
     :unsupported => "The account's records have changed, and no longer bear out the statement."
     :stale_cancellation => "What the statement says about a cancellation, or about signing up again, no longer matches the history."

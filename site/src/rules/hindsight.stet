@@ -5,11 +5,11 @@ import ./advice { Advice }
 import ./case { Case }
 import ./checks { Facts, Finding }
 import ./evidence { Evidence }
-import ./history { Event }
+import ./history { Event, Sequel }
 import ./statement
 
 pub type Warning =
-  | missed_cancellation(since: Date)
+  | missed_cancellation(since: Date, sequel: Sequel)
   | outside_viewing
   | unsupported
   | stale_cancellation
@@ -44,7 +44,10 @@ pub fn warning(case: Case, facts: Facts) -> Warning? {
       }
   }
 
-  if missed_cancellation(case, facts.history) is some(since) { return :missed_cancellation(since) }
+  if missed_cancellation(case, facts.history) is some(since) {
+    return :missed_cancellation(since, history.sequel_to(since, facts.history, case.dispute))
+  }
+
   if cites_outside_viewing(case, facts.history) { return :outside_viewing }
   :contested(filing) = case.stage else return none
   if not is_borne_out(filing.advice.evidence, facts) { return :unsupported }
@@ -85,12 +88,12 @@ fn still_holds(was: Finding, facts: Facts) -> Bool {
     and history.includes_all(now.exhibits, was.exhibits)
 }
 
-// The day on which the latest cancellation before the charge took effect, if the fight was begun
-// without knowing of one so late.
+// The day on which the latest cancellation that counts took effect, if the fight was begun without
+// knowing of one so late.
 fn missed_cancellation(case: Case, events: [Event]) -> Date? {
   spec was_unknown = case.stage is :contested(made) and made.advice.evidence.cancelled_since is none
   claim if was_unknown {
-    (result is not none) == history.was_charged_after_cancelling(events, case.dispute)
+    (result is not none) == history.had_cancelled(events, case.dispute)
   }
 
   claim if result is some(since) {

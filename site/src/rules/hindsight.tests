@@ -59,6 +59,15 @@ test "a cancellation that was disclosed brings a warning if its part of the hist
     == some(:stale_cancellation)
 }
 
+test "a statement that dates the charge after a cancellation gets a warning if it was before" {
+  ahead = charged("ch_3", "03-12", "04-09")
+  context = Context { ..april_context(), history: [cancelled("03-01", "03-12"), ahead] }
+  case = contested(context: context)
+  var facts = case.facts(context)
+  facts.history[1].day = day("03-10")  // The cancellation still counts, by the period's first day.
+  expect warning(case, facts) == some(:stale_cancellation)
+}
+
 // With no checklist, a statement has nothing to say but its account of a cancellation.
 fn bare_context(records: [NearRecord], another: NearRecord?) -> Context {
   var history = records.map(record => record.event())

@@ -101,13 +101,6 @@ pub spec fn is_in_billing_period(day: Date, history: [Event], dispute: Dispute) 
   }
 }
 
-// The charge was made on or after the day on which some cancellation took effect.
-pub spec fn was_charged_after_cancelling(history: [Event], dispute: Dispute) -> Bool {
-  any event in history {
-    event.kind is :cancelled(effective) and was_charged_since(effective, history, dispute)
-  }
-}
-
 // Some cancellation took effect by the day of the charge, or by the first day that it paid for.
 pub spec fn had_cancelled(history: [Event], dispute: Dispute) -> Bool {
   any event in history {
@@ -162,6 +155,42 @@ pub fn latest_charge_day(history: [Event], dispute: Dispute) -> Date {
   }
 
   latest
+}
+
+// The latest day that the dispute or the history gives for the start of the billing period.
+fn latest_first_day(history: [Event], dispute: Dispute) -> Date {
+  claim every day: Date { (day <= result) == began_since(day, history, dispute) }
+
+  var latest = dispute.period.first
+  for event in history {
+    if event.kind is :charged(charge, _, period) and are_same(charge, dispute.charge) {
+      latest = max(latest, period.first)
+    }
+  }
+
+  latest
+}
+
+// A cancellation counts against the charge if it took effect by this day.
+pub fn cancellation_cutoff(history: [Event], dispute: Dispute) -> Date {
+  claim every day: Date { (day <= result) == is_early_enough(day, history, dispute) }
+
+  max(latest_charge_day(history, dispute), latest_first_day(history, dispute))
+}
+
+// What came once a cancellation had taken effect: the charge, or else the start of its period. It's
+// `recorded` if it did so only by the history's day for it, and not by the dispute's.
+pub type Sequel = charge | recorded_charge(on: Date) | period | recorded_period(first: Date)
+
+// This is for a cancellation that counts.
+pub fn sequel_to(effective: Date, history: [Event], dispute: Dispute) -> Sequel {
+  claim (result is :charge | :recorded_charge(_)) == was_charged_since(effective, history, dispute)
+
+  if effective <= dispute.charged_on { return :charge }
+  charged_on = latest_charge_day(history, dispute)
+  if effective <= charged_on { return :recorded_charge(charged_on) }
+  if effective <= dispute.period.first { return :period }
+  :recorded_period(latest_first_day(history, dispute))
 }
 
 // The history's records of the disputed charge that give it another day or another period.
@@ -228,24 +257,24 @@ proof fn filter_twice(events: [Event], keeps: fn(Event) -> Bool, picks: fn(Event
   if events.size > 0 { filter_twice(events[..events.size - 1], keeps, picks) }
 }
 
-// The day on which the latest cancellation took effect, of those that did by the time of the
-// charge. Signing up again doesn't wipe one out.
+// The day on which the latest cancellation took effect, of those that count against the charge.
+// Signing up again doesn't wipe one out.
 pub fn cancelled_since(history: [Event], dispute: Dispute) -> Date? {
-  claim (result is not none) == was_charged_after_cancelling(history, dispute)
+  claim (result is not none) == had_cancelled(history, dispute)
   claim if result is some(since) {
-    was_charged_since(since, history, dispute) and history.any(it => it.kind == :cancelled(since))
+    is_early_enough(since, history, dispute) and history.any(it => it.kind == :cancelled(since))
   }
 
   claim every event in history {
-    if event.kind is :cancelled(effective) and was_charged_since(effective, history, dispute) {
+    if event.kind is :cancelled(effective) and is_early_enough(effective, history, dispute) {
       result is some(since) and effective <= since
     }
   }
 
-  charged_on = latest_charge_day(history, dispute)
+  cutoff = cancellation_cutoff(history, dispute)
   var latest: Date? = none
   for event in history {
-    if event.kind is :cancelled(effective) and effective <= charged_on {
+    if event.kind is :cancelled(effective) and effective <= cutoff {
       latest = max(effective, latest else effective)
     }
   }

@@ -4,7 +4,7 @@ import ./case { Case }
 import ./days { long }
 import ./dispute { Dispute }
 import ./evidence { Evidence }
-import ./history { Event }
+import ./history { Event, Sequel }
 import ./money { dollars }
 import ./reference { are_same }
 import ./wording
@@ -48,7 +48,7 @@ fn points(found: Evidence, dispute: Dispute, records: [Event]) -> List<Point> {
     Point { text: wording.finding(finding, dispute), cites: numbers(finding.exhibits, records) }
   })
 
-  // The bank is always told of a refund, and of a cancellation that came before the charge.
+  // The bank is always told of a refund, and of a cancellation that counts against the charge.
   if not found.refunds.is_empty() and met.all(finding => finding.item.check != :refunded) {
     text = "We have already refunded {wording.refunded(found.refunds, dispute)} of this charge."
     made.push(Point { text, cites: numbers(found.refunds, records) })
@@ -60,21 +60,22 @@ fn points(found: Evidence, dispute: Dispute, records: [Event]) -> List<Point> {
 
 // All that a statement says about a cancellation that took effect. It cites no record, so this is
 // what has to be compared with the history before the statement is sent.
-pub data Disclosure { since: Date, charged_on: Date?, rejoined_on: Date? }
+pub data Disclosure { since: Date, sequel: Sequel, rejoined_on: Date? }
 
 pub fn disclosure(found: Evidence, dispute: Dispute) -> Disclosure? {
   since = try found.cancelled_since
-  charged_on = history.latest_charge_day(found.conflicts, dispute)
-  Disclosure {
-    since,
-    // By the dispute's own date, it would seem to have come after the charge.
-    charged_on: if since > dispute.charged_on { charged_on } else { none },
-    rejoined_on: found.rejoined_on,
-  }
+  sequel = history.sequel_to(since, found.conflicts, dispute)
+  Disclosure { since, sequel, rejoined_on: found.rejoined_on }
 }
 
 fn Disclosure.text(self) -> Text {
-  dating = @charged_on.map(day => " They have this charge on {long(day)}.") else ""
+  // The statement's heading has the dispute's own dates, by which it might seem not to count.
+  dating = match @sequel {
+    :charge | :period => ""
+    :recorded_charge(on) => " They have this charge on {long(on)}."
+    :recorded_period(first) => " They have the billing period beginning on {long(first)}."
+  }
+
   rejoining = @rejoined_on.map(day => " The customer signed up again on {long(day)}.") else ""
   "Our records show a cancellation that took effect on {long(@since)}.{dating}{rejoining}"
 }

@@ -53,7 +53,7 @@ fn shortfall(found: Finding, dispute: Dispute) -> Text {
   match (found.item.check, found.exhibits.is_empty()) {
     (:signed_up, _) | (:still_subscribed | :no_request, true) =>
       "No sign-up is on record by the day of the charge."
-    (:still_subscribed, false) => "A cancellation had already taken effect."
+    (:still_subscribed, false) => "A cancellation had already taken effect by the day of the charge, or by the first day that it paid for."
     (:no_request, false) => "The customer had asked to cancel by the day of the charge."
     (:watched | :watched_days, true) => "Nothing was watched in the billing period."
     (:watched, false) =>
