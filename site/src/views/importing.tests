@@ -1,4 +1,5 @@
-import test_tabs { BrowserTab, css, open_tab }
+import test_tabs { BrowserTab, css, open_tab, wait }
+import ../january
 import ../march { come_back, fees, open_desk, show, small_advice }
 import ../pages { drop_file, import_examples, mark_sent, press, stamp, totals }
 
@@ -72,6 +73,40 @@ test "a file that isn't UTF-8 holds up the others, until it's left out" {
   expect not tab.is_visible("Import")
   press(tab, "Leave out export.csv")
   expect tab.is_visible("Import")
+}
+
+// A wrong file stands above the one that has the cancellation.
+fn choose_four_files() -> BrowserTab {
+  tab = open_tab("/?screen=add")
+  january.drop_disputes(tab, [january.dispute()])
+  january.drop_history(tab, january.usual)
+  drop_file(tab, "wrong.csv", "name,phone")
+  drop_file(
+    tab,
+    "cancellations.csv",
+    "account,date,event,effective\nA-1,2027-01-02,cancellation,2027-01-10",
+  )
+  tab
+}
+
+fn files_listed(tab: BrowserTab) -> List<Text> {
+  tab.texts(css(".file")).map(line => Text(line.replace("Leave out", "").trim()))
+}
+
+test "a double click on Leave out spares the next file, and its cancellation" {
+  tab = choose_four_files()
+  tab.double_click("Leave out wrong.csv")
+  expect files_listed(tab) == ["disputes.csv", "history.csv", "cancellations.csv"]
+  press(tab, "Import")
+  expect tab.is_visible("Accept this one")
+}
+
+test "two clicks on Leave out, a second apart, leave out two files" {
+  tab = choose_four_files()
+  press(tab, "Leave out wrong.csv")
+  wait(1s)
+  press(tab, "Leave out cancellations.csv")
+  expect files_listed(tab) == ["disputes.csv", "history.csv"]
 }
 
 test "a file that isn't text is turned away" {
