@@ -1,5 +1,5 @@
 import test_tabs { css, open_tab }
-import ./pages { open_case, totals }
+import ./pages { drop_file, open_case, totals }
 import ./rules/money { Usd }
 
 with test_tabs
@@ -40,6 +40,29 @@ test "on a phone, a case from the foot of the list opens at its top" {
   expect tab.is_visible("Fight this one") and tab.bounding_box(css("h1")).y > 50.0
   tab.click("Back to the list")
   expect tab.is_visible("Marisol Vega")
+}
+
+// These are the lists whose rows go without a question. The next row moves up under the pointer.
+test "pressing a row's button twice takes away that row and no other" {
+  set_time_limit(240s)
+  (screen, rows, verb) =
+    each(("add", ".file", "Leave out"), ("checklists", ".what strong", "Remove"))
+  (at, is_by_key) = (each(0..4), each(false, true))
+  tab = open_tab("/?screen={screen}")
+  if screen == "add" {
+    for name in ["a", "b", "c", "d"] { drop_file(tab, "{name}.csv", "account,date,event") }
+  }
+
+  var listed = tab.texts(css(rows))
+  button = "{verb} {listed.remove(at).replace(" Leave out", "")}"
+  if is_by_key {
+    tab.press_in(button, "enter")
+    tab.press("enter")
+  } else {
+    tab.double_click(button)
+  }
+
+  expect tab.texts(css(rows)) == listed
 }
 
 test "after steps taken at random, every cent is still accounted for" {
