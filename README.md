@@ -275,6 +275,7 @@ estimates, and not industry data.
 - An import with any bad row or file imports nothing, since that might hold a cancellation.
 - Two files of the same name are both imported, unless the first has a problem. Then the second is
   taken for its mended copy, and the page says so.
+- A click or a double click on "Leave out" leaves out just that file.
 - A blank row in a file is skipped. Every other row is imported, counted as a repeat or reported.
 - A fight against the advice gets a warning too if its history becomes unreadable, unless the advice
   was that the history was needed, or that a cancellation barred the fight and the part that can be

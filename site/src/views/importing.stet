@@ -41,7 +41,7 @@ pub view Importing() {
     router.push("/")
   }
 
-  <section class="sheet importing">
+  <section class="sheet importing" tabindex="-1">
     <header class="part-heading"><h2>"From files"</h2></header>
     <uploads.DropZone class="empty" on.files={for file in value { open(file) }}>
       <Icon name={icons.file_up}/>
@@ -50,7 +50,8 @@ pub view Importing() {
         "Choose files"
       </uploads.FileButton>
     </uploads.DropZone>
-    for at, file in @files key at {
+    // A button has to go with its file, or a double click's second half would reach the next one.
+    for file in @files key file {
       <div class="row file">
         <Icon name={icons.file_text}/>{file.name}
         <button
