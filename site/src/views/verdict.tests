@@ -4,7 +4,7 @@ import ../january {
   sign_up, usual, viewing,
 }
 import ../march
-import ../pages { drop_file, press, totals }
+import ../pages { drop_file, mark_sent, press, totals }
 
 with test_tabs
 
@@ -205,4 +205,87 @@ test "a dispute on an account with no records says that the history is needed, a
   expect tab.count(css(".choices .primary")) == 0
   press(tab, "Accept")
   expect tab.has_text(css(".story"), "The advice on Mar 1, 2027 was that the history was needed.")
+}
+
+// D1 to D4, for $7.99 each, have been fought and won. D5 is for $4.99, and D6 is for $200.
+fn open_after_four_wins(are_in_part: Bool) -> BrowserTab {
+  var disputes = List<Text>(), records = List<Text>()
+  for at, amount in ["7.99", "7.99", "7.99", "7.99", "4.99", "200"] {
+    disputes.push(march.dispute_row(at + 1, amount, "03-10"))
+    records.append(march.history_rows(at + 1, amount))
+  }
+
+  tab = open_desk_of(disputes, records)
+  for number in 1..=4 {
+    march.show(tab, "D{number}")
+    press(tab, "Fight")
+    mark_sent(tab)
+  }
+
+  for number in 1..=4 {
+    march.show(tab, "D{number}")
+    if are_in_part {
+      press(tab, "We won a part")
+      tab.type("Dollars that came back", "7.00")
+      press(tab, "Record it")
+    } else {
+      press(tab, "We won")
+    }
+  }
+
+  tab
+}
+
+// The verdict, its reason and all that's beside them.
+fn sums_on(tab: BrowserTab, id: Str) -> List<Text> {
+  march.show(tab, id)
+  tab.texts(css(".reason > *, .odds p > *"))
+}
+
+test "wins in part raise the chance of winning, but not that of the fee coming back" {
+  set_time_limit(240s)
+  tab = open_after_four_wins(are_in_part: true)
+
+  // 81% of $4.99, less 63% of $15.
+  expect sums_on(tab, "D5") == [
+    "Accept this one",
+    "It isn't worth the $15.00 fee. On average, a fight loses $5.41.",
+    "81% chance",
+    "too few wins are in full",
+    "Win $4.99",
+    "or lose $15.00 more",
+    "37% chance of the fee coming back, which takes a win in full",
+  ]
+  expect tab.count(css(".gauge .needed")) == 0
+
+  // 8% of $200 covers the fee, even if it never comes back.
+  expect sums_on(tab, "D6")[..4] == [
+    "Fight this one",
+    "It's worth the $15.00 fee. On average, a fight gains $152.55.",
+    "81% chance",
+    "needs 8% to pay",
+  ]
+
+  tab.click("Checklists")
+  tab.click("The fee comes back after a win in full")
+  expect sums_on(tab, "D5") == [
+    "Accept this one",
+    "It isn't worth the $15.00 fee. On average, a fight loses $10.96.",
+    "81% chance",
+    "even a win wouldn't pay",
+    "Win −$10.01",
+    "or lose $15.00 more",
+  ]
+}
+
+test "wins in full raise both chances" {
+  set_time_limit(240s)
+  expect sums_on(open_after_four_wins(are_in_part: false), "D5") == [
+    "Fight this one",
+    "It's worth the $15.00 fee. On average, a fight gains $2.39.",
+    "87% chance",
+    "needs 76% to pay",
+    "Win $4.99",
+    "or lose $15.00 more",
+  ]
 }
