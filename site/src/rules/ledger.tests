@@ -1,6 +1,6 @@
 import ./advice { Fee }
 import ./case { Context }
-import ./fixtures { april_context, contested, march_dispute, outcome, sent }
+import ./fixtures { april_context, contested, march_dispute, outcome, sent, signed_up }
 import ./money { Amount }
 
 fn settled(
@@ -47,4 +47,49 @@ test "a fight that was never sent has its money, but no fee and no place in the 
   expect share(case, :contested) == 20 and fee_paid(case) == 0
   expect case.settle(outcome(5)) and share(case, :lost) == 15 and fee_paid(case) == 0
   expect tallies([case, settled(20, 20)], :cancelled) == tallies([settled(20, 20)], :cancelled)
+}
+
+type Showing = lacking | fair | strong
+type Answer = lost | part(cents: PartCents) | won
+type PartCents = Int where 1 <= it <= 1999
+
+fn context_with(showing: Showing) -> Context {
+  match showing {
+    :lacking => Context { ..april_context(), history: [] }
+    :fair => Context { ..april_context(), history: [signed_up("01-10")] }
+    :strong => april_context()
+  }
+}
+
+// The tallies of fights over $20 each.
+fn tallies_after(fights: [(Showing, Answer)]) -> Tallies {
+  cases = fights.map(((showing, answer)) => {
+    recovered: Usd = match answer {
+      :lost => 0
+      :part(cents) => Usd.units(cents)
+      :won => 20
+    }
+
+    settled(20, recovered, context: context_with(showing))
+  })
+
+  tallies(cases, :cancelled)
+}
+
+test "the advice allows for the fee just as it would if each win in part had been lost" (
+  fights: List<(Showing, Answer)>,
+  showing: Showing,
+  amount: Amount,
+  fee: Fee,
+) {
+  as_losses =
+    fights.map(((shown, answer)) => (shown, if answer is :part(_) { :lost } else { answer }))
+  case = Case(march_dispute(amount: amount))
+  context = Context { ..context_with(showing), fee }
+  given = case.advice(Context { ..context, tallies: tallies_after(fights) })
+  unswayed = case.advice(Context { ..context, tallies: tallies_after(as_losses) })
+
+  fee_risk = if fee.is_returned_on_win { 100 - unswayed.chance } else { 100 }
+  expect given.gain.units
+    == (given.chance * amount.units - fee_risk * fee.amount.units).floor_div(100)
 }
