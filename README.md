@@ -216,11 +216,20 @@ It's only tested that the button gives that rule every case and leaves none out 
 that the totals, fees and chances stay the same. The statements' order, the file's text, the
 notice's words and when the button is available are only tested too.
 
+**The advice never counts on getting a fee back from a win in part.** It's proved that:
+
+- The average gain counts on the fee only by a second chance, in which a win in part is a loss.
+  That's never above the chance of winning.
+- An answer counts as a win in full just if all of the money came back.
+- The chance that's needed to pay is within the chance of winning just if a fight gains on average.
+
+The words and figures that are drawn beside the advice are only tested.
+
 These are proved too:
 
 - The advice is to fight exactly when no cancellation bars it, the deadline hasn't passed, the
   history is there and readable, the evidence isn't lacking, and the fight gains at least a cent on
-  average at the chance that the advice gives.
+  average at the two chances that the advice gives.
 - The check on refunds is met just as its rule above says.
 - No reminder is offered unless the disputed charge was the next after it. That every such reminder
   within the checklist's days counts, and no earlier one, is only tested.
@@ -247,7 +256,7 @@ These are proved too:
   cover a second tab that acts while a question is open.
 
 Everything else is only tested. That includes whether each check is met (other than the one on
-minutes, and what's said above), adding up points, counting up the outcomes, the order of the
+minutes, and what's said above), adding up points and the outcomes' shares, the order of the
 piles, reading CSV files, making a backup, and all that the page draws.
 
 ## How the advice is worked out
@@ -262,9 +271,13 @@ Essential, important and helpful checks are worth 3, 2 and 1 points.
 | Lacking | an essential check fails, or none is met | 5%, and a fight isn't advised |
 
 The starting chance counts as four fights, and is averaged with the outcomes of the sent fights with
-the same complaint and strength. A win in part counts as its share, and doesn't get the fee back. A
-decision keeps the evidence and the fee of its day, so later edits don't change what a statement
-asserts.
+the same complaint and strength. A win in part counts as its share. A decision keeps the evidence,
+the fee and the figures of its day, so later edits don't change what a statement asserts.
+
+Only a win in full gets the fee back. So the average gain counts on that by a second chance, which
+is worked out in the same way with each win in part as a loss, and is shown where it's lower. The
+chance that a fight needs to pay allows for the same gap between the two. If a win would pay but no
+chance is enough, the advice says that too few wins are in full.
 
 The fee starts at $15, which comes back after a win, and can be edited. The starting chances are
 estimates, and not industry data.

@@ -22,10 +22,20 @@ pub type Reason =
   | not_worth_fee
   | worth_fee
 
-pub data Advice { evidence: Evidence, fee: Fee, chance: Percent, gain: Usd, reason: Reason }
+pub data Advice {
+  evidence: Evidence,
+  fee: Fee,
+  chance: Percent,
+  gain: Usd,
+  reason: Reason,
+  part_chance: Percent = 0,  // How much of the chance comes from wins in part, which return no fee.
+}
+
 pub Advice is Json
 
 pub fn Advice.says_fight(self) -> Bool { @reason == :worth_fee }
+
+pub fn Advice.fee_chance(self) -> Int { @chance - @part_chance }
 
 pub table Verdict | label: Str       | heading: Str      | summary: Str {
   fight           | "Fight"          | "Fight this one"  | "to fight"
@@ -50,9 +60,14 @@ pub fn advise(facts: Facts, checklist: [Item], fee: Fee, tallies: Tallies, today
   claim evidence.offers_no_outside_viewing(result.evidence, facts.history, dispute)
   claim evidence.offers_no_outside_viewing(result.evidence, result.evidence.conflicts, dispute)
 
+  // The gain counts on getting the fee back only by the chance of a win in full.
+  claim result.fee_chance() == odds.fee_chance(result.evidence.strength, tallies)
+  spec fee_risk = if fee.is_returned_on_win { 100 - result.fee_chance() } else { 100 }
+  spec gain_of_hundred = result.chance * dispute.amount.units - fee_risk * fee.amount.units
+  claim result.gain.units == gain_of_hundred.floor_div(100)
+
   // The advice is to fight just when that's allowed, has an answer behind it, and pays on average.
-  spec fee_risk = if fee.is_returned_on_win { 100 - result.chance } else { 100 }
-  spec pays = result.chance * dispute.amount.units - fee_risk * fee.amount.units >= 100
+  spec pays = gain_of_hundred >= 100
   spec is_answered = result.evidence.strength != :lacking
   spec has_history = not history.without_outside_viewing(facts.history, dispute).is_empty()
     and not facts.is_unreadable
@@ -67,7 +82,8 @@ pub fn advise(facts: Facts, checklist: [Item], fee: Fee, tallies: Tallies, today
 
   found = evidence.gather(checklist, facts)
   chance = odds.chance(found.strength, tallies)
-  gain = expected_gain(facts.dispute.amount, fee, chance)
+  fee_chance = odds.fee_chance(found.strength, tallies)
+  gain = expected_gain(facts.dispute.amount, fee, chance, fee_chance)
   is_late = today > facts.dispute.respond_by
   reason = reason_for(
     found.cancelled_since is not none,
@@ -76,7 +92,7 @@ pub fn advise(facts: Facts, checklist: [Item], fee: Fee, tallies: Tallies, today
     found.strength == :lacking,
     gain > 0,
   )
-  Advice { evidence: found, fee, chance, gain, reason }
+  Advice { evidence: found, fee, chance, gain, reason, part_chance: chance - fee_chance }
 }
 
 table reason_for(
@@ -96,8 +112,8 @@ table reason_for(
 
 // How much better off a fight leaves the business than accepting does, on average. It's rounded
 // down to a cent.
-fn expected_gain(amount: Amount, fee: Fee, chance: Percent) -> Usd {
-  fee_risk = if fee.is_returned_on_win { 100 - chance } else { 100 }
+fn expected_gain(amount: Amount, fee: Fee, chance: Percent, fee_chance: Percent) -> Usd {
+  fee_risk = if fee.is_returned_on_win { 100 - fee_chance } else { 100 }
   Usd.units((chance * amount.units - fee_risk * fee.amount.units).floor_div(100))
 }
 
@@ -106,10 +122,17 @@ pub fn gain_if_won(amount: Amount, fee: Fee) -> Usd {
   if fee.is_returned_on_win { amount } else { amount - fee.amount }
 }
 
-// The lowest chance at which a fight pays, or none if even a sure win wouldn't.
-pub fn chance_needed(amount: Amount, fee: Fee) -> Percent? {
+// The lowest chance at which a fight pays, if any does, when up to `part_chance` of it comes from
+// wins in part.
+pub fn chance_needed(amount: Amount, fee: Fee, part_chance: Percent) -> Percent? {
+  // A chance is shown as enough just if a fight gains at that chance.
+  claim every chance in part_chance..=100 {
+    (result is some(needed) and needed <= chance)
+      == (expected_gain(amount, fee, chance, chance - part_chance) > 0)
+  }
+
   for chance in 0..=100 {
-    if expected_gain(amount, fee, chance) > 0 { return chance }
+    if expected_gain(amount, fee, chance, max(0, chance - part_chance)) > 0 { return chance }
   }
 
   none

@@ -37,7 +37,7 @@ test "a fight that only breaks even isn't worth it" {
 test "no checklist, fee or run of wins brings a fight over a charge after cancelling" {
   history = [signed_up("01-10"), cancelled("02-20", "03-10"), watched("03-12", 900)]
   facts = Facts { dispute: march_dispute(amount: 999), history }
-  wins = [Tally { fights: 50, score: 5000 }; 4]
+  wins = [Tally { fights: 50, score: 5000, full_wins: 50 }; 4]
   advice = advise(facts, [Item(:watched, :essential)], Fee { amount: 0 }, wins, day("04-20"))
   expect (advice.evidence.strength, advice.reason) == (:strong, :charged_after_cancelling)
 }
@@ -69,9 +69,10 @@ test "losses with evidence of the same strength turn the advice, and others don'
   expect (turned.chance, turned.reason) == (37, :not_worth_fee)
 }
 
-expect chance_needed(20, Fee {}) == 43
-expect chance_needed(20, Fee { is_returned_on_win: false }) == 76
-expect chance_needed(15, Fee { is_returned_on_win: false }) is none
+expect chance_needed(20, Fee {}, 0) == 43
+expect chance_needed(20, Fee {}, 10) == 48  // 48% of $20 is over 62% of $15.
+expect chance_needed(20, Fee { is_returned_on_win: false }, 0) == 76
+expect chance_needed(15, Fee { is_returned_on_win: false }, 0) is none
 
 // A record or another dispute that names one of three charges, with or without capitals.
 type Mention { source: Source, charge: Charge, days: Days, has_capitals: Bool }

@@ -121,13 +121,29 @@ proof fn only_sent_are_counted(cases: [Case], complaint: Complaint) {
   if cases.size > 0 { only_sent_are_counted(cases[..cases.size - 1], complaint) }
 }
 
+spec fn is_answered(case: Case, strength: Int) -> Bool {
+  case.stage is :settled(made, _) and Int(made.advice.evidence.strength) == strength
+}
+
 fn tally_up(cases: [Case]) -> Tallies {
+  // Every answer counts as a fight, and as a win in full only if all of the money came back.
+  claim every at in 0..4 {
+    result[at].fights == cases.count(case => is_answered(case, at))
+      and result[at].full_wins
+        == cases.count(case => is_answered(case, at) and amount_recovered(case) == amount_of(case))
+  }
+
   var found = [Tally {}; 4]
   for case in cases {
     :settled(filing, outcome) = case.stage else continue
     at = Int(filing.advice.evidence.strength)
     score = outcome.recovered.units * 100 / case.dispute.amount.units
-    found[at] = Tally { fights: found[at].fights + 1, score: found[at].score + score }
+    is_in_full = outcome.recovered == case.dispute.amount
+    found[at] = Tally {
+      fights: found[at].fights + 1,
+      score: found[at].score + score,
+      full_wins: found[at].full_wins + if is_in_full { 1 } else { 0 },
+    }
   }
 
   found

@@ -38,8 +38,12 @@ test "outcomes are tallied by complaint and by strength" {
     settled(20, 20), settled(20, 5), settled(20, 0, context: no_history),
     settled(20, 20, complaint: :duplicate), sent(),
   ]
-  expect tallies(cases, :cancelled)
-    == [Tally { fights: 1, score: 0 }, Tally {}, Tally {}, Tally { fights: 2, score: 125 }]
+  expect tallies(cases, :cancelled) == [
+    Tally { fights: 1, score: 0 },
+    Tally {},
+    Tally {},
+    Tally { fights: 2, score: 125, full_wins: 1 },
+  ]
 }
 
 test "a fight that was never sent has its money, but no fee and no place in the tallies" {

@@ -7,7 +7,8 @@ pub type Percent = Int where 0 <= it <= 100
 pub const estimate_weight = 4
 
 // How fights of one kind have gone. Each scores the percentage of its money that came back.
-pub data Tally { fights: Size = 0, score: Size = 0 } where score <= fights * 100
+pub data Tally { fights: Size = 0, score: Size = 0, full_wins: Size = 0 }
+  where full_wins * 100 <= score <= fights * 100
 
 // One complaint's outcomes, with a tally for each strength of evidence, from the weakest up.
 pub type Tallies = [Tally; 4]
@@ -21,6 +22,27 @@ pub fn chance(strength: Strength, tallies: Tallies) -> Percent {
   }
 
   lowest
+}
+
+// The chance of a win in full, which is the only kind that gets the fee back. It's the chance of
+// winning with each win in part counted as a loss.
+pub fn fee_chance(strength: Strength, tallies: Tallies) -> Percent {
+  // It goes by the numbers of fights and of wins in full, whatever came back from the others.
+  spec shares = Strength.all.filter(other => Int(other) >= Int(strength)).map(other => {
+    spec tally = tallies[Int(other)]
+    (other.estimate * estimate_weight + tally.full_wins * 100) / (estimate_weight + tally.fights)
+  })
+
+  claim shares.has(result) and shares.all(share => result <= share)
+
+  claim result <= chance(strength, tallies)
+  claim if tallies.all(tally => tally.score == tally.full_wins * 100) {
+    result == chance(strength, tallies)
+  }
+
+  var in_full = tallies
+  for edit tally in in_full { tally.score = tally.full_wins * 100 }
+  chance(strength, in_full)
 }
 
 // It's rounded down.
@@ -69,4 +91,10 @@ expect average(:thin, Tally { fights: 996, score: 99_600 }) == 99
 test "losses with strong evidence pull down the chance of weaker evidence too" {
   tallies = [Tally {}, Tally {}, Tally {}, Tally { fights: 6, score: 0 }]
   expect Strength.all.map(strength => chance(strength, tallies)) == [5, 25, 30, 30]
+}
+
+test "wins in part with strong evidence pull down the fee's chance with weaker evidence too" {
+  tallies = [Tally {}, Tally {}, Tally {}, Tally { fights: 4, score: 348 }]
+  expect Strength.all.map(strength => chance(strength, tallies)) == [5, 25, 50, 81]
+  expect Strength.all.map(strength => fee_chance(strength, tallies)) == [5, 25, 37, 37]
 }

@@ -40,13 +40,20 @@ pub view Verdict(case: Case, advice: Advice, history: [Event]) {
 
 // The chance of winning, against the chance that it takes to cover the fee.
 view Odds(given: Advice, amount: Amount) {
-  needed = advice.chance_needed(amount, given.fee)
+  needed = advice.chance_needed(amount, given.fee, given.part_chance)
+  if_won = advice.gain_if_won(amount, given.fee)
 
   <div class="odds">
     <p>
       <strong>"{given.chance}% chance"</strong>
       <span>
-        if needed is some(percent) { "needs {percent}% to pay" } else { "even a win wouldn't pay" }
+        if needed is some(percent) {
+          "needs {percent}% to pay"
+        } else if if_won > 0 {
+          "too few wins are in full"
+        } else {
+          "even a win wouldn't pay"
+        }
       </span>
     </p>
     <div class="gauge" aria-hidden="true">
@@ -54,8 +61,15 @@ view Odds(given: Advice, amount: Amount) {
       if needed is some(percent) { <span class="needed" style.left="{percent}%"></span> }
     </div>
     <p>
-      <span>"Win {dollars(advice.gain_if_won(amount, given.fee))}"</span>
+      <span>"Win {dollars(if_won)}"</span>
       <span>"or lose {dollars(given.fee.amount)} more"</span>
     </p>
+    if given.fee.is_returned_on_win and given.part_chance > 0 {
+      <p>
+        <span>
+          "{given.fee_chance()}% chance of the fee coming back, which takes a win in full"
+        </span>
+      </p>
+    }
   </div>
 }
