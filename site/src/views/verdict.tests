@@ -289,3 +289,38 @@ test "wins in full raise both chances" {
     "or lose $15.00 more",
   ]
 }
+
+test "a dispute for more than its recorded charge gets a note, and the same verdict" {
+  set_time_limit(240s)
+  (amount, records, notes) = each<(Str, List<Text>, List<Text>)>(
+    ("20000", usual, ["The charge on record is only $200.00, but $20,000.00 is disputed."]),
+    ("200.01", usual, ["The charge on record is only $200.00, but $200.01 is disputed."]),
+    ("200", usual, []),
+    ("50", usual, []),
+    ("20000", [sign_up, viewing], []),
+  )
+  tab = open_desk_of([dispute(amount: amount)], records)
+  expect tab.is_visible("Fight this one")
+  expect tab.texts(css(".caveat")) == notes
+}
+
+test "disputes over one charge name each other at any stage, but not another account's" {
+  set_time_limit(120s)
+  second = dispute().replace("D1", "D2").replace("C1", "c1")
+  elsewhere = dispute(amount: "50").replace("D1,A-1", "D3,A-2")
+  tab = open_desk_of(
+    [dispute(), second, elsewhere],
+    usual + usual.map(record => record.replace("A-1", "A-2")),
+  )
+  expect totals(tab)[1] == "$450.00"
+  expect tab.texts(css(".case-row .tag")) == ["Fight", "Fight", "Fight"]
+  expect tab.texts(css(".caveat"))
+    == ["This charge is also disputed in D2, so it may be paid back twice."]
+
+  press(tab, "Accept")
+  march.show(tab, "D2")
+  expect tab.texts(css(".caveat"))
+    == ["This charge is also disputed in D1, so it may be paid back twice."]
+  march.show(tab, "D3")
+  expect tab.is_visible("Fight this one") and tab.count(css(".caveat")) == 0
+}
