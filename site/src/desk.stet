@@ -8,6 +8,7 @@ import ./rules/backup { Backup }
 import ./rules/bundle { Bundle }
 import ./rules/case { Case, Choice, Context, Outcome, Stage, leads_to }
 import ./rules/checklist { Item }
+import ./rules/checks { Facts }
 import ./rules/dispute { Complaint, Dispute }
 import ./rules/evidence
 import ./rules/hindsight { Warning }
@@ -92,9 +93,9 @@ pub fn advice_on(case: Case) -> Advice {
   case.stage.decision()?.advice else case.advice(context_for(case.dispute))
 }
 
-pub fn warning_on(case: Case) -> Warning? {
-  hindsight.warning(case, case.facts(context_for(case.dispute)))
-}
+pub fn facts_on(case: Case) -> Facts { case.facts(context_for(case.dispute)) }
+
+pub fn warning_on(case: Case) -> Warning? { hindsight.warning(case, facts_on(case)) }
 
 pub fn todays_bundle() -> Bundle {
   claim every case in result.cases { warning_on(case) returned none }

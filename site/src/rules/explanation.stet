@@ -2,6 +2,7 @@
 import time { Date }
 import ./advice { Advice }
 import ./case { Case }
+import ./checks { Facts }
 import ./days { long }
 import ./dispute { Dispute }
 import ./evidence
@@ -40,12 +41,8 @@ pub fn why(given: Advice, dispute: Dispute) -> Text {
 }
 
 // What else the clerk should know before deciding.
-pub fn caveats(
-  given: Advice,
-  dispute: Dispute,
-  events: [Event],
-  is_unreadable: Bool,
-) -> List<Text> {
+pub fn caveats(given: Advice, facts: Facts) -> List<Text> {
+  (dispute, events, is_unreadable) = (facts.dispute, facts.history, facts.is_unreadable)
   is_missing = history.is_missing(events, dispute)
   var notes = List<Text>()
   if is_unreadable {

@@ -6,9 +6,13 @@ import ./fixtures {
 }
 import ./statement
 
+fn caveats_in(context: Context, dispute: Dispute = march_dispute()) -> List<Text> {
+  case = Case(dispute)
+  caveats(case.advice(context), case.facts(context))
+}
+
 fn caveats_for(history: List<Event>) -> List<Text> {
-  given = Case(march_dispute()).advice(Context { ..april_context(), history })
-  caveats(given, march_dispute(), history, false)
+  caveats_in(Context { ..april_context(), history })
 }
 
 test "a record that agrees with the dispute needs no note" {
@@ -31,7 +35,7 @@ test "a cancellation that can be read is still the reason, with a note that the 
 
   given = Case(march_dispute()).advice(context)
   expect given.reason == :charged_after_cancelling
-  expect caveats(given, march_dispute(), context.history, context.is_unreadable).has(history_needed)
+  expect caveats_in(context).has(history_needed)
 }
 
 test "viewing outside the period doesn't pass for a history" {
@@ -76,4 +80,48 @@ test "a cancellation counts up to the first day paid for, and is put before the 
   expect why(given, dispute).contains("after it") == is_before_charge
   expect warned.contains("before this charge") == is_before_charge
   expect told.contains("They have this charge on") == (is_before_charge and effective > charged_on)
+}
+
+// The first two are the disputed charge.
+table Spelling | reference: Str {
+  same         | "ch_3"
+  capitals     | "CH_3"
+  other        | "ch_4"
+}
+
+type Dollars = Int where 18 <= it <= 22
+
+test "a dispute has a note just if it's over every record of its charge, or shares that charge" (
+  disputed: Dollars,
+  recorded: List<(Spelling, Dollars)>,
+  others: List<Spelling>,
+) {
+  dispute = march_dispute(amount: money.Usd.units(disputed * 100))
+  var context = Context { ..april_context(), account_disputes: [dispute] }
+  var amounts = List<Int>(), rivals = List<Text>()
+  for (spelling, sum) in recorded {
+    kind = history.Kind.charged(spelling.reference, money.Usd.units(sum * 100), dispute.period)
+    context.history.push(Event { day: dispute.charged_on, kind })
+    if spelling != :other { amounts.push(sum) }
+  }
+
+  // They're on the desk in the opposite order to their references.
+  for at, spelling in others {
+    id = "E-{at.zero_pad(4)}"
+    context.account_disputes.insert(0, Dispute { ..dispute, id, charge: spelling.reference })
+    if spelling != :other { rivals.push(id) }
+  }
+
+  var expected = List<Text>()
+  if amounts.max() is some(largest) and largest < disputed {
+    expected.push("The charge on record is only ${largest}.00, but ${disputed}.00 is disputed.")
+  }
+
+  if not rivals.is_empty() {
+    expected.push(
+      "This charge is also disputed in {rivals.join(", ")}, so it may be paid back twice."
+    )
+  }
+
+  expect caveats_in(context, dispute) == expected
 }

@@ -32,7 +32,7 @@ pub view CaseFile(case: Case, next: Href?) {
     if case.stage.decision() is some(decision) {
       <Progress case={case} decision={decision} next={next}/>
     } else {
-      <Verdict case={case} advice={@advice} history={@history}/>
+      <Verdict case={case} advice={@advice}/>
     }
     if statement.of(case) is some(filed) {
       <tabs.Tabs

@@ -4,13 +4,11 @@ import ../desk
 import ../rules/advice { Advice }
 import ../rules/case { Case }
 import ../rules/explanation
-import ../rules/history { Event }
 import ../rules/money { Amount, dollars }
-import ../shelf
 import ./labels
 import ./steps
 
-pub view Verdict(case: Case, advice: Advice, history: [Event]) {
+pub view Verdict(case: Case, advice: Advice) {
   <section class="verdict" aria-label="Advice" data-status={labels.tone_of(advice.verdict())}>
     <div class="reason">
       <h2>{advice.verdict().heading}</h2>
@@ -31,8 +29,7 @@ pub view Verdict(case: Case, advice: Advice, history: [Event]) {
         "Fight"
       </button>
     </div>
-    is_unreadable = shelf.is_unreadable(case.dispute.account)
-    for note in explanation.caveats(advice, case.dispute, history, is_unreadable) {
+    for note in explanation.caveats(advice, desk.facts_on(case)) {
       <p class="caveat"><Icon name={icons.info}/>{note}</p>
     }
   </section>
