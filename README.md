@@ -41,6 +41,9 @@ A first visit shows a made-up sample, which is cleared when you add anything of 
   that are in every period given. The advice says that they disagree, and the clerk can remove the
   wrong record, or delete the dispute and enter it again. Apart from reminders, the other checks go
   by the dispute's dates.
+- **A dispute that doesn't fit its charge gets a note, and the same verdict and totals.** If it's
+  for more than every record of its charge, the note gives the largest. If the account has other
+  disputes over that charge, at any stage, it gives their references.
 - **A reminder counts only for the next charge.** It has to come before every day given for the
   disputed charge, and within the checklist's days of the dispute's day for it. No other charge may
   fall strictly between the reminder and that day. The account's other disputes count here as well
@@ -256,7 +259,7 @@ These are proved too:
   cover a second tab that acts while a question is open.
 
 Everything else is only tested. That includes whether each check is met (other than the one on
-minutes, and what's said above), adding up points and the outcomes' shares, the order of the
+minutes, and what's said above), adding up points and the outcomes' shares, the notes on the advice, the order of the
 piles, reading CSV files, making a backup, and all that the page draws.
 
 ## How the advice is worked out

@@ -10,6 +10,7 @@ import ./hindsight { Warning }
 import ./history { Event }
 import ./ledger
 import ./money { dollars }
+import ./reference { are_same }
 import ./wording
 
 const history_needed = "The account's history is needed first. Without it, a fight isn't advised."
@@ -61,6 +62,17 @@ pub fn caveats(given: Advice, facts: Facts) -> List<Text> {
     notes.push(disagreement(given.evidence.conflicts, dispute))
   }
 
+  if history.largest_charge(events, dispute) is some(largest) and largest < dispute.amount {
+    notes.push(
+      "The charge on record is only {dollars(largest)}, but {dollars(dispute.amount)} is disputed."
+    )
+  }
+
+  rivals = rivals_of(facts)
+  if not rivals.is_empty() {
+    notes.push("This charge is also disputed in {rivals.join(", ")}, so it may be paid back twice.")
+  }
+
   if given.evidence.rejoined_on is some(day) {
     notes.push(
       "The customer signed up again on {long(day)}. The advice doesn't allow for that, so read the history."
@@ -75,6 +87,14 @@ pub fn caveats(given: Advice, facts: Facts) -> List<Text> {
   }
 
   notes
+}
+
+// The references of the account's other disputes over the same charge.
+fn rivals_of(facts: Facts) -> List<Text> {
+  facts.account_disputes
+    .filter(other => other.id != facts.dispute.id and are_same(other.charge, facts.dispute.charge))
+    .map(other => copy other.id)
+    .sorted()
 }
 
 fn disagreement(conflicts: [Event], dispute: Dispute) -> Text {

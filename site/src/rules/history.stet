@@ -145,6 +145,12 @@ pub fn covers_charge(sum: Usd, history: [Event], dispute: Dispute) -> Bool {
   sum >= dispute.amount and history.all(event => event.charge_of(dispute.charge) <= sum)
 }
 
+// The most that any record gives for the disputed charge, or none if it isn't on record.
+pub fn largest_charge(history: [Event], dispute: Dispute) -> Usd? {
+  records = history.filter(event => event.is_charge(dispute.charge))
+  records.map(record => record.charge_of(dispute.charge)).max()
+}
+
 // The latest day that the dispute or the history gives for the charge.
 pub fn latest_charge_day(history: [Event], dispute: Dispute) -> Date {
   claim every day: Date { (day <= result) == was_charged_since(day, history, dispute) }
