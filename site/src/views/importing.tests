@@ -212,9 +212,11 @@ test "answers are recorded with their earliest dates, and the same file again ha
   show(tab, "D1")
   expect tab.is_visible("On Mar 5, 2027, $200.00 of $200.00 came back. The fight cost nothing.")
   expect fees(tab) == ["$30.00", "$0.00"]
+
+  // The fee came back in 4 of 7, so it's 67% of $7.99 less 43% of $15.
   expect small_advice(tab) == [
-    "Fight this one",
-    "It's worth the $15.00 fee. On average, a fight gains $0.40.",
+    "Accept this one",
+    "It isn't worth the $15.00 fee. On average, a fight loses $1.10.",
     "67% chance",
   ]
 
