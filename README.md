@@ -162,8 +162,8 @@ history's, or that cites a record that has gone.** It's proved that a fight gets
 - A check that it met now fails.
 - The advice was to fight, and the history is now empty or unreadable.
 
-It gets one too if the rest of what it says about that cancellation would change, which is only
-tested.
+Putting those days into words is only tested. So is the warning when a day that the statement quotes
+from a record of the charge, to show why the cancellation counts, has changed.
 
 It's also proved that Copy, Download and Print do nothing unless the case has just been found to
 have no warning. It's only tested that they work otherwise, that the browser's own printing gives
@@ -292,7 +292,8 @@ estimates, and not industry data.
 - Two files of the same name are both imported, unless the first has a problem. Then the second is
   taken for its mended copy, and the page says so.
 - A click or a double click on "Leave out" leaves out just that file.
-- A blank row in a file is skipped. Every other row is imported, counted as a repeat or reported.
+- An empty line in a file is skipped, as is a full row of blank cells below the heading. Every other
+  row is imported, counted as a repeat or reported.
 - A fight against the advice gets a warning too if its history becomes unreadable, unless the advice
   was that the history was needed, or that a cancellation barred the fight and the part that can be
   read still bears the statement out.

@@ -1,5 +1,9 @@
 # Reviews
 
+Each review is left as it was written. Since then, both bugs of the first and bugs 1 and 2 of the
+second have been mended. A renewal for a cancelled period now gets Accept, and a dispute for more
+than its charge, or over the same charge as another, gets a note. The rest is as they found it.
+
 ## Jan 9, 2027, of commit 6914487
 
 I read all of the rules and views, and drove the page in throwaway page tests. Two bugs turned up.
