@@ -259,8 +259,8 @@ These are proved too:
   cover a second tab that acts while a question is open.
 
 Everything else is only tested. That includes whether each check is met (other than the one on
-minutes, and what's said above), adding up points and the outcomes' shares, the notes on the advice, the order of the
-piles, reading CSV files, making a backup, and all that the page draws.
+minutes, and what's said above), adding up points and the outcomes' shares, the notes on the advice,
+the order of the piles, reading CSV files, making a backup, and all that the page draws.
 
 ## How the advice is worked out
 

@@ -139,6 +139,8 @@ pub proof fn outside_viewing_sways_no_advice(case: Case, context: Context, rest:
     case.facts(context),
     case.facts(without),
   )
+
+  prove history.is_missing(context.history, case.dispute) == history.is_missing(rest, case.dispute)
 }
 
 // The clerk may go against the advice, but can't fight once the bank has stopped listening. This
