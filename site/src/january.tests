@@ -1,7 +1,7 @@
 // A small desk for page tests. Dispute D1, on account A-1, is over the $200 charge C1 of January
 // 14, which paid up to February 13. Days are in 2027, and are written as "01-14".
 import test_tabs { BrowserTab, css, open_tab }
-import ./pages { choose_backup, drop_file, press }
+import ./pages { drop_file, press, restore_backup }
 
 // Each of these is a row of a history file.
 pub const sign_up: Text = "A-1,2026-11-14,sign_up,,,,,,,,TV"
@@ -63,17 +63,13 @@ pub fn drop_history(tab: BrowserTab, records: [Text]) {
   drop_file(tab, "history.csv", "{heading}\n{records.join("\n")}")
 }
 
-// The verdict, its reason and the score.
-pub fn advice_shown(tab: BrowserTab) -> List<Text> { tab.texts(css(".reason > *, .score")) }
-
 // An earlier version of the desk wrote this, so don't write it afresh. It has D1, still open, and
 // six disputes like it on accounts A-2 to A-7, each of which was fought on that version's advice.
 const older_backup: [u8] = embed "older_backup.json"
 
 pub fn open_older_desk(dispute: Str) -> BrowserTab {
   tab = open_tab("/?screen=add")
-  choose_backup(tab, older_backup)
-  press(tab, "Restore it")
+  restore_backup(tab, older_backup)
   tab.visit("/?dispute={dispute}")
   tab
 }

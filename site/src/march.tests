@@ -3,7 +3,7 @@
 // account of D1 is A1, and its customer is Viewer 1. Days are in 2027, and are written as "03-05".
 import test_tabs { BrowserTab, css, open_tab, wait }
 import ./january { drop_history }
-import ./pages { choose_backup, drop_file, press }
+import ./pages { drop_file, fight, press, restore_backup, show }
 
 pub const dispute_heading = "dispute,account,customer,complaint,amount,charge,charged_on,period_start,period_end,opened_on,respond_by"
 
@@ -33,34 +33,15 @@ pub fn open_desk(fought: [Str] = []) -> BrowserTab {
   drop_file(tab, "disputes.csv", "{dispute_heading}\n{disputes.join("\n")}")
   drop_history(tab, records)
   press(tab, "Import")
-  for id in fought {
-    show(tab, id)
-    press(tab, "Fight")
-  }
+  for id in fought { fight(tab, id) }
 
   tab
 }
-
-pub fn show(tab: BrowserTab, id: Str) { tab.visit("/?dispute={id}") }
 
 // The verdict on D4, its reason and its chance.
 pub fn small_advice(tab: BrowserTab) -> List<Text> {
   show(tab, "D4")
   tab.texts(css(".reason > *, .odds strong"))
-}
-
-// The fees on finished fights, and on those in progress.
-pub fn fees(tab: BrowserTab) -> List<Text> {
-  tab.click("Ledger")
-  results = tab.texts(css(".stats dd"))
-  [results[1], results[3]]
-}
-
-// Closes the tab, and opens another this many days later.
-pub fn come_back(tab: BrowserTab, days: Int) -> BrowserTab {
-  tab.close()
-  wait(24h * days)
-  open_tab("/")
 }
 
 // The desk wrote this before it had marks, so don't write it afresh. D1 is contested and D2 is
@@ -69,7 +50,6 @@ const unmarked_backup: [u8] = embed "unmarked_backup.json"
 
 pub fn open_unmarked_desk() -> BrowserTab {
   tab = open_tab("/?screen=add")
-  choose_backup(tab, unmarked_backup)
-  press(tab, "Restore it")
+  restore_backup(tab, unmarked_backup)
   tab
 }

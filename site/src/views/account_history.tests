@@ -1,6 +1,6 @@
 import test_tabs { BrowserTab, css, open_tab }
 import ../january { open_desk, usual }
-import ../pages { drop_file, import_dispute, import_records, press }
+import ../pages { drop_file, import_dispute, import_records, press, remove_record }
 
 with test_tabs
 
@@ -24,8 +24,7 @@ test "a later import keeps a cancellation that its file doesn't have" {
 test "removing a record leaves the others of its day" {
   tab = open_tab("/")
   import_dispute(tab, "cancelled", ["2027-01-07,cancellation,2027-01-14", "2027-01-07,reminder"])
-  press(tab, "Remove Jan 7, 2027: {reminder}")
-  press(tab, "Remove it")
+  remove_record(tab, "Jan 7, 2027: {reminder}")
   tab.reload()
   expect records(tab) == [cancellation, sign_up] and tab.is_visible("Accept this one")
 }
@@ -99,8 +98,7 @@ test "a record is one record in every spelling, to import, to type in and to rem
   expect tab.is_visible("Event is on record already.")
   press(tab, "Cancel")
 
-  press(tab, "Remove Jan 20, 2027: Refunded $100.00 of C1")
-  press(tab, "Remove it")
+  remove_record(tab, "Jan 20, 2027: Refunded $100.00 of C1")
   tab.reload()
   expect tab.is_visible("No refund of this charge is on record.") and records(tab).size == 2
 }

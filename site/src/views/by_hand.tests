@@ -1,5 +1,7 @@
 import test_tabs { BrowserTab, css, open_tab }
-import ../pages { import_examples, import_records, press, stamp, totals }
+import ../pages {
+  import_examples, import_records, press, remove_record, reopen_fight, stamp, totals,
+}
 
 with test_tabs
 
@@ -41,8 +43,7 @@ test "a cancellation that's found later turns the advice, until it's removed" {
   add_cancellation(tab, "2027-01-14")
   expect tab.is_visible("Event is on record already.")
   press(tab, "Cancel")
-  press(tab, "Remove Jan 10, 2027: Cancelled, with effect from Jan 14, 2027")
-  press(tab, "Remove it")
+  remove_record(tab, "Jan 10, 2027: Cancelled, with effect from Jan 14, 2027")
   expect tab.is_visible("Fight this one")
 }
 
@@ -53,8 +54,7 @@ test "a cancellation that's found after a fight began brings a warning" {
   expect tab.count(css(".alert")) == 0
   add_cancellation(tab, "2027-01-12")
   expect tab.has_text(css(".alert"), "a cancellation that took effect on Jan 12, 2027")
-  press(tab, "Reopen")
-  press(tab, "Reopen it")
+  reopen_fight(tab)
   expect stamp(tab) is none and tab.is_visible("Accept this one")
 }
 

@@ -1,5 +1,5 @@
 import test_tabs { css, open_tab }
-import ../pages { import_dispute, open_case, press }
+import ../pages { import_dispute, open_case, remove_record }
 
 with test_tabs
 
@@ -143,8 +143,7 @@ test "a charge that the history has after a cancellation is to be accepted, and 
   expect tab.has_text(css(".caveat"), "The dates disagree: the history has this charge on Jan 16")
 
   // If it's the record that's wrong, the clerk can say so.
-  press(tab, "Remove Jan 16, 2027: Charged $90.00 for Jan 14 to Feb 28, 2027 (c1)")
-  press(tab, "Remove it")
+  remove_record(tab, "Jan 16, 2027: Charged $90.00 for Jan 14 to Feb 28, 2027 (c1)")
   expect tab.is_visible("Fight this one") and tab.count(css(".caveat")) == 0
 }
 

@@ -1,5 +1,5 @@
 import test_tabs { BrowserTab, css, open_tab }
-import ../pages { open_case, press }
+import ../pages { press }
 
 with test_tabs
 

@@ -1,10 +1,8 @@
 import test_tabs { BrowserTab, css, open_tab, wait }
 import time
 import ../january { cancellation, drop_history, import_more }
-import ../march {
-  come_back, dispute_heading, dispute_row, fees, history_rows, open_desk, show, small_advice,
-}
-import ../pages { drop_file, mark_sent, press, totals }
+import ../march { dispute_heading, dispute_row, history_rows, open_desk, small_advice }
+import ../pages { come_back, drop_file, fees, fight, mark_sent, press, show, totals }
 
 with test_tabs
 
@@ -40,11 +38,6 @@ fn Download.count(self, wanted: Str) -> Int { @text.lines().count(line => line =
 fn is_unavailable(tab: BrowserTab) -> Bool {
   tab.visit("/?pile=to_send")
   tab.is_disabled("Download all")
-}
-
-fn fight(tab: BrowserTab, id: Str) {
-  show(tab, id)
-  press(tab, "Fight")
 }
 
 fn own_download(tab: BrowserTab, id: Str) -> Text {

@@ -1,7 +1,9 @@
 import test_tabs { BrowserTab, css, open_tab, wait }
 import ../january
-import ../march { come_back, fees, open_desk, show, small_advice }
-import ../pages { drop_file, import_examples, mark_sent, press, stamp, totals }
+import ../march { open_desk, small_advice }
+import ../pages {
+  come_back, drop_file, fees, fight, import_examples, mark_sent, press, show, stamp, totals,
+}
 
 with test_tabs
 
@@ -188,8 +190,7 @@ fn drop_answers(tab: BrowserTab, rows: [Str]) {
 fn await_answers(ids: [Str]) -> BrowserTab {
   tab = open_desk()
   for id in ids {
-    show(tab, id)
-    press(tab, "Fight")
+    fight(tab, id)
     mark_sent(tab)
   }
 

@@ -1,6 +1,6 @@
 import test_tabs { BrowserTab, css, open_tab }
-import ../march { open_desk, show }
-import ../pages { mark_sent, press, stamp }
+import ../march { open_desk }
+import ../pages { mark_sent, press, show, stamp }
 
 with test_tabs
 

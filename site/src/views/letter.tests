@@ -1,6 +1,9 @@
 import test_tabs { BrowserTab, css, open_tab, wait }
 import ../january { cancellation, charge, earlier_spell, import_more, open_desk, usual }
-import ../pages { import_dispute, import_records, open_case, press }
+import ../pages {
+  fight_anyway, import_dispute, import_records, open_case, press, remove_record, reopen_fight,
+  totals,
+}
 
 with test_tabs
 
@@ -54,8 +57,7 @@ test "a shorter period that's found after a fight began brings a warning, until 
   tab.visit("/?dispute=D-1")
   expect tab.has_text(css(".alert"), "the statement cites viewing outside it")
 
-  press(tab, "Reopen")
-  press(tab, "Reopen it")
+  reopen_fight(tab)
   press(tab, "Fight")
   expect tab.has_text(css(".letter"), "Tides") and not tab.has_text(css(".letter"), "Reef")
   expect tab.count(css(".alert")) == 0
@@ -78,9 +80,7 @@ test "a statement that cites a record gets a warning when that's removed" {
   set_time_limit(120s)
   tab = open_tab("/?dispute=DP-4809")
   press(tab, "Fight")
-  tab.click("Evidence and history")
-  press(tab, "Remove Jan 7, 2027: Renewal reminder sent")
-  press(tab, "Remove it")
+  remove_record(tab, "Jan 7, 2027: Renewal reminder sent")
   expect tab.has_text(css(".alert"), "no longer bear out the statement")
 }
 
@@ -138,12 +138,9 @@ test "a statement can't be sent while it has a warning, and can once that goes" 
   press(tab, "Fight")
   import_more(tab, [charge("C1", "01-14", "01-31")])
   expect_withheld(tab, "the statement cites viewing outside it")
-  expect pages.totals(tab)[3] == "$200.00"
+  expect totals(tab)[3] == "$200.00"
 
-  tab.click("Evidence and history")
-  press(tab, "Remove Jan 14, 2027: Charged $200.00 for Jan 14 to Jan 31, 2027 (C1)")
-  press(tab, "Remove it")
-  tab.click("Statement")
+  remove_record(tab, "Jan 14, 2027: Charged $200.00 for Jan 14 to Jan 31, 2027 (C1)")
   expect tab.count(css(".alert")) == 0
   expect_sendable(tab)
   press(tab, "Copy")
@@ -178,19 +175,7 @@ test "every kind of warning withholds a statement, even from another tab, until 
   press(tab, "We lost")
   expect_sendable(tab)
   tab.resize(1280, 900)  // A narrow window hides the totals.
-  expect pages.totals(tab)[5] == "$200.00"
-}
-
-fn fight_anyway(tab: BrowserTab) {
-  press(tab, "Fight")
-  press(tab, "Fight anyway")
-}
-
-fn remove_record(tab: BrowserTab, record: Str) {
-  tab.click("Evidence and history")
-  press(tab, "Remove {record}")
-  press(tab, "Remove it")
-  tab.click("Statement")
+  expect totals(tab)[5] == "$200.00"
 }
 
 const came_back = "Our records show a cancellation that took effect on Oct 1, 2026. The customer signed up again on Nov 14, 2026."
@@ -213,8 +198,7 @@ test "a statement that says the customer came back is withheld if they cancelled
   tab.visit("/?pile=to_send")
   expect tab.is_disabled("Mark as sent") and tab.is_disabled("Download all")
 
-  press(tab, "Reopen")
-  press(tab, "Reopen it")
+  reopen_fight(tab)
   fight_anyway(tab)
   expect tab.texts(css(".points li")).last()
     == "Our records show a cancellation that took effect on Jan 10, 2027."

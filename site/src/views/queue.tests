@@ -1,6 +1,6 @@
 import test_tabs { BrowserTab, css, open_tab, wait }
-import ../march { come_back, open_desk, show }
-import ../pages { mark_sent, press, totals }
+import ../march { open_desk }
+import ../pages { come_back, mark_sent, press, show, totals }
 
 with test_tabs
 

@@ -1,6 +1,8 @@
 import test_tabs { css, open_tab }
-import ../january { advice_shown, open_older_desk }
-import ../pages { choose_backup, drop_file, import_examples, press, totals }
+import ../january { open_older_desk }
+import ../pages {
+  advice_shown, choose_backup, drop_file, import_examples, press, restore_backup, totals,
+}
 
 with test_tabs
 
@@ -14,8 +16,7 @@ test "a backup carries the desk to another browser" {
   press(office, "Download a backup")
 
   home = open_tab("/?screen=add", browser: "home")
-  choose_backup(home, office.downloads()[0].body)
-  press(home, "Restore it")
+  restore_backup(home, office.downloads()[0].body)
   home.visit("/?dispute=DP-4809")
   expect totals(home) == sums and home.texts(css(".letter")) == letter
   expect home.texts(css(".case-row .tag"))[..3] == ["Accept", "Accept", "Fight"]
@@ -73,8 +74,7 @@ test "a backup brings back a dispute and a history that can't be read" {
   press(tab, "Download a backup")
   for key in ["cases/DP-1001", "accounts/AC-2"] { tab.store_file(key, "scribble".bytes) }
   tab.reload()
-  choose_backup(tab, tab.downloads()[2].body)
-  press(tab, "Restore it")
+  restore_backup(tab, tab.downloads()[2].body)
   tab.visit("/")
   expect totals(tab) == sums and tab.count(css(".alert")) == 0
   expect records is not none and tab.stored_file("accounts/AC-2")?.text() == records

@@ -1,7 +1,7 @@
 import test_tabs { BrowserTab, css, open_tab }
 import ../january
-import ../march { come_back, fees, open_desk, open_unmarked_desk, show, small_advice }
-import ../pages { mark_sent, press, stamp, totals }
+import ../march { open_desk, open_unmarked_desk, small_advice }
+import ../pages { come_back, fees, fight, mark_sent, press, show, stamp, totals }
 
 with test_tabs
 
@@ -84,8 +84,7 @@ test "older fights count as sent on the day of their decision, and a new one beg
   press(tab, "Take back the mark")
   tab.reload()
   expect mark(tab) == unmarked and stamp(tab) == "Lost"
-  show(tab, "D3")
-  press(tab, "Fight")
+  fight(tab, "D3")
   expect mark(tab) == unmarked
 }
 

@@ -1,5 +1,5 @@
 import test_tabs { css, open_tab, wait }
-import ../pages { import_dispute, open_case, press, stamp, totals }
+import ../pages { fight_anyway, import_dispute, open_case, press, stamp, totals }
 
 with test_tabs
 
@@ -42,8 +42,7 @@ test "a fight against the advice is asked about first" {
   expect tab.has_text(css("dialog"), "A cancellation took effect on Jan 6, 2027")
   tab.press("escape")
   expect stamp(tab) is none
-  press(tab, "Fight")
-  press(tab, "Fight anyway")
+  fight_anyway(tab)
   expect stamp(tab) == "Unsent" and tab.has_text(css(".story"), "was to accept")
 }
 

@@ -1,10 +1,12 @@
 import test_tabs { BrowserTab, css }
 import ../january {
-  advice_shown, cancellation, charge, dispute, import_more, open_desk, open_desk_of, reminder,
-  sign_up, usual, viewing,
+  cancellation, charge, dispute, import_more, open_desk, open_desk_of, reminder, sign_up, usual,
+  viewing,
 }
 import ../march
-import ../pages { drop_file, mark_sent, press, totals }
+import ../pages {
+  advice_shown, drop_file, fight, fight_anyway, mark_sent, press, reopen_fight, show, totals,
+}
 
 with test_tabs
 
@@ -51,8 +53,7 @@ test "a charge for a period that had been cancelled is to be accepted, and a fig
     "A cancellation had already taken effect by the day of the charge, or by the first day that it paid for.",
   ]
 
-  press(tab, "Fight")
-  press(tab, "Fight anyway")
+  fight_anyway(tab)
   expect tab.texts(css(".points li"))[1..]
     == ["Our records show a cancellation that took effect on Jan 14, 2027."]
   expect not tab.is_disabled("Download")
@@ -67,8 +68,7 @@ test "the latest first day that's given for the charge counts, and the page says
   ]
   expect tab.has_text(css(".caveat"), "cancellations count up to Jan 14, 2027")
 
-  press(tab, "Fight")
-  press(tab, "Fight anyway")
+  fight_anyway(tab)
   expect tab.texts(css(".points li"))[1..] == [
     "Our records show a cancellation that took effect on Jan 14, 2027. They have the billing period beginning on Jan 14, 2027.",
   ]
@@ -90,8 +90,7 @@ test "a record of the charge shortens its period, whatever its capitals" {
   expect tab.texts(css(".reason h2, .score")) == ["Accept this one", "Lacking, 1 of 7 points"]
   expect tab.has_text(css(".caveat"), "The dates disagree")
   expect tab.is_visible("1 viewing outside it, never offered as proof")
-  press(tab, "Fight")
-  press(tab, "Fight anyway")
+  fight_anyway(tab)
   expect tab.texts(css(".records li")) == ["Nov 14, 2026 Signed up on TV"]
 }
 
@@ -135,8 +134,7 @@ test "a part of the history that can't be read stops any advice to fight, and wa
 
   tab.store_file("accounts/a-1", "scribble".bytes)
   expect tab.is_disabled("Download")
-  press(tab, "Reopen")
-  press(tab, "Reopen it")
+  reopen_fight(tab)
   expect advice_shown(tab)[..2] == ["History needed", history_needed]
   expect tab.texts(css(".caveat")) == ["Some or all of this account's saved history can't be read."]
 }
@@ -199,7 +197,7 @@ test "a dispute on an account with no records says that the history is needed, a
   tab = march.open_unmarked_desk()
   drop_file(tab, "new.csv", "{march.dispute_heading}\n{march.dispute_row(5, "30", "03-10")}")
   press(tab, "Import")
-  march.show(tab, "D5")
+  show(tab, "D5")
   expect tab.texts(css(".verdict h2")) == ["History needed"]
   expect tab.texts(css(".case-row .tag")) == ["Fight", "History needed", "Accept"]
   expect tab.count(css(".choices .primary")) == 0
@@ -217,13 +215,12 @@ fn open_after_four_wins(are_in_part: Bool) -> BrowserTab {
 
   tab = open_desk_of(disputes, records)
   for number in 1..=4 {
-    march.show(tab, "D{number}")
-    press(tab, "Fight")
+    fight(tab, "D{number}")
     mark_sent(tab)
   }
 
   for number in 1..=4 {
-    march.show(tab, "D{number}")
+    show(tab, "D{number}")
     if are_in_part {
       press(tab, "We won a part")
       tab.type("Dollars that came back", "7.00")
@@ -238,7 +235,7 @@ fn open_after_four_wins(are_in_part: Bool) -> BrowserTab {
 
 // The verdict, its reason and all that's beside them.
 fn sums_on(tab: BrowserTab, id: Str) -> List<Text> {
-  march.show(tab, id)
+  show(tab, id)
   tab.texts(css(".reason > *, .odds p > *"))
 }
 
@@ -318,9 +315,9 @@ test "disputes over one charge name each other at any stage, but not another acc
     == ["This charge is also disputed in D2, so it may be paid back twice."]
 
   press(tab, "Accept")
-  march.show(tab, "D2")
+  show(tab, "D2")
   expect tab.texts(css(".caveat"))
     == ["This charge is also disputed in D1, so it may be paid back twice."]
-  march.show(tab, "D3")
+  show(tab, "D3")
   expect tab.is_visible("Fight this one") and tab.count(css(".caveat")) == 0
 }
