@@ -48,28 +48,6 @@ pub fn restore_backup(tab: BrowserTab, contents: [u8]) {
   press(tab, "Restore it")
 }
 
-// Imports the dispute D-1, over the charge c1 of January 14, which paid up to February 28.
-pub fn import_dispute(tab: BrowserTab, complaint: Str, records: [Str]) {
-  tab.visit("/?screen=add")
-  drop_file(
-    tab,
-    "disputes.csv",
-    """
-      dispute,account,customer,complaint,amount,charge,charged_on,period_start,period_end,opened_on,respond_by
-      D-1,A-1,Cy Fenn,{complaint},90,c1,2027-01-14,2027-01-14,2027-02-28,2027-02-25,2027-03-10
-      """,
-  )
-  import_records(tab, ["2026-12-14,sign_up"] + records)
-}
-
-// Adds to the history of A-1, from the screen for adding. A row may leave off its last cells.
-pub fn import_records(tab: BrowserTab, records: [Str]) {
-  columns = "date,event,effective,title,minutes,charge,amount,period_start,period_end"
-  rows = records.map(row => "A-1,{row}{",".repeat(9 - row.split(',').list().size)}")
-  drop_file(tab, "history.csv", "account,{columns}\n{rows.join("\n")}")
-  press(tab, "Import")
-}
-
 // Imports the two examples that the page offers, which leaves Ada Quill and Ben Marsh in the queue.
 pub fn import_examples(tab: BrowserTab) {
   tab.visit("/?screen=add")

@@ -9,6 +9,9 @@ import ./history { Event, Minutes }
 import ./money { Amount, Usd }
 import ./odds { Tally }
 
+// The first line of a file of disputes.
+pub const dispute_heading = "dispute,account,customer,complaint,amount,charge,charged_on,period_start,period_end,opened_on,respond_by"
+
 pub fn day(month_and_day: Str) -> Date {
   Date.parse("2026-{month_and_day}") else panic("that isn't a day")
 }

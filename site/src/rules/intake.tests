@@ -1,8 +1,8 @@
 import ./answers { Reply }
 import ./examples
-import ./fixtures { cancelled, charged, day, march_dispute, refunded, reminded, signed_up, watched }
-
-const heading = "dispute,account,customer,complaint,amount,charge,charged_on,period_start,period_end,opened_on,respond_by"
+import ./fixtures {
+  cancelled, charged, day, dispute_heading, march_dispute, refunded, reminded, signed_up, watched,
+}
 
 const row =
   "D-1,A-1,Ada Quill,cancelled,20.00,ch_3,2026-03-10,2026-03-10,2026-04-09,2026-04-15,2026-04-25"
@@ -12,12 +12,12 @@ fn read_text(text: Str, known: [Dispute] = []) -> Batch {
 }
 
 fn problems_with(right: Str, wrong: Str) -> List<Text> {
-  read_text("{heading}\n{row.replace(right, wrong)}").problems
+  read_text("{dispute_heading}\n{row.replace(right, wrong)}").problems
 }
 
 test "a dispute is read, however a spreadsheet has dressed it" {
-  dressed = "\u{feff}{heading.replace("charged_on", " Charged On")}\r\n{row.replace("20.00", " $20")}\r\n,,,,,,,,,,\r\n"
-  for text in ["{heading}\n{row}", dressed, dressed.replace(",", ";")] {
+  dressed = "\u{feff}{dispute_heading.replace("charged_on", " Charged On")}\r\n{row.replace("20.00", " $20")}\r\n,,,,,,,,,,\r\n"
+  for text in ["{dispute_heading}\n{row}", dressed, dressed.replace(",", ";")] {
     expect read_text(text) == Batch { disputes: Map.of([march_dispute()], it => (copy it.id, it)) }
   }
 }
@@ -72,7 +72,7 @@ test "every row that isn't blank is imported or reported, whatever is above it" 
   (columns, pattern) = if is_history {
     ("account,date,event", "D-1,2026-03-10,reminder")
   } else {
-    (heading, row)
+    (dispute_heading, row)
   }
 
   commas = ",".repeat(columns.bytes.count(byte => byte == ','))
@@ -116,15 +116,20 @@ test "a cancellation without its effective day is a problem, and isn't skipped" 
 }
 
 test "a file that's broken, empty or about something else is a problem" {
-  for text in ["", "name,price\nfig,3", "{heading}\n\"D-1,A-1", "{heading}\nD-1,A-1"] {
+  for text in [
+    "",
+    "name,price\nfig,3",
+    "{dispute_heading}\n\"D-1,A-1",
+    "{dispute_heading}\nD-1,A-1",
+  ] {
     expect read_text(text).problems.size == 1
   }
 }
 
 test "a dispute that's known is never counted twice or changed" {
-  expect read_text("{heading}\n{row}", known: [march_dispute()]) == Batch { repeats: 1 }
-  expect read_text("{heading}\n{row}\n{row}").disputes.size == 1
-  expect read_text("{heading}\n{row}", known: [march_dispute(amount: 21)]).problems
+  expect read_text("{dispute_heading}\n{row}", known: [march_dispute()]) == Batch { repeats: 1 }
+  expect read_text("{dispute_heading}\n{row}\n{row}").disputes.size == 1
+  expect read_text("{dispute_heading}\n{row}", known: [march_dispute(amount: 21)]).problems
     == ["a.csv, line 2: dispute is already in use, with other details."]
 }
 
@@ -142,16 +147,20 @@ test "the example files can be imported" {
 
 test "no text stops the reader" (text: Text) {
   _ = read_text(text)
-  _ = read_text("{heading}\n{text}")
+  _ = read_text("{dispute_heading}\n{text}")
   _ = read_text("{answer_heading}\nD-1,part,2026-04-20,{text}")
 }
 
 test "a dispute is a repeat if its account and charge differ only in the case of A to Z" {
   known: List<Dispute> = [Dispute { ..march_dispute(), account: "AÉ-1" }]
   respelled = row.replace("A-1", "aÉ-1").replace("ch_3", "CH_3")
-  expect read_text("{heading}\n{respelled}", known: known) == Batch { repeats: 1 }
-  expect read_text("{heading}\n{respelled.replace("É", "é")}", known: known).problems.size == 1
-  expect read_text("{heading}\n{respelled.replace("D-1", "d-1")}", known: known).disputes.size == 1
+  expect read_text("{dispute_heading}\n{respelled}", known: known) == Batch { repeats: 1 }
+  expect read_text("{dispute_heading}\n{respelled.replace("É", "é")}", known: known).problems.size
+    == 1
+  expect read_text(
+    "{dispute_heading}\n{respelled.replace("D-1", "d-1")}",
+    known: known,
+  ).disputes.size == 1
 }
 
 const answer_heading = "dispute,outcome,date,recovered"
@@ -177,7 +186,8 @@ test "a malformed answer is a problem" {
 }
 
 test "a file with a complaint or an event isn't taken for answers" {
-  expect read_text("{heading},outcome,date\n{row},won,2026-04-20") == read_text("{heading}\n{row}")
+  expect read_text("{dispute_heading},outcome,date\n{row},won,2026-04-20")
+    == read_text("{dispute_heading}\n{row}")
   batch = read_text("dispute,outcome,account,date,event\nD-1,won,A-1,2026-03-03,reminder")
   expect batch.record_count() == 1 and batch.replies.is_empty()
 }

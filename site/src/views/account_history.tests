@@ -1,50 +1,48 @@
 import test_tabs { BrowserTab, css, open_tab }
-import ../january { open_desk, usual }
-import ../pages { drop_file, import_dispute, import_records, press, remove_record }
+import ../pages { drop_file, press, remove_record }
+import ../small_desk {
+  cancellation, dispute, drop_history, import_history, import_more, open_desk, refund, reminder,
+  sign_up, usual, viewing,
+}
 
 with test_tabs
 
-const sign_up = "Signed up"
-const reminder = "Renewal reminder sent"
-const cancellation = "Cancelled, with effect from Jan 14, 2027"
+const signed_up = "Signed up on TV"
+const reminded = "Renewal reminder sent"
+const cancelled = "Cancelled, with effect from Jan 14, 2027"
 
 // The newest comes first.
 fn records(tab: BrowserTab) -> List<Text> { tab.texts(css(".billing li > span")) }
 
 test "a later import keeps a cancellation that its file doesn't have" {
-  tab = open_tab("/")
-  import_dispute(tab, "cancelled", ["2027-01-07,cancellation,2027-01-14"])
-  tab.click("Add disputes")
-  import_records(tab, ["2026-12-14,sign_up", "2027-01-08,reminder", "2027-01-20,viewing,,Tides,90"])
+  tab = open_desk([dispute()], [sign_up(), cancellation("01-07", "01-14")])
+  import_more(tab, [sign_up(), reminder("01-08"), viewing()])
   tab.reload()
-  expect records(tab) == [reminder, cancellation, sign_up]
+  expect records(tab) == [reminded, cancelled, signed_up]
   expect tab.is_visible("1 viewing in the billing period") and tab.is_visible("Accept this one")
 }
 
 test "removing a record leaves the others of its day" {
-  tab = open_tab("/")
-  import_dispute(tab, "cancelled", ["2027-01-07,cancellation,2027-01-14", "2027-01-07,reminder"])
-  remove_record(tab, "Jan 7, 2027: {reminder}")
+  tab = open_desk([dispute()], [sign_up(), cancellation("01-07", "01-14"), reminder("01-07")])
+  remove_record(tab, "Jan 7, 2027: {reminded}")
   tab.reload()
-  expect records(tab) == [cancellation, sign_up] and tab.is_visible("Accept this one")
+  expect records(tab) == [cancelled, signed_up] and tab.is_visible("Accept this one")
 }
 
 test "a cancellation that another tab adds meanwhile outlasts a removal" {
-  first = open_tab("/")
-  import_dispute(first, "cancelled", ["2027-01-07,reminder"])
-  press(first, "Remove Jan 7, 2027: {reminder}")
+  first = open_desk([dispute()], [sign_up(), reminder("01-07")])
+  press(first, "Remove Jan 7, 2027: {reminded}")
   second = open_tab("/?screen=add")
-  import_records(second, ["2027-01-07,cancellation,2027-01-14"])
+  import_history(second, [cancellation("01-07", "01-14")])
   press(first, "Remove it")
   for tab in [first, second] {
-    expect records(tab) == [cancellation, sign_up] and tab.is_visible("Accept this one")
+    expect records(tab) == [cancelled, signed_up] and tab.is_visible("Accept this one")
   }
 }
 
 test "a history that can't be read isn't written over, since it may have a cancellation" {
   set_time_limit(120s)
-  tab = open_tab("/")
-  import_dispute(tab, "cancelled", ["2027-01-07,cancellation,2027-01-14"])
+  tab = open_desk([dispute()], [sign_up(), cancellation("01-07", "01-14")])
   tab.store_file("accounts/A-1", "scribble".bytes)
   tab.reload()
   press(tab, "Add a record")
@@ -68,7 +66,7 @@ test "a saved history is the account's just if its reference differs only in the
 
   // The last is Cyrillic.
   (account, is_same) = each(("a-1", true), ("A1", false), ("A_1", false), ("а-1", false))
-  tab = open_desk("cancelled", usual + [january.cancellation("B-2")])
+  tab = open_desk([dispute()], usual() + [cancellation(account: "B-2")])
   tab.store_file("accounts/{account}", tab.stored_file("accounts/B-2")?.body)
   tab.reload()
   expect records(tab).has("Cancelled, with effect from Jan 10, 2027") == is_same
@@ -78,12 +76,12 @@ test "a saved history is the account's just if its reference differs only in the
 test "a record is one record in every spelling, to import, to type in and to remove" {
   set_time_limit(120s)
   copies = [("A-1", "C1"), ("A-1", "c1"), ("a-1", "C1")].map(((account, refunded)) => {
-    "{account},2027-01-20,refund,{refunded},100,,,,,,"
+    refund("01-20", "100", refunded, account)
   })
 
-  tab = open_desk("refund_missing", usual)
+  tab = open_desk([dispute("refund_missing")], usual())
   tab.click("Add disputes")
-  january.drop_history(tab, copies)
+  drop_history(tab, copies)
   expect tab.texts(css(".summary")) == ["0 new disputes for $0.00, and 1 record of history."]
   press(tab, "Import")
   expect tab.is_visible("Only $100.00 of $200.00 was refunded.") and records(tab).size == 3
@@ -105,9 +103,9 @@ test "a record is one record in every spelling, to import, to type in and to rem
 
 test "nothing is added to an account whose history can't be read under another spelling" {
   set_time_limit(120s)
-  tab = open_desk("cancelled", usual)
+  tab = open_desk([dispute()], usual())
   tab.store_file("accounts/a-1", "scribble".bytes)
   tab.visit("/?screen=add")
-  january.drop_history(tab, [january.cancellation("A-1")])
+  drop_history(tab, [cancellation()])
   expect tab.count(css(".problems li"), showing: "The saved history of a-1 can't be read") == 1
 }

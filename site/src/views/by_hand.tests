@@ -1,7 +1,6 @@
 import test_tabs { BrowserTab, css, open_tab }
-import ../pages {
-  import_examples, import_records, press, remove_record, reopen_fight, stamp, totals,
-}
+import ../pages { import_examples, press, remove_record, reopen_fight, stamp, totals }
+import ../small_desk { import_history, sign_up }
 
 with test_tabs
 
@@ -136,7 +135,7 @@ test "every field is kept however the screen is left, until the dispute is added
   match each("link", "back", "import") {
     "link" => tab.click("Checklists")
     "back" => tab.back()
-    else => import_records(tab, ["2026-12-14,sign_up"])
+    else => import_history(tab, [sign_up()])
   }
 
   tab.click("Add disputes")

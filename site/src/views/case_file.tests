@@ -1,5 +1,6 @@
 import test_tabs { css, open_tab }
-import ../pages { import_dispute, open_case, remove_record }
+import ../pages { open_case, remove_record }
+import ../small_desk { cancellation, charge, dispute, open_desk, sign_up, viewing }
 
 with test_tabs
 
@@ -130,12 +131,10 @@ test "a charge that was refunded warns against paying twice" {
 }
 
 test "a charge that the history has after a cancellation is to be accepted, and the page says why" {
-  tab = open_tab("/")
-  import_dispute(tab, "cancelled", [
-    "2027-01-15,cancellation,2027-01-15",
-    "2027-01-16,charge,,,,c1,90,2027-01-14,2027-02-28",
-    "2027-01-20,viewing,,Tides,90",
-  ])
+  tab = open_desk(
+    [dispute()],
+    [sign_up(), cancellation("01-15", "01-15"), charge(on: "01-16"), viewing()],
+  )
   expect tab.is_visible("Accept this one")
   expect tab.texts(css(".reason p")) == [
     "A cancellation took effect on Jan 15, 2027, and the history has this charge after it, on Jan 16, 2027.",
@@ -143,18 +142,13 @@ test "a charge that the history has after a cancellation is to be accepted, and 
   expect tab.has_text(css(".caveat"), "The dates disagree: the history has this charge on Jan 16")
 
   // If it's the record that's wrong, the clerk can say so.
-  remove_record(tab, "Jan 16, 2027: Charged $90.00 for Jan 14 to Feb 28, 2027 (c1)")
+  remove_record(tab, "Jan 16, 2027: Charged $200.00 for Jan 14 to Feb 13, 2027 (C1)")
   expect tab.is_visible("Fight this one") and tab.count(css(".caveat")) == 0
 }
 
 test "viewing after the history ends the period proves nothing, and the page says why" {
-  tab = open_tab("/")
-  import_dispute(tab, "not_received", [
-    "2027-01-14,charge,,,,c1,90,2027-01-14,2027-02-13",
-    "2027-02-20,viewing,,Tides,90",
-    "2027-02-21,viewing,,Tides,90",
-    "2027-02-22,viewing,,Tides,90",
-  ])
+  late_viewing = ["02-20", "02-21", "02-22"].map(day => viewing(day))
+  tab = open_desk([dispute("not_received", last: "02-28")], [sign_up(), charge()] + late_viewing)
   expect tab.is_visible("Accept this one")
   expect tab.texts(css(".findings .fatal p")) == ["Nothing was watched in the billing period."]
   expect tab.texts(css(".caveat")) == [

@@ -1,8 +1,10 @@
 import test_tabs { BrowserTab, css, open_tab, wait }
 import time
-import ../january { cancellation, drop_history, import_more }
-import ../march { dispute_heading, dispute_row, history_rows, open_desk, small_advice }
-import ../pages { come_back, drop_file, fees, fight, mark_sent, press, show, totals }
+import ../pages { come_back, fees, fight, mark_sent, press, show, totals }
+import ../small_desk {
+  cancellation, dispute, drop_disputes, import_history, import_more, open_four_disputes,
+  small_advice, usual,
+}
 
 with test_tabs
 
@@ -48,7 +50,7 @@ fn own_download(tab: BrowserTab, id: Str) -> Text {
 
 test "the pile's statements come in one file, in its order, and nothing changes" {
   set_time_limit(120s)
-  tab = open_desk()
+  tab = open_four_disputes()
   expect is_unavailable(tab)
   for id in ["D3", "D1", "D2"] { fight(tab, id) }
   advice = small_advice(tab)
@@ -67,7 +69,7 @@ test "the pile's statements come in one file, in its order, and nothing changes"
 
 test "each statement is as it would be downloaded singly, with the company's name" {
   set_time_limit(120s)
-  tab = open_desk(fought: ["D1"])
+  tab = open_four_disputes(fought: ["D1"])
   expect download_all(tab).text == own_download(tab, "D1")
   tab.type("Add your company's name, so the bank knows who this is from", "Tide TV")
   fight(tab, "D4")
@@ -77,7 +79,7 @@ test "each statement is as it would be downloaded singly, with the company's nam
 
 test "a case in another pile is neither in the file nor said to be left out" {
   set_time_limit(120s)
-  tab = open_desk(fought: ["D2", "D3", "D1"])
+  tab = open_four_disputes(fought: ["D2", "D3", "D1"])
   mark_sent(tab)
   for (id, button) in [("D3", "We lost"), ("D4", "Accept")] {
     show(tab, id)
@@ -93,7 +95,7 @@ test "a case in another pile is neither in the file nor said to be left out" {
 
 test "a fight is in the file up to its deadline, and is then left out" {
   set_time_limit(120s)
-  on_the_day = come_back(open_desk(fought: ["D1", "D2"]), 2)
+  on_the_day = come_back(open_four_disputes(fought: ["D1", "D2"]), 2)
   expect download_all(on_the_day).ids() == ["D2", "D1"]
 
   late = come_back(on_the_day, 1)
@@ -121,13 +123,12 @@ test "the sample's missed fight is left out" {
 
 test "the file has the rows that are out of sight too" {
   set_time_limit(240s)
-  tab = open_desk()
+  tab = open_four_disputes()
   ids = List.filled_by(60, at => "E{(at + 1).zero_pad(2)}")
-  rows = List.filled_by(60, at => dispute_row(101 + at, "200", "03-10", id: ids[at]))
+  rows = List.filled_by(60, at => dispute(number: 101 + at, id: ids[at]))
   tab.click("Add disputes")
-  drop_file(tab, "disputes.csv", "{dispute_heading}\n{rows.join("\n")}")
-  drop_history(tab, List.filled_by(60, at => 101 + at).flat_map(it => history_rows(it, "200")))
-  press(tab, "Import")
+  drop_disputes(tab, rows)
+  import_history(tab, List.filled_by(60, at => 101 + at).flat_map(it => usual(number: it)))
   for id in reverse ids { fight(tab, id) }
 
   file = download_all(tab)
@@ -137,23 +138,23 @@ test "the file has the rows that are out of sight too" {
 
 test "a statement that gets a warning in another tab is left out, and counted once" {
   set_time_limit(120s)
-  tab = come_back(open_desk(fought: ["D1", "D2", "D3"]), 3)
+  tab = come_back(open_four_disputes(fought: ["D1", "D2", "D3"]), 3)
   expect download_all(tab).ids() == ["D1", "D3"]
   other = open_tab("/")
-  import_more(other, ["a1", "A2"].map(cancellation))
+  import_more(other, ["a-1", "A-2"].map(it => cancellation(account: it)))
   file = press_download_all(tab)
   expect file.ids() == ["D3"]
   expect file.notice
     == "The file has 1 statement. 1 was left out because its deadline has passed. 1 was left out because it has a warning."
 
-  other.store_file("accounts/A3", "scribble".bytes)
+  other.store_file("accounts/A-3", "scribble".bytes)
   expect is_unavailable(tab)
 }
 
 test "a press just after midnight goes by the new day" {
   set_time_limit(120s)
   has_another = each(true, false)
-  tab = come_back(open_desk(fought: if has_another { ["D2", "D1"] } else { ["D2"] }), 2)
+  tab = come_back(open_four_disputes(fought: if has_another { ["D2", "D1"] } else { ["D2"] }), 2)
   midnight = time.parse("2027-03-04T00:00:00Z") else panic("that's a time")
   wait(midnight - Clock.now() - 1m)
   tab.reload()

@@ -1,13 +1,14 @@
 import test_tabs { BrowserTab, css, open_tab, wait }
-import ../january
-import ../march { open_desk, small_advice }
 import ../pages {
   come_back, drop_file, fees, fight, import_examples, mark_sent, press, show, stamp, totals,
 }
+import ../rules/fixtures { dispute_heading }
+import ../small_desk {
+  cancellation, dispute, drop_disputes, drop_history, history_file, open_four_disputes,
+  small_advice, usual,
+}
 
 with test_tabs
-
-const heading = "dispute,account,customer,complaint,amount,charge,charged_on,period_start,period_end,opened_on,respond_by"
 
 const row =
   "X/1 & 2,AC-9,Cy Fenn,duplicate,9.50,ch_9,2027-02-01,2027-02-01,2027-02-28,2027-02-20,2027-03-05"
@@ -37,12 +38,12 @@ test "importing the same files again changes nothing, and leaves a decision alon
 
 test "a file with a mistake imports nothing until it's mended" {
   tab = open_tab("/?screen=add")
-  drop_file(tab, "day.csv", "{heading}\n{row}\n{row.replace("9.50", "lots")}")
+  drop_file(tab, "day.csv", "{dispute_heading}\n{row}\n{row.replace("9.50", "lots")}")
   expect tab.texts(css(".problems li"))
     == ["day.csv, line 3: amount has to be from 0.01 to 999999.99, as in 15.49."]
   expect not tab.is_visible("Import")
 
-  drop_file(tab, "day.csv", "{heading}\n{row}\n{row}")
+  drop_file(tab, "day.csv", "{dispute_heading}\n{row}\n{row}")
   expect tab.has_text(css(".toast"), "day.csv took the place of the earlier file of that name.")
   expect tab.texts(css(".summary"))
     == ["1 new dispute for $9.50, and 0 records of history. 1 repeated dispute will be skipped."]
@@ -55,12 +56,12 @@ test "a file with a mistake imports nothing until it's mended" {
   expect tab.is_visible("The queue is clear")
 }
 
-const cancellation = "account,date,event,effective\nAC-9,2027-01-20,cancellation,2027-02-01"
+const cancellation_file = "account,date,event,effective\nAC-9,2027-01-20,cancellation,2027-02-01"
 
 test "two files that have the same name are both imported" {
   tab = open_tab("/?screen=add")
-  drop_file(tab, "day.csv", "{heading}\n{row}")
-  drop_file(tab, "export.csv", cancellation)
+  drop_file(tab, "day.csv", "{dispute_heading}\n{row}")
+  drop_file(tab, "export.csv", cancellation_file)
   drop_file(tab, "export.csv", "account,date,event\nAC-9,2026-12-01,sign_up")
   press(tab, "Import")
   expect tab.texts(css(".billing li > span"))
@@ -69,8 +70,8 @@ test "two files that have the same name are both imported" {
 
 test "a file that isn't UTF-8 holds up the others, until it's left out" {
   tab = open_tab("/?screen=add")
-  drop_file(tab, "day.csv", "{heading}\n{row}")
-  tab.add_file("export.csv", "text/csv", concat([cancellation, [0xa0]]))
+  drop_file(tab, "day.csv", "{dispute_heading}\n{row}")
+  tab.add_file("export.csv", "text/csv", concat([cancellation_file, [0xa0]]))
   tab.drop_files(css(".drop-zone"), ["export.csv"])
   expect not tab.is_visible("Import")
   press(tab, "Leave out export.csv")
@@ -80,14 +81,10 @@ test "a file that isn't UTF-8 holds up the others, until it's left out" {
 // A wrong file stands above the one that has the cancellation.
 fn choose_four_files() -> BrowserTab {
   tab = open_tab("/?screen=add")
-  january.drop_disputes(tab, [january.dispute()])
-  january.drop_history(tab, january.usual)
+  drop_disputes(tab, [dispute()])
+  drop_history(tab, usual())
   drop_file(tab, "wrong.csv", "name,phone")
-  drop_file(
-    tab,
-    "cancellations.csv",
-    "account,date,event,effective\nA-1,2027-01-02,cancellation,2027-01-10",
-  )
+  drop_file(tab, "cancellations.csv", history_file([cancellation()]))
   tab
 }
 
@@ -120,7 +117,7 @@ test "a file that isn't text is turned away" {
 
 test "two months of disputes, with their viewing, are imported and kept" {
   set_time_limit(120s)
-  var disputes = "{heading}\n", history = "account,date,event,title,minutes\n"
+  var disputes = "{dispute_heading}\n", history = "account,date,event,title,minutes\n"
   for n in 0..2000 {
     disputes.add(
       "D{n},A{n},Viewer {n},cancelled,22.99,c{n},2027-01-15,2027-01-15,2027-02-14,2027-02-20,2027-03-10\n"
@@ -143,7 +140,7 @@ test "two months of disputes, with their viewing, are imported and kept" {
 
 test "an account doesn't inherit the history of a sample account that has its name" {
   tab = open_tab("/?screen=add")
-  drop_file(tab, "day.csv", "{heading}\n{row.replace("AC-9", "AC-20417")}")
+  drop_file(tab, "day.csv", "{dispute_heading}\n{row.replace("AC-9", "AC-20417")}")
   press(tab, "Import")
   expect tab.is_visible("Nothing is on record for AC-20417.")
 }
@@ -152,7 +149,7 @@ test "a payment that has a dispute of its own isn't offered as undisputed" {
   tab = open_tab("/?screen=add")
   earlier =
     "Y-1,AC-9,Cy Fenn,duplicate,9.50,ch_8,2027-01-01,2027-01-01,2027-01-31,2027-02-20,2027-03-09"
-  drop_file(tab, "day.csv", "{heading}\n{row}\n{earlier}")
+  drop_file(tab, "day.csv", "{dispute_heading}\n{row}\n{earlier}")
   drop_file(
     tab,
     "history.csv",
@@ -169,7 +166,7 @@ test "a payment that has a dispute of its own isn't offered as undisputed" {
 test "a charge isn't called the only one while another for its period is disputed" {
   tab = open_tab("/?screen=add")
   second = row.replace("X/1 & 2,AC-9", each("Y-1,AC-9", "Y-1,ac-9")).replace("ch_9", "ch_10")
-  drop_file(tab, "day.csv", "{heading}\n{row}\n{second}")
+  drop_file(tab, "day.csv", "{dispute_heading}\n{row}\n{second}")
   drop_file(
     tab,
     "history.csv",
@@ -188,7 +185,7 @@ fn drop_answers(tab: BrowserTab, rows: [Str]) {
 
 // On March 8, at the screen for adding, with these fights sent a week ago.
 fn await_answers(ids: [Str]) -> BrowserTab {
-  tab = open_desk()
+  tab = open_four_disputes()
   for id in ids {
     fight(tab, id)
     mark_sent(tab)
@@ -234,7 +231,7 @@ test "answers are recorded with their earliest dates, and the same file again ha
 
 test "an answer moves only contested money, and the other rows are named" {
   set_time_limit(240s)
-  earlier = open_desk(fought: ["D1", "D2"])
+  earlier = open_four_disputes(fought: ["D1", "D2"])
   mark_sent(earlier)
   press(earlier, "We won")
   show(earlier, "D3")
@@ -282,7 +279,7 @@ test "a row that's set aside holds up no other, but a malformed one holds up all
 
 test "an answer that another tab records meanwhile isn't replaced" {
   set_time_limit(120s)
-  first = open_desk(fought: ["D1", "D3"])
+  first = open_four_disputes(fought: ["D1", "D3"])
   first.click("Add disputes")
   drop_answers(first, ["D1,won,2027-03-01,", "D3,won,2027-03-01,"])
   press(open_tab("/?dispute=D1"), "We lost")
@@ -301,9 +298,9 @@ test "the example answers come in with other files, whose problems hold them up"
   tab.click("Add disputes")
   press(tab, "answers.csv")
   drop_file(tab, "answers.csv", tab.downloads()[2].text())
-  drop_file(tab, "day.csv", "{heading}\n{row.replace("9.50", "lots")}")
+  drop_file(tab, "day.csv", "{dispute_heading}\n{row.replace("9.50", "lots")}")
   expect not tab.is_visible("Import")
-  drop_file(tab, "day.csv", "{heading}\n{row}")
+  drop_file(tab, "day.csv", "{dispute_heading}\n{row}")
   expect tab.texts(css(".summary, .set-aside li")) == [
     "1 new dispute for $9.50, and 0 records of history.",
     "1 answer, with $22.99 won and $0.00 lost. 1 is for an unsent fight.",

@@ -1,6 +1,6 @@
 import test_tabs { BrowserTab, css, open_tab }
-import ../march { open_desk }
 import ../pages { mark_sent, press, show, stamp }
+import ../small_desk { open_four_disputes }
 
 with test_tabs
 
@@ -39,7 +39,7 @@ test "the download has the rows that are shown" {
 
 test "a fight has its fee and its day in the ledger only while it's marked as sent" {
   set_time_limit(120s)
-  tab = open_desk(fought: ["D3", "D2", "D1"])
+  tab = open_four_disputes(fought: ["D3", "D2", "D1"])
   unsent = ("$0.00", "–", "0.00,")
   expect_first_dispute(tab, unsent)
   mark_sent(tab)

@@ -1,8 +1,7 @@
 import test_tabs { BrowserTab, css, open_tab, wait }
-import ../january { cancellation, charge, earlier_spell, import_more, open_desk, usual }
-import ../pages {
-  fight_anyway, import_dispute, import_records, open_case, press, remove_record, reopen_fight,
-  totals,
+import ../pages { fight_anyway, open_case, press, remove_record, reopen_fight, totals }
+import ../small_desk {
+  cancellation, charge, dispute, earlier_spell, import_more, open_desk, sign_up, usual, viewing,
 }
 
 with test_tabs
@@ -47,14 +46,11 @@ test "the viewing in a statement is just that of the billing period" {
 
 test "a shorter period that's found after a fight began brings a warning, until it's refiled" {
   set_time_limit(120s)
-  tab = open_tab("/")
-  import_dispute(tab, "cancelled", ["2027-02-13,viewing,,Tides,90", "2027-02-14,viewing,,Reef,90"])
+  tab = open_desk([dispute(last: "02-28")], [sign_up(), viewing("02-13"), viewing("02-14", "Reef")])
   press(tab, "Fight")
   expect tab.has_text(css(".letter"), "Reef") and tab.count(css(".alert")) == 0
 
-  tab.click("Add disputes")
-  import_records(tab, ["2027-01-14,charge,,,,c1,90,2027-01-14,2027-02-13"])
-  tab.visit("/?dispute=D-1")
+  import_more(tab, [charge()])
   expect tab.has_text(css(".alert"), "the statement cites viewing outside it")
 
   reopen_fight(tab)
@@ -65,14 +61,11 @@ test "a shorter period that's found after a fight began brings a warning, until 
 
 test "a statement that denies a request to cancel gets a warning when one turns up" {
   set_time_limit(120s)
-  tab = open_tab("/")
-  import_dispute(tab, "cancelled", ["2027-01-20,viewing,,Tides,90"])
+  tab = open_desk([dispute()], [sign_up(), viewing()])
   press(tab, "Fight")
   expect tab.has_text(css(".letter"), "no request to cancel") and tab.count(css(".alert")) == 0
 
-  tab.click("Add disputes")
-  import_records(tab, ["2027-01-10,cancellation,2027-03-01"])
-  tab.visit("/?dispute=D-1")
+  import_more(tab, [cancellation("01-10", "03-01")])
   expect tab.has_text(css(".alert"), "no longer bear out the statement")
 }
 
@@ -95,10 +88,10 @@ test "only the statement is printed" {
 
 test "a statement spells references as its dispute does, and a respelled record still backs it" {
   set_time_limit(120s)
-  tab = open_desk("duplicate", [charge("c1", "01-14", "02-13").replace("A-1", "a-1")])
+  tab = open_desk([dispute("duplicate")], [charge("c1", account: "a-1")])
   expect tab.is_visible("This is the only charge for Jan 14 to Feb 13, 2027.")
   press(tab, "Fight")
-  import_more(tab, [charge("C1", "01-14", "02-13")])
+  import_more(tab, [charge()])
   expect tab.count(css(".alert")) == 0
   press(tab, "Download")
   for text in [tab.texts(css(".letter"))[0], tab.downloads()[0].text()] {
@@ -134,9 +127,9 @@ fn printed(tab: BrowserTab) -> Text {
 
 test "a statement can't be sent while it has a warning, and can once that goes" {
   set_time_limit(120s)
-  tab = open_desk("cancelled", usual)
+  tab = open_desk([dispute()], usual())
   press(tab, "Fight")
-  import_more(tab, [charge("C1", "01-14", "01-31")])
+  import_more(tab, [charge(last: "01-31")])
   expect_withheld(tab, "the statement cites viewing outside it")
   expect totals(tab)[3] == "$200.00"
 
@@ -151,15 +144,11 @@ test "a statement can't be sent while it has a warning, and can once that goes" 
 test "every kind of warning withholds a statement, even from another tab, until the bank answers" {
   set_time_limit(240s)
   (record, reason, width) = each(
-    (cancellation("a-1"), "a cancellation that took effect on Jan 10, 2027", 1280),
-    (charge("c1", "01-14", "01-31"), "the statement cites viewing outside it", 720),
-    (
-      Text("A-1,2027-01-10,cancellation,,,,,2027-03-01,,,"),
-      "no longer bear out the statement",
-      360,
-    ),
+    (cancellation(account: "a-1"), "a cancellation that took effect on Jan 10, 2027", 1280),
+    (charge("c1", last: "01-31"), "the statement cites viewing outside it", 720),
+    (cancellation("01-10", "03-01"), "no longer bear out the statement", 360),
   )
-  tab = open_desk("cancelled", usual)
+  tab = open_desk([dispute()], usual())
   press(tab, "Fight")
   tab.resize(width, 900)
   expect_sendable(tab)
@@ -184,16 +173,14 @@ const changed = "What the statement says about a cancellation, or about signing 
 
 test "a statement that says the customer came back is withheld if they cancelled again" {
   set_time_limit(120s)
-  tab = open_desk("cancelled", earlier_spell + usual)
+  tab = open_desk([dispute()], earlier_spell() + usual())
   fight_anyway(tab)
   expect_sendable(tab)
-  import_more(tab, [
-    "A-1,2027-02-11,viewing,,,,,,Reef,30,TV", "A-1,2026-07-01,cancellation,,,,,2026-07-10,,,",
-  ])
+  import_more(tab, [viewing("02-11", "Reef"), cancellation("2026-07-01", "2026-07-10")])
   expect tab.texts(css(".points li")).last() == came_back
   expect_sendable(tab)
 
-  import_more(tab, [cancellation("A-1")])
+  import_more(tab, [cancellation()])
   expect_withheld(tab, "a cancellation that took effect on Jan 10, 2027, before this charge.")
   tab.visit("/?pile=to_send")
   expect tab.is_disabled("Mark as sent") and tab.is_disabled("Download all")
@@ -207,23 +194,23 @@ test "a statement that says the customer came back is withheld if they cancelled
 
 test "a statement that says the customer came back is withheld while that sign-up is gone" {
   set_time_limit(120s)
-  tab = open_desk("cancelled", earlier_spell + usual)
+  tab = open_desk([dispute()], earlier_spell() + usual())
   fight_anyway(tab)
   remove_record(tab, "Nov 14, 2026: Signed up on TV")
   expect_withheld(tab, changed)
-  import_more(tab, [january.sign_up])
+  import_more(tab, [sign_up()])
   expect_sendable(tab)
 }
 
 test "a statement that gives a cancellation is withheld if that goes, or the customer came back" {
   set_time_limit(120s)
-  tab = open_desk("cancelled", usual + [cancellation("A-1")])
+  tab = open_desk([dispute()], usual() + [cancellation()])
   fight_anyway(tab)
   expect_sendable(tab)
   if each(true, false) {
     remove_record(tab, "Jan 2, 2027: Cancelled, with effect from Jan 10, 2027")
   } else {
-    import_more(tab, ["A-1,2027-01-12,sign_up,,,,,,,,TV"])
+    import_more(tab, [sign_up("01-12")])
   }
 
   expect_withheld(tab, changed)
@@ -231,13 +218,10 @@ test "a statement that gives a cancellation is withheld if that goes, or the cus
 
 test "a statement is withheld when its period turns out to have been cancelled" {
   set_time_limit(120s)
-  tab = january.open_desk_of(
-    [january.dispute(on: "01-13")],
-    [january.sign_up, charge("C1", "01-14", "02-13", on: "01-13"), january.viewing],
-  )
+  tab = open_desk([dispute(on: "01-13")], [sign_up(), charge(on: "01-13"), viewing()])
   press(tab, "Fight")
   expect_sendable(tab)
-  import_more(tab, ["A-1,2027-01-14,cancellation,,,,,2027-01-14,,,"])
+  import_more(tab, [cancellation("01-14", "01-14")])
   expect_withheld(tab, "took effect on Jan 14, 2027, by the first day that this charge paid for.")
 }
 

@@ -1,6 +1,6 @@
 import test_tabs { BrowserTab, css, open_tab, wait }
-import ../march { open_desk }
 import ../pages { come_back, mark_sent, press, show, totals }
+import ../small_desk { open_four_disputes }
 
 with test_tabs
 
@@ -68,7 +68,7 @@ fn rows(tab: BrowserTab, pile: Str) -> List<Text> {
 
 test "unsent fights wait by deadline, and sent ones by the day that they went" {
   set_time_limit(120s)
-  tab = open_desk(fought: ["D3", "D1", "D2"])
+  tab = open_four_disputes(fought: ["D3", "D1", "D2"])
   waiting: List<Text> = ["Viewer 2: 2 days left", "Viewer 1: 9 days left", "Viewer 3: 9 days left"]
   expect rows(tab, "to_send") == waiting and totals(tab)[3] == "$330.00"
   expect tab.texts(css(".when.danger")) == ["2 days left"] and rows(tab, "contested").is_empty()
@@ -93,7 +93,7 @@ test "unsent fights wait by deadline, and sent ones by the day that they went" {
 
 test "an unsent fight is due on its deadline, and is then missed but still contested" {
   set_time_limit(120s)
-  on_the_day = come_back(open_desk(fought: ["D2"]), 2)
+  on_the_day = come_back(open_four_disputes(fought: ["D2"]), 2)
   expect rows(on_the_day, "to_send") == ["Viewer 2: Due today"]
   late = come_back(on_the_day, 2)
   expect rows(late, "to_send") == ["Viewer 2: Missed"] and totals(late)[3] == "$80.00"

@@ -1,5 +1,5 @@
 import test_tabs { css, open_tab }
-import ../january { open_older_desk }
+import ../old_backups { open_older_desk }
 import ../pages {
   advice_shown, choose_backup, drop_file, import_examples, press, restore_backup, totals,
 }

@@ -1,7 +1,7 @@
 import test_tabs { BrowserTab, css, open_tab }
-import ../january
-import ../march { open_desk, open_unmarked_desk, small_advice }
+import ../old_backups { open_unmarked_desk }
 import ../pages { come_back, fees, fight, mark_sent, press, show, stamp, totals }
+import ../small_desk { cancellation, import_more, open_four_disputes, small_advice }
 
 with test_tabs
 
@@ -11,7 +11,7 @@ const unmarked = "If the statement has gone, record it here."
 
 test "only its button marks a fight, which then can't be reopened until the mark is taken back" {
   set_time_limit(120s)
-  tab = open_desk(fought: ["D3", "D2", "D1"])
+  tab = open_four_disputes(fought: ["D3", "D2", "D1"])
   for way in ["Download", "Copy", "Print"] { press(tab, way) }
   before = tab.screen().cut_text("Evidence statement").0
   expect mark(tab) == unmarked and tab.is_visible("Reopen") and totals(tab)[3] == "$330.00"
@@ -27,7 +27,7 @@ test "only its button marks a fight, which then can't be reopened until the mark
 
 test "after the deadline, a fight can be marked with a day from its decision to that deadline" {
   set_time_limit(120s)
-  tab = come_back(open_desk(fought: ["D2"]), 4)
+  tab = come_back(open_four_disputes(fought: ["D2"]), 4)
   show(tab, "D2")
   press(tab, "Mark as sent")
   expect tab.value("Day sent") == "2027-03-03"
@@ -45,7 +45,7 @@ test "after the deadline, a fight can be marked with a day from its decision to 
 
 test "a fight that another tab marks while the question is open isn't reopened" {
   set_time_limit(120s)
-  first = open_desk(fought: ["D1"])
+  first = open_four_disputes(fought: ["D1"])
   press(first, "Reopen")
   mark_sent(open_tab("/?dispute=D1"))
   press(first, "Reopen it")
@@ -55,7 +55,7 @@ test "a fight that another tab marks while the question is open isn't reopened" 
 
 test "a question about the day goes for good if another tab marks the fight, or gives it a warning" {
   set_time_limit(120s)
-  first = open_desk(fought: ["D1"])
+  first = open_four_disputes(fought: ["D1"])
   press(first, "Mark as sent")
   second = open_tab("/?dispute=D1")
   mark_sent(second)
@@ -64,7 +64,7 @@ test "a question about the day goes for good if another tab marks the fight, or 
 
   press(first, "Mark as sent")
   expect first.is_visible("Mark it")
-  january.import_more(second, [january.cancellation("A1")])
+  import_more(second, [cancellation()])
   expect not first.is_visible("Mark it") and first.is_disabled("Mark as sent")
 
   // An answer ends the warning.
@@ -90,7 +90,7 @@ test "older fights count as sent on the day of their decision, and a new one beg
 
 test "a loss costs its fee and lowers the chance only once its fight is marked as sent" {
   set_time_limit(120s)
-  tab = come_back(open_desk(fought: ["D2"]), 4)
+  tab = come_back(open_four_disputes(fought: ["D2"]), 4)
   untaught: List<Text> = [
     "Fight this one",
     "It's worth the $15.00 fee. On average, a fight gains $2.24.",
@@ -133,7 +133,7 @@ fn says_to_send(tab: BrowserTab) -> Bool {
 
 test "a case says to send it only while it's unsent and in time" {
   set_time_limit(120s)
-  tab = come_back(open_desk(fought: ["D2"]), 2)
+  tab = come_back(open_four_disputes(fought: ["D2"]), 2)
   show(tab, "D2")
   expect tab.is_visible("$80.00 is at stake. Send the bank the statement by Mar 3, 2027.")
   expect says_to_send(tab)
@@ -149,9 +149,9 @@ test "a case says to send it only while it's unsent and in time" {
 
 test "a warning shows in both piles, holds up an unsent fight, and leaves a sent one sent" {
   set_time_limit(120s)
-  tab = open_desk(fought: ["D2", "D1", "D3"])
+  tab = open_four_disputes(fought: ["D2", "D1", "D3"])
   mark_sent(tab)
-  january.import_more(tab, ["A1", "A3"].map(january.cancellation))
+  import_more(tab, ["A-1", "A-3"].map(it => cancellation(account: it)))
   tab.visit("/?pile=to_send&dispute=D1")
   expect tab.texts(css(".case-row .tag")) == ["Unsent", "Warning"]
   expect tab.is_disabled("Mark as sent") and not says_to_send(tab)

@@ -1,5 +1,6 @@
 import test_tabs { css, open_tab, wait }
-import ../pages { fight_anyway, import_dispute, open_case, press, stamp, totals }
+import ../pages { fight_anyway, open_case, press, stamp, totals }
+import ../small_desk { cancellation, dispute, open_desk, sign_up, viewing }
 
 with test_tabs
 
@@ -47,10 +48,9 @@ test "a fight against the advice is asked about first" {
 }
 
 test "a charge after a cancellation is shown as one to accept, however well a fight would pay" {
-  tab = open_tab("/")
-  viewing = [20, 21, 22].map(day => "2027-01-{day},viewing,,Tides,90")
-  import_dispute(tab, "not_received", viewing + ["2027-01-07,cancellation,2027-01-14"])
-  expect tab.texts(css(".score")) == ["Fair, 5 of 7 points"]  // A fight would gain $37.50.
+  watched = ["01-20", "01-21", "01-22"].map(day => viewing(day, device: "Phone"))
+  tab = open_desk([dispute("not_received")], [sign_up(), cancellation("01-07", "01-14")] + watched)
+  expect tab.texts(css(".score")) == ["Fair, 5 of 7 points"]  // A fight would gain $92.50.
   expect tab.texts(css(".verdict h2")) == ["Accept this one"]
   expect tab.texts(css(".choices .primary")) == ["Accept"]
   expect tab.texts(css(".case-row .tag")) == ["Accept"]

@@ -1,26 +1,24 @@
 import test_tabs { BrowserTab, css }
-import ../january {
-  cancellation, charge, dispute, import_more, open_desk, open_desk_of, reminder, sign_up, usual,
-  viewing,
-}
-import ../march
-import ../pages {
-  advice_shown, drop_file, fight, fight_anyway, mark_sent, press, reopen_fight, show, totals,
+import ../old_backups { open_unmarked_desk }
+import ../pages { advice_shown, fight, fight_anyway, mark_sent, press, reopen_fight, show, totals }
+import ../small_desk {
+  cancellation, charge, dispute, drop_disputes, import_more, open_desk, refund, reminder, sign_up,
+  usual, viewing,
 }
 
 with test_tabs
 
 test "a cancellation counts whatever the capitals of its account, but not for another account" {
   set_time_limit(120s)
-  tab = open_desk("cancelled", usual)
-  import_more(tab, [cancellation("A1")])
+  tab = open_desk([dispute()], usual())
+  import_more(tab, [cancellation(account: "A1")])
   expect advice_shown(tab) == [
     "Fight this one",
     "It's worth the $15.00 fee. On average, a fight gains $146.25.",
     "Strong, 7 of 8 points",
   ]
 
-  import_more(tab, [cancellation("a-1")])
+  import_more(tab, [cancellation(account: "a-1")])
   expect advice_shown(tab) == [
     "Accept this one",
     "A cancellation took effect on Jan 10, 2027, and this charge came after it.",
@@ -30,14 +28,9 @@ test "a cancellation counts whatever the capitals of its account, but not for an
 
 // C1 is made on January 13, and its record has it paying from January 14.
 fn open_billed_ahead(effective: Str, first: Str = "01-14") -> BrowserTab {
-  open_desk_of(
+  open_desk(
     [dispute(on: "01-13", first: first)],
-    [
-      sign_up,
-      charge("C1", "01-14", "02-13", on: "01-13"),
-      viewing,
-      "A-1,2027-01-02,cancellation,,,,,2027-{effective},,,",
-    ],
+    [sign_up(), charge(on: "01-13"), viewing(), cancellation(effective: effective)],
   )
 }
 
@@ -85,8 +78,8 @@ test "a cancellation that took effect after the period's first day bars no fight
 
 test "a record of the charge shortens its period, whatever its capitals" {
   set_time_limit(120s)
-  tab = open_desk("not_received", usual)
-  import_more(tab, [charge("c1", "01-14", "01-31")])
+  tab = open_desk([dispute("not_received")], usual())
+  import_more(tab, [charge("c1", last: "01-31")])
   expect tab.texts(css(".reason h2, .score")) == ["Accept this one", "Lacking, 1 of 7 points"]
   expect tab.has_text(css(".caveat"), "The dates disagree")
   expect tab.is_visible("1 viewing outside it, never offered as proof")
@@ -112,7 +105,7 @@ fn rely_on_a_tick(tab: BrowserTab) {
 test "a tick doesn't advise a fight without the history, but the clerk may overrule that" {
   set_time_limit(240s)
   is_unreadable = each(false, true)
-  tab = open_desk("unauthorized", [])
+  tab = open_desk([dispute("unauthorized")], [])
   if is_unreadable { tab.store_file("accounts/A-1", "scribble".bytes) }
   rely_on_a_tick(tab)
   expect advice_shown(tab) == ["History needed", history_needed, "Strong, 1 of 1 points"]
@@ -126,7 +119,7 @@ test "a tick doesn't advise a fight without the history, but the clerk may overr
 
 test "a part of the history that can't be read stops any advice to fight, and warns a fight" {
   set_time_limit(240s)
-  tab = open_desk(each("cancelled", "not_received", "duplicate"), usual)
+  tab = open_desk([dispute(each("cancelled", "not_received", "duplicate"))], usual())
   expect tab.is_visible("Fight this one")
   press(tab, "Fight")
   tab.store_file("accounts/A1", "scribble".bytes)
@@ -142,7 +135,7 @@ test "a part of the history that can't be read stops any advice to fight, and wa
 test "a refund of another part of the charge doesn't pass for the disputed amount" {
   set_time_limit(240s)
   amount = each(110, 90, 200)
-  tab = open_desk("refund_missing", usual + ["A-1,2027-01-20,refund,C1,{amount},,,,,,"], amount: 90)
+  tab = open_desk([dispute("refund_missing", "90")], usual() + [refund("01-20", "{amount}")])
   if amount == 110 {
     expect tab.texts(css(".reason h2, .score")) == ["Accept this one", "Lacking, 0 of 3 points"]
     expect tab.texts(css(".findings .fatal p"))
@@ -158,7 +151,10 @@ test "a refund of another part of the charge doesn't pass for the disputed amoun
 
 test "a reminder doesn't count if another charge came after it" {
   set_time_limit(120s)
-  tab = open_desk("surprise_renewal", usual + [charge("C0", "01-07", "01-13"), reminder("01-04")])
+  tab = open_desk(
+    [dispute("surprise_renewal")],
+    usual() + [charge("C0", on: "01-07", first: "01-07", last: "01-13"), reminder("01-04")],
+  )
   expect tab.texts(css(".reason h2, .score")) == ["Accept this one", "Lacking, 4 of 8 points"]
   expect tab.texts(css(".findings .fatal p")) == [
     "A reminder went out in the 30 days before Jan 14, 2027, but the dates of the charges suggest that it was for another renewal.",
@@ -173,18 +169,16 @@ test "a reminder doesn't count if another charge came after it" {
 
 test "a reminder doesn't count if the history has the charge before it" {
   set_time_limit(120s)
-  tab = open_desk("surprise_renewal", [
-    sign_up,
-    charge("C1", "01-14", "02-13", on: "01-10"),
-    reminder("01-12"),
-    viewing,
-  ])
+  tab = open_desk(
+    [dispute("surprise_renewal")],
+    [sign_up(), charge(on: "01-10"), reminder("01-12"), viewing()],
+  )
   expect tab.texts(css(".reason h2, .score")) == ["Accept this one", "Lacking, 4 of 8 points"]
 }
 
 test "a cancellation below a row of commas is imported, and turns the advice" {
   set_time_limit(120s)
-  tab = open_desk("cancelled", usual + [",,,,,,,,,,", cancellation("A-1")])
+  tab = open_desk([dispute()], usual() + [",,,,,,,,,,", cancellation()])
   expect tab.count(css(".billing li")) == 3 and tab.is_visible("1 viewing in the billing period")
   expect advice_shown(tab)[..2] == [
     "Accept this one",
@@ -194,8 +188,8 @@ test "a cancellation below a row of commas is imported, and turns the advice" {
 
 test "a dispute on an account with no records says that the history is needed, and not to accept" {
   set_time_limit(120s)
-  tab = march.open_unmarked_desk()
-  drop_file(tab, "new.csv", "{march.dispute_heading}\n{march.dispute_row(5, "30", "03-10")}")
+  tab = open_unmarked_desk()
+  drop_disputes(tab, [dispute(amount: "30", number: 5)])
   press(tab, "Import")
   show(tab, "D5")
   expect tab.texts(css(".verdict h2")) == ["History needed"]
@@ -209,11 +203,11 @@ test "a dispute on an account with no records says that the history is needed, a
 fn open_after_four_wins(are_in_part: Bool) -> BrowserTab {
   var disputes = List<Text>(), records = List<Text>()
   for at, amount in ["7.99", "7.99", "7.99", "7.99", "4.99", "200"] {
-    disputes.push(march.dispute_row(at + 1, amount, "03-10"))
-    records.append(march.history_rows(at + 1, amount))
+    disputes.push(dispute(amount: amount, number: at + 1))
+    records.append(usual(amount, at + 1))
   }
 
-  tab = open_desk_of(disputes, records)
+  tab = open_desk(disputes, records)
   for number in 1..=4 {
     fight(tab, "D{number}")
     mark_sent(tab)
@@ -290,13 +284,13 @@ test "wins in full raise both chances" {
 test "a dispute for more than its recorded charge gets a note, and the same verdict" {
   set_time_limit(240s)
   (amount, records, notes) = each<(Str, List<Text>, List<Text>)>(
-    ("20000", usual, ["The charge on record is only $200.00, but $20,000.00 is disputed."]),
-    ("200.01", usual, ["The charge on record is only $200.00, but $200.01 is disputed."]),
-    ("200", usual, []),
-    ("50", usual, []),
-    ("20000", [sign_up, viewing], []),
+    ("20000", usual(), ["The charge on record is only $200.00, but $20,000.00 is disputed."]),
+    ("200.01", usual(), ["The charge on record is only $200.00, but $200.01 is disputed."]),
+    ("200", usual(), []),
+    ("50", usual(), []),
+    ("20000", [sign_up(), viewing()], []),
   )
-  tab = open_desk_of([dispute(amount: amount)], records)
+  tab = open_desk([dispute(amount: amount)], records)
   expect tab.is_visible("Fight this one")
   expect tab.texts(css(".caveat")) == notes
 }
@@ -305,9 +299,9 @@ test "disputes over one charge name each other at any stage, but not another acc
   set_time_limit(120s)
   second = dispute().replace("D1", "D2").replace("C1", "c1")
   elsewhere = dispute(amount: "50").replace("D1,A-1", "D3,A-2")
-  tab = open_desk_of(
+  tab = open_desk(
     [dispute(), second, elsewhere],
-    usual + usual.map(record => record.replace("A-1", "A-2")),
+    usual() + usual().map(record => record.replace("A-1", "A-2")),
   )
   expect totals(tab)[1] == "$450.00"
   expect tab.texts(css(".case-row .tag")) == ["Fight", "Fight", "Fight"]
