@@ -10,7 +10,10 @@ const older_backup: [u8] = embed "older_backup.json"
 // lost, and both were decided on March 1.
 const unmarked_backup: [u8] = embed "unmarked_backup.json"
 
-fn open_restored(backup: [u8]) -> BrowserTab {
+// The small desk's D1 has a cancellation from January 10, and was fought anyway and marked as sent.
+pub const overruled_backup: [u8] = embed "overruled_backup.json"
+
+pub fn open_restored(backup: [u8]) -> BrowserTab {
   tab = open_tab("/?screen=add")
   restore_backup(tab, backup)
   tab

@@ -1,5 +1,5 @@
 import test_tabs { BrowserTab, css, open_tab, wait }
-import ../pages { fight_anyway, open_case, press, remove_record, reopen_fight, totals }
+import ../pages { fight, fight_anyway, open_case, press, remove_record, reopen_fight, totals }
 import ../small_desk {
   cancellation, charge, dispute, earlier_spell, import_more, open_desk, sign_up, usual, viewing,
 }
@@ -223,6 +223,45 @@ test "a statement is withheld when its period turns out to have been cancelled" 
   expect_sendable(tab)
   import_more(tab, [cancellation("01-14", "01-14")])
   expect_withheld(tab, "took effect on Jan 14, 2027, by the first day that this charge paid for.")
+}
+
+fn warnings(tab: BrowserTab) -> List<Text> {
+  tab.texts(css(".alert")).map(line => line.replace(" Reopen the dispute to decide it afresh.", ""))
+}
+
+test "a newly found cancellation is the one warning, ahead of viewing outside the period" {
+  set_time_limit(120s)
+  tab = open_desk([dispute()], usual())
+  fight(tab, "D1")
+  import_more(tab, [cancellation(), charge(last: "01-31")])
+  expect warnings(tab) == [
+    "The history now shows a cancellation that took effect on Jan 10, 2027, before this charge.",
+  ]
+  remove_record(tab, "Jan 2, 2027: Cancelled, with effect from Jan 10, 2027")
+  expect warnings(tab) == [
+    "The history now gives this charge another billing period, and the statement cites viewing outside it.",
+  ]
+}
+
+test "an earlier cancellation isn't called newly found when the one that was disclosed goes" {
+  set_time_limit(120s)
+  tab = open_desk([dispute()], earlier_spell() + usual() + [cancellation()])
+  fight_anyway(tab)
+  expect warnings(tab).is_empty()
+  remove_record(tab, "Jan 2, 2027: Cancelled, with effect from Jan 10, 2027")
+  expect warnings(tab) == [changed] and not tab.screen().contains("now shows")
+}
+
+test "a fight with no history has a statement that offers nothing" {
+  set_time_limit(120s)
+  tab = open_desk([dispute()], [])
+  fight_anyway(tab)
+  press(tab, "Download")
+  for text in [tab.texts(css(".letter"))[0], tab.downloads()[0].text()] {
+    expect text.trim().ends_with("We contest this dispute, and have no records to offer.")
+  }
+
+  expect tab.count(css(".letter li, .letter .records")) == 0
 }
 
 test "an unsent statement asks for the company's name until there is one" {

@@ -1,7 +1,7 @@
 import test_tabs { css, open_tab }
-import ../old_backups { open_older_desk }
+import ../old_backups { open_older_desk, open_restored, overruled_backup }
 import ../pages {
-  advice_shown, choose_backup, drop_file, import_examples, press, restore_backup, totals,
+  advice_shown, choose_backup, drop_file, import_examples, press, restore_backup, show, totals,
 }
 
 with test_tabs
@@ -142,4 +142,18 @@ test "an older statement that cites another renewal's reminder keeps its words, 
   tab = open_older_desk("D6")
   expect tab.has_text(css(".letter"), "We sent a reminder of the renewal on Jan 4, 2027.")
   expect tab.is_disabled("Download") and tab.has_text(css(".alert"), "no longer bear out")
+}
+
+test "an older fight over a cancellation keeps its advice and its words, and is saved as it was" {
+  set_time_limit(120s)
+  tab = open_restored(overruled_backup)
+  press(tab, "Download a backup")
+  expect tab.downloads()[0].body == overruled_backup
+
+  show(tab, "D1")
+  expect totals(tab)[3] == "$200.00" and tab.is_visible("Sent on Mar 1, 2027.")
+  expect tab.has_text(css(".story"), "The advice on Mar 1, 2027 was to accept.")
+  expect tab.count(css(".alert")) == 0
+  expect tab.texts(css(".points li")).last()
+    == "Our records show a cancellation that took effect on Jan 10, 2027."
 }

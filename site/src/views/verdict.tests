@@ -2,8 +2,8 @@ import test_tabs { BrowserTab, css }
 import ../old_backups { open_unmarked_desk }
 import ../pages { advice_shown, fight, fight_anyway, mark_sent, press, reopen_fight, show, totals }
 import ../small_desk {
-  cancellation, charge, dispute, drop_disputes, import_more, open_desk, refund, reminder, sign_up,
-  usual, viewing,
+  cancellation, charge, dispute, drop_disputes, earlier_spell, import_more, open_desk, refund,
+  reminder, sign_up, usual, viewing,
 }
 
 with test_tabs
@@ -314,4 +314,71 @@ test "disputes over one charge name each other at any stage, but not another acc
     == ["This charge is also disputed in D1, so it may be paid back twice."]
   show(tab, "D3")
   expect tab.is_visible("Fight this one") and tab.count(css(".caveat")) == 0
+}
+
+test "the notes come in one order: dates, amount, other disputes, signing up again and refunds" {
+  set_time_limit(120s)
+  tab = open_desk(
+    [dispute(), dispute(id: "D2")],
+    earlier_spell()
+      + [sign_up(), charge(amount: "150", on: "01-15"), refund("02-01", "50"), viewing()],
+  )
+  expect tab.texts(css(".verdict h2")) == ["Accept this one"]
+  expect tab.texts(css(".caveat")) == [
+    "The dates disagree: the history has this charge on Jan 15, 2027, for Jan 14 to Feb 13, 2027. "
+      + "To be safe, cancellations count up to Jan 15, 2027, and viewing counts only from Jan 14 to Feb 13, 2027.",
+    "The charge on record is only $150.00, but $200.00 is disputed.",
+    "This charge is also disputed in D2, so it may be paid back twice.",
+    "The customer signed up again on Nov 14, 2026. The advice doesn't allow for that, so read the history.",
+    "$50.00 of this charge has been refunded already, and accepting may pay that twice.",
+  ]
+}
+
+test "signing up again counts up to the day of the charge, and not up to its period's first day" {
+  set_time_limit(120s)
+  tab = open_billed_ahead(effective: "01-10")
+  import_more(tab, [sign_up("01-14")])
+  expect tab.texts(css(".verdict h2, .caveat")) == ["Accept this one"]
+  import_more(tab, [sign_up("01-13")])
+  expect tab.texts(css(".verdict h2, .caveat")) == [
+    "Accept this one",
+    "The customer signed up again on Jan 13, 2027. The advice doesn't allow for that, so read the history.",
+  ]
+}
+
+test "the deadline is the reason before a missing history is, and a cancellation before either" {
+  set_time_limit(120s)
+  tab = open_desk([dispute(due: "02-28")], [])
+  expect tab.texts(css(".case-row .when, .case-row .tag")) == ["Deadline passed", "Accept"]
+  expect tab.is_disabled(css(".choices button", text: "Fight"))
+  expect tab.texts(css(".reason p, .caveat")) == [
+    "The bank stopped taking evidence after Feb 28, 2027.",
+    "This account has no history yet, so there's nothing to check.",
+    history_needed,
+  ]
+
+  import_more(tab, [cancellation()])
+  expect tab.texts(css(".reason p, .caveat"))
+    == ["A cancellation took effect on Jan 10, 2027, and this charge came after it."]
+}
+
+test "a fight is advised only once it gains a whole cent" {
+  set_time_limit(120s)
+  amount = each("5.00", "5.01", "5.02")
+  shown = sums_on(open_desk([dispute(amount: amount)], usual(amount)), "D1")
+  if amount == "5.02" {
+    expect shown[..4] == [
+      "Fight this one",
+      "It's worth the $15.00 fee. On average, a fight gains $0.01.",
+      "75% chance",
+      "needs 75% to pay",
+    ]
+  } else {
+    expect shown[..4] == [
+      "Accept this one",
+      "On average, a fight would only break even.",
+      "75% chance",
+      "needs 76% to pay",
+    ]
+  }
 }
