@@ -1,6 +1,7 @@
 // Puts one item of a checklist to an account's history.
 import json { Json }
 import time { Date }
+import ./charge_dates
 import ./checklist { Item }
 import ./dispute { Dispute }
 import ./history { Event }
@@ -38,7 +39,8 @@ pub fn examine(item: Item, facts: Facts) -> Finding {
 
   // All of the viewing inside the period counts, and no other.
   spec inside = facts.history.filter(event => {
-    event.is_viewing() and history.is_in_billing_period(event.day, facts.history, facts.dispute)
+    event.is_viewing()
+      and charge_dates.is_in_billing_period(event.day, facts.history, facts.dispute)
   })
 
   claim if item.check is :watched | :watched_days { result.exhibits == inside }
@@ -68,7 +70,8 @@ pub fn examine(item: Item, facts: Facts) -> Finding {
   usable = history.admissible(facts.history, facts.dispute)
   exhibits = usable.filter(event => speaks_for(event, item, facts))
   proof history.search_is_unswayed(facts.history, facts.dispute, event => {
-    event.is_viewing() and history.is_in_billing_period(event.day, facts.history, facts.dispute)
+    event.is_viewing()
+      and charge_dates.is_in_billing_period(event.day, facts.history, facts.dispute)
   })
 
   proof history.search_is_unswayed(facts.history, facts.dispute, event => {
@@ -141,14 +144,14 @@ pub proof fn outside_viewing_sways_no_finding(item: Item, facts: Facts, without:
   claim examine(item, facts) == examine(item, without)
 
   prove every day: Date {
-    history.is_in_billing_period(day, facts.history, facts.dispute)
-      == history.is_in_billing_period(day, without.history, facts.dispute)
+    charge_dates.is_in_billing_period(day, facts.history, facts.dispute)
+      == charge_dates.is_in_billing_period(day, without.history, facts.dispute)
   }
 
   prove history.admissible(facts.history, facts.dispute) == without.history
   prove history.admissible(without.history, facts.dispute) == without.history
-  prove history.latest_charge_day(facts.history, facts.dispute)
-    == history.latest_charge_day(without.history, facts.dispute)
+  prove charge_dates.of(facts.history, facts.dispute).charged_on
+    == charge_dates.of(without.history, facts.dispute).charged_on
   prove (history.cancelled_since(facts.history, facts.dispute) is none)
     == (history.cancelled_since(without.history, facts.dispute) is none)
   prove (request_to_cancel(facts) is none) == (request_to_cancel(without) is none)
@@ -246,7 +249,7 @@ fn stands(charge: Str, facts: Facts) -> Bool {
 
 // The last time that the customer asked to cancel, up to the day of the charge.
 pub fn request_to_cancel(facts: Facts) -> Event? {
-  charged_on = history.latest_charge_day(facts.history, facts.dispute)
+  charged_on = charge_dates.of(facts.history, facts.dispute).charged_on
   facts.history.last_where(event => event.kind is :cancelled(_) and event.day <= charged_on)
 }
 

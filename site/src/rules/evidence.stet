@@ -1,6 +1,7 @@
 // Everything that a history says in answer to a complaint, and how strong an answer that is.
 import json { Json }
 import time { Date }
+import ./charge_dates { ChargeDates }
 import ./checklist { Item }
 import ./checks { Facts, Finding }
 import ./dispute { Dispute }
@@ -25,6 +26,12 @@ pub data Evidence {
 
 pub Evidence is Json
 
+// The charge's dates as the history gave them. Evidence outlasts the history that it was gathered
+// from, but the conflicts are all that it takes, as `charge_dates.conflicts` proves.
+pub fn Evidence.dates(self, dispute: Dispute) -> ChargeDates {
+  charge_dates.of(@conflicts, dispute)
+}
+
 // A day has to be in the dispute's period, and in that of any record of its charge in `records`.
 pub spec fn offers_no_outside_viewing(found: Evidence, records: [Event], dispute: Dispute) -> Bool {
   history.has_no_outside_viewing(found.refunds, records, dispute)
@@ -36,7 +43,7 @@ pub spec fn offers_no_outside_viewing(found: Evidence, records: [Event], dispute
 pub fn gather(checklist: [Item], facts: Facts) -> Evidence {
   claim offers_no_outside_viewing(result, facts.history, facts.dispute)
   claim offers_no_outside_viewing(result, result.conflicts, facts.dispute)
-  claim result.conflicts == history.conflicts(facts.history, facts.dispute)
+  claim result.conflicts == charge_dates.conflicts(facts.history, facts.dispute)
   claim (result.cancelled_since is not none) == history.had_cancelled(facts.history, facts.dispute)
   claim result.findings.map(finding => finding.item) == checklist
 
@@ -67,7 +74,7 @@ pub fn gather(checklist: [Item], facts: Facts) -> Evidence {
       none
     },
     strength: if is_repaid { :strong } else { weigh(findings) },
-    conflicts: history.conflicts(facts.history, dispute),
+    conflicts: charge_dates.conflicts(facts.history, dispute),
   }
 }
 
@@ -82,17 +89,19 @@ pub proof fn outside_viewing_sways_no_evidence(checklist: [Item], facts: Facts, 
   }
 
   spec dispute = facts.dispute
-  history.search_is_unswayed(facts.history, dispute, event => event.conflicts_with(dispute))
+  history.search_is_unswayed(
+    facts.history,
+    dispute,
+    event => charge_dates.is_conflict(event, dispute),
+  )
   history.search_is_unswayed(facts.history, dispute, event => event.refund_of(dispute.charge) > 0)
   history.search_is_unswayed(facts.history, dispute, event => event.starts_or_ends_subscription())
 
-  prove history.latest_charge_day(facts.history, dispute)
-    == history.latest_charge_day(without.history, dispute)
-  prove history.cancellation_cutoff(facts.history, dispute)
-    == history.cancellation_cutoff(without.history, dispute)
+  prove charge_dates.of(facts.history, dispute) == charge_dates.of(without.history, dispute)
   prove history.cancelled_since(facts.history, dispute)
     == history.cancelled_since(without.history, dispute)
-  prove history.conflicts(facts.history, dispute) == history.conflicts(without.history, dispute)
+  prove charge_dates.conflicts(facts.history, dispute)
+    == charge_dates.conflicts(without.history, dispute)
   prove if history.cancelled_since(facts.history, dispute) is some(since) {
     history.rejoined_on(facts.history, since) == history.rejoined_on(without.history, since)
   }
@@ -103,7 +112,7 @@ pub proof fn outside_viewing_sways_no_evidence(checklist: [Item], facts: Facts, 
 
 fn rejoined_by_charge(facts: Facts, since: Date) -> Date? {
   day = try history.rejoined_on(facts.history, since)
-  if day <= history.latest_charge_day(facts.history, facts.dispute) { day } else { none }
+  if day <= charge_dates.of(facts.history, facts.dispute).charged_on { day } else { none }
 }
 
 pub fn points_met(findings: [Finding]) -> Int {

@@ -5,7 +5,7 @@ import ./case { Case }
 import ./checks { Facts }
 import ./days { long }
 import ./dispute { Dispute }
-import ./evidence
+import ./evidence { Evidence }
 import ./hindsight { Warning }
 import ./history { Event }
 import ./ledger
@@ -19,7 +19,7 @@ pub fn why(given: Advice, dispute: Dispute) -> Text {
   match given.reason {
     :charged_after_cancelling => {
       since = given.evidence.cancelled_since else dispute.charged_on
-      sequel = match history.sequel_to(since, given.evidence.conflicts, dispute) {
+      sequel = match history.sequel_to(since, given.evidence.dates(dispute), dispute) {
         :charge => "this charge came after it"
         :recorded_charge(on) => "the history has this charge after it, on {long(on)}"
         :period => "this charge paid for a period that began on {long(dispute.period.first)}"
@@ -58,9 +58,7 @@ pub fn caveats(given: Advice, facts: Facts) -> List<Text> {
     notes.push(history_needed)
   }
 
-  if not given.evidence.conflicts.is_empty() {
-    notes.push(disagreement(given.evidence.conflicts, dispute))
-  }
+  if not given.evidence.conflicts.is_empty() { notes.push(disagreement(given.evidence, dispute)) }
 
   if history.largest_charge(events, dispute) is some(largest) and largest < dispute.amount {
     notes.push(
@@ -97,14 +95,15 @@ fn rivals_of(facts: Facts) -> List<Text> {
     .sorted()
 }
 
-fn disagreement(conflicts: [Event], dispute: Dispute) -> Text {
-  versions = conflicts.filter_map(record => {
+fn disagreement(found: Evidence, dispute: Dispute) -> Text {
+  versions = found.conflicts.filter_map(record => {
     :charged(_, _, period) = record.kind else return none
     "on {long(record.day)}, for {period.text()}"
   })
 
-  cutoff = long(history.cancellation_cutoff(conflicts, dispute))
-  viewing = match history.agreed_period(conflicts, dispute) {
+  dates = found.dates(dispute)
+  cutoff = long(history.cancellation_cutoff(dates))
+  viewing = match dates.agreed_period() {
     some(period) => "viewing counts only from {period.text()}"
     none => "no viewing counts, since the periods share no day"
   }

@@ -3,6 +3,7 @@
 import time { Date }
 import ./advice { Advice }
 import ./case { Case }
+import ./charge_dates
 import ./checks { Facts, Finding }
 import ./evidence { Evidence }
 import ./history { Event, Sequel }
@@ -45,7 +46,8 @@ pub fn warning(case: Case, facts: Facts) -> Warning? {
   }
 
   if missed_cancellation(case, facts.history) is some(since) {
-    return :missed_cancellation(since, history.sequel_to(since, facts.history, case.dispute))
+    dates = charge_dates.of(facts.history, case.dispute)
+    return :missed_cancellation(since, history.sequel_to(since, dates, case.dispute))
   }
 
   if cites_outside_viewing(case, facts.history) { return :outside_viewing }
@@ -120,6 +122,6 @@ fn cites_outside_viewing(case: Case, events: [Event]) -> Bool {
 
   if case.stage is not :contested(_) { return false }
   filed = statement.of(case) else return false
-  agreed = history.agreed_period(events, case.dispute)
-  filed.records.any(record => record.is_viewing() and not (agreed?.has(record.day) else false))
+  dates = charge_dates.of(events, case.dispute)
+  filed.records.any(record => record.is_viewing() and not dates.paid_for(record.day))
 }

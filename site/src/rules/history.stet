@@ -1,6 +1,7 @@
 // What has happened on an account, and what that means for a dispute.
 import json { Json }
 import time { Date }
+import ./charge_dates { ChargeDates, began_since, is_in_billing_period, was_charged_since }
 import ./days { Period }
 import ./dispute { Dispute }
 import ./money { Amount, Usd }
@@ -67,14 +68,17 @@ pub fn Event.charge_of(self, charge: Str) -> Usd {
   if @kind is :charged(charged, amount, _) and are_same(charged, charge) { amount } else { 0 }
 }
 
+// The period that the event says this charge paid for, or none if it isn't a record of this charge.
+pub fn Event.period_of(self, charge: Str) -> Period? {
+  if @kind is :charged(charged, _, period) and are_same(charged, charge) { period } else { none }
+}
+
 // How much of this charge the event gave back.
 pub fn Event.refund_of(self, charge: Str) -> Usd {
   if @kind is :refunded(refunded, amount) and are_same(refunded, charge) { amount } else { 0 }
 }
 
-// The claims use these definitions, which are written apart from the code that they check. A
-// dispute dates its charge, and so does each record of that charge in the history. The desk can't
-// tell which is right, so a rule has to hold by all of them.
+// The claims use these definitions, which are written apart from the code that they check.
 
 // Two references are to one charge if they differ only in the case of A to Z.
 pub spec fn is_one_charge(one: Str, other: Str) -> Bool { one.bytes.equals_no_case_ascii(other) }
@@ -92,15 +96,6 @@ spec fn is_outside_viewing(event: Event, history: [Event], dispute: Dispute) -> 
   event.kind is :watched(_, _, _) and not is_in_billing_period(event.day, history, dispute)
 }
 
-// The dispute, and every record of its charge, has this day in the period that was paid for.
-pub spec fn is_in_billing_period(day: Date, history: [Event], dispute: Dispute) -> Bool {
-  dispute.period.first <= day <= dispute.period.last and every record in history {
-    if record.kind is :charged(charge, _, period) and is_one_charge(charge, dispute.charge) {
-      period.first <= day <= period.last
-    }
-  }
-}
-
 // Some cancellation took effect by the day of the charge, or by the first day that it paid for.
 pub spec fn had_cancelled(history: [Event], dispute: Dispute) -> Bool {
   any event in history {
@@ -110,24 +105,6 @@ pub spec fn had_cancelled(history: [Event], dispute: Dispute) -> Bool {
 
 spec fn is_early_enough(effective: Date, history: [Event], dispute: Dispute) -> Bool {
   was_charged_since(effective, history, dispute) or began_since(effective, history, dispute)
-}
-
-// The dispute, or some record of its charge, has the period beginning on this day or a later one.
-spec fn began_since(day: Date, history: [Event], dispute: Dispute) -> Bool {
-  day <= dispute.period.first or any record in history {
-    record.kind is :charged(charge, _, period)
-      and is_one_charge(charge, dispute.charge)
-      and day <= period.first
-  }
-}
-
-// The dispute, or some record of its charge, has the charge on this day or a later one.
-spec fn was_charged_since(day: Date, history: [Event], dispute: Dispute) -> Bool {
-  day <= dispute.charged_on or any record in history {
-    record.kind is :charged(charge, _, _)
-      and is_one_charge(charge, dispute.charge)
-      and day <= record.day
-  }
 }
 
 // We hold none of the charge, whether by the dispute's amount or by any record of it.
@@ -151,84 +128,22 @@ pub fn largest_charge(history: [Event], dispute: Dispute) -> Usd? {
   records.map(record => record.charge_of(dispute.charge)).max()
 }
 
-// The latest day that the dispute or the history gives for the charge.
-pub fn latest_charge_day(history: [Event], dispute: Dispute) -> Date {
-  claim every day: Date { (day <= result) == was_charged_since(day, history, dispute) }
-
-  var latest = dispute.charged_on
-  for event in history {
-    if event.is_charge(dispute.charge) { latest = max(latest, event.day) }
-  }
-
-  latest
-}
-
-// The latest day that the dispute or the history gives for the start of the billing period.
-fn latest_first_day(history: [Event], dispute: Dispute) -> Date {
-  claim every day: Date { (day <= result) == began_since(day, history, dispute) }
-
-  var latest = dispute.period.first
-  for event in history {
-    if event.kind is :charged(charge, _, period) and are_same(charge, dispute.charge) {
-      latest = max(latest, period.first)
-    }
-  }
-
-  latest
-}
-
 // A cancellation counts against the charge if it took effect by this day.
-pub fn cancellation_cutoff(history: [Event], dispute: Dispute) -> Date {
-  claim every day: Date { (day <= result) == is_early_enough(day, history, dispute) }
-
-  max(latest_charge_day(history, dispute), latest_first_day(history, dispute))
-}
+pub fn cancellation_cutoff(dates: ChargeDates) -> Date { max(dates.charged_on, dates.first) }
 
 // What came once a cancellation had taken effect: the charge, or else the start of its period. It's
 // `recorded` if it did so only by the history's day for it, and not by the dispute's.
 pub type Sequel = charge | recorded_charge(on: Date) | period | recorded_period(first: Date)
 
 // This is for a cancellation that counts.
-pub fn sequel_to(effective: Date, history: [Event], dispute: Dispute) -> Sequel {
-  claim (result is :charge | :recorded_charge(_)) == was_charged_since(effective, history, dispute)
+pub fn sequel_to(effective: Date, dates: ChargeDates, dispute: Dispute) -> Sequel {
+  claim (result is :charge | :recorded_charge(_))
+    == (effective <= dispute.charged_on or effective <= dates.charged_on)
 
   if effective <= dispute.charged_on { return :charge }
-  charged_on = latest_charge_day(history, dispute)
-  if effective <= charged_on { return :recorded_charge(charged_on) }
+  if effective <= dates.charged_on { return :recorded_charge(dates.charged_on) }
   if effective <= dispute.period.first { return :period }
-  :recorded_period(latest_first_day(history, dispute))
-}
-
-// The history's records of the disputed charge that give it another day or another period.
-pub fn conflicts(history: [Event], dispute: Dispute) -> List<Event> {
-  claim every event in result { history.has(event) }
-  claim every day: Date {
-    is_in_billing_period(day, result, dispute) == is_in_billing_period(day, history, dispute)
-  }
-
-  history.filter(event => event.conflicts_with(dispute))
-}
-
-pub fn Event.conflicts_with(self, dispute: Dispute) -> Bool {
-  :charged(charge, _, period) = @kind else return false
-  are_same(charge, dispute.charge) and (@day != dispute.charged_on or period != dispute.period)
-}
-
-// The days that the dispute and the history agree were paid for, or none if they share none.
-pub fn agreed_period(history: [Event], dispute: Dispute) -> Period? {
-  claim every day: Date {
-    (result is some(period) and period.has(day)) == is_in_billing_period(day, history, dispute)
-  }
-
-  var first = dispute.period.first, last = dispute.period.last
-  for event in history {
-    if event.kind is :charged(charge, _, period) and are_same(charge, dispute.charge) {
-      first = max(first, period.first)
-      last = min(last, period.last)
-    }
-  }
-
-  if first <= last { Period { first, last } } else { none }
+  :recorded_period(dates.first)
 }
 
 // The part of a history that may be used as evidence, which is all but the viewing outside the
@@ -236,8 +151,8 @@ pub fn agreed_period(history: [Event], dispute: Dispute) -> Period? {
 pub fn admissible(history: [Event], dispute: Dispute) -> List<Event> {
   claim result == without_outside_viewing(history, dispute)
 
-  agreed = agreed_period(history, dispute)
-  history.filter(event => not event.is_viewing() or (agreed?.has(event.day) else false))
+  dates = charge_dates.of(history, dispute)
+  history.filter(event => not event.is_viewing() or dates.paid_for(event.day))
 }
 
 // Viewing outside the period mustn't sway the advice, so it doesn't make a history by itself.
@@ -277,7 +192,8 @@ pub fn cancelled_since(history: [Event], dispute: Dispute) -> Date? {
     }
   }
 
-  cutoff = cancellation_cutoff(history, dispute)
+  cutoff = cancellation_cutoff(charge_dates.of(history, dispute))
+  prove every day: Date { (day <= cutoff) == is_early_enough(day, history, dispute) }
   var latest: Date? = none
   for event in history {
     if event.kind is :cancelled(effective) and effective <= cutoff {

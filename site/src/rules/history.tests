@@ -19,13 +19,6 @@ test "viewing counts only on days that the dispute and every record of its charg
   expect days_admitted([charged("ch_2", "02-10", "03-09")]).size == 4
 }
 
-test "a record of the charge conflicts if its day or its period isn't the dispute's" {
-  same = charged("ch_3", "03-10", "04-09")
-  (other_day, other_end) = (Event { ..same, day: day("03-11") }, charged("ch_3", "03-10", "04-08"))
-  history = [same, other_day, other_end, charged("ch_2", "02-10", "03-09")]
-  expect conflicts(history, march_dispute()) == [other_day, other_end]
-}
-
 test "a charge on the day that a cancellation takes effect comes after it" {
   expect cancelled_since([cancelled("03-01", "03-10")], march_dispute()) == day("03-10")
   expect cancelled_since([cancelled("03-01", "03-11")], march_dispute()) is none

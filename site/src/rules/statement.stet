@@ -64,7 +64,7 @@ pub data Disclosure { since: Date, sequel: Sequel, rejoined_on: Date? }
 
 pub fn disclosure(found: Evidence, dispute: Dispute) -> Disclosure? {
   since = try found.cancelled_since
-  sequel = history.sequel_to(since, found.conflicts, dispute)
+  sequel = history.sequel_to(since, found.dates(dispute), dispute)
   Disclosure { since, sequel, rejoined_on: found.rejoined_on }
 }
 

@@ -1,5 +1,6 @@
 // Lays out the weeks around a disputed charge. Every place is a percentage of the drawing's width.
 import time { Date }
+import ./charge_dates
 import ./days { Period, later }
 import ./dispute { Dispute }
 import ./history { Event }
@@ -42,7 +43,7 @@ pub fn width_of(window: Period, day_count: Int) -> F64 {
 
 // The days that are shaded, which are those that every period given for the charge has.
 pub fn shaded(window: Period, dispute: Dispute, events: [Event]) -> Span? {
-  span(window, try history.agreed_period(events, dispute))
+  span(window, try charge_dates.of(events, dispute).agreed_period())
 }
 
 // Puts each icon in the first row where it touches no other. `icon_width` is a percentage too.
@@ -60,7 +61,7 @@ pub fn markers(window: Period, events: [Event], icon_width: F64) -> List<Marker>
 
 pub fn bars(window: Period, dispute: Dispute, events: [Event]) -> List<Bar> {
   claim every bar in result {
-    bar.is_proof == history.is_in_billing_period(bar.day, events, dispute)
+    bar.is_proof == charge_dates.is_in_billing_period(bar.day, events, dispute)
   }
 
   var totals = Map<Date, Int>()
@@ -71,14 +72,9 @@ pub fn bars(window: Period, dispute: Dispute, events: [Event]) -> List<Bar> {
   }
 
   busiest = totals.values().max() else return []
-  agreed = history.agreed_period(events, dispute)
+  dates = charge_dates.of(events, dispute)
   totals.map((day, minutes) => {
-    Bar {
-      day,
-      minutes,
-      height: (minutes * 100).ceil_div(busiest),
-      is_proof: agreed?.has(day) else false,
-    }
+    Bar { day, minutes, height: (minutes * 100).ceil_div(busiest), is_proof: dates.paid_for(day) }
   })
 }
 
