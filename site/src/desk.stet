@@ -6,6 +6,7 @@ import ./rules/advice { Advice, FeeAmount }
 import ./rules/answers { Review }
 import ./rules/backup { Backup }
 import ./rules/bundle { Bundle }
+import ./rules/cancellations
 import ./rules/case { Case, Choice, Context, Outcome, Stage, leads_to }
 import ./rules/checklist { Item }
 import ./rules/checks { Facts }
@@ -80,7 +81,7 @@ fn context_for(dispute: Dispute) -> Context {
 spec fn keeps_both_rules(given: Advice, dispute: Dispute) -> Bool {
   last history_of(dispute.account) returned events
     and evidence.offers_no_outside_viewing(given.evidence, events, dispute)
-    and not (given.says_fight() and history.had_cancelled(events, dispute))
+    and not (given.says_fight() and cancellations.had_cancelled(events, dispute))
     and if given.says_fight() {
       not events.is_empty() and last shelf.is_unreadable(dispute.account) returned false
     }

@@ -1,12 +1,14 @@
 // Whether a dispute is worth contesting.
 import json { Json }
 import time { Date }
+import ./cancellations
 import ./checklist { Item }
 import ./checks { Facts }
 import ./evidence { Evidence }
 import ./money { Amount, Usd }
 import ./odds { Percent, Tallies }
 import ./history
+import ./viewings
 
 pub type FeeAmount = Usd where 0 <= it <= 999_999.99, "Enter a fee from 0 to 999,999.99."
 
@@ -55,7 +57,7 @@ pub fn Advice.verdict(self) -> Verdict {
 
 pub fn advise(facts: Facts, checklist: [Item], fee: Fee, tallies: Tallies, today: Date) -> Advice {
   spec dispute = facts.dispute
-  spec is_barred = history.had_cancelled(facts.history, dispute)
+  spec is_barred = cancellations.had_cancelled(facts.history, dispute)
   claim if is_barred { not result.says_fight() }
   claim evidence.offers_no_outside_viewing(result.evidence, facts.history, dispute)
   claim evidence.offers_no_outside_viewing(result.evidence, result.evidence.conflicts, dispute)
@@ -69,7 +71,7 @@ pub fn advise(facts: Facts, checklist: [Item], fee: Fee, tallies: Tallies, today
   // The advice is to fight just when that's allowed, has an answer behind it, and pays on average.
   spec pays = gain_of_hundred >= 100
   spec is_answered = result.evidence.strength != :lacking
-  spec has_history = not history.without_outside_viewing(facts.history, dispute).is_empty()
+  spec has_history = not viewings.without_outside_viewing(facts.history, dispute).is_empty()
     and not facts.is_unreadable
   claim result.says_fight()
     == (not is_barred and has_history and today <= dispute.respond_by and is_answered and pays)
@@ -88,7 +90,7 @@ pub fn advise(facts: Facts, checklist: [Item], fee: Fee, tallies: Tallies, today
   reason = reason_for(
     found.cancelled_since is not none,
     is_late,
-    history.is_missing(facts.history, facts.dispute) or facts.is_unreadable,
+    viewings.is_missing(facts.history, facts.dispute) or facts.is_unreadable,
     found.strength == :lacking,
     gain > 0,
   )

@@ -2,6 +2,7 @@
 import json { Json }
 import time { Date }
 import ./advice { Advice, Fee }
+import ./cancellations
 import ./checklist { Item }
 import ./checks { Facts }
 import ./days { Period }
@@ -10,6 +11,7 @@ import ./evidence
 import ./history { Event }
 import ./money { Usd }
 import ./odds { Tallies }
+import ./viewings
 
 pub type Choice = fight | accept
 
@@ -121,7 +123,7 @@ pub fn Case.facts(self, context: Context) -> Facts {
 pub fn Case.advice(self, context: Context) -> Advice {
   claim evidence.offers_no_outside_viewing(result.evidence, context.history, @dispute)
   claim evidence.offers_no_outside_viewing(result.evidence, result.evidence.conflicts, @dispute)
-  claim if history.had_cancelled(context.history, @dispute) { not result.says_fight() }
+  claim if cancellations.had_cancelled(context.history, @dispute) { not result.says_fight() }
 
   advice.advise(@facts(context), context.checklist, context.fee, context.tallies, context.today)
 }
@@ -129,7 +131,7 @@ pub fn Case.advice(self, context: Context) -> Advice {
 // Take all of the viewing outside the period out of a history, and nothing in the advice changes:
 // not a finding, the strength, the chance or the verdict.
 pub proof fn outside_viewing_sways_no_advice(case: Case, context: Context, rest: List<Event>) {
-  require rest == history.without_outside_viewing(context.history, case.dispute)
+  require rest == viewings.without_outside_viewing(context.history, case.dispute)
 
   spec without = Context { ..context, history: rest }
   claim case.advice(context) == case.advice(without)
@@ -140,7 +142,8 @@ pub proof fn outside_viewing_sways_no_advice(case: Case, context: Context, rest:
     case.facts(without),
   )
 
-  prove history.is_missing(context.history, case.dispute) == history.is_missing(rest, case.dispute)
+  prove viewings.is_missing(context.history, case.dispute)
+    == viewings.is_missing(rest, case.dispute)
 }
 
 // The clerk may go against the advice, but can't fight once the bank has stopped listening. This

@@ -1,11 +1,14 @@
 // Puts one item of a checklist to an account's history.
 import json { Json }
 import time { Date }
+import ./cancellations
 import ./charge_dates
 import ./checklist { Item }
 import ./dispute { Dispute }
 import ./history { Event }
 import ./reference { are_same }
+import ./refunds
+import ./viewings
 
 // All that the desk knows about one dispute.
 pub data Facts {
@@ -33,7 +36,7 @@ pub fn Finding.payments(self) -> Int {
 }
 
 pub fn examine(item: Item, facts: Facts) -> Finding {
-  claim history.has_no_outside_viewing(result.exhibits, facts.history, facts.dispute)
+  claim viewings.has_no_outside_viewing(result.exhibits, facts.history, facts.dispute)
   claim every event in result.exhibits { facts.history.has(event) }
   claim result.item == item
 
@@ -53,7 +56,7 @@ pub fn examine(item: Item, facts: Facts) -> Finding {
   claim if item.check == :refunded {
     result.is_met
       == (refunded == facts.dispute.amount
-        or history.was_refunded_in_full(facts.history, facts.dispute))
+        or refunds.was_refunded_in_full(facts.history, facts.dispute))
   }
 
   claim if item.check == :reminded {
@@ -67,14 +70,14 @@ pub fn examine(item: Item, facts: Facts) -> Finding {
     }
   }
 
-  usable = history.admissible(facts.history, facts.dispute)
+  usable = viewings.admissible(facts.history, facts.dispute)
   exhibits = usable.filter(event => speaks_for(event, item, facts))
-  proof history.search_is_unswayed(facts.history, facts.dispute, event => {
+  proof viewings.search_is_unswayed(facts.history, facts.dispute, event => {
     event.is_viewing()
       and charge_dates.is_in_billing_period(event.day, facts.history, facts.dispute)
   })
 
-  proof history.search_is_unswayed(facts.history, facts.dispute, event => {
+  proof viewings.search_is_unswayed(facts.history, facts.dispute, event => {
     event.refund_of(facts.dispute.charge) > 0
   })
 
@@ -136,7 +139,7 @@ pub spec fn is_without_outside_viewing(without: Facts, facts: Facts) -> Bool {
   without.dispute == facts.dispute
     and without.account_disputes == facts.account_disputes
     and without.confirmed == facts.confirmed
-    and without.history == history.without_outside_viewing(facts.history, facts.dispute)
+    and without.history == viewings.without_outside_viewing(facts.history, facts.dispute)
 }
 
 pub proof fn outside_viewing_sways_no_finding(item: Item, facts: Facts, without: Facts) {
@@ -148,12 +151,12 @@ pub proof fn outside_viewing_sways_no_finding(item: Item, facts: Facts, without:
       == charge_dates.is_in_billing_period(day, without.history, facts.dispute)
   }
 
-  prove history.admissible(facts.history, facts.dispute) == without.history
-  prove history.admissible(without.history, facts.dispute) == without.history
+  prove viewings.admissible(facts.history, facts.dispute) == without.history
+  prove viewings.admissible(without.history, facts.dispute) == without.history
   prove charge_dates.of(facts.history, facts.dispute).charged_on
     == charge_dates.of(without.history, facts.dispute).charged_on
-  prove (history.cancelled_since(facts.history, facts.dispute) is none)
-    == (history.cancelled_since(without.history, facts.dispute) is none)
+  prove (cancellations.cancelled_since(facts.history, facts.dispute) is none)
+    == (cancellations.cancelled_since(without.history, facts.dispute) is none)
   prove (request_to_cancel(facts) is none) == (request_to_cancel(without) is none)
   prove has_second_charge(facts) == has_second_charge(without)
   prove every event in without.history {
@@ -183,16 +186,17 @@ fn is_met(item: Item, exhibits: [Event], facts: Facts) -> Bool {
   has_any = not exhibits.is_empty()
   match item.check {
     :signed_up | :same_device | :reminded => has_any
-    :still_subscribed => has_any and history.cancelled_since(facts.history, facts.dispute) is none
+    :still_subscribed =>
+      has_any and cancellations.cancelled_since(facts.history, facts.dispute) is none
     :no_request => has_any and request_to_cancel(facts) is none
     :watched => minutes_watched(exhibits) >= item.threshold
     :watched_days => days_watched(exhibits) >= item.threshold
     :paid_before => count_payments(exhibits) >= item.threshold
     :only_charge => has_any and not has_second_charge(facts)
     :refunded => {
-      refunded = exhibits.sum(event => event.refund_of(facts.dispute.charge))
+      refunded = refunds.total(exhibits, facts.dispute)
       refunded == facts.dispute.amount
-        or history.covers_charge(refunded, facts.history, facts.dispute)
+        or refunds.covers_charge(refunded, facts.history, facts.dispute)
     }
     :by_hand => facts.confirmed.has(item.wording)
   }

@@ -1,11 +1,14 @@
 // Everything that a history says in answer to a complaint, and how strong an answer that is.
 import json { Json }
 import time { Date }
+import ./cancellations
 import ./charge_dates { ChargeDates }
 import ./checklist { Item }
 import ./checks { Facts, Finding }
 import ./dispute { Dispute }
 import ./history { Event }
+import ./refunds
+import ./viewings
 
 // `estimate` is the percentage of such fights that's expected to be won, until outcomes say more.
 pub table Strength | label: Str | estimate: Int {
@@ -34,9 +37,9 @@ pub fn Evidence.dates(self, dispute: Dispute) -> ChargeDates {
 
 // A day has to be in the dispute's period, and in that of any record of its charge in `records`.
 pub spec fn offers_no_outside_viewing(found: Evidence, records: [Event], dispute: Dispute) -> Bool {
-  history.has_no_outside_viewing(found.refunds, records, dispute)
+  viewings.has_no_outside_viewing(found.refunds, records, dispute)
     and every finding in found.findings {
-      history.has_no_outside_viewing(finding.exhibits, records, dispute)
+      viewings.has_no_outside_viewing(finding.exhibits, records, dispute)
     }
 }
 
@@ -44,11 +47,12 @@ pub fn gather(checklist: [Item], facts: Facts) -> Evidence {
   claim offers_no_outside_viewing(result, facts.history, facts.dispute)
   claim offers_no_outside_viewing(result, result.conflicts, facts.dispute)
   claim result.conflicts == charge_dates.conflicts(facts.history, facts.dispute)
-  claim (result.cancelled_since is not none) == history.had_cancelled(facts.history, facts.dispute)
+  claim (result.cancelled_since is not none)
+    == cancellations.had_cancelled(facts.history, facts.dispute)
   claim result.findings.map(finding => finding.item) == checklist
 
   // Only a refund in full makes up for an essential item that fails.
-  claim if history.was_refunded_in_full(facts.history, facts.dispute) {
+  claim if refunds.was_refunded_in_full(facts.history, facts.dispute) {
     result.strength == :strong
   } else if result.findings.any(
     finding => finding.item.weight == :essential and not finding.is_met
@@ -58,15 +62,14 @@ pub fn gather(checklist: [Item], facts: Facts) -> Evidence {
 
   dispute = facts.dispute
   findings = checklist.map(item => checks.examine(item, facts))
-  refunds = facts.history.filter(event => event.refund_of(dispute.charge) > 0)
+  refunded = facts.history.filter(event => event.refund_of(dispute.charge) > 0)
 
   // A refund in full answers any complaint, since accepting would pay the customer twice.
-  refunded = refunds.sum(event => event.refund_of(dispute.charge))
-  is_repaid = history.covers_charge(refunded, facts.history, dispute)
-  cancelled_since = history.cancelled_since(facts.history, dispute)
+  is_repaid = refunds.covers_charge(refunds.total(refunded, dispute), facts.history, dispute)
+  cancelled_since = cancellations.cancelled_since(facts.history, dispute)
   Evidence {
     findings,
-    refunds,
+    refunds: refunded,
     cancelled_since,
     rejoined_on: if cancelled_since is some(since) {
       rejoined_by_charge(facts, since)
@@ -89,21 +92,22 @@ pub proof fn outside_viewing_sways_no_evidence(checklist: [Item], facts: Facts, 
   }
 
   spec dispute = facts.dispute
-  history.search_is_unswayed(
+  viewings.search_is_unswayed(
     facts.history,
     dispute,
     event => charge_dates.is_conflict(event, dispute),
   )
-  history.search_is_unswayed(facts.history, dispute, event => event.refund_of(dispute.charge) > 0)
-  history.search_is_unswayed(facts.history, dispute, event => event.starts_or_ends_subscription())
+  viewings.search_is_unswayed(facts.history, dispute, event => event.refund_of(dispute.charge) > 0)
+  viewings.search_is_unswayed(facts.history, dispute, event => event.starts_or_ends_subscription())
 
   prove charge_dates.of(facts.history, dispute) == charge_dates.of(without.history, dispute)
-  prove history.cancelled_since(facts.history, dispute)
-    == history.cancelled_since(without.history, dispute)
+  prove cancellations.cancelled_since(facts.history, dispute)
+    == cancellations.cancelled_since(without.history, dispute)
   prove charge_dates.conflicts(facts.history, dispute)
     == charge_dates.conflicts(without.history, dispute)
-  prove if history.cancelled_since(facts.history, dispute) is some(since) {
-    history.rejoined_on(facts.history, since) == history.rejoined_on(without.history, since)
+  prove if cancellations.cancelled_since(facts.history, dispute) is some(since) {
+    cancellations.rejoined_on(facts.history, since)
+      == cancellations.rejoined_on(without.history, since)
   }
 
   prove gather(checklist, facts).findings == gather(checklist, without).findings
@@ -111,7 +115,7 @@ pub proof fn outside_viewing_sways_no_evidence(checklist: [Item], facts: Facts, 
 }
 
 fn rejoined_by_charge(facts: Facts, since: Date) -> Date? {
-  day = try history.rejoined_on(facts.history, since)
+  day = try cancellations.rejoined_on(facts.history, since)
   if day <= charge_dates.of(facts.history, facts.dispute).charged_on { day } else { none }
 }
 

@@ -1,6 +1,7 @@
 // The reason for a piece of advice, in words.
 import time { Date }
 import ./advice { Advice }
+import ./cancellations
 import ./case { Case }
 import ./checks { Facts }
 import ./days { long }
@@ -11,6 +12,8 @@ import ./history { Event }
 import ./ledger
 import ./money { dollars }
 import ./reference { are_same }
+import ./refunds
+import ./viewings
 import ./wording
 
 const history_needed = "The account's history is needed first. Without it, a fight isn't advised."
@@ -19,7 +22,7 @@ pub fn why(given: Advice, dispute: Dispute) -> Text {
   match given.reason {
     :charged_after_cancelling => {
       since = given.evidence.cancelled_since else dispute.charged_on
-      sequel = match history.sequel_to(since, given.evidence.dates(dispute), dispute) {
+      sequel = match cancellations.sequel_to(since, given.evidence.dates(dispute), dispute) {
         :charge => "this charge came after it"
         :recorded_charge(on) => "the history has this charge after it, on {long(on)}"
         :period => "this charge paid for a period that began on {long(dispute.period.first)}"
@@ -44,7 +47,7 @@ pub fn why(given: Advice, dispute: Dispute) -> Text {
 // What else the clerk should know before deciding.
 pub fn caveats(given: Advice, facts: Facts) -> List<Text> {
   (dispute, events, is_unreadable) = (facts.dispute, facts.history, facts.is_unreadable)
-  is_missing = history.is_missing(events, dispute)
+  is_missing = viewings.is_missing(events, dispute)
   var notes = List<Text>()
   if is_unreadable {
     notes.push("Some or all of this account's saved history can't be read.")
@@ -60,7 +63,7 @@ pub fn caveats(given: Advice, facts: Facts) -> List<Text> {
 
   if not given.evidence.conflicts.is_empty() { notes.push(disagreement(given.evidence, dispute)) }
 
-  if history.largest_charge(events, dispute) is some(largest) and largest < dispute.amount {
+  if refunds.largest_charge(events, dispute) is some(largest) and largest < dispute.amount {
     notes.push(
       "The charge on record is only {dollars(largest)}, but {dollars(dispute.amount)} is disputed."
     )
@@ -102,7 +105,7 @@ fn disagreement(found: Evidence, dispute: Dispute) -> Text {
   })
 
   dates = found.dates(dispute)
-  cutoff = long(history.cancellation_cutoff(dates))
+  cutoff = long(cancellations.cutoff(dates))
   viewing = match dates.agreed_period() {
     some(period) => "viewing counts only from {period.text()}"
     none => "no viewing counts, since the periods share no day"

@@ -2,12 +2,14 @@
 // That matters until the bank has answered.
 import time { Date }
 import ./advice { Advice }
+import ./cancellations { Sequel }
 import ./case { Case }
 import ./charge_dates
 import ./checks { Facts, Finding }
 import ./evidence { Evidence }
-import ./history { Event, Sequel }
+import ./history { Event }
 import ./statement
+import ./viewings
 
 pub type Warning =
   | missed_cancellation(since: Date, sequel: Sequel)
@@ -47,7 +49,7 @@ pub fn warning(case: Case, facts: Facts) -> Warning? {
 
   if missed_cancellation(case, facts.history) is some(since) {
     dates = charge_dates.of(facts.history, case.dispute)
-    return :missed_cancellation(since, history.sequel_to(since, dates, case.dispute))
+    return :missed_cancellation(since, cancellations.sequel_to(since, dates, case.dispute))
   }
 
   if cites_outside_viewing(case, facts.history) { return :outside_viewing }
@@ -63,7 +65,7 @@ fn misses_history(given: Advice, facts: Facts) -> Bool {
   if facts.is_unreadable {
     not (given.reason is :history_needed | :charged_after_cancelling)
   } else {
-    history.is_missing(facts.history, facts.dispute) and given.says_fight()
+    viewings.is_missing(facts.history, facts.dispute) and given.says_fight()
   }
 }
 
@@ -95,17 +97,17 @@ fn still_holds(was: Finding, facts: Facts) -> Bool {
 fn missed_cancellation(case: Case, events: [Event]) -> Date? {
   spec was_unknown = case.stage is :contested(made) and made.advice.evidence.cancelled_since is none
   claim if was_unknown {
-    (result is not none) == history.had_cancelled(events, case.dispute)
+    (result is not none) == cancellations.had_cancelled(events, case.dispute)
   }
 
   claim if result is some(since) {
     case.stage is :contested(made)
       and made.advice.evidence.cancelled_since != since
-      and history.cancelled_since(events, case.dispute) == since
+      and cancellations.cancelled_since(events, case.dispute) == since
   }
 
   :contested(filing) = case.stage else return none
-  since = try history.cancelled_since(events, case.dispute)
+  since = try cancellations.cancelled_since(events, case.dispute)
   if filing.advice.evidence.cancelled_since is some(known) and known >= since {
     none
   } else {
@@ -117,7 +119,7 @@ fn missed_cancellation(case: Case, events: [Event]) -> Date? {
 fn cites_outside_viewing(case: Case, events: [Event]) -> Bool {
   claim if result { case.stage is :contested(_) }
   claim if case.stage is :contested(_) and statement.of(case) is some(made) {
-    result == not history.has_no_outside_viewing(made.records, events, case.dispute)
+    result == not viewings.has_no_outside_viewing(made.records, events, case.dispute)
   }
 
   if case.stage is not :contested(_) { return false }

@@ -1,9 +1,7 @@
-// What has happened on an account, and what that means for a dispute.
+// The records of what has happened on an account, and how they make up its history.
 import json { Json }
 import time { Date }
-import ./charge_dates { ChargeDates, began_since, is_in_billing_period, was_charged_since }
 import ./days { Period }
-import ./dispute { Dispute }
 import ./money { Amount, Usd }
 import ./reference { are_same }
 
@@ -78,164 +76,6 @@ pub fn Event.refund_of(self, charge: Str) -> Usd {
   if @kind is :refunded(refunded, amount) and are_same(refunded, charge) { amount } else { 0 }
 }
 
-// The claims use these definitions, which are written apart from the code that they check.
-
-// Two references are to one charge if they differ only in the case of A to Z.
-pub spec fn is_one_charge(one: Str, other: Str) -> Bool { one.bytes.equals_no_case_ascii(other) }
-
-// None of these events is viewing from outside the disputed billing period.
-pub spec fn has_no_outside_viewing(events: [Event], history: [Event], dispute: Dispute) -> Bool {
-  every event in events { not is_outside_viewing(event, history, dispute) }
-}
-
-pub spec fn without_outside_viewing(history: [Event], dispute: Dispute) -> [Event] {
-  history.filter(event => not is_outside_viewing(event, history, dispute))
-}
-
-spec fn is_outside_viewing(event: Event, history: [Event], dispute: Dispute) -> Bool {
-  event.kind is :watched(_, _, _) and not is_in_billing_period(event.day, history, dispute)
-}
-
-// Some cancellation took effect by the day of the charge, or by the first day that it paid for.
-pub spec fn had_cancelled(history: [Event], dispute: Dispute) -> Bool {
-  any event in history {
-    event.kind is :cancelled(effective) and is_early_enough(effective, history, dispute)
-  }
-}
-
-spec fn is_early_enough(effective: Date, history: [Event], dispute: Dispute) -> Bool {
-  was_charged_since(effective, history, dispute) or began_since(effective, history, dispute)
-}
-
-// We hold none of the charge, whether by the dispute's amount or by any record of it.
-pub spec fn was_refunded_in_full(records: [Event], dispute: Dispute) -> Bool {
-  spec refunded = records.sum(event => event.refund_of(dispute.charge))
-  refunded >= dispute.amount and every record in records {
-    if record.kind is :charged(charge, amount, _) and is_one_charge(charge, dispute.charge) {
-      refunded >= amount
-    }
-  }
-}
-
-// Whether a sum is all of the charge. After a smaller refund, the dispute may be over the rest.
-pub fn covers_charge(sum: Usd, history: [Event], dispute: Dispute) -> Bool {
-  sum >= dispute.amount and history.all(event => event.charge_of(dispute.charge) <= sum)
-}
-
-// The most that any record gives for the disputed charge, or none if it isn't on record.
-pub fn largest_charge(history: [Event], dispute: Dispute) -> Usd? {
-  records = history.filter(event => event.is_charge(dispute.charge))
-  records.map(record => record.charge_of(dispute.charge)).max()
-}
-
-// A cancellation counts against the charge if it took effect by this day.
-pub fn cancellation_cutoff(dates: ChargeDates) -> Date { max(dates.charged_on, dates.first) }
-
-// What came once a cancellation had taken effect: the charge, or else the start of its period. It's
-// `recorded` if it did so only by the history's day for it, and not by the dispute's.
-pub type Sequel = charge | recorded_charge(on: Date) | period | recorded_period(first: Date)
-
-// This is for a cancellation that counts.
-pub fn sequel_to(effective: Date, dates: ChargeDates, dispute: Dispute) -> Sequel {
-  claim (result is :charge | :recorded_charge(_))
-    == (effective <= dispute.charged_on or effective <= dates.charged_on)
-
-  if effective <= dispute.charged_on { return :charge }
-  if effective <= dates.charged_on { return :recorded_charge(dates.charged_on) }
-  if effective <= dispute.period.first { return :period }
-  :recorded_period(dates.first)
-}
-
-// The part of a history that may be used as evidence, which is all but the viewing outside the
-// disputed period.
-pub fn admissible(history: [Event], dispute: Dispute) -> List<Event> {
-  claim result == without_outside_viewing(history, dispute)
-
-  dates = charge_dates.of(history, dispute)
-  history.filter(event => not event.is_viewing() or dates.paid_for(event.day))
-}
-
-// Viewing outside the period mustn't sway the advice, so it doesn't make a history by itself.
-pub fn is_missing(history: [Event], dispute: Dispute) -> Bool {
-  admissible(history, dispute).is_empty()
-}
-
-// A search that never picks outside viewing finds the same records without it.
-pub proof fn search_is_unswayed(history: [Event], dispute: Dispute, picks: fn(Event) -> Bool) {
-  require every event in history {
-    not (picks(event) and is_outside_viewing(event, history, dispute))
-  }
-
-  claim without_outside_viewing(history, dispute).filter(picks) == history.filter(picks)
-
-  filter_twice(history, event => not is_outside_viewing(event, history, dispute), picks)
-}
-
-proof fn filter_twice(events: [Event], keeps: fn(Event) -> Bool, picks: fn(Event) -> Bool) {
-  require every event in events { keeps(event) or not picks(event) }
-  claim events.filter(keeps).filter(picks) == events.filter(picks)
-
-  if events.size > 0 { filter_twice(events[..events.size - 1], keeps, picks) }
-}
-
-// The day on which the latest cancellation took effect, of those that count against the charge.
-// Signing up again doesn't wipe one out.
-pub fn cancelled_since(history: [Event], dispute: Dispute) -> Date? {
-  claim (result is not none) == had_cancelled(history, dispute)
-  claim if result is some(since) {
-    is_early_enough(since, history, dispute) and history.any(it => it.kind == :cancelled(since))
-  }
-
-  claim every event in history {
-    if event.kind is :cancelled(effective) and is_early_enough(effective, history, dispute) {
-      result is some(since) and effective <= since
-    }
-  }
-
-  cutoff = cancellation_cutoff(charge_dates.of(history, dispute))
-  prove every day: Date { (day <= cutoff) == is_early_enough(day, history, dispute) }
-  var latest: Date? = none
-  for event in history {
-    if event.kind is :cancelled(effective) and effective <= cutoff {
-      latest = max(effective, latest else effective)
-    }
-  }
-
-  latest
-}
-
-// The first day, from this one on, on which a former customer signed up again.
-pub fn rejoined_on(history: [Event], since: Date) -> Date? {
-  // Nobody is said to have come back unless they were a customer before, and signed up that day.
-  claim if result is some(day) {
-    since <= day
-      and history.any(event => event.kind is :signed_up(_, _) and event.day == day)
-      and history.any(event => event.kind is :signed_up(_, _) | :cancelled(_) and event.day < day)
-  }
-
-  // Nor if that sign-up was cancelled afterward, from its first day.
-  claim if result is some(day) {
-    every event in history {
-      if event.kind is :cancelled(effective) and event.day > day { effective > day }
-    }
-  }
-
-  changes = history.filter(event => event.starts_or_ends_subscription())
-  returns = changes.filter(event => event.day >= since and is_return(event, changes))
-  returns.map(event => event.day).min()
-}
-
-// A cancellation may take effect from the very day of a sign-up, which is then the one that it
-// ends.
-fn is_return(event: Event, changes: [Event]) -> Bool {
-  day = event.day
-  event.kind is :signed_up(_, _)
-    and changes.any(other => other.day < day)
-    and not changes.any(
-      other => other.kind is :cancelled(effective) and effective <= day < other.day
-    )
-}
-
 // Adds an event in date order, unless it's there already, so a file can be imported twice.
 pub fn record(edit history: List<Event>, event: Event) -> ignorable Bool {
   claim result == not (old history).has(event)
@@ -269,3 +109,7 @@ pub fn merged(saved: [Event]) -> List<Event> {
   kept.sort_by(event => event.day)
   kept
 }
+
+// Two references are to one charge if they differ only in the case of A to Z. This is for claims,
+// and is written apart from the code that they check.
+pub spec fn is_one_charge(one: Str, other: Str) -> Bool { one.bytes.equals_no_case_ascii(other) }

@@ -1,12 +1,14 @@
 // The dated evidence statement that goes to the bank.
 import time { Date }
+import ./cancellations { Sequel }
 import ./case { Case }
 import ./days { long }
 import ./dispute { Dispute }
 import ./evidence { Evidence }
-import ./history { Event, Sequel }
+import ./history { Event }
 import ./money { dollars }
 import ./reference { are_same }
+import ./viewings
 import ./wording
 
 // `cites` has the numbers of the records that back the point, which count from 1.
@@ -18,7 +20,7 @@ pub data Statement { day: Date, dispute: Dispute, points: List<Point>, records: 
 pub fn of(case: Case) -> Statement? {
   claim (result is none) == (case.stage is :open | :accepted(_))
   claim if result is some(made) and case.stage.filing() is some(filed) {
-    history.has_no_outside_viewing(made.records, filed.advice.evidence.conflicts, case.dispute)
+    viewings.has_no_outside_viewing(made.records, filed.advice.evidence.conflicts, case.dispute)
   }
 
   filing = try case.stage.filing()
@@ -29,7 +31,7 @@ pub fn of(case: Case) -> Statement? {
 
 fn records_cited(found: Evidence, dispute: Dispute) -> List<Event> {
   proved require evidence.offers_no_outside_viewing(found, found.conflicts, dispute)
-  claim history.has_no_outside_viewing(result, found.conflicts, dispute)
+  claim viewings.has_no_outside_viewing(result, found.conflicts, dispute)
 
   var records = copy found.refunds
   for finding in found.findings {
@@ -64,7 +66,7 @@ pub data Disclosure { since: Date, sequel: Sequel, rejoined_on: Date? }
 
 pub fn disclosure(found: Evidence, dispute: Dispute) -> Disclosure? {
   since = try found.cancelled_since
-  sequel = history.sequel_to(since, found.dates(dispute), dispute)
+  sequel = cancellations.sequel_to(since, found.dates(dispute), dispute)
   Disclosure { since, sequel, rejoined_on: found.rejoined_on }
 }
 

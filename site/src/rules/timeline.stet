@@ -1,9 +1,11 @@
 // Lays out the weeks around a disputed charge. Every place is a percentage of the drawing's width.
 import time { Date }
+import ./cancellations
 import ./charge_dates
 import ./days { Period, later }
 import ./dispute { Dispute }
 import ./history { Event }
+import ./viewings
 
 pub data Span { left: F64, width: F64 }
 
@@ -18,7 +20,7 @@ const days_before = 45
 // The days that are drawn. They reach the deadline, and any viewing that could be offered.
 pub fn window(dispute: Dispute, events: [Event]) -> Period {
   start = min(dispute.charged_on, dispute.period.first)
-  viewing = history.admissible(events, dispute).filter(event => event.is_viewing())
+  viewing = viewings.admissible(events, dispute).filter(event => event.is_viewing())
   end = max(max(start, dispute.respond_by), viewing.map(event => event.day).max() else start)
   Period { first: later(start, -days_before), last: later(end, 3) }
 }
@@ -82,7 +84,7 @@ pub fn bars(window: Period, dispute: Dispute, events: [Event]) -> List<Bar> {
 pub fn lapses(window: Period, events: [Event]) -> List<Span> {
   events.filter_map(event => {
     :cancelled(first) = event.kind else return none
-    last = history.rejoined_on(events, first).map(day => later(day, -1)) else window.last
+    last = cancellations.rejoined_on(events, first).map(day => later(day, -1)) else window.last
     if last < first { none } else { span(window, Period { first, last }) }
   })
 }

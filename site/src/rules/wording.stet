@@ -5,6 +5,7 @@ import ./days { long }
 import ./dispute { Dispute }
 import ./history { Event }
 import ./money { Usd, dollars }
+import ./refunds
 
 pub fn event(happened: Event) -> Text {
   match happened.kind {
@@ -68,7 +69,7 @@ fn shortfall(found: Finding, dispute: Dispute) -> Text {
     (:only_charge, true) => "The disputed charge isn't in the account's history."
     (:only_charge, false) => "Another charge covers some of the same days."
     (:refunded, true) => "No refund of this charge is on record."
-    (:refunded, false) if sum_refunded(found.exhibits, dispute) > dispute.amount => "{refunded(found.exhibits, dispute)} was refunded, which is neither the {dollars(dispute.amount)} disputed nor the whole charge."
+    (:refunded, false) if refunds.total(found.exhibits, dispute) > dispute.amount => "{refunded(found.exhibits, dispute)} was refunded, which is neither the {dollars(dispute.amount)} disputed nor the whole charge."
     (:refunded, false) =>
       "Only {refunded(found.exhibits, dispute)} of {dollars(dispute.amount)} was refunded."
     (:by_hand, _) => "Nobody has confirmed this."
@@ -86,9 +87,5 @@ fn payment_count(found: Finding) -> Text {
 }
 
 pub fn refunded(events: [Event], dispute: Dispute) -> Text {
-  dollars(sum_refunded(events, dispute))
-}
-
-fn sum_refunded(events: [Event], dispute: Dispute) -> Usd {
-  events.sum(refund => refund.refund_of(dispute.charge))
+  dollars(refunds.total(events, dispute))
 }

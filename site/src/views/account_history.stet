@@ -4,13 +4,14 @@ import widgets/dialog
 import ../desk
 import ../rules/days
 import ../rules/dispute { Dispute }
-import ../rules/history { Event, admissible }
+import ../rules/history { Event }
+import ../rules/viewings
 import ../rules/wording
 import ./by_hand { RecordDialog }
 
 pub view AccountHistory(dispute: Dispute, history: [Event]) {
   var is_adding = false
-  live usable = admissible(history, dispute).reversed()
+  live usable = viewings.admissible(history, dispute).reversed()
   live billing = @usable.filter(event => not event.is_viewing())
   live inside = @usable.filter(event => event.is_viewing())
   live outside = history.filter(event => not @usable.has(event)).reversed()
