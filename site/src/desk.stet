@@ -17,7 +17,6 @@ import ./rules/history { Event }
 import ./rules/intake { Batch }
 import ./rules/ledger
 import ./rules/money { Usd }
-import ./rules/piles
 import ./rules/policy { Policy }
 import ./rules/reference { is_among }
 import ./rules/sample
@@ -108,13 +107,8 @@ pub fn todays_bundle() -> Bundle {
   bundle.of(@cases, @today, case => warning_on(case) is not none)
 }
 
-// This is asked after every change, so it stops at the first statement that can go.
 pub fn has_bundle() -> Bool {
-  @cases.any(case => {
-    piles.pile_of(case) == :to_send
-      and not bundle.is_missed(case, @today)
-      and warning_on(case) is none
-  })
+  bundle.has_any(@cases, @today, case => warning_on(case) is not none)
 }
 
 // The sample only ever goes on an empty desk.
@@ -224,8 +218,8 @@ pub fn step_back(id: Str, seen: Stage, seen_on: Date) -> Bool {
 
   check_date()
   change_case(id, (edit case) => {
-    has_become_late = seen is :contested(_) and seen_on <= case.dispute.respond_by < @today
-    not has_become_late and case.step_back(seen)
+    has_become_late = case.dispute.is_late(@today) and not case.dispute.is_late(seen_on)
+    not (seen is :contested(_) and has_become_late) and case.step_back(seen)
   })
 }
 

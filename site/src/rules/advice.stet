@@ -86,10 +86,9 @@ pub fn advise(facts: Facts, checklist: [Item], fee: Fee, tallies: Tallies, today
   chance = odds.chance(found.strength, tallies)
   fee_chance = odds.fee_chance(found.strength, tallies)
   gain = expected_gain(facts.dispute.amount, fee, chance, fee_chance)
-  is_late = today > facts.dispute.respond_by
   reason = reason_for(
     found.cancelled_since is not none,
-    is_late,
+    facts.dispute.is_late(today),
     viewings.is_missing(facts.history, facts.dispute) or facts.is_unreadable,
     found.strength == :lacking,
     gain > 0,

@@ -22,12 +22,23 @@ pub fn of(cases: [Case], today: Date, has_warning: fn(Case) -> Bool) -> Bundle {
   )
 
   listed = piles.list(cases, :to_send)
-  in_time = listed.filter(case => not is_missed(case, today))
-  kept = in_time.filter(case => not has_warning(case))
-  Bundle { missed: listed.size - in_time.size, warned: in_time.size - kept.size, cases: kept }
+  kept = listed.filter(case => can_go(case, today, has_warning))
+  missed = listed.count(case => case.dispute.is_late(today))
+  Bundle { missed, warned: listed.size - kept.size - missed, cases: kept }
 }
 
-pub fn is_missed(case: Case, today: Date) -> Bool { case.dispute.respond_by < today }
+// Whether the file would have any statement. This is asked after every change, so it stops at the
+// first that can go.
+pub fn has_any(cases: [Case], today: Date, has_warning: fn(Case) -> Bool) -> Bool {
+  claim result == not of(cases, today, has_warning).cases.is_empty()
+
+  cases.any(case => can_go(case, today, has_warning))
+}
+
+// Looking for a warning costs the most, so it comes last.
+fn can_go(case: Case, today: Date, has_warning: fn(Case) -> Bool) -> Bool {
+  piles.pile_of(case) == :to_send and not case.dispute.is_late(today) and not has_warning(case)
+}
 
 // A statement ends its own last line.
 pub fn Bundle.text(self, merchant: Str) -> Text {

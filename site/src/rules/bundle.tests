@@ -24,6 +24,23 @@ test "a bundle has the unsent fights that can still go, by deadline and then by 
   expect ids(made) == ["due today", "A", "B"] and (made.missed, made.warned) == (2, 1)
 }
 
+test "the search for a statement that can go asks about no warning that it doesn't need" {
+  cases = [
+    sent(due("sent", "04-25")),
+    contested(due("missed", "04-21")),
+    contested(due("warned", "04-25")),
+    contested(due("A", "04-25")),
+    contested(due("B", "04-25")),
+  ]
+  var asked = List<Text>()
+  expect has_any(cases, day("04-22"), case => {
+    asked.push(case.dispute.id)
+    case.dispute.id == "warned"
+  })
+
+  expect asked == ["warned", "A"]
+}
+
 test "a rule stands between two statements, with a blank line on each side, and nowhere else" {
   cases = ["A", "B", "C"].map(id => contested(due(id, "04-25")))
   [a, b, c] = cases.filter_map(statement.of).map(filed => filed.text("Lantern"))

@@ -163,7 +163,7 @@ pub fn Case.decide(edit self, choice: Choice, context: Context) -> Bool {
   claim if result { not @is_sent() }
 
   if @stage is not :open { return false }
-  if choice == :fight and context.today > @dispute.respond_by { return false }
+  if choice == :fight and @dispute.is_late(context.today) { return false }
   made = Decision { day: context.today, advice: @advice(context) }
   @stage = if choice == :fight { :contested(made) } else { :accepted(made) }
   @mark = :unsent

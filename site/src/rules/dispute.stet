@@ -33,6 +33,9 @@ pub data Dispute {
 
 pub Dispute is Json
 
+// Whether the bank has stopped taking evidence by this day.
+pub fn Dispute.is_late(self, on: Date) -> Bool { on > @respond_by }
+
 pub fn Dispute.folded(self) -> Dispute {
   Dispute { ..self, account: reference.folded(@account), charge: reference.folded(@charge) }
 }

@@ -141,7 +141,7 @@ pub fn progress(case: Case, has_warning: Bool, today: Date) -> Text {
     :open => "{amount} is waiting for a decision."
     :accepted(_) => "The customer keeps {amount}, and there's no fee to pay."
     :contested(_) if case.is_sent() => "{amount} is at stake, until the bank answers."
-    :contested(_) if today > case.dispute.respond_by =>
+    :contested(_) if case.dispute.is_late(today) =>
       "{amount} is at stake. The bank stopped taking evidence after {deadline}."
     :contested(_) if has_warning => "{amount} is at stake, and a warning holds up the statement."
     :contested(_) => "{amount} is at stake. Send the bank the statement by {deadline}."

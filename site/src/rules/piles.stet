@@ -27,10 +27,16 @@ pub fn list(cases: [Case], pile: Pile) -> List<Case> {
 }
 
 fn urgency(case: Case) -> Int {
+  number = day_of(case).day_number()
+  if pile_of(case) == :closed { -number } else { number }
+}
+
+// The day that a case's row goes by: its deadline, or else the day that it was sent or closed.
+pub fn day_of(case: Case) -> Date {
   match case.stage {
-    :open | :contested(_) => (case.sent_on() else case.dispute.respond_by).day_number()
-    :accepted(made) => -made.day.day_number()
-    :settled(_, outcome) => -outcome.day.day_number()
+    :open | :contested(_) => case.sent_on() else case.dispute.respond_by
+    :accepted(made) => made.day
+    :settled(_, outcome) => outcome.day
   }
 }
 
@@ -38,10 +44,13 @@ fn urgency(case: Case) -> Int {
 pub fn is_due(case: Case) -> Bool { pile_of(case) is :open | :to_send }
 
 pub fn time_left(case: Case, today: Date) -> Text {
+  if case.dispute.is_late(today) {
+    return if case.stage is :open { "Deadline passed" } else { "Missed" }
+  }
+
   match time.days_between(today, case.dispute.respond_by) {
     0 => "Due today"
     1 => "Due tomorrow"
-    left if left < 0 => if case.stage is :open { "Deadline passed" } else { "Missed" }
     left => "{left} days left"
   }
 }

@@ -108,10 +108,9 @@ view Row(case: Case, is_shown: Bool) {
 }
 
 fn when(case: Case) -> Text {
-  match case.stage {
-    :contested(_) if case.sent_on() is some(day) => days.short(day)
-    :open | :contested(_) => piles.time_left(case, desk.today)
-    :accepted(made) => days.short(made.day)
-    :settled(_, outcome) => days.short(outcome.day)
+  if piles.is_due(case) {
+    piles.time_left(case, desk.today)
+  } else {
+    days.short(piles.day_of(case))
   }
 }

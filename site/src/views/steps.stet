@@ -21,7 +21,7 @@ pub action decide(case: Case, choice: Choice) {
   stay_on(case)
   desk.check_date()
   advice = desk.advice_on(case)
-  if choice == :fight and not advice.says_fight() and desk.today <= case.dispute.respond_by {
+  if choice == :fight and not advice.says_fight() and not case.dispute.is_late(desk.today) {
     detail = explanation.why(advice, case.dispute)
     if not await dialog.confirm(
       "Fight against the advice?",
@@ -62,7 +62,7 @@ pub action step_back(case: Case) {
   desk.check_date()
   seen_on = desk.today
   if case.stage is :contested(_) {
-    is_late = seen_on > case.dispute.respond_by
+    is_late = case.dispute.is_late(seen_on)
     detail = "Its statement will be thrown away."
       + if is_late { " The deadline has passed, so you couldn't fight it again." } else { "" }
     if not await dialog.confirm("Reopen this dispute?", detail: detail, accept: "Reopen it") {

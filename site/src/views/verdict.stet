@@ -23,7 +23,7 @@ pub view Verdict(case: Case, advice: Advice) {
       </button>
       <button
         class.primary={advice.says_fight()}
-        disabled={desk.today > case.dispute.respond_by}
+        disabled={case.dispute.is_late(desk.today)}
         on.click={steps.decide(case, :fight)}
       >
         "Fight"
