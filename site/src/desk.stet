@@ -2,16 +2,16 @@
 import locale
 import storage
 import time { Date }
-import ./rules/advice { Advice, FeeAmount }
+import ./rules/advice { Advice, FeeAmount, Terms }
 import ./rules/answers { Review }
 import ./rules/backup { Backup }
 import ./rules/bundle { Bundle }
 import ./rules/cancellations
-import ./rules/case { Case, Choice, Context, Outcome, Stage, leads_to }
+import ./rules/case { Case, Choice, Outcome, Stage, leads_to }
 import ./rules/checklist { Item }
-import ./rules/checks { Facts }
 import ./rules/dispute { Complaint, Dispute }
 import ./rules/evidence
+import ./rules/facts { Account, Facts }
 import ./rules/hindsight { Warning }
 import ./rules/history { Event }
 import ./rules/intake { Batch }
@@ -63,11 +63,16 @@ task welcome {
   @has_visited.set(true)
 }
 
-fn context_for(dispute: Dispute) -> Context {
-  Context {
+fn account_of(dispute: Dispute) -> Account {
+  Account {
     history: history_of(dispute.account),
     is_unreadable: shelf.is_unreadable(dispute.account),
-    account_disputes: @disputes_by_account.get(reference.folded(dispute.account)) else [],
+    disputes: @disputes_by_account.get(reference.folded(dispute.account)) else [],
+  }
+}
+
+fn terms_for(dispute: Dispute) -> Terms {
+  Terms {
     checklist: @policy.checklist(dispute.complaint),
     fee: @policy.fee,
     tallies: @tallies[dispute.complaint],
@@ -90,10 +95,10 @@ spec fn keeps_both_rules(given: Advice, dispute: Dispute) -> Bool {
 pub fn advice_on(case: Case) -> Advice {
   claim if case.stage is :open { keeps_both_rules(result, case.dispute) }
 
-  case.stage.decision()?.advice else case.advice(context_for(case.dispute))
+  case.stage.decision()?.advice else case.advice(account_of(case.dispute), terms_for(case.dispute))
 }
 
-pub fn facts_on(case: Case) -> Facts { case.facts(context_for(case.dispute)) }
+pub fn facts_on(case: Case) -> Facts { case.facts(account_of(case.dispute)) }
 
 pub fn warning_on(case: Case) -> Warning? { hindsight.warning(case, facts_on(case)) }
 
@@ -155,7 +160,10 @@ pub fn decide(id: Str, choice: Choice) -> Bool {
   }
 
   check_date()
-  change_case(id, (edit case) => case.decide(choice, context_for(case.dispute)))
+  change_case(
+    id,
+    (edit case) => case.decide(choice, account_of(case.dispute), terms_for(case.dispute)),
+  )
 }
 
 // Returns false if nothing was changed.

@@ -7,12 +7,12 @@ import ./rules/case { Case }
 import ./rules/history { Event }
 import ./rules/reference
 
-data Account { history: List<Event> = [] }
-Account is Json
+data SavedPart { history: List<Event> = [] }
+SavedPart is Json
 
 // Dozens of disputes a day would fill a slot within weeks, so each has a record of its own.
 live saved_cases = storage.records<Case>("cases")
-live saved_accounts = storage.records<Account>("accounts")
+live saved_accounts = storage.records<SavedPart>("accounts")
 
 pub live is_loading = @saved_cases.is_loading or @saved_accounts.is_loading
 
@@ -64,7 +64,7 @@ pub fn save_case(case: Case) { @saved_cases.set(case.dispute.id, case) }
 pub fn remove_case(id: Str) { @saved_cases.remove(id) }
 
 pub fn save_history(account: Str, take events: List<Event>) {
-  @saved_accounts.set(account, Account { history: events })
+  @saved_accounts.set(account, SavedPart { history: events })
 }
 
 pub fn remove_history(account: Str) { @saved_accounts.remove(account) }

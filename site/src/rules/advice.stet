@@ -3,8 +3,8 @@ import json { Json }
 import time { Date }
 import ./cancellations
 import ./checklist { Item }
-import ./checks { Facts }
 import ./evidence { Evidence }
+import ./facts { Facts }
 import ./money { Amount, Usd }
 import ./odds { Percent, Tallies }
 import ./history
@@ -14,6 +14,9 @@ pub type FeeAmount = Usd where 0 <= it <= 999_999.99, "Enter a fee from 0 to 999
 
 // What it costs to contest a dispute. Some processors give the fee back after a win in full.
 pub data Fee { amount: FeeAmount = 15, is_returned_on_win: Bool = true }
+
+// What the advice goes by, besides the facts. The checklist and the tallies are the complaint's.
+pub data Terms { checklist: List<Item>, fee: Fee, tallies: Tallies, today: Date }
 
 // The first of these that applies is the reason for the advice.
 pub type Reason =
@@ -55,15 +58,17 @@ pub fn Advice.verdict(self) -> Verdict {
   }
 }
 
-pub fn advise(facts: Facts, checklist: [Item], fee: Fee, tallies: Tallies, today: Date) -> Advice {
+pub fn advise(facts: Facts, terms: Terms) -> Advice {
   spec dispute = facts.dispute
-  spec is_barred = cancellations.had_cancelled(facts.history, dispute)
+  spec account = facts.account
+  spec fee = terms.fee
+  spec is_barred = cancellations.had_cancelled(account.history, dispute)
   claim if is_barred { not result.says_fight() }
-  claim evidence.offers_no_outside_viewing(result.evidence, facts.history, dispute)
+  claim evidence.offers_no_outside_viewing(result.evidence, account.history, dispute)
   claim evidence.offers_no_outside_viewing(result.evidence, result.evidence.conflicts, dispute)
 
   // The gain counts on getting the fee back only by the chance of a win in full.
-  claim result.fee_chance() == odds.fee_chance(result.evidence.strength, tallies)
+  claim result.fee_chance() == odds.fee_chance(result.evidence.strength, terms.tallies)
   spec fee_risk = if fee.is_returned_on_win { 100 - result.fee_chance() } else { 100 }
   spec gain_of_hundred = result.chance * dispute.amount.units - fee_risk * fee.amount.units
   claim result.gain.units == gain_of_hundred.floor_div(100)
@@ -71,29 +76,33 @@ pub fn advise(facts: Facts, checklist: [Item], fee: Fee, tallies: Tallies, today
   // The advice is to fight just when that's allowed, has an answer behind it, and pays on average.
   spec pays = gain_of_hundred >= 100
   spec is_answered = result.evidence.strength != :lacking
-  spec has_history = not viewings.without_outside_viewing(facts.history, dispute).is_empty()
-    and not facts.is_unreadable
+  spec has_history = not viewings.without_outside_viewing(account.history, dispute).is_empty()
+    and not account.is_unreadable
   claim result.says_fight()
-    == (not is_barred and has_history and today <= dispute.respond_by and is_answered and pays)
+    == (not is_barred
+      and has_history
+      and terms.today <= dispute.respond_by
+      and is_answered
+      and pays)
 
   // Nobody is sent into a fight without the records that might show a cancellation.
-  claim if result.says_fight() { not facts.history.is_empty() and not facts.is_unreadable }
+  claim if result.says_fight() { not account.history.is_empty() and not account.is_unreadable }
 
   // Nobody is sent into a fight that would leave them no better off even if they won it.
   claim if result.says_fight() { fee.is_returned_on_win or dispute.amount > fee.amount }
 
-  found = evidence.gather(checklist, facts)
-  chance = odds.chance(found.strength, tallies)
-  fee_chance = odds.fee_chance(found.strength, tallies)
-  gain = expected_gain(facts.dispute.amount, fee, chance, fee_chance)
+  found = evidence.gather(terms.checklist, facts)
+  chance = odds.chance(found.strength, terms.tallies)
+  fee_chance = odds.fee_chance(found.strength, terms.tallies)
+  gain = expected_gain(facts.dispute.amount, terms.fee, chance, fee_chance)
   reason = reason_for(
     found.cancelled_since is not none,
-    facts.dispute.is_late(today),
-    viewings.is_missing(facts.history, facts.dispute) or facts.is_unreadable,
+    facts.dispute.is_late(terms.today),
+    facts.gap() is not none,
     found.strength == :lacking,
     gain > 0,
   )
-  Advice { evidence: found, fee, chance, gain, reason, part_chance: chance - fee_chance }
+  Advice { evidence: found, fee: terms.fee, chance, gain, reason, part_chance: chance - fee_chance }
 }
 
 table reason_for(

@@ -1,7 +1,8 @@
 import ./checklist { Check }
 import ./dispute { Dispute }
 import ./fixtures {
-  cancelled, charged, day, march_dispute, period, refunded, reminded, signed_up, watched,
+  april_terms, cancelled, charged, day, facts_of, march_dispute, period, refunded, reminded,
+  signed_up, watched,
 }
 import ./history { Event }
 import ./odds { Tally }
@@ -17,8 +18,8 @@ fn advice_for(
   on: Str = "04-20",
 ) -> Advice {
   history = [signed_up("01-10"), reminded("03-03"), watched("03-12", 90)] + more
-  facts = Facts { dispute: march_dispute(amount: amount), history }
-  advise(facts, checklist.standard(:cancelled), fee, tallies, day(on))
+  terms = Terms { ..april_terms(), fee, tallies, today: day(on) }
+  advise(facts_of(history, march_dispute(amount: amount)), terms)
 }
 
 test "strong evidence is worth a fee that comes back" {
@@ -36,9 +37,15 @@ test "a fight that only breaks even isn't worth it" {
 
 test "no checklist, fee or run of wins brings a fight over a charge after cancelling" {
   history = [signed_up("01-10"), cancelled("02-20", "03-10"), watched("03-12", 900)]
-  facts = Facts { dispute: march_dispute(amount: 999), history }
+  facts = facts_of(history, march_dispute(amount: 999))
   wins = [Tally { fights: 50, score: 5000, full_wins: 50 }; 4]
-  advice = advise(facts, [Item(:watched, :essential)], Fee { amount: 0 }, wins, day("04-20"))
+  terms = Terms {
+    ..april_terms([Item(:watched, :essential)]),
+    fee: Fee { amount: 0 },
+    tallies: wins,
+  }
+
+  advice = advise(facts, terms)
   expect (advice.evidence.strength, advice.reason) == (:strong, :charged_after_cancelling)
 }
 
@@ -57,8 +64,8 @@ test "the last day to respond is still in time" {
 }
 
 test "a large amount doesn't make up for a missing answer" {
-  facts = Facts { dispute: march_dispute(amount: 9000), history: [reminded("03-03")] }
-  advice = advise(facts, checklist.standard(:cancelled), Fee {}, no_outcomes, day("04-20"))
+  facts = facts_of([reminded("03-03")], march_dispute(amount: 9000))
+  advice = advise(facts, april_terms())
   expect advice.gain > 0 and advice.reason == :unanswered
 }
 
@@ -88,20 +95,18 @@ table Days    | first: Str | last: Str {
 }
 
 fn facts_with(mentions: [Mention], disputed: Str) -> Facts {
-  var facts = Facts {
-    dispute: Dispute { ..march_dispute(), charge: disputed },
-    history: [
-      signed_up("01-10"), reminded("03-03"), watched("03-12", 90), cancelled("03-12", "03-13"),
-    ],
-  }
+  var facts = facts_of(
+    [signed_up("01-10"), reminded("03-03"), watched("03-12", 90), cancelled("03-12", "03-13")],
+    Dispute { ..march_dispute(), charge: disputed },
+  )
 
   for mention in mentions {
     (name, first, last) = (mention.charge.name, mention.days.first, mention.days.last)
     charge = if mention.has_capitals { name.upper_ascii() } else { Text(name) }
     match mention.source {
-      :charge => facts.history.push(charged(charge, first, last))
-      :refund => facts.history.push(refunded(first, charge, 10))
-      :dispute => facts.account_disputes.push(Dispute {
+      :charge => facts.account.history.push(charged(charge, first, last))
+      :refund => facts.account.history.push(refunded(first, charge, 10))
+      :dispute => facts.account.disputes.push(Dispute {
         ..march_dispute(),
         charge,
         charged_on: day(first),
@@ -117,7 +122,7 @@ test "the capitals of a charge's reference sway no check and no advice" (mention
   plain = facts_with(mentions.map(mention => Mention { ..mention, has_capitals: false }), "ch_3")
   every_check = Check.all.map(check => Item(check, :helpful))
   told = [facts_with(mentions, "Ch_3"), plain].map(facts => {
-    given = advise(facts, every_check, Fee {}, no_outcomes, day("04-20"))
+    given = advise(facts, april_terms(every_check))
     sentences = given.evidence.findings.map(found => wording.finding(found, facts.dispute))
     (given.reason, given.gain, given.evidence.conflicts.size, sentences)
   })

@@ -1,11 +1,15 @@
-import ./fixtures { april_context, day, march_dispute, outcome }
+import ./fixtures { april_terms, day, march_dispute, outcome, strong_account }
 
 // Each dispute is for $20, and is named for how it stands. All were decided on April 20.
 fn desk() -> Map<Text, Case> {
   named = ["open", "accepted", "unsent", "sent", "part", "sample"].map(id => {
     var case = Case(Dispute { ..march_dispute(), id, is_sample: id == "sample" })
     if id == "open" { return case }
-    expect case.decide(if id == "accepted" { :accept } else { :fight }, april_context())
+    expect case.decide(
+      if id == "accepted" { :accept } else { :fight },
+      strong_account(),
+      april_terms(),
+    )
     if id == "sent" { expect case.mark_sent(day("04-22"), day("04-22")) }
     if id == "part" { expect case.settle(outcome(5)) }
     case

@@ -1,4 +1,4 @@
-import ./fixtures { contested, day, march_dispute, outcome, sent }
+import ./fixtures { april_terms, contested, day, march_dispute, outcome, sent, strong_account }
 import ./dispute { Dispute }
 
 fn due(id: Str, on: Str) -> Dispute { Dispute { ..march_dispute(), id, respond_by: day(on) } }
@@ -7,7 +7,7 @@ fn ids(made: Bundle) -> List<Text> { made.cases.map(case => copy case.dispute.id
 
 test "a bundle has the unsent fights that can still go, by deadline and then by reference" {
   var answered = contested(due("answered", "04-25")), accepted = Case(due("accepted", "04-25"))
-  expect answered.settle(outcome(0)) and accepted.decide(:accept, fixtures.april_context())
+  expect answered.settle(outcome(0)) and accepted.decide(:accept, strong_account(), april_terms())
   cases = [
     contested(due("B", "04-25")),
     contested(due("warned", "04-25")),

@@ -1,16 +1,14 @@
 // A dispute and what has been done about it.
 import json { Json }
 import time { Date }
-import ./advice { Advice, Fee }
+import ./advice { Advice, Terms }
 import ./cancellations
-import ./checklist { Item }
-import ./checks { Facts }
 import ./days { Period }
 import ./dispute { Dispute }
 import ./evidence
+import ./facts { Account, Facts }
 import ./history { Event }
 import ./money { Usd }
-import ./odds { Tallies }
 import ./viewings
 
 pub type Choice = fight | accept
@@ -26,17 +24,6 @@ pub type Stage = open | accepted(Decision) | contested(Decision) | settled(Decis
 // Whether a fight's statement has gone to the bank. A case that was saved before there were marks
 // has `:unrecorded`, and its fight counts as sent on the day of its decision.
 pub type Mark = unsent | sent(Date) | unrecorded
-
-// What a case is judged by, apart from the case itself.
-pub data Context {
-  history: List<Event>,
-  is_unreadable: Bool,  // Some of the saved history can't be read.
-  account_disputes: List<Dispute>,
-  checklist: List<Item>,
-  fee: Fee,
-  tallies: Tallies,
-  today: Date,
-}
 
 pub type Case {
   pub readonly dispute: Dispute,
@@ -110,46 +97,44 @@ pub fn Case.sending_days(self, today: Date) -> Period? {
   if @is_sent() or last < filing.day { none } else { Period { first: filing.day, last } }
 }
 
-pub fn Case.facts(self, context: Context) -> Facts {
-  Facts {
-    dispute: @dispute,
-    history: context.history,
-    is_unreadable: context.is_unreadable,
-    account_disputes: context.account_disputes,
-    confirmed: @confirmed,
-  }
+pub fn Case.facts(self, account: Account) -> Facts {
+  Facts { dispute: @dispute, account, confirmed: @confirmed }
 }
 
-pub fn Case.advice(self, context: Context) -> Advice {
-  claim evidence.offers_no_outside_viewing(result.evidence, context.history, @dispute)
+pub fn Case.advice(self, account: Account, terms: Terms) -> Advice {
+  claim evidence.offers_no_outside_viewing(result.evidence, account.history, @dispute)
   claim evidence.offers_no_outside_viewing(result.evidence, result.evidence.conflicts, @dispute)
-  claim if cancellations.had_cancelled(context.history, @dispute) { not result.says_fight() }
+  claim if cancellations.had_cancelled(account.history, @dispute) { not result.says_fight() }
 
-  advice.advise(@facts(context), context.checklist, context.fee, context.tallies, context.today)
+  advice.advise(@facts(account), terms)
 }
 
 // Take all of the viewing outside the period out of a history, and nothing in the advice changes:
 // not a finding, the strength, the chance or the verdict.
-pub proof fn outside_viewing_sways_no_advice(case: Case, context: Context, rest: List<Event>) {
-  require rest == viewings.without_outside_viewing(context.history, case.dispute)
+pub proof fn outside_viewing_sways_no_advice(
+  case: Case,
+  account: Account,
+  terms: Terms,
+  rest: List<Event>,
+) {
+  require rest == viewings.without_outside_viewing(account.history, case.dispute)
 
-  spec without = Context { ..context, history: rest }
-  claim case.advice(context) == case.advice(without)
+  spec without = Account { ..account, history: rest }
+  claim case.advice(account, terms) == case.advice(without, terms)
 
   evidence.outside_viewing_sways_no_evidence(
-    context.checklist,
-    case.facts(context),
+    terms.checklist,
+    case.facts(account),
     case.facts(without),
   )
 
-  prove viewings.is_missing(context.history, case.dispute)
-    == viewings.is_missing(rest, case.dispute)
+  prove (case.facts(account).gap() is none) == (case.facts(without).gap() is none)
 }
 
 // The clerk may go against the advice, but can't fight once the bank has stopped listening. This
 // and the methods below return false if they change nothing.
-pub fn Case.decide(edit self, choice: Choice, context: Context) -> Bool {
-  spec is_in_time = choice == :accept or context.today <= old @dispute.respond_by
+pub fn Case.decide(edit self, choice: Choice, account: Account, terms: Terms) -> Bool {
+  spec is_in_time = choice == :accept or terms.today <= old @dispute.respond_by
   claim result == (old @stage is :open and is_in_time)
   claim if not result { identical(self, old self) }
   claim if result {
@@ -157,14 +142,14 @@ pub fn Case.decide(edit self, choice: Choice, context: Context) -> Bool {
   }
 
   claim if result and @stage.decision() is some(kept) {
-    kept.day == context.today and kept.advice == (old self).advice(context)
+    kept.day == terms.today and kept.advice == (old self).advice(account, terms)
   }
 
   claim if result { not @is_sent() }
 
   if @stage is not :open { return false }
-  if choice == :fight and @dispute.is_late(context.today) { return false }
-  made = Decision { day: context.today, advice: @advice(context) }
+  if choice == :fight and @dispute.is_late(terms.today) { return false }
+  made = Decision { day: terms.today, advice: @advice(account, terms) }
   @stage = if choice == :fight { :contested(made) } else { :accepted(made) }
   @mark = :unsent
   true

@@ -1,16 +1,19 @@
-import ./fixtures { april_context, charged, contested, day, march_dispute, outcome, period }
+import ./fixtures {
+  april_terms, charged, contested, day, march_dispute, outcome, period, strong_account,
+}
 
 test "a case is decided once, and settled once" {
   var case = contested()
-  expect not case.decide(:accept, april_context())
+  expect not case.decide(:accept, strong_account(), april_terms())
   expect not case.settle(outcome(20.01)) and not case.settle(outcome(-0.01))
   expect case.settle(outcome(20)) and not case.settle(outcome(0))
 }
 
 test "a late case can be accepted, but not fought" {
   var case = Case(march_dispute())
-  late = Context { ..april_context(), today: day("04-26") }
-  expect not case.decide(:fight, late) and case.decide(:accept, late)
+  late = Terms { ..april_terms(), today: day("04-26") }
+  expect not case.decide(:fight, strong_account(), late)
+    and case.decide(:accept, strong_account(), late)
   expect not case.settle(outcome(20))
 }
 
@@ -25,7 +28,7 @@ test "stepping back undoes one step, and only the one that was seen" {
 
 test "an acceptance that's taken back leaves the case open" {
   var case = Case(march_dispute())
-  expect case.decide(:accept, april_context()) and case.step_back(copy case.stage)
+  expect case.decide(:accept, strong_account(), april_terms()) and case.step_back(copy case.stage)
   expect case == Case(march_dispute())
 }
 
@@ -36,10 +39,10 @@ test "a saved case reads back, unless it has been made to cite outside viewing" 
 }
 
 test "a saved case is held to the period that the history gave when it was decided" {
-  var context = april_context()
-  context.history.push(charged("ch_3", "03-10", "03-20"))
-  saved = json.encode(contested(context: context))
-  expect json.try_decode<Case>(saved) == contested(context: context)
+  var account = strong_account()
+  account.history.push(charged("ch_3", "03-10", "03-20"))
+  saved = json.encode(contested(account: account))
+  expect json.try_decode<Case>(saved) == contested(account: account)
   expect json.try_decode<Case>(saved.replace("2026-03-12", "2026-03-21")) is none
 }
 

@@ -5,19 +5,11 @@ import ./cancellations
 import ./charge_dates
 import ./checklist { Item }
 import ./dispute { Dispute }
+import ./facts { Facts }
 import ./history { Event }
 import ./reference { are_same }
 import ./refunds
 import ./viewings
-
-// All that the desk knows about one dispute.
-pub data Facts {
-  dispute: Dispute,
-  history: List<Event>,
-  is_unreadable: Bool = false,  // Some of the saved history can't be read, and isn't in `history`.
-  account_disputes: List<Dispute> = [],  // Every dispute that the desk has for this account.
-  confirmed: List<Text> = [],  // The wording of each item that the clerk has checked by hand.
-}
 
 // `exhibits` are the records that speak for the item. There may be too few of them to meet it.
 pub data Finding {
@@ -36,14 +28,14 @@ pub fn Finding.payments(self) -> Int {
 }
 
 pub fn examine(item: Item, facts: Facts) -> Finding {
-  claim viewings.has_no_outside_viewing(result.exhibits, facts.history, facts.dispute)
-  claim every event in result.exhibits { facts.history.has(event) }
+  claim viewings.has_no_outside_viewing(result.exhibits, facts.account.history, facts.dispute)
+  claim every event in result.exhibits { facts.account.history.has(event) }
   claim result.item == item
 
   // All of the viewing inside the period counts, and no other.
-  spec inside = facts.history.filter(event => {
+  spec inside = facts.account.history.filter(event => {
     event.is_viewing()
-      and charge_dates.is_in_billing_period(event.day, facts.history, facts.dispute)
+      and charge_dates.is_in_billing_period(event.day, facts.account.history, facts.dispute)
   })
 
   claim if item.check is :watched | :watched_days { result.exhibits == inside }
@@ -52,11 +44,11 @@ pub fn examine(item: Item, facts: Facts) -> Finding {
   }
 
   // Any other sum could be a refund of a part that isn't in dispute.
-  spec refunded = facts.history.sum(event => event.refund_of(facts.dispute.charge))
+  spec refunded = facts.account.history.sum(event => event.refund_of(facts.dispute.charge))
   claim if item.check == :refunded {
     result.is_met
       == (refunded == facts.dispute.amount
-        or refunds.was_refunded_in_full(facts.history, facts.dispute))
+        or refunds.was_refunded_in_full(facts.account.history, facts.dispute))
   }
 
   claim if item.check == :reminded {
@@ -70,19 +62,19 @@ pub fn examine(item: Item, facts: Facts) -> Finding {
     }
   }
 
-  usable = viewings.admissible(facts.history, facts.dispute)
+  usable = viewings.admissible(facts.account.history, facts.dispute)
   exhibits = usable.filter(event => speaks_for(event, item, facts))
-  proof viewings.search_is_unswayed(facts.history, facts.dispute, event => {
+  proof viewings.search_is_unswayed(facts.account.history, facts.dispute, event => {
     event.is_viewing()
-      and charge_dates.is_in_billing_period(event.day, facts.history, facts.dispute)
+      and charge_dates.is_in_billing_period(event.day, facts.account.history, facts.dispute)
   })
 
-  proof viewings.search_is_unswayed(facts.history, facts.dispute, event => {
+  proof viewings.search_is_unswayed(facts.account.history, facts.dispute, event => {
     event.refund_of(facts.dispute.charge) > 0
   })
 
   prove if item.check == :refunded {
-    exhibits == facts.history.filter(event => event.refund_of(facts.dispute.charge) > 0)
+    exhibits == facts.account.history.filter(event => event.refund_of(facts.dispute.charge) > 0)
   }
 
   prove if item.check == :refunded {
@@ -103,10 +95,10 @@ pub fn examine(item: Item, facts: Facts) -> Finding {
 // The disputed charge was still to come on this day, and no other came first.
 spec fn is_next_charge(day: Date, facts: Facts) -> Bool {
   allows_reminder(day, facts.dispute.charge, facts.dispute.charged_on, facts.dispute)
-    and facts.account_disputes.all(
+    and facts.account.disputes.all(
       other => allows_reminder(day, other.charge, other.charged_on, facts.dispute)
     )
-    and every record in facts.history {
+    and every record in facts.account.history {
       if record.kind is :charged(charge, _, _) {
         allows_reminder(day, charge, record.day, facts.dispute)
       }
@@ -124,10 +116,10 @@ spec fn allows_reminder(day: Date, charge: Str, made_on: Date, dispute: Dispute)
 // A record or a dispute has another charge for this day.
 spec fn is_charged_otherwise(day: Date, facts: Facts) -> Bool {
   spec disputed = facts.dispute.charge
-  facts.account_disputes.any(
+  facts.account.disputes.any(
     other => not history.is_one_charge(other.charge, disputed) and other.period.has(day)
   )
-    or any event in facts.history {
+    or any event in facts.account.history {
       event.kind is :charged(charge, _, period)
         and not history.is_one_charge(charge, disputed)
         and period.has(day)
@@ -137,9 +129,10 @@ spec fn is_charged_otherwise(day: Date, facts: Facts) -> Bool {
 // The facts are the same, except that `without` has none of the viewing outside the period.
 pub spec fn is_without_outside_viewing(without: Facts, facts: Facts) -> Bool {
   without.dispute == facts.dispute
-    and without.account_disputes == facts.account_disputes
+    and without.account.disputes == facts.account.disputes
     and without.confirmed == facts.confirmed
-    and without.history == viewings.without_outside_viewing(facts.history, facts.dispute)
+    and without.account.history
+      == viewings.without_outside_viewing(facts.account.history, facts.dispute)
 }
 
 pub proof fn outside_viewing_sways_no_finding(item: Item, facts: Facts, without: Facts) {
@@ -147,19 +140,19 @@ pub proof fn outside_viewing_sways_no_finding(item: Item, facts: Facts, without:
   claim examine(item, facts) == examine(item, without)
 
   prove every day: Date {
-    charge_dates.is_in_billing_period(day, facts.history, facts.dispute)
-      == charge_dates.is_in_billing_period(day, without.history, facts.dispute)
+    charge_dates.is_in_billing_period(day, facts.account.history, facts.dispute)
+      == charge_dates.is_in_billing_period(day, without.account.history, facts.dispute)
   }
 
-  prove viewings.admissible(facts.history, facts.dispute) == without.history
-  prove viewings.admissible(without.history, facts.dispute) == without.history
-  prove charge_dates.of(facts.history, facts.dispute).charged_on
-    == charge_dates.of(without.history, facts.dispute).charged_on
-  prove (cancellations.cancelled_since(facts.history, facts.dispute) is none)
-    == (cancellations.cancelled_since(without.history, facts.dispute) is none)
+  prove viewings.admissible(facts.account.history, facts.dispute) == without.account.history
+  prove viewings.admissible(without.account.history, facts.dispute) == without.account.history
+  prove charge_dates.of(facts.account.history, facts.dispute).charged_on
+    == charge_dates.of(without.account.history, facts.dispute).charged_on
+  prove (cancellations.cancelled_since(facts.account.history, facts.dispute) is none)
+    == (cancellations.cancelled_since(without.account.history, facts.dispute) is none)
   prove (request_to_cancel(facts) is none) == (request_to_cancel(without) is none)
   prove has_second_charge(facts) == has_second_charge(without)
-  prove every event in without.history {
+  prove every event in without.account.history {
     speaks_for(event, item, facts) == speaks_for(event, item, without)
   }
 }
@@ -187,7 +180,7 @@ fn is_met(item: Item, exhibits: [Event], facts: Facts) -> Bool {
   match item.check {
     :signed_up | :same_device | :reminded => has_any
     :still_subscribed =>
-      has_any and cancellations.cancelled_since(facts.history, facts.dispute) is none
+      has_any and cancellations.cancelled_since(facts.account.history, facts.dispute) is none
     :no_request => has_any and request_to_cancel(facts) is none
     :watched => minutes_watched(exhibits) >= item.threshold
     :watched_days => days_watched(exhibits) >= item.threshold
@@ -196,7 +189,7 @@ fn is_met(item: Item, exhibits: [Event], facts: Facts) -> Bool {
     :refunded => {
       refunded = refunds.total(exhibits, facts.dispute)
       refunded == facts.dispute.amount
-        or refunds.covers_charge(refunded, facts.history, facts.dispute)
+        or refunds.covers_charge(refunded, facts.account.history, facts.dispute)
     }
     :by_hand => facts.confirmed.has(item.wording)
   }
@@ -218,7 +211,7 @@ fn count_payments(events: [Event], ignores_capitals: Bool = true) -> Int {
 }
 
 fn signed_up_on(device: Str, facts: Facts) -> Bool {
-  not device.is_blank() and facts.history.any(event => {
+  not device.is_blank() and facts.account.history.any(event => {
     event.day <= facts.dispute.charged_on and event.kind is :signed_up(_, first) and first == device
   })
 }
@@ -231,10 +224,10 @@ fn is_recent_reminder(event: Event, item: Item, dispute: Dispute) -> Bool {
 // Whether a reminder of this day was for the disputed charge, by the records and the disputes.
 fn announces_charge(sent_on: Date, facts: Facts) -> Bool {
   dispute = facts.dispute
-  not facts.account_disputes.any(
+  not facts.account.disputes.any(
     other => rules_out(sent_on, other.charge, other.charged_on, dispute)
   )
-    and not facts.history.any(event => {
+    and not facts.account.history.any(event => {
       event.kind is :charged(charge, _, _) and rules_out(sent_on, charge, event.day, dispute)
     })
 }
@@ -247,23 +240,23 @@ fn rules_out(sent_on: Date, charge: Str, made_on: Date, dispute: Dispute) -> Boo
 // Whether a payment was neither disputed nor refunded.
 fn stands(charge: Str, facts: Facts) -> Bool {
   is_disputed = are_same(charge, facts.dispute.charge)
-    or facts.account_disputes.any(it => are_same(it.charge, charge))
-  not is_disputed and facts.history.all(event => event.refund_of(charge) == 0)
+    or facts.account.disputes.any(it => are_same(it.charge, charge))
+  not is_disputed and facts.account.history.all(event => event.refund_of(charge) == 0)
 }
 
 // The last time that the customer asked to cancel, up to the day of the charge.
 pub fn request_to_cancel(facts: Facts) -> Event? {
-  charged_on = charge_dates.of(facts.history, facts.dispute).charged_on
-  facts.history.last_where(event => event.kind is :cancelled(_) and event.day <= charged_on)
+  charged_on = charge_dates.of(facts.account.history, facts.dispute).charged_on
+  facts.account.history.last_where(event => event.kind is :cancelled(_) and event.day <= charged_on)
 }
 
 // Whether there's another charge for some of the same days. Its dispute may come before its record.
 fn has_second_charge(facts: Facts) -> Bool {
   disputed = facts.dispute
-  facts.account_disputes.any(other => {
+  facts.account.disputes.any(other => {
     not are_same(other.charge, disputed.charge) and other.period.overlaps(disputed.period)
   })
-    or facts.history.any(event => {
+    or facts.account.history.any(event => {
       :charged(charge, _, period) = event.kind else return false
       not are_same(charge, disputed.charge) and period.overlaps(disputed.period)
     })

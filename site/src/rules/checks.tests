@@ -1,11 +1,12 @@
 import ./checklist { Check }
+import ./facts { Account }
 import ./fixtures {
-  cancelled, charged, march_dispute, period, refunded, reminded, signed_up, watched,
+  cancelled, charged, facts_of, march_dispute, period, refunded, reminded, signed_up, watched,
 }
 import ./money { Usd }
 
 fn meets(check: Check, history: [Event], disputed: [Dispute] = []) -> Bool {
-  facts = Facts { dispute: march_dispute(), history, account_disputes: disputed }
+  facts = Facts { dispute: march_dispute(), account: Account { history, disputes: disputed } }
   examine(Item(check, :helpful), facts).is_met
 }
 
@@ -92,7 +93,7 @@ test "refunds of this charge have to add up to the disputed amount" {
 }
 
 test "a check by hand is met only by a tick for that very wording" {
-  facts = Facts { dispute: march_dispute(), history: [], confirmed: ["The name matches"] }
+  facts = Facts { ..facts_of([]), confirmed: ["The name matches"] }
   expect examine(Item(:by_hand, :helpful, wording: "The name matches"), facts).is_met
   expect not examine(Item(:by_hand, :helpful, wording: "The address matches"), facts).is_met
 }
@@ -100,9 +101,7 @@ test "a check by hand is met only by a tick for that very wording" {
 test "viewing outside the period changes no finding" (item: Item, history: List<Event>) {
   inside = history + [signed_up("01-10"), watched("03-15", 20)]
   outside = ["01-20", "03-09", "04-10"].map(on => watched(on, 600))
-  dispute = march_dispute()
-  expect examine(item, Facts { dispute, history: inside + outside })
-    == examine(item, Facts { dispute, history: inside })
+  expect examine(item, facts_of(inside + outside)) == examine(item, facts_of(inside))
 }
 
 test "refunds have to come to just what's disputed, or to all of the charge that's on record" {
@@ -112,10 +111,8 @@ test "refunds have to come to just what's disputed, or to all of the charge that
     refunded("03-13", "ch_3", Usd.units(second * 100)),
   ]
   is_met = [refunds + [charged("ch_3", "03-10", "04-09")], refunds].map(history => {
-    examine(Item(:refunded, :helpful), Facts {
-      dispute: march_dispute(amount: Usd.units(disputed * 100)),
-      history,
-    }).is_met
+    facts = facts_of(history, march_dispute(amount: Usd.units(disputed * 100)))
+    examine(Item(:refunded, :helpful), facts).is_met
   })
 
   total = first + second
@@ -126,11 +123,11 @@ test "a reminder counts just if it's recent, and the disputed charge is the next
   (sent, made, charge, is_recorded) =
     (each(4..=11), each(4..=11), each("CH_3", "ch_2"), each(true, false))
   (sent_on, made_on) = ("03-{sent.zero_pad(2)}", "03-{made.zero_pad(2)}")
-  var facts = Facts { dispute: march_dispute(), history: [reminded(sent_on)] }
+  var facts = facts_of([reminded(sent_on)])
   if is_recorded {
-    facts.history.push(charged(charge, made_on, "04-09"))
+    facts.account.history.push(charged(charge, made_on, "04-09"))
   } else {
-    facts.account_disputes.push(Dispute {
+    facts.account.disputes.push(Dispute {
       ..march_dispute(),
       charge,
       charged_on: fixtures.day(made_on),

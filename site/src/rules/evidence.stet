@@ -4,8 +4,9 @@ import time { Date }
 import ./cancellations
 import ./charge_dates { ChargeDates }
 import ./checklist { Item }
-import ./checks { Facts, Finding }
+import ./checks { Finding }
 import ./dispute { Dispute }
+import ./facts { Facts }
 import ./history { Event }
 import ./refunds
 import ./viewings
@@ -44,15 +45,15 @@ pub spec fn offers_no_outside_viewing(found: Evidence, records: [Event], dispute
 }
 
 pub fn gather(checklist: [Item], facts: Facts) -> Evidence {
-  claim offers_no_outside_viewing(result, facts.history, facts.dispute)
+  claim offers_no_outside_viewing(result, facts.account.history, facts.dispute)
   claim offers_no_outside_viewing(result, result.conflicts, facts.dispute)
-  claim result.conflicts == charge_dates.conflicts(facts.history, facts.dispute)
+  claim result.conflicts == charge_dates.conflicts(facts.account.history, facts.dispute)
   claim (result.cancelled_since is not none)
-    == cancellations.had_cancelled(facts.history, facts.dispute)
+    == cancellations.had_cancelled(facts.account.history, facts.dispute)
   claim result.findings.map(finding => finding.item) == checklist
 
   // Only a refund in full makes up for an essential item that fails.
-  claim if refunds.was_refunded_in_full(facts.history, facts.dispute) {
+  claim if refunds.was_refunded_in_full(facts.account.history, facts.dispute) {
     result.strength == :strong
   } else if result.findings.any(
     finding => finding.item.weight == :essential and not finding.is_met
@@ -62,11 +63,12 @@ pub fn gather(checklist: [Item], facts: Facts) -> Evidence {
 
   dispute = facts.dispute
   findings = checklist.map(item => checks.examine(item, facts))
-  refunded = facts.history.filter(event => event.refund_of(dispute.charge) > 0)
+  refunded = facts.account.history.filter(event => event.refund_of(dispute.charge) > 0)
 
   // A refund in full answers any complaint, since accepting would pay the customer twice.
-  is_repaid = refunds.covers_charge(refunds.total(refunded, dispute), facts.history, dispute)
-  cancelled_since = cancellations.cancelled_since(facts.history, dispute)
+  is_repaid =
+    refunds.covers_charge(refunds.total(refunded, dispute), facts.account.history, dispute)
+  cancelled_since = cancellations.cancelled_since(facts.account.history, dispute)
   Evidence {
     findings,
     refunds: refunded,
@@ -77,7 +79,7 @@ pub fn gather(checklist: [Item], facts: Facts) -> Evidence {
       none
     },
     strength: if is_repaid { :strong } else { weigh(findings) },
-    conflicts: charge_dates.conflicts(facts.history, dispute),
+    conflicts: charge_dates.conflicts(facts.account.history, dispute),
   }
 }
 
@@ -93,21 +95,30 @@ pub proof fn outside_viewing_sways_no_evidence(checklist: [Item], facts: Facts, 
 
   spec dispute = facts.dispute
   viewings.search_is_unswayed(
-    facts.history,
+    facts.account.history,
     dispute,
     event => charge_dates.is_conflict(event, dispute),
   )
-  viewings.search_is_unswayed(facts.history, dispute, event => event.refund_of(dispute.charge) > 0)
-  viewings.search_is_unswayed(facts.history, dispute, event => event.starts_or_ends_subscription())
+  viewings.search_is_unswayed(
+    facts.account.history,
+    dispute,
+    event => event.refund_of(dispute.charge) > 0,
+  )
+  viewings.search_is_unswayed(
+    facts.account.history,
+    dispute,
+    event => event.starts_or_ends_subscription(),
+  )
 
-  prove charge_dates.of(facts.history, dispute) == charge_dates.of(without.history, dispute)
-  prove cancellations.cancelled_since(facts.history, dispute)
-    == cancellations.cancelled_since(without.history, dispute)
-  prove charge_dates.conflicts(facts.history, dispute)
-    == charge_dates.conflicts(without.history, dispute)
-  prove if cancellations.cancelled_since(facts.history, dispute) is some(since) {
-    cancellations.rejoined_on(facts.history, since)
-      == cancellations.rejoined_on(without.history, since)
+  prove charge_dates.of(facts.account.history, dispute)
+    == charge_dates.of(without.account.history, dispute)
+  prove cancellations.cancelled_since(facts.account.history, dispute)
+    == cancellations.cancelled_since(without.account.history, dispute)
+  prove charge_dates.conflicts(facts.account.history, dispute)
+    == charge_dates.conflicts(without.account.history, dispute)
+  prove if cancellations.cancelled_since(facts.account.history, dispute) is some(since) {
+    cancellations.rejoined_on(facts.account.history, since)
+      == cancellations.rejoined_on(without.account.history, since)
   }
 
   prove gather(checklist, facts).findings == gather(checklist, without).findings
@@ -115,8 +126,8 @@ pub proof fn outside_viewing_sways_no_evidence(checklist: [Item], facts: Facts, 
 }
 
 fn rejoined_by_charge(facts: Facts, since: Date) -> Date? {
-  day = try cancellations.rejoined_on(facts.history, since)
-  if day <= charge_dates.of(facts.history, facts.dispute).charged_on { day } else { none }
+  day = try cancellations.rejoined_on(facts.account.history, since)
+  if day <= charge_dates.of(facts.account.history, facts.dispute).charged_on { day } else { none }
 }
 
 pub fn points_met(findings: [Finding]) -> Int {

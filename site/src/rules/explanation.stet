@@ -3,17 +3,16 @@ import time { Date }
 import ./advice { Advice }
 import ./cancellations
 import ./case { Case }
-import ./checks { Facts }
 import ./days { long }
 import ./dispute { Dispute }
 import ./evidence { Evidence }
+import ./facts { Facts, Gap }
 import ./hindsight { Warning }
 import ./history { Event }
 import ./ledger
 import ./money { dollars }
 import ./reference { are_same }
 import ./refunds
-import ./viewings
 import ./wording
 
 const history_needed = "The account's history is needed first. Without it, a fight isn't advised."
@@ -46,19 +45,11 @@ pub fn why(given: Advice, dispute: Dispute) -> Text {
 
 // What else the clerk should know before deciding.
 pub fn caveats(given: Advice, facts: Facts) -> List<Text> {
-  (dispute, events, is_unreadable) = (facts.dispute, facts.history, facts.is_unreadable)
-  is_missing = viewings.is_missing(events, dispute)
+  (dispute, events) = (facts.dispute, facts.account.history)
   var notes = List<Text>()
-  if is_unreadable {
-    notes.push("Some or all of this account's saved history can't be read.")
-  } else if events.is_empty() {
-    notes.push("This account has no history yet, so there's nothing to check.")
-  } else if is_missing {
-    notes.push("This account's only records are of viewing outside the billing period.")
-  }
-
-  if (is_unreadable or is_missing) and given.reason != :history_needed {
-    notes.push(history_needed)
+  if facts.gap() is some(gap) {
+    notes.push(gap_note(gap))
+    if given.reason != :history_needed { notes.push(history_needed) }
   }
 
   if not given.evidence.conflicts.is_empty() { notes.push(disagreement(given.evidence, dispute)) }
@@ -90,9 +81,15 @@ pub fn caveats(given: Advice, facts: Facts) -> List<Text> {
   notes
 }
 
+table gap_note(gap: Gap) -> Str {
+  :unreadable           => "Some or all of this account's saved history can't be read."
+  :no_records           => "This account has no history yet, so there's nothing to check."
+  :only_outside_viewing => "This account's only records are of viewing outside the billing period."
+}
+
 // The references of the account's other disputes over the same charge.
 fn rivals_of(facts: Facts) -> List<Text> {
-  facts.account_disputes
+  facts.account.disputes
     .filter(other => other.id != facts.dispute.id and are_same(other.charge, facts.dispute.charge))
     .map(other => copy other.id)
     .sorted()

@@ -1,19 +1,17 @@
-import ./case { Context }
 import ./checklist { Item }
+import ./facts { Account }
 import ./fixtures {
-  NearDay, NearRecord, april_context, cancelled, charged, contested, day, in_march, march_dispute,
-  period, signed_up, watched,
+  NearDay, NearRecord, april_terms, cancelled, charged, contested, day, in_march, march_dispute,
+  period, signed_up, strong_account, watched,
 }
 import ./statement
 
-fn caveats_in(context: Context, dispute: Dispute = march_dispute()) -> List<Text> {
+fn caveats_in(account: Account, dispute: Dispute = march_dispute()) -> List<Text> {
   case = Case(dispute)
-  caveats(case.advice(context), case.facts(context))
+  caveats(case.advice(account, april_terms()), case.facts(account))
 }
 
-fn caveats_for(history: List<Event>) -> List<Text> {
-  caveats_in(Context { ..april_context(), history })
-}
+fn caveats_for(history: List<Event>) -> List<Text> { caveats_in(Account { history }) }
 
 test "a record that agrees with the dispute needs no note" {
   expect caveats_for([charged("ch_3", "03-10", "04-09"), charged("ch_4", "04-10", "05-09")]) == []
@@ -27,21 +25,15 @@ test "each record that disagrees is named, with the days that the advice goes by
 }
 
 test "a cancellation that can be read is still the reason, with a note that the rest is needed" {
-  context = Context {
-    ..april_context(),
-    history: [cancelled("03-01", "03-05")],
-    is_unreadable: true,
-  }
-
-  given = Case(march_dispute()).advice(context)
+  account = Account { history: [cancelled("03-01", "03-05")], is_unreadable: true }
+  given = Case(march_dispute()).advice(account, april_terms())
   expect given.reason == :charged_after_cancelling
-  expect caveats_in(context).has(history_needed)
+  expect caveats_in(account).has(history_needed)
 }
 
 test "viewing outside the period doesn't pass for a history" {
   history: List<Event> = [watched("03-09", 90)]
-  expect Case(march_dispute()).advice(Context { ..april_context(), history }).reason
-    == :history_needed
+  expect Case(march_dispute()).advice(Account { history }, april_terms()).reason == :history_needed
   expect caveats_for(history)
     == ["This account's only records are of viewing outside the billing period."]
 }
@@ -61,17 +53,17 @@ test "a cancellation counts up to the first day paid for, and is put before the 
     period: period(in_march(first), "04-09"),
   }
 
-  was = Context {
-    ..april_context(),
-    checklist: [Item(:still_subscribed, :helpful), Item(:signed_up, :essential)],
+  terms = april_terms([Item(:still_subscribed, :helpful), Item(:signed_up, :essential)])
+  was = Account {
     history: [signed_up("01-10")]
       + recorded.map(((on, from)) => NearRecord.charge(on, from).event()),
   }
 
-  now = Context { ..was, history: was.history + [cancelled("03-01", in_march(effective))] }
-  (given, begun) = (Case(dispute).advice(now), contested(dispute, was))
+  now = Account { history: was.history + [cancelled("03-01", in_march(effective))] }
+  (given, begun) = (Case(dispute).advice(now, terms), contested(dispute, was, terms))
   warned = hindsight.warning(begun, begun.facts(now)).map(warning) else ""
-  told = statement.of(contested(dispute, now))?.text("") else panic("a fight has a statement")
+  told =
+    statement.of(contested(dispute, now, terms))?.text("") else panic("a fight has a statement")
   expect given.says_fight() != counts and given.evidence.findings[0].is_met != counts
   for words in [why(given, dispute), warned, told] {
     expect words.contains("took effect on Mar {effective}, 2026") == counts
@@ -97,18 +89,18 @@ test "a dispute has a note just if it's over every record of its charge, or shar
   others: List<Spelling>,
 ) {
   dispute = march_dispute(amount: money.Usd.units(disputed * 100))
-  var context = Context { ..april_context(), account_disputes: [dispute] }
+  var account = Account { ..strong_account(), disputes: [dispute] }
   var amounts = List<Int>(), rivals = List<Text>()
   for (spelling, sum) in recorded {
     kind = history.Kind.charged(spelling.reference, money.Usd.units(sum * 100), dispute.period)
-    context.history.push(Event { day: dispute.charged_on, kind })
+    account.history.push(Event { day: dispute.charged_on, kind })
     if spelling != :other { amounts.push(sum) }
   }
 
   // They're on the desk in the opposite order to their references.
   for at, spelling in others {
     id = "E-{at.zero_pad(4)}"
-    context.account_disputes.insert(0, Dispute { ..dispute, id, charge: spelling.reference })
+    account.disputes.insert(0, Dispute { ..dispute, id, charge: spelling.reference })
     if spelling != :other { rivals.push(id) }
   }
 
@@ -123,5 +115,5 @@ test "a dispute has a note just if it's over every record of its charge, or shar
     )
   }
 
-  expect caveats_in(context, dispute) == expected
+  expect caveats_in(account, dispute) == expected
 }

@@ -1,10 +1,11 @@
 // Small builders for the tests. Their days are in 2026, and are written as "03-10".
 import time { Date }
-import ./advice { Fee }
-import ./case { Case, Context, Outcome }
-import ./checklist
+import ./advice { Fee, Terms }
+import ./case { Case, Outcome }
+import ./checklist { Item }
 import ./days { Period }
 import ./dispute { Complaint, Dispute }
+import ./facts { Account, Facts }
 import ./history { Event, Minutes }
 import ./money { Amount, Usd }
 import ./odds { Tally }
@@ -75,30 +76,41 @@ pub fn NearRecord.event(self) -> Event {
   }
 }
 
-// On April 20, with strong evidence against the complaint of having cancelled.
-pub fn april_context() -> Context {
-  Context {
+// It has strong evidence against the complaint of having cancelled.
+pub fn strong_account() -> Account {
+  Account {
     history: [signed_up("01-10"), reminded("03-03"), watched("03-09", 45), watched("03-12", 90)],
-    is_unreadable: false,
-    account_disputes: [],
-    checklist: checklist.standard(:cancelled),
-    fee: Fee {},
-    tallies: [Tally {}; 4],
-    today: day("04-20"),
   }
+}
+
+// On April 20, with the standard fee and no outcomes.
+pub fn april_terms(items: List<Item> = checklist.standard(:cancelled)) -> Terms {
+  Terms { checklist: items, fee: Fee {}, tallies: [Tally {}; 4], today: day("04-20") }
+}
+
+pub fn facts_of(history: [Event], dispute: Dispute = march_dispute()) -> Facts {
+  Facts { dispute, account: Account { history } }
 }
 
 pub fn outcome(recovered: Usd) -> Outcome { Outcome { day: day("05-20"), recovered } }
 
-pub fn contested(dispute: Dispute = march_dispute(), context: Context = april_context()) -> Case {
+pub fn contested(
+  dispute: Dispute = march_dispute(),
+  account: Account = strong_account(),
+  terms: Terms = april_terms(),
+) -> Case {
   var fought = Case(dispute)
-  expect fought.decide(:fight, context)
+  expect fought.decide(:fight, account, terms)
   fought
 }
 
 // It's sent on the day of its decision.
-pub fn sent(dispute: Dispute = march_dispute(), context: Context = april_context()) -> Case {
-  var fought = contested(dispute, context)
-  expect fought.mark_sent(context.today, context.today)
+pub fn sent(
+  dispute: Dispute = march_dispute(),
+  account: Account = strong_account(),
+  terms: Terms = april_terms(),
+) -> Case {
+  var fought = contested(dispute, account, terms)
+  expect fought.mark_sent(terms.today, terms.today)
   fought
 }

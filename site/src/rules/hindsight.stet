@@ -5,8 +5,9 @@ import ./advice { Advice }
 import ./cancellations { Sequel }
 import ./case { Case }
 import ./charge_dates
-import ./checks { Facts, Finding }
+import ./checks { Finding }
 import ./evidence { Evidence }
+import ./facts { Facts }
 import ./history { Event }
 import ./statement
 import ./viewings
@@ -21,19 +22,21 @@ pub type Warning =
 // The gravest thing that's now wrong with a fight's statement.
 pub fn warning(case: Case, facts: Facts) -> Warning? {
   claim if result is not none { case.stage is :contested(_) }
-  claim if missed_cancellation(case, facts.history) is not none { result is not none }
-  claim if cites_outside_viewing(case, facts.history) { result is not none }
+  claim if missed_cancellation(case, facts.account.history) is not none { result is not none }
+  claim if cites_outside_viewing(case, facts.account.history) { result is not none }
   claim if case.stage is :contested(made) and made.advice.says_fight() and result is none {
-    not facts.history.is_empty() and not facts.is_unreadable
+    not facts.account.history.is_empty() and not facts.account.is_unreadable
   }
 
   // A statement with no warning cites only what's on record, and meets every check that it did.
   claim if result is none and case.stage is :contested(made) {
-    (every refund in made.advice.evidence.refunds { history.includes(facts.history, refund) })
+    (every refund in made.advice.evidence.refunds {
+      history.includes(facts.account.history, refund)
+    })
       and every filed in made.advice.evidence.findings {
         if filed.is_met {
           checks.examine(filed.item, facts).is_met
-            and every exhibit in filed.exhibits { history.includes(facts.history, exhibit) }
+            and every exhibit in filed.exhibits { history.includes(facts.account.history, exhibit) }
         }
       }
   }
@@ -47,12 +50,12 @@ pub fn warning(case: Case, facts: Facts) -> Warning? {
       }
   }
 
-  if missed_cancellation(case, facts.history) is some(since) {
-    dates = charge_dates.of(facts.history, case.dispute)
+  if missed_cancellation(case, facts.account.history) is some(since) {
+    dates = charge_dates.of(facts.account.history, case.dispute)
     return :missed_cancellation(since, cancellations.sequel_to(since, dates, case.dispute))
   }
 
-  if cites_outside_viewing(case, facts.history) { return :outside_viewing }
+  if cites_outside_viewing(case, facts.account.history) { return :outside_viewing }
   :contested(filing) = case.stage else return none
   if not is_borne_out(filing.advice.evidence, facts) { return :unsupported }
   if not is_disclosure_current(filing.advice.evidence, facts) { return :stale_cancellation }
@@ -62,15 +65,15 @@ pub fn warning(case: Case, facts: Facts) -> Warning? {
 // A clerk may fight in spite of a missing history, or of the cancellation that it might hold. So
 // this is only for one who didn't know.
 fn misses_history(given: Advice, facts: Facts) -> Bool {
-  if facts.is_unreadable {
-    not (given.reason is :history_needed | :charged_after_cancelling)
-  } else {
-    viewings.is_missing(facts.history, facts.dispute) and given.says_fight()
+  match facts.gap() {
+    none => false
+    some(:unreadable) => not (given.reason is :history_needed | :charged_after_cancelling)
+    some(:no_records | :only_outside_viewing) => given.says_fight()
   }
 }
 
 fn is_borne_out(filed: Evidence, facts: Facts) -> Bool {
-  filed.refunds.all(refund => history.includes(facts.history, refund))
+  filed.refunds.all(refund => history.includes(facts.account.history, refund))
     and filed.findings.all(was => not was.is_met or still_holds(was, facts))
 }
 
@@ -83,7 +86,7 @@ fn is_disclosure_current(filed: Evidence, facts: Facts) -> Bool {
 // More records for a point do no harm, but each that it was made from has to count still.
 fn still_holds(was: Finding, facts: Facts) -> Bool {
   claim if result {
-    every exhibit in was.exhibits { history.includes(facts.history, exhibit) }
+    every exhibit in was.exhibits { history.includes(facts.account.history, exhibit) }
   }
 
   now = checks.examine(was.item, facts)

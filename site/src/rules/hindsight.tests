@@ -1,8 +1,9 @@
-import ./case { Context }
 import ./checklist { Item }
 import ./dispute { Dispute }
+import ./facts { Account }
 import ./fixtures {
-  NearRecord, april_context, cancelled, charged, contested, day, march_dispute, outcome, watched,
+  NearRecord, april_terms, cancelled, charged, contested, day, march_dispute, outcome,
+  strong_account, watched,
 }
 
 test "a cancellation is missed only if the fight was begun without it, and is still on" {
@@ -10,8 +11,7 @@ test "a cancellation is missed only if the fight was begun without it, and is st
   var case = contested()
   expect missed_cancellation(case, history) == day("03-11")
   expect missed_cancellation(case, history[..1]) is none
-  expect missed_cancellation(contested(context: Context { ..april_context(), history }), history)
-    is none
+  expect missed_cancellation(contested(account: Account { history }), history) is none
   expect case.settle(outcome(0)) and missed_cancellation(case, history) is none
 }
 
@@ -26,53 +26,48 @@ test "a fight gets no warning from the records that it was begun with" (
   more: List<Event>,
   is_unreadable: Bool,
 ) {
-  context = Context {
-    ..april_context(),
-    checklist: items,
-    history: april_context().history + more,
-    is_unreadable,
-  }
-
-  case = contested(context: context)
-  expect warning(case, case.facts(context)) is none
+  account = Account { history: strong_account().history + more, is_unreadable }
+  case = contested(account: account, terms: april_terms(items))
+  expect warning(case, case.facts(account)) is none
 }
 
 test "more viewing brings no warning, but a dispute over a payment that's cited does" {
   paid = ["01", "02", "03"].map(on => charged("ch_0{on}", "01-{on}", "01-{on}"))
   checklist: List<Item> = [Item(:paid_before, :helpful), Item(:watched, :helpful)]
-  context = Context { ..april_context(), checklist, history: paid + [watched("03-12", 90)] }
-  case = contested(context: context)
-  var facts = case.facts(context)
-  facts.history.push(watched("03-13", 5))
+  account = Account { history: paid + [watched("03-12", 90)] }
+  case = contested(account: account, terms: april_terms(checklist))
+  var facts = case.facts(account)
+  facts.account.history.push(watched("03-13", 5))
   expect warning(case, facts) is none
 
   // Two payments would still meet the check, but the statement says three.
-  facts.account_disputes.push(Dispute { ..march_dispute(), charge: "ch_001" })
+  facts.account.disputes.push(Dispute { ..march_dispute(), charge: "ch_001" })
   expect warning(case, facts) == some(:unsupported)
 }
 
 test "a cancellation that was disclosed brings a warning if its part of the history can't be read" {
-  context = Context { ..april_context(), history: [cancelled("03-01", "03-05")] }
-  case = contested(context: context)
-  expect warning(case, case.facts(Context { ..context, is_unreadable: true })) is none
-  expect warning(case, case.facts(Context { ..context, history: [], is_unreadable: true }))
+  account = Account { history: [cancelled("03-01", "03-05")] }
+  case = contested(account: account)
+  expect warning(case, case.facts(Account { ..account, is_unreadable: true })) is none
+  expect warning(case, case.facts(Account { history: [], is_unreadable: true }))
     == some(:stale_cancellation)
 }
 
 test "a statement that dates the charge after a cancellation gets a warning if it was before" {
   ahead = charged("ch_3", "03-12", "04-09")
-  context = Context { ..april_context(), history: [cancelled("03-01", "03-12"), ahead] }
-  case = contested(context: context)
-  var facts = case.facts(context)
-  facts.history[1].day = day("03-10")  // The cancellation still counts, by the period's first day.
+  account = Account { history: [cancelled("03-01", "03-12"), ahead] }
+  case = contested(account: account)
+  var facts = case.facts(account)
+
+  // The cancellation still counts, by the period's first day.
+  facts.account.history[1].day = day("03-10")
   expect warning(case, facts) == some(:stale_cancellation)
 }
 
-// With no checklist, a statement has nothing to say but its account of a cancellation.
-fn bare_context(records: [NearRecord], another: NearRecord?) -> Context {
+fn account_with(records: [NearRecord], another: NearRecord?) -> Account {
   var history = records.map(record => record.event())
   if another is some(record) { history.push(record.event()) }
-  Context { ..april_context(), checklist: [], history }
+  Account { history }
 }
 
 test "a fight has a warning just if a new statement would tell the cancellation otherwise" (
@@ -80,7 +75,10 @@ test "a fight has a warning just if a new statement would tell the cancellation 
   removed: NearRecord?,
   added: NearRecord?,
 ) {
-  (was, now) = (bare_context(kept, removed), bare_context(kept, added))
-  (filed, fresh) = (contested(context: was), contested(context: now))
+  (was, now) = (account_with(kept, removed), account_with(kept, added))
+
+  // With no checklist, a statement has nothing to say but its account of a cancellation.
+  bare = april_terms([])
+  (filed, fresh) = (contested(account: was, terms: bare), contested(account: now, terms: bare))
   expect (warning(filed, filed.facts(now)) is none) == (statement.of(filed) == statement.of(fresh))
 }

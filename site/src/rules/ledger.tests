@@ -1,22 +1,25 @@
-import ./advice { Fee }
-import ./case { Context }
-import ./fixtures { april_context, contested, march_dispute, outcome, sent, signed_up }
+import ./advice { Fee, Terms }
+import ./facts { Account }
+import ./fixtures {
+  april_terms, contested, march_dispute, outcome, sent, signed_up, strong_account,
+}
 import ./money { Amount }
 
 fn settled(
   amount: Amount,
   recovered: Usd,
   complaint: Complaint = :cancelled,
-  context: Context = april_context(),
+  account: Account = strong_account(),
+  terms: Terms = april_terms(),
 ) -> Case {
-  var case = sent(march_dispute(complaint, amount), context)
+  var case = sent(march_dispute(complaint, amount), account, terms)
   expect case.settle(outcome(recovered))
   case
 }
 
 test "each status gets its own money, and a win in part is split" {
   var accepted = Case(march_dispute(amount: 2))
-  expect accepted.decide(:accept, april_context())
+  expect accepted.decide(:accept, strong_account(), april_terms())
   cases = [
     Case(march_dispute(amount: 1)), accepted, sent(march_dispute(amount: 4)),
     settled(8, 8), settled(16, 0), settled(32, 0.01),
@@ -28,14 +31,14 @@ test "each status gets its own money, and a win in part is split" {
 }
 
 test "a fee that's never returned is paid after a win too" {
-  kept = Context { ..april_context(), fee: Fee { amount: 6, is_returned_on_win: false } }
-  expect net_gain([settled(20, 20, context: kept)]) == 14
+  kept = Terms { ..april_terms(), fee: Fee { amount: 6, is_returned_on_win: false } }
+  expect net_gain([settled(20, 20, terms: kept)]) == 14
 }
 
 test "outcomes are tallied by complaint and by strength" {
-  no_history = Context { ..april_context(), history: [] }
+  no_history = Account { history: [] }
   cases = [
-    settled(20, 20), settled(20, 5), settled(20, 0, context: no_history),
+    settled(20, 20), settled(20, 5), settled(20, 0, account: no_history),
     settled(20, 20, complaint: :duplicate), sent(),
   ]
   expect tallies(cases, :cancelled) == [
@@ -57,11 +60,11 @@ type Showing = lacking | fair | strong
 type Answer = lost | part(cents: PartCents) | won
 type PartCents = Int where 1 <= it <= 1999
 
-fn context_with(showing: Showing) -> Context {
+fn account_with(showing: Showing) -> Account {
   match showing {
-    :lacking => Context { ..april_context(), history: [] }
-    :fair => Context { ..april_context(), history: [signed_up("01-10")] }
-    :strong => april_context()
+    :lacking => Account { history: [] }
+    :fair => Account { history: [signed_up("01-10")] }
+    :strong => strong_account()
   }
 }
 
@@ -74,7 +77,7 @@ fn tallies_after(fights: [(Showing, Answer)]) -> Tallies {
       :won => 20
     }
 
-    settled(20, recovered, context: context_with(showing))
+    settled(20, recovered, account: account_with(showing))
   })
 
   tallies(cases, :cancelled)
@@ -89,9 +92,9 @@ test "the advice allows for the fee just as it would if each win in part had bee
   as_losses =
     fights.map(((shown, answer)) => (shown, if answer is :part(_) { :lost } else { answer }))
   case = Case(march_dispute(amount: amount))
-  context = Context { ..context_with(showing), fee }
-  given = case.advice(Context { ..context, tallies: tallies_after(fights) })
-  unswayed = case.advice(Context { ..context, tallies: tallies_after(as_losses) })
+  (account, terms) = (account_with(showing), Terms { ..april_terms(), fee })
+  given = case.advice(account, Terms { ..terms, tallies: tallies_after(fights) })
+  unswayed = case.advice(account, Terms { ..terms, tallies: tallies_after(as_losses) })
 
   fee_risk = if fee.is_returned_on_win { 100 - unswayed.chance } else { 100 }
   expect given.gain.units

@@ -1,11 +1,12 @@
 // A made-up desk for a first visit. Its dates are counted back from today, so it's never stale.
 import random
 import time { Date }
-import ./advice { Fee }
-import ./case { Case, Context, Outcome }
+import ./advice { Fee, Terms }
+import ./case { Case, Choice, Outcome }
 import ./checklist
 import ./days { Period, later }
 import ./dispute { Complaint, Dispute }
+import ./facts { Account }
 import ./history { Event, Kind }
 import ./money { Amount, Usd }
 import ./odds { Tally }
@@ -164,18 +165,16 @@ fn play_out(dispute: Dispute, events: [Event], fate: Fate) -> Case {
   var played = Case(dispute)
   if fate is :open { return played }
 
-  context = Context {
-    history: events,
-    is_unreadable: false,
-    account_disputes: [],
+  terms = Terms {
     checklist: checklist.standard(dispute.complaint),
     fee: Fee {},
     tallies: [Tally {}; 4],
     today: later(dispute.opened_on, 2),
   }
 
-  _ = played.decide(if fate is :accepted { :accept } else { :fight }, context)
-  if fate is :contested | :settled(_) { _ = played.mark_sent(context.today, context.today) }
+  choice: Choice = if fate is :accepted { :accept } else { :fight }
+  _ = played.decide(choice, Account { history: events }, terms)
+  if fate is :contested | :settled(_) { _ = played.mark_sent(terms.today, terms.today) }
   if fate is :settled(percent) {
     recovered = Usd.units(dispute.amount.units * percent / 100)
     _ = played.settle(Outcome { day: later(dispute.opened_on, 35), recovered })

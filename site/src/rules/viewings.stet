@@ -12,11 +12,6 @@ pub fn admissible(history: [Event], dispute: Dispute) -> List<Event> {
   history.filter(event => not event.is_viewing() or dates.paid_for(event.day))
 }
 
-// Viewing outside the period mustn't sway the advice, so it doesn't make a history by itself.
-pub fn is_missing(history: [Event], dispute: Dispute) -> Bool {
-  admissible(history, dispute).is_empty()
-}
-
 // The claims use these definitions, which are written apart from the code that they check.
 
 // None of these events is viewing from outside the disputed billing period.

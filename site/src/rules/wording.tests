@@ -1,10 +1,8 @@
 import ./checklist { Check, Item }
-import ./checks { Facts }
-import ./fixtures { charged, march_dispute, reminded, signed_up, watched }
+import ./fixtures { charged, facts_of, march_dispute, reminded, signed_up, watched }
 
 fn said(check: Check, history: [Event]) -> Text {
-  dispute = march_dispute()
-  finding(checks.examine(Item(check, :helpful), Facts { dispute, history }), dispute)
+  finding(checks.examine(Item(check, :helpful), facts_of(history)), march_dispute())
 }
 
 test "a sentence about viewing counts days and minutes in the period" {
