@@ -6,7 +6,7 @@ import ./case { Case }
 import ./days { long }
 import ./dispute { Dispute }
 import ./evidence { Evidence }
-import ./facts { Facts, Gap }
+import ./facts { Facts }
 import ./hindsight { Warning }
 import ./history { Event }
 import ./ledger
@@ -43,59 +43,33 @@ pub fn why(given: Advice, dispute: Dispute) -> Text {
   }
 }
 
-// What else the clerk should know before deciding.
+// What else the clerk should know before deciding, in the order that it's shown.
 pub fn caveats(given: Advice, facts: Facts) -> List<Text> {
-  (dispute, events) = (facts.dispute, facts.account.history)
-  var notes = List<Text>()
-  if facts.gap() is some(gap) {
-    notes.push(gap_note(gap))
-    if given.reason != :history_needed { notes.push(history_needed) }
-  }
-
-  if not given.evidence.conflicts.is_empty() { notes.push(disagreement(given.evidence, dispute)) }
-
-  if refunds.largest_charge(events, dispute) is some(largest) and largest < dispute.amount {
-    notes.push(
-      "The charge on record is only {dollars(largest)}, but {dollars(dispute.amount)} is disputed."
-    )
-  }
-
-  rivals = rivals_of(facts)
-  if not rivals.is_empty() {
-    notes.push("This charge is also disputed in {rivals.join(", ")}, so it may be paid back twice.")
-  }
-
-  if given.evidence.rejoined_on is some(day) {
-    notes.push(
-      "The customer signed up again on {long(day)}. The advice doesn't allow for that, so read the history."
-    )
-  }
-
-  if not given.evidence.refunds.is_empty() {
-    refunded = wording.refunded(given.evidence.refunds, dispute)
-    notes.push(
-      "{refunded} of this charge has been refunded already, and accepting may pay that twice."
-    )
-  }
-
-  notes
+  (found, dispute) = (given.evidence, facts.dispute)
+  notes = [
+    dates_note(found, dispute),
+    amount_note(facts),
+    rivals_note(facts),
+    rejoining_note(found),
+    refund_note(found, dispute),
+  ]
+  history_notes(given, facts) + notes.filter_map(note => note)
 }
 
-table gap_note(gap: Gap) -> Str {
-  :unreadable           => "Some or all of this account's saved history can't be read."
-  :no_records           => "This account has no history yet, so there's nothing to check."
-  :only_outside_viewing => "This account's only records are of viewing outside the billing period."
+fn history_notes(given: Advice, facts: Facts) -> List<Text> {
+  gap = facts.gap() else return []
+  note = match gap {
+    :unreadable => "Some or all of this account's saved history can't be read."
+    :no_records => "This account has no history yet, so there's nothing to check."
+    :only_outside_viewing =>
+      "This account's only records are of viewing outside the billing period."
+  }
+
+  if given.reason == :history_needed { [note] } else { [note, history_needed] }
 }
 
-// The references of the account's other disputes over the same charge.
-fn rivals_of(facts: Facts) -> List<Text> {
-  facts.account.disputes
-    .filter(other => other.id != facts.dispute.id and are_same(other.charge, facts.dispute.charge))
-    .map(other => copy other.id)
-    .sorted()
-}
-
-fn disagreement(found: Evidence, dispute: Dispute) -> Text {
+fn dates_note(found: Evidence, dispute: Dispute) -> Text? {
+  if found.conflicts.is_empty() { return none }
   versions = found.conflicts.filter_map(record => {
     :charged(_, _, period) = record.kind else return none
     "on {long(record.day)}, for {period.text()}"
@@ -110,6 +84,33 @@ fn disagreement(found: Evidence, dispute: Dispute) -> Text {
 
   "The dates disagree: the history has this charge {versions.join(", and ")}. "
     + "To be safe, cancellations count up to {cutoff}, and {viewing}."
+}
+
+fn amount_note(facts: Facts) -> Text? {
+  largest = try refunds.largest_charge(facts.account.history, facts.dispute)
+  disputed = facts.dispute.amount
+  if largest >= disputed { return none }
+  "The charge on record is only {dollars(largest)}, but {dollars(disputed)} is disputed."
+}
+
+fn rivals_note(facts: Facts) -> Text? {
+  rivals = facts.account.disputes
+    .filter(other => other.id != facts.dispute.id and are_same(other.charge, facts.dispute.charge))
+    .map(other => copy other.id)
+    .sorted()
+  if rivals.is_empty() { return none }
+  "This charge is also disputed in {rivals.join(", ")}, so it may be paid back twice."
+}
+
+fn rejoining_note(found: Evidence) -> Text? {
+  day = try found.rejoined_on
+  "The customer signed up again on {long(day)}. The advice doesn't allow for that, so read the history."
+}
+
+fn refund_note(found: Evidence, dispute: Dispute) -> Text? {
+  if found.refunds.is_empty() { return none }
+  refunded = wording.refunded(found.refunds, dispute)
+  "{refunded} of this charge has been refunded already, and accepting may pay that twice."
 }
 
 pub fn warning(given: Warning) -> Text {
