@@ -20,12 +20,15 @@ pub data Terms { checklist: List<Item>, fee: Fee, tallies: Tallies, today: Date 
 
 // The first of these that applies is the reason for the advice.
 pub type Reason =
-  | charged_after_cancelling  // Or charged for a period that had been cancelled.
+  | barred_by_cancellation
   | too_late
   | history_needed
   | unanswered
   | not_worth_fee
   | worth_fee
+
+// Saved decisions and backups have the older name.
+pub Reason is Json { barred_by_cancellation as "charged_after_cancelling" }
 
 pub data Advice {
   evidence: Evidence,
@@ -64,6 +67,10 @@ pub fn advise(facts: Facts, terms: Terms) -> Advice {
   spec fee = terms.fee
   spec is_barred = cancellations.had_cancelled(account.history, dispute)
   claim if is_barred { not result.says_fight() }
+  claim if result.reason == :barred_by_cancellation {
+    result.evidence.cancellation(dispute) is not none
+  }
+
   claim evidence.offers_no_outside_viewing(result.evidence, account.history, dispute)
   claim evidence.offers_no_outside_viewing(result.evidence, result.evidence.conflicts, dispute)
 
@@ -96,7 +103,7 @@ pub fn advise(facts: Facts, terms: Terms) -> Advice {
   fee_chance = odds.fee_chance(found.strength, terms.tallies)
   gain = expected_gain(facts.dispute.amount, terms.fee, chance, fee_chance)
   reason = reason_for(
-    found.cancelled_since is not none,
+    found.cancellation(facts.dispute) is not none,
     facts.dispute.is_late(terms.today),
     facts.gap() is not none,
     found.strength == :lacking,
@@ -112,7 +119,7 @@ table reason_for(
   is_lacking: Bool,
   pays: Bool,
 ) -> Reason {
-  true | _    | _    | _    | _     => :charged_after_cancelling
+  true | _    | _    | _    | _     => :barred_by_cancellation
   _    | true | _    | _    | _     => :too_late
   _    | _    | true | _    | _     => :history_needed
   _    | _    | _    | true | _     => :unanswered

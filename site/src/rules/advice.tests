@@ -46,16 +46,16 @@ test "no checklist, fee or run of wins brings a fight over a charge after cancel
   }
 
   advice = advise(facts, terms)
-  expect (advice.evidence.strength, advice.reason) == (:strong, :charged_after_cancelling)
+  expect (advice.evidence.strength, advice.reason) == (:strong, :barred_by_cancellation)
 }
 
 test "a cancellation bars a fight if the dispute or the history has the charge after it" {
   late = charged("ch_3", "03-12", "04-11")
-  expect advice_for([cancelled("03-11", "03-11"), late]).reason == :charged_after_cancelling
+  expect advice_for([cancelled("03-11", "03-11"), late]).reason == :barred_by_cancellation
   expect advice_for([cancelled("03-12", "03-13"), late]).says_fight()
 
   early = charged("ch_3", "03-08", "04-07")
-  expect advice_for([cancelled("03-09", "03-09"), early]).reason == :charged_after_cancelling
+  expect advice_for([cancelled("03-09", "03-09"), early]).reason == :barred_by_cancellation
 }
 
 test "the last day to respond is still in time" {

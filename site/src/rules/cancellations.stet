@@ -4,18 +4,46 @@ import ./charge_dates { ChargeDates, began_since, was_charged_since }
 import ./dispute { Dispute }
 import ./history { Event }
 
-// A cancellation counts against the charge if it took effect by this day.
-pub fn cutoff(dates: ChargeDates) -> Date { max(dates.charged_on, dates.first) }
+// All that's known about the latest cancellation that counts. The advice, the statement and its
+// warning each put this into their own words.
+pub data Cancellation {
+  since: Date,  // The day on which it took effect.
+  sequel: Sequel,
+  rejoined_on: Date?,  // A sign-up from then up to the day of the charge.
+}
 
 // What came once a cancellation had taken effect: the charge, or else the start of its period. It's
 // `recorded` if it did so only by the history's day for it, and not by the dispute's.
 pub type Sequel = charge | recorded_charge(on: Date) | period | recorded_period(first: Date)
 
+pub fn find(history: [Event], dispute: Dispute) -> Cancellation? {
+  claim (result is not none) == had_cancelled(history, dispute)
+  claim result?.since == cancelled_since(history, dispute)
+
+  // The charge is said to have come after it just if it did.
+  claim if result is some(found) {
+    (found.sequel is :charge | :recorded_charge(_))
+      == was_charged_since(found.since, history, dispute)
+  }
+
+  since = try cancelled_since(history, dispute)
+  dates = charge_dates.of(history, dispute)
+  Cancellation {
+    since,
+    sequel: sequel_to(since, dates, dispute),
+    rejoined_on: if rejoined_on(history, since) is some(day) and day <= dates.charged_on {
+      day
+    } else {
+      none
+    },
+  }
+}
+
+// A cancellation counts against the charge if it took effect by this day.
+pub fn cutoff(dates: ChargeDates) -> Date { max(dates.charged_on, dates.first) }
+
 // This is for a cancellation that counts.
 pub fn sequel_to(effective: Date, dates: ChargeDates, dispute: Dispute) -> Sequel {
-  claim (result is :charge | :recorded_charge(_))
-    == (effective <= dispute.charged_on or effective <= dates.charged_on)
-
   if effective <= dispute.charged_on { return :charge }
   if effective <= dates.charged_on { return :recorded_charge(dates.charged_on) }
   if effective <= dispute.period.first { return :period }

@@ -1,7 +1,7 @@
 // Everything that a history says in answer to a complaint, and how strong an answer that is.
 import json { Json }
 import time { Date }
-import ./cancellations
+import ./cancellations { Cancellation }
 import ./charge_dates { ChargeDates }
 import ./checklist { Item }
 import ./checks { Finding }
@@ -19,13 +19,13 @@ pub table Strength | label: Str | estimate: Int {
   strong           | "Strong"   | 75
 }
 
-pub data Evidence {
-  findings: List<Finding>,
-  refunds: List<Event>,  // Those of the disputed charge, whatever the checklist asks for.
-  cancelled_since: Date?,
-  rejoined_on: Date?,  // A sign-up between that cancellation and the charge.
-  strength: Strength,
-  conflicts: List<Event> = [],  // The records of the charge that disagree with the dispute's dates.
+pub type Evidence {
+  pub readonly findings: List<Finding>,
+  pub readonly refunds: List<Event>,  // Those of the disputed charge, whatever the checklist is.
+  cancelled_since: Date?,  // These two are how a cancellation is saved. Read it by `cancellation`.
+  rejoined_on: Date?,
+  pub readonly strength: Strength,
+  pub readonly conflicts: List<Event> = [],  // The charge's records that disagree with its dispute.
 }
 
 pub Evidence is Json
@@ -34,6 +34,13 @@ pub Evidence is Json
 // from, but the conflicts are all that it takes, as `charge_dates.conflicts` proves.
 pub fn Evidence.dates(self, dispute: Dispute) -> ChargeDates {
   charge_dates.of(@conflicts, dispute)
+}
+
+// The cancellation that counted against the charge, when this was gathered.
+pub fn Evidence.cancellation(self, dispute: Dispute) -> Cancellation? {
+  since = try @cancelled_since
+  sequel = cancellations.sequel_to(since, @dates(dispute), dispute)
+  Cancellation { since, sequel, rejoined_on: @rejoined_on }
 }
 
 // A day has to be in the dispute's period, and in that of any record of its charge in `records`.
@@ -48,8 +55,10 @@ pub fn gather(checklist: [Item], facts: Facts) -> Evidence {
   claim offers_no_outside_viewing(result, facts.account.history, facts.dispute)
   claim offers_no_outside_viewing(result, result.conflicts, facts.dispute)
   claim result.conflicts == charge_dates.conflicts(facts.account.history, facts.dispute)
-  claim (result.cancelled_since is not none)
+  claim (result.cancellation(facts.dispute) is not none)
     == cancellations.had_cancelled(facts.account.history, facts.dispute)
+  claim result.cancellation(facts.dispute)
+    == cancellations.find(facts.account.history, facts.dispute)
   claim result.findings.map(finding => finding.item) == checklist
 
   // Only a refund in full makes up for an essential item that fails.
@@ -68,16 +77,12 @@ pub fn gather(checklist: [Item], facts: Facts) -> Evidence {
   // A refund in full answers any complaint, since accepting would pay the customer twice.
   is_repaid =
     refunds.covers_charge(refunds.total(refunded, dispute), facts.account.history, dispute)
-  cancelled_since = cancellations.cancelled_since(facts.account.history, dispute)
+  cancellation = cancellations.find(facts.account.history, dispute)
   Evidence {
     findings,
     refunds: refunded,
-    cancelled_since,
-    rejoined_on: if cancelled_since is some(since) {
-      rejoined_by_charge(facts, since)
-    } else {
-      none
-    },
+    cancelled_since: cancellation?.since,
+    rejoined_on: cancellation?.rejoined_on,
     strength: if is_repaid { :strong } else { weigh(findings) },
     conflicts: charge_dates.conflicts(facts.account.history, dispute),
   }
@@ -123,11 +128,6 @@ pub proof fn outside_viewing_sways_no_evidence(checklist: [Item], facts: Facts, 
 
   prove gather(checklist, facts).findings == gather(checklist, without).findings
   prove gather(checklist, facts).refunds == gather(checklist, without).refunds
-}
-
-fn rejoined_by_charge(facts: Facts, since: Date) -> Date? {
-  day = try cancellations.rejoined_on(facts.account.history, since)
-  if day <= charge_dates.of(facts.account.history, facts.dispute).charged_on { day } else { none }
 }
 
 pub fn points_met(findings: [Finding]) -> Int {

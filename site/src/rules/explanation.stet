@@ -8,7 +8,6 @@ import ./dispute { Dispute }
 import ./evidence { Evidence }
 import ./facts { Facts }
 import ./hindsight { Warning }
-import ./history { Event }
 import ./ledger
 import ./money { dollars }
 import ./reference { are_same }
@@ -19,9 +18,10 @@ const history_needed = "The account's history is needed first. Without it, a fig
 
 pub fn why(given: Advice, dispute: Dispute) -> Text {
   match given.reason {
-    :charged_after_cancelling => {
-      since = given.evidence.cancelled_since else dispute.charged_on
-      sequel = match cancellations.sequel_to(since, given.evidence.dates(dispute), dispute) {
+    :barred_by_cancellation => {
+      found =
+        given.evidence.cancellation(dispute) else panic("`advise` gives this reason only for one")
+      sequel = match found.sequel {
         :charge => "this charge came after it"
         :recorded_charge(on) => "the history has this charge after it, on {long(on)}"
         :period => "this charge paid for a period that began on {long(dispute.period.first)}"
@@ -29,7 +29,7 @@ pub fn why(given: Advice, dispute: Dispute) -> Text {
           "the history has this charge paying for a period that began on {long(first)}"
       }
 
-      "A cancellation took effect on {long(since)}, and {sequel}."
+      "A cancellation took effect on {long(found.since)}, and {sequel}."
     }
     :too_late => "The bank stopped taking evidence after {long(dispute.respond_by)}."
     :history_needed => history_needed
@@ -50,7 +50,7 @@ pub fn caveats(given: Advice, facts: Facts) -> List<Text> {
     dates_note(found, dispute),
     amount_note(facts),
     rivals_note(facts),
-    rejoining_note(found),
+    rejoining_note(found, dispute),
     refund_note(found, dispute),
   ]
   history_notes(given, facts) + notes.filter_map(note => note)
@@ -102,8 +102,8 @@ fn rivals_note(facts: Facts) -> Text? {
   "This charge is also disputed in {rivals.join(", ")}, so it may be paid back twice."
 }
 
-fn rejoining_note(found: Evidence) -> Text? {
-  day = try found.rejoined_on
+fn rejoining_note(found: Evidence, dispute: Dispute) -> Text? {
+  day = try found.cancellation(dispute)?.rejoined_on
   "The customer signed up again on {long(day)}. The advice doesn't allow for that, so read the history."
 }
 
@@ -115,13 +115,13 @@ fn refund_note(found: Evidence, dispute: Dispute) -> Text? {
 
 pub fn warning(given: Warning) -> Text {
   match given {
-    :missed_cancellation(since, sequel) => {
-      when = match sequel {
+    :missed_cancellation(found) => {
+      when = match found.sequel {
         :charge | :recorded_charge(_) => "before this charge"
         :period | :recorded_period(_) => "by the first day that this charge paid for"
       }
 
-      "The history now shows a cancellation that took effect on {long(since)}, {when}."
+      "The history now shows a cancellation that took effect on {long(found.since)}, {when}."
     }
     :outside_viewing => "The history now gives this charge another billing period, and the statement cites viewing outside it."
     :unsupported => "The account's records have changed, and no longer bear out the statement."

@@ -4,6 +4,7 @@ import ./fixtures {
   NearDay, NearRecord, april_terms, cancelled, charged, contested, day, in_march, march_dispute,
   period, signed_up, strong_account, watched,
 }
+import ./history { Event }
 import ./statement
 
 fn caveats_in(account: Account, dispute: Dispute = march_dispute()) -> List<Text> {
@@ -27,7 +28,7 @@ test "each record that disagrees is named, with the days that the advice goes by
 test "a cancellation that can be read is still the reason, with a note that the rest is needed" {
   account = Account { history: [cancelled("03-01", "03-05")], is_unreadable: true }
   given = Case(march_dispute()).advice(account, april_terms())
-  expect given.reason == :charged_after_cancelling
+  expect given.reason == :barred_by_cancellation
   expect caveats_in(account).has(history_needed)
 }
 

@@ -1,8 +1,7 @@
 // A statement keeps the evidence of its day, so records that come later can show it to be wrong.
 // That matters until the bank has answered.
-import time { Date }
 import ./advice { Advice }
-import ./cancellations { Sequel }
+import ./cancellations { Cancellation }
 import ./case { Case }
 import ./charge_dates
 import ./checks { Finding }
@@ -12,8 +11,9 @@ import ./history { Event }
 import ./statement
 import ./viewings
 
+// The gravest comes first.
 pub type Warning =
-  | missed_cancellation(since: Date, sequel: Sequel)
+  | missed_cancellation(Cancellation)
   | outside_viewing
   | unsupported
   | stale_cancellation
@@ -22,7 +22,6 @@ pub type Warning =
 // The gravest thing that's now wrong with a fight's statement.
 pub fn warning(case: Case, facts: Facts) -> Warning? {
   claim if result is not none { case.stage is :contested(_) }
-  claim if missed_cancellation(case, facts.account.history) is not none { result is not none }
   claim if cites_outside_viewing(case, facts.account.history) { result is not none }
   claim if case.stage is :contested(made) and made.advice.says_fight() and result is none {
     not facts.account.history.is_empty() and not facts.account.is_unreadable
@@ -43,23 +42,42 @@ pub fn warning(case: Case, facts: Facts) -> Warning? {
 
   // It also gives the cancellation and the return that a new one would, or none if that wouldn't.
   claim if result is none and case.stage is :contested(made) {
-    spec fresh = evidence.gather([], facts)
-    made.advice.evidence.cancelled_since == fresh.cancelled_since
-      and if fresh.cancelled_since is not none {
-        made.advice.evidence.rejoined_on == fresh.rejoined_on
-      }
+    made.advice.evidence.cancellation(facts.dispute)
+      == evidence.gather([], facts).cancellation(facts.dispute)
   }
 
-  if missed_cancellation(case, facts.account.history) is some(since) {
-    dates = charge_dates.of(facts.account.history, case.dispute)
-    return :missed_cancellation(since, cancellations.sequel_to(since, dates, case.dispute))
-  }
-
-  if cites_outside_viewing(case, facts.account.history) { return :outside_viewing }
   :contested(filing) = case.stage else return none
+  mistold = cancellation_warning(filing.advice.evidence, facts)
+  if mistold is some(:missed_cancellation(_)) { return mistold }
+  if cites_outside_viewing(case, facts.account.history) { return :outside_viewing }
   if not is_borne_out(filing.advice.evidence, facts) { return :unsupported }
-  if not is_disclosure_current(filing.advice.evidence, facts) { return :stale_cancellation }
+  if mistold is not none { return mistold }
   if misses_history(filing.advice, facts) { :missing_history } else { none }
+}
+
+// Any difference between the statement's cancellation and the history's brings a warning. Whether
+// the history's is later than any that the clerk knew of only decides which warning it is.
+fn cancellation_warning(filed: Evidence, facts: Facts) -> Warning? {
+  spec known = filed.cancellation(facts.dispute)
+  claim if known is none {
+    (result is some(:missed_cancellation(_)))
+      == cancellations.had_cancelled(facts.account.history, facts.dispute)
+  }
+
+  claim if result is some(:missed_cancellation(named)) {
+    known?.since != named.since
+      and cancellations.cancelled_since(facts.account.history, facts.dispute) == named.since
+  }
+
+  told = filed.cancellation(facts.dispute)
+  found = cancellations.find(facts.account.history, facts.dispute)
+  if told == found { return none }
+  now = found else return :stale_cancellation
+  if told is some(was) and was.since >= now.since {
+    :stale_cancellation
+  } else {
+    :missed_cancellation(now)
+  }
 }
 
 // A clerk may fight in spite of a missing history, or of the cancellation that it might hold. So
@@ -67,7 +85,7 @@ pub fn warning(case: Case, facts: Facts) -> Warning? {
 fn misses_history(given: Advice, facts: Facts) -> Bool {
   match facts.gap() {
     none => false
-    some(:unreadable) => not (given.reason is :history_needed | :charged_after_cancelling)
+    some(:unreadable) => not (given.reason is :history_needed | :barred_by_cancellation)
     some(:no_records | :only_outside_viewing) => given.says_fight()
   }
 }
@@ -75,12 +93,6 @@ fn misses_history(given: Advice, facts: Facts) -> Bool {
 fn is_borne_out(filed: Evidence, facts: Facts) -> Bool {
   filed.refunds.all(refund => history.includes(facts.account.history, refund))
     and filed.findings.all(was => not was.is_met or still_holds(was, facts))
-}
-
-// No checklist has a say in what's disclosed.
-fn is_disclosure_current(filed: Evidence, facts: Facts) -> Bool {
-  statement.disclosure(filed, facts.dispute)
-    == statement.disclosure(evidence.gather([], facts), facts.dispute)
 }
 
 // More records for a point do no harm, but each that it was made from has to count still.
@@ -93,29 +105,6 @@ fn still_holds(was: Finding, facts: Facts) -> Bool {
   now.is_met
     and now.payments() >= was.payments()
     and history.includes_all(now.exhibits, was.exhibits)
-}
-
-// The day on which the latest cancellation that counts took effect, if the fight was begun without
-// knowing of one so late.
-fn missed_cancellation(case: Case, events: [Event]) -> Date? {
-  spec was_unknown = case.stage is :contested(made) and made.advice.evidence.cancelled_since is none
-  claim if was_unknown {
-    (result is not none) == cancellations.had_cancelled(events, case.dispute)
-  }
-
-  claim if result is some(since) {
-    case.stage is :contested(made)
-      and made.advice.evidence.cancelled_since != since
-      and cancellations.cancelled_since(events, case.dispute) == since
-  }
-
-  :contested(filing) = case.stage else return none
-  since = try cancellations.cancelled_since(events, case.dispute)
-  if filing.advice.evidence.cancelled_since is some(known) and known >= since {
-    none
-  } else {
-    since
-  }
 }
 
 // Whether the statement cites viewing that the history now puts outside the billing period.

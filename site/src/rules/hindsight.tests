@@ -1,3 +1,4 @@
+import time { Date }
 import ./checklist { Item }
 import ./dispute { Dispute }
 import ./facts { Account }
@@ -6,13 +7,18 @@ import ./fixtures {
   strong_account, watched,
 }
 
+fn missed_since(case: Case, history: [Event]) -> Date? {
+  given = warning(case, case.facts(Account { history }))
+  if given is some(:missed_cancellation(found)) { found.since } else { none }
+}
+
 test "a cancellation is missed only if the fight was begun without it, and is still on" {
   history: List<Event> = [cancelled("03-01", "03-11"), charged("ch_3", "03-11", "04-10")]
   var case = contested()
-  expect missed_cancellation(case, history) == day("03-11")
-  expect missed_cancellation(case, history[..1]) is none
-  expect missed_cancellation(contested(account: Account { history }), history) is none
-  expect case.settle(outcome(0)) and missed_cancellation(case, history) is none
+  expect missed_since(case, history) == day("03-11")
+  expect missed_since(case, history[..1]) is none
+  expect missed_since(contested(account: Account { history }), history) is none
+  expect case.settle(outcome(0)) and missed_since(case, history) is none
 }
 
 test "a later record of the charge matters only if it leaves out viewing that's cited" {

@@ -1,6 +1,6 @@
 // The dated evidence statement that goes to the bank.
 import time { Date }
-import ./cancellations { Sequel }
+import ./cancellations { Cancellation }
 import ./case { Case }
 import ./days { long }
 import ./dispute { Dispute }
@@ -56,30 +56,24 @@ fn points(found: Evidence, dispute: Dispute, records: [Event]) -> List<Point> {
     made.push(Point { text, cites: numbers(found.refunds, records) })
   }
 
-  if disclosure(found, dispute) is some(told) { made.push(Point { text: told.text(), cites: [] }) }
+  if found.cancellation(dispute) is some(told) {
+    made.push(Point { text: disclosure(told), cites: [] })
+  }
+
   made
 }
 
-// All that a statement says about a cancellation that took effect. It cites no record, so this is
-// what has to be compared with the history before the statement is sent.
-pub data Disclosure { since: Date, sequel: Sequel, rejoined_on: Date? }
-
-pub fn disclosure(found: Evidence, dispute: Dispute) -> Disclosure? {
-  since = try found.cancelled_since
-  sequel = cancellations.sequel_to(since, found.dates(dispute), dispute)
-  Disclosure { since, sequel, rejoined_on: found.rejoined_on }
-}
-
-fn Disclosure.text(self) -> Text {
+// This cites no record, so hindsight.stet compares the cancellation itself with the history's.
+fn disclosure(told: Cancellation) -> Text {
   // The statement's heading has the dispute's own dates, by which it might seem not to count.
-  dating = match @sequel {
+  dating = match told.sequel {
     :charge | :period => ""
     :recorded_charge(on) => " They have this charge on {long(on)}."
     :recorded_period(first) => " They have the billing period beginning on {long(first)}."
   }
 
-  rejoining = @rejoined_on.map(day => " The customer signed up again on {long(day)}.") else ""
-  "Our records show a cancellation that took effect on {long(@since)}.{dating}{rejoining}"
+  rejoining = told.rejoined_on.map(day => " The customer signed up again on {long(day)}.") else ""
+  "Our records show a cancellation that took effect on {long(told.since)}.{dating}{rejoining}"
 }
 
 fn numbers(exhibits: [Event], records: [Event]) -> List<Int> {
