@@ -24,7 +24,7 @@ claim never uses shelf.save_case except [
   desk.take_back_mark,
   desk.settle,
   desk.step_back,
-  desk.add,
+  desk.add_disputes,
   desk.add_answers,
   desk.load_sample,
   desk.restore,
@@ -32,7 +32,14 @@ claim never uses shelf.save_case except [
 
 claim never uses shelf.remove_case except [desk.delete, desk.remove_sample]
 claim never uses shelf.save_history except [desk.add_records, desk.remove_record]
-claim never uses desk.add_records except [desk.add, desk.add_record, desk.load_sample, desk.restore]
+
+claim never uses desk.add_records except [
+  desk.add_histories,
+  desk.add_record,
+  desk.load_sample,
+  desk.restore,
+]
+
 claim never uses shelf.remove_history except [desk.remove_sample]
 claim never uses shelf.clear except [desk.empty, desk.restore]
 

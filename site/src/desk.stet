@@ -18,7 +18,7 @@ import ./rules/intake { Batch }
 import ./rules/ledger
 import ./rules/money { Usd }
 import ./rules/policy { Policy }
-import ./rules/reference { is_among }
+import ./rules/reference
 import ./rules/sample
 import ./shelf { find, history_of, saved_under }
 
@@ -66,7 +66,7 @@ task welcome {
 fn account_of(dispute: Dispute) -> Account {
   Account {
     history: history_of(dispute.account),
-    is_unreadable: shelf.is_unreadable(dispute.account),
+    may_be_incomplete: shelf.may_be_incomplete(dispute.account),
     disputes: @disputes_by_account.get(reference.folded(dispute.account)) else [],
   }
 }
@@ -80,20 +80,22 @@ fn terms_for(dispute: Dispute) -> Terms {
   }
 }
 
-// The advice keeps both "never" rules, by the history that's saved for this dispute's own account.
-// It's only to fight if there is such a history, and all of it could be read.
-spec fn keeps_both_rules(given: Advice, dispute: Dispute) -> Bool {
+// The advice keeps these rules by the history that's saved for this dispute's own account.
+spec fn heeds_saved_history(given: Advice, dispute: Dispute) -> Bool {
   last history_of(dispute.account) returned events
+    // It offers no viewing from outside the period.
     and evidence.offers_no_outside_viewing(given.evidence, events, dispute)
+    // It's never to fight a charge that a cancellation counts against.
     and not (given.says_fight() and cancellations.had_cancelled(events, dispute))
+    // It's only to fight if there is a history, and all of it could be read.
     and if given.says_fight() {
-      not events.is_empty() and last shelf.is_unreadable(dispute.account) returned false
+      not events.is_empty() and last shelf.may_be_incomplete(dispute.account) returned false
     }
 }
 
 // For a case that has been decided, this is the advice as it stood on that day.
 pub fn advice_on(case: Case) -> Advice {
-  claim if case.stage is :open { keeps_both_rules(result, case.dispute) }
+  claim if case.stage is :open { heeds_saved_history(result, case.dispute) }
 
   case.stage.decision()?.advice else case.advice(account_of(case.dispute), terms_for(case.dispute))
 }
@@ -156,7 +158,7 @@ pub fn decide(id: Str, choice: Choice) -> Bool {
   }
 
   claim before shelf.save_case(now) {
-    now.stage.decision() is some(made) and keeps_both_rules(made.advice, now.dispute)
+    now.stage.decision() is some(made) and heeds_saved_history(made.advice, now.dispute)
   }
 
   check_date()
@@ -254,50 +256,19 @@ fn remove_sample(case: Case) {
   shelf.remove_case(case.dispute.id)
 }
 
-// A history that can't be read may have a cancellation, so it's never written over.
-spec fn is_readable(account: Str) -> Bool {
-  last shelf.unreadable_accounts returned ids and not is_among(account, ids)
-}
-
-// A batch is never mixed with the sample, and never replaces a case.
+// Adds all that a batch has, or none of it if it has a problem. It's never mixed with the sample.
 pub fn add(batch: Batch) {
-  claim before shelf.save_case(now) {
-    last find(now.dispute.id) returned none
-      and last shelf.unreadable_cases returned ids
-      and not ids.has(now.dispute.id)
-      and now.stage is :open
-  }
-
-  claim before add_records(account, _) { is_readable(account) }
-
   claim if batch.problems.is_empty() {
-    every _, dispute in batch.disputes {
-      find(dispute.id) returned some(_)
-        or (last shelf.unreadable_cases returned ids and ids.has(dispute.id))
-        or shelf.save_case(Case(dispute)) called
-    }
-  }
-
-  claim if batch.problems.is_empty() {
-    every account, events in batch.histories {
-      add_records(account, events) called
-        or (last shelf.unreadable_accounts returned ids and is_among(account, ids))
-    }
+    add_answers(batch) called and add_disputes(batch) called and add_histories(batch) called
   }
 
   if not batch.problems.is_empty() { return }
-  clear_sample()
-  (unreadable_cases, unreadable_accounts) =
-    (copy shelf.unreadable_cases, copy shelf.unreadable_accounts)
-  for _, dispute in batch.disputes {
-    if find(dispute.id) is none and not unreadable_cases.has(dispute.id) {
-      shelf.save_case(Case(dispute))
-    }
-  }
 
-  for account, events in batch.histories {
-    if not is_among(account, unreadable_accounts) { add_records(account, events) }
-  }
+  // The answers go first, so that they meet the same desk as they did in the preview.
+  add_answers(batch)
+  clear_sample()
+  add_disputes(batch)
+  add_histories(batch)
 }
 
 pub fn review(batch: Batch) -> Review {
@@ -305,10 +276,10 @@ pub fn review(batch: Batch) -> Review {
 }
 
 // An imported answer moves only contested money, and never replaces an answer or a mark.
-pub fn add_answers(batch: Batch) {
+fn add_answers(batch: Batch) {
+  proved require batch.problems.is_empty()
   claim before shelf.save_case(now) {
-    batch.problems.is_empty()
-      and last find(_) returned some(was)
+    last find(_) returned some(was)
       and now.dispute == was.dispute
       and not was.dispute.is_sample
       and was.stage is :contested(_)
@@ -316,26 +287,82 @@ pub fn add_answers(batch: Batch) {
       and now.sent_on() == was.sent_on()
   }
 
-  if not batch.problems.is_empty() { return }
   for id, given in review(batch).answers {
     _ = change_case(id, (edit case) => answers.record(edit case, given.reply))
   }
 }
 
-// Returns false if the account had it already, or if its history can't be read.
-pub fn add_record(account: Str, event: Event) -> Bool {
-  claim before add_records(id, _) { is_readable(id) }
-  claim add_records(account, [event]) called
-    or (last shelf.unreadable_accounts returned ids and is_among(account, ids))
-    or (last history_of(account) returned was and history.includes(was, event))
+// A new dispute never replaces a case, even one that can't be read.
+fn add_disputes(batch: Batch) {
+  claim before shelf.save_case(now) {
+    last find(now.dispute.id) returned none
+      and last shelf.unreadable_cases returned ids
+      and not ids.has(now.dispute.id)
+      and now.stage is :open
+  }
 
-  not is_among(account, shelf.unreadable_accounts)
-    and not history.includes(history_of(account), event)
-    and add_records(account, [event])
+  claim every _, dispute in batch.disputes {
+    find(dispute.id) returned some(_)
+      or (last shelf.unreadable_cases returned ids and ids.has(dispute.id))
+      or shelf.save_case(Case(dispute)) called
+  }
+
+  unreadable = copy shelf.unreadable_cases
+  for _, dispute in batch.disputes {
+    if find(dispute.id) is none and not unreadable.has(dispute.id) {
+      shelf.save_case(Case(dispute))
+    }
+  }
 }
 
-// Adds to the part of a history that has this spelling. Returns false if that had them all already.
-fn add_records(account: Str, events: [Event]) -> ignorable Bool {
+// A history that can't be read may have a cancellation, so it's never written over.
+spec fn was_found_readable(account: Str) -> Bool {
+  any shelf.unreadable_accounts returned ids { not reference.is_among(account, ids) }
+}
+
+spec fn was_found_unreadable(account: Str) -> Bool {
+  any shelf.unreadable_accounts returned ids { reference.is_among(account, ids) }
+}
+
+fn add_histories(batch: Batch) {
+  claim before add_records(account, _) { was_found_readable(account) }
+  claim every account, events in batch.histories {
+    add_records(account, events) called or was_found_unreadable(account)
+  }
+
+  // Asking between the writes would be slow, as shelf.stet explains.
+  var readable = Set<Text>()
+  for account, _ in batch.histories {
+    invariant every other in readable { was_found_readable(other) }
+    invariant every other, _ in batch.histories {
+      _rest.has(other) or readable.has(other) or was_found_unreadable(other)
+    }
+
+    if not shelf.is_unreadable(account) { readable.add(account) }
+  }
+
+  for account, events in batch.histories {
+    if readable.has(account) { add_records(account, events) }
+  }
+}
+
+pub type Addition = added | on_record_already | history_unreadable
+
+pub fn add_record(account: Str, event: Event) -> Addition {
+  claim before add_records(id, _) { was_found_readable(id) }
+  claim add_records(account, [event]) called
+    or was_found_unreadable(account)
+    or (last history_of(account) returned was and history.includes(was, event))
+  claim (result == :history_unreadable) == was_found_unreadable(account)
+
+  if shelf.is_unreadable(account) { return :history_unreadable }
+  if history.includes(history_of(account), event) { return :on_record_already }
+  add_records(account, [event])
+  :added
+}
+
+// Adds to the part of a history that has this spelling.
+fn add_records(account: Str, events: [Event]) {
   // What's saved has every record that the part had, these, and no others.
   claim before shelf.save_history(id, now) {
     id == account
@@ -357,7 +384,6 @@ fn add_records(account: Str, events: [Event]) -> ignorable Bool {
   }
 
   if has_grown { shelf.save_history(account, longer) }
-  has_grown
 }
 
 pub fn remove_record(account: Str, event: Event) {

@@ -48,9 +48,15 @@ pub fn history_of(account: Str) -> List<Event> {
   history.merged(spellings_of(account).flat_map(spelling => saved_under(spelling)))
 }
 
-// Whether `history_of` may lack something that's saved.
-pub fn is_unreadable(account: Str) -> Bool {
-  @saved_accounts.is_unavailable or reference.is_among(account, @unreadable_accounts)
+// Whether something that's saved for the account is known to be damaged. Ask this before a write.
+// It reads `unreadable_accounts`, so a loop that writes asks beforehand.
+pub fn is_unreadable(account: Str) -> Bool { reference.is_among(account, @unreadable_accounts) }
+
+// Whether `history_of` may lack something that's saved, which is enough to hold back a fight.
+// That's also so of every account while the browser refuses to read its storage. Writes don't go by
+// this, since no record at all could then be added.
+pub fn may_be_incomplete(account: Str) -> Bool {
+  @saved_accounts.is_unavailable or is_unreadable(account)
 }
 
 pub fn histories() -> Map<Text, List<Event>> {

@@ -84,7 +84,7 @@ pub fn advise(facts: Facts, terms: Terms) -> Advice {
   spec pays = gain_of_hundred >= 100
   spec is_answered = result.evidence.strength != :lacking
   spec has_history = not viewings.without_outside_viewing(account.history, dispute).is_empty()
-    and not account.is_unreadable
+    and not account.may_be_incomplete
   claim result.says_fight()
     == (not is_barred
       and has_history
@@ -93,7 +93,9 @@ pub fn advise(facts: Facts, terms: Terms) -> Advice {
       and pays)
 
   // Nobody is sent into a fight without the records that might show a cancellation.
-  claim if result.says_fight() { not account.history.is_empty() and not account.is_unreadable }
+  claim if result.says_fight() {
+    not account.history.is_empty() and not account.may_be_incomplete
+  }
 
   // Nobody is sent into a fight that would leave them no better off even if they won it.
   claim if result.says_fight() { fee.is_returned_on_win or dispute.amount > fee.amount }

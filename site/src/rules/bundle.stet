@@ -22,15 +22,28 @@ pub fn of(cases: [Case], today: Date, has_warning: fn(Case) -> Bool) -> Bundle {
   )
 
   listed = piles.list(cases, :to_send)
-  kept = listed.filter(case => can_go(case, today, has_warning))
   missed = listed.count(case => case.dispute.is_late(today))
+  prove missed == pile.count(case => today > case.dispute.respond_by)
+  var kept = List<Case>()
+  for at, case in listed {
+    invariant kept
+      == listed[..at].filter(it => today <= it.dispute.respond_by and not has_warning(it))
+
+    if can_go(case, today, has_warning) { kept.push(case) }
+  }
+
   Bundle { missed, warned: listed.size - kept.size - missed, cases: kept }
 }
 
 // Whether the file would have any statement. This is asked after every change, so it stops at the
 // first that can go.
 pub fn has_any(cases: [Case], today: Date, has_warning: fn(Case) -> Bool) -> Bool {
-  claim result == not of(cases, today, has_warning).cases.is_empty()
+  claim result == any case in cases {
+    case.stage is :contested(_)
+      and not case.is_sent()
+      and today <= case.dispute.respond_by
+      and not has_warning(case)
+  }
 
   cases.any(case => can_go(case, today, has_warning))
 }

@@ -18,6 +18,7 @@ pub fn of(history: [Event], dispute: Dispute) -> ChargeDates {
   }
 
   claim every day: Date { (day <= result.first) == began_since(day, history, dispute) }
+  claim every day: Date { (day <= result.last) == runs_through(day, history, dispute) }
   claim every day: Date {
     result.paid_for(day) == is_in_billing_period(day, history, dispute)
   }
@@ -56,7 +57,9 @@ pub fn conflicts(history: [Event], dispute: Dispute) -> List<Event> {
   // as the whole history does.
   claim of(result, dispute) == of(history, dispute)
 
-  history.filter(event => is_conflict(event, dispute))
+  found = history.filter(event => is_conflict(event, dispute))
+  proof dates_are_alike(found, history, dispute)
+  found
 }
 
 pub fn is_conflict(event: Event, dispute: Dispute) -> Bool {
@@ -84,6 +87,15 @@ pub spec fn began_since(day: Date, history: [Event], dispute: Dispute) -> Bool {
   }
 }
 
+// The dispute, and every record of its charge, has the period ending on this day or a later one.
+spec fn runs_through(day: Date, history: [Event], dispute: Dispute) -> Bool {
+  day <= dispute.period.last and every record in history {
+    if record.kind is :charged(charge, _, period) and is_one_charge(charge, dispute.charge) {
+      day <= period.last
+    }
+  }
+}
+
 // The dispute, or some record of its charge, has the charge on this day or a later one.
 pub spec fn was_charged_since(day: Date, history: [Event], dispute: Dispute) -> Bool {
   day <= dispute.charged_on or any record in history {
@@ -91,4 +103,29 @@ pub spec fn was_charged_since(day: Date, history: [Event], dispute: Dispute) -> 
       and is_one_charge(charge, dispute.charge)
       and day <= record.day
   }
+}
+
+// Two histories give the same dates if they have the same conflicts among their records.
+pub proof fn dates_are_alike(part: [Event], whole: [Event], dispute: Dispute) {
+  require every event in part { whole.has(event) }
+  require every event in whole { part.has(event) or not is_conflict(event, dispute) }
+  claim of(part, dispute) == of(whole, dispute)
+
+  prove every day: Date {
+    was_charged_since(day, part, dispute) == was_charged_since(day, whole, dispute)
+  }
+
+  prove every day: Date {
+    began_since(day, part, dispute) == began_since(day, whole, dispute)
+  }
+
+  prove every day: Date {
+    runs_through(day, part, dispute) == runs_through(day, whole, dispute)
+  }
+
+  spec one = of(part, dispute)
+  spec other = of(whole, dispute)
+  prove one.charged_on <= other.charged_on and other.charged_on <= one.charged_on
+  prove one.first <= other.first and other.first <= one.first
+  prove one.last <= other.last and other.last <= one.last
 }

@@ -8,6 +8,7 @@ import ./checks { Finding }
 import ./dispute { Dispute }
 import ./facts { Facts }
 import ./history { Event }
+import ./money { Usd }
 import ./refunds
 import ./viewings
 
@@ -72,7 +73,7 @@ pub fn gather(checklist: [Item], facts: Facts) -> Evidence {
 
   dispute = facts.dispute
   findings = checklist.map(item => checks.examine(item, facts))
-  refunded = facts.account.history.filter(event => event.refund_of(dispute.charge) > 0)
+  refunded = refunds.of(facts.account.history, dispute)
 
   // A refund in full answers any complaint, since accepting would pay the customer twice.
   is_repaid =
@@ -99,35 +100,37 @@ pub proof fn outside_viewing_sways_no_evidence(checklist: [Item], facts: Facts, 
   }
 
   spec dispute = facts.dispute
-  viewings.search_is_unswayed(
-    facts.account.history,
-    dispute,
-    event => charge_dates.is_conflict(event, dispute),
-  )
-  viewings.search_is_unswayed(
-    facts.account.history,
-    dispute,
-    event => event.refund_of(dispute.charge) > 0,
-  )
-  viewings.search_is_unswayed(
-    facts.account.history,
-    dispute,
-    event => event.starts_or_ends_subscription(),
-  )
-
-  prove charge_dates.of(facts.account.history, dispute)
-    == charge_dates.of(without.account.history, dispute)
-  prove cancellations.cancelled_since(facts.account.history, dispute)
-    == cancellations.cancelled_since(without.account.history, dispute)
-  prove charge_dates.conflicts(facts.account.history, dispute)
-    == charge_dates.conflicts(without.account.history, dispute)
-  prove if cancellations.cancelled_since(facts.account.history, dispute) is some(since) {
-    cancellations.rejoined_on(facts.account.history, since)
-      == cancellations.rejoined_on(without.account.history, since)
-  }
-
+  spec whole = facts.account.history
+  spec rest = without.account.history
+  viewings.search_is_unswayed(whole, dispute, event => charge_dates.is_conflict(event, dispute))
+  prove charge_dates.conflicts(whole, dispute) == charge_dates.conflicts(rest, dispute)
+  outside_viewing_sways_no_refund(whole, rest, dispute)
+  outside_viewing_sways_no_cancellation(whole, rest, dispute)
   prove gather(checklist, facts).findings == gather(checklist, without).findings
   prove gather(checklist, facts).refunds == gather(checklist, without).refunds
+}
+
+proof fn outside_viewing_sways_no_refund(whole: [Event], rest: [Event], dispute: Dispute) {
+  require rest == viewings.without_outside_viewing(whole, dispute)
+  claim refunds.of(whole, dispute) == refunds.of(rest, dispute)
+  claim every sum: Usd {
+    refunds.covers_charge(sum, whole, dispute) == refunds.covers_charge(sum, rest, dispute)
+  }
+
+  viewings.search_is_unswayed(whole, dispute, event => event.refund_of(dispute.charge) > 0)
+}
+
+proof fn outside_viewing_sways_no_cancellation(whole: [Event], rest: [Event], dispute: Dispute) {
+  require rest == viewings.without_outside_viewing(whole, dispute)
+  claim cancellations.find(whole, dispute) == cancellations.find(rest, dispute)
+
+  viewings.search_is_unswayed(whole, dispute, event => event.starts_or_ends_subscription())
+  charge_dates.dates_are_alike(rest, whole, dispute)
+  prove cancellations.cancelled_since(whole, dispute)
+    == cancellations.cancelled_since(rest, dispute)
+  prove if cancellations.cancelled_since(whole, dispute) is some(since) {
+    cancellations.rejoined_on(whole, since) == cancellations.rejoined_on(rest, since)
+  }
 }
 
 pub fn points_met(findings: [Finding]) -> Int {

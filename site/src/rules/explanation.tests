@@ -26,7 +26,7 @@ test "each record that disagrees is named, with the days that the advice goes by
 }
 
 test "a cancellation that can be read is still the reason, with a note that the rest is needed" {
-  account = Account { history: [cancelled("03-01", "03-05")], is_unreadable: true }
+  account = Account { history: [cancelled("03-01", "03-05")], may_be_incomplete: true }
   given = Case(march_dispute()).advice(account, april_terms())
   expect given.reason == :barred_by_cancellation
   expect caveats_in(account).has(history_needed)

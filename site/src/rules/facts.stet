@@ -5,8 +5,8 @@ import ./viewings
 
 pub data Account {
   history: List<Event>,
-  is_unreadable: Bool = false,   // Some of the saved history can't be read, and isn't in `history`.
-  disputes: List<Dispute> = [],  // Every one that the desk has for this account.
+  may_be_incomplete: Bool = false,  // What's saved couldn't all be read into `history`.
+  disputes: List<Dispute> = [],     // Every one that the desk has for this account.
 }
 
 pub data Facts {
@@ -20,7 +20,7 @@ pub type Gap = unreadable | no_records | only_outside_viewing
 
 // Viewing outside the period mustn't sway the advice, so it doesn't make a history by itself.
 pub fn Facts.gap(self) -> Gap? {
-  if @account.is_unreadable { return :unreadable }
+  if @account.may_be_incomplete { return :unreadable }
   if @account.history.is_empty() { return :no_records }
   if viewings.admissible(@account.history, @dispute).is_empty() { return :only_outside_viewing }
   none

@@ -24,7 +24,7 @@ pub fn warning(case: Case, facts: Facts) -> Warning? {
   claim if result is not none { case.stage is :contested(_) }
   claim if cites_outside_viewing(case, facts.account.history) { result is not none }
   claim if case.stage is :contested(made) and made.advice.says_fight() and result is none {
-    not facts.account.history.is_empty() and not facts.account.is_unreadable
+    not facts.account.history.is_empty() and not facts.account.may_be_incomplete
   }
 
   // A statement with no warning cites only what's on record, and meets every check that it did.

@@ -30,9 +30,9 @@ test "a later record of the charge matters only if it leaves out viewing that's 
 test "a fight gets no warning from the records that it was begun with" (
   items: List<Item>,
   more: List<Event>,
-  is_unreadable: Bool,
+  may_be_incomplete: Bool,
 ) {
-  account = Account { history: strong_account().history + more, is_unreadable }
+  account = Account { history: strong_account().history + more, may_be_incomplete }
   case = contested(account: account, terms: april_terms(items))
   expect warning(case, case.facts(account)) is none
 }
@@ -54,8 +54,8 @@ test "more viewing brings no warning, but a dispute over a payment that's cited 
 test "a cancellation that was disclosed brings a warning if its part of the history can't be read" {
   account = Account { history: [cancelled("03-01", "03-05")] }
   case = contested(account: account)
-  expect warning(case, case.facts(Account { ..account, is_unreadable: true })) is none
-  expect warning(case, case.facts(Account { history: [], is_unreadable: true }))
+  expect warning(case, case.facts(Account { ..account, may_be_incomplete: true })) is none
+  expect warning(case, case.facts(Account { history: [], may_be_incomplete: true }))
     == some(:stale_cancellation)
 }
 

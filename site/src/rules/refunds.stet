@@ -3,6 +3,10 @@ import ./dispute { Dispute }
 import ./history { Event, is_one_charge }
 import ./money { Usd }
 
+pub fn of(history: [Event], dispute: Dispute) -> List<Event> {
+  history.filter(event => event.refund_of(dispute.charge) > 0)
+}
+
 // What these records refunded of the disputed charge.
 pub fn total(records: [Event], dispute: Dispute) -> Usd {
   records.sum(record => record.refund_of(dispute.charge))

@@ -5,7 +5,6 @@ import ../desk
 import ../rules/dispute { Complaint, Dispute }
 import ../rules/intake { Batch }
 import ../rules/reading { Cells, Column, EventType, Mistake }
-import ../rules/reference
 import ../shelf
 
 // What has been typed, for when the clerk comes back from another screen.
@@ -58,13 +57,13 @@ pub view RecordDialog(dispute: Dispute, on.close) {
       return
     }
 
-    if reference.is_among(dispute.account, shelf.unreadable_accounts) {
-      fault = "can't be added, since this account's saved history can't be read"
-      @mistake = Mistake { column: :event, fault }
-    } else if desk.add_record(dispute.account, happened) {
-      on.close()
-    } else {
-      @mistake = Mistake { column: :event, fault: "is on record already" }
+    match desk.add_record(dispute.account, happened) {
+      :added => on.close()
+      :on_record_already => @mistake = Mistake { column: :event, fault: "is on record already" }
+      :history_unreadable => {
+        fault = "can't be added, since this account's saved history can't be read"
+        @mistake = Mistake { column: :event, fault }
+      }
     }
   }
 

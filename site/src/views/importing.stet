@@ -34,9 +34,7 @@ pub view Importing() {
   }
 
   fn add() {
-    previewed = copy @batch
-    desk.add_answers(previewed)
-    desk.add(previewed)
+    desk.add(@batch)
     toasts.show("The files were imported.", kind: :success)
     router.push("/")
   }
