@@ -40,7 +40,13 @@ pub fn find(history: [Event], dispute: Dispute) -> Cancellation? {
 }
 
 // A cancellation counts against the charge if it took effect by this day.
-pub fn cutoff(dates: ChargeDates) -> Date { max(dates.charged_on, dates.first) }
+pub fn cutoff(dates: ChargeDates) -> Date {
+  claim every day: Date {
+    (day <= result) == (day <= dates.charged_on or day <= dates.first)
+  }
+
+  max(dates.charged_on, dates.first)
+}
 
 // This is for a cancellation that counts.
 pub fn sequel_to(effective: Date, dates: ChargeDates, dispute: Dispute) -> Sequel {
@@ -66,10 +72,6 @@ pub fn cancelled_since(history: [Event], dispute: Dispute) -> Date? {
   }
 
   last_day = cutoff(charge_dates.of(history, dispute))
-  prove every day: Date {
-    (day <= last_day) == counts_against_charge(day, history, dispute)
-  }
-
   var latest: Date? = none
   for event in history {
     if event.kind is :cancelled(effective) and effective <= last_day {

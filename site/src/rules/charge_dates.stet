@@ -105,7 +105,7 @@ pub spec fn was_charged_since(day: Date, history: [Event], dispute: Dispute) -> 
   }
 }
 
-// Two histories give the same dates if they have the same conflicts among their records.
+// A part of a history gives the same dates as the whole, so long as it has all of the conflicts.
 pub proof fn dates_are_alike(part: [Event], whole: [Event], dispute: Dispute) {
   require every event in part { whole.has(event) }
   require every event in whole { part.has(event) or not is_conflict(event, dispute) }
@@ -123,6 +123,7 @@ pub proof fn dates_are_alike(part: [Event], whole: [Event], dispute: Dispute) {
     runs_through(day, part, dispute) == runs_through(day, whole, dispute)
   }
 
+  // Each of the three dates is then no later than its counterpart, and no earlier.
   spec one = of(part, dispute)
   spec other = of(whole, dispute)
   prove one.charged_on <= other.charged_on and other.charged_on <= one.charged_on
