@@ -22,6 +22,6 @@ pub type Gap = unreadable | no_records | only_outside_viewing
 pub fn Facts.gap(self) -> Gap? {
   if @account.may_be_incomplete { return :unreadable }
   if @account.history.is_empty() { return :no_records }
-  if viewings.admissible(@account.history, @dispute).is_empty() { return :only_outside_viewing }
+  if viewings.are_all_outside(@account.history, @dispute) { return :only_outside_viewing }
   none
 }

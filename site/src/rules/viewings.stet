@@ -12,6 +12,13 @@ pub fn admissible(history: [Event], dispute: Dispute) -> List<Event> {
   history.filter(event => not event.is_viewing() or dates.paid_for(event.day))
 }
 
+// Whether none of a history may be used. Nearly every history has a record that settles it at once.
+pub fn are_all_outside(history: [Event], dispute: Dispute) -> Bool {
+  claim result == without_outside_viewing(history, dispute).is_empty()
+
+  history.all(event => event.is_viewing()) and admissible(history, dispute).is_empty()
+}
+
 // The claims use these definitions, which are written apart from the code that they check.
 
 // None of these events is viewing from outside the disputed billing period.
