@@ -1,8 +1,40 @@
-import test_tabs { css, open_tab }
-import ./pages { drop_file, open_case, totals }
+import test_tabs { css, open_tab, wait }
+import ./pages { drop_examples, drop_file, mark_sent, open_case, press, totals }
 import ./rules/money { Usd }
 
 with test_tabs
+
+// It's tried on March 1, on New Year's Day, on a leap day and ten years on.
+test "the example in README.md runs as shown, on any day" {
+  set_time_limit(240s)
+  wait(24h * each(0, 306, 365, 3700))
+  tab = open_tab("/?screen=add")
+  drop_examples(tab)
+  expect tab.texts(css(".summary")) == ["2 new disputes for $38.48, and 8 records of history."]
+  press(tab, "Import")
+  expect tab.texts(css("h1, .reason > *")) == [
+    "Ada Quill",
+    "Fight this one",
+    "It's worth the $15.00 fee. On average, a fight gains $3.99.",
+  ]
+
+  press(tab, "Fight")
+  press(tab, "Download")
+  expect tab.downloads()[2].text().contains("""
+    We contest this dispute, and ask that the amount be returned.
+
+    1. The account watched 1 h 35 min during the billing period. [Record 2]
+    2. The device that signed up was used to watch on 1 day of the billing period. [Record 2]
+    """)
+
+  mark_sent(tab)
+  press(tab, "We won")
+  expect tab.has_text(css(".story"), "$22.99 of $22.99 came back. The fight cost nothing.")
+  tab.click("Next dispute")
+  expect tab.texts(css("h1, .reason h2")) == ["Ben Marsh", "Accept this one"]
+  press(tab, "Accept")
+  expect totals(tab) == ["$38.48", "$0.00", "$15.49", "$0.00", "$22.99", "$0.00"]
+}
 
 test "every screen fits a phone" {
   tab = open_tab("/")

@@ -48,14 +48,18 @@ pub fn restore_backup(tab: BrowserTab, contents: [u8]) {
   press(tab, "Restore it")
 }
 
-// Imports the two examples that the page offers, which leaves Ada Quill and Ben Marsh in the queue.
-pub fn import_examples(tab: BrowserTab) {
-  tab.visit("/?screen=add")
+// On the screen for adding, this downloads the example disputes and history, and drops them back.
+pub fn drop_examples(tab: BrowserTab) {
   for name in ["disputes.csv", "history.csv"] {
     press(tab, name)
     drop_file(tab, name, tab.downloads().last()?.text() else panic("it was downloaded"))
   }
+}
 
+// This leaves Ada Quill and Ben Marsh in the queue.
+pub fn import_examples(tab: BrowserTab) {
+  tab.visit("/?screen=add")
+  drop_examples(tab)
   press(tab, "Import")
 }
 
