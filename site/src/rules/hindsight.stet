@@ -59,6 +59,7 @@ pub fn warning(case: Case, facts: Facts) -> Warning? {
 // the history's is later than any that the clerk knew of only decides which warning it is.
 fn cancellation_warning(filed: Evidence, facts: Facts) -> Warning? {
   spec known = filed.cancellation(facts.dispute)
+  claim (result is none) == (known == cancellations.find(facts.account.history, facts.dispute))
   claim if known is none {
     (result is some(:missed_cancellation(_)))
       == cancellations.had_cancelled(facts.account.history, facts.dispute)

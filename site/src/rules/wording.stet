@@ -4,7 +4,7 @@ import ./checks { Finding }
 import ./days { long }
 import ./dispute { Dispute }
 import ./history { Event }
-import ./money { Usd, dollars }
+import ./money { dollars }
 import ./refunds
 
 pub fn event(happened: Event) -> Text {
